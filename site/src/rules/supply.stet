@@ -1,0 +1,81 @@
+// The generator and the battery bank. A changeover switch connects one of them at a time, so their
+// ratings never add up.
+import json { Json }
+import ./clock { TimeOfDay }
+import ./load { max_watts }
+
+pub const inverter_efficiency_percent = 90
+
+pub table Source | label: Str {
+  generator      | "Generator"
+  battery        | "Battery"
+}
+
+// A rating of zero means that the estate doesn't have that source.
+pub type Rating = Int where 0 <= it <= max_watts
+pub type Millilitres = Int where 0 <= it <= 100_000_000
+pub type WattHours = Int where 0 <= it <= 100_000_000
+pub type BurnRate = Int where 0 <= it <= 100_000
+pub type Percent = Int where 0 <= it <= 100
+
+// The generator burns `idle_burn` millilitres an hour just by running, and `load_burn` more for
+// each kilowatt-hour. It rests from `quiet_from` until `quiet_until`, unless those are the same.
+pub data Generator {
+  rating: Rating,
+  fuel: Millilitres,
+  idle_burn: BurnRate,
+  load_burn: BurnRate,
+  quiet_from: TimeOfDay,
+  quiet_until: TimeOfDay,
+}
+
+// `rating` is the inverter's, and `capacity` is what can be used of a full bank.
+pub data Battery { rating: Rating, capacity: WattHours, charge: Percent }
+
+pub data Supply { generator: Generator, battery: Battery }
+
+pub Generator is Json
+pub Battery is Json
+pub Supply is Json
+
+pub table Source.other(self) -> Source {
+  :generator => :battery
+  :battery   => :generator
+}
+
+pub fn Supply.rating(self, source: Source) -> Rating {
+  match source {
+    :generator => @generator.rating
+    :battery => @battery.rating
+  }
+}
+
+// What a source holds as the outage begins. Here and in `cost`, the generator's energy is in
+// millilitres of fuel, and the battery's is in watt-hours.
+pub fn Supply.stock(self, source: Source) -> Int {
+  claim result >= 0
+
+  match source {
+    :generator => @generator.fuel
+    :battery => @battery.capacity * @battery.charge / 100
+  }
+}
+
+// What it takes from a source to carry this many watts for one slot, rounded up. With nothing to
+// carry, the generator is stopped.
+pub fn Supply.cost(self, source: Source, watts: Int) -> Int {
+  claim result >= 0
+
+  if watts <= 0 { return 0 }
+  match source {
+    :generator => {
+      microlitres_an_hour = @generator.idle_burn * 1000 + @generator.load_burn * watts
+      microlitres_an_hour.ceil_div(1000 * clock.slots_per_hour)
+    }
+    :battery => (watts * 100).ceil_div(inverter_efficiency_percent * clock.slots_per_hour)
+  }
+}
+
+pub fn Generator.is_quiet_at(self, time: TimeOfDay) -> Bool {
+  clock.is_within(time, @quiet_from, (@quiet_until - @quiet_from).floor_mod(clock.slots_per_day))
+}
