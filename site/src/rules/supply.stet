@@ -61,10 +61,19 @@ pub fn Supply.stock(self, source: Source) -> Int {
   }
 }
 
-// What it takes from a source to carry this many watts for one slot, rounded up. With nothing to
-// carry, the generator is stopped.
+// What it takes from a source to carry this many watts for half an hour, rounded up. With nothing
+// to carry, the generator is stopped.
+pub spec fn energy_for(supply: Supply, source: Source, watts: Int) -> Int {
+  if watts <= 0 { return 0 }
+  match source {
+    :generator =>
+      (supply.generator.idle_burn * 1000 + supply.generator.load_burn * watts + 1999) / 2000
+    :battery => (watts * 5 + 8) / 9
+  }
+}
+
 pub fn Supply.cost(self, source: Source, watts: Int) -> Int {
-  claim result >= 0
+  claim result == energy_for(self, source, watts) and result >= 0
 
   if watts <= 0 { return 0 }
   match source {

@@ -1,0 +1,92 @@
+// What runs in each slot of an outage. The claims on `Schedule` hold for every one that can be
+// made, so however the planner chooses, it can't overload a source or spend energy twice.
+import ./load { Load, total_watts }
+import ./starting { can_start, starts_safely }
+import ./supply { Source, Supply, energy_for }
+
+// `running` is in the order that the loads would be started if they were all off.
+pub data Slot { source: Source = :generator, running: List<Load> = [] }
+
+pub spec fn drawn_by(slot: Slot, supply: Supply, source: Source) -> Int {
+  watts = slot.running.sum(load => load.watts)
+  if source == slot.source { energy_for(supply, source, watts) } else { 0 }
+}
+
+// What this slot takes from a source.
+pub fn Slot.cost(self, supply: Supply, source: Source) -> Int {
+  claim result == drawn_by(self, supply, source)
+
+  if source == @source { supply.cost(source, total_watts(@running)) } else { 0 }
+}
+
+// What these slots take from a source.
+pub spec fn energy_used(slots: [Slot], supply: Supply, source: Source) -> Int {
+  slots.sum(slot => drawn_by(slot, supply, source))
+}
+
+// The spare energy is what no slot has been promised, whether early or late in the outage.
+pub type Schedule {
+  pub readonly supply: Supply,
+  pub readonly slots: List<Slot>,
+  spare_fuel: Int,
+  spare_charge: Int,
+}
+  claim every slot in @slots { starts_safely(0, slot.running, @supply.rating(slot.source)) }
+  claim @spare_fuel >= 0 and @spare_charge >= 0
+  claim energy_used(@slots, @supply, :generator) + @spare_fuel == @supply.stock(:generator)
+  claim energy_used(@slots, @supply, :battery) + @spare_charge == @supply.stock(:battery)
+
+// A schedule in which nothing runs yet.
+pub fn Schedule.new(supply: Supply, length: Size) -> Schedule {
+  claim result.supply == supply and result.slots.size == length
+  claim every slot in result.slots { slot.running.is_empty() }
+
+  Schedule {
+    supply,
+    slots: List.filled(length, Slot {}),
+    spare_fuel: supply.stock(:generator),
+    spare_charge: supply.stock(:battery),
+  }
+}
+
+pub fn Schedule.spare(self, source: Source) -> Int {
+  match source {
+    :generator => @spare_fuel
+    :battery => @spare_charge
+  }
+}
+
+// Whether a source could start all that's in a slot, and then these loads as well.
+pub fn Schedule.has_room(self, at: Size, source: Source, added: [Load]) -> Bool {
+  require at < @slots.size
+  claim result == starts_safely(0, @slots[at].running + added, @supply.rating(source))
+
+  rating = @supply.rating(source)
+  running = @slots[at].running
+  can_start(0, running, rating) and can_start(total_watts(running), added, rating)
+}
+
+// Whether a source could carry a slot with these loads added, from energy that no other slot has.
+pub fn Schedule.has_energy(self, at: Size, source: Source, added: [Load]) -> Bool {
+  require at < @slots.size
+
+  slot = @slots[at]
+  cost = @supply.cost(source, total_watts(slot.running) + total_watts(added))
+  cost <= @spare(source) + slot.cost(@supply, source)
+}
+
+// Adds loads to a slot, and puts it on this source. Nothing that's been scheduled is ever taken
+// out, which is what reserves energy for the columns that are planned first.
+pub fn Schedule.add(edit self, at: Size, source: Source, added: [Load]) {
+  proved require at < @slots.size
+  proved require @has_room(at, source, added) and @has_energy(at, source, added)
+  claim @supply == old @supply and @slots.size == old @slots.size
+  claim @slots[at].source == source and @slots[at].running == old @slots[at].running + added
+  claim every other in 0..@slots.size { other == at or @slots[other] == old @slots[other] }
+
+  before = @slots[at]
+  after = Slot { source, running: before.running + added }
+  @spare_fuel += before.cost(@supply, :generator) - after.cost(@supply, :generator)
+  @spare_charge += before.cost(@supply, :battery) - after.cost(@supply, :battery)
+  @slots[at] = after
+}
