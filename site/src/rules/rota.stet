@@ -1,0 +1,88 @@
+// Plans one column of the board, a slot at a time, from whatever the schedule has to spare.
+import ./load { Load, Priority }
+import ./offer { Changeover, Offer, best_offer, usual_source }
+import ./schedule { Schedule }
+import ./starting { with_load }
+import ./supply { Source }
+import ./turns { Demand, Outcome, Tick }
+
+pub type Reason = no_energy | no_room | quiet_hours
+
+// A slot in which a load should have run, and didn't.
+pub data Miss { id: Int, at: Size, reason: Reason }
+
+pub type Rota {
+  pub readonly priority: Priority,
+  pub readonly demands: List<Demand>,
+  pub readonly misses: List<Miss> = [],
+  moved_to: Source? = none,
+}
+  claim every demand in @demands { demand.load.priority == @priority }
+
+// A rota for those of the loads that are in this column.
+pub fn Rota.new(loads: [Load], priority: Priority) -> Rota {
+  column = loads.filter(load => load.priority == priority)
+  Rota { priority, demands: column.map(load => Demand(load)) }
+}
+
+// Plans one slot. Call it for each slot in order.
+pub fn Rota.step(edit self, edit schedule: Schedule, tick: Tick) {
+  require tick.at < schedule.slots.size
+
+  usual = usual_source(schedule, tick)
+  changeover = @changeover(usual, tick)
+  offer = best_offer(schedule, tick, turns.queue(@demands, tick), changeover)
+
+  for edit demand in @demands {
+    outcome = outcome_for(demand, offer, schedule, tick)
+    if outcome is :missed {
+      reason = reason_for(demand.load, offer, schedule, tick, changeover)
+      @misses.push(Miss { id: demand.load.id, at: tick.at, reason })
+    }
+
+    demand.record(tick, outcome)
+  }
+
+  @moved_to = if offer.source == usual { none } else { offer.source }
+  if not offer.added.is_empty() { schedule.add(tick.at, offer.source, offer.added) }
+}
+
+// Only the essentials may start the generator in quiet hours, and they always take the better
+// offer.
+fn Rota.changeover(self, usual: Source, tick: Tick) -> Changeover {
+  if @priority is :essential { return :if_better }
+  if tick.is_quiet and usual is :battery { return :barred }
+  if @moved_to == usual.other() and not tick.begins_turn() { :keen } else { :if_better }
+}
+
+fn outcome_for(demand: Demand, offer: Offer, schedule: Schedule, tick: Tick) -> Outcome {
+  if offer.added.any(load => load.id == demand.load.id) { return :ran }
+  if not demand.is_due(tick) { return :rested }
+  if demand.has_time_to_wait(tick) and is_worth_waiting(demand.load, schedule) { return :rested }
+  :missed
+}
+
+// There's no point in waiting for a turn that neither source could give.
+fn is_worth_waiting(load: Load, schedule: Schedule) -> Bool {
+  Source.all.any(source => {
+    load.surge <= schedule.supply.rating(source)
+      and schedule.supply.cost(source, load.watts) <= schedule.spare(source)
+  })
+}
+
+fn reason_for(
+  load: Load,
+  offer: Offer,
+  schedule: Schedule,
+  tick: Tick,
+  changeover: Changeover,
+) -> Reason {
+  require tick.at < schedule.slots.size
+
+  wanted = with_load(offer.added, load)
+  other = offer.source.other()
+  if schedule.has_room(tick.at, offer.source, wanted) { return :no_energy }
+  if not schedule.has_room(tick.at, other, wanted) { return :no_room }
+  is_only_quiet = changeover is :barred and schedule.has_energy(tick.at, other, wanted)
+  if is_only_quiet { :quiet_hours } else { :no_energy }
+}
