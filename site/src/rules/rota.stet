@@ -9,7 +9,7 @@ import ./turns { Demand, Outcome, Tick }
 pub type Reason = no_energy | no_room | quiet_hours
 
 // A slot in which a load should have run, and didn't.
-pub data Miss { id: Int, at: Size, reason: Reason }
+pub data Miss { load: Load, at: Size, reason: Reason }
 
 pub type Rota {
   pub readonly priority: Priority,
@@ -21,13 +21,28 @@ pub type Rota {
 
 // A rota for those of the loads that are in this column.
 pub fn Rota.new(loads: [Load], priority: Priority) -> Rota {
+  claim result.priority == priority
+
   column = loads.filter(load => load.priority == priority)
   Rota { priority, demands: column.map(load => Demand(load)) }
+}
+
+// Whether the only change to a schedule's loads is in this column.
+pub spec fn only_adds(before: Schedule, after: Schedule, priority: Priority) -> Bool {
+  after.supply == before.supply
+    and after.slots.size == before.slots.size
+    and every at in 0..before.slots.size {
+      every other: Priority {
+        other == priority or after.slots[at].column(other) == before.slots[at].column(other)
+      }
+    }
 }
 
 // Plans one slot. Call it for each slot in order.
 pub fn Rota.step(edit self, edit schedule: Schedule, tick: Tick) {
   require tick.at < schedule.slots.size
+  claim @priority == old @priority
+  claim only_adds(old schedule, schedule, @priority)
 
   usual = usual_source(schedule, tick)
   changeover = @changeover(usual, tick)
@@ -37,7 +52,7 @@ pub fn Rota.step(edit self, edit schedule: Schedule, tick: Tick) {
     outcome = outcome_for(demand, offer, schedule, tick)
     if outcome is :missed {
       reason = reason_for(demand.load, offer, schedule, tick, changeover)
-      @misses.push(Miss { id: demand.load.id, at: tick.at, reason })
+      @misses.push(Miss { load: demand.load, at: tick.at, reason })
     }
 
     demand.record(tick, outcome)

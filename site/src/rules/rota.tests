@@ -1,13 +1,14 @@
 import ./samples { a_load, a_supply }
 import ./supply { Supply }
 
-// Plans a column from midnight. Each slot is shown as its source's initial and the loads that run.
+// Plans a column from midnight. Each slot is shown as its source's initial and the loads that run,
+// and each miss as its load, its slot and its reason.
 fn play(
   loads: [Load],
   supply: Supply,
   length: Size,
   priority: Priority = :essential,
-) -> (Text, List<Miss>) {
+) -> (Text, List<(Int, Size, Reason)>) {
   var schedule = Schedule(supply, length), rota = Rota(loads, priority)
   for at in 0..length { rota.step(edit schedule, Tick(at, 0, supply.generator)) }
   slots = schedule.slots.map(slot => {
@@ -15,7 +16,7 @@ fn play(
     if running.is_empty() { "-" } else { slot.source.label.first_bytes(1) + running }
   })
 
-  (slots.join(" "), rota.misses)
+  (slots.join(" "), rota.misses.map(miss => (miss.load.id, miss.at, miss.reason)))
 }
 
 fn quiet_at_first(take supply: Supply) -> Supply {
@@ -27,13 +28,12 @@ const both = a_supply(inverter: 2000, watt_hours: 50_000)
 
 test "the battery takes over when the fuel is gone, and then the load is missed" {
   supply = a_supply(litres: 2, inverter: 2000, watt_hours: 600)
-  expect play([a_load(1, 1000)], supply, 4)
-    == ("G1 G1 B1 -", [Miss { id: 1, at: 3, reason: :no_energy }])
+  expect play([a_load(1, 1000)], supply, 4) == ("G1 G1 B1 -", [(1, 3, :no_energy)])
 }
 
 test "the top of the column wins when there isn't room for both" {
   expect play([a_load(1, 6000), a_load(2, 3000), a_load(3, 3000)], a_supply(), 1)
-    == ("G12", [Miss { id: 3, at: 0, reason: :no_room }])
+    == ("G12", [(3, 0, :no_room)])
 }
 
 test "a motor is started before the loads that would leave it no room" {
@@ -50,13 +50,13 @@ test "only an essential starts the generator in quiet hours" {
   (slots, misses) =
     play([a_load(1, 3000, priority: :important)], quiet_at_first(both), 3, :important)
   expect slots == "- - G1"
-  expect misses.map(miss => miss.reason) == [:quiet_hours, :quiet_hours]
+  expect misses.map(miss => miss.2) == [:quiet_hours, :quiet_hours]
 }
 
 test "a motor that the inverter can't start is short of fuel, and not of room" {
   supply = a_supply(litres: 1, inverter: 2000, watt_hours: 50_000)
   expect play([a_load(1, 900, surge: 4000), a_load(2, 100)], supply, 2)
-    == ("G12 B2", [Miss { id: 1, at: 1, reason: :no_energy }])
+    == ("G12 B2", [(1, 1, :no_energy)])
 }
 
 test "waiting for a turn isn't a miss" {
@@ -66,12 +66,11 @@ test "waiting for a turn isn't a miss" {
 
 test "a load that can wait is missed at once if no turn could ever come" {
   pump = a_load(1, 1000, daily_slots: 4, timing: :can_wait)
-  expect play([pump], a_supply(litres: 1), 4)
-    == ("G1 - - -", [Miss { id: 1, at: 1, reason: :no_energy }])
-  expect play([pump], a_supply(rating: 999), 4).1.map(miss => miss.reason) == [:no_room, :no_room]
+  expect play([pump], a_supply(litres: 1), 4) == ("G1 - - -", [(1, 1, :no_energy)])
+  expect play([pump], a_supply(rating: 999), 4).1.map(miss => miss.2) == [:no_room, :no_room]
 }
 
 test "a load that's crowded out misses the end of its round" {
   pump = a_load(2, 6000, daily_slots: 4, timing: :can_wait)
-  expect play([a_load(1, 6000), pump], a_supply(), 24).1.map(miss => miss.at) == [22, 23]
+  expect play([a_load(1, 6000), pump], a_supply(), 24).1.map(miss => miss.1) == [22, 23]
 }

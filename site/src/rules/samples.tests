@@ -1,4 +1,6 @@
 // Short ways to write the values that the rules' tests need.
+import ./clock { OutageLength, TimeOfDay }
+import ./estate { Estate, Outage }
 import ./load { DailySlots, Load, Priority, Timing, Watts }
 import ./supply { Battery, BurnRate, Generator, Rating, Supply, WattHours }
 
@@ -43,5 +45,58 @@ pub fn a_supply(
       quiet_until: 0,
     },
     battery: Battery { rating: inverter, capacity: watt_hours, charge: 100 },
+  }
+}
+
+// The outage begins at midnight.
+pub fn an_estate(loads: [Load], supply: Supply, length: OutageLength) -> Estate {
+  Estate { name: "Test", supply, outage: Outage { start: 0, length }, loads }
+}
+
+// Generated estates are in steps that make both room and energy run short often.
+type Steps = Int where 0 <= it <= 20
+data SampleLoad { size: Steps, kick: Steps, priority: Priority, slots: DailySlots, timing: Timing }
+
+pub data Sample {
+  loads: [SampleLoad; 7],
+  rating: Steps,
+  inverter: Steps,
+  fuel: Steps,
+  charge: Steps,
+  quiet: (TimeOfDay, TimeOfDay),
+  start: TimeOfDay,
+  length: Steps,
+}
+
+pub fn Sample.estate(self) -> Estate {
+  var supply = a_supply(
+    rating: 10_000 - @rating * 500,
+    litres: @fuel * 15,
+    idle_burn: 600,
+    inverter: @inverter * 300,
+    watt_hours: @charge * 2000,
+  )
+  (supply.generator.quiet_from, supply.generator.quiet_until) = @quiet
+
+  var loads = List<Load>()
+  for id, it in @loads {
+    watts = 300 + it.size * 150
+    loads.push(
+      a_load(
+        id,
+        watts,
+        surge: watts + it.kick * 300,
+        priority: it.priority,
+        daily_slots: it.slots,
+        timing: it.timing,
+      )
+    )
+  }
+
+  Estate {
+    name: "Test",
+    supply,
+    outage: Outage { start: @start, length: 101 - @length * 5 },
+    loads,
   }
 }

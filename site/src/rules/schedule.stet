@@ -1,6 +1,6 @@
 // What runs in each slot of an outage. The claims on `Schedule` hold for every one that can be
 // made, so however the planner chooses, it can't overload a source or spend energy twice.
-import ./load { Load, total_watts }
+import ./load { Load, Priority, total_watts }
 import ./starting { can_start, starts_safely }
 import ./supply { Source, Supply, energy_for }
 
@@ -17,6 +17,12 @@ pub fn Slot.cost(self, supply: Supply, source: Source) -> Int {
   claim result == drawn_by(self, supply, source)
 
   if source == @source { supply.cost(source, total_watts(@running)) } else { 0 }
+}
+
+pub fn Slot.has(self, id: Int) -> Bool { @running.any(load => load.id == id) }
+
+pub fn Slot.column(self, priority: Priority) -> List<Load> {
+  @running.filter(load => load.priority == priority)
 }
 
 // What these slots take from a source.

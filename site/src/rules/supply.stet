@@ -88,3 +88,11 @@ pub fn Supply.cost(self, source: Source, watts: Int) -> Int {
 pub fn Generator.is_quiet_at(self, time: TimeOfDay) -> Bool {
   clock.is_within(time, @quiet_from, (@quiet_until - @quiet_from).floor_mod(clock.slots_per_day))
 }
+
+// The same equipment, with a dry tank and a flat battery.
+pub fn Supply.emptied(self) -> Supply {
+  Supply {
+    generator: Generator { ..@generator, fuel: 0 },
+    battery: Battery { ..@battery, charge: 0 },
+  }
+}

@@ -1,0 +1,105 @@
+import ./samples { a_load, a_supply, an_estate }
+
+// The slots in which a load runs, as in "##..".
+fn runs(plan: Plan, id: Int) -> Text {
+  plan.schedule.slots.map(slot => if slot.has(id) { "#" } else { "." }).join("")
+}
+
+test "a lower column gets only what the essentials won't need later" {
+  loads = [a_load(1, 1000, priority: :comfort), a_load(2, 1000)]
+  plan = plan_for(an_estate(loads, a_supply(litres: 8), 6))
+  expect (runs(plan, 1), runs(plan, 2)) == ("##....", "######")
+  expect plan.first_essential_miss(:no_energy) is none
+}
+
+test "energy is held for an essential that isn't due until the end" {
+  lights = a_load(2, 2000, daily_slots: 2, timing: :from(4))
+  plan =
+    plan_for(an_estate([a_load(1, 1000, priority: :important), lights], a_supply(litres: 5), 6))
+  expect (runs(plan, 1), runs(plan, 2)) == ("#.....", "....##")
+}
+
+test "the important column is planned to the end before comfort begins" {
+  late = a_load(2, 1000, priority: :important, daily_slots: 2, timing: :from(2))
+  plan = plan_for(an_estate([a_load(1, 1000, priority: :comfort), late], a_supply(litres: 3), 4))
+  expect (runs(plan, 1), runs(plan, 2)) == ("#...", "..##")
+}
+
+test "when the essentials can't last, nothing else runs, even on what they can't use" {
+  loads = [a_load(1, 2000), a_load(2, 10, priority: :important)]
+  plan = plan_for(an_estate(loads, a_supply(litres: 5), 4))
+  expect (runs(plan, 1), runs(plan, 2)) == ("##..", "....")
+  expect plan.first_essential_miss(:no_energy)?.at == 2
+  expect plan.misses.count(miss => miss.load.id == 2) == 4
+}
+
+test "a load that's off neither runs nor is missed" {
+  plan = plan_for(an_estate([a_load(1, 10, priority: :off)], a_supply(), 2))
+  expect runs(plan, 1) == ".." and plan.misses.is_empty()
+}
+
+test "a lower column uses the battery once the spare fuel is gone, without flicking back" {
+  loads = [
+    a_load(1, 900),
+    a_load(2, 90, priority: :important),
+    a_load(3, 900, priority: :important),
+  ]
+  supply = a_supply(litres: 0, inverter: 1000, watt_hours: 50_000)
+  var estate = an_estate(loads, supply, 8)
+  estate.supply.generator.fuel = 8 * 900
+  plan = plan_for(estate)
+  expect plan.schedule.slots.map(slot => slot.source.label.first_bytes(1)).join("") == "BBBBGGGG"
+  expect (runs(plan, 1), runs(plan, 2), runs(plan, 3)) == ("########", "########", "....###.")
+}
+
+test "a plan agrees with a plain count of its power, energy and hours" (sample: samples.Sample) {
+  estate = sample.estate()
+  plan = plan_for(estate)
+  var litres = 0.0, watt_hours = 0.0
+  for slot in plan.schedule.slots {
+    var watts = 0
+    for load in slot.running {
+      expect watts + load.surge <= estate.supply.rating(slot.source)
+      expect slot.running.count(other => other.id == load.id) == 1
+      watts += load.watts
+    }
+
+    if slot.source is :battery {
+      watt_hours += F64(watts) * 0.5 / 0.9
+    } else if watts > 0 {
+      litres += F64(estate.supply.generator.idle_burn) / 2000.0 + F64(watts) / 1000.0
+    }
+  }
+
+  expect litres * 1000.0 <= F64(estate.supply.generator.fuel) + 0.001
+  expect watt_hours <= F64(estate.supply.battery.capacity) + 0.001
+
+  // In each whole day, every load's hours are either run or reported as missed.
+  for load in estate.loads {
+    if load.priority is :off { continue }
+    for day in 0..estate.outage.length / 48 {
+      ran = plan.schedule.slots[day * 48..day * 48 + 48].count(slot => slot.has(load.id))
+      missed = plan.misses.count(miss => miss.load.id == load.id and miss.at / 48 == day)
+      expect ran + missed == load.daily_slots
+    }
+  }
+}
+
+test "with room and energy to spare, nothing is missed" (sample: samples.Sample) {
+  var estate = sample.estate()
+  estate.supply.generator.rating = 1_000_000
+  estate.supply.generator.fuel = 100_000_000
+  estate.supply.battery = supply.Battery { rating: 1_000_000, capacity: 100_000_000, charge: 100 }
+  expect plan_for(estate).misses.is_empty()
+}
+
+test "a load with set hours never runs outside them" (sample: samples.Sample) {
+  estate = sample.estate()
+  for at, slot in plan_for(estate).schedule.slots {
+    for load in slot.running {
+      if load.timing is :from(from) {
+        expect (estate.outage.start + at + 48 - from) % 48 < load.daily_slots
+      }
+    }
+  }
+}
