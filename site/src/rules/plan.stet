@@ -1,14 +1,22 @@
 // Plays out the chosen outage. Each column is planned for the whole of it before the next column
 // gets anything, so the essentials have their last hour's energy before a fan has its first.
-import ./clock { TimeOfDay }
+import ./clock { TimeOfDay, time_after }
 import ./estate { Estate, Outage }
 import ./load { Load, Priority }
-import ./rota { Miss, Reason, Rota, only_adds }
+import ./rota { Miss, Reason, Rota, is_accounted_for, only_adds }
 import ./schedule { Schedule }
 import ./supply { Supply }
 import ./turns { Tick }
 
 pub data Plan { outage: Outage, schedule: Schedule, misses: List<Miss> }
+
+spec fn is_never_dropped_unsaid(load: Load, plan: Plan) -> Bool {
+  every at in 0..plan.schedule.slots.size {
+    if load.is_set_for(time_after(plan.outage.start, at)) {
+      is_accounted_for(load, at, plan.schedule, plan.misses)
+    }
+  }
+}
 
 pub fn plan_for(estate: Estate) -> Plan {
   spec alone = plan_essentials(estate.supply, estate.outage, estate.column(:essential))
@@ -23,6 +31,9 @@ pub fn plan_for(estate: Estate) -> Plan {
 
   claim if alone.first_essential_miss(:no_energy) is not none { result.schedule == alone.schedule }
   claim every slot in result.schedule.slots { slot.column(:off).is_empty() }
+
+  // The third rule. An essential never goes dark in its set hours without the plan saying so.
+  claim every load in estate.column(:essential) { is_never_dropped_unsaid(load, result) }
 
   var plan = plan_essentials(estate.supply, estate.outage, estate.column(:essential))
   if plan.first_essential_miss(:no_energy) is none {
@@ -43,12 +54,21 @@ fn plan_essentials(supply: Supply, outage: Outage, essentials: [Load]) -> Plan {
     every priority: Priority { priority is :essential or slot.column(priority).is_empty() }
   }
 
+  claim every load in essentials {
+    if load.priority is :essential { is_never_dropped_unsaid(load, result) }
+  }
+
   var schedule = Schedule(supply, outage.length)
   misses = plan_column(edit schedule, essentials, :essential, outage.start)
   Plan { outage, schedule, misses }
 }
 
 fn plan_lower_columns(edit schedule: Schedule, edit misses: List<Miss>, estate: Estate) {
+  claim every miss in old misses { misses.has(miss) }
+  claim every at, slot in old schedule.slots {
+    every load in slot.running { schedule.slots[at].has(load.id) }
+  }
+
   misses.append(plan_column(edit schedule, estate.loads, :important, estate.outage.start))
   misses.append(plan_column(edit schedule, estate.loads, :comfort, estate.outage.start))
 }
@@ -60,10 +80,27 @@ fn plan_column(
   start: TimeOfDay,
 ) -> List<Miss> {
   claim only_adds(old schedule, schedule, priority)
+  claim every miss in result { miss.load.priority == priority }
+  claim every load in loads {
+    every at in 0..schedule.slots.size {
+      if load.priority == priority and load.is_set_for(time_after(start, at)) {
+        is_accounted_for(load, at, schedule, result)
+      }
+    }
+  }
 
   var rota = Rota(loads, priority)
   for at in 0..schedule.slots.size {
     invariant rota.priority == priority and only_adds(old schedule, schedule, priority)
+
+    invariant rota.loads() == loads.filter(load => load.priority == priority)
+    invariant every load in rota.loads() {
+      every done in 0..at {
+        if load.is_set_for(time_after(start, done)) {
+          is_accounted_for(load, done, schedule, rota.misses)
+        }
+      }
+    }
 
     rota.step(edit schedule, Tick(at, start, schedule.supply.generator))
   }

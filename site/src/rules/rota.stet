@@ -18,22 +18,32 @@ pub type Rota {
   moved_to: Source? = none,
 }
   claim every demand in @demands { demand.load.priority == @priority }
+  claim every miss in @misses { miss.load.priority == @priority }
 
 // A rota for those of the loads that are in this column.
 pub fn Rota.new(loads: [Load], priority: Priority) -> Rota {
-  claim result.priority == priority
+  claim result.priority == priority and result.misses.is_empty()
+  claim result.loads() == loads.filter(load => load.priority == priority)
 
   column = loads.filter(load => load.priority == priority)
   Rota { priority, demands: column.map(load => Demand(load)) }
 }
 
-// Whether the only change to a schedule's loads is in this column.
+pub spec fn Rota.loads(self) -> [Load] { @demands.map(demand => demand.load) }
+
+// Whether a load either runs in a slot, or is reported as missing it.
+pub spec fn is_accounted_for(load: Load, at: Int, schedule: Schedule, misses: [Miss]) -> Bool {
+  schedule.slots[at].has(load.id) or any miss in misses { miss.load == load and miss.at == at }
+}
+
+// Whether a schedule has kept all of its loads, and gained none but this column's.
 pub spec fn only_adds(before: Schedule, after: Schedule, priority: Priority) -> Bool {
   after.supply == before.supply
     and after.slots.size == before.slots.size
     and every at in 0..before.slots.size {
-      every other: Priority {
-        other == priority or after.slots[at].column(other) == before.slots[at].column(other)
+      (earlier, later) = (before.slots[at], after.slots[at])
+      (every load in earlier.running { later.running.has(load) }) and every other: Priority {
+        other == priority or later.column(other) == earlier.column(other)
       }
     }
 }
@@ -41,14 +51,26 @@ pub spec fn only_adds(before: Schedule, after: Schedule, priority: Priority) -> 
 // Plans one slot. Call it for each slot in order.
 pub fn Rota.step(edit self, edit schedule: Schedule, tick: Tick) {
   require tick.at < schedule.slots.size
-  claim @priority == old @priority
+  claim @priority == old @priority and @loads() == old @loads()
   claim only_adds(old schedule, schedule, @priority)
+  claim every at, slot in old schedule.slots { at == tick.at or schedule.slots[at] == slot }
+  claim every miss in old @misses { @misses.has(miss) }
+  claim every load in @loads() {
+    if load.is_set_for(tick.time) { is_accounted_for(load, tick.at, schedule, @misses) }
+  }
 
   usual = usual_source(schedule, tick)
   changeover = @changeover(usual, tick)
   offer = best_offer(schedule, tick, turns.queue(@demands, tick), changeover)
 
-  for edit demand in @demands {
+  for index, edit demand in @demands {
+    invariant @loads() == old @loads() and every miss in old @misses { @misses.has(miss) }
+    invariant every load in @loads()[..index] {
+      if load.is_set_for(tick.time) and not offer.added.any(added => added.id == load.id) {
+        any miss in @misses { miss.load == load and miss.at == tick.at }
+      }
+    }
+
     outcome = outcome_for(demand, offer, schedule, tick)
     if outcome is :missed {
       reason = reason_for(demand.load, offer, schedule, tick, changeover)
