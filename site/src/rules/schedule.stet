@@ -19,6 +19,11 @@ pub fn Slot.cost(self, supply: Supply, source: Source) -> Int {
   if source == @source { supply.cost(source, total_watts(@running)) } else { 0 }
 }
 
+// The source that's connected, which is neither if nothing runs.
+pub fn Slot.live_source(self) -> Source? {
+  if @running.is_empty() { none } else { @source }
+}
+
 pub fn Slot.has(self, id: Int) -> Bool { @running.any(load => load.id == id) }
 
 pub fn Slot.column(self, priority: Priority) -> List<Load> {

@@ -1,0 +1,87 @@
+// Turns a schedule into what the caretaker does at the switchboard.
+import ./load { Load, total_watts }
+import ./schedule { Schedule, Slot }
+import ./starting { can_start, starts_safely }
+import ./supply { Source }
+
+// What's done as one slot begins: `stops` are switched off, the source is changed if it has to be,
+// and then `starts` are switched on in order. `kept` run on throughout.
+pub data Switching {
+  at: Size,
+  from: Source?,
+  to: Source?,
+  rating: Int,
+  stops: List<Load>,
+  kept: List<Load>,
+  starts: List<Load>,
+}
+
+// Whether following a switching takes the estate from one slot to the next without an overload.
+pub spec fn leads_safely(switching: Switching, before: Slot, after: Slot, rating: Int) -> Bool {
+  (kept, starts) = (switching.kept, switching.starts)
+  switching.from == before.live_source()
+    and switching.to == after.live_source()
+    and switching.rating == rating
+    and is_permutation(switching.stops + kept, before.running)
+    and (switching.from == switching.to or kept.is_empty())
+    and starts_safely(kept.sum(load => load.watts), starts, rating)
+    and (every load in kept + starts { after.running.has(load) })
+    and every load in after.running { kept.has(load) or starts.has(load) }
+}
+
+// A switching for every slot, including those in which there's nothing to do.
+pub fn switchings(schedule: Schedule) -> List<Switching> {
+  // The first rule of the board, for the list that the caretaker follows.
+  claim result.size == schedule.slots.size
+  claim every at, slot in schedule.slots {
+    before = if at == 0 { Slot {} } else { schedule.slots[at - 1] }
+    result[at].at == at
+      and leads_safely(result[at], before, slot, schedule.supply.rating(slot.source))
+  }
+
+  var list = List<Switching>()
+  for at, slot in schedule.slots {
+    before = if at == 0 { Slot {} } else { schedule.slots[at - 1] }
+    list.push(between(before, slot, at, schedule.supply.rating(slot.source)))
+  }
+
+  list
+}
+
+// A motor may need more room than the running loads leave it. Those that come last in the starting
+// order then pause for it, so a load is never interrupted for one in a lower column.
+fn between(before: Slot, after: Slot, at: Size, rating: Int) -> Switching {
+  proved require starts_safely(0, after.running, rating)
+  claim result.at == at and leads_safely(result, before, after, rating)
+
+  (from, to) = (before.live_source(), after.live_source())
+  if from == to {
+    for count in reverse 0..after.running.size {
+      undisturbed = after.running[..count + 1]
+      kept = before.running.filter(load => undisturbed.has(load))
+      starts = after.running.filter(load => not kept.has(load))
+      if can_start(total_watts(kept), starts, rating) {
+        stops = before.running.filter(load => not undisturbed.has(load))
+        return Switching { at, from, to, rating, stops, kept, starts }
+      }
+    }
+  }
+
+  Switching { at, from, to, rating, stops: before.running, kept: [], starts: after.running }
+}
+
+pub fn Switching.is_needed(self) -> Bool { not @stops.is_empty() or not @starts.is_empty() }
+
+// What's running just before the start at this index.
+pub fn Switching.watts_before(self, index: Size) -> Int {
+  require index < @starts.size
+
+  total_watts(@kept) + total_watts(@starts[..index])
+}
+
+// The most that's drawn at any moment of the slot.
+pub fn Switching.peak(self) -> Int {
+  var peak = total_watts(@kept)
+  for index, load in @starts { peak = max(peak, @watts_before(index) + load.surge) }
+  peak
+}
