@@ -20,3 +20,14 @@ fn has_unique_ids(loads: [Load]) -> Bool {
 pub fn Estate.column(self, priority: Priority) -> List<Load> {
   @loads.filter(load => load.priority == priority)
 }
+
+pub fn Estate.find(self, id: Int) -> Load? { @loads.first_where(load => load.id == id) }
+
+// Puts a load in a column, just above another load or else at the foot.
+pub fn Estate.move(edit self, id: Int, to: Priority, before: Int?) {
+  moved = @find(id) else return
+  var loads = @loads.filter(load => load.id != id)
+  place = loads.find_where(load => load.id == before) else loads.size
+  loads.insert(place, Load { ..moved, priority: to })
+  @loads = loads
+}
