@@ -1,0 +1,42 @@
+// The four columns that loads are dragged between.
+import extra/sortable
+import ../rules/load { Priority }
+import ../state
+import ./load_card { LoadCard }
+
+table promise(priority: Priority) -> Str {
+  :essential => "Energy is reserved for these first."
+  :important => "These get what the essentials can spare."
+  :comfort   => "These get whatever is left."
+  :off       => "These stay off until the grid is back."
+}
+
+pub view Board() {
+  live columns = Priority.all.map(priority => state.estate.column(priority))
+  live board = sortable.board(
+    @columns,
+    load => load.id,
+    load => load.name,
+    on.move: state.move_load(value.id, Priority.all[value.to.list], value.before),
+  )
+
+  <section aria-labelledby="board-title">
+    <div class="section-head">
+      <h2 id="board-title">"Priority board"</h2>
+      <p>"Drag each load to its column. Higher in a column goes first."</p>
+    </div>
+    <div class="board">
+      for index, priority in Priority.all key priority {
+        <div class="column" id="column-{priority.name}" data-tone={priority}>
+          <header>
+            <h3>{priority.label}</h3>
+            <p class="promise">{promise(priority)}</p>
+          </header>
+          <sortable.Column board={@board} index={index} label={priority.label} class="cards">
+            view row(load) { <LoadCard load={load}/> }
+          </sortable.Column>
+        </div>
+      }
+    </div>
+  </section>
+}

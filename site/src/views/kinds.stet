@@ -1,0 +1,18 @@
+// What each kind of load is called, and its icon.
+import icons { Icon }
+import ../rules/load { Kind }
+
+table kind_icon(kind: Kind) -> icons.Drawing {
+  :pump     => icons.droplets
+  :lights   => icons.lightbulb
+  :gate     => icons.fence
+  :homes    => icons.building_2
+  :security => icons.cctv
+  :clinic   => icons.cross
+  :freezer  => icons.refrigerator
+  :cooling  => icons.air_vent
+  :lift     => icons.arrow_up_down
+  :other    => icons.plug
+}
+
+pub view KindIcon(kind: Kind) { <Icon name={kind_icon(kind)}/> }

@@ -1,0 +1,40 @@
+// How the page writes its figures.
+import ./rules/clock { TimeOfDay }
+import ./rules/load { Load }
+
+// Writes a count of thousandths exactly, with no trailing zeros.
+fn thousandths(count: Int) -> Text {
+  var digits = (count % 1000).zero_pad(3)
+  while digits.ends_with("0") { digits.truncate(digits.size - 1) }
+  (count / 1000).with_commas() + if digits.is_empty() { "" } else { ".{digits}" }
+}
+
+// Power is never rounded, so that a start can be checked against a rating by eye.
+pub fn power(watts: Int) -> Text {
+  if watts < 1000 { "{watts} W" } else { "{thousandths(watts)} kW" }
+}
+
+pub fn hours(slots: Int) -> Text {
+  if slots == 1 { "½ h" } else if slots % 2 == 1 { "{slots / 2}½ h" } else { "{slots / 2} h" }
+}
+
+pub fn time_of_day(time: TimeOfDay) -> Text {
+  "{(time / 2).zero_pad(2)}:{(time % 2 * 30).zero_pad(2)}"
+}
+
+pub fn draw(load: Load) -> Text {
+  power(load.watts) + if load.kick() > 0 { ", surge {power(load.surge)}" } else { "" }
+}
+
+pub fn timing(load: Load) -> Text {
+  match load.timing {
+    :can_wait => "{hours(load.daily_slots)} a day, can wait"
+    :from(_) if load.daily_slots == clock.slots_per_day => "All day"
+    :from(start) =>
+      "{time_of_day(start)} to {time_of_day(clock.time_after(start, load.daily_slots))}"
+  }
+}
+
+expect [0, 999, 1000, 1050, 12_801].map(power) == ["0 W", "999 W", "1 kW", "1.05 kW", "12.801 kW"]
+expect [0, 1, 2, 21].map(hours) == ["0 h", "½ h", "1 h", "10½ h"]
+expect time_of_day(0) == "00:00" and time_of_day(47) == "23:30"
