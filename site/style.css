@@ -45,3 +45,12 @@ html, body { background: var(--paper) }
   h2 { margin: 0; font-size: 1.2rem }
   p { margin: 0; color: var(--muted-foreground) }
 }
+
+.field-pair {
+  display: grid;
+  grid-template-columns: repeat(2, minmax(0, 1fr));
+  align-items: start;
+  gap: 1rem;
+}
+
+small:empty { display: none }

@@ -1,7 +1,7 @@
 // The estate, which is saved in the browser. Every change to it goes through this file.
 import storage
 import ./example { example_estate }
-import ./rules/load { Priority }
+import ./rules/load { Load, Priority }
 
 live store = storage.slot("estate", example_estate())
 
@@ -10,3 +10,12 @@ pub live estate = @store.value
 pub fn move_load(id: Int, to: Priority, before: Int?) {
   @store.change(estate => estate.move(id, to, before))
 }
+
+// The id is chosen as the load is saved, since another tab may have added one meanwhile.
+pub fn add_load(load: Load) {
+  @store.change(estate => estate.save(Load { ..load, id: estate.unused_id() }))
+}
+
+pub fn save_load(load: Load) { @store.change(estate => estate.save(load)) }
+
+pub fn remove_load(id: Int) { @store.change(estate => estate.remove(id)) }

@@ -31,3 +31,21 @@ pub fn Estate.move(edit self, id: Int, to: Priority, before: Int?) {
   loads.insert(place, Load { ..moved, priority: to })
   @loads = loads
 }
+
+pub fn Estate.unused_id(self) -> Int {
+  var id = 1
+  while @find(id) is not none { id += 1 }
+  id
+}
+
+// Replaces the load that has this id. A new one, or one that has changed column, goes at the foot.
+pub fn Estate.save(edit self, load: Load) {
+  if @loads.find_where(it => it.id == load.id and it.priority == load.priority) is some(place) {
+    @loads[place] = load
+  } else {
+    @remove(load.id)
+    @loads.push(load)
+  }
+}
+
+pub fn Estate.remove(edit self, id: Int) { @loads.retain(load => load.id != id) }

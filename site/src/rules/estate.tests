@@ -17,3 +17,11 @@ test "moving a load that has gone does nothing" {
   estate.move(9, :off, none)
   expect estate == three_loads()
 }
+
+test "a saved load keeps its place, unless it has changed column" {
+  var estate = three_loads()
+  estate.save(a_load(1, 99))
+  expect estate.column(:essential).map(load => load.watts) == [99, 10]
+  estate.save(a_load(1, 99, priority: :comfort))
+  expect ids(estate.column(:comfort)) == [3, 1] and estate.unused_id() == 4
+}

@@ -1,8 +1,10 @@
 // The four columns that loads are dragged between.
+import icons { Icon }
 import extra/sortable
 import ../rules/load { Priority }
 import ../state
 import ./load_card { LoadCard }
+import ./load_form { LoadForm, Subject }
 
 table promise(priority: Priority) -> Str {
   :essential => "Energy is reserved for these first."
@@ -12,6 +14,7 @@ table promise(priority: Priority) -> Str {
 }
 
 pub view Board() {
+  var editing: Subject? = none
   live columns = Priority.all.map(priority => state.estate.column(priority))
   live board = sortable.board(
     @columns,
@@ -33,10 +36,20 @@ pub view Board() {
             <p class="promise">{promise(priority)}</p>
           </header>
           <sortable.Column board={@board} index={index} label={priority.label} class="cards">
-            view row(load) { <LoadCard load={load}/> }
+            view row(load) {
+              <LoadCard load={load} on.edit={@editing = :existing(load)}/>
+            }
           </sortable.Column>
+          <button
+            class="ghost add"
+            aria-label="Add a load to {priority.label}"
+            on.click={@editing = :new(priority)}
+          >
+            <Icon name={icons.plus}/>"Add a load"
+          </button>
         </div>
       }
     </div>
+    if @editing is some(subject) { <LoadForm subject={subject} on.close={@editing = none}/> }
   </section>
 }

@@ -15,4 +15,17 @@ table kind_icon(kind: Kind) -> icons.Drawing {
   :other    => icons.plug
 }
 
+pub table kind_label(kind: Kind) -> Str {
+  :pump     => "Pump"
+  :lights   => "Outdoor lights"
+  :gate     => "Gate"
+  :homes    => "Homes"
+  :security => "Security"
+  :clinic   => "Medical"
+  :freezer  => "Fridge or freezer"
+  :cooling  => "Air conditioning"
+  :lift     => "Lift"
+  :other    => "Something else"
+}
+
 pub view KindIcon(kind: Kind) { <Icon name={kind_icon(kind)}/> }

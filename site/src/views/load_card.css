@@ -1,15 +1,15 @@
 .load { display: grid; flex: 1; gap: 0.3rem; min-width: 0 }
 
-h4 {
+header {
   display: flex;
   align-items: center;
   gap: 0.45rem;
-  margin: 0;
-  font-size: 0.95rem;
 
-  span { flex: 1; min-width: 0; overflow-wrap: anywhere }
-  :global(svg) { flex: none; width: 1.1rem; height: 1.1rem; color: var(--tone) }
+  > :global(svg) { flex: none; width: 1.1rem; height: 1.1rem; color: var(--tone) }
+  button { margin: -0.25rem -0.3rem -0.25rem 0; color: var(--muted-foreground) }
 }
+
+h4 { flex: 1; min-width: 0; margin: 0; font-size: 0.95rem; overflow-wrap: anywhere }
 
 .facts {
   display: flex;

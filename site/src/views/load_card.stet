@@ -1,11 +1,18 @@
 // One load on the board.
+import icons { Icon }
 import ../rules/load { Load }
 import ../words
 import ./kinds { KindIcon }
 
-pub view LoadCard(load: Load) {
+pub view LoadCard(load: Load, on.edit) {
   <article class="load" id="load-{load.id}">
-    <h4><KindIcon kind={load.kind}/><span>{load.name}</span></h4>
+    <header>
+      <KindIcon kind={load.kind}/>
+      <h4>{load.name}</h4>
+      <button class="ghost icon small" aria-label="Edit {load.name}" on.click={on.edit()}>
+        <Icon name={icons.pencil}/>
+      </button>
+    </header>
     <p class="facts"><span>{words.draw(load)}</span><span>{words.timing(load)}</span></p>
   </article>
 }
