@@ -1,7 +1,9 @@
 // The estate, which is saved in the browser. Every change to it goes through this file.
 import storage
 import ./example { example_estate }
+import ./rules/clock { OutageLength, TimeOfDay }
 import ./rules/load { Load, Priority }
+import ./rules/supply { Millilitres, Percent, Supply }
 
 live store = storage.slot("estate", example_estate())
 
@@ -19,3 +21,15 @@ pub fn add_load(load: Load) {
 pub fn save_load(load: Load) { @store.change(estate => estate.save(load)) }
 
 pub fn remove_load(id: Int) { @store.change(estate => estate.remove(id)) }
+
+pub fn set_start(start: TimeOfDay) { @store.change(estate => estate.outage.start = start) }
+pub fn set_length(length: OutageLength) { @store.change(estate => estate.outage.length = length) }
+pub fn set_fuel(fuel: Millilitres) { @store.change(estate => estate.supply.generator.fuel = fuel) }
+
+pub fn set_charge(charge: Percent) {
+  @store.change(estate => estate.supply.battery.charge = charge)
+}
+
+pub fn set_equipment(name: Str, supply: Supply) {
+  @store.change(estate => (estate.name, estate.supply) = (name, supply))
+}

@@ -1,6 +1,7 @@
 // How the page writes its figures.
 import ./rules/clock { TimeOfDay }
 import ./rules/load { Load }
+import ./rules/supply { Battery, Generator }
 
 // Writes a count of thousandths exactly, with no trailing zeros.
 fn thousandths(count: Int) -> Text {
@@ -13,6 +14,12 @@ fn thousandths(count: Int) -> Text {
 pub fn power(watts: Int) -> Text {
   if watts < 1000 { "{watts} W" } else { "{thousandths(watts)} kW" }
 }
+
+pub fn fuel(millilitres: Int) -> Text { "{tenths(millilitres)} L" }
+pub fn energy(watt_hours: Int) -> Text { "{tenths(watt_hours)} kWh" }
+
+// Fuel and charge are rounded down, so that the page never shows more than there is.
+fn tenths(count: Int) -> Text { thousandths(count - count % 100) }
 
 pub fn hours(slots: Int) -> Text {
   if slots == 1 { "½ h" } else if slots % 2 == 1 { "{slots / 2}½ h" } else { "{slots / 2} h" }
@@ -35,6 +42,19 @@ pub fn timing(load: Load) -> Text {
   }
 }
 
+pub fn generator(generator: Generator) -> Text {
+  if generator.rating == 0 { return "No generator" }
+  (from, until) = (time_of_day(generator.quiet_from), time_of_day(generator.quiet_until))
+  "{power(generator.rating)} generator"
+    + if from == until { "" } else { ", quiet {from} to {until}" }
+}
+
+pub fn battery(battery: Battery) -> Text {
+  if battery.rating == 0 { return "No battery" }
+  "{energy(battery.capacity)} battery, {power(battery.rating)} inverter"
+}
+
 expect [0, 999, 1000, 1050, 12_801].map(power) == ["0 W", "999 W", "1 kW", "1.05 kW", "12.801 kW"]
+expect fuel(12_699) == "12.6 L" and energy(2_000_050) == "2,000 kWh"
 expect [0, 1, 2, 21].map(hours) == ["0 h", "½ h", "1 h", "10½ h"]
 expect time_of_day(0) == "00:00" and time_of_day(47) == "23:30"

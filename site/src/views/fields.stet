@@ -2,14 +2,17 @@
 import ../rules/clock { TimeOfDay }
 import ../words
 
-pub type Hours = Decimal(2)
+pub fn is_half_hours(hours: F64) -> Bool { (hours * 2.0).round() == hours * 2.0 }
 
-pub fn is_half_hours(hours: Hours) -> Bool { hours.units % 50 == 0 }
-pub fn slots_in(hours: Hours) -> Int { hours.units / 50 }
+pub fn slots_in(hours: F64) -> Int { whole(hours * 2.0) }
+pub fn hours_in(slots: Int) -> F64 { F64(slots) / 2.0 }
 
-// The text for a field, such as "4" or "4.5".
-pub fn hours_entry(slots: Int) -> Text {
-  "{slots / 2}" + if slots % 2 == 1 { ".5" } else { "" }
+// People enter kilowatts and litres, and the rules count watts and millilitres.
+pub fn to_thousandths(entry: F64) -> Int { whole(entry * 1000.0) }
+pub fn from_thousandths(count: Int) -> F64 { F64(count) / 1000.0 }
+
+fn whole(number: F64) -> Int {
+  number.round().to_int() else panic("a field's type has no limit")
 }
 
 pub view TimeOptions() {

@@ -5,7 +5,7 @@ import widgets/dialog
 import ../rules/clock { TimeOfDay }
 import ../rules/load { Kind, Load, Priority, max_watts }
 import ../state
-import ./fields { Hours, NumberField, TimeOptions, hours_entry, is_half_hours, slots_in }
+import ./fields { NumberField, TimeOptions, hours_in, is_half_hours, slots_in }
 import ./kinds { kind_label }
 
 pub type Subject = new(Priority) | existing(Load)
@@ -13,8 +13,8 @@ pub type Subject = new(Priority) | existing(Load)
 type Name = Text where not unicode.trim(it).is_empty(), "Give the load a name."
 type EnteredWatts = Int where 1 <= it <= max_watts, "Enter from 1 to 1,000,000 watts."
 
-type DailyHours = Hours
-  where 0.5 <= it <= 24 and is_half_hours(it), "Enter from 0.5 to 24, in half hours."
+type DailyHours = F64
+  where 0.5 <= it <= 24.0 and is_half_hours(it), "Enter from 0.5 to 24, in half hours."
 
 // `start` is none for a load that can wait, whose form has no such field.
 data Entry {
@@ -138,7 +138,7 @@ view Timing(original: Load?) {
       label="Daily hours"
       unit="h"
       name="hours"
-      value={hours_entry(original?.daily_slots else 48)}
+      value={hours_in(original?.daily_slots else 48)}
     />
     if not @can_wait {
       <label>"Starting at" <select name="start" value="{start}"><TimeOptions/></select></label>

@@ -1,0 +1,68 @@
+import json
+import test_tabs { BrowserTab, css, open_tab, role }
+import ../example { example_estate }
+import ../rules/estate { Estate }
+
+with test_tabs
+
+fn saved(tab: BrowserTab) -> Estate {
+  json.try_decode<Estate>(tab.stored(:local, "estate") else "") else example_estate()
+}
+
+fn enter(tab: BrowserTab, field: Str, entry: Str) {
+  tab.type(field, entry)
+  tab.press("enter")
+}
+
+test "the outage, the fuel and the charge are saved as they're entered" {
+  tab = open_tab("/")
+  expect ["Outage lasts", "Fuel in the tank", "Battery charge"].map(field => tab.value(field))
+    == ["24", "35", "90"]
+  tab.type("Grid fails at", "06:30")
+  enter(tab, "Outage lasts", "7.5")
+  enter(tab, "Fuel in the tank", "12.3")
+  enter(tab, "Battery charge", "40")
+  estate = saved(tab)
+  expect (estate.outage.start, estate.outage.length) == (13, 15)
+  expect (estate.supply.generator.fuel, estate.supply.battery.charge) == (12_300, 40)
+}
+
+test "an entry that makes no sense changes nothing" {
+  tab = open_tab("/")
+  enter(
+    tab,
+    each("Outage lasts", "Fuel in the tank", "Battery charge"),
+    each("", "-1", "lots", "100001", "NaN"),
+  )
+  expect saved(tab) == example_estate()
+}
+
+test "each field of the equipment goes where it belongs" {
+  tab = open_tab("/")
+  tab.click("Equipment")
+  tab.type("Estate", "Ikeja Court")
+  tab.type("Generator rating", "6.4")
+  tab.type("Fuel burnt idling", "0.5")
+  tab.type("Fuel for the load", "0.45")
+  tab.type("Quiet from", "22:00")
+  tab.type("Quiet until", "06:00")
+  tab.type("Battery capacity", "9.6")
+  tab.type("Inverter rating", "3.5")
+  tab.click("Save")
+  expect tab.texts(css(".equipment li"))
+    == ["6.4 kW generator, quiet 22:00 to 06:00", "9.6 kWh battery, 3.5 kW inverter"]
+  Estate { name, supply, .. } = saved(tab)
+  expect (name, supply.generator.idle_burn, supply.generator.load_burn) == ("Ikeja Court", 500, 450)
+  expect (supply.generator.fuel, supply.battery.charge) == (35_000, 90)
+}
+
+test "the equipment's form opens with what was saved, and refuses a negative rating" {
+  tab = open_tab("/")
+  tab.click("Equipment")
+  tab.click("Save")
+  tab.click("Equipment")
+  tab.type("Inverter rating", "-2")
+  tab.click("Save")
+  expect tab.has_text(role(:dialog), "Enter from 0 to 1,000 kW.")
+  expect saved(tab) == example_estate()
+}
