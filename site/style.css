@@ -14,6 +14,7 @@
   --paper: light-dark(#f6f3ee, #151412);
   --panel: light-dark(#fff, #211f1c);
   --track: light-dark(#ebe7e0, #35322d);
+  --hatch: repeating-linear-gradient(135deg, var(--missed) 0 1.5px, transparent 1.5px 4px);
 }
 
 html, body { background: var(--paper) }

@@ -1,7 +1,9 @@
 // How the page writes its figures.
 import ./rules/clock { TimeOfDay }
 import ./rules/load { Load }
+import ./rules/rota { Reason }
 import ./rules/supply { Battery, Generator }
+import ./rules/track { Track }
 
 // Writes a count of thousandths exactly, with no trailing zeros.
 fn thousandths(count: Int) -> Text {
@@ -40,6 +42,20 @@ pub fn timing(load: Load) -> Text {
     :from(start) =>
       "{time_of_day(start)} to {time_of_day(clock.time_after(start, load.daily_slots))}"
   }
+}
+
+pub table shortage(reason: Reason) -> Str {
+  :no_energy   => "no energy to spare"
+  :no_room     => "over the rating"
+  :quiet_hours => "quiet hours"
+}
+
+pub fn fate(track: Track) -> Text {
+  if track.main_reason() is some(reason) {
+    return "{hours(track.ran())} of {hours(track.wanted())}: {shortage(reason)}"
+  }
+
+  if track.ran() == 0 { "Not due in this outage" } else { "Gets all {hours(track.ran())}" }
 }
 
 pub fn generator(generator: Generator) -> Text {

@@ -36,3 +36,22 @@ test "the keys move a load, and Escape puts it back" {
   for key in ["space", "right", "escape"] { tab.press_in("Move Load 1", key) }
   expect names_in(tab, "essential") == ["Load 2", "Load 1"]
 }
+
+test "a card shows when its load runs, and why it goes short" {
+  loads = [
+    a_load(1, 1000),
+    a_load(2, 1000, priority: :important),
+    a_load(3, 9500, priority: :comfort),
+    a_load(4, 10, priority: :comfort, daily_slots: 2, timing: :from(30)),
+    a_load(5, 10, priority: :off),
+  ]
+  tab = open_estate(an_estate(loads, a_supply(litres: 11), 8))
+  expect tab.texts(css(".fate")) == [
+    "Gets all 4 h",
+    "1½ h of 4 h: no energy to spare",
+    "0 h of 4 h: over the rating",
+    "Not due in this outage",
+  ]
+  expect tab.attribute(css("#load-2 .ran"), "style") == "left: 0%; width: 37.5%;"
+  expect tab.attribute(css("#load-2 .missed"), "style") == "left: 37.5%; width: 62.5%;"
+}

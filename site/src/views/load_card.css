@@ -20,3 +20,6 @@ h4 { flex: 1; min-width: 0; margin: 0; font-size: 0.95rem; overflow-wrap: anywhe
   color: var(--muted-foreground);
   font-size: 0.78rem;
 }
+
+.fate { margin: 0; color: var(--muted-foreground); font-size: 0.78rem }
+.short { color: var(--missed); font-weight: 600 }

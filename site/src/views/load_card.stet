@@ -1,8 +1,10 @@
 // One load on the board.
 import icons { Icon }
+import ../outlook
 import ../rules/load { Load }
 import ../words
 import ./kinds { KindIcon }
+import ./strip { Strip }
 
 pub view LoadCard(load: Load, on.edit) {
   <article class="load" id="load-{load.id}">
@@ -14,5 +16,9 @@ pub view LoadCard(load: Load, on.edit) {
       </button>
     </header>
     <p class="facts"><span>{words.draw(load)}</span><span>{words.timing(load)}</span></p>
+    if load.priority is not :off and outlook.track_by_id.get(load.id) is some(track) {
+      <Strip track={track}/>
+      <p class="fate" class.short={track.main_reason() is not none}>{words.fate(track)}</p>
+    }
   </article>
 }
