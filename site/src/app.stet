@@ -1,9 +1,11 @@
 import ./views/board { Board }
 import ./views/conditions { Conditions }
+import ./views/verdict { Verdict }
 
 view Page() {
   <main class="page">
     <h1>"Backup Power Priority Board"</h1>
+    <Verdict/>
     <Conditions/>
     <Board/>
   </main>

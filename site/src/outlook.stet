@@ -1,4 +1,5 @@
 // All that's worked out from the estate. None of it is stored.
+import ./rules/endurance { endurance }
 import ./rules/load { Priority }
 import ./rules/plan { plan_for }
 import ./rules/track { Track }
@@ -11,3 +12,10 @@ pub live tracks =
   Priority.all.flat_map(priority => state.estate.column(priority)).map(load => Track(@plan, load))
 
 pub live track_by_id = Map.of(@tracks, track => (track.load.id, track))
+
+// How long a column and those to its left could be carried.
+pub data Reach { through: Priority, slots: Size }
+
+pub live reaches = [Priority.essential, :important, :comfort].map(through => {
+  Reach { through, slots: endurance(state.estate, through) }
+})

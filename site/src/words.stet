@@ -1,6 +1,7 @@
 // How the page writes its figures.
 import ./rules/clock { TimeOfDay }
-import ./rules/load { Load }
+import ./rules/estate { Outage }
+import ./rules/load { Load, Priority }
 import ./rules/rota { Reason }
 import ./rules/supply { Battery, Generator }
 import ./rules/track { Track }
@@ -31,6 +32,23 @@ pub fn time_of_day(time: TimeOfDay) -> Text {
   "{(time / 2).zero_pad(2)}:{(time % 2 * 30).zero_pad(2)}"
 }
 
+// When a slot of the outage begins. The day on which the grid fails is day 1.
+pub fn moment(outage: Outage, at: Size) -> Text {
+  day = (outage.start + at) / clock.slots_per_day + 1
+  time_of_day(clock.time_after(outage.start, at)) + if day == 1 { "" } else { " on day {day}" }
+}
+
+pub fn endurance(slots: Size) -> Text {
+  if slots == clock.longest_outage { "7 days+" } else { hours(slots) }
+}
+
+// A column, with those to its left.
+pub table carried(through: Priority) -> Str {
+  :essential       => "Essential alone"
+  :important       => "Essential and Important"
+  :comfort or :off => "All three columns"
+}
+
 pub fn draw(load: Load) -> Text {
   power(load.watts) + if load.kick() > 0 { ", surge {power(load.surge)}" } else { "" }
 }
@@ -55,7 +73,8 @@ pub fn fate(track: Track) -> Text {
     return "{hours(track.ran())} of {hours(track.wanted())}: {shortage(reason)}"
   }
 
-  if track.ran() == 0 { "Not due in this outage" } else { "Gets all {hours(track.ran())}" }
+  if track.ran() > 0 { return "Gets all {hours(track.ran())}" }
+  if track.load.timing is :can_wait { "Waits for the grid" } else { "Not due in this outage" }
 }
 
 pub fn generator(generator: Generator) -> Text {

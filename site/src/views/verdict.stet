@@ -1,0 +1,108 @@
+// The answer that the caretaker came for: whether the essentials last, and how far the supply goes.
+import icons { Icon }
+import ../outlook
+import ../rules/plan { Plan }
+import ../rules/rota { Miss }
+import ../rules/track { Track }
+import ../state
+import ../words
+import ./strip { percent }
+
+type Mood = calm | good | bad
+data Finding { mood: Mood, headline: Text, detail: Text }
+
+fn finding(plan: Plan, essentials: [Track]) -> Finding {
+  crowded = plan.first_essential_miss(:no_room)
+  if plan.first_essential_miss(:no_energy) is some(stop) { return running_out(plan, stop, crowded) }
+  if crowded is some(miss) {
+    return Finding {
+      mood: :bad,
+      headline: "Not every essential can run",
+      detail: "{no_room(plan, miss)} Demote an essential, or change its hours.",
+    }
+  }
+
+  if essentials.is_empty() {
+    return Finding {
+      mood: :calm,
+      headline: "Nothing is essential yet",
+      detail: "Put the loads that mustn't stop in the Essential column, and energy will be reserved for them.",
+    }
+  }
+
+  Finding {
+    mood: :good,
+    headline: "The essentials last the whole {words.hours(plan.outage.length)}",
+    detail: left_waiting(essentials) + shortfall(plan),
+  }
+}
+
+fn running_out(plan: Plan, stop: Miss, crowded: Miss?) -> Finding {
+  when = "{stop.load.name} goes first, {words.hours(stop.at)} into the {words.hours(plan.outage.length)} outage."
+  also = if crowded is some(miss) { " {no_room(plan, miss)}" } else { "" }
+  Finding {
+    mood: :bad,
+    headline: "The essentials would stop at {words.moment(plan.outage, stop.at)}",
+    detail: "{when} The other columns stay off, since there's nothing to spare.{also}",
+  }
+}
+
+fn no_room(plan: Plan, miss: Miss) -> Text {
+  "At {words.moment(plan.outage, miss.at)}, starting {miss.load.name} would overload the supply."
+}
+
+// A short outage can end before a load's turn comes. That's no miss, but it shouldn't be a
+// surprise.
+fn left_waiting(essentials: [Track]) -> Text {
+  essentials
+    .filter(track => track.load.timing is :can_wait and track.ran() == 0)
+    .map(track => "{track.load.name} gets no turn before the grid is back. ")
+    .join("")
+}
+
+fn shortfall(plan: Plan) -> Text {
+  first = plan.misses.min_by(miss => miss.at) else return "No other load goes short either."
+  count = Set.of(plan.misses.map(miss => miss.load.id)).size
+  "{count.with_noun("other load goes", "other loads go")} short, starting with {first.load.name} at {words.moment(plan.outage, first.at)}."
+}
+
+pub view Verdict() {
+  live essentials = outlook.tracks.filter(track => track.load.priority is :essential)
+  live found = finding(outlook.plan, @essentials)
+
+  <section class="verdict" data-mood={@found.mood} aria-label="Verdict">
+    <div class="finding" role="status">
+      match @found.mood {
+        :calm => <Icon name={icons.info}/>
+        :good => <Icon name={icons.shield_check}/>
+        :bad => <Icon name={icons.triangle_alert}/>
+      }
+      <div><h2>{@found.headline}</h2><p>{@found.detail}</p></div>
+    </div>
+    <Reach/>
+  </section>
+}
+
+// A bar for each column, against a mark for the length of the outage.
+view Reach() {
+  length = state.estate.outage.length
+  scale = max(length, outlook.reaches.map(reach => reach.slots).max() else 0)
+
+  <figure class="reach">
+    <figcaption>
+      "How long the fuel and battery could carry each. The line is your outage."
+    </figcaption>
+    <dl>
+      for reach in outlook.reaches key reach.through {
+        <div data-tone={reach.through}>
+          <dt>{words.carried(reach.through)}</dt>
+          <dd class="bar" aria-hidden="true">
+            <span style.width="{percent(reach.slots, scale)}%"></span>
+            <i style.left="{percent(length, scale)}%"></i>
+          </dd>
+          <dd class="figure" class.short={reach.slots < length}>{words.endurance(reach.slots)}</dd>
+        </div>
+      }
+    </dl>
+  </figure>
+}

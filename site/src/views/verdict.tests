@@ -1,0 +1,70 @@
+import test_tabs { BrowserTab, css }
+import ../rules/samples { a_load, a_supply, an_estate }
+import ./visits { open_estate }
+
+with test_tabs
+
+fn verdict(tab: BrowserTab) -> List<Text> { tab.texts(css(".finding h2, .finding p")) }
+
+// Each load burns a litre a slot, from 22:00.
+fn open_with_litres(litres: Int) -> BrowserTab {
+  loads = [
+    a_load(1, 1000),
+    a_load(2, 1000, priority: :important),
+    a_load(3, 1000, priority: :comfort),
+  ]
+  var estate = an_estate(loads, a_supply(litres: litres), 8)
+  estate.outage.start = 44
+  open_estate(estate)
+}
+
+test "with fuel for everything, nothing goes short" {
+  expect verdict(open_with_litres(24))
+    == ["The essentials last the whole 4 h", "No other load goes short either."]
+}
+
+test "with fuel for just the essentials, they last" {
+  expect verdict(open_with_litres(8)) == [
+    "The essentials last the whole 4 h",
+    "2 other loads go short, starting with Load 2 at 22:00.",
+  ]
+  expect verdict(open_with_litres(21))[1]
+    == "1 other load goes short, starting with Load 3 at 00:30 on day 2."
+}
+
+test "a litre less, and the page says when they stop" {
+  tab = open_with_litres(8)
+  tab.type("Fuel in the tank", "7")
+  tab.press("enter")
+  expect verdict(tab) == [
+    "The essentials would stop at 01:30 on day 2",
+    "Load 1 goes first, 3½ h into the 4 h outage. The other columns stay off, since there's nothing to spare.",
+  ]
+}
+
+test "an essential that can't be started is never called safe" {
+  pump = a_load(2, 3000, surge: 12_000, daily_slots: 2, timing: :from(3))
+  expect verdict(open_estate(an_estate([a_load(1, 10), pump], a_supply(), 8))) == [
+    "Not every essential can run",
+    "At 01:30, starting Load 2 would overload the supply. Demote an essential, or change its hours.",
+  ]
+}
+
+test "an essential whose turn never comes is mentioned" {
+  pump = a_load(2, 6000, daily_slots: 4, timing: :can_wait)
+  tab = open_estate(an_estate([a_load(1, 6000), pump], a_supply(), 8))
+  expect verdict(tab)[1].starts_with("Load 2 gets no turn before the grid is back.")
+  expect tab.texts(css("#load-2 .fate")) == ["Waits for the grid"]
+}
+
+test "an empty board says what to do" {
+  expect verdict(open_estate(an_estate([], a_supply(), 8)))[0] == "Nothing is essential yet"
+}
+
+test "the bars show how long each column could be carried, against the outage" {
+  tab = open_with_litres(16)
+  expect tab.texts(css(".reach .figure")) == ["8 h", "4 h", "2½ h"]
+  expect tab.texts(css(".reach .short")) == ["2½ h"]
+  expect tab.attribute(css(".reach [data-tone=comfort] span"), "style") == "width: 31.25%;"
+  expect tab.attribute(css(".reach [data-tone=comfort] i"), "style") == "left: 50%;"
+}
