@@ -1,5 +1,7 @@
+import widgets/tooltips
 import ./views/board { Board }
 import ./views/conditions { Conditions }
+import ./views/demotions { Demotions }
 import ./views/verdict { Verdict }
 
 view Page() {
@@ -8,5 +10,7 @@ view Page() {
     <Verdict/>
     <Conditions/>
     <Board/>
+    <Demotions/>
+    <tooltips.Tooltips/>
   </main>
 }

@@ -1,5 +1,5 @@
 // All that's worked out from the estate. None of it is stored.
-import ./rules/endurance { endurance }
+import ./rules/endurance { demotions_from, endurance }
 import ./rules/load { Priority }
 import ./rules/plan { plan_for }
 import ./rules/track { Track }
@@ -19,3 +19,6 @@ pub data Reach { through: Priority, slots: Size }
 pub live reaches = [Priority.essential, :important, :comfort].map(through => {
   Reach { through, slots: endurance(state.estate, through) }
 })
+
+pub live demotions = Priority.all.flat_map(priority => demotions_from(state.estate, priority))
+pub live demotion_by_id = Map.of(@demotions, demotion => (demotion.load.id, demotion))

@@ -1,5 +1,6 @@
 // How the page writes its figures.
 import ./rules/clock { TimeOfDay }
+import ./rules/endurance { Demotion }
 import ./rules/estate { Outage }
 import ./rules/load { Load, Priority }
 import ./rules/rota { Reason }
@@ -40,6 +41,17 @@ pub fn moment(outage: Outage, at: Size) -> Text {
 
 pub fn endurance(slots: Size) -> Text {
   if slots == clock.longest_outage { "7 days+" } else { hours(slots) }
+}
+
+// The board looks only a week ahead, so a change across that line is known only in part.
+pub fn gain(demotion: Demotion) -> Text {
+  (gain, week) = (demotion.gain(), clock.longest_outage)
+  if gain == 0 {
+    return if demotion.before == week { "no need" } else { "under ½ h" }
+  }
+
+  amount = if gain > 0 { "+{hours(gain)}" } else { "−{hours(-gain)}" }
+  if demotion.before == week or demotion.after == week { "{amount} or more" } else { amount }
 }
 
 // A column, with those to its left.

@@ -31,7 +31,7 @@ pub data Demotion { load: Load, to: Priority, before: Size, after: Size }
 pub fn Demotion.gain(self) -> Int { @after - @before }
 
 // What moving each of a column's loads one column to the right would do.
-pub fn demotions(estate: Estate, priority: Priority) -> List<Demotion> {
+pub fn demotions_from(estate: Estate, priority: Priority) -> List<Demotion> {
   to = demoted(priority) else return []
   before = endurance(estate, priority)
   estate.column(priority).map(load => {

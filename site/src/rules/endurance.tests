@@ -17,7 +17,8 @@ test "each column is counted with those to its left" {
 }
 
 test "a demotion buys time for the column that the load leaves" {
-  gains = Priority.all.flat_map(it => demotions(board(), it)).map(it => (it.load.id, it.gain()))
+  gains =
+    Priority.all.flat_map(it => demotions_from(board(), it)).map(it => (it.load.id, it.gain()))
   expect gains == [(1, 10), (2, 40), (3, 10), (4, 4)]
 }
 

@@ -24,3 +24,4 @@ h3 { margin: 0; color: var(--tone); font-size: 1.05rem }
 /* The list fills its column, so that there's always somewhere to drop a card. */
 .cards { flex: 1; min-height: 4rem }
 .add { color: var(--muted-foreground) }
+.cards > :global(li) { padding-block: 0.55rem }

@@ -26,7 +26,9 @@ pub view Board() {
   <section aria-labelledby="board-title">
     <div class="section-head">
       <h2 id="board-title">"Priority board"</h2>
-      <p>"Drag each load to its column. Higher in a column goes first."</p>
+      <p>
+        "Drag each load to its column. Higher in a column goes first, and each arrow shows the time that a demotion would buy."
+      </p>
     </div>
     <div class="board">
       for index, priority in Priority.all key priority {

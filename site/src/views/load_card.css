@@ -23,3 +23,20 @@ h4 { flex: 1; min-width: 0; margin: 0; font-size: 0.95rem; overflow-wrap: anywhe
 
 .fate { margin: 0; color: var(--muted-foreground); font-size: 0.78rem }
 .short { color: var(--missed); font-weight: 600 }
+
+footer { display: flex; align-items: center; justify-content: space-between; gap: 0.5rem }
+
+.demote {
+  flex: none;
+  gap: 0.2rem;
+  min-height: 1.5rem;
+  padding: 0 0.35rem 0 0.55rem;
+  border-radius: 1rem;
+  background: color-mix(in oklab, var(--tone) 11%, transparent);
+  color: var(--tone);
+  font-size: 0.78rem;
+  font-weight: 700;
+
+  &:hover { background: color-mix(in oklab, var(--tone) 22%, transparent) }
+  :global(svg) { width: 0.85rem; height: 0.85rem }
+}

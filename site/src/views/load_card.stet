@@ -1,7 +1,9 @@
 // One load on the board.
 import icons { Icon }
 import ../outlook
+import ../rules/endurance { Demotion }
 import ../rules/load { Load }
+import ../state
 import ../words
 import ./kinds { KindIcon }
 import ./strip { Strip }
@@ -18,7 +20,23 @@ pub view LoadCard(load: Load, on.edit) {
     <p class="facts"><span>{words.draw(load)}</span><span>{words.timing(load)}</span></p>
     if load.priority is not :off and outlook.track_by_id.get(load.id) is some(track) {
       <Strip track={track}/>
-      <p class="fate" class.short={track.main_reason() is not none}>{words.fate(track)}</p>
+      <footer>
+        <p class="fate" class.short={track.main_reason() is not none}>{words.fate(track)}</p>
+        if outlook.demotion_by_id.get(load.id) is some(demotion) { <Demote demotion={demotion}/> }
+      </footer>
     }
   </article>
+}
+
+view Demote(demotion: Demotion) {
+  Demotion { load, to, before, after } = demotion
+
+  <button
+    class="small demote"
+    aria-label="Demote {load.name} to {to.label}: {words.gain(demotion)}"
+    data-tip="Move to {to.label}. {words.carried(load.priority)}: {words.endurance(after)} instead of {words.endurance(before)}."
+    on.click={state.move_load(load.id, to, none)}
+  >
+    {words.gain(demotion)}<Icon name={icons.arrow_right}/>
+  </button>
 }

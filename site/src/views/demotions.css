@@ -1,0 +1,2 @@
+.demotions { background: var(--panel) }
+.move { color: var(--tone) }

@@ -1,0 +1,79 @@
+// Every demotion in one table, with the best buy first.
+import fields
+import extra/data_table
+import ../outlook
+import ../rules/endurance { Demotion }
+import ../state
+import ../words
+
+// What the table sorts by. Its cells are drawn from the demotion that has this id.
+data Row { id: Int, name: Text, column: Int, before: Int, after: Int, gain: Int }
+Row is fields.Fields
+
+fn Row.new(demotion: Demotion) -> Row {
+  Demotion { load, before, after, .. } = demotion
+  Row {
+    id: load.id,
+    name: load.name,
+    column: Int(load.priority),
+    before,
+    after,
+    gain: demotion.gain(),
+  }
+}
+
+pub view Demotions() {
+  live columns = [
+    data_table.column("name", "Load"),
+    data_table.column("column", "Move"),
+    data_table.column("before", "Column lasts"),
+    data_table.column("after", "Would last"),
+    data_table.column("gain", "Buys"),
+    data_table.actions_column("Demote", width: 112),
+  ]
+  live rows = outlook.demotions.map(demotion => Row(demotion))
+  live table = data_table.table(@rows, row => "{row.id}", @columns, default_sort: "-gain")
+
+  <section id="demotions" aria-labelledby="demotions-title">
+    <div class="section-head">
+      <h2 id="demotions-title">"What each demotion buys"</h2>
+      <p>
+        "How much longer the supply could carry the column that a load leaves, with those to its left."
+      </p>
+    </div>
+    <data_table.Table
+      table={@table}
+      label="Demotions"
+      empty="There's nothing left to demote."
+      class="demotions"
+    >
+      view cell(row, field) {
+        if outlook.demotion_by_id.get(row.id) is some(demotion) {
+          <Cell demotion={demotion} field={field}/>
+        }
+      }
+    </data_table.Table>
+    if @rows.size > 10 { <data_table.Footer table={@table}/> }
+  </section>
+}
+
+view Cell(demotion: Demotion, field: Str) {
+  Demotion { load, to, before, after } = demotion
+
+  match field {
+    "name" => "{load.name}"
+    "column" => <span class="move" data-tone={load.priority}>
+      "{load.priority.label} → {to.label}"
+    </span>
+    "before" => "{words.endurance(before)}"
+    "after" => "{words.endurance(after)}"
+    "gain" => <strong>{words.gain(demotion)}</strong>
+    else => <button
+      class="small"
+      aria-label="Demote {load.name}"
+      on.click={state.move_load(load.id, to, none)}
+    >
+      "Demote"
+    </button>
+  }
+}

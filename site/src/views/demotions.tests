@@ -1,0 +1,48 @@
+import test_tabs { BrowserTab, css }
+import ../rules/samples { a_load, a_supply, an_estate }
+import ./visits { names_in, open_estate }
+
+with test_tabs
+
+// The tank holds 61 slots of a kilowatt.
+fn open_board() -> BrowserTab {
+  loads = [
+    a_load(1, 1000),
+    a_load(2, 2000),
+    a_load(3, 3000, priority: :important),
+    a_load(4, 1, priority: :comfort),
+    a_load(5, 5000, priority: :off),
+  ]
+  open_estate(an_estate(loads, a_supply(litres: 61), 4))
+}
+
+test "each card but those that are off shows what its demotion buys" {
+  expect open_board().texts(css(".demote")) == ["+5 h", "+20½ h", "+5 h", "under ½ h"]
+}
+
+test "a demotion buys just what it promised" {
+  tab = open_board()
+  expect tab.texts(css(".reach .figure"))[0] == "10 h"
+  tab.click("Demote Load 2 to Important: +20½ h")
+  expect tab.texts(css(".reach .figure"))[0] == "30½ h"
+  expect names_in(tab, "important") == ["Load 3", "Load 2"]
+}
+
+test "the table has the best buy first, and demotes too" {
+  tab = open_board()
+  expect tab.texts(css(".demotions td"))[..6]
+    == ["Load 2", "Essential → Important", "10 h", "30½ h", "+20½ h", "Demote"]
+  tab.click("Demote Load 4")
+  expect names_in(tab, "off") == ["Load 5", "Load 4"]
+}
+
+test "a gain that goes past the week is shown as a least amount" {
+  loads = [a_load(1, 1), a_load(2, 2000, priority: :important)]
+  tab = open_estate(an_estate(loads, a_supply(litres: 21), 4))
+  expect tab.texts(css(".demote")) == ["no need", "+163 h or more"]
+}
+
+test "a demotion that lets in a hungrier load shows as a loss" {
+  tab = open_estate(an_estate([a_load(1, 3000), a_load(2, 9000)], a_supply(litres: 18), 4))
+  expect tab.texts(css(".demote"))[0] == "−2 h"
+}
