@@ -55,3 +55,10 @@ html, body { background: var(--paper) }
 }
 
 small:empty { display: none }
+
+@media print {
+  html, body { background: none }
+  .page { display: block; padding: 0 }
+  .page > * { margin-bottom: 1rem }
+  .screen-only { display: none !important }
+}

@@ -2,6 +2,7 @@ import widgets/tooltips
 import ./views/board { Board }
 import ./views/conditions { Conditions }
 import ./views/demotions { Demotions }
+import ./views/switching_list { SwitchingList }
 import ./views/verdict { Verdict }
 
 view Page() {
@@ -11,6 +12,7 @@ view Page() {
     <Conditions/>
     <Board/>
     <Demotions/>
+    <SwitchingList/>
     <tooltips.Tooltips/>
   </main>
 }

@@ -2,10 +2,12 @@
 import ./rules/endurance { demotions_from, endurance }
 import ./rules/load { Priority }
 import ./rules/plan { plan_for }
+import ./rules/switching { switchings_for }
 import ./rules/track { Track }
 import ./state
 
 pub live plan = plan_for(state.estate)
+pub live switchings = switchings_for(@plan.schedule)
 
 // A track for each load, in the board's order.
 pub live tracks =

@@ -4,7 +4,7 @@ import ./rules/endurance { Demotion }
 import ./rules/estate { Outage }
 import ./rules/load { Load, Priority }
 import ./rules/rota { Reason }
-import ./rules/supply { Battery, Generator }
+import ./rules/supply { Battery, Generator, Source }
 import ./rules/track { Track }
 
 // Writes a count of thousandths exactly, with no trailing zeros.
@@ -87,6 +87,15 @@ pub fn fate(track: Track) -> Text {
 
   if track.ran() > 0 { return "Gets all {hours(track.ran())}" }
   if track.load.timing is :can_wait { "Waits for the grid" } else { "Not due in this outage" }
+}
+
+pub table changeover(from: Source?, to: Source?) -> Str? {
+  none or :battery | :generator => "Start the generator, and change over to it."
+  none             | :battery   => "Change over to the battery."
+  :generator       | :battery   => "Change over to the battery, and stop the generator."
+  :generator       | none       => "Stop the generator."
+  :battery         | none       => "Switch the inverter off."
+  _                | _          => none
 }
 
 pub fn generator(generator: Generator) -> Text {

@@ -30,7 +30,7 @@ pub spec fn leads_safely(switching: Switching, before: Slot, after: Slot, rating
 }
 
 // A switching for every slot, including those in which there's nothing to do.
-pub fn switchings(schedule: Schedule) -> List<Switching> {
+pub fn switchings_for(schedule: Schedule) -> List<Switching> {
   // The first rule of the board, for the list that the caretaker follows.
   claim result.size == schedule.slots.size
   claim every at, slot in schedule.slots {

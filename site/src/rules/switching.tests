@@ -3,7 +3,7 @@ import ./samples { Sample, a_load, a_supply, an_estate, ids }
 import ./clock
 
 fn needed(loads: [Load], supply: supply.Supply, length: clock.OutageLength) -> List<Switching> {
-  switchings(plan_for(an_estate(loads, supply, length)).schedule).filter(it => it.is_needed())
+  switchings_for(plan_for(an_estate(loads, supply, length)).schedule).filter(it => it.is_needed())
 }
 
 fn steps(switching: Switching) -> (Size, List<Int>, List<Int>) {
@@ -34,7 +34,7 @@ test "everything is restarted after a changeover" {
 }
 
 test "a load is never paused just for one in a lower column" (sample: Sample) {
-  for switching in switchings(plan_for(sample.estate()).schedule) {
+  for switching in switchings_for(plan_for(sample.estate()).schedule) {
     if switching.from != switching.to { continue }
     new_loads = switching.starts.filter(load => not switching.stops.has(load))
     for paused in switching.stops.filter(load => switching.starts.has(load)) {

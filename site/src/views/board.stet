@@ -23,7 +23,7 @@ pub view Board() {
     on.move: state.move_load(value.id, Priority.all[value.to.list], value.before),
   )
 
-  <section aria-labelledby="board-title">
+  <section id="board" class="screen-only" aria-labelledby="board-title">
     <div class="section-head">
       <h2 id="board-title">"Priority board"</h2>
       <p>

@@ -34,7 +34,7 @@ pub view Demotions() {
   live rows = outlook.demotions.map(demotion => Row(demotion))
   live table = data_table.table(@rows, row => "{row.id}", @columns, default_sort: "-gain")
 
-  <section id="demotions" aria-labelledby="demotions-title">
+  <section id="demotions" class="screen-only" aria-labelledby="demotions-title">
     <div class="section-head">
       <h2 id="demotions-title">"What each demotion buys"</h2>
       <p>

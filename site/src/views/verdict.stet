@@ -88,7 +88,7 @@ view Reach() {
   length = state.estate.outage.length
   scale = max(length, outlook.reaches.map(reach => reach.slots).max() else 0)
 
-  <figure class="reach">
+  <figure class="reach screen-only">
     <figcaption>
       "How long the fuel and battery could carry each. The line is your outage."
     </figcaption>

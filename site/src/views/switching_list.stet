@@ -1,0 +1,86 @@
+// The sheet for the switch room. It's all that's printed, apart from the heading and the verdict.
+import icons { Icon }
+import ../outlook
+import ../rules/estate { Estate }
+import ../rules/load { Load }
+import ../rules/switching { Switching }
+import ../state
+import ../words
+import ./strip { percent }
+
+pub view SwitchingList() {
+  outage = outlook.plan.outage
+
+  <section id="switching" aria-labelledby="switching-title">
+    <div class="section-head">
+      <h2 id="switching-title">"Switching list"</h2>
+      <p>"Keep to the order, and let each motor get up to speed before you start the next."</p>
+      <button class="print screen-only" on.click={Window.print()}>
+        <Icon name={icons.printer}/>"Print"
+      </button>
+    </div>
+    <p class="basis">{basis(state.estate)}</p>
+    <div class="sheet">
+      for switching in outlook.switchings key switching.at {
+        if switching.at == 0 or switching.is_needed() {
+          <article id="switching-{switching.at}">
+            <h3>{words.moment(outage, switching.at)}</h3>
+            <Steps switching={switching}/>
+          </article>
+        }
+      }
+      <article id="switching-end">
+        <h3>{words.moment(outage, outage.length)}</h3>
+        <p>
+          "The grid is due back. If it's still out, plan again with the fuel and charge that are left."
+        </p>
+      </article>
+    </div>
+  </section>
+}
+
+// A printed list is only good for the conditions that it was made for.
+fn basis(estate: Estate) -> Text {
+  Estate { supply, outage, .. } = estate
+  "For {words.hours(outage.length)} from {words.time_of_day(outage.start)}, with {words.fuel(supply.generator.fuel)} of fuel and {words.energy(supply.stock(:battery))} in the battery."
+}
+
+view Steps(switching: Switching) {
+  <ol>
+    if switching.at == 0 { <li class="stop">"Switch every load off."</li> }
+    if not switching.stops.is_empty() { <li class="stop">{stopping(switching)}</li> }
+    if words.changeover(switching.from, switching.to) is some(instruction) {
+      <li class="changeover" data-tone={switching.to}>{instruction}</li>
+    }
+    for index, load in switching.starts {
+      <Start load={load} running={switching.watts_before(index)} rating={switching.rating}/>
+    }
+  </ol>
+}
+
+fn stopping(switching: Switching) -> Text {
+  if switching.from != switching.to { return "Switch every load off." }
+  names = switching.stops.map(load => {
+    if switching.starts.has(load) { "{load.name} (for a moment)" } else { load.name }
+  })
+
+  "Switch off {names.join(", ")}."
+}
+
+view Start(load: Load, running: Int, rating: Int) {
+  peak = running + load.surge
+
+  <li class="start" data-tone={load.priority}>
+    <span class="what">"Switch on " <b>{load.name}</b></span>
+    <span
+      class="peak"
+      data-tip="{words.power(running)} running, and {words.power(load.surge)} to start"
+    >
+      "peak {words.power(peak)} of {words.power(rating)}"
+    </span>
+    <span class="meter" aria-hidden="true">
+      <span class="running" style.width="{percent(running, rating)}%"></span>
+      <span class="surge" style.width="{percent(load.surge, rating)}%"></span>
+    </span>
+  </li>
+}

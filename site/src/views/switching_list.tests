@@ -1,0 +1,78 @@
+import test_tabs { BrowserTab, css, open_tab }
+import ../rules/samples { a_load, a_supply, an_estate }
+import ./visits { open_estate }
+
+with test_tabs
+
+fn steps(tab: BrowserTab, at: Int) -> List<Text> {
+  tab.texts(css("#switching-{at} :is(.stop, .changeover, .what, .peak)"))
+}
+
+// Quiet hours put the last of the four slots on the battery.
+fn open_outage() -> BrowserTab {
+  loads = [
+    a_load(1, 1000),
+    a_load(2, 500, surge: 2500),
+    a_load(3, 1000, surge: 8000, priority: :important, daily_slots: 1, timing: :from(47)),
+    a_load(4, 2000, priority: :comfort, daily_slots: 2, timing: :from(46)),
+  ]
+  var estate = an_estate(loads, a_supply(litres: 20, inverter: 3000, watt_hours: 900), 4)
+  estate.outage.start = 46
+  (estate.supply.generator.quiet_from, estate.supply.generator.quiet_until) = (1, 10)
+  open_estate(estate)
+}
+
+test "the list has a heading for each time that there's something to do" {
+  tab = open_outage()
+  expect tab.texts(css("#switching h3"))
+    == ["23:00", "23:30", "00:00 on day 2", "00:30 on day 2", "01:00 on day 2"]
+  expect tab.texts(css(".basis"))
+    == ["For 2 h from 23:00, with 20 L of fuel and 0.9 kWh in the battery."]
+}
+
+test "the motor starts first, and each start shows its peak" {
+  expect steps(open_outage(), 0) == [
+    "Switch every load off.",
+    "Start the generator, and change over to it.",
+    "Switch on Load 2",
+    "peak 2.5 kW of 10 kW",
+    "Switch on Load 1",
+    "peak 1.5 kW of 10 kW",
+    "Switch on Load 4",
+    "peak 3.5 kW of 10 kW",
+  ]
+}
+
+test "a pause for a surge is told apart from a stop" {
+  tab = open_outage()
+  expect steps(tab, 1) == [
+    "Switch off Load 4 (for a moment).",
+    "Switch on Load 3",
+    "peak 9.5 kW of 10 kW",
+    "Switch on Load 4",
+    "peak 4.5 kW of 10 kW",
+  ]
+  expect steps(tab, 2) == ["Switch off Load 3, Load 4."]
+}
+
+test "after a changeover, the starts are held to the inverter's rating" {
+  expect steps(open_outage(), 3)[..4] == [
+    "Switch every load off.",
+    "Change over to the battery, and stop the generator.",
+    "Switch on Load 2",
+    "peak 2.5 kW of 3 kW",
+  ]
+}
+
+test "the list stops the generator when the fuel is gone" {
+  tab = open_estate(an_estate([a_load(1, 1000)], a_supply(litres: 2), 4))
+  expect steps(tab, 2) == ["Switch every load off.", "Stop the generator."]
+}
+
+test "a printout has the verdict and the list, and not the board" {
+  tab = open_tab("/")
+  expect tab.is_visible("Priority board")
+  tab.set_printing(true)
+  expect tab.is_visible("The essentials last the whole 24 h") and tab.is_visible("Switching list")
+  expect not tab.is_visible("Priority board") and not tab.is_visible("Print")
+}
