@@ -42,24 +42,13 @@ pub fn usual_source(schedule: Schedule, tick: Tick) -> Source {
   if tick.is_quiet { :battery } else { :generator }
 }
 
-// How free a column is to move a slot off its usual source. One that has just moved is `:keen` to
-// stay moved, or the changeover switch would be thrown every half hour as the fuel ran low.
-pub type Changeover = barred | if_better | keen
-
-pub fn best_offer(
-  schedule: Schedule,
-  tick: Tick,
-  queue: [Demand],
-  changeover: Changeover,
-) -> Offer {
+// The usual source's offer, unless a changeover is allowed and would do better.
+pub fn best_offer(schedule: Schedule, tick: Tick, queue: [Demand], may_change_over: Bool) -> Offer {
   require tick.at < schedule.slots.size
   claim is_sound(result, schedule, tick.at, queue)
 
   usual = offer_from(usual_source(schedule, tick), schedule, tick, queue)
-  if changeover is :barred { return usual }
-  if changeover is :if_better and not usual.meets.has(false) { return usual }
-
+  if not may_change_over or not usual.meets.has(false) { return usual }
   other = offer_from(usual.source.other(), schedule, tick, queue)
-  is_kept = changeover is :keen and not other.added.is_empty()
-  if is_kept or other.meets > usual.meets { other } else { usual }
+  if other.meets > usual.meets { other } else { usual }
 }

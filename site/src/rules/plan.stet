@@ -102,7 +102,12 @@ fn plan_column(
       }
     }
 
-    rota.step(edit schedule, Tick(at, start, schedule.supply.generator))
+    tick = Tick(at, start, schedule.supply.generator)
+    if not tick.is_quiet {
+      schedule.free_fuel(at, rota.fuel_wanted(schedule.supply, tick))
+    }
+
+    rota.step(edit schedule, tick)
   }
 
   rota.misses

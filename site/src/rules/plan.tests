@@ -5,6 +5,10 @@ fn runs(plan: Plan, id: Int) -> Text {
   plan.schedule.slots.map(slot => if slot.has(id) { "#" } else { "." }).join("")
 }
 
+fn sources(plan: Plan) -> Text {
+  plan.schedule.slots.map(slot => slot.source.label.first_bytes(1)).join("")
+}
+
 test "a lower column gets only what the essentials won't need later" {
   loads = [a_load(1, 1000, priority: :comfort), a_load(2, 1000)]
   plan = plan_for(an_estate(loads, a_supply(litres: 8), 6))
@@ -48,8 +52,16 @@ test "a lower column uses the battery once the spare fuel is gone, without flick
   var estate = an_estate(loads, supply, 8)
   estate.supply.generator.fuel = 8 * 900
   plan = plan_for(estate)
-  expect plan.schedule.slots.map(slot => slot.source.label.first_bytes(1)).join("") == "BBBBGGGG"
-  expect (runs(plan, 1), runs(plan, 2), runs(plan, 3)) == ("########", "########", "....###.")
+  expect sources(plan) == "GGGGBBBB"
+  expect (runs(plan, 1), runs(plan, 2), runs(plan, 3)) == ("########", "########", "###.....")
+}
+
+test "the battery takes over the end of the outage, to free fuel for a motor that it can't start" {
+  pump = a_load(2, 2000, surge: 6000, priority: :important, daily_slots: 1, timing: :from(1))
+  plan = plan_for(
+    an_estate([a_load(1, 1000), pump], a_supply(litres: 6, inverter: 2000, watt_hours: 9000), 6)
+  )
+  expect sources(plan) == "GGGGBB" and plan.misses.is_empty()
 }
 
 test "a plan agrees with a plain count of its power, energy and hours" (sample: samples.Sample) {

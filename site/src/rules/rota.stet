@@ -1,9 +1,9 @@
 // Plans one column of the board, a slot at a time, from whatever the schedule has to spare.
 import ./load { Load, Priority }
-import ./offer { Changeover, Offer, best_offer, usual_source }
+import ./offer { Offer, best_offer, usual_source }
 import ./schedule { Schedule }
 import ./starting { with_load }
-import ./supply { Source }
+import ./supply { Source, Supply }
 import ./turns { Demand, Outcome, Tick }
 
 pub type Reason = no_energy | no_room | quiet_hours
@@ -15,7 +15,6 @@ pub type Rota {
   pub readonly priority: Priority,
   pub readonly demands: List<Demand>,
   pub readonly misses: List<Miss> = [],
-  moved_to: Source? = none,
 }
   claim every demand in @demands { demand.load.priority == @priority }
   claim every miss in @misses { miss.load.priority == @priority }
@@ -59,9 +58,10 @@ pub fn Rota.step(edit self, edit schedule: Schedule, tick: Tick) {
     if load.is_set_for(tick.time) { is_accounted_for(load, tick.at, schedule, @misses) }
   }
 
-  usual = usual_source(schedule, tick)
-  changeover = @changeover(usual, tick)
-  offer = best_offer(schedule, tick, turns.queue(@demands, tick), changeover)
+  // Only the essentials may start the generator in quiet hours.
+  is_resting = tick.is_quiet and usual_source(schedule, tick) is :battery
+  may_change_over = @priority is :essential or not is_resting
+  offer = best_offer(schedule, tick, turns.queue(@demands, tick), may_change_over)
 
   for index, edit demand in @demands {
     invariant @loads() == old @loads() and every miss in old @misses { @misses.has(miss) }
@@ -73,23 +73,20 @@ pub fn Rota.step(edit self, edit schedule: Schedule, tick: Tick) {
 
     outcome = outcome_for(demand, offer, schedule, tick)
     if outcome is :missed {
-      reason = reason_for(demand.load, offer, schedule, tick, changeover)
+      reason = reason_for(demand.load, offer, schedule, tick, may_change_over)
       @misses.push(Miss { load: demand.load, at: tick.at, reason })
     }
 
     demand.record(tick, outcome)
   }
 
-  @moved_to = if offer.source == usual { none } else { offer.source }
   if not offer.added.is_empty() { schedule.add(tick.at, offer.source, offer.added) }
 }
 
-// Only the essentials may start the generator in quiet hours, and they always take the better
-// offer.
-fn Rota.changeover(self, usual: Source, tick: Tick) -> Changeover {
-  if @priority is :essential { return :if_better }
-  if tick.is_quiet and usual is :battery { return :barred }
-  if @moved_to == usual.other() and not tick.begins_turn() { :keen } else { :if_better }
+// The fuel that the generator would need for all of this column's loads that are due.
+pub fn Rota.fuel_wanted(self, supply: Supply, tick: Tick) -> Int {
+  due = @demands.filter(demand => demand.is_due(tick))
+  supply.cost(:generator, due.sum(demand => demand.load.watts))
 }
 
 fn outcome_for(demand: Demand, offer: Offer, schedule: Schedule, tick: Tick) -> Outcome {
@@ -112,7 +109,7 @@ fn reason_for(
   offer: Offer,
   schedule: Schedule,
   tick: Tick,
-  changeover: Changeover,
+  may_change_over: Bool,
 ) -> Reason {
   require tick.at < schedule.slots.size
 
@@ -120,6 +117,6 @@ fn reason_for(
   other = offer.source.other()
   if schedule.has_room(tick.at, offer.source, wanted) { return :no_energy }
   if not schedule.has_room(tick.at, other, wanted) { return :no_room }
-  is_only_quiet = changeover is :barred and schedule.has_energy(tick.at, other, wanted)
+  is_only_quiet = not may_change_over and schedule.has_energy(tick.at, other, wanted)
   if is_only_quiet { :quiet_hours } else { :no_energy }
 }

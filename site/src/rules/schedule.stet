@@ -101,3 +101,17 @@ pub fn Schedule.add(edit self, at: Size, source: Source, added: [Load]) {
   @spare_charge += before.cost(@supply, :battery) - after.cost(@supply, :battery)
   @slots[at] = after
 }
+
+// Moves slots that come after `now` to the battery, from the last one back, until this much fuel is
+// spare or the battery can take no more. The generator wastes least when it's busy, so this is
+// better than leaving it to idle for the essentials at the end.
+pub fn Schedule.free_fuel(edit self, now: Size, wanted: Int) {
+  claim @supply == old @supply and @slots.size == old @slots.size
+  claim every at, slot in old @slots { @slots[at].running == slot.running }
+
+  for at in reverse now + 1..@slots.size {
+    if @spare_fuel >= wanted { return }
+    if @slots[at].live_source() != :generator { continue }
+    if @has_energy(at, :battery, []) and @has_room(at, :battery, []) { @add(at, :battery, []) }
+  }
+}
