@@ -27,14 +27,18 @@ html, body { background: var(--paper) }
 [data-tone="generator"] { --tone: var(--generator) }
 [data-tone="battery"] { --tone: var(--battery) }
 
-.page {
+html { scroll-padding-top: 5rem }
+
+.page { max-width: 84rem; margin-inline: auto; padding: 0 clamp(0.75rem, 2.5vw, 2rem) 4rem }
+
+main {
   display: grid;
   grid-template-columns: minmax(0, 1fr);
-  gap: 2rem;
-  max-width: 84rem;
-  margin-inline: auto;
-  padding: 1rem clamp(0.75rem, 2.5vw, 2rem) 4rem;
+  gap: 1.25rem;
+  padding-top: 1.25rem;
 }
+
+main > section:has(> .section-head) { margin-top: 0.75rem }
 
 .section-head {
   display: flex;
@@ -58,7 +62,7 @@ small:empty { display: none }
 
 @media print {
   html, body { background: none }
-  .page { display: block; padding: 0 }
-  .page > * { margin-bottom: 1rem }
+  .page { padding: 0 }
+  main { display: block }
   .screen-only { display: none !important }
 }

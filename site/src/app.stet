@@ -1,18 +1,44 @@
+// A board on which a caretaker ranks an estate's loads, and sees how they'd fare in an outage.
+import widgets/shortcuts
+import widgets/toasts
 import widgets/tooltips
+import ./state
 import ./views/board { Board }
 import ./views/conditions { Conditions }
 import ./views/demotions { Demotions }
 import ./views/switching_list { SwitchingList }
+import ./views/toolbar { Toolbar }
 import ./views/verdict { Verdict }
 
+type Shortcut = undo | redo
+
+const commands = [
+  shortcuts.Command { id: Shortcut.undo, label: "Undo", keys: "mod+z" },
+  shortcuts.Command { id: Shortcut.redo, label: "Redo", keys: "mod+shift+z" },
+]
+
 view Page() {
-  <main class="page">
-    <h1>"Backup Power Priority Board"</h1>
-    <Verdict/>
-    <Conditions/>
-    <Board/>
-    <Demotions/>
-    <SwitchingList/>
+  var listener = shortcuts.Listener()
+
+  <div
+    class="page"
+    on.keydown={
+      shortcut = @listener.press(event, commands) else return
+      match shortcut {
+        :undo => state.undo()
+        :redo => state.redo()
+      }
+    }
+  >
+    <Toolbar/>
+    <main>
+      <Verdict/>
+      <Conditions/>
+      <Board/>
+      <Demotions/>
+      <SwitchingList/>
+    </main>
+    <toasts.ToastList/>
     <tooltips.Tooltips/>
-  </main>
+  </div>
 }

@@ -1,35 +1,73 @@
 // The estate, which is saved in the browser. Every change to it goes through this file.
+import calls
 import storage
+import extra/undo
 import ./example { example_estate }
 import ./rules/clock { OutageLength, TimeOfDay }
+import ./rules/estate { Estate }
 import ./rules/load { Load, Priority }
 import ./rules/supply { Millilitres, Percent, Supply }
 
-live store = storage.slot("estate", example_estate())
+var history = undo.History<Estate>.new(max_steps: 200)
+
+// Undo would erase another tab's work, so it doesn't reach back past that.
+live store = storage.slot("estate", example_estate(), on.outside_change: @history.clear())
 
 pub live estate = @store.value
+pub live is_unreadable = @store.is_unreadable
+pub live can_undo = @history.can_undo()
+pub live can_redo = @history.can_redo()
+
+fn change(make_change: pure fn(edit Estate)) {
+  before = copy @estate
+  @store.change(make_change)
+  if @estate != before { @history.record(before) }
+}
+
+pub fn undo() {
+  var shown = copy @estate
+  if @history.undo(edit shown) { @store.set(shown) }
+}
+
+pub fn redo() {
+  var shown = copy @estate
+  if @history.redo(edit shown) { @store.set(shown) }
+}
+
+// A form sends every field, so it mustn't be saved over something that it never showed.
+fn check_unchanged(is_unchanged: Bool) {
+  if not is_unchanged {
+    fail calls.invalid("This has been changed in another tab. Cancel, and open it again.")
+  }
+}
 
 pub fn move_load(id: Int, to: Priority, before: Int?) {
-  @store.change(estate => estate.move(id, to, before))
+  change(estate => estate.move(id, to, before))
 }
 
 // The id is chosen as the load is saved, since another tab may have added one meanwhile.
 pub fn add_load(load: Load) {
-  @store.change(estate => estate.save(Load { ..load, id: estate.unused_id() }))
+  change(estate => estate.save(Load { ..load, id: estate.unused_id() }))
 }
 
-pub fn save_load(load: Load) { @store.change(estate => estate.save(load)) }
-
-pub fn remove_load(id: Int) { @store.change(estate => estate.remove(id)) }
-
-pub fn set_start(start: TimeOfDay) { @store.change(estate => estate.outage.start = start) }
-pub fn set_length(length: OutageLength) { @store.change(estate => estate.outage.length = length) }
-pub fn set_fuel(fuel: Millilitres) { @store.change(estate => estate.supply.generator.fuel = fuel) }
-
-pub fn set_charge(charge: Percent) {
-  @store.change(estate => estate.supply.battery.charge = charge)
+pub fn save_load(opened: Load, edited: Load) {
+  check_unchanged(@estate.find(opened.id) == opened)
+  change(estate => estate.save(edited))
 }
 
-pub fn set_equipment(name: Str, supply: Supply) {
-  @store.change(estate => (estate.name, estate.supply) = (name, supply))
+pub fn remove_load(opened: Load) {
+  check_unchanged(@estate.find(opened.id) == opened)
+  change(estate => estate.remove(opened.id))
 }
+
+pub fn save_equipment(opened: Estate, name: Str, supply: Supply) {
+  check_unchanged(@estate.name == opened.name and @estate.supply == opened.supply)
+  change(estate => (estate.name, estate.supply) = (name, supply))
+}
+
+pub fn set_start(start: TimeOfDay) { change(estate => estate.outage.start = start) }
+pub fn set_length(length: OutageLength) { change(estate => estate.outage.length = length) }
+pub fn set_fuel(fuel: Millilitres) { change(estate => estate.supply.generator.fuel = fuel) }
+pub fn set_charge(charge: Percent) { change(estate => estate.supply.battery.charge = charge) }
+
+pub fn replace_estate(other: Estate) { change(estate => estate = other) }

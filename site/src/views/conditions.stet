@@ -1,5 +1,6 @@
 // The things that differ from one outage to the next, and a way in to those that don't.
 import icons { Icon }
+import ../rules/estate { Estate }
 import ../rules/supply { Supply }
 import ../state
 import ../words
@@ -13,7 +14,7 @@ type Litres = F64 where 0.0 <= it <= 100_000.0, "Enter from 0 to 100,000 litres.
 type Charge = Int where 0 <= it <= 100, "Enter from 0 to 100."
 
 pub view Conditions() {
-  var is_editing = false
+  var editing: Estate? = none
   live supply = state.estate.supply
   live hours: OutageHours = hours_in(state.estate.outage.length)
   live litres: Litres = from_thousandths(@supply.generator.fuel)
@@ -52,10 +53,10 @@ pub view Conditions() {
     </Measure>
     <div class="equipment">
       <Equipment supply={@supply}/>
-      <button on.click={@is_editing = true}><Icon name={icons.settings_2}/>"Equipment"</button>
+      <button on.click={@editing = state.estate}><Icon name={icons.settings_2}/>"Equipment"</button>
     </div>
-    if @is_editing {
-      <EquipmentForm estate={state.estate} on.close={@is_editing = false}/>
+    if @editing is some(opened) {
+      <EquipmentForm estate={opened} on.close={@editing = none}/>
     }
   </section>
 }

@@ -43,13 +43,15 @@ fn Entry.supply(self, before: Supply) -> Supply {
   }
 }
 
+// `estate` is as it was when the form was opened.
 pub view EquipmentForm(estate: Estate, on.close) {
   fn save(entry: Entry) {
-    state.set_equipment(unicode.trim(entry.name), entry.supply(estate.supply))
+    state.save_equipment(estate, unicode.trim(entry.name), entry.supply(estate.supply))
     on.close()
   }
 
   <dialog.AlertDialog aria-label="Estate and equipment" on.close={on.close()}>
+    // allow(unchecked-edit): `save_equipment` refuses if these have changed since this opened.
     <form on.submit={save(form)}>
       <h2>"Estate and equipment"</h2>
       <label>"Estate" <input name="name" value={estate.name} autocomplete="off"/></label>

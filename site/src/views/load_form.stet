@@ -52,13 +52,14 @@ pub view LoadForm(subject: Subject, on.close) {
   fn save(entry: Entry) {
     match subject {
       :new(_) => state.add_load(entry.load(0))
-      :existing(load) => state.save_load(entry.load(load.id))
+      :existing(load) => state.save_load(load, entry.load(load.id))
     }
 
     on.close()
   }
 
   <dialog.AlertDialog aria-label={@title} on.close={on.close()}>
+    // allow(unchecked-edit): `save_load` refuses if the load has changed since this opened.
     <form on.submit={save(form)}>
       <h2>{@title}</h2>
       <label>
@@ -73,7 +74,7 @@ pub view LoadForm(subject: Subject, on.close) {
             type="button"
             class="ghost danger remove"
             on.click={
-              state.remove_load(load.id)
+              state.remove_load(load)
               on.close()
             }
           >

@@ -1,0 +1,81 @@
+import json
+import test_tabs { BrowserTab, css, open_blank_tab, open_tab, role }
+import ../rules/samples { a_load, a_supply, an_estate }
+import ./visits { names_in, open_estate }
+
+with test_tabs
+
+const small = an_estate([a_load(1, 10), a_load(2, 10)], a_supply(), 4)
+
+fn choose(tab: BrowserTab, item: Str) {
+  tab.click("More")
+  tab.click(item)
+}
+
+fn open_text(tab: BrowserTab, text: Str) {
+  tab.add_file("board.json", "application/json", text.bytes)
+  tab.type(css("input[type=file]"), "board.json")
+}
+
+test "changes are undone and redone, by the buttons or the keys" {
+  tab = open_estate(small)
+  expect tab.is_disabled("Undo")
+  tab.click("Demote Load 1")
+  choose(tab, "Start an empty board")
+  expect tab.count(css(".load")) == 0
+  tab.click("Undo")
+  expect names_in(tab, "important") == ["Load 1"]
+  tab.press("ctrl+z")
+  expect names_in(tab, "essential") == ["Load 1", "Load 2"] and tab.is_disabled("Undo")
+  tab.press("ctrl+shift+z")
+  tab.reload()
+  expect names_in(tab, "important") == ["Load 1"]
+}
+
+test "a board that's saved to a file can be opened again" {
+  tab = open_estate(small)
+  choose(tab, "Save to a file")
+  choose(tab, "Show the example")
+  expect tab.count(css(".load")) == 14
+  open_text(tab, tab.downloads()[0].text())
+  expect tab.stored(:local, "estate") == json.encode(small)
+}
+
+test "a file that isn't a sound board is refused" {
+  (sound, broken) = each(("loads", "roads"), (`"id":2`, `"id":1`), (`"surge":10`, `"surge":9`))
+  tab = open_tab("/")
+  open_text(tab, json.encode(small).replace(sound, broken))
+  expect tab.is_visible("That file isn't a saved board, so nothing has changed.")
+  expect tab.count(css(".load")) == 14
+}
+
+test "a saved board that can't be read is owned up to" {
+  tab = open_blank_tab()
+  tab.store(:local, "estate", "[")
+  tab.visit("/")
+  expect tab.has_text(role(:alert), "couldn't be read")
+}
+
+test "one tab can neither undo nor save over what another has done" {
+  first = open_estate(small)
+  second = open_tab("/")
+  first.click("Demote Load 2")
+  first.click("Edit Load 1")
+  first.type("Name", "Renamed")
+  second.click("Demote Load 1")
+  first.click(each("Save", "Remove"))
+  expect first.screen().contains("This has been changed in another tab.")
+  first.click("Cancel")
+  expect first.is_disabled("Undo") and names_in(first, "important") == ["Load 2", "Load 1"]
+}
+
+test "the equipment isn't saved over another tab's fuel" {
+  first = open_estate(small)
+  second = open_tab("/")
+  first.click("Equipment")
+  second.type("Fuel in the tank", "3")
+  second.press("enter")
+  first.click("Save")
+  expect first.screen().contains("This has been changed in another tab.")
+  expect second.value("Fuel in the tank") == "3"
+}
