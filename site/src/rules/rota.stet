@@ -80,6 +80,7 @@ pub fn Rota.step(edit self, edit schedule: Schedule, tick: Tick) {
     demand.record(tick, outcome)
   }
 
+  prove every load in offer.added { load.priority == @priority }
   if not offer.added.is_empty() { schedule.add(tick.at, offer.source, offer.added) }
 }
 
