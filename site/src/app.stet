@@ -7,6 +7,7 @@ import ./views/board { Board }
 import ./views/conditions { Conditions }
 import ./views/demotions { Demotions }
 import ./views/switching_list { SwitchingList }
+import ./views/timeline { Timeline }
 import ./views/toolbar { Toolbar }
 import ./views/verdict { Verdict }
 
@@ -35,6 +36,7 @@ view Page() {
       <Verdict/>
       <Conditions/>
       <Board/>
+      <Timeline/>
       <Demotions/>
       <SwitchingList/>
     </main>

@@ -1,5 +1,6 @@
 // All that's worked out from the estate. None of it is stored.
 import ./rules/endurance { demotions_from, endurance }
+import ./rules/levels { levels }
 import ./rules/load { Priority }
 import ./rules/plan { plan_for }
 import ./rules/switching { switchings_for }
@@ -8,6 +9,8 @@ import ./state
 
 pub live plan = plan_for(state.estate)
 pub live switchings = switchings_for(@plan.schedule)
+pub live fuel_levels = levels(@plan, :generator)
+pub live charge_levels = levels(@plan, :battery)
 
 // A track for each load, in the board's order.
 pub live tracks =

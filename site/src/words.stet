@@ -22,6 +22,10 @@ pub fn power(watts: Int) -> Text {
 pub fn fuel(millilitres: Int) -> Text { "{tenths(millilitres)} L" }
 pub fn energy(watt_hours: Int) -> Text { "{tenths(watt_hours)} kWh" }
 
+pub fn amount(source: Source, units: Int) -> Text {
+  if source is :generator { fuel(units) } else { energy(units) }
+}
+
 // Fuel and charge are rounded down, so that the page never shows more than there is.
 fn tenths(count: Int) -> Text { thousandths(count - count % 100) }
 
@@ -33,9 +37,9 @@ pub fn time_of_day(time: TimeOfDay) -> Text {
   "{(time / 2).zero_pad(2)}:{(time % 2 * 30).zero_pad(2)}"
 }
 
-// When a slot of the outage begins. The day on which the grid fails is day 1.
+// When a slot of the outage begins.
 pub fn moment(outage: Outage, at: Size) -> Text {
-  day = (outage.start + at) / clock.slots_per_day + 1
+  day = outage.day_of(at)
   time_of_day(clock.time_after(outage.start, at)) + if day == 1 { "" } else { " on day {day}" }
 }
 

@@ -6,6 +6,9 @@ import ./supply { Supply }
 
 pub data Outage { start: TimeOfDay, length: OutageLength }
 
+// The day on which the grid fails is day 1.
+pub fn Outage.day_of(self, at: Size) -> Int { (@start + at) / clock.slots_per_day + 1 }
+
 // Within each column, `loads` is in order from the top.
 pub data Estate { name: Text, supply: Supply, outage: Outage, loads: List<Load> }
   where has_unique_ids(loads)

@@ -35,6 +35,7 @@ pub view Toolbar() {
     <hgroup><h1>"Backup Power Priority Board"</h1><p>{state.estate.name}</p></hgroup>
     <nav class="screen-only" aria-label="Sections">
       <a href="#board">"Board"</a>
+      <a href="#timeline">"Timeline"</a>
       <a href="#demotions">"Demotions"</a>
       <a href="#switching">"Switching list"</a>
     </nav>
