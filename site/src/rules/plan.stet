@@ -102,12 +102,7 @@ fn plan_column(
       }
     }
 
-    tick = Tick(at, start, schedule.supply.generator)
-    if not tick.is_quiet {
-      schedule.free_fuel(at, rota.fuel_wanted(schedule.supply, tick))
-    }
-
-    rota.step(edit schedule, tick)
+    rota.step(edit schedule, Tick(at, start, schedule.supply.generator))
   }
 
   rota.misses

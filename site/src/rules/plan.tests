@@ -52,7 +52,7 @@ test "a lower column uses the battery once the spare fuel is gone, without flick
   var estate = an_estate(loads, supply, 8)
   estate.supply.generator.fuel = 8 * 900
   plan = plan_for(estate)
-  expect sources(plan) == "GGGGBBBB"
+  expect sources(plan) == "GGGBBBBB"
   expect (runs(plan, 1), runs(plan, 2), runs(plan, 3)) == ("########", "########", "###.....")
 }
 
@@ -62,6 +62,13 @@ test "the battery takes over the end of the outage, to free fuel for a motor tha
     an_estate([a_load(1, 1000), pump], a_supply(litres: 6, inverter: 2000, watt_hours: 9000), 6)
   )
   expect sources(plan) == "GGGGBB" and plan.misses.is_empty()
+}
+
+test "the battery takes over earlier slots, so that an essential motor has fuel at the end" {
+  pump = a_load(2, 1000, surge: 6000, daily_slots: 1, timing: :from(4))
+  supply = a_supply(litres: 4, inverter: 2000, watt_hours: 9000)
+  plan = plan_for(an_estate([a_load(1, 1000), pump], supply, 6))
+  expect sources(plan) == "GGBBGB" and plan.misses.is_empty()
 }
 
 test "a plan agrees with a plain count of its power, energy and hours" (sample: samples.Sample) {

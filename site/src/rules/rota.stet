@@ -3,7 +3,7 @@ import ./load { Load, Priority }
 import ./offer { Offer, best_offer, usual_source }
 import ./schedule { Schedule }
 import ./starting { with_load }
-import ./supply { Source, Supply }
+import ./supply { Source }
 import ./turns { Demand, Outcome, Tick }
 
 pub type Reason = no_energy | no_room | quiet_hours
@@ -52,7 +52,10 @@ pub fn Rota.step(edit self, edit schedule: Schedule, tick: Tick) {
   require tick.at < schedule.slots.size
   claim @priority == old @priority and @loads() == old @loads()
   claim only_adds(old schedule, schedule, @priority)
-  claim every at, slot in old schedule.slots { at == tick.at or schedule.slots[at] == slot }
+  claim every at, slot in old schedule.slots {
+    at == tick.at or schedule.slots[at].running == slot.running
+  }
+
   claim every miss in old @misses { @misses.has(miss) }
   claim every load in @loads() {
     if load.is_set_for(tick.time) { is_accounted_for(load, tick.at, schedule, @misses) }
@@ -61,7 +64,9 @@ pub fn Rota.step(edit self, edit schedule: Schedule, tick: Tick) {
   // Only the essentials may start the generator in quiet hours.
   is_resting = tick.is_quiet and usual_source(schedule, tick) is :battery
   may_change_over = @priority is :essential or not is_resting
-  offer = best_offer(schedule, tick, turns.queue(@demands, tick), may_change_over)
+  queue = turns.queue(@demands, tick)
+  if may_change_over { find_fuel(edit schedule, tick.at, queue) }
+  offer = best_offer(schedule, tick, queue, may_change_over)
 
   for index, edit demand in @demands {
     invariant @loads() == old @loads() and every miss in old @misses { @misses.has(miss) }
@@ -84,10 +89,20 @@ pub fn Rota.step(edit self, edit schedule: Schedule, tick: Tick) {
   if not offer.added.is_empty() { schedule.add(tick.at, offer.source, offer.added) }
 }
 
-// The fuel that the generator would need for all of this column's loads that are due.
-pub fn Rota.fuel_wanted(self, supply: Supply, tick: Tick) -> Int {
-  due = @demands.filter(demand => demand.is_due(tick))
-  supply.cost(:generator, due.sum(demand => demand.load.watts))
+// When the spare fuel won't cover a queue, the battery relieves the generator in other slots. It
+// takes over the end of the outage first. It only takes earlier slots for loads that it couldn't
+// simply carry now.
+fn find_fuel(edit schedule: Schedule, at: Size, queue: [Demand]) {
+  require at < schedule.slots.size
+  claim schedule.supply == old schedule.supply and schedule.slots.size == old schedule.slots.size
+  claim every index, slot in old schedule.slots { schedule.slots[index].running == slot.running }
+
+  wanted = schedule.supply.cost(:generator, queue.sum(demand => demand.load.watts))
+  if schedule.spare(:generator) >= wanted { return }
+  schedule.free_fuel(at + 1, schedule.slots.size, wanted)
+
+  in_order = queue.map(demand => demand.load).sorted_by(load => -load.kick())
+  if not schedule.has_room(at, :battery, in_order) { schedule.free_fuel(0, at, wanted) }
 }
 
 fn outcome_for(demand: Demand, offer: Offer, schedule: Schedule, tick: Tick) -> Outcome {

@@ -102,16 +102,18 @@ pub fn Schedule.add(edit self, at: Size, source: Source, added: [Load]) {
   @slots[at] = after
 }
 
-// Moves slots that come after `now` to the battery, from the last one back, until this much fuel is
-// spare or the battery can take no more. The generator wastes least when it's busy, so this is
-// better than leaving it to idle for the essentials at the end.
-pub fn Schedule.free_fuel(edit self, now: Size, wanted: Int) {
+// Moves slots in this range to the battery until this much fuel is spare, or the battery can take
+// no more. It works back from the end without skipping any that it could start, to keep changeovers
+// few.
+pub fn Schedule.free_fuel(edit self, from: Size, until: Size, wanted: Int) {
+  require until <= @slots.size
   claim @supply == old @supply and @slots.size == old @slots.size
   claim every at, slot in old @slots { @slots[at].running == slot.running }
 
-  for at in reverse now + 1..@slots.size {
+  for at in reverse from..until {
     if @spare_fuel >= wanted { return }
-    if @slots[at].live_source() != :generator { continue }
-    if @has_energy(at, :battery, []) and @has_room(at, :battery, []) { @add(at, :battery, []) }
+    if @slots[at].live_source() != :generator or not @has_room(at, :battery, []) { continue }
+    if not @has_energy(at, :battery, []) { return }
+    @add(at, :battery, [])
   }
 }

@@ -25,16 +25,9 @@ pub fn Tick.new(at: Size, start: TimeOfDay, generator: Generator) -> Tick {
   Tick { at, time, is_quiet: generator.is_quiet_at(time), slots_left, loud_slots_left }
 }
 
-pub fn Tick.begins_turn(self) -> Bool { @at % turn_slots == 0 }
-
 // A load, and how it has fared so far. `settled` counts the slots of this round that it has either
-// had or lost for good.
-pub type Demand {
-  pub readonly load: Load,
-  served: Int = 0,
-  settled: Int = 0,
-  is_running: Bool = false,
-}
+// had or lost for good, and `streak` those that it has run without a break.
+pub type Demand { pub readonly load: Load, served: Int = 0, settled: Int = 0, streak: Int = 0 }
 
 pub fn Demand.new(load: Load) -> Demand { Demand { load } }
 
@@ -63,17 +56,23 @@ pub type Outcome = ran | missed | rested
 pub fn Demand.record(edit self, tick: Tick, outcome: Outcome) {
   claim @load == old @load
 
-  @is_running = outcome is :ran
+  @streak = if outcome is :ran { @streak + 1 } else { 0 }
   if outcome is :ran { @served += 1 }
   if outcome is not :rested { @settled += 1 }
   if tick.slots_left == 1 { @settled = 0 }
+}
+
+// A turn lasts at least two hours. Turns all end on the same beat, or a large load could wait for
+// ever behind small ones that overlap.
+fn Demand.is_in_turn(self, tick: Tick) -> Bool {
+  @streak > 0 and (@streak < turn_slots or tick.at % turn_slots != 0)
 }
 
 // Loads with set hours go first, then any that are partway through a turn, and then whichever has
 // had the least of its hours.
 fn Demand.place_in_queue(self, tick: Tick) -> Int {
   if @load.timing is :from(_) { return -2 }
-  if @is_running and not tick.begins_turn() { return -1 }
+  if @is_in_turn(tick) { return -1 }
   @served * 10_000 / @load.daily_slots
 }
 

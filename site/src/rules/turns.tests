@@ -39,6 +39,11 @@ test "set hours come before a turn, wherever they are in the column" {
   expect one_at_a_time([waiting(1, 8), lights]).starts_with("122111..")
 }
 
+test "a turn that begins late isn't cut short" {
+  lights = a_load(3, 100, daily_slots: 3, timing: :from(0))
+  expect one_at_a_time([waiting(1, 16), waiting(2, 16), lights]).starts_with("3331111122222222111.")
+}
+
 test "a load waits for the end of quiet hours, unless that would leave too little time" {
   expect one_at_a_time([waiting(1, 8)], quiet_until: 10).starts_with("..........1111.")
   expect one_at_a_time([waiting(1, 32)], quiet_until: 10).starts_with("11........11111111111111")
