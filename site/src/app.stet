@@ -6,6 +6,7 @@ import ./state
 import ./views/board { Board }
 import ./views/conditions { Conditions }
 import ./views/demotions { Demotions }
+import ./views/player { Player }
 import ./views/switching_list { SwitchingList }
 import ./views/timeline { Timeline }
 import ./views/toolbar { Toolbar }
@@ -34,6 +35,7 @@ view Page() {
     <Toolbar/>
     <main>
       <Verdict/>
+      <Player/>
       <Conditions/>
       <Board/>
       <Timeline/>

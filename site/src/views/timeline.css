@@ -60,6 +60,8 @@
   pointer-events: none;
 }
 
+.playhead { position: absolute; inset-block: 0; border-left: 1px solid var(--foreground); opacity: 0.5 }
+
 .stop {
   position: absolute;
   inset-block: 0;

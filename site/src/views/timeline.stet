@@ -1,5 +1,6 @@
 // The whole outage at a glance: the supply on top, and then a row for each load.
 import ../outlook
+import ../playback
 import ../rules/clock { time_after }
 import ../rules/estate { Outage }
 import ../rules/levels { Level }
@@ -26,6 +27,7 @@ pub view Timeline() {
         </Row>
       }
       <div class="overlay">
+        <Playhead length={outage.length}/>
         if outlook.plan.first_essential_miss(:no_energy) is some(stop) {
           <div
             class="stop"
@@ -38,6 +40,10 @@ pub view Timeline() {
       </div>
     </div>
   </section>
+}
+
+view Playhead(length: Size) {
+  <div class="playhead" style.left="{percent(playback.at, length)}%"></div>
 }
 
 view Legend() {

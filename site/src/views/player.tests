@@ -1,0 +1,68 @@
+import test_tabs { BrowserTab, css, wait }
+import ../rules/samples { a_load, a_supply, an_estate }
+import ./visits { open_estate }
+
+with test_tabs
+
+// Four slots from 23:00, of which the last two are in quiet hours.
+fn open_outage() -> BrowserTab {
+  pump = a_load(2, 2000, surge: 6000, priority: :important, daily_slots: 1, timing: :from(47))
+  var estate =
+    an_estate([a_load(1, 900), pump], a_supply(litres: 5, inverter: 3000, watt_hours: 1200), 4)
+  estate.outage.start = 46
+  estate.supply.generator.quiet_until = 10
+  open_estate(estate)
+}
+
+fn clock(tab: BrowserTab) -> Text { tab.texts(css(".clock *")).join(" ") }
+fn gauges(tab: BrowserTab) -> Text { tab.texts(css(".gauge > :is(span, b, small)")).join(" | ") }
+
+test "the dials show the slot that the slider is on" {
+  tab = open_outage()
+  tab.type("Time in the outage", "1")
+  expect clock(tab) == "23:30 Day 1, ½ h in"
+  expect gauges(tab)
+    == "On generator | 2.9 kW | peak 6.9 kW of 10 kW"
+      + " | Fuel | 4.1 L | 0.9 L held for essentials | Battery | 1.2 kWh | 1 kWh held for essentials"
+  expect tab.texts(css(".news")) == ["On: Load 2."]
+  expect tab.attribute(css(".playhead"), "style") == "left: 25%;"
+
+  tab.type("Time in the outage", "2")
+  expect clock(tab) == "00:00 Day 2, 1 h in"
+  expect gauges(tab)
+    .starts_with("On battery | 900 W | peak 900 W of 3 kW | Fuel | 1.2 L | 0 L held")
+  expect tab.texts(css(".news"))
+    == ["Change over to the battery, and stop the generator. Off: Load 2."]
+}
+
+test "it plays to the end and stops, and then plays again from the start" {
+  tab = open_outage()
+  tab.click("Play the outage")
+  wait(600ms)
+  expect clock(tab).starts_with("23:30")
+  wait(5s)
+  expect clock(tab).starts_with("00:30")
+  tab.click("Play the outage")
+  expect clock(tab).starts_with("23:00")
+}
+
+test "pausing or moving the slider stops the clock" {
+  tab = open_outage()
+  tab.click("Play the outage")
+  wait(600ms)
+  tab.click("Pause")
+  wait(5s)
+  expect clock(tab).starts_with("23:30")
+  tab.click("Play the outage")
+  tab.type("Time in the outage", "2")
+  wait(5s)
+  expect clock(tab).starts_with("00:00")
+}
+
+test "shortening the outage brings the clock back inside it" {
+  tab = open_outage()
+  tab.type("Time in the outage", "3")
+  tab.type("Outage lasts", "1")
+  tab.press("enter")
+  expect clock(tab).starts_with("23:30")
+}
