@@ -8,6 +8,7 @@ import ../rules/load { total_watts }
 import ../rules/supply { Source }
 import ../rules/switching { Switching }
 import ../words
+import ./scene { Scene }
 import ./strip { percent }
 
 pub view Player() {
@@ -24,6 +25,7 @@ pub view Player() {
       <LevelGauge label="Fuel" source={:generator} levels={outlook.fuel_levels} at={at}/>
       <LevelGauge label="Battery" source={:battery} levels={outlook.charge_levels} at={at}/>
     </div>
+    <Scene at={at}/>
     <div class="transport">
       <button on.click={playback.play_or_pause()}>
         if playback.is_playing {

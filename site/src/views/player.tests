@@ -66,3 +66,22 @@ test "shortening the outage brings the clock back inside it" {
   tab.press("enter")
   expect clock(tab).starts_with("23:30")
 }
+
+test "the street is lit by what's on, under the right sky" {
+  tab = open_outage()
+  tab.type("Time in the outage", "1")
+  expect tab.texts(css(".street li:has(svg.on) .name")) == ["Generator", "Load 1", "Load 2"]
+  tab.type("Time in the outage", "2")
+  expect tab.texts(css(".street li:has(svg.on) .name")) == ["Battery", "Load 1"]
+  expect tab.attribute(css(".scene"), "data-sky") == "night" and tab.count(css(".moon")) == 1
+  tab.type("Grid fails at", "11:00")
+  expect tab.attribute(css(".scene"), "data-sky") == "day" and tab.count(css(".sun")) == 1
+}
+
+test "the street goes dark when the essentials stop" {
+  tab = open_estate(an_estate([a_load(1, 1000)], a_supply(litres: 1), 2))
+  expect tab.count(css(".street .short")) == 0
+  tab.type("Time in the outage", "1")
+  expect tab.count(css(".street .on")) == 0 and tab.texts(css(".street .short .name")) == ["Load 1"]
+  expect gauges(tab).starts_with("Nothing is on | 0 W")
+}
