@@ -79,7 +79,7 @@ pub fn timing(load: Load) -> Text {
 }
 
 pub table shortage(reason: Reason) -> Str {
-  :no_energy   => "no energy to spare"
+  :no_energy   => "low energy"
   :no_room     => "over the rating"
   :quiet_hours => "quiet hours"
 }

@@ -17,9 +17,11 @@
   background: color-mix(in oklab, var(--tone) 9%, var(--paper));
 }
 
-header { padding-inline: 0.25rem }
+header { display: grid; grid-template-columns: 1fr auto; align-items: baseline; padding-inline: 0.25rem }
+.lasts { font-size: 0.85rem; font-weight: 700 }
+.short { color: var(--missed) }
 h3 { margin: 0; color: var(--tone); font-size: 1.05rem }
-.promise { margin: 0; color: var(--muted-foreground); font-size: 0.82rem }
+.promise { grid-column: 1 / -1; margin: 0; color: var(--muted-foreground); font-size: 0.82rem }
 
 /* The list fills its column, so that there's always somewhere to drop a card. */
 .cards { flex: 1; min-height: 4rem }

@@ -1,8 +1,10 @@
 // The four columns that loads are dragged between.
 import icons { Icon }
 import extra/sortable
+import ../outlook
 import ../rules/load { Priority }
 import ../state
+import ../words
 import ./load_card { LoadCard }
 import ./load_form { LoadForm, Subject }
 
@@ -35,6 +37,7 @@ pub view Board() {
         <div class="column" id="column-{priority.name}" data-tone={priority}>
           <header>
             <h3>{priority.label}</h3>
+            <Lasts priority={priority}/>
             <p class="promise">{promise(priority)}</p>
           </header>
           <sortable.Column board={@board} index={index} label={priority.label} class="cards">
@@ -54,4 +57,17 @@ pub view Board() {
     </div>
     if @editing is some(subject) { <LoadForm subject={subject} on.close={@editing = none}/> }
   </section>
+}
+
+// The verdict's figure again, since that has often scrolled away by the time a card is dropped.
+view Lasts(priority: Priority) {
+  reach = outlook.reaches.first_where(it => it.through == priority) else return
+
+  <span
+    class="lasts"
+    class.short={reach.slots < state.estate.outage.length}
+    data-tip="{words.carried(priority)}: how long the fuel and battery could carry them"
+  >
+    "enough for {words.endurance(reach.slots)}"
+  </span>
 }

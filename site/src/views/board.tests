@@ -48,7 +48,7 @@ test "a card shows when its load runs, and why it goes short" {
   tab = open_estate(an_estate(loads, a_supply(litres: 11), 8))
   expect tab.texts(css(".fate")) == [
     "Gets all 4 h",
-    "1½ h of 4 h: no energy to spare",
+    "1½ h of 4 h: low energy",
     "0 h of 4 h: over the rating",
     "Not due in this outage",
   ]

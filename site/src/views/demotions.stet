@@ -3,31 +3,25 @@ import fields
 import extra/data_table
 import ../outlook
 import ../rules/endurance { Demotion }
+import ../rules/load { Priority }
 import ../state
 import ../words
 
 // What the table sorts by. Its cells are drawn from the demotion that has this id.
-data Row { id: Int, name: Text, column: Int, before: Int, after: Int, gain: Int }
+data Row { id: Int, name: Text, column: Priority, before: Int, after: Int, gain: Int }
 Row is fields.Fields
 
 fn Row.new(demotion: Demotion) -> Row {
   Demotion { load, before, after, .. } = demotion
-  Row {
-    id: load.id,
-    name: load.name,
-    column: Int(load.priority),
-    before,
-    after,
-    gain: demotion.gain(),
-  }
+  Row { id: load.id, name: load.name, column: load.priority, before, after, gain: demotion.gain() }
 }
 
 pub view Demotions() {
   live columns = [
     data_table.column("name", "Load"),
-    data_table.column("column", "Move"),
-    data_table.column("before", "Column lasts"),
-    data_table.column("after", "Would last"),
+    data_table.column("column", "Move", cell_class: "wide-only"),
+    data_table.column("before", "Column lasts", cell_class: "wide-only"),
+    data_table.column("after", "Would last", cell_class: "wide-only"),
     data_table.column("gain", "Buys"),
     data_table.actions_column("Demote", width: 112),
   ]
@@ -41,19 +35,21 @@ pub view Demotions() {
         "How much longer the supply could carry the column that a load leaves, with those to its left."
       </p>
     </div>
-    <data_table.Table
-      table={@table}
-      label="Demotions"
-      empty="There's nothing left to demote."
-      class="demotions"
-    >
-      view cell(row, field) {
-        if outlook.demotion_by_id.get(row.id) is some(demotion) {
-          <Cell demotion={demotion} field={field}/>
+    <div class="panel">
+      <data_table.Table
+        table={@table}
+        label="Demotions"
+        empty="There's nothing left to demote."
+        class="demotions"
+      >
+        view cell(row, field) {
+          if outlook.demotion_by_id.get(row.id) is some(demotion) {
+            <Cell demotion={demotion} field={field}/>
+          }
         }
-      }
-    </data_table.Table>
-    if @rows.size > 10 { <data_table.Footer table={@table}/> }
+      </data_table.Table>
+      if @table.page_count > 1 or @table.page_size != 25 { <data_table.Footer table={@table}/> }
+    </div>
   </section>
 }
 

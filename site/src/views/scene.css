@@ -63,6 +63,7 @@ li {
   padding: 0.3rem 0.25rem 0;
   overflow: hidden;
   border-top: 3px solid #333c5c;
+  background: #1b2238;
   color: #97a0bb;
   font-size: 0.75rem;
   line-height: 1.1rem;
@@ -72,3 +73,11 @@ li {
 
 .on .name { border-color: var(--tone); color: #fff }
 .short .name { border-top: 3px dashed var(--missed); color: var(--missed) }
+
+/* On a narrow screen, the street folds into terraces so that all of it can be seen. */
+@media (width < 56rem) {
+  .street { flex-wrap: wrap; padding: 1rem 0 0 }
+  li { flex-basis: 3.6rem; max-width: none }
+  li > :global(svg) { max-width: 3.4rem }
+  .name { padding-inline: 0.1rem; font-size: 0.68rem }
+}

@@ -107,7 +107,7 @@ view PowerRow() {
   top = max(schedule.supply.rating(:generator), schedule.supply.rating(:battery))
   peak = outlook.switchings.map(switching => switching.peak()).max() else 0
 
-  <Row label="Power" note="peaks at {words.power(peak)}" class="chart">
+  <Row label="Power" note="peak {words.power(peak)}" class="chart">
     <PowerChart slots={schedule.slots} switchings={outlook.switchings} top={top}/>
   </Row>
 }

@@ -24,7 +24,7 @@ test "the rows are labelled, and leave out what's off" {
   tab = open_outage()
   expect tab.texts(css(".tick")) == ["23:30", "Day 2"]
   expect tab.texts(css(".track .lane-label")) == ["Load 1", "Load 2", "Load 3"]
-  expect tab.texts(css(".chart small")) == ["peaks at 3.8 kW", "5 L to 1.2 L", "1.2 kWh to 0.2 kWh"]
+  expect tab.texts(css(".chart small")) == ["peak 3.8 kW", "5 L to 1.2 L", "1.2 kWh to 0.2 kWh"]
   expect tab.texts(css(".sources span")) == ["Generator", "Battery"]
   expect tab.attribute(css(".sources [data-tone=battery]"), "style") == "left: 50%; width: 50%;"
 }

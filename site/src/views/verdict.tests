@@ -64,6 +64,7 @@ test "an empty board says what to do" {
 test "the bars show how long each column could be carried, against the outage" {
   tab = open_with_litres(16)
   expect tab.texts(css(".reach .figure")) == ["8 h", "4 h", "2½ h"]
+  expect tab.texts(css(".lasts")) == ["enough for 8 h", "enough for 4 h", "enough for 2½ h"]
   expect tab.texts(css(".reach .short")) == ["2½ h"]
   expect tab.attribute(css(".reach [data-tone=comfort] span"), "style") == "width: 31.25%;"
   expect tab.attribute(css(".reach [data-tone=comfort] i"), "style") == "left: 50%;"
