@@ -17,6 +17,13 @@ fn open_outage() -> BrowserTab {
 fn clock(tab: BrowserTab) -> Text { tab.texts(css(".clock *")).join(" ") }
 fn gauges(tab: BrowserTab) -> Text { tab.texts(css(".gauge > :is(span, b, small)")).join(" | ") }
 
+// The pale bar and the solid bar of the dial at this place, counting the clock as the first.
+fn bars(tab: BrowserTab, place: Int) -> List<Text> {
+  [1, 2].map(
+    bar => tab.attribute(css(".gauge:nth-child({place}) i:nth-child({bar})"), "style") else ""
+  )
+}
+
 test "the dials show the slot that the slider is on" {
   tab = open_outage()
   tab.type("Time in the outage", "1")
@@ -25,6 +32,8 @@ test "the dials show the slot that the slider is on" {
     == "On generator | 2.9 kW | peak 6.9 kW of 10 kW"
       + " | Fuel | 4.1 L | 0.9 L held for essentials | Battery | 1.2 kWh | 1 kWh held for essentials"
   expect tab.texts(css(".news")) == ["On: Load 2."]
+  expect bars(tab, 2) == ["width: 69%;", "width: 29%;"]
+  expect bars(tab, 3) == ["width: 82%;", "width: 18%;"]
   expect tab.attribute(css(".playhead"), "style") == "left: 25%;"
 
   tab.type("Time in the outage", "2")

@@ -52,6 +52,8 @@ test "a pause for a surge is told apart from a stop" {
     "Switch on Load 4",
     "peak 4.5 kW of 10 kW",
   ]
+  expect tab.attribute(css("#switching-1 [data-tone=important] .running"), "style") == "width: 15%;"
+  expect tab.attribute(css("#switching-1 [data-tone=important] .surge"), "style") == "width: 80%;"
   expect steps(tab, 2) == ["Switch off Load 3, Load 4."]
 }
 
