@@ -40,6 +40,12 @@ main {
 
 main > section:has(> .section-head) { margin-top: 0.75rem }
 
+.panel {
+  border: 1px solid var(--border);
+  border-radius: var(--radius);
+  background: var(--panel);
+}
+
 .section-head {
   display: flex;
   flex-wrap: wrap;
@@ -64,5 +70,6 @@ small:empty { display: none }
   html, body { background: none }
   .page { padding: 0 }
   main { display: block }
+  .panel { border: 0 }
   .screen-only { display: none !important }
 }

@@ -89,8 +89,12 @@ pub fn fate(track: Track) -> Text {
     return "{hours(track.ran())} of {hours(track.wanted())}: {shortage(reason)}"
   }
 
-  if track.ran() > 0 { return "Gets all {hours(track.ran())}" }
-  if track.load.timing is :can_wait { "Waits for the grid" } else { "Not due in this outage" }
+  match (track.load.timing, track.ran()) {
+    (:can_wait, 0) => "Waits for the grid"
+    (:can_wait, slots) => "Gets {hours(slots)} in turns"
+    (:from(_), 0) => "Not due in this outage"
+    (:from(_), slots) => "Gets all {hours(slots)}"
+  }
 }
 
 pub table changeover(from: Source?, to: Source?) -> Str? {

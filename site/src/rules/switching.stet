@@ -49,7 +49,7 @@ pub fn switchings_for(schedule: Schedule) -> List<Switching> {
 }
 
 // A motor may need more room than the running loads leave it. Those that come last in the starting
-// order then pause for it, so a load is never interrupted for one in a lower column.
+// order then pause for it, so a load is never paused for one in a lower column.
 fn between(before: Slot, after: Slot, at: Size, rating: Int) -> Switching {
   proved require starts_safely(0, after.running, rating)
   claim result.at == at and leads_safely(result, before, after, rating)

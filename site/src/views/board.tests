@@ -37,6 +37,13 @@ test "the keys move a load, and Escape puts it back" {
   expect names_in(tab, "essential") == ["Load 2", "Load 1"]
 }
 
+test "two pumps that don't fit together take turns" {
+  pumps = [1, 2].map(id => a_load(id, 6000, daily_slots: 16, timing: :can_wait))
+  tab = open_estate(an_estate(pumps, a_supply(), 8))
+  expect tab.texts(css(".fate")) == ["Gets 2 h in turns", "Gets 2 h in turns"]
+  expect tab.attribute(css("#load-2 .ran"), "style") == "left: 50%; width: 50%;"
+}
+
 test "a card shows when its load runs, and why it goes short" {
   loads = [
     a_load(1, 1000),

@@ -4,9 +4,6 @@
   align-items: end;
   gap: 0.75rem 1rem;
   padding: 0.9rem 1rem;
-  border: 1px solid var(--border);
-  border-radius: var(--radius);
-  background: var(--panel);
 
   @media (width < 66rem) { grid-template-columns: repeat(4, minmax(0, 1fr)) }
   @media (width < 36rem) { grid-template-columns: repeat(2, minmax(0, 1fr)) }

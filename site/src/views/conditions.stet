@@ -20,7 +20,7 @@ pub view Conditions() {
   live litres: Litres = from_thousandths(@supply.generator.fuel)
   live charge: Charge = @supply.battery.charge
 
-  <section class="conditions screen-only" aria-label="The outage and the supply">
+  <section class="conditions panel screen-only" aria-label="The outage and the supply">
     <label>
       "Grid fails at"
       <select value={state.estate.outage.start} on.change={state.set_start(value)}>

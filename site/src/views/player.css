@@ -60,7 +60,7 @@
 }
 
 button, button:hover { background: #fbbf24; color: #1c1500; font-weight: 700 }
-input { --primary: #fbbf24; width: 100% }
+input { width: 100% }
 
 /* It keeps its height, so that the page doesn't jump as the outage plays. */
 .news {

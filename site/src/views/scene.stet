@@ -67,6 +67,6 @@ view SunOrMoon(time: TimeOfDay) {
     key={is_sun}
     class={if is_sun { "sun" } else { "moon" }}
     style.left="{4.0 + across * 0.9}%"
-    style.top="{4.0 + from_middle * from_middle * 22.0}%"
+    style.top="{0.5 + from_middle * from_middle * 2.5}rem"
   ></div>
 }

@@ -6,9 +6,6 @@
   column-gap: 2.5rem;
   column-rule: 1px solid var(--border);
   padding: 1.25rem 1.25rem 0.25rem;
-  border: 1px solid var(--border);
-  border-radius: var(--radius);
-  background: var(--panel);
   font-size: 0.88rem;
 }
 
@@ -33,8 +30,10 @@ li::marker { color: var(--muted-foreground); font-weight: 400 }
 .running { background: color-mix(in oklab, var(--off) 55%, transparent) }
 .surge { background: var(--tone) }
 
+.assumptions { max-width: 60rem; margin: 0.75rem 0 0; color: var(--muted-foreground); font-size: 0.82rem }
+
 @media print {
-  .sheet { columns: 2; padding: 0; border: 0; font-size: 9.5pt }
+  .sheet { columns: 2; padding: 0; font-size: 9.5pt }
   .meter { display: none }
 
   /* There's a box to tick beside each step. */

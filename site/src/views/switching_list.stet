@@ -3,6 +3,7 @@ import icons { Icon }
 import ../outlook
 import ../rules/estate { Estate }
 import ../rules/load { Load }
+import ../rules/supply { inverter_efficiency_percent }
 import ../rules/switching { Switching }
 import ../state
 import ../words
@@ -20,7 +21,7 @@ pub view SwitchingList() {
       </button>
     </div>
     <p class="basis">{basis(state.estate)}</p>
-    <div class="sheet">
+    <div class="sheet panel">
       for switching in outlook.switchings key switching.at {
         if switching.at == 0 or switching.is_needed() {
           <article id="switching-{switching.at}">
@@ -36,7 +37,15 @@ pub view SwitchingList() {
         </p>
       </article>
     </div>
+    <Assumptions/>
   </section>
+}
+
+view Assumptions() {
+  <p class="assumptions">
+    "The plan connects one source at a time, never recharges the battery, and allows {100 - inverter_efficiency_percent}% for the inverter's losses. "
+    "It checks the starts on this list, and not those that a thermostat or a float switch makes by itself, so leave a margin in the ratings."
+  </p>
 }
 
 // A printed list is only good for the conditions that it was made for.

@@ -4,9 +4,6 @@
   --strip-height: 0.95rem;
   position: relative;
   padding: 0.75rem var(--edge) 1rem;
-  border: 1px solid var(--border);
-  border-radius: var(--radius);
-  background: var(--panel);
   font-size: 0.85rem;
 }
 
@@ -51,7 +48,11 @@
     font-weight: 700;
     line-height: 1.3rem;
     text-indent: 0.4rem;
+    container-type: inline-size;
   }
+
+  /* A label that wouldn't fit is left to the color. */
+  b { @container (width < 4rem) { opacity: 0 } }
 }
 
 .overlay {

@@ -14,7 +14,7 @@ pub view Timeline() {
 
   <section id="timeline" class="screen-only" aria-labelledby="timeline-title">
     <div class="section-head"><h2 id="timeline-title">"Timeline"</h2><Legend/></div>
-    <div class="timeline">
+    <div class="timeline panel">
       <Row label="" class="axis"><Axis outage={outage}/></Row>
       <Row label="Source"><Sources/></Row>
       <PowerRow/>
@@ -51,7 +51,7 @@ view Legend() {
     <li><i class="key-missed"></i>"Goes short"</li>
     <li><i class="key-surge"></i>"Starting surge"</li>
     <li><i class="key-rating"></i>"Supply's rating"</li>
-    <li><i class="key-reserve"></i>"Darker fuel and charge are reserved for essentials"</li>
+    <li><i class="key-reserve"></i>"Solid: reserved for essentials"</li>
   </ul>
 }
 
@@ -96,7 +96,7 @@ view Sources() {
         style.left="{percent(change.at, length)}%"
         style.width="{percent(until - change.at, length)}%"
       >
-        {source.label}
+        <b>{source.label}</b>
       </span>
     }
   </div>
