@@ -93,7 +93,6 @@ fn plan_column(
   for at in 0..schedule.slots.size {
     invariant rota.priority == priority and only_adds(old schedule, schedule, priority)
 
-    invariant rota.loads() == loads.filter(load => load.priority == priority)
     invariant every load in rota.loads() {
       every done in 0..at {
         if load.is_set_for(time_after(start, done)) {

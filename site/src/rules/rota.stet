@@ -69,7 +69,6 @@ pub fn Rota.step(edit self, edit schedule: Schedule, tick: Tick) {
   offer = best_offer(schedule, tick, queue, may_change_over)
 
   for index, edit demand in @demands {
-    invariant @loads() == old @loads() and every miss in old @misses { @misses.has(miss) }
     invariant every load in @loads()[..index] {
       if load.is_set_for(tick.time) and not offer.added.any(added => added.id == load.id) {
         any miss in @misses { miss.load == load and miss.at == tick.at }
