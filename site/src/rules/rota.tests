@@ -74,3 +74,8 @@ test "a load that's crowded out misses the end of its round" {
   pump = a_load(2, 6000, daily_slots: 4, timing: :can_wait)
   expect play([a_load(1, 6000), pump], a_supply(), 24).1.map(miss => miss.1) == [22, 23]
 }
+
+test "an essential that has time to wait doesn't break quiet hours" {
+  pump = a_load(1, 3000, daily_slots: 46, timing: :can_wait)
+  expect play([pump], quiet_at_first(both), 3) == ("- G1 G1", [])
+}

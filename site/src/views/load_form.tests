@@ -78,3 +78,11 @@ test "a load is removed" {
   tab.click("Remove")
   expect names_in(tab, "essential") == ["Load 2"]
 }
+
+test "a load that can wait still can after an edit" {
+  tab = open_estate(an_estate([a_load(1, 10, daily_slots: 4, timing: :can_wait)], a_supply(), 4))
+  tab.click("Edit Load 1")
+  tab.type("Daily hours", "3")
+  tab.click("Save")
+  expect tab.texts(css(".facts span")) == ["10 W", "3 h a day, can wait"]
+}

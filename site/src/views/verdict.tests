@@ -69,3 +69,9 @@ test "the bars show how long each column could be carried, against the outage" {
   expect tab.attribute(css(".reach [data-tone=comfort] span"), "style") == "width: 31.25%;"
   expect tab.attribute(css(".reach [data-tone=comfort] i"), "style") == "left: 50%;"
 }
+
+test "running out doesn't hide an essential that can't be started" {
+  tab = open_estate(an_estate([a_load(1, 1000), a_load(2, 11_000)], a_supply(litres: 3), 8))
+  expect verdict(tab)[0] == "The essentials would stop at 01:30"
+  expect verdict(tab)[1].ends_with("At 00:00, starting Load 2 would overload the supply.")
+}
