@@ -5,32 +5,34 @@ import ./starting { with_load }
 import ./supply { Source }
 import ./turns { Demand, Tick }
 
-// `added` is in starting order. `meets` says, for each place in the queue, whether that load is
-// either served or happy to wait, so the greater of two offers is the better for the front of it.
-pub data Offer { source: Source, added: List<Load>, meets: List<Bool> }
+// `added` is in starting order.
+pub data Offer { source: Source, added: List<Load> }
+
+// `meets` says, for each place in the queue, whether that load is either served or happy to wait,
+// so the greater of two bids is the better for the front of it.
+data Bid { offer: Offer, meets: List<Bool> }
+
+pub fn Offer.has(self, id: Int) -> Bool { @added.any(load => load.id == id) }
 
 pub spec fn is_sound(offer: Offer, schedule: Schedule, at: Size, queue: [Demand]) -> Bool {
-  is_allowed = schedule.has_room(at, offer.source, offer.added)
-    and schedule.has_energy(at, offer.source, offer.added)
-  (offer.added.is_empty() or is_allowed)
+  (offer.added.is_empty() or schedule.can_carry(at, offer.source, offer.added))
     and every load in offer.added { queue.any(demand => demand.load == load) }
 }
 
 // Goes down the queue, and takes each load that the source has the room and the energy for.
-fn offer_from(source: Source, schedule: Schedule, tick: Tick, queue: [Demand]) -> Offer {
+fn bid_from(source: Source, schedule: Schedule, tick: Tick, queue: [Demand]) -> Bid {
   require tick.at < schedule.slots.size
-  claim is_sound(result, schedule, tick.at, queue)
+  claim is_sound(result.offer, schedule, tick.at, queue)
 
-  var offer = Offer { source, added: [], meets: [] }
+  var offer = Offer { source, added: [] }, meets = List<Bool>()
   for demand in queue {
     longer = with_load(offer.added, demand.load)
-    fits =
-      schedule.has_room(tick.at, source, longer) and schedule.has_energy(tick.at, source, longer)
+    fits = schedule.can_carry(tick.at, source, longer)
     if fits { offer.added = longer }
-    offer.meets.push(fits or (tick.is_quiet and demand.has_time_to_wait(tick)))
+    meets.push(fits or (tick.is_quiet and demand.has_time_to_wait(tick)))
   }
 
-  offer
+  Bid { offer, meets }
 }
 
 // The source that a slot stays on unless the other would do better.
@@ -47,8 +49,8 @@ pub fn best_offer(schedule: Schedule, tick: Tick, queue: [Demand], may_change_ov
   require tick.at < schedule.slots.size
   claim is_sound(result, schedule, tick.at, queue)
 
-  usual = offer_from(usual_source(schedule, tick), schedule, tick, queue)
-  if not may_change_over or not usual.meets.has(false) { return usual }
-  other = offer_from(usual.source.other(), schedule, tick, queue)
-  if other.meets > usual.meets { other } else { usual }
+  usual = bid_from(usual_source(schedule, tick), schedule, tick, queue)
+  if not may_change_over or not usual.meets.has(false) { return usual.offer }
+  other = bid_from(usual.offer.source.other(), schedule, tick, queue)
+  if other.meets > usual.meets { other.offer } else { usual.offer }
 }

@@ -1,6 +1,6 @@
 // Plans one column of the board, a slot at a time, from whatever the schedule has to spare.
 import ./load { Load, Priority }
-import ./offer { Offer, best_offer, usual_source }
+import ./offer { Offer, best_offer, is_sound, usual_source }
 import ./schedule { Schedule }
 import ./starting { with_load }
 import ./supply { Source }
@@ -66,11 +66,11 @@ pub fn Rota.step(edit self, edit schedule: Schedule, tick: Tick) {
   may_change_over = @priority is :essential or not is_resting
   queue = turns.queue(@demands, tick)
   if may_change_over { find_fuel(edit schedule, tick.at, queue) }
-  offer = best_offer(schedule, tick, queue, may_change_over)
+  offer = full_offer(schedule, tick, queue, may_change_over)
 
   for index, edit demand in @demands {
     invariant every load in @loads()[..index] {
-      if load.is_set_for(tick.time) and not offer.added.any(added => added.id == load.id) {
+      if load.is_set_for(tick.time) and not offer.has(load.id) {
         any miss in @misses { miss.load == load and miss.at == tick.at }
       }
     }
@@ -104,11 +104,47 @@ fn find_fuel(edit schedule: Schedule, at: Size, queue: [Demand]) {
   if not schedule.has_room(at, :battery, in_order) { schedule.free_fuel(0, at, wanted) }
 }
 
+// In quiet hours, a load that's happy to wait can crowd a more pressing one out of the generator's
+// bid, and the bid then loses. So the best offer is topped up until no such load can be carried.
+fn full_offer(schedule: Schedule, tick: Tick, queue: [Demand], may_change_over: Bool) -> Offer {
+  require tick.at < schedule.slots.size
+  claim is_sound(result, schedule, tick.at, queue)
+
+  var offer = best_offer(schedule, tick, queue, may_change_over)
+  while topped_up(offer, schedule, tick, queue, may_change_over) is some(fuller) { offer = fuller }
+  offer
+}
+
+// The offer with one more of the queue's loads, if there's any that could be carried too.
+fn topped_up(
+  offer: Offer,
+  schedule: Schedule,
+  tick: Tick,
+  queue: [Demand],
+  may_change_over: Bool,
+) -> Offer? {
+  require tick.at < schedule.slots.size
+
+  for demand in queue {
+    if offer.has(demand.load.id) { continue }
+    if tick.is_quiet and may_wait(demand, schedule, tick) { continue }
+    (added, other) = (with_load(offer.added, demand.load), offer.source.other())
+    if schedule.can_carry(tick.at, offer.source, added) { return Offer { ..offer, added } }
+    if may_change_over and schedule.can_carry(tick.at, other, added) {
+      return Offer { source: other, added }
+    }
+  }
+
+  none
+}
+
 fn outcome_for(demand: Demand, offer: Offer, schedule: Schedule, tick: Tick) -> Outcome {
-  if offer.added.any(load => load.id == demand.load.id) { return :ran }
-  if not demand.is_due(tick) { return :rested }
-  if demand.has_time_to_wait(tick) and is_worth_waiting(demand.load, schedule) { return :rested }
-  :missed
+  if offer.has(demand.load.id) { return :ran }
+  if not demand.is_due(tick) or may_wait(demand, schedule, tick) { :rested } else { :missed }
+}
+
+fn may_wait(demand: Demand, schedule: Schedule, tick: Tick) -> Bool {
+  demand.has_time_to_wait(tick) and is_worth_waiting(demand.load, schedule)
 }
 
 // There's no point in waiting for a turn that neither source could give.

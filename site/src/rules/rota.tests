@@ -79,3 +79,21 @@ test "an essential that has time to wait doesn't break quiet hours" {
   pump = a_load(1, 3000, daily_slots: 46, timing: :can_wait)
   expect play([pump], quiet_at_first(both), 3) == ("- G1 G1", [])
 }
+
+test "a load that's happy to wait doesn't keep the generator from one that can't" {
+  patient = a_load(1, 6000, daily_slots: 46, timing: :can_wait)
+  pressed = a_load(2, 6000, timing: :can_wait)
+  expect play([patient, pressed], quiet_at_first(a_supply()), 1) == ("G2", [])
+}
+
+test "an essential that the generator has no fuel for isn't put down to quiet hours" {
+  dry = a_supply(litres: 0, inverter: 2000, watt_hours: 10_000)
+  expect play([a_load(1, 1000, surge: 4000)], quiet_at_first(dry), 1) == ("-", [(1, 0, :no_energy)])
+}
+
+test "quiet hours aren't blamed if the generator couldn't have run a load anyway" {
+  load = a_load(1, 3000, priority: :important)
+  (supply, reason) =
+    each((a_supply(litres: 2), Reason.no_energy), (a_supply(rating: 2999), Reason.no_room))
+  expect play([load], quiet_at_first(supply), 1, :important) == ("-", [(1, 0, reason)])
+}

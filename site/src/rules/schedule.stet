@@ -86,6 +86,12 @@ pub fn Schedule.has_energy(self, at: Size, source: Source, added: [Load]) -> Boo
   cost <= @spare(source) + slot.cost(@supply, source)
 }
 
+pub fn Schedule.can_carry(self, at: Size, source: Source, added: [Load]) -> Bool {
+  require at < @slots.size
+
+  @has_room(at, source, added) and @has_energy(at, source, added)
+}
+
 // Adds loads to a slot, and puts it on this source. Nothing that's been scheduled is ever taken
 // out, which is what reserves energy for the columns that are planned first.
 pub fn Schedule.add(edit self, at: Size, source: Source, added: [Load]) {
