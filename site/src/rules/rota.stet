@@ -127,7 +127,7 @@ fn topped_up(
 
   for demand in queue {
     if offer.has(demand.load.id) { continue }
-    if tick.is_quiet and may_wait(demand, schedule, tick) { continue }
+    if tick.is_quiet and may_wait(demand, offer, schedule, tick) { continue }
     (added, other) = (with_load(offer.added, demand.load), offer.source.other())
     if schedule.can_carry(tick.at, offer.source, added) { return Offer { ..offer, added } }
     if may_change_over and schedule.can_carry(tick.at, other, added) {
@@ -140,18 +140,28 @@ fn topped_up(
 
 fn outcome_for(demand: Demand, offer: Offer, schedule: Schedule, tick: Tick) -> Outcome {
   if offer.has(demand.load.id) { return :ran }
-  if not demand.is_due(tick) or may_wait(demand, schedule, tick) { :rested } else { :missed }
+  if not demand.is_due(tick) or may_wait(demand, offer, schedule, tick) { :rested } else { :missed }
 }
 
-fn may_wait(demand: Demand, schedule: Schedule, tick: Tick) -> Bool {
-  demand.has_time_to_wait(tick) and is_worth_waiting(demand.load, schedule)
+// Whether a load that isn't in the offer could still get its hours.
+fn may_wait(demand: Demand, offer: Offer, schedule: Schedule, tick: Tick) -> Bool {
+  require tick.at < schedule.slots.size
+
+  demand.has_time_to_wait(tick) and is_worth_waiting(demand.load, offer, schedule, tick.at)
 }
 
-// There's no point in waiting for a turn that neither source could give.
-fn is_worth_waiting(load: Load, schedule: Schedule) -> Bool {
+// There's no point in waiting for a turn that neither source could give. If the offer's source has
+// room for the load and can't spare the energy, it will have even less once the offer is taken.
+fn is_worth_waiting(load: Load, offer: Offer, schedule: Schedule, at: Size) -> Bool {
+  require at < schedule.slots.size
+
+  wanted = with_load(offer.added, load)
+  is_running_dry = not schedule.has_energy(at, offer.source, wanted)
+    and schedule.has_room(at, offer.source, wanted)
   Source.all.any(source => {
     load.surge <= schedule.supply.rating(source)
       and schedule.supply.cost(source, load.watts) <= schedule.spare(source)
+      and not (source == offer.source and is_running_dry)
   })
 }
 

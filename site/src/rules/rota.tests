@@ -97,3 +97,23 @@ test "quiet hours aren't blamed if the generator couldn't have run a load anyway
     each((a_supply(litres: 2), Reason.no_energy), (a_supply(rating: 2999), Reason.no_room))
   expect play([load], quiet_at_first(supply), 1, :important) == ("-", [(1, 0, reason)])
 }
+
+test "a load that can wait is missed as soon as the others take the last of the fuel" {
+  loads = [a_load(1, 1000), a_load(2, 1000, daily_slots: 8, timing: :can_wait)]
+  expect play(loads, a_supply(litres: 5), 3) == ("G12 G12 G1", [(2, 2, :no_energy)])
+}
+
+test "a load that's waiting for room isn't missed because the last turn empties the tank" {
+  pumps = [1, 2].map(id => a_load(id, 6000, daily_slots: 4, timing: :can_wait))
+  expect play(pumps, a_supply(litres: 12), 2) == ("G1 G1", [])
+}
+
+test "a load that the generator can't fuel waits for a turn on the battery" {
+  loads = [a_load(1, 2000, daily_slots: 1), a_load(2, 900, daily_slots: 2, timing: :can_wait)]
+  expect play(loads, a_supply(litres: 2, inverter: 1000, watt_hours: 500), 2) == ("G1 B2", [])
+}
+
+test "a motor that can wait is missed at once if there's no energy for it" {
+  pump = a_load(1, 1000, surge: 4000, daily_slots: 8, timing: :can_wait)
+  expect play([pump], a_supply(litres: 0), 1) == ("-", [(1, 0, :no_energy)])
+}

@@ -75,3 +75,25 @@ test "running out doesn't hide an essential that can't be started" {
   expect verdict(tab)[0] == "The essentials would stop at 01:30"
   expect verdict(tab)[1].ends_with("At 00:00, starting Load 2 would overload the supply.")
 }
+
+test "an essential that's dark for lack of fuel in the last half hour is never called safe" {
+  loads = [a_load(1, 1000), a_load(2, 1000, daily_slots: 8, timing: :can_wait)]
+  expect verdict(open_estate(an_estate(loads, a_supply(litres: 7), 4))) == [
+    "The essentials would stop at 01:30",
+    "Load 2 goes first, 1½ h into the 2 h outage. The other columns stay off, since there's nothing to spare.",
+  ]
+}
+
+test "a pump that can wait isn't called safe when there's no fuel for it" {
+  pump = a_load(1, 1000, surge: 4000, daily_slots: 8, timing: :can_wait)
+  var estate = an_estate([pump], a_supply(litres: 0), 8)
+  estate.outage.start = 24
+  expect verdict(open_estate(estate))[0] == "The essentials would stop at 12:00"
+}
+
+test "an essential that's dark in quiet hours is never called safe" {
+  var supply = a_supply(litres: 0, inverter: 2000, watt_hours: 10_000)
+  (supply.generator.quiet_from, supply.generator.quiet_until) = (46, 10)
+  tab = open_estate(an_estate([a_load(1, 1000, surge: 4000)], supply, 4))
+  expect verdict(tab)[0] == "The essentials would stop at 00:00"
+}
