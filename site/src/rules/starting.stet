@@ -21,12 +21,71 @@ pub fn can_start(base: Int, loads: [Load], rating: Int) -> Bool {
   true
 }
 
+// Whether there's any order in which these loads start safely, as the two lemmas below show. Of the
+// loads that kick at least as hard as a given one, whichever starts last has the rest running.
+pub spec fn could_start(base: Int, loads: [Load], rating: Int) -> Bool {
+  every load in loads {
+    base + watts_kicking(loads, load.kick()) + load.kick() <= rating
+  }
+}
+
+spec fn watts_kicking(loads: [Load], least_kick: Int) -> Int {
+  loads.sum(load => if load.kick() >= least_kick { load.watts } else { 0 })
+}
+
+pub spec fn is_in_starting_order(loads: [Load]) -> Bool {
+  every later in 0..loads.size {
+    every earlier in 0..later { loads[earlier].kick() >= loads[later].kick() }
+  }
+}
+
 // Adds a load to a starting order. The biggest kick goes first, while there's the most room for it.
-// If a set of loads can start in any order at all, it can start in this one.
 pub fn with_load(order: [Load], load: Load) -> List<Load> {
   claim is_permutation(result, order + [load])
+  claim if is_in_starting_order(order) { is_in_starting_order(result) }
 
   var longer: List<Load> = order
   longer.insert(order.find_where(other => other.kick() < load.kick()) else order.size, load)
   longer
+}
+
+// If some order of the loads starts safely, `could_start` says so.
+pub proof fn no_order_does_better(base: Int, order: [Load], loads: [Load], rating: Int) {
+  require is_permutation(order, loads) and starts_safely(base, order, rating)
+  claim could_start(base, loads, rating)
+
+  prove every load in loads {
+    base + watts_kicking(loads, load.kick()) + load.kick() <= rating
+  } by {
+    last_to_start(base, order, rating, load.kick())
+  }
+}
+
+proof fn last_to_start(base: Int, order: [Load], rating: Int, kick: Int) {
+  require starts_safely(base, order, rating) and any load in order { load.kick() >= kick }
+  claim base + watts_kicking(order, kick) + kick <= rating
+
+  rest = order[..order.size - 1]
+  if order[rest.size].kick() < kick {
+    last_to_start(base, rest, rating, kick)
+  } else {
+    prove watts_kicking(rest, kick) <= rest.sum(load => load.watts)
+  }
+}
+
+// If `could_start` says that some order would do, the starting order does.
+pub proof fn starting_order_is_enough(base: Int, order: [Load], loads: [Load], rating: Int) {
+  require is_permutation(order, loads) and is_in_starting_order(order)
+  require could_start(base, loads, rating)
+  claim starts_safely(base, order, rating)
+
+  prove every at in 0..order.size {
+    base + order[..at].sum(load => load.watts) + order[at].surge <= rating
+  } by {
+    kick = order[at].kick()
+    prove loads.has(order[at])
+    prove watts_kicking(order, kick) == watts_kicking(loads, kick)
+    prove watts_kicking(order[..at + 1], kick) == order[..at + 1].sum(load => load.watts)
+    prove watts_kicking(order[..at + 1], kick) <= watts_kicking(order, kick)
+  }
 }
