@@ -1,6 +1,6 @@
 // How long the fuel and the battery would last, and what each demotion would add.
 import ./clock { longest_outage }
-import ./estate { Estate }
+import ./estate { Estate, ids_are_distinct }
 import ./load { Load, Priority, demoted }
 import ./rota { Rota }
 import ./schedule { Schedule }
@@ -10,12 +10,16 @@ import ./turns { Tick }
 // planned as if they were all essential, so for the essentials this is just when the plan has them
 // run out. It looks no further than the longest outage.
 pub fn endurance(estate: Estate, through: Priority) -> Size {
+  proof ids_are_distinct(estate)
   carried = estate.loads.filter(load => Int(load.priority) <= Int(through))
   promoted =
     carried.sorted_by(load => Int(load.priority)).map(load => Load { ..load, priority: :essential })
 
   var schedule = Schedule(estate.supply, longest_outage), rota = Rota(promoted, :essential)
   for at in 0..longest_outage {
+    invariant rota.priority is :essential and schedule.slots.size == longest_outage
+    invariant every later in at..longest_outage { schedule.slots[later].running.is_empty() }
+
     known = rota.misses.size
     rota.step(edit schedule, Tick(at, estate.outage.start, estate.supply.generator))
     if rota.misses[known..].any(miss => miss.reason is :no_energy) { return at }

@@ -1,7 +1,7 @@
 // All that the caretaker has entered.
 import json { Json }
 import ./clock { OutageLength, TimeOfDay }
-import ./load { Load, Priority }
+import ./load { Load, Priority, has_distinct_ids }
 import ./supply { Supply }
 
 pub data Outage { start: TimeOfDay, length: OutageLength }
@@ -19,6 +19,8 @@ pub Estate is Json
 fn has_unique_ids(loads: [Load]) -> Bool {
   loads.all(load => loads.count(other => other.id == load.id) == 1)
 }
+
+pub proof fn ids_are_distinct(estate: Estate) { claim has_distinct_ids(estate.loads) }
 
 pub fn Estate.column(self, priority: Priority) -> List<Load> {
   @loads.filter(load => load.priority == priority)

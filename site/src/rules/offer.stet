@@ -1,5 +1,5 @@
 // What each source could do for a column in one slot, and which of them to take.
-import ./load { Load }
+import ./load { Load, has_no_repeats }
 import ./schedule { Schedule }
 import ./starting { with_load }
 import ./supply { Source }
@@ -16,16 +16,20 @@ pub fn Offer.has(self, id: Int) -> Bool { @added.any(load => load.id == id) }
 
 pub spec fn is_sound(offer: Offer, schedule: Schedule, at: Size, queue: [Demand]) -> Bool {
   (offer.added.is_empty() or schedule.can_carry(at, offer.source, offer.added))
+    and has_no_repeats(offer.added)
     and every load in offer.added { queue.any(demand => demand.load == load) }
 }
 
 // Goes down the queue, and takes each load that the source has the room and the energy for.
 fn bid_from(source: Source, schedule: Schedule, tick: Tick, queue: [Demand]) -> Bid {
   require tick.at < schedule.slots.size
+  proved require queue.all_distinct(demand => demand.load.id)
   claim is_sound(result.offer, schedule, tick.at, queue)
 
   var offer = Offer { source, added: [] }, meets = List<Bool>()
-  for demand in queue {
+  for place, demand in queue {
+    invariant is_sound(offer, schedule, tick.at, queue[..place])
+
     longer = with_load(offer.added, demand.load)
     fits = schedule.can_carry(tick.at, source, longer)
     if fits { offer.added = longer }
@@ -47,6 +51,7 @@ pub fn usual_source(schedule: Schedule, tick: Tick) -> Source {
 // The usual source's offer, unless a changeover is allowed and would do better.
 pub fn best_offer(schedule: Schedule, tick: Tick, queue: [Demand], may_change_over: Bool) -> Offer {
   require tick.at < schedule.slots.size
+  proved require queue.all_distinct(demand => demand.load.id)
   claim is_sound(result, schedule, tick.at, queue)
 
   usual = bid_from(usual_source(schedule, tick), schedule, tick, queue)

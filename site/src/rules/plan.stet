@@ -1,9 +1,9 @@
 // Plays out the chosen outage. Each column is planned for the whole of it before the next column
 // gets anything, so the essentials have their last hour's energy before a fan has its first.
 import ./clock { TimeOfDay, time_after }
-import ./estate { Estate, Outage }
-import ./load { Load, Priority }
-import ./rota { Miss, Reason, Rota, is_accounted_for, only_adds }
+import ./estate { Estate, Outage, ids_are_distinct }
+import ./load { Load, Priority, has_distinct_ids }
+import ./rota { Miss, Reason, Rota, is_accounted_for, is_ready_for, is_real, only_adds }
 import ./schedule { Schedule }
 import ./supply { Supply }
 import ./turns { Tick }
@@ -23,10 +23,22 @@ pub fn plan_for(estate: Estate) -> Plan {
   claim result.outage == estate.outage and result.schedule.supply == estate.supply
   claim result.schedule.slots.size == estate.outage.length
 
+  // What runs is the board's own loads, just as they were entered, and so is what's reported.
+  claim every slot in result.schedule.slots {
+    every load in slot.running { estate.loads.has(load) }
+  }
+
+  claim every miss in result.misses { is_real(miss, estate.loads, result.schedule) }
+
   // The second rule of the board. Whatever is in the lower columns, the essentials run just as they
   // would if they were alone on the estate, and a schedule never spends more than there is.
   claim every at, slot in result.schedule.slots {
     slot.column(:essential) == alone.schedule.slots[at].column(:essential)
+  }
+
+  claim result.essential_misses() == alone.misses
+  claim every reason: Reason {
+    result.first_essential_miss(reason) == alone.first_essential_miss(reason)
   }
 
   claim if alone.first_essential_miss(:no_energy) is not none { result.schedule == alone.schedule }
@@ -35,23 +47,36 @@ pub fn plan_for(estate: Estate) -> Plan {
   // The third rule. An essential never goes dark in its set hours without the plan saying so.
   claim every load in estate.column(:essential) { is_never_dropped_unsaid(load, result) }
 
+  proof ids_are_distinct(estate)
   var plan = plan_essentials(estate.supply, estate.outage, estate.column(:essential))
+  prove plan.essential_misses() == alone.misses
   if plan.first_essential_miss(:no_energy) is none {
-    plan_lower_columns(edit plan.schedule, edit plan.misses, estate)
+    plan.misses.append(plan_lower_columns(edit plan.schedule, estate))
   } else {
     // Even the dregs are the essentials' now, so the rest fare as if there were no energy at all.
     var nothing = Schedule(estate.supply.emptied(), estate.outage.length)
-    plan_lower_columns(edit nothing, edit plan.misses, estate)
+    plan.misses.append(plan_lower_columns(edit nothing, estate))
+  }
+
+  prove plan.essential_misses() == alone.misses
+  prove every miss in alone.misses { plan.misses.has(miss) }
+  prove every at, slot in alone.schedule.slots {
+    every load in slot.running { plan.schedule.slots[at].column(:essential).has(load) }
   }
 
   plan
 }
 
 fn plan_essentials(supply: Supply, outage: Outage, essentials: [Load]) -> Plan {
+  proved require has_distinct_ids(essentials)
   claim result.outage == outage and result.schedule.supply == supply
   claim result.schedule.slots.size == outage.length
   claim every slot in result.schedule.slots {
-    every priority: Priority { priority is :essential or slot.column(priority).is_empty() }
+    every load in slot.running { essentials.has(load) and load.priority is :essential }
+  }
+
+  claim every miss in result.misses {
+    is_real(miss, essentials, result.schedule) and miss.load.priority is :essential
   }
 
   claim every load in essentials {
@@ -63,14 +88,26 @@ fn plan_essentials(supply: Supply, outage: Outage, essentials: [Load]) -> Plan {
   Plan { outage, schedule, misses }
 }
 
-fn plan_lower_columns(edit schedule: Schedule, edit misses: List<Miss>, estate: Estate) {
-  claim every miss in old misses { misses.has(miss) }
+fn plan_lower_columns(edit schedule: Schedule, estate: Estate) -> List<Miss> {
+  proved require every slot in schedule.slots { is_ready_for(slot, :important) }
+  claim schedule.supply == old schedule.supply and schedule.slots.size == old schedule.slots.size
   claim every at, slot in old schedule.slots {
-    every load in slot.running { schedule.slots[at].has(load.id) }
+    schedule.slots[at].column(:essential) == slot.column(:essential)
+      and every load in schedule.slots[at].running {
+        slot.running.has(load)
+          or (estate.loads.has(load) and load.priority is :important | :comfort)
+      }
   }
 
-  misses.append(plan_column(edit schedule, estate.loads, :important, estate.outage.start))
-  misses.append(plan_column(edit schedule, estate.loads, :comfort, estate.outage.start))
+  claim result.filter(miss => miss.load.priority is :essential).is_empty()
+  claim every miss in result {
+    is_real(miss, estate.loads, schedule) and miss.load.priority is :important | :comfort
+  }
+
+  proof ids_are_distinct(estate)
+  important = plan_column(edit schedule, estate.loads, :important, estate.outage.start)
+  comfort = plan_column(edit schedule, estate.loads, :comfort, estate.outage.start)
+  important + comfort
 }
 
 fn plan_column(
@@ -79,8 +116,17 @@ fn plan_column(
   priority: Priority,
   start: TimeOfDay,
 ) -> List<Miss> {
-  claim only_adds(old schedule, schedule, priority)
-  claim every miss in result { miss.load.priority == priority }
+  proved require has_distinct_ids(loads)
+  proved require every slot in schedule.slots { is_ready_for(slot, priority) }
+  claim only_adds(old schedule, schedule, loads, priority)
+  claim every at, slot in old schedule.slots {
+    priority is :essential or schedule.slots[at].column(:essential) == slot.column(:essential)
+  }
+
+  claim every miss in result {
+    is_real(miss, loads, schedule) and miss.load.priority == priority
+  }
+
   claim every load in loads {
     every at in 0..schedule.slots.size {
       if load.priority == priority and load.is_set_for(time_after(start, at)) {
@@ -91,7 +137,13 @@ fn plan_column(
 
   var rota = Rota(loads, priority)
   for at in 0..schedule.slots.size {
-    invariant rota.priority == priority and only_adds(old schedule, schedule, priority)
+    invariant rota.priority == priority and only_adds(old schedule, schedule, loads, priority)
+    invariant rota.loads() == loads.filter(load => load.priority == priority)
+    invariant every later in at..schedule.slots.size {
+      schedule.slots[later].running == (old schedule).slots[later].running
+    }
+
+    invariant every miss in rota.misses { miss.at < at and is_real(miss, rota.loads(), schedule) }
 
     invariant every load in rota.loads() {
       every done in 0..at {
@@ -107,6 +159,10 @@ fn plan_column(
   rota.misses
 }
 
+pub fn Plan.essential_misses(self) -> List<Miss> {
+  @misses.filter(miss => miss.load.priority is :essential)
+}
+
 // The earliest time that an essential goes without power for this reason.
 pub fn Plan.first_essential_miss(self, reason: Reason) -> Miss? {
   spec such = @misses.filter(miss => miss.load.priority is :essential and miss.reason == reason)
@@ -115,7 +171,5 @@ pub fn Plan.first_essential_miss(self, reason: Reason) -> Miss? {
     such.has(first) and every miss in such { first.at <= miss.at }
   }
 
-  @misses
-    .filter(miss => miss.load.priority is :essential and miss.reason == reason)
-    .min_by(miss => miss.at)
+  @essential_misses().filter(miss => miss.reason == reason).min_by(miss => miss.at)
 }

@@ -1,7 +1,7 @@
 // Plans one column of the board, a slot at a time, from whatever the schedule has to spare.
-import ./load { Load, Priority }
+import ./load { Load, Priority, has_distinct_ids }
 import ./offer { Offer, best_offer, is_sound, usual_source }
-import ./schedule { Schedule }
+import ./schedule { Schedule, Slot }
 import ./starting { with_load }
 import ./supply { Source }
 import ./turns { Demand, Outcome, Tick }
@@ -17,10 +17,11 @@ pub type Rota {
   pub readonly misses: List<Miss> = [],
 }
   claim every demand in @demands { demand.load.priority == @priority }
-  claim every miss in @misses { miss.load.priority == @priority }
+  claim @demands.all_distinct(demand => demand.load.id)
 
 // A rota for those of the loads that are in this column.
 pub fn Rota.new(loads: [Load], priority: Priority) -> Rota {
+  proved require has_distinct_ids(loads)
   claim result.priority == priority and result.misses.is_empty()
   claim result.loads() == loads.filter(load => load.priority == priority)
 
@@ -35,28 +36,50 @@ pub spec fn is_accounted_for(load: Load, at: Int, schedule: Schedule, misses: [M
   schedule.slots[at].has(load.id) or any miss in misses { miss.load == load and miss.at == at }
 }
 
-// Whether a schedule has kept all of its loads, and gained none but this column's.
-pub spec fn only_adds(before: Schedule, after: Schedule, priority: Priority) -> Bool {
+// Whether a schedule has kept all of its loads, and gained none but those of these in this column.
+pub spec fn only_adds(
+  before: Schedule,
+  after: Schedule,
+  loads: [Load],
+  priority: Priority,
+) -> Bool {
   after.supply == before.supply
     and after.slots.size == before.slots.size
     and every at in 0..before.slots.size {
-      (earlier, later) = (before.slots[at], after.slots[at])
-      (every load in earlier.running { later.running.has(load) }) and every other: Priority {
-        other == priority or later.column(other) == earlier.column(other)
-      }
+      (earlier, later) = (before.slots[at].running, after.slots[at].running)
+      later.size >= earlier.size
+        and later[..earlier.size] == earlier
+        and every load in later[earlier.size..] { loads.has(load) and load.priority == priority }
     }
+}
+
+// Whether all that's in a slot is from the columns to the left of this one.
+pub spec fn is_ready_for(slot: Slot, priority: Priority) -> Bool {
+  every load in slot.running { Int(load.priority) < Int(priority) }
+}
+
+// Whether a miss is of one of these loads, in a slot where it doesn't run.
+pub spec fn is_real(miss: Miss, loads: [Load], schedule: Schedule) -> Bool {
+  loads.has(miss.load)
+    and miss.at < schedule.slots.size
+    and not schedule.slots[miss.at].running.has(miss.load)
 }
 
 // Plans one slot. Call it for each slot in order.
 pub fn Rota.step(edit self, edit schedule: Schedule, tick: Tick) {
   require tick.at < schedule.slots.size
+  proved require is_ready_for(schedule.slots[tick.at], @priority)
   claim @priority == old @priority and @loads() == old @loads()
-  claim only_adds(old schedule, schedule, @priority)
+  claim only_adds(old schedule, schedule, @loads(), @priority)
   claim every at, slot in old schedule.slots {
     at == tick.at or schedule.slots[at].running == slot.running
   }
 
   claim every miss in old @misses { @misses.has(miss) }
+  claim every miss in @misses {
+    (old @misses).has(miss) or (miss.at == tick.at and is_real(miss, @loads(), schedule))
+  }
+
   claim every load in @loads() {
     if load.is_set_for(tick.time) { is_accounted_for(load, tick.at, schedule, @misses) }
   }
@@ -69,6 +92,11 @@ pub fn Rota.step(edit self, edit schedule: Schedule, tick: Tick) {
   offer = full_offer(schedule, tick, queue, may_change_over)
 
   for index, edit demand in @demands {
+    invariant every miss in @misses {
+      (old @misses).has(miss)
+        or (miss.at == tick.at and (old @loads()).has(miss.load) and not offer.has(miss.load.id))
+    }
+
     invariant every load in @loads()[..index] {
       if load.is_set_for(tick.time) and not offer.has(load.id) {
         any miss in @misses { miss.load == load and miss.at == tick.at }
@@ -108,10 +136,16 @@ fn find_fuel(edit schedule: Schedule, at: Size, queue: [Demand]) {
 // bid, and the bid then loses. So the best offer is topped up until no such load can be carried.
 fn full_offer(schedule: Schedule, tick: Tick, queue: [Demand], may_change_over: Bool) -> Offer {
   require tick.at < schedule.slots.size
+  proved require queue.all_distinct(demand => demand.load.id)
   claim is_sound(result, schedule, tick.at, queue)
 
   var offer = best_offer(schedule, tick, queue, may_change_over)
-  while topped_up(offer, schedule, tick, queue, may_change_over) is some(fuller) { offer = fuller }
+  while topped_up(offer, schedule, tick, queue, may_change_over) is some(fuller) {
+    invariant is_sound(offer, schedule, tick.at, queue)
+
+    offer = fuller
+  }
+
   offer
 }
 
@@ -124,6 +158,8 @@ fn topped_up(
   may_change_over: Bool,
 ) -> Offer? {
   require tick.at < schedule.slots.size
+  proved require is_sound(offer, schedule, tick.at, queue)
+  claim if result is some(fuller) { is_sound(fuller, schedule, tick.at, queue) }
 
   for demand in queue {
     if offer.has(demand.load.id) { continue }

@@ -1,6 +1,6 @@
 // What runs in each slot of an outage. The claims on `Schedule` hold for every one that can be
 // made, so however the planner chooses, it can't overload a source or spend energy twice.
-import ./load { Load, Priority, total_watts }
+import ./load { Load, Priority, has_no_repeats, total_watts }
 import ./starting { can_start, starts_safely }
 import ./supply { Source, Supply, energy_for }
 
@@ -43,6 +43,7 @@ pub type Schedule {
   spare_charge: Int,
 }
   claim every slot in @slots { starts_safely(0, slot.running, @supply.rating(slot.source)) }
+  claim every slot in @slots { has_no_repeats(slot.running) }
   claim @spare_fuel >= 0 and @spare_charge >= 0
   claim energy_used(@slots, @supply, :generator) + @spare_fuel == @supply.stock(:generator)
   claim energy_used(@slots, @supply, :battery) + @spare_charge == @supply.stock(:battery)
@@ -97,6 +98,7 @@ pub fn Schedule.can_carry(self, at: Size, source: Source, added: [Load]) -> Bool
 pub fn Schedule.add(edit self, at: Size, source: Source, added: [Load]) {
   proved require at < @slots.size
   proved require @has_room(at, source, added) and @has_energy(at, source, added)
+  proved require has_no_repeats(@slots[at].running + added)
   claim @supply == old @supply and @slots.size == old @slots.size
   claim @slots[at].source == source and @slots[at].running == old @slots[at].running + added
   claim every other in 0..@slots.size { other == at or @slots[other] == old @slots[other] }

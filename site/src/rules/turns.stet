@@ -79,7 +79,7 @@ fn Demand.place_in_queue(self, tick: Tick) -> Int {
 // The loads that want this slot, first served first. Ties keep the order that they have on the
 // board.
 pub fn queue(demands: [Demand], tick: Tick) -> List<Demand> {
-  claim every demand in result { demands.has(demand) }
+  claim is_permutation(result, demands.filter(demand => demand.is_due(tick)))
 
   var due = demands.filter(demand => demand.is_due(tick))
   due.sort_by(demand => demand.place_in_queue(tick))
