@@ -1,7 +1,8 @@
 // What each source could do for a column in one slot, and which of them to take.
 import ./load { Load, has_no_repeats }
+import ./prospect { Prospect, unpromised }
 import ./schedule { Schedule }
-import ./starting { with_load }
+import ./starting { is_in_starting_order, starting_order_decides, with_load }
 import ./supply { Source }
 import ./turns { Demand, Tick }
 
@@ -14,9 +15,45 @@ data Bid { offer: Offer, meets: List<Bool> }
 
 pub fn Offer.has(self, id: Int) -> Bool { @added.any(load => load.id == id) }
 
+// How a slot would stand if the offer were taken.
+pub spec fn Offer.prospect(self, schedule: Schedule, at: Size) -> Prospect {
+  require at < schedule.slots.size
+
+  slot = schedule.slots[at]
+  Prospect {
+    supply: schedule.supply,
+    connected: if @added.is_empty() { slot.live_source() } else { some(@source) },
+    left: slot.running,
+    own: @added,
+    fuel: unpromised(schedule, at, :generator),
+    charge: unpromised(schedule, at, :battery),
+  }
+}
+
+// What a source lacks to carry the offer and one more load.
+pub type Lack = nothing | room | energy
+
+pub fn Offer.lack(self, load: Load, source: Source, schedule: Schedule, at: Size) -> Lack {
+  require at < schedule.slots.size
+  spec prospect = @prospect(schedule, at)
+  claim if is_in_starting_order(@added) { (result is :room) == not prospect.has_room(source, load) }
+  claim result is :room or (result is :energy) == not prospect.has_energy(source, load)
+
+  wanted = with_load(@added, load)
+  proof starting_order_decides(
+    schedule.slots[at].running,
+    wanted,
+    @added + [load],
+    schedule.supply.rating(source),
+  )
+  if not schedule.has_room(at, source, wanted) { return :room }
+  if schedule.has_energy(at, source, wanted) { :nothing } else { :energy }
+}
+
 pub spec fn is_sound(offer: Offer, schedule: Schedule, at: Size, queue: [Demand]) -> Bool {
   (offer.added.is_empty() or schedule.can_carry(at, offer.source, offer.added))
     and has_no_repeats(offer.added)
+    and is_in_starting_order(offer.added)
     and every load in offer.added { queue.any(demand => demand.load == load) }
 }
 
@@ -24,7 +61,7 @@ pub spec fn is_sound(offer: Offer, schedule: Schedule, at: Size, queue: [Demand]
 fn bid_from(source: Source, schedule: Schedule, tick: Tick, queue: [Demand]) -> Bid {
   require tick.at < schedule.slots.size
   proved require queue.all_distinct(demand => demand.load.id)
-  claim is_sound(result.offer, schedule, tick.at, queue)
+  claim is_sound(result.offer, schedule, tick.at, queue) and result.offer.source == source
 
   var offer = Offer { source, added: [] }, meets = List<Bool>()
   for place, demand in queue {
@@ -53,6 +90,7 @@ pub fn best_offer(schedule: Schedule, tick: Tick, queue: [Demand], may_change_ov
   require tick.at < schedule.slots.size
   proved require queue.all_distinct(demand => demand.load.id)
   claim is_sound(result, schedule, tick.at, queue)
+  claim may_change_over or result.source == usual_source(schedule, tick)
 
   usual = bid_from(usual_source(schedule, tick), schedule, tick, queue)
   if not may_change_over or not usual.meets.has(false) { return usual.offer }

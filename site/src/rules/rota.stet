@@ -1,6 +1,7 @@
 // Plans one column of the board, a slot at a time, from whatever the schedule has to spare.
-import ./load { Load, Priority, has_distinct_ids }
-import ./offer { Offer, best_offer, is_sound, usual_source }
+import ./load { Load, Priority, has_distinct_ids, has_no_repeats }
+import ./offer { Lack, Offer, best_offer, is_sound, usual_source }
+import ./prospect { prospect_of, unpromised }
 import ./schedule { Schedule, Slot }
 import ./starting { with_load }
 import ./supply { Source }
@@ -80,6 +81,12 @@ pub fn Rota.step(edit self, edit schedule: Schedule, tick: Tick) {
     (old @misses).has(miss) or (miss.at == tick.at and is_real(miss, @loads(), schedule))
   }
 
+  // A load is only reported short if no source could have carried it, and the reason is true.
+  claim every miss in @misses {
+    (old @misses).has(miss)
+      or prospect_of(schedule, tick.at, @priority).bears_out(miss.reason, miss.load, tick.is_quiet)
+  }
+
   claim every load in @loads() {
     if load.is_set_for(tick.time) { is_accounted_for(load, tick.at, schedule, @misses) }
   }
@@ -90,11 +97,15 @@ pub fn Rota.step(edit self, edit schedule: Schedule, tick: Tick) {
   queue = turns.queue(@demands, tick)
   if may_change_over { find_fuel(edit schedule, tick.at, queue) }
   offer = full_offer(schedule, tick, queue, may_change_over)
+  spec prospect = offer.prospect(schedule, tick.at)
 
   for index, edit demand in @demands {
     invariant every miss in @misses {
       (old @misses).has(miss)
-        or (miss.at == tick.at and (old @loads()).has(miss.load) and not offer.has(miss.load.id))
+        or (miss.at == tick.at
+          and (old @loads()).has(miss.load)
+          and not offer.has(miss.load.id)
+          and prospect.bears_out(miss.reason, miss.load, tick.is_quiet))
     }
 
     invariant every load in @loads()[..index] {
@@ -105,15 +116,35 @@ pub fn Rota.step(edit self, edit schedule: Schedule, tick: Tick) {
 
     outcome = outcome_for(demand, offer, schedule, tick)
     if outcome is :missed {
-      reason = reason_for(demand.load, offer, schedule, tick, may_change_over)
+      reason = reason_for(
+        offer.lack(demand.load, offer.source, schedule, tick.at),
+        offer.lack(demand.load, offer.source.other(), schedule, tick.at),
+      )
       @misses.push(Miss { load: demand.load, at: tick.at, reason })
     }
 
     demand.record(tick, outcome)
   }
 
-  prove every load in offer.added { load.priority == @priority }
-  if not offer.added.is_empty() { schedule.add(tick.at, offer.source, offer.added) }
+  take_offer(edit schedule, tick.at, offer, @priority)
+}
+
+fn take_offer(edit schedule: Schedule, at: Size, offer: Offer, priority: Priority) {
+  proved require at < schedule.slots.size and is_ready_for(schedule.slots[at], priority)
+  proved require offer.added.is_empty() or schedule.can_carry(at, offer.source, offer.added)
+  proved require has_no_repeats(offer.added)
+  proved require every load in offer.added { load.priority == priority }
+  spec first = old schedule.slots[at].running
+  claim schedule.supply == old schedule.supply and schedule.slots.size == old schedule.slots.size
+  claim schedule.slots[at].running == first + offer.added
+  claim every other, slot in old schedule.slots { other == at or schedule.slots[other] == slot }
+  claim prospect_of(schedule, at, priority) == offer.prospect(old schedule, at)
+
+  if not offer.added.is_empty() { schedule.add(at, offer.source, offer.added) }
+  prove schedule.slots[at].running.filter(load => Int(load.priority) < Int(priority)) == first
+  prove schedule.slots[at].running.filter(load => load.priority == priority) == offer.added
+  prove unpromised(schedule, at, :generator) == unpromised(old schedule, at, :generator)
+  prove unpromised(schedule, at, :battery) == unpromised(old schedule, at, :battery)
 }
 
 // When the spare fuel won't cover a queue, the battery relieves the generator in other slots. It
@@ -123,6 +154,7 @@ fn find_fuel(edit schedule: Schedule, at: Size, queue: [Demand]) {
   require at < schedule.slots.size
   claim schedule.supply == old schedule.supply and schedule.slots.size == old schedule.slots.size
   claim every index, slot in old schedule.slots { schedule.slots[index].running == slot.running }
+  claim schedule.slots[at] == (old schedule).slots[at]
 
   wanted = schedule.supply.cost(:generator, queue.sum(demand => demand.load.watts))
   if schedule.spare(:generator) >= wanted { return }
@@ -138,15 +170,37 @@ fn full_offer(schedule: Schedule, tick: Tick, queue: [Demand], may_change_over: 
   require tick.at < schedule.slots.size
   proved require queue.all_distinct(demand => demand.load.id)
   claim is_sound(result, schedule, tick.at, queue)
+  claim may_change_over or result.source == usual_source(schedule, tick)
+  claim every demand in queue { is_settled(demand, result, schedule, tick, may_change_over) }
 
   var offer = best_offer(schedule, tick, queue, may_change_over)
   while topped_up(offer, schedule, tick, queue, may_change_over) is some(fuller) {
     invariant is_sound(offer, schedule, tick.at, queue)
+    invariant may_change_over or offer.source == usual_source(schedule, tick)
 
     offer = fuller
   }
 
   offer
+}
+
+spec fn is_settled(
+  demand: Demand,
+  offer: Offer,
+  schedule: Schedule,
+  tick: Tick,
+  may_change_over: Bool,
+) -> Bool {
+  require tick.at < schedule.slots.size
+
+  (load, prospect) = (demand.load, offer.prospect(schedule, tick.at))
+  offer.has(load.id)
+    or (tick.is_quiet and may_wait(demand, offer, schedule, tick))
+    or every source: Source {
+      if may_change_over or source == offer.source {
+        not (prospect.has_room(source, load) and prospect.has_energy(source, load))
+      }
+    }
 }
 
 // The offer with one more of the queue's loads, if there's any that could be carried too.
@@ -159,15 +213,25 @@ fn topped_up(
 ) -> Offer? {
   require tick.at < schedule.slots.size
   proved require is_sound(offer, schedule, tick.at, queue)
-  claim if result is some(fuller) { is_sound(fuller, schedule, tick.at, queue) }
+  claim match result {
+    some(fuller) => is_sound(fuller, schedule, tick.at, queue)
+      and (may_change_over or fuller.source == offer.source)
+    none => every demand in queue { is_settled(demand, offer, schedule, tick, may_change_over) }
+  }
 
   for demand in queue {
-    if offer.has(demand.load.id) { continue }
-    if tick.is_quiet and may_wait(demand, offer, schedule, tick) { continue }
-    (added, other) = (with_load(offer.added, demand.load), offer.source.other())
-    if schedule.can_carry(tick.at, offer.source, added) { return Offer { ..offer, added } }
-    if may_change_over and schedule.can_carry(tick.at, other, added) {
-      return Offer { source: other, added }
+    load = demand.load
+    if offer.has(load.id) or (tick.is_quiet and may_wait(demand, offer, schedule, tick)) {
+      continue
+    }
+
+    if offer.lack(load, offer.source, schedule, tick.at) is :nothing {
+      return Offer { ..offer, added: with_load(offer.added, load) }
+    }
+
+    other = offer.source.other()
+    if may_change_over and offer.lack(load, other, schedule, tick.at) is :nothing {
+      return Offer { source: other, added: with_load(offer.added, load) }
     }
   }
 
@@ -191,29 +255,16 @@ fn may_wait(demand: Demand, offer: Offer, schedule: Schedule, tick: Tick) -> Boo
 fn is_worth_waiting(load: Load, offer: Offer, schedule: Schedule, at: Size) -> Bool {
   require at < schedule.slots.size
 
-  wanted = with_load(offer.added, load)
-  is_running_dry = not schedule.has_energy(at, offer.source, wanted)
-    and schedule.has_room(at, offer.source, wanted)
   Source.all.any(source => {
     load.surge <= schedule.supply.rating(source)
       and schedule.supply.cost(source, load.watts) <= schedule.spare(source)
-      and not (source == offer.source and is_running_dry)
+      and not (source == offer.source and offer.lack(load, source, schedule, at) is :energy)
   })
 }
 
-fn reason_for(
-  load: Load,
-  offer: Offer,
-  schedule: Schedule,
-  tick: Tick,
-  may_change_over: Bool,
-) -> Reason {
-  require tick.at < schedule.slots.size
-
-  wanted = with_load(offer.added, load)
-  other = offer.source.other()
-  if schedule.has_room(tick.at, offer.source, wanted) { return :no_energy }
-  if not schedule.has_room(tick.at, other, wanted) { return :no_room }
-  is_only_quiet = not may_change_over and schedule.has_energy(tick.at, other, wanted)
-  if is_only_quiet { :quiet_hours } else { :no_energy }
+// The other source can only lack nothing if quiet hours forbade the changeover.
+table reason_for(on_offered_source: Lack, on_other_source: Lack) -> Reason {
+  :room | :room    => :no_room
+  :room | :nothing => :quiet_hours
+  _     | _        => :no_energy
 }

@@ -117,6 +117,7 @@ pub fn Schedule.free_fuel(edit self, from: Size, until: Size, wanted: Int) {
   require until <= @slots.size
   claim @supply == old @supply and @slots.size == old @slots.size
   claim every at, slot in old @slots { @slots[at].running == slot.running }
+  claim every at, slot in old @slots { from <= at < until or @slots[at] == slot }
 
   for at in reverse from..until {
     if @spare_fuel >= wanted { return }

@@ -89,3 +89,21 @@ pub proof fn starting_order_is_enough(base: Int, order: [Load], loads: [Load], r
     prove watts_kicking(order[..at + 1], kick) <= watts_kicking(order, kick)
   }
 }
+
+// So trying the starting order, after some other loads, settles whether any order would do.
+pub proof fn starting_order_decides(first: [Load], order: [Load], loads: [Load], rating: Int) {
+  require is_permutation(order, loads)
+
+  spec base = first.sum(load => load.watts)
+  claim if is_in_starting_order(order) {
+    starts_safely(0, first + order, rating)
+      == (starts_safely(0, first, rating) and could_start(base, loads, rating))
+  }
+
+  prove starts_safely(0, first + order, rating)
+    == (starts_safely(0, first, rating) and starts_safely(base, order, rating))
+  if starts_safely(base, order, rating) { no_order_does_better(base, order, loads, rating) }
+  if is_in_starting_order(order) and could_start(base, loads, rating) {
+    starting_order_is_enough(base, order, loads, rating)
+  }
+}

@@ -1,0 +1,80 @@
+// What a slot could still do for a load that isn't in it. Only claims use this file. It says when a
+// load may be left off, without looking at how the planner decides that.
+import ./load { Load, Priority }
+import ./rota { Reason }
+import ./schedule { Schedule, drawn_by, energy_used }
+import ./starting { could_start, starts_safely }
+import ./supply { Source, Supply, energy_for }
+
+// One slot, as a column finds it. `left` is what runs from the columns to its left, and `own` is
+// what runs from the column itself. `fuel` and `charge` are what no other slot has been promised.
+pub spec data Prospect {
+  supply: Supply,
+  connected: Source?,
+  left: [Load],
+  own: [Load],
+  fuel: Int,
+  charge: Int,
+}
+
+pub spec fn prospect_of(schedule: Schedule, at: Int, priority: Priority) -> Prospect {
+  require 0 <= at < schedule.slots.size
+
+  slot = schedule.slots[at]
+  Prospect {
+    supply: schedule.supply,
+    connected: slot.live_source(),
+    left: slot.running.filter(load => Int(load.priority) < Int(priority)),
+    own: slot.running.filter(load => load.priority == priority),
+    fuel: unpromised(schedule, at, :generator),
+    charge: unpromised(schedule, at, :battery),
+  }
+}
+
+pub spec fn unpromised(schedule: Schedule, at: Int, source: Source) -> Int {
+  require 0 <= at < schedule.slots.size
+
+  supply = schedule.supply
+  elsewhere =
+    energy_used(schedule.slots, supply, source) - drawn_by(schedule.slots[at], supply, source)
+  supply.stock(source) - elsewhere
+}
+
+pub spec fn Prospect.energy(self, source: Source) -> Int {
+  if source is :generator { @fuel } else { @charge }
+}
+
+// Whether a source could start the columns to the left, and then this one and the load in any
+// order.
+pub spec fn Prospect.has_room(self, source: Source, load: Load) -> Bool {
+  rating = @supply.rating(source)
+  starts_safely(0, @left, rating)
+    and could_start(@left.sum(other => other.watts), @own + [load], rating)
+}
+
+pub spec fn Prospect.has_energy(self, source: Source, load: Load) -> Bool {
+  watts = @left.sum(other => other.watts) + @own.sum(other => other.watts) + load.watts
+  energy_for(@supply, source, watts) <= @energy(source)
+}
+
+// Only an essential may start the generator in quiet hours.
+pub spec fn Prospect.may_use(self, source: Source, load: Load, is_quiet: Bool) -> Bool {
+  source is :battery or not is_quiet or load.priority is :essential or @connected == :generator
+}
+
+// Whether there's no source that could carry the load too, and may.
+pub spec fn Prospect.is_closed_to(self, load: Load, is_quiet: Bool) -> Bool {
+  every source: Source {
+    not (@has_room(source, load) and @has_energy(source, load) and @may_use(source, load, is_quiet))
+  }
+}
+
+// Whether a load really can't run, and for this reason.
+pub spec fn Prospect.bears_out(self, reason: Reason, load: Load, is_quiet: Bool) -> Bool {
+  @is_closed_to(load, is_quiet) and match reason {
+    :no_room => not @has_room(:generator, load) and not @has_room(:battery, load)
+    :no_energy => (@has_room(:generator, load) and not @has_energy(:generator, load))
+      or (@has_room(:battery, load) and not @has_energy(:battery, load))
+    :quiet_hours => @has_room(:generator, load) and @has_energy(:generator, load)
+  }
+}
