@@ -20,6 +20,8 @@ pub fn endurance(estate: Estate, through: Priority) -> Size {
     invariant rota.priority is :essential and schedule.slots.size == longest_outage
     invariant every later in at..longest_outage { schedule.slots[later].running.is_empty() }
 
+    invariant every miss in rota.misses { miss.at < at }
+
     known = rota.misses.size
     rota.step(edit schedule, Tick(at, estate.outage.start, estate.supply.generator))
     if rota.misses[known..].any(miss => miss.reason is :no_energy) { return at }

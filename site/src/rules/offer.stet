@@ -62,6 +62,14 @@ fn bid_from(source: Source, schedule: Schedule, tick: Tick, queue: [Demand]) -> 
   require tick.at < schedule.slots.size
   proved require queue.all_distinct(demand => demand.load.id)
   claim is_sound(result.offer, schedule, tick.at, queue) and result.offer.source == source
+  claim result.meets.size == queue.size
+  claim every place, demand in queue {
+    if tick.is_quiet and demand.has_time_to_wait(tick) {
+      result.meets[place]
+    } else {
+      not result.meets[place] or not result.offer.added.is_empty()
+    }
+  }
 
   var offer = Offer { source, added: [] }, meets = List<Bool>()
   for place, demand in queue {
@@ -90,7 +98,8 @@ pub fn best_offer(schedule: Schedule, tick: Tick, queue: [Demand], may_change_ov
   require tick.at < schedule.slots.size
   proved require queue.all_distinct(demand => demand.load.id)
   claim is_sound(result, schedule, tick.at, queue)
-  claim may_change_over or result.source == usual_source(schedule, tick)
+  claim (may_change_over and not result.added.is_empty())
+    or result.source == usual_source(schedule, tick)
 
   usual = bid_from(usual_source(schedule, tick), schedule, tick, queue)
   if not may_change_over or not usual.meets.has(false) { return usual.offer }

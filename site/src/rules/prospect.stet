@@ -78,3 +78,17 @@ pub spec fn Prospect.bears_out(self, reason: Reason, load: Load, is_quiet: Bool)
     :quiet_hours => @has_room(:generator, load) and @has_energy(:generator, load)
   }
 }
+
+// Whether a load that wants the slot may be left to wait, with nothing reported. Outside quiet
+// hours there must be no way to run it now. And some source must be able to start it and pay for a
+// turn, which can't be the connected one if that's keeping it off only for lack of energy.
+pub spec fn Prospect.promises_a_turn(self, load: Load, is_quiet: Bool) -> Bool {
+  (is_quiet or @is_closed_to(load, is_quiet))
+    and (@could_give_a_turn(:generator, load) or @could_give_a_turn(:battery, load))
+}
+
+pub spec fn Prospect.could_give_a_turn(self, source: Source, load: Load) -> Bool {
+  load.surge <= @supply.rating(source)
+    and energy_for(@supply, source, load.watts) <= @energy(source)
+    and not (@connected == source and @has_room(source, load) and not @has_energy(source, load))
+}

@@ -3,6 +3,7 @@
 // A load that can wait is owed half of its daily hours in each twelve-hour round. Nothing here
 // looks at how long the outage is, so a longer outage begins with the same turns as a shorter one.
 import ./clock { TimeOfDay, time_after }
+import ./hours { is_quiet, loud_slots, round_end, share }
 import ./load { Load }
 import ./supply { Generator }
 
@@ -14,11 +15,17 @@ pub data Tick { at: Size, time: TimeOfDay, is_quiet: Bool, slots_left: Int, loud
 
 pub fn Tick.new(at: Size, start: TimeOfDay, generator: Generator) -> Tick {
   claim result.at == at and result.time == time_after(start, at)
+  claim result.is_quiet == is_quiet(generator, start, at)
+  claim result.slots_left == round_end(at) - at
+  claim result.loud_slots_left == loud_slots(generator, start, at)
 
   time = time_after(start, at)
   slots_left = round_slots - at % round_slots
   var loud_slots_left = 0
   for ahead in 0..slots_left {
+    invariant loud_slots_left
+      == range_list(0, ahead).count(done => not is_quiet(generator, start, at + done))
+
     if not generator.is_quiet_at(time_after(time, ahead)) { loud_slots_left += 1 }
   }
 
@@ -27,15 +34,22 @@ pub fn Tick.new(at: Size, start: TimeOfDay, generator: Generator) -> Tick {
 
 // A load, and how it has fared so far. `settled` counts the slots of this round that it has either
 // had or lost for good, and `streak` those that it has run without a break.
-pub type Demand { pub readonly load: Load, served: Int = 0, settled: Int = 0, streak: Int = 0 }
+pub type Demand {
+  pub readonly load: Load,
+  served: Int = 0,
+  pub readonly settled: Int = 0,
+  streak: Int = 0,
+}
 
 pub fn Demand.new(load: Load) -> Demand { Demand { load } }
 
 // The first round of each day gets any odd half hour.
 fn Demand.owed(self, tick: Tick) -> Int {
+  claim result == share(@load, tick.at) - @settled
+
   is_first_round = tick.at % clock.slots_per_day < round_slots
-  share = if is_first_round { @load.daily_slots.ceil_div(2) } else { @load.daily_slots / 2 }
-  share - @settled
+  half = if is_first_round { @load.daily_slots.ceil_div(2) } else { @load.daily_slots / 2 }
+  half - @settled
 }
 
 // In quiet hours, a load that can wait only asks for what the generator won't have time to give it.
