@@ -1,21 +1,19 @@
 // Plays out the chosen outage. Each column is planned for the whole of it before the next column
 // gets anything, so the essentials have their last hour's energy before a fan has its first.
-import ./clock { TimeOfDay, time_after }
+import ./clock { TimeOfDay }
 import ./estate { Estate, Outage, ids_are_distinct }
 import ./load { Load, Priority, has_distinct_ids }
-import ./rota { Miss, Reason, Rota, is_accounted_for, is_ready_for, is_real, only_adds }
+import ./rota { Miss, Reason, Rota, is_ready_for, is_real, only_adds }
 import ./schedule { Schedule }
+import ./story { Story, is_on_track, stays_on_track, story_of }
 import ./supply { Supply }
 import ./turns { Tick }
 
 pub data Plan { outage: Outage, schedule: Schedule, misses: List<Miss> }
 
-spec fn is_never_dropped_unsaid(load: Load, plan: Plan) -> Bool {
-  every at in 0..plan.schedule.slots.size {
-    if load.is_set_for(time_after(plan.outage.start, at)) {
-      is_accounted_for(load, at, plan.schedule, plan.misses)
-    }
-  }
+pub spec fn Plan.story(self) -> Story {
+  misses = @misses.filter(miss => miss.load.priority is :essential)
+  story_of(@schedule, @outage.start, misses)
 }
 
 pub fn plan_for(estate: Estate) -> Plan {
@@ -44,8 +42,8 @@ pub fn plan_for(estate: Estate) -> Plan {
   claim if alone.first_essential_miss(:no_energy) is not none { result.schedule == alone.schedule }
   claim every slot in result.schedule.slots { slot.column(:off).is_empty() }
 
-  // The third rule. An essential never goes dark in its set hours without the plan saying so.
-  claim every load in estate.column(:essential) { is_never_dropped_unsaid(load, result) }
+  // The third rule. An essential never goes short without the plan saying so, and truly why.
+  claim result.story().is_true(estate.column(:essential), estate.outage.length)
 
   proof ids_are_distinct(estate)
   var plan = plan_essentials(estate.supply, estate.outage, estate.column(:essential))
@@ -59,32 +57,29 @@ pub fn plan_for(estate: Estate) -> Plan {
   }
 
   prove plan.essential_misses() == alone.misses
-  prove every miss in alone.misses { plan.misses.has(miss) }
-  prove every at, slot in alone.schedule.slots {
-    every load in slot.running { plan.schedule.slots[at].column(:essential).has(load) }
-  }
+  prove plan.story().running == alone.story().running
+  prove plan.story() == alone.story()
 
   plan
 }
 
 fn plan_essentials(supply: Supply, outage: Outage, essentials: [Load]) -> Plan {
   proved require has_distinct_ids(essentials)
+  proved require every load in essentials { load.priority is :essential }
   claim result.outage == outage and result.schedule.supply == supply
   claim result.schedule.slots.size == outage.length
   claim every slot in result.schedule.slots {
-    every load in slot.running { essentials.has(load) and load.priority is :essential }
+    every load in slot.running { essentials.has(load) }
   }
 
-  claim every miss in result.misses {
-    is_real(miss, essentials, result.schedule) and miss.load.priority is :essential
-  }
+  claim every miss in result.misses { is_real(miss, essentials, result.schedule) }
 
-  claim every load in essentials {
-    if load.priority is :essential { is_never_dropped_unsaid(load, result) }
-  }
+  claim result.story().is_true(essentials, outage.length)
 
   var schedule = Schedule(supply, outage.length)
   misses = plan_column(edit schedule, essentials, :essential, outage.start)
+  prove essentials.filter(load => load.priority == :essential) == essentials
+  prove misses.filter(miss => miss.load.priority is :essential) == misses
   Plan { outage, schedule, misses }
 }
 
@@ -127,12 +122,9 @@ fn plan_column(
     is_real(miss, loads, schedule) and miss.load.priority == priority
   }
 
-  claim every load in loads {
-    every at in 0..schedule.slots.size {
-      if load.priority == priority and load.is_set_for(time_after(start, at)) {
-        is_accounted_for(load, at, schedule, result)
-      }
-    }
+  claim if priority is :essential {
+    essentials = loads.filter(load => load.priority == priority)
+    story_of(schedule, start, result).is_true(essentials, schedule.slots.size)
   }
 
   var rota = Rota(loads, priority)
@@ -144,16 +136,15 @@ fn plan_column(
     }
 
     invariant every miss in rota.misses { miss.at < at and is_real(miss, rota.loads(), schedule) }
+    invariant if priority is :essential { is_on_track(rota, schedule, start, at) }
 
-    invariant every load in rota.loads() {
-      every done in 0..at {
-        if load.is_set_for(time_after(start, done)) {
-          is_accounted_for(load, done, schedule, rota.misses)
-        }
-      }
+    spec earlier_rota = rota
+    spec earlier_schedule = schedule
+    tick = Tick(at, start, schedule.supply.generator)
+    rota.step(edit schedule, tick)
+    prove if priority is :essential { is_on_track(rota, schedule, start, at + 1) } by {
+      stays_on_track(earlier_rota, earlier_schedule, rota, schedule, tick, start)
     }
-
-    rota.step(edit schedule, Tick(at, start, schedule.supply.generator))
   }
 
   rota.misses

@@ -67,32 +67,47 @@ pub spec fn is_real(miss: Miss, loads: [Load], schedule: Schedule) -> Bool {
     and not schedule.slots[miss.at].running.has(miss.load)
 }
 
+// Whether a rota has planned this slot truly, and left the others' loads as they were.
+pub spec fn has_stepped(
+  rota: Rota,
+  schedule: Schedule,
+  next_rota: Rota,
+  next_schedule: Schedule,
+  tick: Tick,
+) -> Bool {
+  require tick.at < schedule.slots.size
+
+  if next_rota.priority != rota.priority or next_rota.loads() != rota.loads() { return false }
+  if not only_adds(schedule, next_schedule, rota.loads(), rota.priority) { return false }
+  keeps_the_rest = (every miss in rota.misses { next_rota.misses.has(miss) })
+    and every at, slot in schedule.slots {
+      at == tick.at or next_schedule.slots[at].running == slot.running
+    }
+
+  // A load is only reported short if no source could have carried it, and the reason is true.
+  prospect = prospect_of(next_schedule, tick.at, rota.priority)
+  reports_truly = every miss in next_rota.misses {
+    rota.misses.has(miss)
+      or (miss.at == tick.at
+        and is_real(miss, rota.loads(), next_schedule)
+        and prospect.bears_out(miss.reason, miss.load, tick.is_quiet))
+  }
+
+  // A load that wants the slot gets it or is reported short, unless it can wait for a later one.
+  reports_fully = every index, demand in rota.demands {
+    is_counted = is_accounted_for(demand.load, tick.at, next_schedule, next_rota.misses)
+    is_fair(demand, next_rota.demands[index], is_counted, prospect, tick)
+  }
+
+  keeps_the_rest and reports_truly and reports_fully
+}
+
 // Plans one slot. Call it for each slot in order.
 pub fn Rota.step(edit self, edit schedule: Schedule, tick: Tick) {
   require tick.at < schedule.slots.size
   proved require is_ready_for(schedule.slots[tick.at], @priority) and tick.loud_slots_left >= 0
   proved require every miss in @misses { miss.at < tick.at }
-  claim @priority == old @priority and @loads() == old @loads()
-  claim only_adds(old schedule, schedule, @loads(), @priority)
-  claim every at, slot in old schedule.slots {
-    at == tick.at or schedule.slots[at].running == slot.running
-  }
-
-  // A load is only reported short if no source could have carried it, and the reason is true.
-  claim every miss in old @misses { @misses.has(miss) }
-  claim every miss in @misses {
-    (old @misses).has(miss)
-      or (miss.at == tick.at
-        and is_real(miss, @loads(), schedule)
-        and prospect_of(schedule, tick.at, @priority)
-          .bears_out(miss.reason, miss.load, tick.is_quiet))
-  }
-
-  // A load that wants the slot gets it or is reported short, unless it can wait for a later one.
-  claim every index, demand in old @demands {
-    is_counted = is_accounted_for(demand.load, tick.at, schedule, @misses)
-    is_fair(demand, @demands[index], is_counted, prospect_of(schedule, tick.at, @priority), tick)
-  }
+  claim has_stepped(old self, old schedule, self, schedule, tick)
 
   // Only the essentials may start the generator in quiet hours.
   is_resting = tick.is_quiet and usual_source(schedule, tick) is :battery

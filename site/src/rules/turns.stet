@@ -13,11 +13,16 @@ const turn_slots = 2 * clock.slots_per_hour
 // One slot of the outage. Both counts are of what's left of the round, and include this slot.
 pub data Tick { at: Size, time: TimeOfDay, is_quiet: Bool, slots_left: Int, loud_slots_left: Int }
 
+// Whether a tick is right for an outage that began at `start`.
+pub spec fn Tick.is_of(self, start: TimeOfDay, generator: Generator) -> Bool {
+  @time == (start + @at) % 48
+    and @is_quiet == is_quiet(generator, start, @at)
+    and @slots_left == round_end(@at) - @at
+    and @loud_slots_left == loud_slots(generator, start, @at)
+}
+
 pub fn Tick.new(at: Size, start: TimeOfDay, generator: Generator) -> Tick {
-  claim result.at == at and result.time == time_after(start, at)
-  claim result.is_quiet == is_quiet(generator, start, at)
-  claim result.slots_left == round_end(at) - at
-  claim result.loud_slots_left == loud_slots(generator, start, at)
+  claim result.at == at and result.is_of(start, generator)
 
   time = time_after(start, at)
   slots_left = round_slots - at % round_slots

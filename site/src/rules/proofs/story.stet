@@ -1,0 +1,169 @@
+// Shows that what `Rota.step` claims of each slot adds up to a true story.
+part of story
+
+import ../outcome { is_fair }
+import ../prospect { Prospect, prospect_of, unpromised }
+import ../rota { has_stepped, is_accounted_for }
+import ../schedule { drawn_by, energy_used }
+import ../turns { Demand, Tick }
+
+pub proof fn stays_on_track(
+  rota: Rota,
+  schedule: Schedule,
+  next_rota: Rota,
+  next_schedule: Schedule,
+  tick: Tick,
+  start: TimeOfDay,
+) {
+  require tick.at < schedule.slots.size and tick.is_of(start, schedule.supply.generator)
+  require is_on_track(rota, schedule, start, tick.at)
+  require has_stepped(rota, schedule, next_rota, next_schedule, tick)
+  claim is_on_track(next_rota, next_schedule, start, tick.at + 1)
+
+  at = tick.at
+  before = story_of(schedule, start, rota.misses)
+  after = story_of(next_schedule, start, next_rota.misses)
+  prove is_only_essential(next_schedule, at)
+  prove begins_alike(before, after, at)
+  prove every miss in next_rota.misses { miss.at <= at and after.bears_out(miss) } by {
+    if rota.misses.has(miss) {
+      prove before.running[..miss.at] == after.running[..miss.at]
+    } else {
+      reason_holds(next_schedule, start, next_rota.misses, miss, tick.is_quiet)
+    }
+  }
+
+  prove every index, demand in rota.demands {
+    share(demand.load, at + 1) - next_rota.demands[index].settled == after.owed(demand.load, at + 1)
+      and every done in 0..at + 1 { after.is_true_to(demand.load, done) }
+  } by {
+    prove rota.loads()[index] == demand.load
+    past_is_kept(before, after, demand.load, at)
+    prove after.counts(demand.load, at)
+      == is_accounted_for(demand.load, at, next_schedule, next_rota.misses)
+    prospect = prospect_of(next_schedule, at, :essential)
+    if prospect.promises_a_turn(demand.load, tick.is_quiet) {
+      wait_holds(next_schedule, start, next_rota.misses, demand.load, at)
+    }
+
+    slot_is_true(after, demand, next_rota.demands[index], prospect, tick)
+  }
+}
+
+// Whether a schedule has nothing but essentials, and nothing after this slot.
+spec fn is_only_essential(schedule: Schedule, at: Int) -> Bool {
+  0 <= at < schedule.slots.size
+    and (every slot in schedule.slots {
+      every load in slot.running { load.priority is :essential }
+    })
+    and every later in at + 1..schedule.slots.size { schedule.slots[later].running.is_empty() }
+}
+
+spec fn begins_alike(before: Story, after: Story, until: Int) -> Bool {
+  before.supply == after.supply
+    and before.start == after.start
+    and 0 <= until <= before.running.size
+    and until <= after.running.size
+    and (every at in 0..until { before.running[at] == after.running[at] })
+    and (every miss in before.misses { after.misses.has(miss) })
+    and every miss in after.misses { before.misses.has(miss) or miss.at >= until }
+}
+
+proof fn past_is_kept(before: Story, after: Story, load: Load, until: Int) {
+  require begins_alike(before, after, until)
+  claim after.owed(load, until) == before.owed(load, until)
+  claim every at in 0..until {
+    if before.is_true_to(load, at) { after.is_true_to(load, at) }
+  }
+
+  prove every at in 0..until { after.counts(load, at) == before.counts(load, at) }
+  prove every at in 0..=until { after.owed(load, at) == before.owed(load, at) } by {
+    count_same(
+      range_list(round_start(at), at),
+      done => after.counts(load, done),
+      done => before.counts(load, done),
+    )
+  }
+}
+
+proof fn slot_is_true(story: Story, demand: Demand, next: Demand, prospect: Prospect, tick: Tick) {
+  spec load = demand.load
+
+  require tick.at < story.running.size and tick.is_of(story.start, story.supply.generator)
+  require share(load, tick.at) - demand.settled == story.owed(load, tick.at)
+  require tick.at == 0 or story.is_true_to(load, tick.at - 1)
+  require is_fair(demand, next, story.counts(load, tick.at), prospect, tick)
+  require if prospect.promises_a_turn(load, tick.is_quiet) { story.may_sit_out(load, tick.at) }
+
+  claim story.is_true_to(load, tick.at)
+  claim share(load, tick.at + 1) - next.settled == story.owed(load, tick.at + 1)
+
+  owed_next(story, load, tick.at)
+  if tick.at > 0 { owed_next(story, load, tick.at - 1) }
+  if tick.is_quiet {
+    prove loud_slots(story.supply.generator, story.start, tick.at) < round_end(tick.at) - tick.at
+  }
+}
+
+proof fn owed_next(story: Story, load: Load, at: Int) {
+  require at >= 0
+  claim story.owed(load, at + 1)
+    == if at + 1 == round_end(at) {
+      share(load, at + 1)
+    } else {
+      story.owed(load, at) - Int(story.counts(load, at))
+    }
+}
+
+proof fn reason_holds(
+  schedule: Schedule,
+  start: TimeOfDay,
+  misses: [Miss],
+  miss: Miss,
+  is_quiet_now: Bool,
+) {
+  require is_only_essential(schedule, miss.at) and miss.load.priority is :essential
+  require prospect_of(schedule, miss.at, :essential).bears_out(miss.reason, miss.load, is_quiet_now)
+  claim story_of(schedule, start, misses).bears_out(miss)
+
+  prospect = prospect_of(schedule, miss.at, :essential)
+  story = story_of(schedule, start, misses)
+  prove prospect.left.is_empty() and prospect.own == story.running[miss.at]
+  earlier_slots_cover_it(schedule, start, misses, miss.at, :generator)
+  earlier_slots_cover_it(schedule, start, misses, miss.at, :battery)
+}
+
+// No more has been promised to other slots than the earlier ones would take if all were on a
+// source.
+proof fn earlier_slots_cover_it(
+  schedule: Schedule,
+  start: TimeOfDay,
+  misses: [Miss],
+  at: Int,
+  source: Source,
+) {
+  require is_only_essential(schedule, at)
+
+  spec supply = schedule.supply
+  spec earlier = story_of(schedule, start, misses).running[..at]
+  claim unpromised(schedule, at, source)
+    >= supply.stock(source) - earlier.sum(loads => energy_of(loads, supply, source))
+
+  slots = schedule.slots
+  prove energy_used(slots[at + 1..], supply, source) == 0
+  prove earlier == slots[..at].map(slot => slot.running)
+  prove energy_used(slots[..at], supply, source)
+    <= slots[..at].sum(slot => energy_of(slot.running, supply, source))
+}
+
+proof fn wait_holds(schedule: Schedule, start: TimeOfDay, misses: [Miss], load: Load, at: Int) {
+  require is_only_essential(schedule, at) and load.priority is :essential
+  require prospect_of(schedule, at, :essential)
+    .promises_a_turn(load, is_quiet(schedule.supply.generator, start, at))
+  claim story_of(schedule, start, misses).may_sit_out(load, at)
+
+  prospect = prospect_of(schedule, at, :essential)
+  prove prospect.left.is_empty() and prospect.own == story_of(schedule, start, misses).running[at]
+  prove prospect.fuel <= schedule.supply.stock(:generator)
+  prove prospect.charge <= schedule.supply.stock(:battery)
+}
