@@ -3,11 +3,13 @@ import ./rules/endurance { demotions_from, endurance }
 import ./rules/levels { levels }
 import ./rules/load { Priority }
 import ./rules/plan { plan_for }
+import ./rules/prognosis { prognosis_for }
 import ./rules/switching { switchings_for }
 import ./rules/track { Track }
 import ./state
 
 pub live plan = plan_for(state.estate)
+pub live prognosis = prognosis_for(@plan, state.estate.column(:essential))
 pub live switchings = switchings_for(@plan.schedule)
 pub live fuel_levels = levels(@plan, :generator)
 pub live charge_levels = levels(@plan, :battery)

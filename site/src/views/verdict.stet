@@ -2,6 +2,7 @@
 import icons { Icon }
 import ../outlook
 import ../rules/plan { Plan }
+import ../rules/prognosis { Prognosis }
 import ../rules/rota { Miss }
 import ../rules/track { Track }
 import ../state
@@ -11,29 +12,24 @@ import ./strip { percent }
 type Mood = calm | good | bad
 data Finding { mood: Mood, headline: Text, detail: Text }
 
-fn finding(plan: Plan, essentials: [Track]) -> Finding {
-  crowded = plan.first_essential_miss(:no_room)
-  if plan.first_essential_miss(:no_energy) is some(stop) { return running_out(plan, stop, crowded) }
-  if crowded is some(miss) {
-    return Finding {
+fn finding(prognosis: Prognosis, plan: Plan, essentials: [Track]) -> Finding {
+  match prognosis {
+    :stops(stop, crowded) => running_out(plan, stop, crowded)
+    :crowded(miss) => Finding {
       mood: :bad,
       headline: "Not every essential can run",
       detail: "{no_room(plan, miss)} Demote an essential, or change its hours.",
     }
-  }
-
-  if essentials.is_empty() {
-    return Finding {
+    :nothing_essential => Finding {
       mood: :calm,
       headline: "Nothing is essential yet",
       detail: "Put the loads that mustn't stop in the Essential column, and energy will be reserved for them.",
     }
-  }
-
-  Finding {
-    mood: :good,
-    headline: "The essentials last the whole {words.hours(plan.outage.length)}",
-    detail: left_waiting(essentials) + shortfall(plan),
+    :lasts => Finding {
+      mood: :good,
+      headline: "The essentials last the whole {words.hours(plan.outage.length)}",
+      detail: left_waiting(essentials) + shortfall(plan),
+    }
   }
 }
 
@@ -68,7 +64,7 @@ fn shortfall(plan: Plan) -> Text {
 
 pub view Verdict() {
   live essentials = outlook.tracks.filter(track => track.load.priority is :essential)
-  live found = finding(outlook.plan, @essentials)
+  live found = finding(outlook.prognosis, outlook.plan, @essentials)
 
   <section class="verdict" data-mood={@found.mood} aria-label="Verdict">
     <div class="finding" role="status">

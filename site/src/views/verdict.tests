@@ -61,6 +61,11 @@ test "an empty board says what to do" {
   expect verdict(open_estate(an_estate([], a_supply(), 8)))[0] == "Nothing is essential yet"
 }
 
+test "loads in the lower columns don't count as essentials" {
+  tab = open_estate(an_estate([a_load(1, 10, priority: :important)], a_supply(), 8))
+  expect verdict(tab)[0] == "Nothing is essential yet"
+}
+
 test "the bars show how long each column could be carried, against the outage" {
   tab = open_with_litres(16)
   expect tab.texts(css(".reach .figure")) == ["8 h", "4 h", "2½ h"]
