@@ -12,6 +12,18 @@ pub data Span { from: Size, until: Size, status: Status }
 pub data Track { load: Load, statuses: List<Status> }
 
 pub fn Track.new(plan: Plan, load: Load) -> Track {
+  claim result.load == load and result.statuses.size == plan.schedule.slots.size
+
+  // A load is shown going short just where that's reported, and is only shown on where it runs.
+  claim every at, status in result.statuses {
+    misses = plan.misses.filter(miss => miss.load.id == load.id and miss.at == at)
+    match status {
+      :missed(reason) => misses.any(miss => miss.reason == reason)
+      :running => misses.is_empty() and plan.schedule.slots[at].has(load.id)
+      :resting => misses.is_empty() and not plan.schedule.slots[at].has(load.id)
+    }
+  }
+
   var statuses =
     plan.schedule.slots.map(slot => if slot.has(load.id) { Status.running } else { :resting })
   for miss in plan.misses {
