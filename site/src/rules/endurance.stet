@@ -2,31 +2,68 @@
 import ./clock { longest_outage }
 import ./estate { Estate, ids_are_distinct }
 import ./load { Load, Priority, demoted }
-import ./rota { Rota }
+import ./rota { Miss, Rota }
 import ./schedule { Schedule }
+import ./story { Story, is_on_track, order_is_ignored, stays_on_track, story_of }
 import ./turns { Tick }
+
+spec fn as_essentials(estate: Estate, through: Priority) -> [Load] {
+  carried = estate.loads.filter(load => Int(load.priority) <= Int(through))
+  carried.map(load => Load { ..load, priority: :essential })
+}
+
+// Whether a story has these columns all treated as essential, from when the grid fails, and first
+// short of energy after this many slots.
+spec fn shows_endurance(story: Story, estate: Estate, through: Priority, slots: Int) -> Bool {
+  stops = story.misses.filter(miss => miss.reason is :no_energy)
+  story.supply == estate.supply
+    and story.start == estate.outage.start
+    and story.is_true(as_essentials(estate, through), min(slots + 1, longest_outage))
+    and (slots == longest_outage or not stops.is_empty())
+    and every stop in stops { stop.at == slots }
+}
 
 // For how many slots a column and those to its left could all run, with nothing held back. They're
 // planned as if they were all essential, so for the essentials this is just when the plan has them
 // run out. It looks no further than the longest outage.
 pub fn endurance(estate: Estate, through: Priority) -> Size {
+  claim result <= longest_outage
+  claim any schedule: Schedule {
+    any misses: List<Miss> {
+      shows_endurance(story_of(schedule, estate.outage.start, misses), estate, through, result)
+    }
+  }
+
   proof ids_are_distinct(estate)
   carried = estate.loads.filter(load => Int(load.priority) <= Int(through))
   promoted =
     carried.sorted_by(load => Int(load.priority)).map(load => Load { ..load, priority: :essential })
+  spec wanted = as_essentials(estate, through)
+  prove is_permutation(promoted, wanted)
 
+  start = estate.outage.start
   var schedule = Schedule(estate.supply, longest_outage), rota = Rota(promoted, :essential)
   for at in 0..longest_outage {
-    invariant rota.priority is :essential and schedule.slots.size == longest_outage
-    invariant every later in at..longest_outage { schedule.slots[later].running.is_empty() }
+    invariant schedule.supply == estate.supply and schedule.slots.size == longest_outage
+    invariant rota.loads() == promoted and is_on_track(rota, schedule, start, at)
+    invariant every miss in rota.misses { miss.reason is not :no_energy }
 
-    invariant every miss in rota.misses { miss.at < at }
-
+    spec earlier_rota = rota
+    spec earlier_schedule = schedule
     known = rota.misses.size
-    rota.step(edit schedule, Tick(at, estate.outage.start, estate.supply.generator))
-    if rota.misses[known..].any(miss => miss.reason is :no_energy) { return at }
+    tick = Tick(at, start, estate.supply.generator)
+    rota.step(edit schedule, tick)
+    proof stays_on_track(earlier_rota, earlier_schedule, rota, schedule, tick, start)
+    if rota.misses[known..].any(miss => miss.reason is :no_energy) {
+      prove every miss in rota.misses { miss.reason is not :no_energy or miss.at == at }
+      proof order_is_ignored(story_of(schedule, start, rota.misses), promoted, wanted, at + 1)
+      prove shows_endurance(story_of(schedule, start, rota.misses), estate, through, at)
+      return at
+    }
   }
 
+  proof order_is_ignored(story_of(schedule, start, rota.misses), promoted, wanted, longest_outage)
+  prove shows_endurance(story_of(schedule, start, rota.misses), estate, through, longest_outage)
   longest_outage
 }
 

@@ -26,6 +26,52 @@ test "an empty column lasts as far ahead as the board looks" {
   expect endurance(an_estate([], a_supply(litres: 0), 4), :essential) == 336
 }
 
+// A kilowatt burns a litre a slot. The grid fails at 17:00, and each column has its own hours.
+fn evening_board() -> Estate {
+  loads = [
+    a_load(1, 1000, daily_slots: 24, timing: :from(36)),
+    a_load(2, 2000, priority: :important, daily_slots: 8, timing: :from(38)),
+    a_load(3, 4000, priority: :comfort, daily_slots: 4, timing: :from(34)),
+  ]
+  var estate = an_estate(loads, a_supply(litres: 20), 4)
+  estate.outage.start = 34
+  estate
+}
+
+test "every column's time, and what its demotions buy, is counted from when the grid fails" {
+  demotions = Priority.all.flat_map(it => demotions_from(evening_board(), it))
+  expect demotions.map(it => (it.load.id, it.before, it.after))
+    == [(1, 22, 336), (2, 10, 22), (3, 4, 10)]
+}
+
+// When the plan for a week's outage has the essentials stop, if these columns are all moved there.
+fn stop_if_essential(estate: Estate, columns: [Priority]) -> Size {
+  loads =
+    columns.flat_map(it => estate.column(it)).map(load => Load { ..load, priority: :essential })
+  var week = Estate { ..estate, loads }
+  week.outage.length = 336
+  plan_for(week).first_essential_miss(:no_energy)?.at else 336
+}
+
+test "a column's endurance is when it would stop if it were moved to Essential" (sample: Sample) {
+  estate = sample.estate()
+  expect endurance(estate, :important) == stop_if_essential(estate, [:essential, :important])
+  expect endurance(estate, :comfort)
+    == stop_if_essential(estate, [:essential, :important, :comfort])
+}
+
+test "a demotion buys as much as doing without the load would" (sample: Sample, column: Priority) {
+  estate = sample.estate()
+  demotions = demotions_from(estate, column)
+  expect demotions.map(it => it.load) == if column is :off { [] } else { estate.column(column) }
+  for demotion in demotions {
+    without = Estate { ..estate, loads: estate.loads.filter(load => load != demotion.load) }
+    expect Int(demotion.to) == Int(column) + 1
+    expect (demotion.before, demotion.after)
+      == (endurance(estate, column), endurance(without, column))
+  }
+}
+
 test "the essentials' endurance is when the plan has them run out" (sample: Sample) {
   estate = sample.estate()
   lasts = endurance(estate, :essential)

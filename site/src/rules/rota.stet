@@ -108,6 +108,7 @@ pub fn Rota.step(edit self, edit schedule: Schedule, tick: Tick) {
   proved require is_ready_for(schedule.slots[tick.at], @priority) and tick.loud_slots_left >= 0
   proved require every miss in @misses { miss.at < tick.at }
   claim has_stepped(old self, old schedule, self, schedule, tick)
+  claim @misses.size >= old @misses.size and @misses[..old @misses.size] == old @misses
 
   // Only the essentials may start the generator in quiet hours.
   is_resting = tick.is_quiet and usual_source(schedule, tick) is :battery

@@ -84,13 +84,19 @@ pub spec fn energy_of(loads: [Load], supply: Supply, source: Source) -> Int {
   energy_for(supply, source, loads.sum(load => load.watts))
 }
 
-// Whether these essentials are dealt with truly in each of the first slots.
+// Whether a story is of just these essentials, and deals with them truly in each of its first
+// slots.
 pub spec fn Story.is_true(self, essentials: [Load], until: Int) -> Bool {
   0 <= until <= @running.size
+    and (every loads in @running {
+      every load in loads { essentials.has(load) }
+    })
     and (every load in essentials {
       every at in 0..until { @is_true_to(load, at) }
     })
-    and every miss in @misses { miss.at < until and @bears_out(miss) }
+    and every miss in @misses {
+      essentials.has(miss.load) and miss.at < until and @bears_out(miss)
+    }
 }
 
 // Whether the essentials' rota has kept its promises in the slots before this one, and is ready for

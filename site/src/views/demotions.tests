@@ -46,3 +46,17 @@ test "a demotion that lets in a hungrier load shows as a loss" {
   tab = open_estate(an_estate([a_load(1, 3000), a_load(2, 9000)], a_supply(litres: 18), 4))
   expect tab.texts(css(".demote"))[0] == "−2 h"
 }
+
+test "the times and the gains are counted from when the grid fails" {
+  loads = [
+    a_load(1, 1000, daily_slots: 24, timing: :from(36)),
+    a_load(2, 2000, priority: :important, daily_slots: 8, timing: :from(38)),
+    a_load(3, 4000, priority: :comfort, daily_slots: 4, timing: :from(34)),
+  ]
+  tab = open_estate(an_estate(loads, a_supply(litres: 20), 4))
+  expect tab.texts(css(".reach .figure")) == ["22 h", "20 h", "18 h"]
+  tab.type("Grid fails at", "17:00")
+  expect tab.texts(css(".reach .figure")) == ["11 h", "5 h", "2 h"]
+  expect tab.texts(css(".lasts")) == ["enough for 11 h", "enough for 5 h", "enough for 2 h"]
+  expect tab.texts(css(".demote")) == ["+157 h or more", "+6 h", "+3 h"]
+}

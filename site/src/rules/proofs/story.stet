@@ -25,6 +25,10 @@ pub proof fn stays_on_track(
   after = story_of(next_schedule, start, next_rota.misses)
   prove is_only_essential(next_schedule, at)
   prove begins_alike(before, after, at)
+  prove every index, loads in after.running {
+    every load in loads { before.running[index].has(load) or rota.loads().has(load) }
+  }
+
   prove every miss in next_rota.misses { miss.at <= at and after.bears_out(miss) } by {
     if rota.misses.has(miss) {
       prove before.running[..miss.at] == after.running[..miss.at]
@@ -166,4 +170,12 @@ proof fn wait_holds(schedule: Schedule, start: TimeOfDay, misses: [Miss], load: 
   prove prospect.left.is_empty() and prospect.own == story_of(schedule, start, misses).running[at]
   prove prospect.fuel <= schedule.supply.stock(:generator)
   prove prospect.charge <= schedule.supply.stock(:battery)
+}
+
+pub proof fn order_is_ignored(story: Story, essentials: [Load], reordered: [Load], until: Int) {
+  require is_permutation(essentials, reordered) and story.is_true(essentials, until)
+  claim story.is_true(reordered, until)
+
+  prove every load in essentials { reordered.has(load) }
+  prove every load in reordered { essentials.has(load) }
 }
