@@ -99,8 +99,8 @@ pub fn fate(track: Track) -> Text {
 
 pub table changeover(from: Source?, to: Source?) -> Str? {
   none or :battery | :generator => "Start the generator, and change over to it."
-  none             | :battery   => "Change over to the battery."
-  :generator       | :battery   => "Change over to the battery, and stop the generator."
+  none             | :battery   => "Switch the inverter on, and change over to the battery."
+  :generator       | :battery   => "Switch the inverter on, change over to the battery, and stop the generator."
   :generator       | none       => "Stop the generator."
   :battery         | none       => "Switch the inverter off."
   _                | _          => none

@@ -41,7 +41,7 @@ test "the dials show the slot that the slider is on" {
   expect gauges(tab)
     .starts_with("On battery | 900 W | peak 900 W of 3 kW | Fuel | 1.2 L | 0 L held")
   expect tab.texts(css(".news"))
-    == ["Change over to the battery, and stop the generator. Off: Load 2."]
+    == ["Switch the inverter on, change over to the battery, and stop the generator. Off: Load 2."]
 }
 
 test "it plays to the end and stops, and then plays again from the start" {

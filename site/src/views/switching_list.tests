@@ -1,5 +1,9 @@
 import test_tabs { BrowserTab, css, open_tab }
-import ../rules/samples { a_load, a_supply, an_estate }
+import ../example { example_estate }
+import ../rules/estate { Estate }
+import ../rules/plan { plan_for }
+import ../rules/samples { Sample, a_load, a_supply, an_estate, ids }
+import ./caretaker { follow_the_list }
 import ./visits { open_estate }
 
 with test_tabs
@@ -60,7 +64,7 @@ test "a pause for a surge is told apart from a stop" {
 test "after a changeover, the starts are held to the inverter's rating" {
   expect steps(open_outage(), 3)[..4] == [
     "Switch every load off.",
-    "Change over to the battery, and stop the generator.",
+    "Switch the inverter on, change over to the battery, and stop the generator.",
     "Switch on Load 2",
     "peak 2.5 kW of 3 kW",
   ]
@@ -77,4 +81,31 @@ test "a printout has the verdict and the list, and not the board" {
   tab.set_printing(true)
   expect tab.is_visible("The essentials last the whole 24 h") and tab.is_visible("Switching list")
   expect not tab.is_visible("Priority board") and not tab.is_visible("Print")
+}
+
+fn expect_the_list_to_give_the_plan(estate: Estate) {
+  followed = follow_the_list(open_estate(estate), estate)
+  expect followed.map(slot => (slot.live_source(), ids(slot.running).sorted()))
+    == plan_for(estate).schedule.slots.map(slot => (slot.live_source(), ids(slot.running).sorted()))
+}
+
+test "following the example's list is safe, and gives the plan" {
+  var estate = example_estate()
+  estate.outage.length = 96
+  estate.supply.generator.fuel = each(0, 35_000, 90_000)
+  expect_the_list_to_give_the_plan(estate)
+}
+
+test "following any estate's list is safe, and gives the plan" (sample: Sample) {
+  set_time_limit(120s)
+  var estate = sample.estate()
+  estate.outage.length = estate.outage.length.ceil_div(3)
+  expect_the_list_to_give_the_plan(estate)
+}
+
+test "the inverter is switched on again after a gap" {
+  loads = [a_load(1, 100, daily_slots: 1), a_load(2, 100, daily_slots: 1, timing: :from(2))]
+  expect_the_list_to_give_the_plan(
+    an_estate(loads, a_supply(litres: 0, inverter: 500, watt_hours: 900), 3)
+  )
 }

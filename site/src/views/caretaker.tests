@@ -1,0 +1,115 @@
+// A caretaker who knows the estate's equipment, and does just what the printed list says. Nothing
+// here calls the planner, or the code that writes the words.
+import test_tabs { BrowserTab, css }
+import ../rules/estate { Estate }
+import ../rules/load { Load }
+import ../rules/schedule { Slot }
+import ../rules/supply { Source }
+
+// Nothing is known to be off when the grid fails. `paused` are the loads that must come back on.
+data SwitchRoom {
+  estate: Estate,
+  on: List<Load>,
+  paused: List<Load> = [],
+  connected: Source? = none,
+  is_generator_running: Bool = false,
+  is_inverter_on: Bool = false,
+}
+
+// Follows the whole list, and fails the test at any step that's unsafe, can't be done or has a
+// wrong figure. Returns what was on in each slot of the outage.
+pub fn follow_the_list(tab: BrowserTab, estate: Estate) -> List<Slot> {
+  var room = SwitchRoom { estate, on: estate.loads }, slots = List<Slot>()
+  for line in tab.texts(css(".sheet :is(h3, li)")) {
+    if slot_named(line, estate) is some(at) {
+      expect at > slots.size or (at == 0 and slots.is_empty())
+      while slots.size < at { slots.push(room.slot()) }
+    } else {
+      room.obey(line)
+    }
+  }
+
+  expect slots.size == estate.outage.length
+  slots
+}
+
+// Reads a heading such as "00:30 on day 2".
+fn slot_named(heading: Str, estate: Estate) -> Int? {
+  (time, day) = heading.cut_text(" on day ")
+  (hour, minute) = time.cut(':')
+  minutes = (try hour.to_int()) * 60 + (try (try minute).to_int())
+  ((try (day else "1").to_int()) - 1) * 48 + minutes / 30 - estate.outage.start
+}
+
+// Reads a figure such as "750 W" or "2.25 kW".
+fn watts_in(figure: Str) -> Int? {
+  if figure.strip_suffix(" W") is some(watts) { return watts.to_int() }
+  ((try (try figure.strip_suffix(" kW")).replace(",", "").to_float()) * 1000.0).round().to_int()
+}
+
+// How things are left for half an hour.
+fn SwitchRoom.slot(self) -> Slot {
+  expect @paused.is_empty()
+  expect @is_generator_running == (@connected == :generator)
+  expect @on.is_empty() == (@connected is none)
+  Slot { source: @connected else :generator, running: @on }
+}
+
+fn SwitchRoom.obey(edit self, line: Str) {
+  if line.strip_prefix("Switch on ") is some(rest) { return @switch_on(rest) }
+  if line.strip_prefix("Switch off ") is some(rest) { return @switch_off(rest) }
+  for order in line.lower_ascii().replace(".", "").replace(" and ", " ").split_text(", ") {
+    match order {
+      "switch every load off" => @on = []
+      "start the generator" => @is_generator_running = true
+      "switch the inverter on" => @is_inverter_on = true
+      "change over to it" => @connect(:generator)
+      "change over to the battery" => @connect(:battery)
+      "stop the generator" => @shut_down(:generator)
+      "switch the inverter off" => @shut_down(:battery)
+      else => panic("the caretaker doesn't understand: {line}")
+    }
+  }
+}
+
+// Every load that's on would start at once on the new source.
+fn SwitchRoom.connect(edit self, source: Source) {
+  expect @on.is_empty()
+  expect if source is :generator { @is_generator_running } else { @is_inverter_on }
+  @connected = source
+}
+
+fn SwitchRoom.shut_down(edit self, source: Source) {
+  expect @on.is_empty()
+  if source is :generator { @is_generator_running = false } else { @is_inverter_on = false }
+  if @connected == source { @connected = none }
+}
+
+fn SwitchRoom.switch_on(edit self, words: Str) {
+  (name, some(figures)) = words.cut_text("peak ") else panic("no peak in: {words}")
+  (peak, some(rating)) = figures.cut_text(" of ") else panic("no rating in: {words}")
+  load = @load_named(name.trim())
+  source = @connected else panic("{name} is switched on with no source")
+  supply = @estate.supply
+  limit = if source is :generator { supply.generator.rating } else { supply.battery.rating }
+  drawn = @on.sum(other => other.watts) + load.surge
+  expect drawn <= limit and not @on.has(load)
+  expect (watts_in(peak), watts_in(rating)) == (some(drawn), some(limit))
+  @on.push(load)
+  @paused.retain(other => other != load)
+}
+
+fn SwitchRoom.switch_off(edit self, words: Str) {
+  for item in words.replace(".", "").split_text(", ") {
+    (name, rest) = item.cut_text(" (for a moment)")
+    load = @load_named(name)
+    expect @on.has(load)
+    @on.retain(other => other != load)
+    if rest is not none { @paused.push(load) }
+  }
+}
+
+fn SwitchRoom.load_named(self, name: Str) -> Load {
+  [load] = @estate.loads.filter(load => load.name == name) else panic("which load is {name}?")
+  load
+}
