@@ -7,10 +7,12 @@ import ./rules/prognosis { prognosis_for }
 import ./rules/switching { switchings_for }
 import ./rules/track { Track }
 import ./state
+import ./words
 
 pub live plan = plan_for(state.estate)
 pub live prognosis = prognosis_for(@plan, state.estate.column(:essential))
 pub live switchings = switchings_for(@plan.schedule)
+pub live load_names = words.load_names(state.estate)
 pub live fuel_levels = levels(@plan, :generator)
 pub live charge_levels = levels(@plan, :battery)
 

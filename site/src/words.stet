@@ -1,7 +1,8 @@
 // How the page writes its figures.
+import unicode
 import ./rules/clock { TimeOfDay }
 import ./rules/endurance { Demotion }
-import ./rules/estate { Outage }
+import ./rules/estate { Estate, Outage }
 import ./rules/load { Load, Priority }
 import ./rules/rota { Reason }
 import ./rules/supply { Battery, Generator, Source }
@@ -68,6 +69,25 @@ pub table carried(through: Priority) -> Str {
 pub fn draw(load: Load) -> Text {
   power(load.watts) + if load.kick() > 0 { ", surge {power(load.surge)}" } else { "" }
 }
+
+// What the switching list calls each load, by its id. Loads that share a name are told apart, since
+// starting the wrong one could overload the supply.
+pub fn load_names(estate: Estate) -> Map<Int, Text> {
+  var uses = Map<Text, Int>(), names = Map<Int, Text>()
+  for load in estate.loads { uses.get_or_insert(as_printed(load.name), 0) += 1 }
+  for priority in Priority.all {
+    for index, load in estate.column(priority) {
+      is_shared = uses.get(as_printed(load.name)) != 1
+      which = " (no. {index + 1} in {priority.label}: {draw(load)})"
+      names[load.id] = load.name + if is_shared { which } else { "" }
+    }
+  }
+
+  names
+}
+
+// A page shows a run of spaces as one, and nobody would tell two loads apart by a capital.
+fn as_printed(name: Str) -> Text { unicode.name_key(name.words().list().join(" ")) }
 
 pub fn timing(load: Load) -> Text {
   match load.timing {

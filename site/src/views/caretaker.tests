@@ -20,12 +20,13 @@ data SwitchRoom {
 // wrong figure. Returns what was on in each slot of the outage.
 pub fn follow_the_list(tab: BrowserTab, estate: Estate) -> List<Slot> {
   var room = SwitchRoom { estate, on: estate.loads }, slots = List<Slot>()
+  var names = tab.texts(css(".sheet li b")).reversed()
   for line in tab.texts(css(".sheet :is(h3, li)")) {
     if slot_named(line, estate) is some(at) {
       expect at > slots.size or (at == 0 and slots.is_empty())
       while slots.size < at { slots.push(room.slot()) }
     } else {
-      room.obey(line)
+      room.obey(line, edit names)
     }
   }
 
@@ -55,9 +56,10 @@ fn SwitchRoom.slot(self) -> Slot {
   Slot { source: @connected else :generator, running: @on }
 }
 
-fn SwitchRoom.obey(edit self, line: Str) {
-  if line.strip_prefix("Switch on ") is some(rest) { return @switch_on(rest) }
-  if line.strip_prefix("Switch off ") is some(rest) { return @switch_off(rest) }
+// `names` has the bold names that are still to be read, with the next one last.
+fn SwitchRoom.obey(edit self, line: Str, edit names: List<Text>) {
+  if line.strip_prefix("Switch on ") is some(rest) { return @switch_on(rest, edit names) }
+  if line.strip_prefix("Switch off ") is some(rest) { return @switch_off(rest, edit names) }
   for order in line.lower_ascii().replace(".", "").replace(" and ", " ").split_text(", ") {
     match order {
       "switch every load off" => @on = []
@@ -85,11 +87,10 @@ fn SwitchRoom.shut_down(edit self, source: Source) {
   if @connected == source { @connected = none }
 }
 
-fn SwitchRoom.switch_on(edit self, words: Str) {
-  (name, some(figures)) = words.cut_text("peak ") else panic("no peak in: {words}")
-  (peak, some(rating)) = figures.cut_text(" of ") else panic("no rating in: {words}")
-  load = @load_named(name.trim())
-  source = @connected else panic("{name} is switched on with no source")
+fn SwitchRoom.switch_on(edit self, words: Str, edit names: List<Text>) {
+  (load, figures) = @read_load(words, edit names)
+  (peak, some(rating)) = figures.replace("peak", "").trim().cut_text(" of ") else panic("no rating in: {words}")
+  source = @connected else panic("{load.name} is switched on with no source")
   supply = @estate.supply
   limit = if source is :generator { supply.generator.rating } else { supply.battery.rating }
   drawn = @on.sum(other => other.watts) + load.surge
@@ -99,17 +100,23 @@ fn SwitchRoom.switch_on(edit self, words: Str) {
   @paused.retain(other => other != load)
 }
 
-fn SwitchRoom.switch_off(edit self, words: Str) {
-  for item in words.replace(".", "").split_text(", ") {
-    (name, rest) = item.cut_text(" (for a moment)")
-    load = @load_named(name)
-    expect @on.has(load)
-    @on.retain(other => other != load)
-    if rest is not none { @paused.push(load) }
-  }
+fn SwitchRoom.switch_off(edit self, words: Str, edit names: List<Text>) {
+  (load, rest) = @read_load(words, edit names)
+  expect @on.has(load)
+  @on.retain(other => other != load)
+  if rest.starts_with(" (for a moment)") { @paused.push(load) }
+  if rest.cut_text(", ").1 is some(more) { @switch_off(more, edit names) }
 }
 
-fn SwitchRoom.load_named(self, name: Str) -> Load {
-  [load] = @estate.loads.filter(load => load.name == name) else panic("which load is {name}?")
-  load
+// The one load that some words begin by naming, and the words that follow.
+fn SwitchRoom.read_load(self, words: Str, edit names: List<Text>) -> (Load, Text) {
+  name = names.pop() else panic("no name in: {words}")
+  rest = words.strip_prefix(name) else panic("{name} doesn't begin: {words}")
+  [load] = @estate.loads.filter(load => @answers_to(load, name)) else panic("which load is {name}?")
+  (load, rest)
+}
+
+fn SwitchRoom.answers_to(self, load: Load, name: Str) -> Bool {
+  place = (@estate.column(load.priority).find(load) else 0) + 1
+  name == load.name or name.starts_with("{load.name} (no. {place} in {load.priority.label}:")
 }

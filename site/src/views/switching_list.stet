@@ -57,7 +57,7 @@ fn basis(estate: Estate) -> Text {
 view Steps(switching: Switching) {
   <ol>
     if switching.at == 0 { <li class="stop">"Switch every load off."</li> }
-    if not switching.stops.is_empty() { <li class="stop">{stopping(switching)}</li> }
+    if not switching.stops.is_empty() { <Stop switching={switching}/> }
     if words.changeover(switching.from, switching.to) is some(instruction) {
       <li class="changeover" data-tone={switching.to}>{instruction}</li>
     }
@@ -67,20 +67,30 @@ view Steps(switching: Switching) {
   </ol>
 }
 
-fn stopping(switching: Switching) -> Text {
-  if switching.from != switching.to { return "Switch every load off." }
-  names = switching.stops.map(load => {
-    if switching.starts.has(load) { "{load.name} (for a moment)" } else { load.name }
-  })
+// The bold shows where each name ends, even if it has a comma in it.
+view Name(load: Load) { <b>{outlook.load_names.get(load.id) else load.name}</b> }
 
-  "Switch off {names.join(", ")}."
+view Stop(switching: Switching) {
+  <li class="stop">
+    if switching.from != switching.to {
+      "Switch every load off."
+    } else {
+      "Switch off "
+      for index, load in switching.stops {
+        if index > 0 { ", " }
+        <Name load={load}/>
+        if switching.starts.has(load) { " (for a moment)" }
+      }
+      "."
+    }
+  </li>
 }
 
 view Start(load: Load, running: Int, rating: Int) {
   peak = running + load.surge
 
   <li class="start" data-tone={load.priority}>
-    <span class="what">"Switch on " <b>{load.name}</b></span>
+    <span class="what">"Switch on " <Name load={load}/></span>
     <span
       class="peak"
       data-tip="{words.power(running)} running, and {words.power(load.surge)} to start"

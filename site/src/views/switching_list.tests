@@ -100,6 +100,7 @@ test "following any estate's list is safe, and gives the plan" (sample: Sample) 
   set_time_limit(120s)
   var estate = sample.estate()
   estate.outage.length = estate.outage.length.ceil_div(3)
+  for edit load in estate.loads[..4] { load.name = ["Pump", "Block A, lights"][load.id % 2] }
   expect_the_list_to_give_the_plan(estate)
 }
 
@@ -108,4 +109,24 @@ test "the inverter is switched on again after a gap" {
   expect_the_list_to_give_the_plan(
     an_estate(loads, a_supply(litres: 0, inverter: 500, watt_hours: 900), 3)
   )
+}
+
+test "loads that share a name are told apart" {
+  loads = [
+    a_load(1, 4000),
+    a_load(2, 1000, surge: 9000),
+    a_load(3, 10, priority: :comfort),
+    a_load(4, 10, priority: :comfort),
+  ]
+  var estate = an_estate(loads, a_supply(), 1)
+  for index, name in ["Old pump", "Old pump", "Gate", "old  PUMP"] {
+    estate.loads[index].name = name
+  }
+
+  expect open_estate(estate).texts(css(".what")) == [
+    "Switch on Old pump (no. 2 in Essential: 1 kW, surge 9 kW)",
+    "Switch on Old pump (no. 1 in Essential: 4 kW)",
+    "Switch on Gate",
+    "Switch on old PUMP (no. 2 in Comfort: 10 W)",
+  ]
 }
