@@ -4,6 +4,7 @@ import ./rules/levels { levels }
 import ./rules/load { Priority }
 import ./rules/plan { plan_for }
 import ./rules/prognosis { prognosis_for }
+import ./rules/steps
 import ./rules/switching { switchings_for }
 import ./rules/track { Track }
 import ./state
@@ -12,6 +13,7 @@ import ./words
 pub live plan = plan_for(state.estate)
 pub live prognosis = prognosis_for(@plan, state.estate.column(:essential))
 pub live switchings = switchings_for(@plan.schedule)
+pub live switching_list = steps.switching_list(@plan.schedule)
 pub live load_names = words.load_names(state.estate)
 pub live fuel_levels = levels(@plan, :generator)
 pub live charge_levels = levels(@plan, :battery)

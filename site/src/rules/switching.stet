@@ -1,5 +1,5 @@
 // Turns a schedule into what the caretaker does at the switchboard.
-import ./load { Load, total_watts }
+import ./load { Load, has_no_repeats, total_watts }
 import ./schedule { Schedule, Slot }
 import ./starting { can_start, starts_safely }
 import ./supply { Source }
@@ -25,8 +25,7 @@ pub spec fn leads_safely(switching: Switching, before: Slot, after: Slot, rating
     and is_permutation(switching.stops + kept, before.running)
     and (switching.from == switching.to or kept.is_empty())
     and starts_safely(kept.sum(load => load.watts), starts, rating)
-    and (every load in kept + starts { after.running.has(load) })
-    and every load in after.running { kept.has(load) or starts.has(load) }
+    and is_permutation(kept + starts, after.running)
 }
 
 // A switching for every slot, including those in which there's nothing to do.
@@ -52,6 +51,7 @@ pub fn switchings_for(schedule: Schedule) -> List<Switching> {
 // order then pause for it, so a load is never paused for one in a lower column.
 fn between(before: Slot, after: Slot, at: Size, rating: Int) -> Switching {
   proved require starts_safely(0, after.running, rating)
+  proved require has_no_repeats(before.running) and has_no_repeats(after.running)
   claim result.at == at and leads_safely(result, before, after, rating)
 
   (from, to) = (before.live_source(), after.live_source())
@@ -62,6 +62,7 @@ fn between(before: Slot, after: Slot, at: Size, rating: Int) -> Switching {
       starts = after.running.filter(load => not kept.has(load))
       if can_start(total_watts(kept), starts, rating) {
         stops = before.running.filter(load => not undisturbed.has(load))
+        proof same_loads_once_each(kept + starts, after.running)
         return Switching { at, from, to, rating, stops, kept, starts }
       }
     }
@@ -70,7 +71,15 @@ fn between(before: Slot, after: Slot, at: Size, rating: Int) -> Switching {
   Switching { at, from, to, rating, stops: before.running, kept: [], starts: after.running }
 }
 
-pub fn Switching.is_needed(self) -> Bool { not @stops.is_empty() or not @starts.is_empty() }
+proof fn same_loads_once_each(a: [Load], b: [Load]) {
+  require has_no_repeats(a) and has_no_repeats(b)
+  require (every load in a { b.has(load) }) and every load in b { a.has(load) }
+  claim is_permutation(a, b)
+
+  if a.last() is some(last) and b.find(last) is some(at) {
+    same_loads_once_each(a[..a.size - 1], b.without(at))
+  }
+}
 
 // What's running just before the start at this index.
 pub fn Switching.watts_before(self, index: Size) -> Int {

@@ -3,7 +3,8 @@ import ./samples { Sample, a_load, a_supply, an_estate, ids }
 import ./clock
 
 fn needed(loads: [Load], supply: supply.Supply, length: clock.OutageLength) -> List<Switching> {
-  switchings_for(plan_for(an_estate(loads, supply, length)).schedule).filter(it => it.is_needed())
+  switchings_for(plan_for(an_estate(loads, supply, length)).schedule)
+    .filter(it => not it.stops.is_empty() or not it.starts.is_empty())
 }
 
 fn steps(switching: Switching) -> (Size, List<Int>, List<Int>) {

@@ -89,7 +89,8 @@ fn SwitchRoom.shut_down(edit self, source: Source) {
 
 fn SwitchRoom.switch_on(edit self, words: Str, edit names: List<Text>) {
   (load, figures) = @read_load(words, edit names)
-  (peak, some(rating)) = figures.replace("peak", "").trim().cut_text(" of ") else panic("no rating in: {words}")
+  (peak, some(rating)) =
+    figures.replace("peak", "").trim().cut_text(" of ") else panic("no rating in: {words}")
   source = @connected else panic("{load.name} is switched on with no source")
   supply = @estate.supply
   limit = if source is :generator { supply.generator.rating } else { supply.battery.rating }

@@ -3,8 +3,8 @@ import icons { Icon }
 import ../outlook
 import ../rules/estate { Estate }
 import ../rules/load { Load }
+import ../rules/steps { Step }
 import ../rules/supply { inverter_efficiency_percent }
-import ../rules/switching { Switching }
 import ../state
 import ../words
 import ./strip { percent }
@@ -22,13 +22,13 @@ pub view SwitchingList() {
     </div>
     <p class="basis">{basis(state.estate)}</p>
     <div class="sheet panel">
-      for switching in outlook.switchings key switching.at {
-        if switching.at == 0 or switching.is_needed() {
-          <article id="switching-{switching.at}">
-            <h3>{words.moment(outage, switching.at)}</h3>
-            <Steps switching={switching}/>
-          </article>
-        }
+      for entry in outlook.switching_list key entry.at {
+        <article id="switching-{entry.at}">
+          <h3>{words.moment(outage, entry.at)}</h3>
+          <ol>
+            for index, step in entry.steps key index { <Line step={step}/> }
+          </ol>
+        </article>
       }
       <article id="switching-end">
         <h3>{words.moment(outage, outage.length)}</h3>
@@ -54,35 +54,29 @@ fn basis(estate: Estate) -> Text {
   "For {words.hours(outage.length)} from {words.time_of_day(outage.start)}, with {words.fuel(supply.generator.fuel)} of fuel and {words.energy(supply.stock(:battery))} in the battery."
 }
 
-view Steps(switching: Switching) {
-  <ol>
-    if switching.at == 0 { <li class="stop">"Switch every load off."</li> }
-    if not switching.stops.is_empty() { <Stop switching={switching}/> }
-    if words.changeover(switching.from, switching.to) is some(instruction) {
-      <li class="changeover" data-tone={switching.to}>{instruction}</li>
-    }
-    for index, load in switching.starts {
-      <Start load={load} running={switching.watts_before(index)} rating={switching.rating}/>
-    }
-  </ol>
+view Line(step: Step) {
+  match step {
+    :all_off => <li class="stop">"Switch every load off."</li>
+    :switch_off(loads, restarted) => <Stop loads={loads} restarted={restarted}/>
+    :change_over(from, to) => <li class="changeover" data-tone={to}>
+      {words.changeover(from, to) else panic("a changeover always changes the source")}
+    </li>
+    :switch_on(load, running, rating) => <Start load={load} running={running} rating={rating}/>
+  }
 }
 
 // The bold shows where each name ends, even if it has a comma in it.
 view Name(load: Load) { <b>{outlook.load_names.get(load.id) else load.name}</b> }
 
-view Stop(switching: Switching) {
+view Stop(loads: [Load], restarted: [Load]) {
   <li class="stop">
-    if switching.from != switching.to {
-      "Switch every load off."
-    } else {
-      "Switch off "
-      for index, load in switching.stops {
-        if index > 0 { ", " }
-        <Name load={load}/>
-        if switching.starts.has(load) { " (for a moment)" }
-      }
-      "."
+    "Switch off "
+    for index, load in loads {
+      if index > 0 { ", " }
+      <Name load={load}/>
+      if restarted.has(load) { " (for a moment)" }
     }
+    "."
   </li>
 }
 

@@ -1,0 +1,130 @@
+// Shows that the steps of each switching, and so of the whole list, are safe to follow.
+part of steps
+
+import ../load { has_no_repeats }
+import ../starting { starts_safely }
+import ../switching { leads_safely }
+
+// The steps that come before a switching's starts.
+spec fn opening(switching: Switching) -> [Step] {
+  Switching { at, from, to, stops, starts, .. } = switching
+  stopping: [Step] = if at == 0 or (from != to and not stops.is_empty()) {
+    [Step.all_off]
+  } else if stops.is_empty() {
+    []
+  } else {
+    [Step.switch_off(stops, starts)]
+  }
+
+  if from == to { stopping } else { stopping + [Step.change_over(from, to)] }
+}
+
+spec fn spells_out(steps: [Step], switching: Switching) -> Bool {
+  first = opening(switching).size
+  steps.size == first + switching.starts.size
+    and steps[..first] == opening(switching)
+    and every index, load in switching.starts {
+      steps[first + index] is :switch_on(started, running, rating)
+        and started == load
+        and running == watts_of(switching.kept) + watts_of(switching.starts[..index])
+        and rating == switching.rating
+    }
+}
+
+spec fn watts_of(loads: [Load]) -> Int { loads.sum(load => load.watts) }
+
+proof fn switching_is_followed(
+  board: Switchboard,
+  switching: Switching,
+  steps: [Step],
+  before: Slot,
+  after: Slot,
+  supply: Supply,
+) {
+  require board.has_reached(before) and spells_out(steps, switching)
+  require has_no_repeats(before.running) and has_no_repeats(after.running)
+  require switching.at > 0 or before.running.is_empty()
+  require leads_safely(switching, before, after, supply.rating(after.source))
+  claim board.after_all(steps, supply).has_reached(after)
+
+  only_the_kept_stay_on(board.on, switching.stops, switching.kept, before.running)
+  ready = board.after_all(opening(switching), supply)
+  prove ready.is_safe and ready.source == switching.to and is_permutation(ready.on, switching.kept)
+  permutation_distinct(switching.kept + switching.starts, after.running, load => load)
+  starts_are_followed(board, switching, steps, switching.starts.size, supply)
+}
+
+proof fn only_the_kept_stay_on(on: [Load], stops: [Load], kept: [Load], running: [Load]) {
+  require has_no_repeats(running)
+    and is_permutation(on, running)
+    and is_permutation(stops + kept, running)
+  claim is_permutation(on.filter(load => not stops.has(load)), kept)
+
+  permutation_distinct(stops + kept, running, load => load)
+  prove every load in kept { not stops.has(load) }
+  prove (stops + kept).filter(load => not stops.has(load)) == kept
+  permutation_filter(on, stops + kept, load => not stops.has(load))
+}
+
+proof fn starts_are_followed(
+  board: Switchboard,
+  switching: Switching,
+  steps: [Step],
+  count: Int,
+  supply: Supply,
+) {
+  spec ready = board.after_all(opening(switching), supply)
+  spec starts = switching.starts
+
+  require spells_out(steps, switching) and 0 <= count <= starts.size
+  require ready.is_safe and is_permutation(ready.on, switching.kept)
+  require starts.is_empty()
+    or (ready.source is some(source) and switching.rating == supply.rating(source))
+  require has_no_repeats(switching.kept + starts)
+  require starts_safely(watts_of(switching.kept), starts, switching.rating)
+
+  claim board.after_all(steps[..opening(switching).size + count], supply)
+    == Switchboard { ..ready, on: ready.on + starts[..count] }
+
+  if count > 0 {
+    starts_are_followed(board, switching, steps, count - 1, supply)
+    done = opening(switching).size + count - 1
+    prove steps[..done + 1][..done] == steps[..done]
+    prove not switching.kept.has(starts[count - 1])
+      and not starts[..count - 1].has(starts[count - 1])
+    prove watts_of(ready.on + starts[..count - 1])
+      == watts_of(switching.kept) + watts_of(starts[..count - 1])
+  }
+}
+
+// Adding an entry to the list changes nothing before its time.
+proof fn entry_is_followed(list: [Entry], entry: Entry, supply: Supply) {
+  require every earlier in list { earlier.at < entry.at }
+
+  spec board = followed_until(list, entry.at - 1, supply)
+  claim every at in 0..entry.at {
+    followed_until(list + [entry], at, supply) == followed_until(list, at, supply)
+  }
+
+  claim followed_until(list + [entry], entry.at, supply) == board.after_all(entry.steps, supply)
+  claim followed_until(list, entry.at, supply) == board
+
+  prove list.filter(it => it.at <= entry.at - 1) == list
+    and list.filter(it => it.at <= entry.at) == list
+  prove (list + [entry]).filter(it => it.at <= entry.at) == list + [entry]
+  followed_in_turn(
+    Switchboard { source: none, on: [], is_safe: true },
+    list.flat_map(it => it.steps),
+    entry.steps,
+    supply,
+  )
+}
+
+proof fn followed_in_turn(board: Switchboard, first: [Step], second: [Step], supply: Supply) {
+  claim board.after_all(first + second, supply)
+    == board.after_all(first, supply).after_all(second, supply)
+
+  if not second.is_empty() {
+    followed_in_turn(board, first, second[..second.size - 1], supply)
+  }
+}

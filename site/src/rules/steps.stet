@@ -1,0 +1,119 @@
+// The switching list, as the steps that are printed one to a line.
+part proofs/steps
+
+import ./load { Load }
+import ./schedule { Schedule, Slot }
+import ./supply { Source, Supply }
+import ./switching { Switching, switchings_for }
+
+// `running` is the power that's drawn just before a start. `restarted` has the loads that will be
+// switched on next, which may include some that have just been switched off.
+pub type Step =
+  | all_off
+  | switch_off(loads: List<Load>, restarted: List<Load>)
+  | change_over(from: Source?, to: Source?)
+  | switch_on(load: Load, running: Int, rating: Int)
+
+// The steps under one heading of the list.
+pub data Entry { at: Size, steps: List<Step> }
+
+// The switchboard as someone follows the list. Once a step is unsafe, `is_safe` stays false.
+pub spec data Switchboard { source: Source?, on: [Load], is_safe: Bool }
+
+// The first rule of the board. A load is only started if its surge fits on top of all that's on,
+// within the rating of the source that's connected, and those are the figures that are printed.
+// The source is only changed with everything off, since all that was on would start at once.
+pub spec fn Switchboard.after(self, step: Step, supply: Supply) -> Switchboard {
+  match step {
+    :all_off => Switchboard { ..self, on: [] }
+    :switch_off(loads, _) => Switchboard { ..self, on: @on.filter(load => not loads.has(load)) }
+    :change_over(from, to) => Switchboard {
+      source: to,
+      on: @on,
+      is_safe: @is_safe and @on.is_empty() and from == @source,
+    }
+    :switch_on(load, running, rating) => {
+      is_safe = @is_safe
+        and not @on.has(load)
+        and running == @on.sum(other => other.watts)
+        and (@source is some(source) and rating == supply.rating(source))
+        and running + load.surge <= rating
+      Switchboard { source: @source, on: @on + [load], is_safe }
+    }
+  }
+}
+
+pub spec fn Switchboard.after_all(self, steps: [Step], supply: Supply) -> Switchboard {
+  last = steps.last() else return self
+  @after_all(steps[..steps.size - 1], supply).after(last, supply)
+}
+
+// Whether every step so far was safe, and has left on just what a slot runs, from its source.
+pub spec fn Switchboard.has_reached(self, slot: Slot) -> Bool {
+  @is_safe and @source == slot.live_source() and is_permutation(@on, slot.running)
+}
+
+// The switchboard during a slot, if the list has been followed from the top.
+pub spec fn followed_until(list: [Entry], at: Int, supply: Supply) -> Switchboard {
+  steps = list.filter(entry => entry.at <= at).flat_map(entry => entry.steps)
+  Switchboard { source: none, on: [], is_safe: true }.after_all(steps, supply)
+}
+
+// An entry for each slot in which there's something to do.
+pub fn switching_list(schedule: Schedule) -> List<Entry> {
+  claim every at, slot in schedule.slots {
+    followed_until(result, at, schedule.supply).has_reached(slot)
+  }
+
+  claim every entry in result { entry.at < schedule.slots.size }
+  claim every index in 1..result.size { result[index - 1].at < result[index].at }
+
+  // It doesn't matter what was on when the grid failed.
+  claim schedule.slots.is_empty() or result.first()?.steps.first() == :all_off
+
+  var list = List<Entry>()
+  for at, switching in switchings_for(schedule) {
+    invariant every entry in list { entry.at < at }
+    invariant every index in 1..list.size { list[index - 1].at < list[index].at }
+    invariant if at == 0 { list.is_empty() } else { list.first()?.steps.first() == :all_off }
+    invariant every done in 0..at {
+      followed_until(list, done, schedule.supply).has_reached(schedule.slots[done])
+    }
+
+    spec earlier = list
+    spec before = if at == 0 { Slot {} } else { schedule.slots[at - 1] }
+    spec board = followed_until(list, at - 1, schedule.supply)
+    steps = steps_of(switching)
+    proof switching_is_followed(
+      board,
+      switching,
+      steps,
+      before,
+      schedule.slots[at],
+      schedule.supply,
+    )
+    proof entry_is_followed(earlier, Entry { at, steps }, schedule.supply)
+    if not steps.is_empty() { list.push(Entry { at, steps }) }
+  }
+
+  list
+}
+
+fn steps_of(switching: Switching) -> List<Step> {
+  claim spells_out(result, switching)
+
+  Switching { at, from, to, rating, stops, starts, .. } = switching
+  var steps = List<Step>()
+  if at == 0 or (from != to and not stops.is_empty()) {
+    steps.push(:all_off)
+  } else if not stops.is_empty() {
+    steps.push(:switch_off(stops, starts))
+  }
+
+  if from != to { steps.push(:change_over(from, to)) }
+  for index, load in starts {
+    steps.push(:switch_on(load, switching.watts_before(index), rating))
+  }
+
+  steps
+}
