@@ -122,3 +122,54 @@ test "a load with set hours never runs outside them" (sample: samples.Sample) {
     }
   }
 }
+
+test "in every column, a load that can wait is never owed more than its round has left" (
+  sample: samples.Sample,
+) {
+  estate = sample.estate()
+  plan = plan_for(estate)
+  for load in estate.loads.filter(load => load.timing is :can_wait and load.priority is not :off) {
+    var owed = 0
+    for at, slot in plan.schedule.slots {
+      if at % 48 == 0 { owed = load.daily_slots - load.daily_slots / 2 }
+      if at % 48 == 24 { owed = load.daily_slots / 2 }
+      owed -= Int(slot.has(load.id))
+        + plan.misses.count(miss => miss.load == load and miss.at == at)
+      expect 0 <= owed < 24 - at % 24
+    }
+  }
+}
+
+test "in every column, a load with set hours is run or reported once in each" (
+  sample: samples.Sample,
+) {
+  estate = sample.estate()
+  plan = plan_for(estate)
+  for load in estate.loads.filter(load => load.priority is not :off) {
+    :from(from) = load.timing else continue
+    for at, slot in plan.schedule.slots {
+      is_due = (estate.outage.start + at + 48 - from) % 48 < load.daily_slots
+      missed = plan.misses.count(miss => miss.load == load and miss.at == at)
+      expect Int(slot.has(load.id)) + missed == Int(is_due)
+    }
+  }
+}
+
+test "only an essential has the generator running in quiet hours" (sample: samples.Sample) {
+  estate = sample.estate()
+  alone = plan_for(Estate { ..estate, loads: estate.column(:essential) })
+  for at, slot in plan_for(estate).schedule.slots {
+    is_quiet = estate.supply.generator.is_quiet_at((estate.outage.start + at) % 48)
+    if is_quiet and slot.live_source() == :generator {
+      expect alone.schedule.slots[at].live_source() == :generator
+    }
+  }
+}
+
+// The form refuses such a generator, but a board's file can have one.
+test "a lower load that's kept off is reported, even if the generator burns nothing" {
+  var supply = a_supply(rating: 500, litres: 0, inverter: 2000)
+  supply.generator.load_burn = 0
+  plan = plan_for(an_estate([a_load(1, 1000), a_load(2, 10, priority: :important)], supply, 2))
+  expect runs(plan, 2) == ".." and plan.misses.count(miss => miss.load.id == 2) == 2
+}

@@ -89,10 +89,15 @@ pub fn Generator.is_quiet_at(self, time: TimeOfDay) -> Bool {
   clock.is_within(time, @quiet_from, (@quiet_until - @quiet_from).floor_mod(clock.slots_per_day))
 }
 
-// The same equipment, with a dry tank and a flat battery.
+// The same equipment, with a dry tank and a flat battery. A generator that's said to burn nothing
+// would run on that, so it's made to burn a drop.
 pub fn Supply.emptied(self) -> Supply {
+  claim every source: Source {
+    result.rating(source) == @rating(source) and energy_for(result, source, 1) > result.stock(source)
+  }
+
   Supply {
-    generator: Generator { ..@generator, fuel: 0 },
+    generator: Generator { ..@generator, fuel: 0, idle_burn: max(@generator.idle_burn, 1) },
     battery: Battery { ..@battery, charge: 0 },
   }
 }
