@@ -18,6 +18,7 @@ pub spec fn Plan.story(self) -> Story {
 
 pub fn plan_for(estate: Estate) -> Plan {
   spec alone = plan_essentials(estate.supply, estate.outage, estate.column(:essential))
+  claim terminates
   claim result.outage == estate.outage and result.schedule.supply == estate.supply
   claim result.schedule.slots.size == estate.outage.length
 

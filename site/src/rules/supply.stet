@@ -93,7 +93,8 @@ pub fn Generator.is_quiet_at(self, time: TimeOfDay) -> Bool {
 // would run on that, so it's made to burn a drop.
 pub fn Supply.emptied(self) -> Supply {
   claim every source: Source {
-    result.rating(source) == @rating(source) and energy_for(result, source, 1) > result.stock(source)
+    result.rating(source) == @rating(source)
+      and energy_for(result, source, 1) > result.stock(source)
   }
 
   Supply {

@@ -18,10 +18,12 @@ pub fn full_offer(schedule: Schedule, tick: Tick, queue: [Demand], may_change_ov
 
   var offer = best_offer(schedule, tick, queue, may_change_over)
   while topped_up(offer, schedule, tick, queue, may_change_over) is some(fuller) {
+    decreases queue.count(demand => not offer.has(demand.load.id))
     invariant is_sound(offer, schedule, tick.at, queue)
     invariant (may_change_over and not offer.added.is_empty())
       or offer.source == usual_source(schedule, tick)
 
+    proof one_fewer_left_out(queue, offer, fuller)
     offer = fuller
   }
 
@@ -59,7 +61,7 @@ fn topped_up(
   proved require is_sound(offer, schedule, tick.at, queue)
   claim match result {
     some(fuller) => is_sound(fuller, schedule, tick.at, queue)
-      and not fuller.added.is_empty()
+      and has_more(fuller, offer, queue)
       and (may_change_over or fuller.source == offer.source)
     none => every demand in queue { is_settled(demand, offer, schedule, tick, may_change_over) }
   }
@@ -81,4 +83,15 @@ fn topped_up(
   }
 
   none
+}
+
+spec fn has_more(fuller: Offer, offer: Offer, queue: [Demand]) -> Bool {
+  (every load in offer.added { fuller.added.has(load) })
+    and any demand in queue { fuller.has(demand.load.id) and not offer.has(demand.load.id) }
+}
+
+proof fn one_fewer_left_out(queue: [Demand], offer: Offer, fuller: Offer) {
+  require has_more(fuller, offer, queue)
+  claim queue.count(demand => not fuller.has(demand.load.id))
+    < queue.count(demand => not offer.has(demand.load.id))
 }
