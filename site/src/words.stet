@@ -1,5 +1,4 @@
 // How the page writes its figures.
-import unicode
 import ./rules/clock { TimeOfDay }
 import ./rules/endurance { Demotion }
 import ./rules/estate { Estate, Outage }
@@ -87,7 +86,7 @@ pub fn load_names(estate: Estate) -> Map<Int, Text> {
 }
 
 // A page shows a run of spaces as one, and nobody would tell two loads apart by a capital.
-fn as_printed(name: Str) -> Text { unicode.name_key(name.words().list().join(" ")) }
+fn as_printed(name: Str) -> Text { name.lower_ascii().words().list().join(" ") }
 
 pub fn timing(load: Load) -> Text {
   match load.timing {

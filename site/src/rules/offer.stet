@@ -1,8 +1,10 @@
 // What each source could do for a column in one slot, and which of them to take.
-import ./load { Load, has_no_repeats }
+import ./load { Load, has_no_repeats, total_watts }
 import ./prospect { Prospect, unpromised }
 import ./schedule { Schedule }
-import ./starting { is_in_starting_order, starting_order_decides, with_load }
+import ./starting {
+  is_in_starting_order, running_power_must_fit, starting_order_decides, with_load,
+}
 import ./supply { Source }
 import ./turns { Demand, Tick }
 
@@ -39,13 +41,15 @@ pub fn Offer.lack(self, load: Load, source: Source, schedule: Schedule, at: Size
   claim if is_in_starting_order(@added) { (result is :room) == not prospect.has_room(source, load) }
   claim result is :room or (result is :energy) == not prospect.has_energy(source, load)
 
+  // A load whose running power alone wouldn't fit is turned away without working out an order.
+  (base, rating) = (total_watts(schedule.slots[at].running), schedule.supply.rating(source))
+  if base + total_watts(@added) + load.watts > rating {
+    proof running_power_must_fit(base, @added + [load], rating)
+    return :room
+  }
+
   wanted = with_load(@added, load)
-  proof starting_order_decides(
-    schedule.slots[at].running,
-    wanted,
-    @added + [load],
-    schedule.supply.rating(source),
-  )
+  proof starting_order_decides(schedule.slots[at].running, wanted, @added + [load], rating)
   if not schedule.has_room(at, source, wanted) { return :room }
   if schedule.has_energy(at, source, wanted) { :nothing } else { :energy }
 }

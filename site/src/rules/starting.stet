@@ -107,3 +107,19 @@ pub proof fn starting_order_decides(first: [Load], order: [Load], loads: [Load],
     starting_order_is_enough(base, order, loads, rating)
   }
 }
+
+pub proof fn running_power_must_fit(base: Int, loads: [Load], rating: Int) {
+  require not loads.is_empty()
+  claim if could_start(base, loads, rating) { base + loads.sum(load => load.watts) <= rating }
+
+  prove watts_kicking(loads, gentlest(loads).kick()) == loads.sum(load => load.watts)
+}
+
+spec fn gentlest(loads: [Load]) -> Load {
+  require not loads.is_empty()
+  claim loads.has(result) and every load in loads { result.kick() <= load.kick() }
+
+  if loads.size == 1 { return loads[0] }
+  rest = gentlest(loads[1..])
+  if rest.kick() < loads[0].kick() { rest } else { loads[0] }
+}
