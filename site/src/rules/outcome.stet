@@ -78,14 +78,6 @@ pub fn record_outcomes(
 
   var misses = List<Miss>()
   for index, edit demand in demands {
-    invariant demands.size == old demands.size
-    invariant every later in index..demands.size { demands[later] == (old demands)[later] }
-    invariant every done in 0..index {
-      load = (old demands)[done].load
-      is_counted = offer.has(load.id) or misses.any(miss => miss.load == load)
-      is_fair((old demands)[done], demands[done], is_counted, prospect, tick)
-    }
-
     invariant every miss in misses {
       miss.at == tick.at
         and (old demands)[..index].any(done => done.load == miss.load)

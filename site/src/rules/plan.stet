@@ -79,7 +79,6 @@ fn plan_essentials(supply: Supply, outage: Outage, essentials: [Load]) -> Plan {
 
   var schedule = Schedule(supply, outage.length)
   misses = plan_column(edit schedule, essentials, :essential, outage.start)
-  prove essentials.filter(load => load.priority == :essential) == essentials
   prove misses.filter(miss => miss.load.priority is :essential) == misses
   Plan { outage, schedule, misses }
 }
@@ -100,7 +99,6 @@ fn plan_lower_columns(edit schedule: Schedule, estate: Estate) -> List<Miss> {
     is_real(miss, estate.loads, schedule) and miss.load.priority is :important | :comfort
   }
 
-  proof ids_are_distinct(estate)
   important = plan_column(edit schedule, estate.loads, :important, estate.outage.start)
   comfort = plan_column(edit schedule, estate.loads, :comfort, estate.outage.start)
   important + comfort

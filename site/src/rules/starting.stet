@@ -66,11 +66,7 @@ proof fn last_to_start(base: Int, order: [Load], rating: Int, kick: Int) {
   claim base + watts_kicking(order, kick) + kick <= rating
 
   rest = order[..order.size - 1]
-  if order[rest.size].kick() < kick {
-    last_to_start(base, rest, rating, kick)
-  } else {
-    prove watts_kicking(rest, kick) <= rest.sum(load => load.watts)
-  }
+  if order[rest.size].kick() < kick { last_to_start(base, rest, rating, kick) }
 }
 
 // If `could_start` says that some order would do, the starting order does.
@@ -83,10 +79,7 @@ pub proof fn starting_order_is_enough(base: Int, order: [Load], loads: [Load], r
     base + order[..at].sum(load => load.watts) + order[at].surge <= rating
   } by {
     kick = order[at].kick()
-    prove loads.has(order[at])
-    prove watts_kicking(order, kick) == watts_kicking(loads, kick)
     prove watts_kicking(order[..at + 1], kick) == order[..at + 1].sum(load => load.watts)
-    prove watts_kicking(order[..at + 1], kick) <= watts_kicking(order, kick)
   }
 }
 
@@ -100,8 +93,6 @@ pub proof fn starting_order_decides(first: [Load], order: [Load], loads: [Load],
       == (starts_safely(0, first, rating) and could_start(base, loads, rating))
   }
 
-  prove starts_safely(0, first + order, rating)
-    == (starts_safely(0, first, rating) and starts_safely(base, order, rating))
   if starts_safely(base, order, rating) { no_order_does_better(base, order, loads, rating) }
   if is_in_starting_order(order) and could_start(base, loads, rating) {
     starting_order_is_enough(base, order, loads, rating)

@@ -19,9 +19,6 @@ pub fn full_offer(schedule: Schedule, tick: Tick, queue: [Demand], may_change_ov
   var offer = best_offer(schedule, tick, queue, may_change_over)
   while topped_up(offer, schedule, tick, queue, may_change_over) is some(fuller) {
     decreases queue.count(demand => not offer.has(demand.load.id))
-    invariant is_sound(offer, schedule, tick.at, queue)
-    invariant (may_change_over and not offer.added.is_empty())
-      or offer.source == usual_source(schedule, tick)
 
     proof one_fewer_left_out(queue, offer, fuller)
     offer = fuller

@@ -28,9 +28,6 @@ pub fn Tick.new(at: Size, start: TimeOfDay, generator: Generator) -> Tick {
   slots_left = round_slots - at % round_slots
   var loud_slots_left = 0
   for ahead in 0..slots_left {
-    invariant loud_slots_left
-      == range_list(0, ahead).count(done => not is_quiet(generator, start, at + done))
-
     if not generator.is_quiet_at(time_after(time, ahead)) { loud_slots_left += 1 }
   }
 

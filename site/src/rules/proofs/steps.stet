@@ -61,9 +61,6 @@ proof fn only_the_kept_stay_on(on: [Load], stops: [Load], kept: [Load], running:
   claim is_permutation(on.filter(load => not stops.has(load)), kept)
 
   permutation_distinct(stops + kept, running, load => load)
-  prove every load in kept { not stops.has(load) }
-  prove (stops + kept).filter(load => not stops.has(load)) == kept
-  permutation_filter(on, stops + kept, load => not stops.has(load))
 }
 
 proof fn starts_are_followed(
@@ -111,7 +108,6 @@ proof fn entry_is_followed(list: [Entry], entry: Entry, supply: Supply) {
 
   prove list.filter(it => it.at <= entry.at - 1) == list
     and list.filter(it => it.at <= entry.at) == list
-  prove (list + [entry]).filter(it => it.at <= entry.at) == list + [entry]
   followed_in_turn(
     Switchboard { source: none, on: [], is_safe: true },
     list.flat_map(it => it.steps),

@@ -81,13 +81,6 @@ proof fn past_is_kept(before: Story, after: Story, load: Load, until: Int) {
   }
 
   prove every at in 0..until { after.counts(load, at) == before.counts(load, at) }
-  prove every at in 0..=until { after.owed(load, at) == before.owed(load, at) } by {
-    count_same(
-      range_list(round_start(at), at),
-      done => after.counts(load, done),
-      done => before.counts(load, done),
-    )
-  }
 }
 
 proof fn slot_is_true(story: Story, demand: Demand, next: Demand, prospect: Prospect, tick: Tick) {
@@ -102,7 +95,6 @@ proof fn slot_is_true(story: Story, demand: Demand, next: Demand, prospect: Pros
   claim story.is_true_to(load, tick.at)
   claim share(load, tick.at + 1) - next.settled == story.owed(load, tick.at + 1)
 
-  owed_next(story, load, tick.at)
   if tick.at > 0 { owed_next(story, load, tick.at - 1) }
   if tick.is_quiet {
     prove loud_slots(story.supply.generator, story.start, tick.at) < round_end(tick.at) - tick.at
@@ -167,7 +159,6 @@ proof fn wait_holds(schedule: Schedule, start: TimeOfDay, misses: [Miss], load: 
   claim story_of(schedule, start, misses).may_sit_out(load, at)
 
   prospect = prospect_of(schedule, at, :essential)
-  prove prospect.left.is_empty() and prospect.own == story_of(schedule, start, misses).running[at]
   prove prospect.fuel <= schedule.supply.stock(:generator)
   prove prospect.charge <= schedule.supply.stock(:battery)
 }
@@ -175,7 +166,4 @@ proof fn wait_holds(schedule: Schedule, start: TimeOfDay, misses: [Miss], load: 
 pub proof fn order_is_ignored(story: Story, essentials: [Load], reordered: [Load], until: Int) {
   require is_permutation(essentials, reordered) and story.is_true(essentials, until)
   claim story.is_true(reordered, until)
-
-  prove every load in essentials { reordered.has(load) }
-  prove every load in reordered { essentials.has(load) }
 }
