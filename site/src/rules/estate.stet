@@ -30,6 +30,15 @@ pub fn Estate.find(self, id: Int) -> Load? { @loads.first_where(load => load.id 
 
 // Puts a load in a column, just above another load or else at the foot.
 pub fn Estate.move(edit self, id: Int, to: Priority, before: Int?) {
+  // Dragging a card changes its column, and no figure that was entered.
+  claim identical(self, Estate { ..old self, loads: @loads })
+  claim every load in old @loads {
+    @loads.has(if load.id == id { Load { ..load, priority: to } } else { load })
+  }
+
+  claim every load in @loads { (old @loads).any(earlier => earlier.id == load.id) }
+
+  proof ids_are_distinct(self)
   moved = @find(id) else return
   var loads = @loads.filter(load => load.id != id)
   place = loads.find_where(load => load.id == before) else loads.size
@@ -45,6 +54,9 @@ pub fn Estate.unused_id(self) -> Int {
 
 // Replaces the load that has this id. A new one, or one that has changed column, goes at the foot.
 pub fn Estate.save(edit self, load: Load) {
+  claim @loads.has(load)
+  claim every other in old @loads { other.id == load.id or @loads.has(other) }
+
   if @loads.find_where(it => it.id == load.id and it.priority == load.priority) is some(place) {
     @loads[place] = load
   } else {
