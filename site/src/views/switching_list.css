@@ -20,7 +20,7 @@ h3 {
 }
 
 ol { margin: 0; padding-inline-start: 1.6rem }
-li { margin: 0; padding-block: 0.15rem; overflow-wrap: anywhere }
+li { clear: both; margin: 0; padding-block: 0.15rem; overflow-wrap: anywhere }
 li::marker { color: var(--muted-foreground); font-weight: 400 }
 
 .changeover { color: var(--tone, inherit); font-weight: 700 }

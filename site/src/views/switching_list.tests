@@ -130,3 +130,13 @@ test "loads that share a name are told apart" {
     "Switch on old PUMP (no. 2 in Comfort: 10 W)",
   ]
 }
+
+test "on paper, a long name doesn't push its peak beside the next step" {
+  var estate = an_estate([a_load(1, 1000), a_load(2, 1000)], a_supply(), 1)
+  estate.loads[0].name = "The borehole pump behind Block A, by the wall"
+  tab = open_estate(estate)
+  tab.resize(900, 1100)
+  tab.set_printing(true)
+  peak = tab.bounding_boxes(css("#switching-0 .peak"))[0]
+  expect peak.y + peak.height <= tab.bounding_boxes(css("#switching-0 .start"))[1].y
+}
