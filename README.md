@@ -22,28 +22,60 @@ It opens on an example estate. The ⋯ menu starts an empty board or saves one t
 
 ## The rules that it keeps
 
-These are proved for every board, of the code in site/src/rules. The proofs are about calls that
-finish, and the entries are limited (1 MW, 100,000 L, seven days) to keep the sums from overflowing.
+**Open question.** An essential that can wait is only short once no turn could make up its hours. So
+a short outage can end while it's still waiting for room or for the end of quiet hours, and the page
+then says that the essentials last, adding that the load gets no turn if it has had none. Should that
+count as going short? Giving the load set hours makes it count.
 
-- **No planned start overloads the supply.** In the switching that the list is printed from, each
-  load's surge, on top of all that's running by then, is within the rating of the connected source.
-  Each switching leads from one half hour's loads to the next's. (switching.stet, schedule.stet)
-- **Lower columns never use the essentials' energy.** The essentials run in just the half hours that
+### Proved
+
+These hold for every board, of the code in site/src/rules. The proofs are about calls that return.
+
+- **No planned start overloads the supply.** Follow the switching list's steps from the top. Each
+  load's surge, on top of all that's on by then, is within the connected source's rating, and the
+  step has those figures. The source only changes with everything off, and each half hour ends up
+  with just the planned loads on. Those are the board's own, with the power and surge that were
+  entered. The proof stops at the steps, before they're put into words. (steps.stet, plan.stet)
+- **Lower columns never use the essentials' energy.** The essentials run, go short and stop just as
   they would if they were alone on the estate, and no plan uses more fuel or charge than there is. If
-  the essentials run out of energy, nothing else runs. A load that's Off never does. (plan.stet)
-- **An essential with set hours never loses any of them unreported,** and the time given for the
-  essentials' stop is the earliest that's reported for lack of energy. (plan.stet)
+  the essentials run out of energy, nothing else runs. A load that's Off never does. The reserve on
+  the gauges is what the essentials have still to draw, and the dregs too if they run out.
+  (plan.stet, schedule.stet, levels.stet)
+- **An essential never goes short unreported.** One with set hours runs or is reported in just those
+  hours. One that can wait is never left owed more than the rest of its twelve hours could give it,
+  even if the outage ends partway through them. Unless it's holding out for the end of quiet hours,
+  it only waits while some source could start it and pay for half an hour of it. That doesn't promise
+  the turn: if the energy goes first, it's reported then. (story.stet, prospect.stet)
+- **The verdict is true.** It's that the essentials last just when there are some and none misses
+  anything, and then each has its hours as above. It gives a stop just when one lacks energy, and
+  that's the first time that one does. (prognosis.stet)
+- **The reason for a shortfall is true,** so a planner that ran nothing wouldn't pass. A load is only
+  reported if no source that it may use has both the energy, and the room in any order of starting
+  its column. That's judged as its half hour is planned. For an essential it's also proved of the
+  finished plan: a lack of energy means that no source which could start it could have carried the
+  essentials that far by itself, and quiet hours are never the reason. (rota.stet, story.stet)
+- **"Enough for 27 h"** is the first lack of energy in a plan that keeps those promises to a column
+  and those to its left, counted from when the grid fails. (endurance.stet)
+- A column's starting order works whenever any order would, and planning an outage always ends.
 
-A planner that ran nothing and reported it all would keep those rules too. So these matter as much,
-and are only tested, by examples and on generated estates:
+### Only tested
 
-- With enough supply nothing goes short, and each day's hours are all either run or reported, for
-  loads that can wait too. The reason that's given for a shortfall is tested by examples.
-- A column's starting order works whenever any order would, and a load is never paused just to start
-  one in a lower column.
-- The time shown for the essentials alone is when the plan has them stop. The turns, the choice of
-  source, the other columns' times and the demotions are tested by examples.
-- All that the page draws, prints and saves. Page tests read the figures, lists and charts back.
+- **The printed words.** A test caretaker obeys whole lists, of the example and of generated estates,
+  checks each start and printed figure against the ratings, and must end up with the plan.
+- The wording of the verdict, that the page hands the rules the board that's shown, and all that it
+  draws and saves. Page tests read the figures, lists and charts back.
+- That the times shown are when the plan itself would stop, and what each demotion buys.
+- That the lower columns' hours are all run or reported over the whole outage, that with enough
+  supply nothing goes short, and that only an essential starts the generator in quiet hours.
+- That a load is never paused just to start one in a lower column.
+- By examples alone: the order of turns, the choice of source, and the sums for fuel, charge and the
+  inverter's loss, which the proofs take as given.
+
+### Checked as it runs
+
+Each entry and each board that's opened is checked: a surge is at least the running power, no two
+loads share an id, and the figures are limited (1 MW, 100,000 L, seven days) to keep the sums from
+overflowing. Nothing proves that the page never panics.
 
 ## How it plans
 
@@ -61,6 +93,7 @@ The brief leaves these open, so they're choices.
 - **A load that can wait** is owed half of its daily hours in each twelve, from when the grid fails.
   It avoids quiet hours, and takes turns of two hours or so if there isn't room for all. It only
   counts as short once no turn could make that up, so a short outage may end before its turn.
+- If loads share a name, the switching list adds each one's place on the board and what it draws.
 - The essentials are started first. Within a column, the load whose surge is furthest above its
   running power goes first. Loads later in that order may be paused while a motor starts.
 - **"Enough for 27 h"** is how long the fuel and battery could carry a column and those to its left
@@ -72,8 +105,10 @@ switch makes by itself, so leave a margin in the ratings.
 
 ## The code
 
-site/src/rules has the rules, with no page in them, and plan.stet is the place to begin. In site/src,
-state.stet holds the saved estate, outlook.stet derives the rest, and views/ draws it.
+site/src/rules has the rules, with no page in them, and plan.stet is the place to begin. Only
+claims use its hours.stet, prospect.stet and story.stet, which say the rules apart from the planner
+and mustn't be merged with it. Its proofs/ has the longer lemmas. In site/src, state.stet holds
+the saved estate, outlook.stet derives the rest, and views/ draws it.
 
 It uses Stet's look, sortable board, data table, dialogs, menus, toasts, tooltips, shortcuts, undo,
 file button and icons. It leaves out tabs, so that the switching list is always there to print. The
