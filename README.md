@@ -49,11 +49,12 @@ These hold for every board, of the code in site/src/rules. The proofs are about 
 - **The verdict is true.** It's that the essentials last just when there are some and none misses
   anything, and then each has its hours as above. It gives a stop just when one lacks energy, and
   that's the first time that one does. (prognosis.stet)
-- **The reason for a shortfall is true,** so a planner that ran nothing wouldn't pass. A load is only
-  reported if no source that it may use has both the energy, and the room in any order of starting
-  its column. That's judged as its half hour is planned. For an essential it's also proved of the
-  finished plan: a lack of energy means that no source which could start it could have carried the
-  essentials that far by itself, and quiet hours are never the reason. (rota.stet, story.stet)
+- **The reason for a shortfall is true.** A load is only reported if no source that it may use has
+  both the energy, and the room in any order of starting its column. That's judged as its half hour
+  is planned, and if the essentials run out, the other columns count as having no energy. For an
+  essential it's also proved of the finished plan, so a planner that ran nothing wouldn't pass: a
+  lack of energy means that no source which could start it could have carried the essentials that
+  far by itself, and quiet hours are never the reason. (rota.stet, story.stet)
 - **"Enough for 27 h"** is the first lack of energy in a plan that keeps those promises to a column
   and those to its left, counted from when the grid fails. (endurance.stet)
 - A column's starting order works whenever any order would, and planning an outage always ends.
@@ -68,8 +69,8 @@ These hold for every board, of the code in site/src/rules. The proofs are about 
 - That the lower columns' hours are all run or reported over the whole outage, that with enough
   supply nothing goes short, and that only an essential starts the generator in quiet hours.
 - That a load is never paused just to start one in a lower column.
-- By examples alone: the order of turns, the choice of source, and the sums for fuel, charge and the
-  inverter's loss, which the proofs take as given.
+- The order of turns, the choice of source, and the formulas for fuel, charge and the inverter's
+  loss, which the proofs take as given.
 
 ### Checked as it runs
 
