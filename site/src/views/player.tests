@@ -94,3 +94,9 @@ test "the street goes dark when the essentials stop" {
   expect tab.count(css(".street .on")) == 0 and tab.texts(css(".street .short .name")) == ["Load 1"]
   expect gauges(tab).starts_with("Nothing is on | 0 W")
 }
+
+test "the player doesn't order a changeover while the loads are on" {
+  tab = open_outage()
+  tab.type("Time in the outage", "2")
+  expect not tab.has_text(css(".news"), "change over to the battery")
+}
