@@ -1,5 +1,5 @@
 import test_tabs { BrowserTab, css, wait }
-import ../rules/samples { a_load, a_supply, an_estate }
+import ../rules/samples { Sample, a_load, a_supply, an_estate }
 import ./visits { open_estate }
 
 with test_tabs
@@ -99,4 +99,18 @@ test "the player doesn't order a changeover while the loads are on" {
   tab = open_outage()
   tab.type("Time in the outage", "2")
   expect not tab.has_text(css(".news"), "change over to the battery")
+}
+
+// Only the list's steps are proved safe, so nothing else may tell the caretaker what to switch.
+test "the player gives no orders, and points to the list whenever that has some" (sample: Sample) {
+  set_time_limit(120s)
+  var estate = sample.estate()
+  estate.outage.length = estate.outage.length.ceil_div(12)
+  tab = open_estate(estate)
+  for at in 0..estate.outage.length {
+    tab.type("Time in the outage", "{at}")
+    said = tab.texts(css(".news")).join(" ").replace("Nothing to switch.", "").lower_ascii()
+    expect not ["switch ", "start ", "stop ", "change over"].any(order => said.contains(order))
+    expect tab.count(css(".news a[href='#switching-{at}']")) == tab.count(css("#switching-{at}"))
+  }
 }
