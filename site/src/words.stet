@@ -116,15 +116,6 @@ pub fn fate(track: Track) -> Text {
   }
 }
 
-pub table changeover(from: Source?, to: Source?) -> Str? {
-  none or :battery | :generator => "Start the generator, and change over to it."
-  none             | :battery   => "Switch the inverter on, and change over to the battery."
-  :generator       | :battery   => "Switch the inverter on, change over to the battery, and stop the generator."
-  :generator       | none       => "Stop the generator."
-  :battery         | none       => "Switch the inverter off."
-  _                | _          => none
-}
-
 pub fn generator(generator: Generator) -> Text {
   if generator.rating == 0 { return "No generator" }
   (from, until) = (time_of_day(generator.quiet_from), time_of_day(generator.quiet_until))

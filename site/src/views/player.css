@@ -72,5 +72,7 @@ input { width: 100% }
   font-size: 0.85rem;
   line-height: 1.2rem;
 
+  a { color: inherit; white-space: nowrap }
+
   @media (width < 56rem) { grid-column: 1 / -1 }
 }

@@ -43,12 +43,18 @@ pub view Player() {
         value={at}
         on.input={playback.seek(value)}
       />
-      <p class="news">{news(switching)}</p>
+      <p class="news">
+        {news(switching)}
+        if outlook.switching_list.any(entry => entry.at == at) {
+          " " <a href="#switching-{at}">"See the steps."</a>
+        }
+      </p>
     </div>
   </section>
 }
 
-// What has just changed. Loads that are only restarted are left to the switching list.
+// What has just changed. It leaves out the pauses and the order that make a switching safe, so it
+// mustn't read as something to do.
 fn news(switching: Switching) -> Text {
   Switching { at, from, to, starts, stops, .. } = switching
   started = starts.filter(load => not stops.has(load)).map(load => load.name)
@@ -56,7 +62,7 @@ fn news(switching: Switching) -> Text {
 
   var sentences = List<Text>()
   if at == 0 { sentences.push("The grid has failed.") }
-  if words.changeover(from, to) is some(instruction) { sentences.push(instruction) }
+  if from != to and to is some(source) { sentences.push("The {source.name} takes over.") }
   if not stopped.is_empty() { sentences.push("Off: {stopped.join(", ")}.") }
   if not started.is_empty() and at > 0 { sentences.push("On: {started.join(", ")}.") }
   if sentences.is_empty() { "Nothing to switch." } else { sentences.join(" ") }

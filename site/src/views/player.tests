@@ -31,7 +31,7 @@ test "the dials show the slot that the slider is on" {
   expect gauges(tab)
     == "On generator | 2.9 kW | peak 6.9 kW of 10 kW"
       + " | Fuel | 4.1 L | 0.9 L held for essentials | Battery | 1.2 kWh | 1 kWh held for essentials"
-  expect tab.texts(css(".news")) == ["On: Load 2."]
+  expect tab.texts(css(".news")) == ["On: Load 2. See the steps."]
   expect bars(tab, 2) == ["width: 69%;", "width: 29%;"]
   expect bars(tab, 3) == ["width: 82%;", "width: 18%;"]
   expect tab.attribute(css(".playhead"), "style") == "left: 25%;"
@@ -40,8 +40,7 @@ test "the dials show the slot that the slider is on" {
   expect clock(tab) == "00:00 Day 2, 1 h in"
   expect gauges(tab)
     .starts_with("On battery | 900 W | peak 900 W of 3 kW | Fuel | 1.2 L | 0 L held")
-  expect tab.texts(css(".news"))
-    == ["Switch the inverter on, change over to the battery, and stop the generator. Off: Load 2."]
+  expect tab.texts(css(".news")) == ["The battery takes over. Off: Load 2. See the steps."]
 }
 
 test "it plays to the end and stops, and then plays again from the start" {

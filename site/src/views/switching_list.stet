@@ -4,7 +4,7 @@ import ../outlook
 import ../rules/estate { Estate }
 import ../rules/load { Load }
 import ../rules/steps { Step }
-import ../rules/supply { inverter_efficiency_percent }
+import ../rules/supply { Source, inverter_efficiency_percent }
 import ../state
 import ../words
 import ./strip { percent }
@@ -59,10 +59,19 @@ view Line(step: Step) {
     :all_off => <li class="stop">"Switch every load off."</li>
     :switch_off(loads, restarted) => <Stop loads={loads} restarted={restarted}/>
     :change_over(from, to) => <li class="changeover" data-tone={to}>
-      {words.changeover(from, to) else panic("a changeover always changes the source")}
+      {changeover(from, to) else panic("a changeover always changes the source")}
     </li>
     :switch_on(load, running, rating) => <Start load={load} running={running} rating={rating}/>
   }
+}
+
+table changeover(from: Source?, to: Source?) -> Str? {
+  none or :battery | :generator => "Start the generator, and change over to it."
+  none             | :battery   => "Switch the inverter on, and change over to the battery."
+  :generator       | :battery   => "Switch the inverter on, change over to the battery, and stop the generator."
+  :generator       | none       => "Stop the generator."
+  :battery         | none       => "Switch the inverter off."
+  _                | _          => none
 }
 
 // The bold shows where each name ends, even if it has a comma in it.
