@@ -140,3 +140,8 @@ test "on paper, a long name doesn't push its peak beside the next step" {
   peak = tab.bounding_boxes(css("#switching-0 .peak"))[0]
   expect peak.y + peak.height <= tab.bounding_boxes(css("#switching-0 .start"))[1].y
 }
+
+test "a load that stays off isn't listed with one that's off for a moment" {
+  expect steps(open_tab("/"), 23)[..2]
+    == ["Switch off Street lights.", "Switch off Block B ACs (for a moment)."]
+}
