@@ -101,11 +101,12 @@ fn SwitchRoom.switch_on(edit self, words: Str, edit names: List<Text>) {
   @paused.retain(other => other != load)
 }
 
+// A note at the end of a line may be taken to cover every name in it.
 fn SwitchRoom.switch_off(edit self, words: Str, edit names: List<Text>) {
   (load, rest) = @read_load(words, edit names)
   expect @on.has(load)
   @on.retain(other => other != load)
-  if rest.starts_with(" (for a moment)") { @paused.push(load) }
+  if rest.contains(" (for a moment)") { @paused.push(load) }
   if rest.cut_text(", ").1 is some(more) { @switch_off(more, edit names) }
 }
 
