@@ -57,7 +57,10 @@ fn basis(estate: Estate) -> Text {
 view Line(step: Step) {
   match step {
     :all_off => <li class="stop">"Switch every load off."</li>
-    :switch_off(loads, restarted) => <Stop loads={loads} restarted={restarted}/>
+    :switch_off(loads, restarted) => {
+      <Stop loads={loads.filter(load => not restarted.has(load))}/>
+      <Stop loads={loads.filter(load => restarted.has(load))} note=" (for a moment)"/>
+    }
     :change_over(from, to) => <li class="changeover" data-tone={to}>
       {changeover(from, to) else panic("a changeover always changes the source")}
     </li>
@@ -77,15 +80,17 @@ table changeover(from: Source?, to: Source?) -> Str? {
 // The bold shows where each name ends, even if it has a comma in it.
 view Name(load: Load) { <b>{outlook.load_names.get(load.id) else load.name}</b> }
 
-view Stop(loads: [Load], restarted: [Load]) {
+// The note is about every load on the line.
+view Stop(loads: [Load], note: Str = "") {
+  if loads.is_empty() { return }
+
   <li class="stop">
     "Switch off "
     for index, load in loads {
       if index > 0 { ", " }
       <Name load={load}/>
-      if restarted.has(load) { " (for a moment)" }
     }
-    "."
+    "{note}."
   </li>
 }
 
