@@ -131,6 +131,14 @@ test "loads that share a name are told apart" {
   ]
 }
 
+test "names that only differ in how they were typed are told apart too" {
+  var estate = an_estate([a_load(1, 4000), a_load(2, 1000, surge: 9000)], a_supply(), 1)
+  estate.loads[0].name = "Ọba pump"
+  estate.loads[1].name = each("ọba pump", "O\u{323}ba pump", "Ọba\u{a0}pump", "Ọba \u{200b}pump")
+  expect open_estate(estate).texts(css(".what"))[1]
+    == "Switch on Ọba pump (no. 1 in Essential: 4 kW)"
+}
+
 test "on paper, a long name doesn't push its peak beside the next step" {
   var estate = an_estate([a_load(1, 1000), a_load(2, 1000)], a_supply(), 1)
   estate.loads[0].name = "The borehole pump behind Block A, by the wall"
