@@ -1,4 +1,5 @@
 // How the page writes its figures.
+import unicode
 import ./rules/clock { TimeOfDay }
 import ./rules/endurance { Demotion }
 import ./rules/estate { Estate, Outage }
@@ -85,8 +86,15 @@ pub fn load_names(estate: Estate) -> Map<Int, Text> {
   names
 }
 
-// A page shows a run of spaces as one, and nobody would tell two loads apart by a capital.
-fn as_printed(name: Str) -> Text { name.lower_ascii().words().list().join(" ") }
+// Nobody would tell two loads apart by a space, a capital, or how an accent was typed.
+fn as_printed(name: Str) -> Text {
+  var ink = ""
+  for char in name.chars {
+    if not unicode.is_default_ignorable(char) { ink.add(unicode.trim("{char}")) }
+  }
+
+  unicode.name_key(ink)
+}
 
 pub fn timing(load: Load) -> Text {
   match load.timing {
