@@ -173,3 +173,10 @@ test "a lower load that's kept off is reported, even if the generator burns noth
   plan = plan_for(an_estate([a_load(1, 1000), a_load(2, 10, priority: :important)], supply, 2))
   expect runs(plan, 2) == ".." and plan.misses.count(miss => miss.load.id == 2) == 2
 }
+
+test "with no generator, a pump doesn't wait for its quiet hours to end" {
+  var supply = a_supply(rating: 0, inverter: 2000, watt_hours: 9000)
+  supply.generator.quiet_until = 10
+  pump = a_load(1, 900, priority: :important, daily_slots: 4, timing: :can_wait)
+  expect runs(plan_for(an_estate([pump], supply, 4)), 1) == "##.."
+}
