@@ -13,6 +13,7 @@ pub spec fn share(load: Load, at: Int) -> Int {
 }
 
 pub spec fn is_quiet(generator: Generator, start: TimeOfDay, at: Int) -> Bool {
+  if generator.rating == 0 { return false }
   (from, until, time) = (generator.quiet_from, generator.quiet_until, (start + at) % 48)
   if from <= until { from <= time < until } else { from <= time or time < until }
 }

@@ -180,3 +180,17 @@ test "with no generator, a pump doesn't wait for its quiet hours to end" {
   pump = a_load(1, 900, priority: :important, daily_slots: 4, timing: :can_wait)
   expect runs(plan_for(an_estate([pump], supply, 4)), 1) == "##.."
 }
+
+test "the settings of a source that the estate doesn't have change nothing" (
+  sample: samples.Sample,
+) {
+  var estate = sample.estate(), blank = sample.estate()
+  nothing = a_supply(rating: 0, litres: 0)
+  match each(supply.Source.generator, :battery) {
+    :generator => (estate.supply.generator.rating, blank.supply.generator) = (0, nothing.generator)
+    :battery => (estate.supply.battery.rating, blank.supply.battery) = (0, nothing.battery)
+  }
+
+  (plan, expected) = (plan_for(estate), plan_for(blank))
+  expect (plan.schedule.slots, plan.misses) == (expected.schedule.slots, expected.misses)
+}
