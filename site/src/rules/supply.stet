@@ -86,7 +86,8 @@ pub fn Supply.cost(self, source: Source, watts: Int) -> Int {
 }
 
 pub fn Generator.is_quiet_at(self, time: TimeOfDay) -> Bool {
-  clock.is_within(time, @quiet_from, (@quiet_until - @quiet_from).floor_mod(clock.slots_per_day))
+  length = (@quiet_until - @quiet_from).floor_mod(clock.slots_per_day)
+  @rating > 0 and clock.is_within(time, @quiet_from, length)
 }
 
 // The same equipment, with a dry tank and a flat battery. A generator that's said to burn nothing
