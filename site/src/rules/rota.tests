@@ -117,3 +117,9 @@ test "a motor that can wait is missed at once if there's no energy for it" {
   pump = a_load(1, 1000, surge: 4000, daily_slots: 8, timing: :can_wait)
   expect play([pump], a_supply(litres: 0), 1) == ("-", [(1, 0, :no_energy)])
 }
+
+test "a load that's kept from a full tank by quiet hours isn't put down to low energy" {
+  supply = quiet_at_first(a_supply(inverter: 2000, watt_hours: 600))
+  expect play([a_load(1, 1000, priority: :important)], supply, 3, :important)
+    == ("B1 - G1", [(1, 1, :quiet_hours)])
+}
