@@ -73,8 +73,9 @@ pub spec fn Prospect.is_closed_to(self, load: Load, is_quiet: Bool) -> Bool {
 pub spec fn Prospect.bears_out(self, reason: Reason, load: Load, is_quiet: Bool) -> Bool {
   @is_closed_to(load, is_quiet) and match reason {
     :no_room => not @has_room(:generator, load) and not @has_room(:battery, load)
-    :no_energy => (@has_room(:generator, load) and not @has_energy(:generator, load))
-      or (@has_room(:battery, load) and not @has_energy(:battery, load))
+    :no_energy => (@has_room(:generator, load) or @has_room(:battery, load))
+      and not (@has_room(:generator, load) and @has_energy(:generator, load))
+      and not (@has_room(:battery, load) and @has_energy(:battery, load))
     :quiet_hours => @has_room(:generator, load) and @has_energy(:generator, load)
   }
 }
