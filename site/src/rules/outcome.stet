@@ -141,6 +141,6 @@ fn is_worth_waiting(load: Load, offer: Offer, schedule: Schedule, at: Size) -> B
 // The other source can only lack nothing if quiet hours forbade the changeover.
 table reason_for(on_offered_source: Lack, on_other_source: Lack) -> Reason {
   :room | :room    => :no_room
-  :room | :nothing => :quiet_hours
+  _     | :nothing => :quiet_hours
   _     | _        => :no_energy
 }
