@@ -194,3 +194,23 @@ test "the settings of a source that the estate doesn't have change nothing" (
   (plan, expected) = (plan_for(estate), plan_for(blank))
   expect (plan.schedule.slots, plan.misses) == (expected.schedule.slots, expected.misses)
 }
+
+// The generator rests for the first six hours.
+fn quiet_night(loads: [Load], take supply: Supply) -> Estate {
+  supply.generator.quiet_until = 12
+  an_estate(loads, supply, 24)
+}
+
+test "essentials don't wait out quiet hours if there won't be room for them all afterward" {
+  pumps = [1, 2].map(id => a_load(id, 6000, daily_slots: 16, timing: :can_wait))
+  plan = plan_for(quiet_night(pumps, a_supply()))
+  expect plan.misses.is_empty()
+  expect (runs(plan, 1), runs(plan, 2)) == ("####....####............", "....####....####........")
+}
+
+test "quiet hours don't use up the charge for an essential that only the inverter can start" {
+  pump = a_load(2, 900, surge: 4000, daily_slots: 2, timing: :from(14))
+  supply = a_supply(rating: 2000, inverter: 5000, watt_hours: 5000)
+  plan = plan_for(quiet_night([a_load(1, 900), pump], supply))
+  expect plan.misses.is_empty() and sources(plan) == "GGGGGGGGGGGGGGBBGGGGGGGG"
+}
