@@ -64,6 +64,21 @@ pub fn plan_for(estate: Estate) -> Plan {
   plan
 }
 
+// Quiet hours never cost the essentials anything. They last at least as long as they would with
+// none, and if they last no longer, they're crowded out no more often.
+pub proof fn quiet_hours_give_way(estate: Estate) {
+  spec plan = plan_for(estate)
+  spec loud = plan_for(Estate { ..estate, supply: estate.supply.without_quiet_hours() })
+  claim if loud.essential_misses().is_empty() { plan.essential_misses().is_empty() }
+  claim if plan.first_essential_miss(:no_energy) is some(stop) {
+    loud.first_essential_miss(:no_energy) is some(loud_stop) and loud_stop.at <= stop.at
+  }
+
+  claim plan.first_essential_miss(:no_energy)?.at != loud.first_essential_miss(:no_energy)?.at
+    or plan.essential_misses().count(miss => miss.reason is :no_room)
+      <= loud.essential_misses().count(miss => miss.reason is :no_room)
+}
+
 fn plan_essentials(supply: Supply, outage: Outage, essentials: [Load]) -> Plan {
   proved require has_distinct_ids(essentials)
   proved require every load in essentials { load.priority is :essential }

@@ -90,6 +90,13 @@ pub fn Generator.is_quiet_at(self, time: TimeOfDay) -> Bool {
   @rating > 0 and clock.is_within(time, @quiet_from, length)
 }
 
+// The same equipment, with a generator that may run at any hour.
+pub fn Supply.without_quiet_hours(self) -> Supply {
+  claim every time: TimeOfDay { not result.generator.is_quiet_at(time) }
+
+  Supply { ..self, generator: Generator { ..@generator, quiet_from: 0, quiet_until: 0 } }
+}
+
 // The same equipment, with a dry tank and a flat battery. A generator that's said to burn nothing
 // would run on that, so it's made to burn a drop.
 pub fn Supply.emptied(self) -> Supply {
