@@ -23,16 +23,29 @@ spec fn shows_endurance(story: Story, estate: Estate, through: Priority, slots: 
     and every stop in stops { stop.at == slots }
 }
 
+spec fn is_shown(estate: Estate, through: Priority, slots: Int) -> Bool {
+  any schedule: Schedule {
+    any misses: List<Miss> {
+      shows_endurance(story_of(schedule, estate.outage.start, misses), estate, through, slots)
+    }
+  }
+}
+
 // For how many slots a column and those to its left could all run, with nothing held back. They're
 // planned as if they were all essential, so for the essentials this is just when the plan has them
 // run out. It looks no further than the longest outage.
 pub fn endurance(estate: Estate, through: Priority) -> Size {
   claim result <= longest_outage
-  claim any schedule: Schedule {
-    any misses: List<Miss> {
-      shows_endurance(story_of(schedule, estate.outage.start, misses), estate, through, result)
-    }
-  }
+  claim is_shown(estate, through, result) or is_shown(estate.without_quiet_hours(), through, result)
+
+  // As in the plan, quiet hours give way if that does better.
+  quiet = first_lack(estate, through)
+  if quiet == longest_outage { return quiet }
+  max(quiet, first_lack(estate.without_quiet_hours(), through))
+}
+
+fn first_lack(estate: Estate, through: Priority) -> Size {
+  claim result <= longest_outage and is_shown(estate, through, result)
 
   proof ids_are_distinct(estate)
   carried = estate.loads.filter(load => Int(load.priority) <= Int(through))

@@ -5,7 +5,7 @@ import ./estate { Estate, Outage, ids_are_distinct }
 import ./load { Load, Priority, has_distinct_ids }
 import ./rota { Miss, Reason, Rota, is_ready_for, is_real, only_adds }
 import ./schedule { Schedule }
-import ./story { Story, is_on_track, stays_on_track, story_of }
+import ./story { Story, is_on_track, quiet_hours_only_excuse, stays_on_track, story_of }
 import ./supply { Supply }
 import ./turns { Tick }
 
@@ -64,33 +64,70 @@ pub fn plan_for(estate: Estate) -> Plan {
   plan
 }
 
-// Quiet hours never cost the essentials anything. They last at least as long as they would with
-// none, and if they last no longer, they're crowded out no more often.
+// Quiet hours never cost the essentials anything.
 pub proof fn quiet_hours_give_way(estate: Estate) {
-  spec plan = plan_for(estate)
-  spec loud = plan_for(Estate { ..estate, supply: estate.supply.without_quiet_hours() })
-  claim if loud.essential_misses().is_empty() { plan.essential_misses().is_empty() }
-  claim if plan.first_essential_miss(:no_energy) is some(stop) {
-    loud.first_essential_miss(:no_energy) is some(loud_stop) and loud_stop.at <= stop.at
-  }
+  spec loud = estate.without_quiet_hours()
+  claim plan_for(estate).is_no_worse_than(plan_for(loud))
 
-  claim plan.first_essential_miss(:no_energy)?.at != loud.first_essential_miss(:no_energy)?.at
-    or plan.essential_misses().count(miss => miss.reason is :no_room)
-      <= loud.essential_misses().count(miss => miss.reason is :no_room)
+  ids_are_distinct(estate)
+  essentials = estate.column(:essential)
+  prove loud.column(:essential) == essentials and loud.supply.without_quiet_hours() == loud.supply
+  alone = plan_essentials(estate.supply, estate.outage, essentials)
+  draft = draft_essentials(loud.supply, estate.outage, essentials)
+  prove plan_for(estate).essential_misses() == alone.essential_misses()
+  prove plan_for(loud).essential_misses() == draft.essential_misses()
 }
 
+// The essentials last at least as long, and if no longer, they're crowded out no more often.
+spec fn Plan.is_no_worse_than(self, other: Plan) -> Bool {
+  (stop, other_stop) = (@first_essential_miss(:no_energy), other.first_essential_miss(:no_energy))
+  crowded = @essential_misses().count(miss => miss.reason is :no_room)
+  (if other.essential_misses().is_empty() { @essential_misses().is_empty() })
+    and (if stop is some(mine) { other_stop is some(theirs) and theirs.at <= mine.at })
+    and (stop?.at != other_stop?.at
+      or crowded <= other.essential_misses().count(miss => miss.reason is :no_room))
+}
+
+spec fn Plan.is_for(self, supply: Supply, outage: Outage, essentials: [Load]) -> Bool {
+  @outage == outage
+    and @schedule.supply == supply
+    and @schedule.slots.size == outage.length
+    and (every slot in @schedule.slots {
+      every load in slot.running { essentials.has(load) }
+    })
+    and (every miss in @misses { is_real(miss, essentials, @schedule) })
+    and @story().is_true(essentials, outage.length)
+}
+
+// Keeping quiet can take the hours or the charge that an essential needs later. So if one goes
+// short, the outage is planned again without quiet hours, and that plan is taken if it does better.
 fn plan_essentials(supply: Supply, outage: Outage, essentials: [Load]) -> Plan {
   proved require has_distinct_ids(essentials)
   proved require every load in essentials { load.priority is :essential }
-  claim result.outage == outage and result.schedule.supply == supply
-  claim result.schedule.slots.size == outage.length
-  claim every slot in result.schedule.slots {
-    every load in slot.running { essentials.has(load) }
-  }
+  claim result.is_for(supply, outage, essentials)
+  claim result.misses.is_empty()
+    or result.is_no_worse_than(draft_essentials(supply.without_quiet_hours(), outage, essentials))
 
-  claim every miss in result.misses { is_real(miss, essentials, result.schedule) }
+  quiet = draft_essentials(supply, outage, essentials)
+  if quiet.misses.is_empty() { return quiet }
+  loud = draft_essentials(supply.without_quiet_hours(), outage, essentials)
+  if loud.merit() <= quiet.merit() { return quiet }
+  spec story = loud.story()
+  plan = Plan { ..loud, schedule: loud.schedule.with_quiet_hours_of(supply) }
+  proof quiet_hours_only_excuse(story, plan.story(), essentials, outage.length)
+  plan
+}
 
-  claim result.story().is_true(essentials, outage.length)
+// Lasting longer comes first, and then being crowded out less often.
+fn Plan.merit(self) -> (Int, Int) {
+  lasts = @first_essential_miss(:no_energy)?.at else @outage.length
+  (lasts, -@essential_misses().count(miss => miss.reason is :no_room))
+}
+
+fn draft_essentials(supply: Supply, outage: Outage, essentials: [Load]) -> Plan {
+  proved require has_distinct_ids(essentials)
+  proved require every load in essentials { load.priority is :essential }
+  claim result.is_for(supply, outage, essentials)
 
   var schedule = Schedule(supply, outage.length)
   misses = plan_column(edit schedule, essentials, :essential, outage.start)

@@ -214,3 +214,16 @@ test "quiet hours don't use up the charge for an essential that only the inverte
   plan = plan_for(quiet_night([a_load(1, 900), pump], supply))
   expect plan.misses.is_empty() and sources(plan) == "GGGGGGGGGGGGGGBBGGGGGGGG"
 }
+
+test "quiet hours are kept if giving them up wouldn't help" {
+  supply = a_supply(inverter: 2000, watt_hours: 50_000)
+  plan = plan_for(quiet_night([a_load(1, 900), a_load(2, 11_000)], supply))
+  expect sources(plan) == "BBBBBBBBBBBBGGGGGGGGGGGG"
+}
+
+test "a lower column still keeps the quiet hours that the essentials have given up" {
+  pumps = [1, 2].map(id => a_load(id, 6000, daily_slots: 16, timing: :can_wait))
+  var estate = quiet_night(pumps + [a_load(3, 100, priority: :important)], a_supply())
+  estate.supply.generator.quiet_until = 20
+  expect runs(plan_for(estate), 3) == "################....####"
+}

@@ -61,6 +61,14 @@ pub fn Schedule.new(supply: Supply, length: Size) -> Schedule {
   }
 }
 
+// Gives the quiet hours back to a schedule that was made without them, for the columns to come.
+pub fn Schedule.with_quiet_hours_of(self, supply: Supply) -> Schedule {
+  proved require @supply == supply.without_quiet_hours()
+  claim result.supply == supply and result.slots == @slots
+
+  Schedule { ..self, supply }
+}
+
 pub fn Schedule.spare(self, source: Source) -> Int {
   match source {
     :generator => @spare_fuel

@@ -167,3 +167,18 @@ pub proof fn order_is_ignored(story: Story, essentials: [Load], reordered: [Load
   require is_permutation(essentials, reordered) and story.is_true(essentials, until)
   claim story.is_true(reordered, until)
 }
+
+// A story that's true with no quiet hours is still true with some.
+pub proof fn quiet_hours_only_excuse(loud: Story, story: Story, essentials: [Load], until: Int) {
+  require loud == Story { ..story, supply: story.supply.without_quiet_hours() }
+  require loud.is_true(essentials, until)
+  claim story.is_true(essentials, until)
+
+  prove every miss in story.misses { story.bears_out(miss) } by { prove loud.bears_out(miss) }
+
+  prove every load in essentials {
+    every at in 0..until { story.is_true_to(load, at) }
+  } by {
+    prove loud.is_true_to(load, at) and story.owed(load, at) == loud.owed(load, at)
+  }
+}
