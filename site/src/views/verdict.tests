@@ -102,3 +102,21 @@ test "an essential that's dark in quiet hours is never called safe" {
   tab = open_estate(an_estate([a_load(1, 1000, surge: 4000)], supply, 4))
   expect verdict(tab)[0] == "The essentials would stop at 00:00"
 }
+
+test "an essential that waits out the whole outage isn't said to last" {
+  pump = a_load(2, 6000, daily_slots: 4, timing: :can_wait)
+  var nothing = a_supply(litres: 0)
+  nothing.generator.quiet_until = 10
+  estate = each(an_estate([pump], nothing, 10), an_estate([a_load(1, 6000), pump], a_supply(), 22))
+  expect verdict(open_estate(estate)) == [
+    "Not every essential gets its turn",
+    "Load 2 gets no turn before the grid is back. Give a load set hours if it can't wait that long. No other load goes short either.",
+  ]
+}
+
+test "nor is one that gets far less than its daily hours come to" {
+  lift = a_load(1, 6000, daily_slots: 47, timing: :from(1))
+  pump = a_load(2, 6000, daily_slots: 16, timing: :can_wait)
+  expect verdict(open_estate(an_estate([lift, pump], a_supply(), 16)))[1]
+    .starts_with("Load 2 gets only ½ h before the grid is back.")
+}
