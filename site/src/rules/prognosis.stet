@@ -33,6 +33,11 @@ pub proof fn prognosis_is_true(estate: Estate) {
     }
   }
 
+  // Nor while one that can wait has had no turn, or is half an hour behind on its daily hours.
+  claim if prognosis is :lasts {
+    every load in essentials { not is_left_waiting(load, plan) }
+  }
+
   // A stop is given whenever an essential lacks energy, and it's the first time that one does.
   claim (prognosis is :stops(_, _)) == misses.any(miss => miss.reason is :no_energy)
   claim if prognosis is :stops(stop, _) {
@@ -64,6 +69,11 @@ spec fn has_its_hours(load: Load, plan: Plan, at: Int) -> Bool {
       ran + (round_end(at) - (at + 1)) >= share(load, at)
     }
   }
+}
+
+spec fn is_left_waiting(load: Load, plan: Plan) -> Bool {
+  ran = plan.schedule.slots.count(slot => slot.running.has(load))
+  load.timing is :can_wait and (ran == 0 or (ran + 1) * 48 <= load.daily_slots * plan.outage.length)
 }
 
 proof fn runs_if_never_missed(load: Load, plan: Plan, at: Int) {
