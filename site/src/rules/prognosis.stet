@@ -1,18 +1,32 @@
 // Whether the essentials last. The verdict at the top of the page puts this into words.
+import ./clock
 import ./estate { Estate }
 import ./hours { round_end, round_start, share }
 import ./load { Load }
 import ./plan { Plan, plan_for }
 import ./rota { Miss }
 
-// `crowded` is the first time that there's no room to start an essential.
-pub type Prognosis = stops(at: Miss, crowded: Miss?) | crowded(Miss) | nothing_essential | lasts
+// `crowded` is the first time that there's no room to start an essential. `waiting` has those that
+// miss nothing only because the outage ends before their turn.
+pub type Prognosis =
+  | stops(at: Miss, crowded: Miss?)
+  | crowded(Miss)
+  | waiting(List<Load>)
+  | nothing_essential
+  | lasts
 
 pub fn prognosis_for(plan: Plan, essentials: [Load]) -> Prognosis {
   crowded = plan.first_essential_miss(:no_room)
   if plan.first_essential_miss(:no_energy) is some(stop) { return :stops(stop, crowded) }
   if crowded is some(miss) { return :crowded(miss) }
-  if essentials.is_empty() { :nothing_essential } else { :lasts }
+  if essentials.is_empty() { return :nothing_essential }
+  waiting = essentials.filter(load => load.timing is :can_wait and is_behind(load, plan))
+  if waiting.is_empty() { :lasts } else { :waiting(waiting) }
+}
+
+fn is_behind(load: Load, plan: Plan) -> Bool {
+  due = max(1, load.daily_slots * plan.outage.length / clock.slots_per_day)
+  plan.schedule.slots.count(slot => slot.running.has(load)) < due
 }
 
 // The third rule of the board, as the caretaker meets it.
@@ -22,20 +36,26 @@ pub proof fn prognosis_is_true(estate: Estate) {
   spec prognosis = prognosis_for(plan, essentials)
   spec misses = plan.misses.filter(miss => miss.load.priority is :essential)
 
-  // The good news is given just when no essential misses anything, whatever the reason.
-  claim (prognosis is :lasts) == (not essentials.is_empty() and misses.is_empty())
+  // There's no bad news just when no essential misses anything, whatever the reason.
+  claim (prognosis is :lasts | :waiting(_)) == (not essentials.is_empty() and misses.is_empty())
   claim (prognosis is :nothing_essential) == essentials.is_empty()
 
-  // The harm: it's never given while an essential goes without its hours.
-  claim if prognosis is :lasts {
+  // The harm: the bad news is never kept back while an essential goes without its hours.
+  claim if prognosis is :lasts | :waiting(_) {
     every load in essentials {
       every at in 0..estate.outage.length { has_its_hours(load, plan, at) }
     }
   }
 
-  // Nor while one that can wait has had no turn, or is half an hour behind on its daily hours.
+  // And the good news is never given while one has had no turn, or is half an hour behind on its
+  // daily hours. Only such a load is said to be waiting.
   claim if prognosis is :lasts {
     every load in essentials { not is_left_waiting(load, plan) }
+  }
+
+  claim if prognosis is :waiting(loads) {
+    not loads.is_empty()
+      and every load in loads { essentials.has(load) and is_left_waiting(load, plan) }
   }
 
   // A stop is given whenever an essential lacks energy, and it's the first time that one does.
@@ -46,7 +66,7 @@ pub proof fn prognosis_is_true(estate: Estate) {
       and every miss in misses { miss.reason is not :no_energy or stop.at <= miss.at }
   }
 
-  if prognosis is :lasts {
+  if prognosis is :lasts | :waiting(_) {
     prove every load in essentials {
       every at in 0..estate.outage.length { has_its_hours(load, plan, at) }
     } by {

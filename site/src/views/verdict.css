@@ -9,6 +9,7 @@
 
 [data-mood="calm"] { --mood: var(--off) }
 [data-mood="good"] { --mood: var(--essential) }
+[data-mood="wary"] { --mood: var(--generator) }
 [data-mood="bad"] { --mood: var(--missed); h2 { color: var(--missed) } }
 
 .finding {

@@ -9,16 +9,22 @@ import ../state
 import ../words
 import ./strip { percent }
 
-type Mood = calm | good | bad
+type Mood = calm | good | wary | bad
 data Finding { mood: Mood, headline: Text, detail: Text }
 
-fn finding(prognosis: Prognosis, plan: Plan, essentials: [Track]) -> Finding {
+fn finding(prognosis: Prognosis, plan: Plan) -> Finding {
   match prognosis {
     :stops(stop, crowded) => running_out(plan, stop, crowded)
     :crowded(miss) => Finding {
       mood: :bad,
       headline: "Not every essential can run",
       detail: "{no_room(plan, miss)} Demote an essential, or change its hours.",
+    }
+    :waiting(loads) => Finding {
+      mood: :wary,
+      headline: "Not every essential gets its turn",
+      detail: loads.map(load => left_waiting(Track(plan, load))).join("")
+        + "Give a load set hours if it can't wait that long. {shortfall(plan)}",
     }
     :nothing_essential => Finding {
       mood: :calm,
@@ -28,7 +34,7 @@ fn finding(prognosis: Prognosis, plan: Plan, essentials: [Track]) -> Finding {
     :lasts => Finding {
       mood: :good,
       headline: "The essentials last the whole {words.hours(plan.outage.length)}",
-      detail: left_waiting(essentials) + shortfall(plan),
+      detail: shortfall(plan),
     }
   }
 }
@@ -47,13 +53,9 @@ fn no_room(plan: Plan, miss: Miss) -> Text {
   "At {words.moment(plan.outage, miss.at)}, starting {miss.load.name} would overload the supply."
 }
 
-// A short outage can end before a load's turn comes. That's no miss, but it shouldn't be a
-// surprise.
-fn left_waiting(essentials: [Track]) -> Text {
-  essentials
-    .filter(track => track.load.timing is :can_wait and track.ran() == 0)
-    .map(track => "{track.load.name} gets no turn before the grid is back. ")
-    .join("")
+fn left_waiting(track: Track) -> Text {
+  gets = if track.ran() == 0 { "no turn" } else { "only {words.hours(track.ran())}" }
+  "{track.load.name} gets {gets} before the grid is back. "
 }
 
 fn shortfall(plan: Plan) -> Text {
@@ -63,14 +65,14 @@ fn shortfall(plan: Plan) -> Text {
 }
 
 pub view Verdict() {
-  live essentials = outlook.tracks.filter(track => track.load.priority is :essential)
-  live found = finding(outlook.prognosis, outlook.plan, @essentials)
+  live found = finding(outlook.prognosis, outlook.plan)
 
   <section class="verdict" data-mood={@found.mood} aria-label="Verdict">
     <div class="finding" role="status">
       match @found.mood {
         :calm => <Icon name={icons.info}/>
         :good => <Icon name={icons.shield_check}/>
+        :wary => <Icon name={icons.hourglass}/>
         :bad => <Icon name={icons.triangle_alert}/>
       }
       <div><h2>{@found.headline}</h2><p>{@found.detail}</p></div>

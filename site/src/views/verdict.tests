@@ -120,3 +120,9 @@ test "nor is one that gets far less than its daily hours come to" {
   expect verdict(open_estate(an_estate([lift, pump], a_supply(), 16)))[1]
     .starts_with("Load 2 gets only ½ h before the grid is back.")
 }
+
+test "essentials that have had their turns last, even if they've more to come" {
+  pumps = [1, 2].map(id => a_load(id, 6000, daily_slots: 24, timing: :can_wait))
+  expect verdict(open_estate(an_estate(pumps, a_supply(), 8)))[0]
+    == "The essentials last the whole 4 h"
+}
