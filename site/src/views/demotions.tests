@@ -60,3 +60,16 @@ test "the times and the gains are counted from when the grid fails" {
   expect tab.texts(css(".lasts")) == ["enough for 11 h", "enough for 5 h", "enough for 2 h"]
   expect tab.texts(css(".demote")) == ["+157 h or more", "+6 h", "+3 h"]
 }
+
+test "a time that leaves out a load says so, and the demotions that make room are shown" {
+  loads = [a_load(1, 6000), a_load(2, 6000), a_load(3, 10)]
+  tab = open_estate(an_estate(loads, a_supply(litres: 9000), 4))
+  expect tab.has_text(css(".finding"), "Demote an essential")
+  expect tab.texts(css(".demote")) == ["makes room", "makes room", "no change"]
+  expect tab.texts(css("#column-essential .lasts")) == ["enough for 7 days+, but not all fit"]
+}
+
+test "an estate with no supply isn't said to have enough for a week" {
+  tab = open_estate(an_estate([a_load(1, 10)], a_supply(rating: 0, litres: 0), 4))
+  expect tab.texts(css(".reach .figure"))[0] == "7 days+, but not all fit"
+}
