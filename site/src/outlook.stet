@@ -1,5 +1,5 @@
 // All that's worked out from the estate. None of it is stored.
-import ./rules/endurance { demotions_from, endurance }
+import ./rules/endurance { Endurance, demotions_from, endurance }
 import ./rules/levels { levels }
 import ./rules/load { Priority }
 import ./rules/plan { plan_for }
@@ -25,10 +25,10 @@ pub live tracks =
 pub live track_by_id = Map.of(@tracks, track => (track.load.id, track))
 
 // How long a column and those to its left could be carried.
-pub data Reach { through: Priority, slots: Size }
+pub data Reach { through: Priority, lasts: Endurance }
 
 pub live reaches = [Priority.essential, :important, :comfort].map(through => {
-  Reach { through, slots: endurance(state.estate, through) }
+  Reach { through, lasts: endurance(state.estate, through) }
 })
 
 pub live demotions = Priority.all.flat_map(priority => demotions_from(state.estate, priority))

@@ -1,7 +1,7 @@
 // How the page writes its figures.
 import unicode
 import ./rules/clock { TimeOfDay }
-import ./rules/endurance { Demotion }
+import ./rules/endurance { Demotion, Endurance }
 import ./rules/estate { Estate, Outage }
 import ./rules/load { Load, Priority }
 import ./rules/rota { Reason }
@@ -44,19 +44,23 @@ pub fn moment(outage: Outage, at: Size) -> Text {
   time_of_day(clock.time_after(outage.start, at)) + if day == 1 { "" } else { " on day {day}" }
 }
 
-pub fn endurance(slots: Size) -> Text {
-  if slots == clock.longest_outage { "7 days+" } else { hours(slots) }
+pub fn endurance(lasts: Endurance) -> Text {
+  if lasts.slots == clock.longest_outage { "7 days+" } else { hours(lasts.slots) }
 }
 
 // The board looks only a week ahead, so a change across that line is known only in part.
 pub fn gain(demotion: Demotion) -> Text {
   (gain, week) = (demotion.gain(), clock.longest_outage)
   if gain == 0 {
-    return if demotion.before == week { "no need" } else { "under ½ h" }
+    return if demotion.before.slots == week { "no need" } else { "under ½ h" }
   }
 
   amount = if gain > 0 { "+{hours(gain)}" } else { "−{hours(-gain)}" }
-  if demotion.before == week or demotion.after == week { "{amount} or more" } else { amount }
+  if demotion.before.slots == week or demotion.after.slots == week {
+    "{amount} or more"
+  } else {
+    amount
+  }
 }
 
 // A column, with those to its left.

@@ -12,21 +12,26 @@ spec fn as_essentials(estate: Estate, through: Priority) -> [Load] {
   carried.map(load => Load { ..load, priority: :essential })
 }
 
+// `slots` is how long the energy lasts. If `is_crowded`, that's only with some load left out at
+// times, because the ratings have no room for it.
+pub data Endurance { slots: Size, is_crowded: Bool }
+
 // Whether a story has these columns all treated as essential, from when the grid fails, and first
-// short of energy after this many slots.
-spec fn shows_endurance(story: Story, estate: Estate, through: Priority, slots: Int) -> Bool {
+// short of energy after this many slots. Any other shortfall until then must be owned up to.
+spec fn shows_endurance(story: Story, estate: Estate, through: Priority, lasts: Endurance) -> Bool {
   stops = story.misses.filter(miss => miss.reason is :no_energy)
   story.supply == estate.supply
     and story.start == estate.outage.start
-    and story.is_true(as_essentials(estate, through), min(slots + 1, longest_outage))
-    and (slots == longest_outage or not stops.is_empty())
-    and every stop in stops { stop.at == slots }
+    and story.is_true(as_essentials(estate, through), min(lasts.slots + 1, longest_outage))
+    and (lasts.slots == longest_outage or not stops.is_empty())
+    and (every stop in stops { stop.at == lasts.slots })
+    and lasts.is_crowded == story.misses.any(miss => miss.reason is not :no_energy)
 }
 
-spec fn is_shown(estate: Estate, through: Priority, slots: Int) -> Bool {
+spec fn is_shown(estate: Estate, through: Priority, lasts: Endurance) -> Bool {
   any schedule: Schedule {
     any misses: List<Miss> {
-      shows_endurance(story_of(schedule, estate.outage.start, misses), estate, through, slots)
+      shows_endurance(story_of(schedule, estate.outage.start, misses), estate, through, lasts)
     }
   }
 }
@@ -34,18 +39,19 @@ spec fn is_shown(estate: Estate, through: Priority, slots: Int) -> Bool {
 // For how many slots a column and those to its left could all run, with nothing held back. They're
 // planned as if they were all essential, so for the essentials this is just when the plan has them
 // run out. It looks no further than the longest outage.
-pub fn endurance(estate: Estate, through: Priority) -> Size {
-  claim result <= longest_outage
+pub fn endurance(estate: Estate, through: Priority) -> Endurance {
+  claim result.slots <= longest_outage
   claim is_shown(estate, through, result) or is_shown(estate.without_quiet_hours(), through, result)
 
   // As in the plan, quiet hours give way if that does better.
   quiet = first_lack(estate, through)
-  if quiet == longest_outage { return quiet }
-  max(quiet, first_lack(estate.without_quiet_hours(), through))
+  if quiet.slots == longest_outage and not quiet.is_crowded { return quiet }
+  loud = first_lack(estate.without_quiet_hours(), through)
+  if (loud.slots, not loud.is_crowded) > (quiet.slots, not quiet.is_crowded) { loud } else { quiet }
 }
 
-fn first_lack(estate: Estate, through: Priority) -> Size {
-  claim result <= longest_outage and is_shown(estate, through, result)
+fn first_lack(estate: Estate, through: Priority) -> Endurance {
+  claim result.slots <= longest_outage and is_shown(estate, through, result)
 
   proof ids_are_distinct(estate)
   carried = estate.loads.filter(load => Int(load.priority) <= Int(through))
@@ -70,21 +76,23 @@ fn first_lack(estate: Estate, through: Priority) -> Size {
     if rota.misses[known..].any(miss => miss.reason is :no_energy) {
       prove every miss in rota.misses { miss.reason is not :no_energy or miss.at == at }
       proof order_is_ignored(story_of(schedule, start, rota.misses), promoted, wanted, at + 1)
-      prove shows_endurance(story_of(schedule, start, rota.misses), estate, through, at)
-      return at
+      lasts = Endurance { slots: at, is_crowded: false }
+      prove shows_endurance(story_of(schedule, start, rota.misses), estate, through, lasts)
+      return lasts
     }
   }
 
   proof order_is_ignored(story_of(schedule, start, rota.misses), promoted, wanted, longest_outage)
-  prove shows_endurance(story_of(schedule, start, rota.misses), estate, through, longest_outage)
-  longest_outage
+  lasts = Endurance { slots: longest_outage, is_crowded: false }
+  prove shows_endurance(story_of(schedule, start, rota.misses), estate, through, lasts)
+  lasts
 }
 
 // `before` and `after` are the endurance of the column that the load would leave.
-pub data Demotion { load: Load, to: Priority, before: Size, after: Size }
+pub data Demotion { load: Load, to: Priority, before: Endurance, after: Endurance }
 
 // It can be negative, if the load has been crowding out a hungrier one.
-pub fn Demotion.gain(self) -> Int { @after - @before }
+pub fn Demotion.gain(self) -> Int { @after.slots - @before.slots }
 
 // What moving each of a column's loads one column to the right would do.
 pub fn demotions_from(estate: Estate, priority: Priority) -> List<Demotion> {

@@ -13,7 +13,8 @@ fn board() -> Estate {
 }
 
 test "each column is counted with those to its left" {
-  expect [Priority.essential, :important, :comfort].map(it => endurance(board(), it)) == [20, 10, 6]
+  expect [Priority.essential, :important, :comfort].map(it => endurance(board(), it).slots)
+    == [20, 10, 6]
 }
 
 test "a demotion buys time for the column that the load leaves" {
@@ -23,7 +24,7 @@ test "a demotion buys time for the column that the load leaves" {
 }
 
 test "an empty column lasts as far ahead as the board looks" {
-  expect endurance(an_estate([], a_supply(litres: 0), 4), :essential) == 336
+  expect endurance(an_estate([], a_supply(litres: 0), 4), :essential).slots == 336
 }
 
 // A kilowatt burns a litre a slot. The grid fails at 17:00, and each column has its own hours.
@@ -40,7 +41,7 @@ fn evening_board() -> Estate {
 
 test "every column's time, and what its demotions buy, is counted from when the grid fails" {
   demotions = Priority.all.flat_map(it => demotions_from(evening_board(), it))
-  expect demotions.map(it => (it.load.id, it.before, it.after))
+  expect demotions.map(it => (it.load.id, it.before.slots, it.after.slots))
     == [(1, 22, 336), (2, 10, 22), (3, 4, 10)]
 }
 
@@ -55,8 +56,8 @@ fn stop_if_essential(estate: Estate, columns: [Priority]) -> Size {
 
 test "a column's endurance is when it would stop if it were moved to Essential" (sample: Sample) {
   estate = sample.estate()
-  expect endurance(estate, :important) == stop_if_essential(estate, [:essential, :important])
-  expect endurance(estate, :comfort)
+  expect endurance(estate, :important).slots == stop_if_essential(estate, [:essential, :important])
+  expect endurance(estate, :comfort).slots
     == stop_if_essential(estate, [:essential, :important, :comfort])
 }
 
@@ -74,7 +75,7 @@ test "a demotion buys as much as doing without the load would" (sample: Sample, 
 
 test "the essentials' endurance is when the plan has them run out" (sample: Sample) {
   estate = sample.estate()
-  lasts = endurance(estate, :essential)
+  lasts = endurance(estate, :essential).slots
   stop = plan_for(estate).first_essential_miss(:no_energy)?.at
   expect stop == if lasts < estate.outage.length { some(lasts) } else { none }
 }

@@ -65,9 +65,9 @@ view Lasts(priority: Priority) {
 
   <span
     class="lasts"
-    class.short={reach.slots < state.estate.outage.length}
+    class.short={reach.lasts.slots < state.estate.outage.length}
     data-tip="{words.carried(priority)}: how long the fuel and battery could carry them"
   >
-    "enough for {words.endurance(reach.slots)}"
+    "enough for {words.endurance(reach.lasts)}"
   </span>
 }

@@ -13,7 +13,14 @@ Row is fields.Fields
 
 fn Row.new(demotion: Demotion) -> Row {
   Demotion { load, before, after, .. } = demotion
-  Row { id: load.id, name: load.name, column: load.priority, before, after, gain: demotion.gain() }
+  Row {
+    id: load.id,
+    name: load.name,
+    column: load.priority,
+    before: before.slots,
+    after: after.slots,
+    gain: demotion.gain(),
+  }
 }
 
 pub view Demotions() {

@@ -84,7 +84,7 @@ pub view Verdict() {
 // A bar for each column, against a mark for the length of the outage.
 view Reach() {
   length = state.estate.outage.length
-  scale = max(length, outlook.reaches.map(reach => reach.slots).max() else 0)
+  scale = max(length, outlook.reaches.map(reach => reach.lasts.slots).max() else 0)
 
   <figure class="reach screen-only">
     <figcaption>
@@ -95,10 +95,12 @@ view Reach() {
         <div data-tone={reach.through}>
           <dt>{words.carried(reach.through)}</dt>
           <dd class="bar" aria-hidden="true">
-            <span style.width="{percent(reach.slots, scale)}%"></span>
+            <span style.width="{percent(reach.lasts.slots, scale)}%"></span>
             <i style.left="{percent(length, scale)}%"></i>
           </dd>
-          <dd class="figure" class.short={reach.slots < length}>{words.endurance(reach.slots)}</dd>
+          <dd class="figure" class.short={reach.lasts.slots < length}>
+            {words.endurance(reach.lasts)}
+          </dd>
         </div>
       }
     </dl>
