@@ -45,14 +45,16 @@ pub fn moment(outage: Outage, at: Size) -> Text {
 }
 
 pub fn endurance(lasts: Endurance) -> Text {
-  if lasts.slots == clock.longest_outage { "7 days+" } else { hours(lasts.slots) }
+  time = if lasts.slots == clock.longest_outage { "7 days+" } else { hours(lasts.slots) }
+  if lasts.is_crowded { "{time}, but not all fit" } else { time }
 }
 
 // The board looks only a week ahead, so a change across that line is known only in part.
 pub fn gain(demotion: Demotion) -> Text {
   (gain, week) = (demotion.gain(), clock.longest_outage)
   if gain == 0 {
-    return if demotion.before.slots == week { "no need" } else { "under ½ h" }
+    if demotion.before.is_crowded and not demotion.after.is_crowded { return "makes room" }
+    return if demotion.before.slots == week { "no change" } else { "under ½ h" }
   }
 
   amount = if gain > 0 { "+{hours(gain)}" } else { "−{hours(-gain)}" }

@@ -76,17 +76,19 @@ fn first_lack(estate: Estate, through: Priority) -> Endurance {
     if rota.misses[known..].any(miss => miss.reason is :no_energy) {
       prove every miss in rota.misses { miss.reason is not :no_energy or miss.at == at }
       proof order_is_ignored(story_of(schedule, start, rota.misses), promoted, wanted, at + 1)
-      lasts = Endurance { slots: at, is_crowded: false }
+      lasts = Endurance { slots: at, is_crowded: is_crowded(rota) }
       prove shows_endurance(story_of(schedule, start, rota.misses), estate, through, lasts)
       return lasts
     }
   }
 
   proof order_is_ignored(story_of(schedule, start, rota.misses), promoted, wanted, longest_outage)
-  lasts = Endurance { slots: longest_outage, is_crowded: false }
+  lasts = Endurance { slots: longest_outage, is_crowded: is_crowded(rota) }
   prove shows_endurance(story_of(schedule, start, rota.misses), estate, through, lasts)
   lasts
 }
+
+fn is_crowded(rota: Rota) -> Bool { rota.misses.any(miss => miss.reason is :no_room) }
 
 // `before` and `after` are the endurance of the column that the load would leave.
 pub data Demotion { load: Load, to: Priority, before: Endurance, after: Endurance }

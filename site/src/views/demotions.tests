@@ -39,7 +39,7 @@ test "the table has the best buy first, and demotes too" {
 test "a gain that goes past the week is shown as a least amount" {
   loads = [a_load(1, 1), a_load(2, 2000, priority: :important)]
   tab = open_estate(an_estate(loads, a_supply(litres: 21), 4))
-  expect tab.texts(css(".demote")) == ["no need", "+163 h or more"]
+  expect tab.texts(css(".demote")) == ["no change", "+163 h or more"]
 }
 
 test "a demotion that lets in a hungrier load shows as a loss" {

@@ -49,5 +49,5 @@ dt, dd { margin: 0; color: inherit }
   i { position: absolute; inset-block: -0.4rem; border-left: 2px solid var(--foreground) }
 }
 
-.figure { min-width: 3rem; font-weight: 700; text-align: end }
+.figure { min-width: 3rem; max-width: 6rem; font-weight: 700; text-align: end }
 .short { color: var(--missed) }
