@@ -1,4 +1,4 @@
-import test_tabs { BrowserTab, css }
+import test_tabs { BrowserTab, css, open_tab }
 import ../rules/samples { a_load, a_supply, an_estate }
 import ./visits { open_estate }
 
@@ -125,4 +125,12 @@ test "essentials that have had their turns last, even if they've more to come" {
   pumps = [1, 2].map(id => a_load(id, 6000, daily_slots: 24, timing: :can_wait))
   expect verdict(open_estate(an_estate(pumps, a_supply(), 8)))[0]
     == "The essentials last the whole 4 h"
+}
+
+test "the example's Important loads get through an outage as long as there's enough for" {
+  tab = open_tab("/")
+  tab.type("Outage lasts", tab.texts(css(".reach .figure"))[1].replace(" h", ""))
+  tab.press("enter")
+  expect tab.value("Outage lasts") != "24" and tab.count(css("#column-comfort .fate.short")) > 0
+  expect tab.count(css("#column-important .fate.short")) == 0
 }
