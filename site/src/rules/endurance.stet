@@ -41,13 +41,19 @@ spec fn is_shown(estate: Estate, through: Priority, lasts: Endurance) -> Bool {
 // run out. It looks no further than the longest outage.
 pub fn endurance(estate: Estate, through: Priority) -> Endurance {
   claim result.slots <= longest_outage
-  claim is_shown(estate, through, result) or is_shown(estate.without_quiet_hours(), through, result)
+  claim is_shown(estate, through, result)
+    or (is_only_essentials(estate, through)
+      and is_shown(estate.without_quiet_hours(), through, result))
 
   // As in the plan, quiet hours give way if that does better.
   quiet = first_lack(estate, through)
   if quiet.slots == longest_outage and not quiet.is_crowded { return quiet }
   loud = first_lack(estate.without_quiet_hours(), through)
   if (loud.slots, not loud.is_crowded) > (quiet.slots, not quiet.is_crowded) { loud } else { quiet }
+}
+
+fn is_only_essentials(estate: Estate, through: Priority) -> Bool {
+  estate.loads.all(load => load.priority is :essential or Int(load.priority) > Int(through))
 }
 
 fn first_lack(estate: Estate, through: Priority) -> Endurance {
