@@ -45,9 +45,10 @@ pub fn endurance(estate: Estate, through: Priority) -> Endurance {
     or (is_only_essentials(estate, through)
       and is_shown(estate.without_quiet_hours(), through, result))
 
-  // As in the plan, quiet hours give way if that does better.
+  // As in the plan, quiet hours give way if that does better, but only for the essentials.
   quiet = first_lack(estate, through)
-  if quiet.slots == longest_outage and not quiet.is_crowded { return quiet }
+  is_ample = quiet.slots == longest_outage and not quiet.is_crowded
+  if is_ample or not is_only_essentials(estate, through) { return quiet }
   loud = first_lack(estate.without_quiet_hours(), through)
   if (loud.slots, not loud.is_crowded) > (quiet.slots, not quiet.is_crowded) { loud } else { quiet }
 }

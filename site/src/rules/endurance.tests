@@ -45,22 +45,6 @@ test "every column's time, and what its demotions buy, is counted from when the 
     == [(1, 22, 336), (2, 10, 22), (3, 4, 10)]
 }
 
-// When the plan for a week's outage has the essentials stop, if these columns are all moved there.
-fn stop_if_essential(estate: Estate, columns: [Priority]) -> Size {
-  loads =
-    columns.flat_map(it => estate.column(it)).map(load => Load { ..load, priority: :essential })
-  var week = Estate { ..estate, loads }
-  week.outage.length = 336
-  plan_for(week).first_essential_miss(:no_energy)?.at else 336
-}
-
-test "a column's endurance is when it would stop if it were moved to Essential" (sample: Sample) {
-  estate = sample.estate()
-  expect endurance(estate, :important).slots == stop_if_essential(estate, [:essential, :important])
-  expect endurance(estate, :comfort).slots
-    == stop_if_essential(estate, [:essential, :important, :comfort])
-}
-
 test "a demotion buys as much as doing without the load would" (sample: Sample, column: Priority) {
   estate = sample.estate()
   demotions = demotions_from(estate, column)

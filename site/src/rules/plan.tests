@@ -1,3 +1,4 @@
+import ./endurance { endurance }
 import ./samples { a_load, a_supply, an_estate }
 
 // The slots in which a load runs, as in "##..".
@@ -226,4 +227,28 @@ test "a lower column still keeps the quiet hours that the essentials have given 
   var estate = quiet_night(pumps + [a_load(3, 100, priority: :important)], a_supply())
   estate.supply.generator.quiet_until = 20
   expect runs(plan_for(estate), 3) == "################....####"
+}
+
+// When these columns would stop in a week's outage, if they were all moved to Essential. Quiet
+// hours don't give way for a load that has been moved.
+fn stop_if_essential(estate: Estate, columns: [Priority]) -> Size {
+  carried = columns.flat_map(it => estate.column(it))
+  loads = carried.map(load => Load { ..load, priority: :essential })
+  outage = Outage { ..estate.outage, length: 336 }
+  plan = if loads == carried {
+    plan_for(Estate { ..estate, loads, outage })
+  } else {
+    draft_essentials(estate.supply, outage, loads)
+  }
+
+  plan.first_essential_miss(:no_energy)?.at else 336
+}
+
+test "a column's endurance is when it would stop if it were moved to Essential" (
+  sample: samples.Sample,
+) {
+  estate = sample.estate()
+  expect endurance(estate, :important).slots == stop_if_essential(estate, [:essential, :important])
+  expect endurance(estate, :comfort).slots
+    == stop_if_essential(estate, [:essential, :important, :comfort])
 }
