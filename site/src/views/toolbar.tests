@@ -79,3 +79,10 @@ test "the equipment isn't saved over another tab's fuel" {
   expect first.screen().contains("This has been changed in another tab.")
   expect second.value("Fuel in the tank") == "3"
 }
+
+test "one slip in the menu doesn't lose the board" {
+  tab = open_estate(small)
+  choose(tab, each("Show the example", "Start an empty board"))
+  tab.reload()
+  expect names_in(tab, "essential") == ["Load 1", "Load 2"]
+}
