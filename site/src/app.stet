@@ -1,4 +1,5 @@
 // A board on which a caretaker ranks an estate's loads, and sees how they'd fare in an outage.
+import widgets/dialog
 import widgets/shortcuts
 import widgets/toasts
 import widgets/tooltips
@@ -11,6 +12,9 @@ import ./views/switching_list { SwitchingList }
 import ./views/timeline { Timeline }
 import ./views/toolbar { Toolbar }
 import ./views/verdict { Verdict }
+
+// Undo doesn't outlast the visit, so nothing on the page replaces the whole board without asking.
+claim before state.replace_estate(_) { dialog.confirm returned true }
 
 type Shortcut = undo | redo
 
