@@ -46,6 +46,7 @@ view Page() {
       <Demotions/>
       <SwitchingList/>
     </main>
+    <dialog.ConfirmDialog/>
     <toasts.ToastList/>
     <tooltips.Tooltips/>
   </div>

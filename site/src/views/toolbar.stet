@@ -3,6 +3,7 @@ import browser
 import icons { Icon }
 import json
 import uploads
+import widgets/dialog
 import widgets/menus
 import widgets/toasts
 import ../example { example_estate }
@@ -18,13 +19,20 @@ action open_file(file: File) {
 
   text = await Files.read_text(file)
   if json.try_decode<Estate>(text else "") is some(estate) {
-    replace_board(estate, "Opened {estate.name}.")
+    await replace_board(estate, "Opened {estate.name}.")
   } else {
     toasts.show("That file isn't a saved board, so nothing has changed.", kind: :error)
   }
 }
 
 fn replace_board(estate: Estate, news: Str) {
+  is_wanted = await dialog.confirm(
+    "Replace this board?",
+    detail: "Undo can only bring it back until this page is closed or reloaded. To keep it, save it to a file first.",
+    accept: "Replace",
+    is_destructive: true,
+  )
+  if not is_wanted { return }
   state.replace_estate(estate)
   toasts.show("{news} Undo brings back what you had.")
 }
@@ -83,14 +91,16 @@ view More() {
     view label() { <Icon name={icons.ellipsis}/> }
     <menus.MenuItem on.click={save_file()}>"Save to a file"</menus.MenuItem>
     <menus.MenuItem
-      on.click={replace_board(
-        Estate { ..state.estate, name: "My estate", loads: [] },
-        "The board is empty.",
-      )}
+      on.click={
+        await replace_board(
+          Estate { ..state.estate, name: "My estate", loads: [] },
+          "The board is empty.",
+        )
+      }
     >
       "Start an empty board"
     </menus.MenuItem>
-    <menus.MenuItem on.click={replace_board(example_estate(), "This is the example.")}>
+    <menus.MenuItem on.click={await replace_board(example_estate(), "This is the example.")}>
       "Show the example"
     </menus.MenuItem>
   </menus.Menu>

@@ -22,6 +22,7 @@ test "changes are undone and redone, by the buttons or the keys" {
   expect tab.is_disabled("Undo")
   tab.click("Demote Load 1")
   choose(tab, "Start an empty board")
+  tab.click("Replace")
   expect tab.count(css(".load")) == 0
   tab.click("Undo")
   expect names_in(tab, "important") == ["Load 1"]
@@ -36,8 +37,10 @@ test "a board that's saved to a file can be opened again" {
   tab = open_estate(small)
   choose(tab, "Save to a file")
   choose(tab, "Show the example")
+  tab.click("Replace")
   expect tab.count(css(".load")) == 14
   open_text(tab, tab.downloads()[0].text())
+  tab.click("Replace")
   expect tab.stored(:local, "estate") == json.encode(small)
 }
 
@@ -85,4 +88,11 @@ test "one slip in the menu doesn't lose the board" {
   choose(tab, each("Show the example", "Start an empty board"))
   tab.reload()
   expect names_in(tab, "essential") == ["Load 1", "Load 2"]
+}
+
+test "a board is kept if the caretaker thinks better of opening a file over it" {
+  tab = open_tab("/")
+  open_text(tab, json.encode(small))
+  tab.click("Cancel")
+  expect tab.count(css(".load")) == 14 and tab.is_disabled("Undo")
 }
