@@ -96,3 +96,14 @@ test "a board is kept if the caretaker thinks better of opening a file over it" 
   tab.click("Cancel")
   expect tab.count(css(".load")) == 14 and tab.is_disabled("Undo")
 }
+
+// Only the `:unsent` area outlasts a killed browser, which a test can't bring about.
+test "a board from before is carried on, and is saved where a power cut can't undo it" {
+  tab = open_blank_tab()
+  tab.store(:local, "estate", json.encode(small))
+  tab.visit("/")
+  tab.click("Demote Load 1")
+  expect tab.stored(:unsent, "estate") is not none
+  tab.reload()
+  expect (names_in(tab, "essential"), names_in(tab, "important")) == (["Load 2"], ["Load 1"])
+}
