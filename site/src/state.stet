@@ -10,11 +10,16 @@ import ./rules/supply { Millilitres, Percent, Supply }
 
 var history = undo.History<Estate>.new(max_steps: 200)
 
-// Undo would erase another tab's work, so it doesn't reach back past that.
-live store = storage.slot("estate", example_estate(), on.outside_change: @history.clear())
+// Earlier versions of the page kept the board here. It's only read, until the first change.
+live old_store = storage.slot("estate", example_estate())
+
+// This area outlasts a power cut. Undo would erase another tab's work, so it doesn't reach back
+// past that.
+live store =
+  storage.slot("estate", @old_store.value, area: :unsent, on.outside_change: @history.clear())
 
 pub live estate = @store.value
-pub live is_unreadable = @store.is_unreadable
+pub live is_unreadable = @store.is_unreadable or (@store.found is none and @old_store.is_unreadable)
 pub live can_undo = @history.can_undo()
 pub live can_redo = @history.can_redo()
 

@@ -6,7 +6,7 @@ import ../rules/estate { Estate }
 with test_tabs
 
 fn saved(tab: BrowserTab) -> Estate {
-  json.try_decode<Estate>(tab.stored(:local, "estate") else "") else example_estate()
+  json.try_decode<Estate>(tab.stored(:unsent, "estate") else "") else example_estate()
 }
 
 fn enter(tab: BrowserTab, field: Str, entry: Str) {

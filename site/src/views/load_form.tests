@@ -27,13 +27,13 @@ test "a load is added to the column whose button was pressed" {
 
 test "saving a form that wasn't touched changes nothing" {
   tab = open_with_a_pump()
-  before = tab.stored(:local, "estate")
+  before = tab.stored(:unsent, "estate")
   for name in ["Load 1", "Load 2"] {
     tab.click("Edit {name}")
     tab.click("Save")
   }
 
-  expect tab.stored(:local, "estate") == before and not tab.is_visible(role(:dialog))
+  expect tab.stored(:unsent, "estate") == before and not tab.is_visible(role(:dialog))
 }
 
 test "an edit can change the hours, the surge and the column" {
@@ -55,12 +55,12 @@ test "each mistake is explained, and nothing is saved" {
     ("Daily hours", "1.25", "Enter from 0.5 to 24, in half hours."),
   )
   tab = open_with_a_pump()
-  before = tab.stored(:local, "estate")
+  before = tab.stored(:unsent, "estate")
   tab.click("Edit Load 1")
   tab.type(field, entry)
   tab.click("Save")
   expect tab.has_text(role(:dialog), message)
-  expect tab.stored(:local, "estate") == before
+  expect tab.stored(:unsent, "estate") == before
 }
 
 test "a form that's canceled is forgotten" {

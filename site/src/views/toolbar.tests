@@ -41,7 +41,7 @@ test "a board that's saved to a file can be opened again" {
   expect tab.count(css(".load")) == 14
   open_text(tab, tab.downloads()[0].text())
   tab.click("Replace")
-  expect tab.stored(:local, "estate") == json.encode(small)
+  expect tab.stored(:unsent, "estate") == json.encode(small)
 }
 
 test "a file that isn't a sound board is refused" {
@@ -53,9 +53,9 @@ test "a file that isn't a sound board is refused" {
 }
 
 test "a saved board that can't be read is owned up to" {
-  tab = open_blank_tab()
-  tab.store(:local, "estate", "[")
-  tab.visit("/")
+  tab = open_tab("/")
+  tab.store(each(:local, :unsent), "estate", "[")
+  tab.reload()
   expect tab.has_text(role(:alert), "couldn't be read")
 }
 
