@@ -11,25 +11,36 @@ written in Stet, whose pages are experimental and have been tried mostly in Chro
 
 ## Using it
 
-It opens on an example estate. The ⋯ menu starts an empty board or saves one to a file.
+It opens on an example estate. The ⋯ menu starts an empty board or saves one to a file. Undo lasts
+until the page is closed or reloaded.
 
 1. Enter your generator and battery under **Equipment**, and then the outage, the fuel and the charge.
 2. Add each load with its running power, starting surge and daily hours, and drag it to **Essential**,
    **Important**, **Comfort** or **Off**. From the keyboard, use Space and the arrows on its handle.
 3. **Play the outage** to see what stays on, or read it all at once in the timeline.
 4. If something goes short, the arrow on each card says how much longer its demotion would buy.
-5. **Print** the switching list, which says what to switch, when, and in what order.
+5. **Print** the switching list, which says what to switch, when, and in what order. Go by the list,
+   since the player only says what has changed.
 
 ## The rules that it keeps
 
-**Open question.** An essential that can wait is only short once no turn could make up its hours. So
-a short outage can end while it's still waiting for room or for the end of quiet hours, and the page
-then says that the essentials last, adding that the load gets no turn if it has had none. Should that
-count as going short? Giving the load set hours makes it count.
+**Open questions.**
+
+- **Should "enough for" be what the plan itself would give a lower column?** It treats the column as
+  essential, so it may start the generator in quiet hours and share the essentials' turns. The plan
+  allows neither, and so can leave the column short sooner: by two hours or so in about one drawn
+  estate in fifteen, and sometimes by days. The cards and the verdict show what really happens. An
+  exact figure would take a search over the outage's length for every demotion.
+- **Is a little more time for the essentials worth all of the quiet hours?** They're given up for the
+  whole outage if that gains even half an hour.
+- **Should an essential that can wait be hurried in a short outage?** It waits for room, and for the
+  end of quiet hours, even while lower columns run. The verdict warns if it's left waiting, and
+  giving it set hours makes it run.
 
 ### Proved
 
-These hold for every board, of the code in site/src/rules. The proofs are about calls that return.
+These hold for every board, and all but the last are of the code in site/src/rules. The proofs are
+about calls that return.
 
 - **No planned start overloads the supply.** Follow the switching list's steps from the top. Each
   load's surge, on top of all that's on by then, is within the connected source's rating, and the
@@ -46,26 +57,36 @@ These hold for every board, of the code in site/src/rules. The proofs are about 
   even if the outage ends partway through them. Unless it's holding out for the end of quiet hours,
   it only waits while some source could start it and pay for half an hour of it. That doesn't promise
   the turn: if the energy goes first, it's reported then. (story.stet, prospect.stet)
-- **The verdict is true.** It's that the essentials last just when there are some and none misses
-  anything, and then each has its hours as above. It gives a stop just when one lacks energy, and
-  that's the first time that one does. (prognosis.stet)
+- **The verdict is true.** It's that the essentials last just when there are some, none misses
+  anything, and none is left waiting. That's one that can wait and gets no turn, or is half an hour
+  behind what its daily hours come to in this outage. It gives a stop just when one lacks energy in
+  the plan, and that's the first time that one does. A cleverer plan might last longer.
+  (prognosis.stet)
+- **Quiet hours never cost the essentials.** They last at least as long as they would with none, and
+  if no longer, they're crowded out no more often. If nothing would be missed without quiet hours,
+  nothing is. (plan.stet)
 - **The reason for a shortfall is true.** A load is only reported if no source that it may use has
-  both the energy, and the room in any order of starting its column. That's judged as its half hour
-  is planned, and if the essentials run out, the other columns count as having no energy. For an
-  essential it's also proved of the finished plan, so a planner that ran nothing wouldn't pass: a
-  lack of energy means that no source which could start it could have carried the essentials that
-  far by itself, and quiet hours are never the reason. (rota.stet, story.stet)
-- **"Enough for 27 h"** is the first lack of energy in a plan that keeps those promises to a column
-  and those to its left, counted from when the grid fails. (endurance.stet)
+  both the energy, and the room in any order of starting its column. Low energy isn't blamed if
+  either source has both. That's judged as its half hour is planned, and if the essentials run out,
+  the other columns count as having no energy. For an essential it's also proved of the finished
+  plan, so a planner that ran nothing wouldn't pass: a lack of energy means that no source which
+  could start it could have carried the essentials that far by itself. (rota.stet, story.stet)
+- **"Enough for 27 h"** is the first lack of energy in a plan that treats a column and those to its
+  left as essential, counted from when the grid fails. It's marked as crowded just when that plan
+  leaves a load out for lack of room. (endurance.stet)
 - A column's starting order works whenever any order would, and planning an outage always ends.
+- The example, an empty board or a file never replaces the board until the page has asked. (app.stet)
 
 ### Only tested
 
 - **The printed words.** A test caretaker obeys whole lists, of the example and of generated estates,
-  checks each start and printed figure against the ratings, and must end up with the plan.
+  checks each start and printed figure against the ratings, and must end up with the plan. The
+  player gives no orders of its own.
 - The wording of the verdict, that the page hands the rules the board that's shown, and all that it
   draws and saves. Page tests read the figures, lists and charts back.
-- That the times shown are when the plan itself would stop, and what each demotion buys.
+- That the essentials' "enough for" is when the plan itself would stop, and what each demotion buys.
+- That quiet hours are kept when giving them up wouldn't help.
+- That the board is saved in the area that outlasts a power cut. Killing the browser was tried by hand.
 - That the lower columns' hours are all run or reported over the whole outage, that with enough
   supply nothing goes short, and that only an essential starts the generator in quiet hours.
 - That a load is never paused just to start one in a lower column.
@@ -88,7 +109,8 @@ The brief leaves these open, so they're choices.
 - The generator burns fuel just by running, and more for each kWh. The inverter loses 10%, and the
   battery is never recharged.
 - The battery carries the generator's **quiet hours**, which only an essential may break. It also
-  takes over when that saves fuel which a load needs.
+  takes over when that saves fuel which a load needs. If an essential goes short, and would do better
+  with no quiet hours, the essentials are planned without them. With no generator there are none.
 - Time goes in half hours. Each column is planned for the whole outage before the next gets anything.
   Within a column, loads with set hours are served from the top down, and then those that can wait.
 - **A load that can wait** is owed half of its daily hours in each twelve, from when the grid fails.
@@ -98,11 +120,13 @@ The brief leaves these open, so they're choices.
 - The essentials are started first. Within a column, the load whose surge is furthest above its
   running power goes first. Loads later in that order may be paused while a motor starts.
 - **"Enough for 27 h"** is how long the fuel and battery could carry a column and those to its left
-  if they were all treated as essential. It leaves out loads that the ratings have no room for.
-  **A demotion buys** the change in that figure for the column that the load leaves.
+  if they were all treated as essential. If it leaves out loads that the ratings have no room for, it
+  adds "but not all fit". **A demotion buys** the change in that figure for the column that the load
+  leaves. If there's none, it "makes room" when the rest would then all fit.
 
 The planner is greedy, so a cleverer plan may exist. It can't see a start that a thermostat or a float
-switch makes by itself, so leave a margin in the ratings.
+switch makes by itself, so leave a margin in the ratings. A change takes about 0.1 s to plan with 56
+loads, 0.4 s with 112 and 2 s with 224, since each load's demotion is played out for a week.
 
 ## The code
 
