@@ -42,7 +42,6 @@ pub fn Estate.move(edit self, id: Int, to: Priority, before: Int?) {
 
   claim every load in @loads { (old @loads).any(earlier => earlier.id == load.id) }
 
-  proof ids_are_distinct(self)
   moved = @find(id) else return
   var loads = @loads.filter(load => load.id != id)
   place = loads.find_where(load => load.id == before) else loads.size

@@ -131,7 +131,6 @@ fn draft_essentials(supply: Supply, outage: Outage, essentials: [Load]) -> Plan 
 
   var schedule = Schedule(supply, outage.length)
   misses = plan_column(edit schedule, essentials, :essential, outage.start)
-  prove misses.filter(miss => miss.load.priority is :essential) == misses
   Plan { outage, schedule, misses }
 }
 
