@@ -58,6 +58,12 @@ pub fn plan_for(estate: Estate) -> Plan {
   }
 
   prove plan.essential_misses() == alone.misses
+
+  // This only makes the proof that nothing runs from Off quicker and steadier.
+  prove every slot in plan.schedule.slots {
+    every load in slot.running { load.priority is not :off }
+  }
+
   prove plan.story().running == alone.story().running
   prove plan.story() == alone.story()
 
