@@ -28,9 +28,10 @@ until the page is closed or reloaded.
 
 - **Should "enough for" be what the plan itself would give a lower column?** It treats the column as
   essential, so it may start the generator in quiet hours and share the essentials' turns. The plan
-  allows neither, and so can leave the column short sooner: by two hours or so in about one drawn
-  estate in fifteen, and sometimes by days. The cards and the verdict show what really happens. An
-  exact figure would take a search over the outage's length for every demotion.
+  allows neither, and so can leave the column short sooner. That was so in about one drawn estate in
+  fifteen, typically by two hours but sometimes by days. The figure can also be too low, if the
+  essentials give up the quiet hours. The cards and the verdict show what really happens. An exact
+  figure would take a search over the outage's length for every demotion.
 - **Is a little more time for the essentials worth all of the quiet hours?** They're given up for the
   whole outage if that gains even half an hour.
 - **Should an essential that can wait be hurried in a short outage?** It waits for room, and for the
