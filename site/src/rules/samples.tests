@@ -48,9 +48,22 @@ pub fn a_supply(
   }
 }
 
-// The outage begins at midnight.
-pub fn an_estate(loads: [Load], supply: Supply, length: OutageLength) -> Estate {
-  Estate { name: "Test", supply, outage: Outage { start: 0, length }, loads }
+// A generator that burns as the example's does, with no battery. It may be quiet 23:00 to 05:00.
+pub fn a_diesel(rating: Rating, litres: Int, has_quiet_hours: Bool = false) -> Supply {
+  var supply = a_supply(rating: rating, litres: litres, idle_burn: 900)
+  supply.generator.load_burn = 250
+  if has_quiet_hours { (supply.generator.quiet_from, supply.generator.quiet_until) = (46, 10) }
+  supply
+}
+
+// Unless it's told otherwise, the outage begins at midnight.
+pub fn an_estate(
+  loads: [Load],
+  supply: Supply,
+  length: OutageLength,
+  start: TimeOfDay = 0,
+) -> Estate {
+  Estate { name: "Test", supply, outage: Outage { start, length }, loads }
 }
 
 // Generated estates are in steps that make both room and energy run short often.
