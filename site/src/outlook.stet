@@ -1,9 +1,10 @@
 // All that's worked out from the estate. None of it is stored.
-import ./rules/endurance { Endurance, demotions_from, endurance }
+import ./rules/endurance { demotions_from }
 import ./rules/levels { levels }
 import ./rules/load { Priority }
 import ./rules/plan { plan_for }
 import ./rules/prognosis { prognosis_for }
+import ./rules/reach { reach_of }
 import ./rules/steps
 import ./rules/switching { switchings_for }
 import ./rules/track { Track }
@@ -24,12 +25,8 @@ pub live tracks =
 
 pub live track_by_id = Map.of(@tracks, track => (track.load.id, track))
 
-// How long a column and those to its left could be carried.
-pub data Reach { through: Priority, lasts: Endurance }
-
-pub live reaches = [Priority.essential, :important, :comfort].map(through => {
-  Reach { through, lasts: endurance(state.estate, through) }
-})
+pub live reaches =
+  [Priority.essential, :important, :comfort].map(through => reach_of(state.estate, @plan, through))
 
 pub live demotions = Priority.all.flat_map(priority => demotions_from(state.estate, priority))
 pub live demotion_by_id = Map.of(@demotions, demotion => (demotion.load.id, demotion))

@@ -65,7 +65,7 @@ view Lasts(priority: Priority) {
 
   <span
     class="lasts"
-    class.short={reach.lasts.slots < state.estate.outage.length}
+    class.short={reach.is_short}
     data-tip="{words.carried(priority)}: how long the fuel and battery could carry them"
   >
     "enough for {words.endurance(reach.lasts)}"

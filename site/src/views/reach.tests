@@ -1,7 +1,7 @@
 // Each column's "enough for", in its heading and beside its bar.
 import test_tabs { BrowserTab, css, open_tab }
 import ../example { example_estate }
-import ../rules/samples { a_diesel, a_load, a_supply, an_estate }
+import ../rules/samples { Sample, a_diesel, a_load, a_supply, an_estate }
 import ./visits { open_estate }
 
 with test_tabs
@@ -109,4 +109,16 @@ test "a tie between shortfalls goes to the leftmost column, and then to the high
   )
   estate = an_estate(loads, a_diesel(10_000, 1000, has_quiet_hours: true), 2)
   expect headings(open_estate(estate))[2].0 == "enough for 7 days+, but short from 00:00 ({reason})"
+}
+
+test "a lower heading is red just when a card under it or to its left is" (sample: Sample) {
+  set_time_limit(120s)
+  var estate = sample.estate()
+  estate.outage.length = estate.outage.length.ceil_div(4)
+  tab = open_estate(estate)
+  for index, cards in ["#column-essential, #column-important", ".column"] {
+    (words, is_red) = headings(tab)[index + 1]
+    expect is_red == (tab.count(css(":is({cards}) .fate.short")) > 0)
+    expect is_red or not words.contains("short")
+  }
 }

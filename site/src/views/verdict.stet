@@ -98,7 +98,7 @@ view Reach() {
             <span style.width="{percent(reach.lasts.slots, scale)}%"></span>
             <i style.left="{percent(length, scale)}%"></i>
           </dd>
-          <dd class="figure" class.short={reach.lasts.slots < length}>
+          <dd class="figure" class.short={reach.is_short}>
             {words.endurance(reach.lasts)}
           </dd>
         </div>
