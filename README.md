@@ -26,12 +26,6 @@ until the page is closed or reloaded.
 
 **Open questions.**
 
-- **Should "enough for" be what the plan itself would give a lower column?** It treats the column as
-  essential, so it may start the generator in quiet hours and share the essentials' turns. The plan
-  allows neither, and so can leave the column short sooner. That was so in about one drawn estate in
-  fifteen, typically by two hours but sometimes by days. The figure can also be too low, if the
-  essentials give up the quiet hours. The cards and the verdict show what really happens. An exact
-  figure would take a search over the outage's length for every demotion.
 - **Is a little more time for the essentials worth all of the quiet hours?** They're given up for the
   whole outage if that gains even half an hour.
 - **Should an essential that can wait be hurried in a short outage?** It waits for room, and for the
@@ -75,6 +69,10 @@ about calls that return.
 - **"Enough for 27 h"** is the first lack of energy in a plan that treats a column and those to its
   left as essential, counted from when the grid fails. It's marked as crowded just when that plan
   leaves a load out for lack of room. (endurance.stet)
+- **A lower column never contradicts the plan.** Its figure is marked red just when the plan leaves
+  short a load in it or to its left. If the estimate covers the outage all the same, it comes with the
+  earliest such shortfall. If it doesn't and nothing is short, it gives way to "this outage".
+  (reach.stet)
 - A column's starting order works whenever any order would, and planning an outage always ends.
 - The example, an empty board or a file never replaces the board until the page has asked. (app.stet)
 
@@ -85,6 +83,7 @@ about calls that return.
   player gives no orders of its own.
 - The wording of the verdict, that the page hands the rules the board that's shown, and all that it
   draws and saves. Page tests read the figures, lists and charts back.
+- The headings' words and color as they're drawn, and which of two shortfalls at once they name.
 - That the essentials' "enough for" is when the plan itself would stop, and what each demotion buys.
 - That quiet hours are kept when giving them up wouldn't help.
 - That the board is saved in the area that outlasts a power cut. Killing the browser was tried by hand.
@@ -124,6 +123,15 @@ The brief leaves these open, so they're choices.
   if they were all treated as essential. If it leaves out loads that the ratings have no room for, it
   adds "but not all fit". **A demotion buys** the change in that figure for the column that the load
   leaves. If there's none, it "makes room" when the rest would then all fit.
+- **For Important and Comfort that's only an estimate,** with no search, so it says "about". It lets
+  them start the generator in quiet hours and share the essentials' turns, and the plan allows
+  neither. So the plan can leave them short sooner, as it did in about one drawn estate in fifteen,
+  typically by two hours but sometimes by days. It can also carry them for longer. The estimate is
+  only checked against the chosen outage, so to be sure of another length, enter it.
+- **Where the plan disagrees, the heading and the bar go by the plan.** If the estimate covers the
+  outage and a load in that column or to its left is short, it's red and adds "but short from 00:00 on
+  day 2 (quiet hours)" in place of "but not all fit". A tie goes to the leftmost column, and then to the
+  highest card. If the estimate is too low and none is short, it says "enough for this outage".
 
 The planner is greedy, so a cleverer plan may exist. It can't see a start that a thermostat or a float
 switch makes by itself, so leave a margin in the ratings. A change takes about 0.1 s to plan with 56

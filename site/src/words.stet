@@ -4,6 +4,7 @@ import ./rules/clock { TimeOfDay }
 import ./rules/endurance { Demotion, Endurance }
 import ./rules/estate { Estate, Outage }
 import ./rules/load { Load, Priority }
+import ./rules/reach { Reach }
 import ./rules/rota { Reason }
 import ./rules/supply { Battery, Generator, Source }
 import ./rules/track { Track }
@@ -45,8 +46,23 @@ pub fn moment(outage: Outage, at: Size) -> Text {
 }
 
 pub fn endurance(lasts: Endurance) -> Text {
-  time = if lasts.slots == clock.longest_outage { "7 days+" } else { hours(lasts.slots) }
-  if lasts.is_crowded { "{time}, but not all fit" } else { time }
+  if lasts.is_crowded { "{time(lasts)}, but not all fit" } else { time(lasts) }
+}
+
+fn time(lasts: Endurance) -> Text {
+  if lasts.slots == clock.longest_outage { "7 days+" } else { hours(lasts.slots) }
+}
+
+// What a column has enough for.
+pub fn reach(reach: Reach, outage: Outage) -> Text {
+  Reach { through, lasts, cover } = reach
+  about = if through is :essential or lasts.slots == clock.longest_outage { "" } else { "about " }
+  match cover {
+    :enough | :too_little => "{about}{endurance(lasts)}"
+    :short_from(miss) =>
+      "{about}{time(lasts)}, but short from {moment(outage, miss.at)} ({shortage(miss.reason)})"
+    :this_outage => "this outage"
+  }
 }
 
 // The board looks only a week ahead, so a change across that line is known only in part.

@@ -52,7 +52,10 @@ pub fn a_supply(
 pub fn a_diesel(rating: Rating, litres: Int, has_quiet_hours: Bool = false) -> Supply {
   var supply = a_supply(rating: rating, litres: litres, idle_burn: 900)
   supply.generator.load_burn = 250
-  if has_quiet_hours { (supply.generator.quiet_from, supply.generator.quiet_until) = (46, 10) }
+  if has_quiet_hours {
+    (supply.generator.quiet_from, supply.generator.quiet_until) = (46, 10)
+  }
+
   supply
 }
 

@@ -65,9 +65,9 @@ view Lasts(priority: Priority) {
 
   <span
     class="lasts"
-    class.short={reach.is_short}
+    class.short={reach.is_short()}
     data-tip="{words.carried(priority)}: how long the fuel and battery could carry them"
   >
-    "enough for {words.endurance(reach.lasts)}"
+    "enough for {words.reach(reach, outlook.plan.outage)}"
   </span>
 }

@@ -39,7 +39,8 @@ pub view Demotions() {
     <div class="section-head">
       <h2 id="demotions-title">"What each demotion buys"</h2>
       <p>
-        "How much longer the supply could carry the column that a load leaves, with those to its left."
+        "How much longer the supply could carry the column that a load leaves, with those to its left. "
+        "The times for Important and Comfort are estimates."
       </p>
     </div>
     <div class="panel">

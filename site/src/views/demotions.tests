@@ -54,10 +54,11 @@ test "the times and the gains are counted from when the grid fails" {
     a_load(3, 4000, priority: :comfort, daily_slots: 4, timing: :from(34)),
   ]
   tab = open_estate(an_estate(loads, a_supply(litres: 20), 4))
-  expect tab.texts(css(".reach .figure")) == ["22 h", "20 h", "18 h"]
+  expect tab.texts(css(".reach .figure")) == ["22 h", "about 20 h", "about 18 h"]
   tab.type("Grid fails at", "17:00")
-  expect tab.texts(css(".reach .figure")) == ["11 h", "5 h", "2 h"]
-  expect tab.texts(css(".lasts")) == ["enough for 11 h", "enough for 5 h", "enough for 2 h"]
+  expect tab.texts(css(".reach .figure")) == ["11 h", "about 5 h", "about 2 h"]
+  expect tab.texts(css(".lasts"))
+    == ["enough for 11 h", "enough for about 5 h", "enough for about 2 h"]
   expect tab.texts(css(".demote")) == ["+157 h or more", "+6 h", "+3 h"]
 }
 

@@ -1,6 +1,6 @@
 .verdict {
   display: grid;
-  grid-template-columns: minmax(0, 1fr) minmax(0, 27rem);
+  grid-template-columns: minmax(0, 1fr) minmax(0, 32rem);
   align-items: center;
   gap: 1rem 3rem;
 
@@ -49,5 +49,13 @@ dt, dd { margin: 0; color: inherit }
   i { position: absolute; inset-block: -0.4rem; border-left: 2px solid var(--foreground) }
 }
 
-.figure { min-width: 3rem; max-width: 6rem; font-weight: 700; text-align: end }
+.figure {
+  min-width: 3rem;
+  max-width: min(13rem, 32vw);
+  padding-block: 0.15rem;
+  font-weight: 700;
+  line-height: 1.15;
+  text-align: end;
+}
+
 .short { color: var(--missed) }

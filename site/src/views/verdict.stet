@@ -92,14 +92,16 @@ view Reach() {
     </figcaption>
     <dl>
       for reach in outlook.reaches key reach.through {
+        is_raised = reach.cover is :this_outage
         <div data-tone={reach.through}>
           <dt>{words.carried(reach.through)}</dt>
           <dd class="bar" aria-hidden="true">
-            <span style.width="{percent(reach.lasts.slots, scale)}%"></span>
+            <span style.width="{percent(if is_raised { length } else { reach.lasts.slots }, scale)}%"></span>
             <i style.left="{percent(length, scale)}%"></i>
           </dd>
-          <dd class="figure" class.short={reach.is_short}>
-            {words.endurance(reach.lasts)}
+          <dd class="figure" class.short={reach.is_short()}>
+            if is_raised { "enough for " }
+            {words.reach(reach, outlook.plan.outage)}
           </dd>
         </div>
       }

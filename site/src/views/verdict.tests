@@ -68,9 +68,10 @@ test "loads in the lower columns don't count as essentials" {
 
 test "the bars show how long each column could be carried, against the outage" {
   tab = open_with_litres(16)
-  expect tab.texts(css(".reach .figure")) == ["8 h", "4 h", "2½ h"]
-  expect tab.texts(css(".lasts")) == ["enough for 8 h", "enough for 4 h", "enough for 2½ h"]
-  expect tab.texts(css(".reach .short")) == ["2½ h"]
+  expect tab.texts(css(".reach .figure")) == ["8 h", "about 4 h", "about 2½ h"]
+  expect tab.texts(css(".lasts"))
+    == ["enough for 8 h", "enough for about 4 h", "enough for about 2½ h"]
+  expect tab.texts(css(".reach .short")) == ["about 2½ h"]
   expect tab.attribute(css(".reach [data-tone=comfort] span"), "style") == "width: 31.25%;"
   expect tab.attribute(css(".reach [data-tone=comfort] i"), "style") == "left: 50%;"
 }
@@ -129,7 +130,10 @@ test "essentials that have had their turns last, even if they've more to come" {
 
 test "the example's Important loads get through an outage as long as there's enough for" {
   tab = open_tab("/")
-  tab.type("Outage lasts", tab.texts(css(".reach .figure"))[1].replace(" h", ""))
+  tab.type(
+    "Outage lasts",
+    tab.texts(css(".reach .figure"))[1].replace("about ", "").replace(" h", ""),
+  )
   tab.press("enter")
   expect tab.value("Outage lasts") != "24" and tab.count(css("#column-comfort .fate.short")) > 0
   expect tab.count(css("#column-important .fate.short")) == 0
