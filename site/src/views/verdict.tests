@@ -1,5 +1,6 @@
 import test_tabs { BrowserTab, css, open_tab }
-import ../rules/samples { a_load, a_supply, an_estate }
+import ../example { example_estate }
+import ../rules/samples { a_diesel, a_load, a_supply, an_estate }
 import ./visits { open_estate }
 
 with test_tabs
@@ -137,4 +138,53 @@ test "the example's Important loads get through an outage as long as there's eno
   tab.press("enter")
   expect tab.value("Outage lasts") != "24" and tab.count(css("#column-comfort .fate.short")) > 0
   expect tab.count(css("#column-important .fate.short")) == 0
+}
+
+fn mood(tab: BrowserTab) -> Text? { tab.attribute(css(".verdict"), "data-mood") }
+
+fn open_example_for(slots: Int) -> BrowserTab {
+  var estate = example_estate()
+  estate.outage.length = slots
+  open_estate(estate)
+}
+
+const noisy_night = " The generator runs for 6 h in quiet hours, starting at 23:00."
+
+test "the example's verdict says nothing of quiet hours while they're kept" {
+  expect not verdict(open_example_for(each(48, 99))).join(" ").contains("quiet")
+}
+
+test "the verdict ends with a noisy night, whether the essentials last or not" {
+  (slots, color, headline) = each(
+    (100, "good", "The essentials last the whole 50 h"),
+    (120, "bad", "The essentials would stop at 22:00 on day 3"),
+  )
+  tab = open_example_for(slots)
+  expect mood(tab) == color and verdict(tab)[0] == headline
+  expect verdict(tab)[1].ends_with(noisy_night)
+}
+
+test "a noisy night is printed" {
+  tab = open_example_for(100)
+  tab.set_printing(true)
+  expect verdict(tab)[1].ends_with(noisy_night)
+}
+
+test "two pumps that need the night get it, and the verdict says so" {
+  pumps = [1, 2].map(id => a_load(id, 4000, surge: 7000, daily_slots: 20, timing: :can_wait))
+  tab = open_estate(an_estate(pumps, a_diesel(8000, 1000, has_quiet_hours: true), 24, start: 38))
+  expect tab.texts(css(".fate")) == ["Gets 5 h in turns", "Gets 5 h in turns"]
+  expect mood(tab) == "good" and verdict(tab)[1] == "No other load goes short either.{noisy_night}"
+}
+
+test "noise is added up over the nights, and its first moment has its day" {
+  lights = a_load(1, 100, daily_slots: 3, timing: :from(9))
+  tab = open_estate(an_estate([lights], a_diesel(8000, 99, has_quiet_hours: true), 144, start: 24))
+  expect verdict(tab)[1].ends_with(" runs for 1½ h in quiet hours, starting at 04:30 on day 2.")
+}
+
+test "an amber verdict ends with the noise too" {
+  loads = [a_load(1, 6000), a_load(2, 6000, daily_slots: 4, timing: :can_wait)]
+  tab = open_estate(an_estate(loads, a_diesel(8000, 99, has_quiet_hours: true), 12, start: 46))
+  expect mood(tab) == "wary" and verdict(tab)[1].ends_with(noisy_night)
 }
