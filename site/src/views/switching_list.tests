@@ -3,6 +3,8 @@ import ../example { example_estate }
 import ../rules/estate { Estate }
 import ../rules/plan { plan_for }
 import ../rules/samples { Sample, a_load, a_supply, an_estate, ids }
+import ../rules/schedule { Slot }
+import ../words
 import ./caretaker { follow_the_list }
 import ./visits { open_estate }
 
@@ -84,9 +86,28 @@ test "a printout has the verdict and the list, and not the board" {
 }
 
 fn expect_the_list_to_give_the_plan(estate: Estate) {
-  followed = follow_the_list(open_estate(estate), estate)
+  tab = open_estate(estate)
+  followed = follow_the_list(tab, estate)
   expect followed.map(slot => (slot.live_source(), ids(slot.running).sorted()))
     == plan_for(estate).schedule.slots.map(slot => (slot.live_source(), ids(slot.running).sorted()))
+  expect_a_warning_of_any_noise(tab, estate, followed)
+}
+
+// The verdict must own up to just the quiet hours in which the list has the generator running.
+fn expect_a_warning_of_any_noise(tab: BrowserTab, estate: Estate, followed: [Slot]) {
+  (from, until) = (estate.supply.generator.quiet_from, estate.supply.generator.quiet_until)
+  var noisy = List<Size>()
+  for at, slot in followed {
+    time = (estate.outage.start + at) % 48
+    is_quiet = if from <= until { from <= time < until } else { from <= time or time < until }
+    if is_quiet and slot.live_source() == :generator { noisy.push(at) }
+  }
+
+  warning = noisy.first().map(first => {
+    "{words.hours(noisy.size)} in quiet hours, starting at {words.moment(estate.outage, first)}."
+  })
+
+  expect tab.texts(css(".finding p"))[0].cut_text(" The generator runs for ").1 == warning
 }
 
 test "following the example's list is safe, and gives the plan" {
