@@ -24,14 +24,6 @@ until the page is closed or reloaded.
 
 ## The rules that it keeps
 
-**Open questions.**
-
-- **Is a little more time for the essentials worth all of the quiet hours?** They're given up for the
-  whole outage if that gains even half an hour.
-- **Should an essential that can wait be hurried in a short outage?** It waits for room, and for the
-  end of quiet hours, even while lower columns run. The verdict warns if it's left waiting, and
-  giving it set hours makes it run.
-
 ### Proved
 
 These hold for every board, and all but the last are of the code in site/src/rules. The proofs are
@@ -60,6 +52,9 @@ about calls that return.
 - **Quiet hours never cost the essentials.** They last at least as long as they would with none, and
   if no longer, they're crowded out no more often. If nothing would be missed without quiet hours,
   nothing is. (plan.stet)
+- **No noise is overlooked.** The verdict's warning is made from just those half hours in which the
+  plan runs the generator in quiet hours, each counted once. Putting them into its last sentence is
+  only tested. (noise.stet)
 - **The reason for a shortfall is true.** A load is only reported if no source that it may use has
   both the energy, and the room in any order of starting its column. Low energy isn't blamed if
   either source has both. That's judged as its half hour is planned, and if the essentials run out,
@@ -80,7 +75,7 @@ about calls that return.
 
 - **The printed words.** A test caretaker obeys whole lists, of the example and of generated estates,
   checks each start and printed figure against the ratings, and must end up with the plan. The
-  player gives no orders of its own.
+  verdict must warn of just the quiet hours that the list broke. The player gives no orders of its own.
 - The wording of the verdict, that the page hands the rules the board that's shown, and all that it
   draws and saves. Page tests read the figures, lists and charts back.
 - The headings' words and color as they're drawn, and which of two shortfalls at once they name.
@@ -110,12 +105,17 @@ The brief leaves these open, so they're choices.
   battery is never recharged.
 - The battery carries the generator's **quiet hours**, which only an essential may break. It also
   takes over when that saves fuel which a load needs. If an essential goes short, and would do better
-  with no quiet hours, the essentials are planned without them. With no generator there are none.
+  with no quiet hours, the essentials are planned without them. The essentials outrank quiet hours, so
+  that's done for the whole outage, even to gain half an hour. With no generator there are none.
+- **Whenever the generator runs in quiet hours, the verdict ends by saying so,** whatever its color,
+  and on paper too. It gives the total for the outage, and the first such moment.
 - Time goes in half hours. Each column is planned for the whole outage before the next gets anything.
   Within a column, loads with set hours are served from the top down, and then those that can wait.
 - **A load that can wait** is owed half of its daily hours in each twelve, from when the grid fails.
   It avoids quiet hours, and takes turns of two hours or so if there isn't room for all. It only
   counts as short once no turn could make that up, so a short outage may end before its turn.
+  Even an essential isn't hurried for that, and lower columns may run while it waits. The verdict is
+  then amber, and giving the load set hours makes it run.
 - If loads share a name, the switching list adds each one's place on the board and what it draws.
 - The essentials are started first. Within a column, the load whose surge is furthest above its
   running power goes first. Loads later in that order may be paused while a motor starts.

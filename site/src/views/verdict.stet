@@ -1,6 +1,7 @@
 // The answer that the caretaker came for: whether the essentials last, and how far the supply goes.
 import icons { Icon }
 import ../outlook
+import ../rules/noise { noisy_slots }
 import ../rules/plan { Plan }
 import ../rules/prognosis { Prognosis }
 import ../rules/rota { Miss }
@@ -64,6 +65,13 @@ fn shortfall(plan: Plan) -> Text {
   "{count.with_noun("other load goes", "other loads go")} short, starting with {first.load.name} at {words.moment(plan.outage, first.at)}."
 }
 
+// This ends the verdict, whatever it has found.
+fn noise_warning(plan: Plan) -> Text {
+  noisy = noisy_slots(plan)
+  first = noisy.first() else return ""
+  " The generator runs for {words.hours(noisy.size)} in quiet hours, starting at {words.moment(plan.outage, first)}."
+}
+
 pub view Verdict() {
   live found = finding(outlook.prognosis, outlook.plan)
 
@@ -75,7 +83,7 @@ pub view Verdict() {
         :wary => <Icon name={icons.hourglass}/>
         :bad => <Icon name={icons.triangle_alert}/>
       }
-      <div><h2>{@found.headline}</h2><p>{@found.detail}</p></div>
+      <div><h2>{@found.headline}</h2><p>"{@found.detail}{noise_warning(outlook.plan)}"</p></div>
     </div>
     <Reach/>
   </section>
