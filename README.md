@@ -46,7 +46,7 @@ about calls that return.
   the turn: if the energy goes first, it's reported then. (story.stet, prospect.stet)
 - **The verdict is true.** It's that the essentials last just when there are some, none misses
   anything, and none is left waiting. That's one that can wait and gets no turn, or is half an hour
-  behind what its daily hours come to in this outage. It gives a stop just when one lacks energy in
+  behind what its daily hours come to in this outage. If it's amber, it has every such load. It gives a stop just when one lacks energy in
   the plan, and that's the first time that one does. A cleverer plan might last longer.
   (prognosis.stet)
 - **Quiet hours never cost the essentials.** They last at least as long as they would with none, and

@@ -48,7 +48,7 @@ pub proof fn prognosis_is_true(estate: Estate) {
   }
 
   // And the good news is never given while one has had no turn, or is half an hour behind on its
-  // daily hours. Only such a load is said to be waiting.
+  // daily hours. Every such load is said to be waiting, and no other is.
   claim if prognosis is :lasts {
     every load in essentials { not is_left_waiting(load, plan) }
   }
@@ -56,6 +56,10 @@ pub proof fn prognosis_is_true(estate: Estate) {
   claim if prognosis is :waiting(loads) {
     not loads.is_empty()
       and every load in loads { essentials.has(load) and is_left_waiting(load, plan) }
+  }
+
+  claim if prognosis is :waiting(loads) {
+    every load in essentials { loads.has(load) or not is_left_waiting(load, plan) }
   }
 
   // A stop is given whenever an essential lacks energy, and it's the first time that one does.

@@ -188,3 +188,24 @@ test "an amber verdict ends with the noise too" {
   tab = open_estate(an_estate(loads, a_diesel(8000, 99, has_quiet_hours: true), 12, start: 46))
   expect mood(tab) == "wary" and verdict(tab)[1].ends_with(noisy_night)
 }
+
+test "an amber verdict names every essential that's left waiting" {
+  var loads = [
+    a_load(1, 2200, surge: 6600, daily_slots: 8, timing: :can_wait),
+    a_load(2, 1500, surge: 6000, daily_slots: 6, timing: :can_wait),
+  ]
+  (loads[0].name, loads[1].name) = ("Borehole pump", "Sewage pump")
+  tab = open_estate(an_estate(loads, a_diesel(12_800, 100, has_quiet_hours: true), 8, start: 46))
+  expect mood(tab) == "wary"
+  expect verdict(tab)[1]
+    == "Borehole pump gets no turn before the grid is back. Sewage pump gets no turn before the grid is back. Give a load set hours if it can't wait that long. No other load goes short either."
+}
+
+test "it names them however many there are, and none that has had its turn" {
+  count = each(1, 3, 9)
+  pumps = List.filled_by(count, id => a_load(id + 1, 6000, daily_slots: 4, timing: :can_wait))
+  small = a_load(20, 10, daily_slots: 4, timing: :can_wait)
+  tab = open_estate(an_estate([a_load(0, 6000), small] + pumps, a_supply(), 8))
+  expect verdict(tab)[1].cut_text("Give a load").0
+    == pumps.map(pump => "{pump.name} gets no turn before the grid is back. ").join("")
+}
