@@ -63,7 +63,8 @@ about calls that return.
   could start it could have carried the essentials that far by itself. (rota.stet, story.stet)
 - **"Enough for 27 h"** is the first lack of energy in a plan that treats a column and those to its
   left as essential, counted from when the grid fails. It's marked as crowded just when that plan
-  leaves a load out for lack of room. (endurance.stet)
+  leaves a load out for lack of room. Essential's is never shorter than it would be with no quiet
+  hours, and if it's no longer, it's only marked as crowded if it would be then too. (endurance.stet)
 - **A lower column never contradicts the plan.** Its figure is marked red just when the plan leaves
   short a load in it or to its left. If the estimate covers the outage all the same, it comes with the
   earliest such shortfall. If it doesn't and nothing is short, it gives way to "this outage".
@@ -79,7 +80,8 @@ about calls that return.
 - The wording of the verdict, that the page hands the rules the board that's shown, and all that it
   draws and saves. Page tests read the figures, lists and charts back.
 - The headings' words and color as they're drawn, and which of two shortfalls at once they name.
-- That the essentials' "enough for" is when the plan itself would stop, and what each demotion buys.
+- That the essentials' "enough for" is when the plan itself would stop, and only says "but not all
+  fit" if a week's plan leaves one out. What each demotion buys.
 - That quiet hours are kept when giving them up wouldn't help.
 - That the board is saved in the area that outlasts a power cut. Killing the browser was tried by hand.
 - That the lower columns' hours are all run or reported over the whole outage, that with enough

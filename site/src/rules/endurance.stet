@@ -45,6 +45,13 @@ pub fn endurance(estate: Estate, through: Priority) -> Endurance {
     or (is_only_essentials(estate, through)
       and is_shown(estate.without_quiet_hours(), through, result))
 
+  // Quiet hours never shorten the essentials' figure, nor are they why it says that not all fit.
+  claim if first_lack(estate.without_quiet_hours(), through) returns without {
+    not is_only_essentials(estate, through)
+      or result.slots > without.slots
+      or (result.slots == without.slots and (without.is_crowded or not result.is_crowded))
+  }
+
   // As in the plan, quiet hours give way if that does better, but only for the essentials.
   quiet = first_lack(estate, through)
   is_ample = quiet.slots == longest_outage and not quiet.is_crowded

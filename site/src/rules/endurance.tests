@@ -63,3 +63,13 @@ test "the essentials' endurance is when the plan has them run out" (sample: Samp
   stop = plan_for(estate).first_essential_miss(:no_energy)?.at
   expect stop == if lasts < estate.outage.length { some(lasts) } else { none }
 }
+
+test "the essentials only don't all fit if a week's plan leaves one out" (sample: Sample) {
+  var estate = sample.estate()
+  estate.outage.length = longest_outage
+  estate.loads = estate.column(:essential)
+  estate.supply.generator.fuel *= each(1, 100)
+  lasts = endurance(estate, :essential)
+  left_out = plan_for(estate).first_essential_miss(:no_room)
+  expect not lasts.is_crowded or (left_out is some(miss) and miss.at <= lasts.slots)
+}

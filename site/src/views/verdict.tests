@@ -174,6 +174,7 @@ test "two pumps that need the night get it, and the verdict says so" {
   pumps = [1, 2].map(id => a_load(id, 4000, surge: 7000, daily_slots: 20, timing: :can_wait))
   tab = open_estate(an_estate(pumps, a_diesel(8000, 1000, has_quiet_hours: true), 24, start: 38))
   expect tab.texts(css(".fate")) == ["Gets 5 h in turns", "Gets 5 h in turns"]
+  expect tab.texts(css("#column-essential .lasts")) == ["enough for 7 days+"]
   expect mood(tab) == "good" and verdict(tab)[1] == "No other load goes short either.{noisy_night}"
 }
 
