@@ -1,6 +1,8 @@
 // Where the keyboard is left after a card has moved or gone.
-import test_tabs { css, open_tab }
-import ./visits { names_in }
+import test_tabs { css, open_tab, role }
+import ../rules/load { Priority }
+import ../rules/samples { a_load, a_supply, an_estate }
+import ./visits { names_in, open_estate }
 
 with test_tabs
 
@@ -41,4 +43,21 @@ test "a card that's saved in its own column leaves the focus on its Edit" {
   tab.type("Running power", "150")
   tab.press("enter")
   expect tab.is_focused("Edit CCTV")
+}
+
+test "no button on the board loses the focus, however its form is left" {
+  loads = Priority.all.map(priority => a_load(Int(priority), 10, priority: priority))
+  tab = open_estate(an_estate(loads, a_supply(), 1))
+  tab.focus("Move Load 0")
+  for _ in 0..each(0..tab.count(css("#board button"))) { tab.press("tab") }
+  tab.press("enter")
+  if tab.is_visible(role(:dialog)) {
+    tab.type("Name", "Pump")
+    tab.type("Running power", "20")
+    tab.type("Column", each("Essential", "Off"))
+    exits = tab.texts(css("dialog button"))
+    tab.press_in(exits[each(0..exits.size)], "enter")
+  }
+
+  expect tab.count(css(".column :focus")) == 1
 }
