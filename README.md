@@ -17,6 +17,8 @@ until the page is closed or reloaded.
 1. Enter your generator and battery under **Equipment**, and then the outage, the fuel and the charge.
 2. Add each load with its running power, starting surge and daily hours, and drag it to **Essential**,
    **Important**, **Comfort** or **Off**. From the keyboard, use Space and the arrows on its handle.
+   The focus follows a card that's demoted or saved to another column, and after Remove it's on that
+   column's "Add a load".
 3. **Play the outage** to see what stays on, or read it all at once in the timeline.
 4. If something goes short, the arrow on each card says how much longer its demotion would buy.
 5. **Print** the switching list, which says what to switch, when, and in what order. Go by the list,

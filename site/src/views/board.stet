@@ -34,7 +34,8 @@ pub view Board() {
     </div>
     <div class="board">
       for index, priority in Priority.all key priority {
-        <div class="column" id="column-{priority.name}" data-tone={priority}>
+        // The column takes the focus if Undo or another tab takes away the card that had it.
+        <div class="column" id="column-{priority.name}" data-tone={priority} tabindex="-1">
           <header>
             <h3>{priority.label}</h3>
             <Lasts priority={priority}/>
@@ -46,6 +47,7 @@ pub view Board() {
             }
           </sortable.Column>
           <button
+            id="add-to-{priority.name}"
             class="ghost add"
             aria-label="Add a load to {priority.label}"
             on.click={@editing = :new(priority)}

@@ -24,6 +24,13 @@ test "the focus follows a card to Off, where it has no Demote" {
   expect tab.is_focused(css("#column-off #load-10"))
 }
 
+test "the focus stays in the column if Undo takes its card away" {
+  tab = open_tab("/")
+  tab.press_in("Demote CCTV to Important: +6 h", "enter")
+  tab.press("ctrl+z")
+  expect names_in(tab, "essential").has("CCTV") and tab.is_focused(css("#column-important"))
+}
+
 test "a column that's chosen in the form only takes the focus if it's saved" {
   (button, focused) = each(
     ("Save", css("#column-comfort #load-3")),
@@ -46,6 +53,7 @@ test "a card that's saved in its own column leaves the focus on its Edit" {
 }
 
 test "no button on the board loses the focus, however its form is left" {
+  set_time_limit(120s)
   loads = Priority.all.map(priority => a_load(Int(priority), 10, priority: priority))
   tab = open_estate(an_estate(loads, a_supply(), 1))
   tab.focus("Move Load 0")

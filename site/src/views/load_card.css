@@ -1,4 +1,4 @@
-.load { display: grid; flex: 1; gap: 0.3rem; min-width: 0 }
+.load { display: grid; flex: 1; gap: 0.3rem; min-width: 0; border-radius: 2px; outline-offset: 0.3rem }
 
 header {
   display: flex;

@@ -9,7 +9,7 @@ import ./kinds { KindIcon }
 import ./strip { Strip }
 
 pub view LoadCard(load: Load, on.edit) {
-  <article class="load" id="load-{load.id}">
+  <article class="load" id="load-{load.id}" tabindex="-1" aria-label={load.name}>
     <header>
       <KindIcon kind={load.kind}/>
       <h4>{load.name}</h4>
@@ -35,7 +35,10 @@ view Demote(demotion: Demotion) {
     class="small demote"
     aria-label="Demote {load.name} to {to.label}: {words.gain(demotion)}"
     data-tip="Move to {to.label}. {words.carried(load.priority)}: {words.endurance(after)} instead of {words.endurance(before)}."
-    on.click={state.move_load(load.id, to, none)}
+    on.click={
+      state.move_load(load.id, to, none)
+      Window.focus("load-{load.id}")
+    }
   >
     {words.gain(demotion)}<Icon name={icons.arrow_right}/>
   </button>

@@ -52,7 +52,12 @@ pub view LoadForm(subject: Subject, on.close) {
   fn save(entry: Entry) {
     match subject {
       :new(_) => state.add_load(entry.load(0))
-      :existing(load) => state.save_load(load, entry.load(load.id))
+      :existing(load) => {
+        state.save_load(load, entry.load(load.id))
+
+        // The focus can't go back to the button that opened this, if its card has moved.
+        if entry.priority != load.priority { Window.focus("load-{load.id}") }
+      }
     }
 
     on.close()
@@ -75,6 +80,7 @@ pub view LoadForm(subject: Subject, on.close) {
             class="ghost danger remove"
             on.click={
               state.remove_load(load)
+              Window.focus("add-to-{load.priority.name}")
               on.close()
             }
           >
