@@ -1,5 +1,5 @@
 import json
-import test_tabs { BrowserTab, css, open_tab, role }
+import test_tabs { BrowserTab, css, open_blank_tab, open_tab, role }
 import ../example { example_estate }
 import ../rules/estate { Estate }
 
@@ -35,6 +35,31 @@ test "an entry that makes no sense changes nothing" {
     each("", "-1", "lots", "100001", "NaN"),
   )
   expect saved(tab) == example_estate()
+}
+
+test "a refusal says what the field takes, and the plan stays as it was" {
+  (field, entry, takes) = each(
+    ("Outage lasts", "200", "Enter from 0.5 to 168, in half hours."),
+    ("Fuel in the tank", "-3", "Enter from 0 to 100,000 litres."),
+    ("Battery charge", "x", "Enter from 0 to 100. Use whole numbers."),
+  )
+  tab = open_tab("/")
+  tab.type(field, entry)
+  tab.press(each("enter", "tab"))
+  expect tab.has_text(role(:alert), "{field}: {takes}") and not tab.screen().contains("isn't valid")
+  expect tab.is_visible("The essentials last the whole 24 h")
+  enter(tab, field, "12")
+  expect not tab.is_visible(role(:alert))
+}
+
+test "a number may be written as the reader's language has it, unless it could be two" {
+  tab = open_blank_tab()
+  tab.set_language("fr")
+  tab.visit("/")
+  enter(tab, "Outage lasts", "7,5")
+  enter(tab, "Fuel in the tank", "1,000")
+  expect saved(tab).outage.length == 15 and saved(tab).supply.generator.fuel == 35_000
+  expect tab.has_text(role(:alert), "Fuel in the tank: That could be two numbers.")
 }
 
 test "each field of the equipment goes where it belongs" {

@@ -63,6 +63,15 @@ test "each mistake is explained, and nothing is saved" {
   expect tab.stored(:unsent, "estate") == before
 }
 
+test "too small a surge is refused under Starting surge" {
+  tab = open_with_a_pump()
+  tab.click("Edit Load 1")
+  tab.type("Starting surge", "999")
+  tab.click("Save")
+  (field, message) = (tab.bounding_box("Starting surge"), tab.bounding_box(css(".field-error")))
+  expect message.y > field.y and (message.x - field.x).abs() < 16.0
+}
+
 test "a form that's canceled is forgotten" {
   tab = open_with_a_pump()
   tab.click("Edit Load 1")
