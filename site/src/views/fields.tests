@@ -1,0 +1,88 @@
+import test_tabs { BrowserTab, css, open_tab, role }
+
+with test_tabs
+
+// `opener` is the button for the field's dialog, if it's in one. `misfit` is a number within its
+// range that it doesn't take, if there is one.
+data Field { opener: Str?, label: Str, low: Str, high: Str, misfit: Str? = none }
+
+const number_fields = [
+  Field { opener: none, label: "Outage lasts", low: "0.5", high: "168", misfit: "1.25" },
+  Field { opener: none, label: "Fuel in the tank", low: "0", high: "100,000" },
+  Field { opener: none, label: "Battery charge", low: "0", high: "100", misfit: "1.5" },
+  Field { opener: "Edit CCTV", label: "Running power", low: "1", high: "1,000,000", misfit: "1.5" },
+  Field {
+    opener: "Edit CCTV",
+    label: "Starting surge",
+    low: "1",
+    high: "1,000,000",
+    misfit: "1.5",
+  },
+  Field { opener: "Edit CCTV", label: "Daily hours", low: "0.5", high: "24", misfit: "1.25" },
+  Field { opener: "Equipment", label: "Generator rating", low: "0", high: "1,000" },
+  Field { opener: "Equipment", label: "Fuel burnt idling", low: "0", high: "100" },
+  Field { opener: "Equipment", label: "Fuel for the load", low: "0.001", high: "100" },
+  Field { opener: "Equipment", label: "Battery capacity", low: "0", high: "100,000" },
+  Field { opener: "Equipment", label: "Inverter rating", low: "0", high: "1,000" },
+]
+
+fn Field.open(self) -> BrowserTab {
+  tab = open_tab("/")
+  if @opener is some(button) { tab.click(button) }
+  tab
+}
+
+// Returns all that the page says against an entry.
+fn Field.enter(self, tab: BrowserTab, entry: Str) -> Text {
+  tab.type(@label, entry)
+  tab.press("enter")
+  tab.texts(role(:alert)).join(" ")
+}
+
+test "every number field on the page is in that list" {
+  field = number_fields[each(0, 3, 6)]
+  within = if field.opener is none { "main" } else { "dialog" }
+  expect field.open().count(css("{within} input[inputmode]"))
+    == number_fields.count(other => other.opener == field.opener)
+}
+
+test "whatever a number field refuses, it gives the range that it takes" {
+  field = number_fields[each(0..number_fields.size)]
+  (low, high) = (field.low, field.high.replace(",", ""))
+  tab = field.open()
+  for entry in ["x", "-3", "NaN", "{high}1"] {
+    expect field.enter(tab, entry).contains("Enter from {low} to {field.high}")
+  }
+
+  if field.label != "Starting surge" {
+    expect field.enter(tab, "").contains("Enter from {low} to {field.high}")
+  }
+
+  if field.misfit is some(entry) {
+    refusal = field.enter(tab, entry)
+    expect refusal.contains("half hours") or refusal.contains("whole numbers")
+  }
+
+  // Both ends of the range are taken. No surge may be below the running power.
+  if field.label == "Starting surge" { tab.type("Running power", "1") }
+  expect field.enter(tab, each(low, high[..])) == ""
+}
+
+test "in a dialog, each refusal is under its own field, and moves no field sideways" {
+  set_time_limit(120s)
+  opener = each("Edit CCTV", "Equipment")
+  fields = number_fields.filter(field => field.opener == opener)
+  tab = fields[0].open()
+  tab.resize(each(360, 1280), 1400)
+  lefts = fields.map(field => tab.bounding_box(field.label).x)
+  for field in fields { tab.type(field.label, "x") }
+  tab.press("enter")
+  expect fields.map(field => tab.bounding_box(field.label).x) == lefts
+
+  messages = tab.bounding_boxes(role(:alert))
+  expect messages.size == fields.size
+  for index, field in fields {
+    (input, message) = (tab.bounding_box(field.label), messages[index])
+    expect (message.x - input.x).abs() < 16.0 and message.y > input.y
+  }
+}
