@@ -84,6 +84,7 @@ about calls that return.
 - The headings' words and color as they're drawn, and which of two shortfalls at once they name.
 - That the essentials' "enough for" is when the plan itself would stop, and only says "but not all
   fit" if a week's plan leaves one out. What each demotion buys.
+- Where the focus goes after each button on the board, and each number field's refusals.
 - That quiet hours are kept when giving them up wouldn't help.
 - That the board is saved in the area that outlasts a power cut. Killing the browser was tried by hand.
 - That the lower columns' hours are all run or reported over the whole outage, that with enough
@@ -96,7 +97,8 @@ about calls that return.
 
 Each entry and each board that's opened is checked: a surge is at least the running power, no two
 loads share an id, and the figures are limited (1 MW, 100,000 L, seven days) to keep the sums from
-overflowing. Nothing proves that the page never panics.
+overflowing. A number that's refused changes nothing, and the page says what its field takes, with the
+range. Nothing proves that the page never panics.
 
 ## How it plans
 

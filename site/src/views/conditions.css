@@ -11,6 +11,23 @@
 
 input { min-width: 0; width: 100% }
 
+/* A refusal comes as its field is left. If it took up room, it would move what was being clicked. */
+.refusals {
+  position: fixed;
+  inset: auto 1rem 4.5rem;
+  z-index: 10;
+  width: fit-content;
+  margin-inline: auto;
+  padding: 0.5rem 1rem;
+  border: 1px solid var(--missed);
+  border-radius: var(--radius);
+  background: var(--panel);
+  box-shadow: 0 4px 16px #0003;
+}
+
+.refusals > :global(*) { display: flex; align-items: center; justify-content: space-between; gap: 1rem }
+.refusals .field-error { margin: 0 }
+
 .equipment {
   display: flex;
   flex-wrap: wrap;

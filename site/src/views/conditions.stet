@@ -1,24 +1,37 @@
 // The things that differ from one outage to the next, and a way in to those that don't.
+import calls
 import icons { Icon }
+import notices { Notices }
 import ../rules/estate { Estate }
 import ../rules/supply { Supply }
 import ../state
 import ../words
 import ./equipment_form { EquipmentForm }
-import ./fields { TimeOptions, from_thousandths, hours_in, is_half_hours, slots_in, to_thousandths }
+import ./fields {
+  TimeOptions, from_thousandths, hours_in, is_half_hours, refusal, slots_in, to_thousandths,
+}
 
-type OutageHours = F64
-  where 0.5 <= it <= 168.0 and is_half_hours(it), "Enter from 0.5 to 168, in half hours."
+type OutageHours = F64 where 0.5 <= it <= 168.0 and is_half_hours(it)
+type Litres = F64 where 0.0 <= it <= 100_000.0
+type Charge = Int where 0 <= it <= 100
 
-type Litres = F64 where 0.0 <= it <= 100_000.0, "Enter from 0 to 100,000 litres."
-type Charge = Int where 0 <= it <= 100, "Enter from 0 to 100."
+table Measure | label: Str         | unit: Str | takes: Str {
+  length      | "Outage lasts"     | "h"       | "Enter from 0.5 to 168, in half hours."
+  fuel        | "Fuel in the tank" | "L"       | "Enter from 0 to 100,000 litres."
+  charge      | "Battery charge"   | "%"       | "Enter from 0 to 100. Use whole numbers."
+}
+
+// Stet would pass over a blank without a word.
+fn Measure.require_entry<T: Copy>(self, entry: T?) -> T {
+  entry else fail calls.invalid("{@label}: {@takes}")
+}
 
 pub view Conditions() {
   var editing: Estate? = none
   live supply = state.estate.supply
-  live hours: OutageHours = hours_in(state.estate.outage.length)
-  live litres: Litres = from_thousandths(@supply.generator.fuel)
-  live charge: Charge = @supply.battery.charge
+  live hours: OutageHours? = hours_in(state.estate.outage.length)
+  live litres: Litres? = from_thousandths(@supply.generator.fuel)
+  live charge: Charge? = @supply.battery.charge
 
   <section class="conditions panel screen-only" aria-label="The outage and the supply">
     <label>
@@ -27,42 +40,58 @@ pub view Conditions() {
         <TimeOptions/>
       </select>
     </label>
-    <Measure label="Outage lasts" unit="h">
+    <Labeled measure={:length}>
       <input
         inputmode="decimal"
-        aria-label="Outage lasts"
+        aria-label={Measure.length.label}
         value={@hours}
-        on.change={state.set_length(slots_in(value))}
+        on.change={state.set_length(slots_in(Measure.length.require_entry(value)))}
       />
-    </Measure>
-    <Measure label="Fuel in the tank" unit="L">
+    </Labeled>
+    <Labeled measure={:fuel}>
       <input
         inputmode="decimal"
-        aria-label="Fuel in the tank"
+        aria-label={Measure.fuel.label}
         value={@litres}
-        on.change={state.set_fuel(to_thousandths(value))}
+        on.change={state.set_fuel(to_thousandths(Measure.fuel.require_entry(value)))}
       />
-    </Measure>
-    <Measure label="Battery charge" unit="%">
+    </Labeled>
+    <Labeled measure={:charge}>
       <input
         inputmode="numeric"
-        aria-label="Battery charge"
+        aria-label={Measure.charge.label}
         value={@charge}
-        on.change={state.set_charge(value)}
+        on.change={state.set_charge(Measure.charge.require_entry(value))}
       />
-    </Measure>
+    </Labeled>
     <div class="equipment">
       <Equipment supply={@supply}/>
       <button on.click={@editing = state.estate}><Icon name={icons.settings_2}/>"Equipment"</button>
     </div>
+    <Refusals/>
     if @editing is some(opened) {
       <EquipmentForm estate={opened} on.close={@editing = none}/>
     }
   </section>
 }
 
-view Measure(label: Str, unit: Str, children: view()) {
-  <label>{label} <span class="input">children() <span class="muted">{unit}</span></span></label>
+view Labeled(measure: Measure, children: view()) {
+  <label>
+    {measure.label} <span class="input">children() <span class="muted">{measure.unit}</span></span>
+  </label>
+}
+
+// These fields aren't in a form, so only its first words say which one a notice is about. Any other
+// notice isn't drawn here, and Stet then shows it as usual.
+view Refusals() {
+  <Notices class="refusals">
+    view show(notice) {
+      (label, some(problem)) = notice.text.cut_text(": ") else return
+      measure = Measure.all.first_where(it => it.label == label) else return
+      <span class="field-error">"{label}: {refusal(problem, measure.takes)}"</span>
+      <notices.Buttons notice={notice}/>
+    }
+  </Notices>
 }
 
 view Equipment(supply: Supply) {

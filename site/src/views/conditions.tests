@@ -52,6 +52,22 @@ test "a refusal says what the field takes, and the plan stays as it was" {
   expect not tab.is_visible(role(:alert))
 }
 
+test "a refusal doesn't move what's being clicked" {
+  tab = open_tab("/")
+  tab.resize(1280, 800)
+  tab.type("Outage lasts", "200")
+  tab.click("Demote Tower lift")
+  expect tab.has_text(css("#column-off"), "Tower lift")
+  expect tab.bounding_box(role(:alert)).y < 800.0 and tab.value("Outage lasts") == "24"
+}
+
+test "a notice about anything else is still shown" {
+  tab = open_tab("/")
+  tab.set_storage_full(true)
+  enter(tab, "Outage lasts", "20")
+  expect tab.has_text(role(:alert), "Your changes couldn't be saved")
+}
+
 test "a number may be written as the reader's language has it, unless it could be two" {
   tab = open_blank_tab()
   tab.set_language("fr")

@@ -8,10 +8,15 @@ import ../state
 import ./fields { NumberField, TimeOptions, from_thousandths, to_thousandths }
 
 type Name = Text where not unicode.trim(it).is_empty(), "Give the estate a name."
-type Kilowatts = F64 where 0.0 <= it <= 1000.0, "Enter from 0 to 1,000 kW."
-type KilowattHours = F64 where 0.0 <= it <= 100_000.0, "Enter from 0 to 100,000 kWh."
-type IdleBurn = F64 where 0.0 <= it <= 100.0, "Enter from 0 to 100 litres."
-type LoadBurn = F64 where 0.001 <= it <= 100.0, "Enter from 0.001 to 100 litres."
+type Kilowatts = F64 where 0.0 <= it <= 1000.0
+type KilowattHours = F64 where 0.0 <= it <= 100_000.0
+type IdleBurn = F64 where 0.0 <= it <= 100.0
+type LoadBurn = F64 where 0.001 <= it <= 100.0
+
+const takes_kilowatts = "Enter from 0 to 1,000 kW."
+const takes_kilowatt_hours = "Enter from 0 to 100,000 kWh."
+const takes_idle_burn = "Enter from 0 to 100 litres."
+const takes_load_burn = "Enter from 0.001 to 100 litres."
 
 data Entry {
   name: Name,
@@ -70,6 +75,7 @@ view GeneratorFields(generator: Generator) {
     label="Generator rating"
     unit="kW"
     name="rating"
+    takes={takes_kilowatts}
     value={from_thousandths(generator.rating)}
   >
     "Its kVA times 0.8, or 0 if there's no generator."
@@ -79,6 +85,7 @@ view GeneratorFields(generator: Generator) {
       label="Fuel burnt idling"
       unit="L/h"
       name="idle_burn"
+      takes={takes_idle_burn}
       value={from_thousandths(generator.idle_burn)}
     >
       "About 0.07 for each kW of rating."
@@ -87,6 +94,7 @@ view GeneratorFields(generator: Generator) {
       label="Fuel for the load"
       unit="L/kWh"
       name="load_burn"
+      takes={takes_load_burn}
       value={from_thousandths(generator.load_burn)}
     >
       "About 0.25 for diesel, 0.45 for petrol."
@@ -116,6 +124,7 @@ view BatteryFields(battery: Battery) {
       label="Battery capacity"
       unit="kWh"
       name="capacity"
+      takes={takes_kilowatt_hours}
       value={from_thousandths(battery.capacity)}
     >
       "Only what's usable: half, for lead-acid."
@@ -124,6 +133,7 @@ view BatteryFields(battery: Battery) {
       label="Inverter rating"
       unit="kW"
       name="inverter"
+      takes={takes_kilowatts}
       value={from_thousandths(battery.rating)}
     >
       "0 if there's no battery."

@@ -1,4 +1,5 @@
 // Pieces that the forms share.
+import notices { Notices }
 import ../rules/clock { TimeOfDay }
 import ../words
 
@@ -19,14 +20,35 @@ pub view TimeOptions() {
   for time in 0..clock.slots_per_day { <option value="{time}">{words.time_of_day(time)}</option> }
 }
 
-// A field for a number, with its unit beside it. `children` is a hint.
-pub view NumberField(label: Str, unit: Str, children: view(), ...input) {
-  <label>
-    {label}
-    <span class="input">
-      <input inputmode="decimal" autocomplete="off" aria-label={label} .../>
-      <span class="muted">{unit}</span>
-    </span>
-    <small>children()</small>
-  </label>
+// Stet reads a number as the person's language writes it, but refuses one in words such as "This
+// isn't valid." or "Enter a number.". Those give way to what the field takes. Any others say more.
+pub fn refusal(problem: Str, takes: Str) -> Text {
+  if problem.starts_with("This is") or problem.starts_with("Enter a") { takes } else { problem }
+}
+
+// A form's field for a number, with its unit beside it. `children` is a hint.
+pub view NumberField(
+  label: Str,
+  unit: Str,
+  name: HtmlName,
+  takes: Str,
+  children: view(),
+  ...input,
+) {
+  // In a row of fields, a refusal would otherwise take the next one's place.
+  <div>
+    <label>
+      {label}
+      <span class="input">
+        <input inputmode="decimal" autocomplete="off" aria-label={label} name={name} .../>
+        <span class="muted">{unit}</span>
+      </span>
+      <small>children()</small>
+    </label>
+    <Notices field={name}>
+      view show(notice) {
+        <small class="field-error">{refusal(notice.text, takes)}</small>
+      }
+    </Notices>
+  </div>
 }

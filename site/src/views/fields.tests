@@ -1,4 +1,6 @@
-import test_tabs { BrowserTab, css, open_tab, role }
+import test_tabs { BrowserTab, css, role }
+import ../rules/samples { a_load, a_supply, an_estate }
+import ./visits { open_estate }
 
 with test_tabs
 
@@ -10,15 +12,21 @@ const number_fields = [
   Field { opener: none, label: "Outage lasts", low: "0.5", high: "168", misfit: "1.25" },
   Field { opener: none, label: "Fuel in the tank", low: "0", high: "100,000" },
   Field { opener: none, label: "Battery charge", low: "0", high: "100", misfit: "1.5" },
-  Field { opener: "Edit CCTV", label: "Running power", low: "1", high: "1,000,000", misfit: "1.5" },
   Field {
-    opener: "Edit CCTV",
+    opener: "Edit Load 1",
+    label: "Running power",
+    low: "1",
+    high: "1,000,000",
+    misfit: "1.5",
+  },
+  Field {
+    opener: "Edit Load 1",
     label: "Starting surge",
     low: "1",
     high: "1,000,000",
     misfit: "1.5",
   },
-  Field { opener: "Edit CCTV", label: "Daily hours", low: "0.5", high: "24", misfit: "1.25" },
+  Field { opener: "Edit Load 1", label: "Daily hours", low: "0.5", high: "24", misfit: "1.25" },
   Field { opener: "Equipment", label: "Generator rating", low: "0", high: "1,000" },
   Field { opener: "Equipment", label: "Fuel burnt idling", low: "0", high: "100" },
   Field { opener: "Equipment", label: "Fuel for the load", low: "0.001", high: "100" },
@@ -27,7 +35,7 @@ const number_fields = [
 ]
 
 fn Field.open(self) -> BrowserTab {
-  tab = open_tab("/")
+  tab = open_estate(an_estate([a_load(1, 1)], a_supply(), 1))
   if @opener is some(button) { tab.click(button) }
   tab
 }
@@ -63,14 +71,14 @@ test "whatever a number field refuses, it gives the range that it takes" {
     expect refusal.contains("half hours") or refusal.contains("whole numbers")
   }
 
-  // Both ends of the range are taken. No surge may be below the running power.
-  if field.label == "Starting surge" { tab.type("Running power", "1") }
-  expect field.enter(tab, each(low, high[..])) == ""
+  expect field.enter(tab, low) == ""
+  if field.opener is some(button) { tab.click(button) }
+  expect field.enter(tab, high) == ""
 }
 
 test "in a dialog, each refusal is under its own field, and moves no field sideways" {
   set_time_limit(120s)
-  opener = each("Edit CCTV", "Equipment")
+  opener = each("Edit Load 1", "Equipment")
   fields = number_fields.filter(field => field.opener == opener)
   tab = fields[0].open()
   tab.resize(each(360, 1280), 1400)

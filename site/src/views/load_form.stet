@@ -11,10 +11,11 @@ import ./kinds { kind_label }
 pub type Subject = new(Priority) | existing(Load)
 
 type Name = Text where not unicode.trim(it).is_empty(), "Give the load a name."
-type EnteredWatts = Int where 1 <= it <= max_watts, "Enter from 1 to 1,000,000 watts."
+type EnteredWatts = Int where 1 <= it <= max_watts
+type DailyHours = F64 where 0.5 <= it <= 24.0 and is_half_hours(it)
 
-type DailyHours = F64
-  where 0.5 <= it <= 24.0 and is_half_hours(it), "Enter from 0.5 to 24, in half hours."
+const takes_watts = "Enter from 1 to 1,000,000 watts. Use whole numbers."
+const takes_hours = "Enter from 0.5 to 24, in half hours."
 
 // `start` is none for a load that can wait, whose form has no such field.
 data Entry {
@@ -126,11 +127,12 @@ view Power(original: Load?) {
       label="Running power"
       unit="W"
       name="watts"
+      takes={takes_watts}
       value={original.map(load => "{load.watts}") else ""}
     >
       "A 1 hp motor draws about 1,000 W."
     </NumberField>
-    <NumberField label="Starting surge" unit="W" name="surge" value={surge}>
+    <NumberField label="Starting surge" unit="W" name="surge" takes={takes_watts} value={surge}>
       "Its peak as it starts: often 3 to 6 times as much. Blank if it has no motor."
     </NumberField>
   </div>
@@ -145,6 +147,7 @@ view Timing(original: Load?) {
       label="Daily hours"
       unit="h"
       name="hours"
+      takes={takes_hours}
       value={hours_in(original?.daily_slots else 48)}
     />
     if not @can_wait {
