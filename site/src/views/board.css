@@ -18,7 +18,7 @@
 }
 
 header { display: grid; grid-template-columns: 1fr auto; align-items: baseline; padding-inline: 0.25rem }
-.lasts { margin-inline-start: 0.75rem; font-size: 0.85rem; font-weight: 700; text-align: end }
+.lasts { margin-inline-start: 0.75rem; font-size: 0.85rem; font-weight: 700; text-align: end; text-wrap: balance }
 .short { color: var(--missed) }
 h3 { margin: 0; color: var(--tone); font-size: 1.05rem }
 .promise { grid-column: 1 / -1; margin: 0; color: var(--muted-foreground); font-size: 0.82rem }

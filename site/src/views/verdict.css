@@ -1,6 +1,6 @@
 .verdict {
   display: grid;
-  grid-template-columns: minmax(0, 1fr) minmax(0, 32rem);
+  grid-template-columns: minmax(0, 1fr) clamp(27rem, 42%, 32rem);
   align-items: center;
   gap: 1rem 3rem;
 
