@@ -48,9 +48,9 @@ about calls that return.
   the turn: if the energy goes first, it's reported then. (story.stet, prospect.stet)
 - **The verdict is true.** It's that the essentials last just when there are some, none misses
   anything, and none is left waiting. That's one that can wait and gets no turn, or is half an hour
-  behind what its daily hours come to in this outage. If it's amber, it has every such load. It gives a stop just when one lacks energy in
-  the plan, and that's the first time that one does. A cleverer plan might last longer.
-  (prognosis.stet)
+  behind what its daily hours come to in this outage. If it's amber, it has every such load, though
+  naming them is only tested. It gives a stop just when one lacks energy in the plan, and that's the
+  first time that one does. A cleverer plan might last longer. (prognosis.stet)
 - **Quiet hours never cost the essentials.** They last at least as long as they would with none, and
   if no longer, they're crowded out no more often. If nothing would be missed without quiet hours,
   nothing is. (plan.stet)
@@ -67,8 +67,8 @@ about calls that return.
   left as essential, counted from when the grid fails. It's marked as crowded just when that plan
   leaves a load out for lack of room. Essential's is never shorter than it would be with no quiet
   hours, and if it's no longer, it's only marked as crowded if it would be then too. (endurance.stet)
-- **A lower column never contradicts the plan.** Its figure is marked red just when the plan leaves
-  short a load in it or to its left. If the estimate covers the outage all the same, it comes with the
+- **A lower column never contradicts the plan.** Its figure is marked red just when the plan reports
+  a load short in it or to its left. If the estimate covers the outage all the same, it comes with the
   earliest such shortfall. If it doesn't and nothing is short, it gives way to "this outage".
   (reach.stet)
 - A column's starting order works whenever any order would, and planning an outage always ends.
@@ -137,7 +137,8 @@ The brief leaves these open, so they're choices.
 - **Where the plan disagrees, the heading and the bar go by the plan.** If the estimate covers the
   outage and a load in that column or to its left is short, it's red and adds "but short from 00:00 on
   day 2 (quiet hours)" in place of "but not all fit". A tie goes to the leftmost column, and then to the
-  highest card. If the estimate is too low and none is short, it says "enough for this outage".
+  highest card. If the estimate is too low and none is short, it says "enough for this outage". As on the
+  cards, a load that's still waiting for its turn isn't short.
 
 The planner is greedy, so a cleverer plan may exist. It can't see a start that a thermostat or a float
 switch makes by itself, so leave a margin in the ratings. A change takes about 0.1 s to plan with 56
@@ -150,7 +151,7 @@ claims use its hours.stet, prospect.stet and story.stet, which say the rules apa
 and mustn't be merged with it. Its proofs/ has the longer lemmas. In site/src, state.stet holds
 the saved estate, outlook.stet derives the rest, and views/ draws it.
 
-It uses Stet's look, sortable board, data table, dialogs, menus, toasts, tooltips, shortcuts, undo,
+It uses Stet's look, sortable board, data table, dialogs, menus, toasts, notices, tooltips, shortcuts, undo,
 file button and icons. It leaves out tabs, so that the switching list is always there to print. The
 switching list isn't a data table, since it's a sequence of steps that mustn't be sorted, and the
 timeline is drawn by hand, since there's no part for charts.

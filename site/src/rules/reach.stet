@@ -41,8 +41,7 @@ pub fn reach_of(estate: Estate, plan: Plan, through: Priority) -> Reach {
     return Reach { through, lasts, cover: if covers { :enough } else { :too_little } }
   }
 
-  // The misses are listed by column from the left, and in each slot from the top, which breaks
-  // ties.
+  // A tie goes to the first listed, which is the leftmost column's highest card.
   first =
     plan.misses.filter(miss => Int(miss.load.priority) <= Int(through)).min_by(miss => miss.at)
   cover: Cover = match first {
