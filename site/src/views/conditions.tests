@@ -61,6 +61,22 @@ test "a refusal doesn't move what's being clicked" {
   expect tab.bounding_box(role(:alert)).y < 800.0 and tab.value("Outage lasts") == "24"
 }
 
+test "a new plan doesn't move the board, which may be being clicked as the field is left" {
+  tab = open_tab("/")
+  tab.resize(each(1280, 1920), 2400)
+  places = tab.bounding_boxes(css("#board button")).map(button => button.y)
+  for (field, entry) in [
+    ("Fuel in the tank", "0.5"),
+    ("Fuel in the tank", "200"),
+    ("Battery charge", "40"),
+    ("Fuel in the tank", "35"),
+    ("Outage lasts", "60"),
+  ] {
+    enter(tab, field, entry)
+    expect tab.bounding_boxes(css("#board button")).map(button => button.y) == places
+  }
+}
+
 test "a notice about anything else is still shown" {
   tab = open_tab("/")
   tab.set_storage_full(true)
