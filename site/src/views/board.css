@@ -17,8 +17,25 @@
   background: color-mix(in oklab, var(--tone) 9%, var(--paper));
 }
 
-header { display: grid; grid-template-columns: 1fr auto; align-items: baseline; padding-inline: 0.25rem }
-.lasts { margin-inline-start: 0.75rem; font-size: 0.85rem; font-weight: 700; text-align: end; text-wrap: balance }
+/* There's room for a shortfall, so that a new plan doesn't move the cards. */
+header {
+  display: grid;
+  grid-template-columns: 1fr auto;
+  align-content: start;
+  align-items: baseline;
+  min-height: 4.3rem;
+  padding-inline: 0.25rem;
+}
+
+.lasts {
+  margin-inline-start: 0.75rem;
+  font-size: 0.85rem;
+  font-weight: 700;
+  line-height: 1.1;
+  text-align: end;
+  text-wrap: pretty;
+}
+
 .short { color: var(--missed) }
 h3 { margin: 0; color: var(--tone); font-size: 1.05rem }
 .promise { grid-column: 1 / -1; margin: 0; color: var(--muted-foreground); font-size: 0.82rem }

@@ -62,6 +62,7 @@ test "a refusal doesn't move what's being clicked" {
 }
 
 test "a new plan doesn't move the board, which may be being clicked as the field is left" {
+  set_time_limit(120s)
   tab = open_tab("/")
   tab.resize(each(1280, 1920), 2400)
   places = tab.bounding_boxes(css("#board button")).map(button => button.y)

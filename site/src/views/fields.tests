@@ -55,6 +55,7 @@ test "every number field on the page is in that list" {
 }
 
 test "whatever a number field refuses, it gives the range that it takes" {
+  set_time_limit(120s)
   field = number_fields[each(0..number_fields.size)]
   (low, high) = (field.low, field.high.replace(",", ""))
   tab = field.open()

@@ -21,10 +21,11 @@ h4 { flex: 1; min-width: 0; margin: 0; font-size: 0.95rem; overflow-wrap: anywhe
   font-size: 0.78rem;
 }
 
-.fate { margin: 0; color: var(--muted-foreground); font-size: 0.78rem }
+.fate { margin: 0; color: var(--muted-foreground); font-size: 0.78rem; line-height: 1.1 }
 .short { color: var(--missed); font-weight: 600 }
 
-footer { display: flex; align-items: center; justify-content: space-between; gap: 0.5rem }
+/* There's room for a fate of two lines, so that a new plan doesn't move the cards below. */
+footer { display: flex; align-items: center; justify-content: space-between; gap: 0.5rem; min-height: 1.75rem }
 
 .demote {
   flex: none;

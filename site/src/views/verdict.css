@@ -4,6 +4,8 @@
   align-items: center;
   gap: 1rem 3rem;
 
+  /* There's room for the longer figures, so that a new plan doesn't move the rest of the page. */
+  @media screen { min-height: 7.5rem }
   @media (width < 56rem) { grid-template-columns: minmax(0, 1fr) }
 }
 
