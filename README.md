@@ -107,8 +107,7 @@ The brief leaves these open, so they're choices.
 - **A surge is all that a load draws as it starts,** and not what it adds to its running power.
 - **One source is connected at a time,** so the ratings don't add up, and everything is switched off
   and restarted at a changeover. That includes the essentials, even if it's made for a lower column.
-- The generator burns fuel just by running, and more for each kWh. The inverter loses 10%, and the
-  battery is never recharged.
+- The generator burns fuel just by running, and more for each kWh. The inverter loses 10%.
 - The battery carries the generator's **quiet hours**, which only an essential may break. It also
   takes over when that saves fuel which a load needs. If an essential goes short, and would do better
   with no quiet hours, the essentials are planned without them. The essentials outrank quiet hours, so
@@ -139,6 +138,23 @@ The brief leaves these open, so they're choices.
   day 2 (quiet hours)" in place of "but not all fit". A tie goes to the leftmost column, and then to the
   highest card. If the estimate is too low and none is short, it says "enough for this outage". As on the
   cards, a load that's still waiting for its turn isn't short.
+
+### The charger
+
+- It's on or off for a whole half hour, and only on the generator, where it counts against the rating
+  and burns fuel like a load with no surge. It stores 90% of what it draws, and the excess is lost.
+  It starts last, and is the first to be paused for a motor.
+- It charges to carry a load that would otherwise be short, or to keep the quiet hours. If with no
+  charger nothing is short and they're kept, it stays off and the plan is the same.
+- Charging ranks with the column that it's for, and never takes the room of a load in that column or
+  to its left. Lower columns never take the fuel, charge or charging time that the essentials need.
+- The generator may run just to charge, but in quiet hours it only charges while an essential has it
+  running anyway.
+- The essentials last at least as long as with no charger. If no longer, they're crowded out no more
+  often, and if that's equal too, the generator runs no longer in quiet hours.
+- The battery is never below empty or above full, and nothing runs on charge that isn't stored yet.
+
+### Limits
 
 The planner is greedy, so a cleverer plan may exist. It can't see a start that a thermostat or a float
 switch makes by itself, so leave a margin in the ratings. A change takes about 0.1 s to plan with 56
