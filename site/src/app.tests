@@ -25,7 +25,7 @@ test "a board with no loads, no generator and no battery still draws" {
   tab = open_estate(an_estate([], a_supply(rating: 0, litres: 0), 1))
   tab.click("Play the outage")
   wait(2s)
-  expect tab.texts(css(".equipment li")) == ["No generator", "No battery"]
+  expect tab.texts(css(".equipment li")) == ["No generator", "No battery, no charger"]
   expect tab.is_visible("There's nothing left to demote.") and tab.is_visible("Play the outage")
 }
 

@@ -158,6 +158,10 @@ pub fn battery(battery: Battery) -> Text {
   "{energy(battery.capacity)} battery, {power(battery.rating)} inverter"
 }
 
+pub fn charger(watts: Int) -> Text {
+  if watts == 0 { "no charger" } else { "{power(watts)} charger" }
+}
+
 expect [0, 999, 1000, 1050, 12_801].map(power) == ["0 W", "999 W", "1 kW", "1.05 kW", "12.801 kW"]
 expect fuel(12_699) == "12.6 L" and energy(2_000_050) == "2,000 kWh"
 expect [0, 1, 2, 21].map(hours) == ["0 h", "½ h", "1 h", "10½ h"]

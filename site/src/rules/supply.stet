@@ -1,5 +1,5 @@
-// The generator and the battery bank. A changeover switch connects one of them at a time, so their
-// ratings never add up.
+// The generator, the battery bank and its charger. A changeover switch connects one source at a
+// time, so their ratings never add up.
 import json { Json }
 import ./clock { TimeOfDay }
 import ./load { max_watts }
@@ -32,7 +32,8 @@ pub data Generator {
 // `rating` is the inverter's, and `capacity` is what can be used of a full bank.
 pub data Battery { rating: Rating, capacity: WattHours, charge: Percent }
 
-pub data Supply { generator: Generator, battery: Battery }
+// `charger` is the power that it draws from the generator. Boards from before it have none.
+pub data Supply { generator: Generator, battery: Battery, charger: Rating = 0 }
 
 pub Generator is Json
 pub Battery is Json
@@ -106,6 +107,7 @@ pub fn Supply.emptied(self) -> Supply {
   }
 
   Supply {
+    ..self,
     generator: Generator { ..@generator, fuel: 0, idle_burn: max(@generator.idle_burn, 1) },
     battery: Battery { ..@battery, charge: 0 },
   }

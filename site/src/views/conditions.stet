@@ -97,6 +97,9 @@ view Refusals() {
 view Equipment(supply: Supply) {
   <ul>
     <li data-tone="generator"><Icon name={icons.fuel}/>{words.generator(supply.generator)}</li>
-    <li data-tone="battery"><Icon name={icons.battery_medium}/>{words.battery(supply.battery)}</li>
+    <li data-tone="battery">
+      <Icon name={icons.battery_medium}/>
+      "{words.battery(supply.battery)}, {words.charger(supply.charger)}"
+    </li>
   </ul>
 }

@@ -106,9 +106,12 @@ test "each field of the equipment goes where it belongs" {
   tab.type("Quiet until", "06:00")
   tab.type("Battery capacity", "9.6")
   tab.type("Inverter rating", "3.5")
+  tab.type("Charger", "2.4")
   tab.click("Save")
-  expect tab.texts(css(".equipment li"))
-    == ["6.4 kW generator, quiet 22:00 to 06:00", "9.6 kWh battery, 3.5 kW inverter"]
+  expect tab.texts(css(".equipment li")) == [
+    "6.4 kW generator, quiet 22:00 to 06:00",
+    "9.6 kWh battery, 3.5 kW inverter, 2.4 kW charger",
+  ]
   Estate { name, supply, .. } = saved(tab)
   expect (name, supply.generator.idle_burn, supply.generator.load_burn) == ("Ikeja Court", 500, 450)
   expect (supply.generator.fuel, supply.battery.charge) == (35_000, 90)
@@ -122,5 +125,24 @@ test "the equipment's form opens with what was saved, and refuses a negative rat
   tab.type("Inverter rating", "-2")
   tab.click("Save")
   expect tab.has_text(role(:dialog), "Enter from 0 to 1,000 kW.")
+  expect saved(tab) == example_estate()
+}
+
+test "the example has no charger, and its headings are as they were before there could be one" {
+  tab = open_tab("/")
+  expect tab.texts(css(".equipment li"))[1] == "24 kWh battery, 5 kW inverter, no charger"
+  expect tab.texts(css(".lasts"))
+    == ["enough for 51 h", "enough for about 27 h", "enough for about 22½ h"]
+}
+
+test "a charger that's out of range is refused" {
+  tab = open_tab("/")
+  tab.click("Equipment")
+  (entry, doubt) =
+    each(("-1", ""), ("1001", ""), ("1,001", "That could be two numbers. Write 1001 or 1.001. "))
+  tab.type("Charger", entry)
+  tab.click("Save")
+  expect tab.texts(css("div:has(> label [name=charger]) .field-error"))
+    == ["{doubt}Enter from 0 to 1,000 kW."]
   expect saved(tab) == example_estate()
 }

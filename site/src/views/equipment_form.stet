@@ -1,4 +1,4 @@
-// The dialog for the estate's name, its generator and its battery bank.
+// The dialog for the estate's name, its generator, its battery bank and its charger.
 import unicode
 import widgets/dialog
 import ../rules/clock { TimeOfDay }
@@ -27,6 +27,7 @@ data Entry {
   quiet_until: TimeOfDay,
   capacity: KilowattHours,
   inverter: Kilowatts,
+  charger: Kilowatts,
 }
 
 // The fuel and the charge aren't on this form, so they stay as they were.
@@ -45,6 +46,7 @@ fn Entry.supply(self, before: Supply) -> Supply {
       capacity: to_thousandths(@capacity),
       charge: before.battery.charge,
     },
+    charger: to_thousandths(@charger),
   }
 }
 
@@ -62,6 +64,15 @@ pub view EquipmentForm(estate: Estate, on.close) {
       <label>"Estate" <input name="name" value={estate.name} autocomplete="off"/></label>
       <GeneratorFields generator={estate.supply.generator}/>
       <BatteryFields battery={estate.supply.battery}/>
+      <NumberField
+        label="Charger"
+        unit="kW"
+        name="charger"
+        takes={takes_kilowatts}
+        value={from_thousandths(estate.supply.charger)}
+      >
+        "What it draws from the generator, or 0 if there's none."
+      </NumberField>
       <footer>
         <button type="button" on.click={on.close()}>"Cancel"</button>
         <button class="primary">"Save"</button>

@@ -21,9 +21,11 @@ pub view TimeOptions() {
 }
 
 // Stet reads a number as the person's language writes it, but refuses one in words such as "This
-// isn't valid." or "Enter a number.". Those give way to what the field takes. Any others say more.
+// isn't valid." or "Enter a number.". Those give way to what the field takes. Any others say more,
+// so they're kept before it.
 pub fn refusal(problem: Str, takes: Str) -> Text {
-  if problem.starts_with("This is") or problem.starts_with("Enter a") { takes } else { problem }
+  is_vague = problem.starts_with("This is") or problem.starts_with("Enter a")
+  if is_vague { takes } else { "{problem} {takes}" }
 }
 
 // A form's field for a number, with its unit beside it. `children` is a hint.

@@ -32,6 +32,7 @@ const number_fields = [
   Field { opener: "Equipment", label: "Fuel for the load", low: "0.001", high: "100" },
   Field { opener: "Equipment", label: "Battery capacity", low: "0", high: "100,000" },
   Field { opener: "Equipment", label: "Inverter rating", low: "0", high: "1,000" },
+  Field { opener: "Equipment", label: "Charger", low: "0", high: "1,000" },
 ]
 
 fn Field.open(self) -> BrowserTab {

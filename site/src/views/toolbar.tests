@@ -107,3 +107,47 @@ test "a board from before is carried on, and is saved where a power cut can't un
   tab.reload()
   expect (names_in(tab, "essential"), names_in(tab, "important")) == (["Load 2"], ["Load 1"])
 }
+
+test "a charger is still there after a reload, and after saving to a file and opening it" {
+  tab = open_estate(small)
+  tab.click("Equipment")
+  tab.type("Charger", "4")
+  tab.click("Save")
+  tab.reload()
+  expect tab.has_text(css(".equipment"), ", 4 kW charger")
+  choose(tab, "Save to a file")
+  choose(tab, "Show the example")
+  tab.click("Replace")
+  expect tab.has_text(css(".equipment"), "no charger")
+  open_text(tab, tab.downloads()[0].text())
+  tab.click("Replace")
+  tab.click("Equipment")
+  expect tab.value("Charger") == "4"
+}
+
+// The page saved this before it knew of chargers.
+const old_file = `{"name":"Old Court","supply":{"generator":{"rating":8000,"fuel":100000,`
+  + `"idle_burn":900,"load_burn":250,"quiet_from":46,"quiet_until":10},`
+  + `"battery":{"rating":3000,"capacity":10000,"charge":0}},"outage":{"start":44,"length":24},`
+  + `"loads":[{"id":1,"name":"Flats","kind":"homes","priority":"important","watts":900,`
+  + `"surge":900,"daily_slots":48,"timing":{"from":0}}]}`
+
+test "a file from before the charger opens with none, and the steps that it had" {
+  tab = open_tab("/")
+  open_text(tab, old_file)
+  tab.click("Replace")
+  expect tab.has_text(css(".equipment"), "no charger")
+  expect tab.texts(css(".sheet :is(h3, .stop, .changeover, .what)")) == [
+    "22:00",
+    "Switch every load off.",
+    "Start the generator, and change over to it.",
+    "Switch on Flats",
+    "23:00",
+    "Switch every load off.",
+    "Stop the generator.",
+    "05:00 on day 2",
+    "Start the generator, and change over to it.",
+    "Switch on Flats",
+    "10:00 on day 2",
+  ]
+}
