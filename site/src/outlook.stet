@@ -16,8 +16,9 @@ pub live prognosis = prognosis_for(@plan, state.estate.column(:essential))
 pub live switchings = switchings_for(@plan.schedule)
 pub live switching_list = steps.switching_list(@plan.schedule)
 pub live load_names = words.load_names(state.estate)
-pub live fuel_levels = levels(@plan, :generator)
-pub live charge_levels = levels(@plan, :battery)
+live both_levels = levels(@plan)
+pub live fuel_levels = @both_levels.map(moment => moment.fuel)
+pub live charge_levels = @both_levels.map(moment => moment.charge)
 
 // A track for each load, in the board's order.
 pub live tracks =

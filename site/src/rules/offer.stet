@@ -93,7 +93,7 @@ pub fn usual_source(schedule: Schedule, tick: Tick) -> Source {
   require tick.at < schedule.slots.size
 
   slot = schedule.slots[tick.at]
-  if not slot.running.is_empty() { return slot.source }
+  if slot.live_source() is some(source) { return source }
   if tick.is_quiet { :battery } else { :generator }
 }
 

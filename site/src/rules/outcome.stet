@@ -133,7 +133,7 @@ fn is_worth_waiting(load: Load, offer: Offer, schedule: Schedule, at: Size) -> B
 
   Source.all.any(source => {
     load.surge <= schedule.supply.rating(source)
-      and schedule.supply.cost(source, load.watts) <= schedule.spare(source)
+      and schedule.supply.cost(source, load.watts) <= schedule.spare(at, source)
       and not (source == offer.source and offer.lack(load, source, schedule, at) is :energy)
   })
 }

@@ -151,7 +151,7 @@ fn find_fuel(edit schedule: Schedule, at: Size, queue: [Demand]) {
   claim schedule.slots[at] == (old schedule).slots[at]
 
   wanted = schedule.supply.cost(:generator, queue.sum(demand => demand.load.watts))
-  if schedule.spare(:generator) >= wanted { return }
+  if schedule.spare_fuel >= wanted { return }
   schedule.free_fuel(at + 1, schedule.slots.size, wanted)
 
   in_order = queue.map(demand => demand.load).sorted_by(load => -load.kick())

@@ -1,27 +1,40 @@
 // What runs in each slot of an outage. The claims on `Schedule` hold for every one that can be
 // made, so however the planner chooses, it can't overload a source or spend energy twice.
+import ./bank { Bank }
 import ./load { Load, Priority, has_no_repeats, total_watts }
 import ./starting { can_start, starts_safely }
-import ./supply { Source, Supply, energy_for }
+import ./supply { Rating, Source, Supply, energy_for }
 
-// `running` is in the order that the loads would be started if they were all off.
-pub data Slot { source: Source = :generator, running: List<Load> = [] }
+// `running` is in the order that the loads would be started if they were all off. If the charger is
+// on, `charging` is the column that it's on for.
+pub data Slot { source: Source = :generator, running: List<Load> = [], charging: Priority? = none }
+
+pub fn Slot.charger_watts(self, supply: Supply) -> Rating {
+  if @charging is none { 0 } else { supply.charger }
+}
 
 pub spec fn drawn_by(slot: Slot, supply: Supply, source: Source) -> Int {
-  watts = slot.running.sum(load => load.watts)
+  charger = if slot.charging is none { 0 } else { supply.charger }
+  watts = slot.running.sum(load => load.watts) + charger
   if source == slot.source { energy_for(supply, source, watts) } else { 0 }
+}
+
+// Half an hour of the charger stores 90% of what it draws, rounded down.
+pub spec fn stored_by(slot: Slot, supply: Supply) -> Int {
+  if slot.charging is none { 0 } else { supply.charger * 9 / 20 }
 }
 
 // What this slot takes from a source.
 pub fn Slot.cost(self, supply: Supply, source: Source) -> Int {
   claim result == drawn_by(self, supply, source)
 
-  if source == @source { supply.cost(source, total_watts(@running)) } else { 0 }
+  if source != @source { return 0 }
+  supply.cost(source, total_watts(@running) + @charger_watts(supply))
 }
 
 // The source that's connected, which is neither if nothing runs.
 pub fn Slot.live_source(self) -> Source? {
-  if @running.is_empty() { none } else { @source }
+  if @running.is_empty() and @charging is none { none } else { @source }
 }
 
 pub fn Slot.has(self, id: Int) -> Bool { @running.any(load => load.id == id) }
@@ -30,34 +43,53 @@ pub fn Slot.column(self, priority: Priority) -> List<Load> {
   @running.filter(load => load.priority == priority)
 }
 
+// Whether a slot's loads start safely, and then the charger, which only the generator can carry.
+pub spec fn is_safe(slot: Slot, supply: Supply) -> Bool {
+  starts_safely(0, slot.running, supply.rating(slot.source))
+    and has_no_repeats(slot.running)
+    and (every load in slot.running { load.priority is not :off })
+    and if slot.charging is not none {
+      slot.source is :generator
+        and supply.charger > 0
+        and slot.running.sum(load => load.watts) + supply.charger <= supply.generator.rating
+    }
+}
+
 // What these slots take from a source.
 pub spec fn energy_used(slots: [Slot], supply: Supply, source: Source) -> Int {
   slots.sum(slot => drawn_by(slot, supply, source))
 }
 
-// The spare energy is what no slot has been promised, whether early or late in the outage.
+// The spare fuel is what no slot has been promised, whether early or late in the outage. `watts` is
+// what each slot's loads draw.
 pub type Schedule {
   pub readonly supply: Supply,
   pub readonly slots: List<Slot>,
-  spare_fuel: Int,
-  spare_charge: Int,
+  pub readonly watts: List<Rating>,
+  pub readonly spare_fuel: Int,
+  pub readonly bank: Bank,
 }
-  claim every slot in @slots { starts_safely(0, slot.running, @supply.rating(slot.source)) }
-  claim every slot in @slots { has_no_repeats(slot.running) }
-  claim @spare_fuel >= 0 and @spare_charge >= 0
+  claim every slot in @slots { is_safe(slot, @supply) }
+  claim @watts.size == @slots.size and @bank.flows.size == @slots.size
+  claim every at, slot in @slots { @watts[at] == slot.running.sum(load => load.watts) }
+  claim @spare_fuel >= 0
   claim energy_used(@slots, @supply, :generator) + @spare_fuel == @supply.stock(:generator)
-  claim energy_used(@slots, @supply, :battery) + @spare_charge == @supply.stock(:battery)
+  claim @bank.capacity == @supply.battery.capacity and @bank.levels[0] == @supply.stock(:battery)
+  claim every at, slot in @slots {
+    @bank.flows[at] == stored_by(slot, @supply) - drawn_by(slot, @supply, :battery)
+  }
 
 // A schedule in which nothing runs yet.
 pub fn Schedule.new(supply: Supply, length: Size) -> Schedule {
   claim result.supply == supply and result.slots.size == length
-  claim every slot in result.slots { slot.running.is_empty() }
+  claim every slot in result.slots { slot.running.is_empty() and slot.charging is none }
 
   Schedule {
     supply,
     slots: List.filled(length, Slot {}),
+    watts: List.filled(length, 0),
     spare_fuel: supply.stock(:generator),
-    spare_charge: supply.stock(:battery),
+    bank: Bank(supply.battery.capacity, supply.stock(:battery), length),
   }
 }
 
@@ -69,30 +101,51 @@ pub fn Schedule.with_quiet_hours_of(self, supply: Supply) -> Schedule {
   Schedule { ..self, supply }
 }
 
-pub fn Schedule.spare(self, source: Source) -> Int {
+// The most that a slot could take from a source in all, from energy that no other slot has.
+pub fn Schedule.available(self, at: Size, source: Source) -> Int {
+  require at < @slots.size
+
   match source {
-    :generator => @spare_fuel
-    :battery => @spare_charge
+    :generator => @spare_fuel + @slots[at].cost(@supply, :generator)
+    :battery => @bank.available(at)
   }
 }
 
-// Whether a source could start all that's in a slot, and then these loads as well.
+// What a slot could take from a source on top of what it does.
+pub fn Schedule.spare(self, at: Size, source: Source) -> Int {
+  require at < @slots.size
+
+  match source {
+    :generator => @spare_fuel
+    :battery => @bank.available(at) + min(0, @bank.flows[at])
+  }
+}
+
+// Whether a source could start all that's in a slot, then these loads, and then any charger.
 pub fn Schedule.has_room(self, at: Size, source: Source, added: [Load]) -> Bool {
   require at < @slots.size
-  claim result == starts_safely(0, @slots[at].running + added, @supply.rating(source))
+  spec loads = @slots[at].running + added
+  claim result
+    == (starts_safely(0, loads, @supply.rating(source))
+      and (@slots[at].charging is none
+        or (source is :generator
+          and loads.sum(load => load.watts) + @supply.charger <= @supply.generator.rating)))
 
-  rating = @supply.rating(source)
-  running = @slots[at].running
-  can_start(0, running, rating) and can_start(total_watts(running), added, rating)
+  (slot, rating) = (@slots[at], @supply.rating(source))
+  if slot.charging is not none {
+    if source is :battery { return false }
+    if Int(@watts[at]) + total_watts(added) + @supply.charger > rating { return false }
+  }
+
+  can_start(0, slot.running, rating) and can_start(@watts[at], added, rating)
 }
 
 // Whether a source could carry a slot with these loads added, from energy that no other slot has.
 pub fn Schedule.has_energy(self, at: Size, source: Source, added: [Load]) -> Bool {
   require at < @slots.size
 
-  slot = @slots[at]
-  cost = @supply.cost(source, total_watts(slot.running) + total_watts(added))
-  cost <= @spare(source) + slot.cost(@supply, source)
+  watts = @watts[at] + total_watts(added) + @slots[at].charger_watts(@supply)
+  @supply.cost(source, watts) <= @available(at, source)
 }
 
 pub fn Schedule.can_carry(self, at: Size, source: Source, added: [Load]) -> Bool {
@@ -101,21 +154,65 @@ pub fn Schedule.can_carry(self, at: Size, source: Source, added: [Load]) -> Bool
   @has_room(at, source, added) and @has_energy(at, source, added)
 }
 
-// Adds loads to a slot, and puts it on this source. Nothing that's been scheduled is ever taken
+// Adds loads to a slot, and puts it on this source. No load that's been scheduled is ever taken
 // out, which is what reserves energy for the columns that are planned first.
 pub fn Schedule.add(edit self, at: Size, source: Source, added: [Load]) {
   proved require at < @slots.size
   proved require @has_room(at, source, added) and @has_energy(at, source, added)
   proved require has_no_repeats(@slots[at].running + added)
+  proved require every load in added { load.priority is not :off }
   claim @supply == old @supply and @slots.size == old @slots.size
   claim @slots[at].source == source and @slots[at].running == old @slots[at].running + added
+  claim @slots[at].charging == old @slots[at].charging
   claim every other in 0..@slots.size { other == at or @slots[other] == old @slots[other] }
+  claim @bank.available(at) == old @bank.available(at)
 
-  before = @slots[at]
-  after = Slot { source, running: before.running + added }
-  @spare_fuel += before.cost(@supply, :generator) - after.cost(@supply, :generator)
-  @spare_charge += before.cost(@supply, :battery) - after.cost(@supply, :battery)
-  @slots[at] = after
+  @put(at, Slot { source, running: @slots[at].running + added, charging: @slots[at].charging })
+}
+
+// The fuel that it would take to switch the charger on in a slot, and put that on the generator.
+// It's none if the charger is on already, or the generator has no room for it.
+pub fn Schedule.fuel_to_charge(self, at: Size) -> Int? {
+  require at < @slots.size
+
+  (slot, watts) = (@slots[at], Int(@watts[at]) + @supply.charger)
+  if slot.charging is not none or @supply.charger == 0 { return none }
+  if watts > @supply.generator.rating { return none }
+  already = if slot.source is :generator { @supply.cost(:generator, @watts[at]) } else { 0 }
+  @supply.cost(:generator, watts) - already
+}
+
+// Switches the charger on in a slot for a column, if there's the room and the fuel.
+pub fn Schedule.charge(edit self, at: Size, priority: Priority) -> Bool {
+  require at < @slots.size
+  claim @supply == old @supply and @slots.size == old @slots.size
+  claim every other in 0..@slots.size { other == at or @slots[other] == old @slots[other] }
+  claim @slots[at].running == old @slots[at].running
+  claim if result {
+    old @slots[at].charging is none and @slots[at].charging == priority
+  } else {
+    @slots[at] == old @slots[at]
+  }
+
+  fuel = @fuel_to_charge(at) else return false
+  if fuel > @spare_fuel or not @has_room(at, :generator, []) { return false }
+  @put(at, Slot { source: :generator, running: @slots[at].running, charging: priority })
+  true
+}
+
+fn Schedule.put(edit self, at: Size, take slot: Slot) {
+  proved require at < @slots.size and is_safe(slot, @supply)
+  proved require drawn_by(slot, @supply, :generator) <= @available(at, :generator)
+  proved require drawn_by(slot, @supply, :battery) - stored_by(slot, @supply) <= @bank.available(at)
+  claim @supply == old @supply and @slots.size == old @slots.size and @slots[at] == slot
+  claim every other in 0..@slots.size { other == at or @slots[other] == old @slots[other] }
+  claim @bank.available(at) == old @bank.available(at)
+
+  stored = if slot.charging is none { 0 } else { @supply.stored_per_slot() }
+  @bank.set_flow(at, stored - slot.cost(@supply, :battery))
+  @spare_fuel += @slots[at].cost(@supply, :generator) - slot.cost(@supply, :generator)
+  @watts[at] = total_watts(slot.running)
+  @slots[at] = slot
 }
 
 // Moves slots in this range to the battery until this much fuel is spare, or the battery can take
@@ -124,7 +221,10 @@ pub fn Schedule.add(edit self, at: Size, source: Source, added: [Load]) {
 pub fn Schedule.free_fuel(edit self, from: Size, until: Size, wanted: Int) {
   require until <= @slots.size
   claim @supply == old @supply and @slots.size == old @slots.size
-  claim every at, slot in old @slots { @slots[at].running == slot.running }
+  claim every at, slot in old @slots {
+    @slots[at].running == slot.running and @slots[at].charging == slot.charging
+  }
+
   claim every at, slot in old @slots { from <= at < until or @slots[at] == slot }
 
   for at in reverse from..until {

@@ -5,6 +5,7 @@ import ./clock { TimeOfDay }
 import ./load { max_watts }
 
 pub const inverter_efficiency_percent = 90
+pub const charger_efficiency_percent = 90
 
 pub table Source | label: Str {
   generator      | "Generator"
@@ -86,6 +87,13 @@ pub fn Supply.cost(self, source: Source, watts: Int) -> Int {
   }
 }
 
+// The watt-hours that half an hour's charging stores, if there's room for them.
+pub fn Supply.stored_per_slot(self) -> Int {
+  claim result == @charger * 9 / 20
+
+  @charger * charger_efficiency_percent / (100 * clock.slots_per_hour)
+}
+
 pub fn Generator.is_quiet_at(self, time: TimeOfDay) -> Bool {
   length = (@quiet_until - @quiet_from).floor_mod(clock.slots_per_day)
   @rating > 0 and clock.is_within(time, @quiet_from, length)
@@ -97,6 +105,8 @@ pub fn Supply.without_quiet_hours(self) -> Supply {
 
   Supply { ..self, generator: Generator { ..@generator, quiet_from: 0, quiet_until: 0 } }
 }
+
+pub fn Supply.without_charger(self) -> Supply { Supply { ..self, charger: 0 } }
 
 // The same equipment, with a dry tank and a flat battery. A generator that's said to burn nothing
 // would run on that, so it's made to burn a drop.

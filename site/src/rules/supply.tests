@@ -31,3 +31,8 @@ test "quiet hours run past midnight, and end on time" {
 test "there are no quiet hours if they end when they begin" (time: TimeOfDay) {
   expect not Generator { ..supply.generator, quiet_until: 46 }.is_quiet_at(time)
 }
+
+test "the charger stores nine tenths of what it draws, rounded down" {
+  expect Supply { ..supply, charger: 4000 }.stored_per_slot() == 1800
+  expect Supply { ..supply, charger: 11 }.stored_per_slot() == 4
+}
