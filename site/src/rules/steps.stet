@@ -4,7 +4,7 @@ part proofs/steps
 import ./load { Load }
 import ./schedule { Schedule, Slot }
 import ./supply { Source, Supply }
-import ./switching { Switching, switchings_for }
+import ./switching { Switching, as_switched, is_charger, switchings_for }
 
 // `running` is the power that's drawn just before a start. `restarted` has the loads that will be
 // switched on next, which may include some that have just been switched off.
@@ -62,7 +62,7 @@ pub spec fn followed_until(list: [Entry], at: Int, supply: Supply) -> Switchboar
 // An entry for each slot in which there's something to do.
 pub fn switching_list(schedule: Schedule) -> List<Entry> {
   claim every at, slot in schedule.slots {
-    followed_until(result, at, schedule.supply).has_reached(slot)
+    followed_until(result, at, schedule.supply).has_reached(as_switched(slot, schedule.supply))
   }
 
   claim every entry in result { entry.at < schedule.slots.size }
@@ -77,21 +77,15 @@ pub fn switching_list(schedule: Schedule) -> List<Entry> {
     invariant every index in 1..list.size { list[index - 1].at < list[index].at }
     invariant if at == 0 { list.is_empty() } else { list.first()?.steps.first() == :all_off }
     invariant every done in 0..at {
-      followed_until(list, done, schedule.supply).has_reached(schedule.slots[done])
+      followed_until(list, done, schedule.supply).has_reached(as_switched(schedule.slots[done], schedule.supply))
     }
 
     spec earlier = list
-    spec before = if at == 0 { Slot {} } else { schedule.slots[at - 1] }
+    spec before = if at == 0 { Slot {} } else { as_switched(schedule.slots[at - 1], schedule.supply) }
+    spec after = as_switched(schedule.slots[at], schedule.supply)
     spec board = followed_until(list, at - 1, schedule.supply)
     steps = steps_of(switching)
-    proof switching_is_followed(
-      board,
-      switching,
-      steps,
-      before,
-      schedule.slots[at],
-      schedule.supply,
-    )
+    proof switching_is_followed(board, switching, steps, before, after, schedule.supply)
     proof entry_is_followed(earlier, Entry { at, steps }, schedule.supply)
     if not steps.is_empty() { list.push(Entry { at, steps }) }
   }
@@ -105,6 +99,8 @@ fn steps_of(switching: Switching) -> List<Step> {
   Switching { at, from, to, rating, stops, starts, .. } = switching
   var steps = List<Step>()
   if at == 0 or (from != to and not stops.is_empty()) {
+    // Nobody should have to guess that the charger is a load too.
+    if stops.any(is_charger) { steps.push(:switch_off(stops.filter(is_charger), [])) }
     steps.push(:all_off)
   } else if not stops.is_empty() {
     steps.push(:switch_off(stops, starts))

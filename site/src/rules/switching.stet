@@ -1,8 +1,35 @@
 // Turns a schedule into what the caretaker does at the switchboard.
-import ./load { Load, has_no_repeats, total_watts }
-import ./schedule { Schedule, Slot }
+import ./load { Load, Watts, has_no_repeats, total_watts }
+import ./schedule { Schedule, Slot, is_safe }
 import ./starting { can_start, starts_safely }
-import ./supply { Source }
+import ./supply { Source, Supply }
+
+// At the switchboard the charger is a load with no surge. It's in no column, so it's marked as Off,
+// which no planned load is.
+pub fn charger(watts: Watts) -> Load {
+  Load {
+    id: 0,
+    name: "the charger",
+    kind: :other,
+    priority: :off,
+    watts,
+    surge: watts,
+    daily_slots: 1,
+    timing: :can_wait,
+  }
+}
+
+pub fn is_charger(load: Load) -> Bool { load.priority is :off }
+
+// A slot with any charger as its last load, so that it starts last and is the first to be paused.
+pub fn as_switched(slot: Slot, supply: Supply) -> Slot {
+  claim if is_safe(slot, supply) {
+    starts_safely(0, result.running, supply.rating(slot.source)) and has_no_repeats(result.running)
+  }
+
+  if slot.charging is none or supply.charger == 0 { return Slot { ..slot, charging: none } }
+  Slot { source: slot.source, running: slot.running + [charger(supply.charger)] }
+}
 
 // What's done as one slot begins: `stops` are switched off, the source is changed if it has to be,
 // and then `starts` are switched on in order. `kept` run on throughout.
@@ -33,15 +60,17 @@ pub fn switchings_for(schedule: Schedule) -> List<Switching> {
   // The first rule of the board, for the list that the caretaker follows.
   claim result.size == schedule.slots.size
   claim every at, slot in schedule.slots {
-    before = if at == 0 { Slot {} } else { schedule.slots[at - 1] }
+    before = if at == 0 { Slot {} } else { as_switched(schedule.slots[at - 1], schedule.supply) }
+    after = as_switched(slot, schedule.supply)
     result[at].at == at
-      and leads_safely(result[at], before, slot, schedule.supply.rating(slot.source))
+      and leads_safely(result[at], before, after, schedule.supply.rating(slot.source))
   }
 
   var list = List<Switching>()
   for at, slot in schedule.slots {
-    before = if at == 0 { Slot {} } else { schedule.slots[at - 1] }
-    list.push(between(before, slot, at, schedule.supply.rating(slot.source)))
+    before = if at == 0 { Slot {} } else { as_switched(schedule.slots[at - 1], schedule.supply) }
+    after = as_switched(slot, schedule.supply)
+    list.push(between(before, after, at, schedule.supply.rating(slot.source)))
   }
 
   list

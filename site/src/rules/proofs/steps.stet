@@ -9,7 +9,11 @@ import ../switching { leads_safely }
 spec fn opening(switching: Switching) -> [Step] {
   Switching { at, from, to, stops, starts, .. } = switching
   stopping: [Step] = if at == 0 or (from != to and not stops.is_empty()) {
-    [Step.all_off]
+    if stops.any(is_charger) {
+      [Step.switch_off(stops.filter(is_charger), []), Step.all_off]
+    } else {
+      [Step.all_off]
+    }
   } else if stops.is_empty() {
     []
   } else {
