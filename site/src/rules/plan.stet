@@ -1,12 +1,15 @@
 // Plays out the chosen outage. Each column is planned for the whole of it before the next column
 // gets anything, so the essentials have their last hour's energy before a fan has its first.
+import ./charging { charge_ahead }
 import ./clock { TimeOfDay }
 import ./estate { Estate, Outage, ids_are_distinct }
 import ./load { Load, Priority, has_distinct_ids }
+import ./noise { noisy_slots }
 import ./rota { Miss, Reason, Rota, is_ready_for, is_real, only_adds }
 import ./schedule { Schedule }
 import ./story { Story, is_on_track, quiet_hours_only_excuse, stays_on_track, story_of }
 import ./supply { Supply }
+import ./tactic { Tactic }
 import ./turns { Tick }
 
 pub data Plan { outage: Outage, schedule: Schedule, misses: List<Miss> }
@@ -105,9 +108,22 @@ spec fn Plan.is_for(self, supply: Supply, outage: Outage, essentials: [Load]) ->
     and @story().is_true(essentials, outage.length)
 }
 
+// The charger is only used if that does better than the plan with none.
+fn plan_essentials(supply: Supply, outage: Outage, essentials: [Load]) -> Plan {
+  proved require has_distinct_ids(essentials)
+  proved require every load in essentials { load.priority is :essential }
+  claim result.is_for(supply, outage, essentials)
+
+  bare = quiet_or_loud(supply.without_charger(), outage, essentials)
+  plain = Plan { ..bare, schedule: bare.schedule.with_charger_of(supply) }
+  if supply.charger == 0 or plain.is_untroubled() { return plain }
+  charged = quiet_or_loud(supply, outage, essentials)
+  if charged.standing() > plain.standing() { charged } else { plain }
+}
+
 // Keeping quiet can take the hours or the charge that an essential needs later. So if one goes
 // short, the outage is planned again without quiet hours, and that plan is taken if it does better.
-fn plan_essentials(supply: Supply, outage: Outage, essentials: [Load]) -> Plan {
+fn quiet_or_loud(supply: Supply, outage: Outage, essentials: [Load]) -> Plan {
   proved require has_distinct_ids(essentials)
   proved require every load in essentials { load.priority is :essential }
   claim result.is_for(supply, outage, essentials)
@@ -130,13 +146,20 @@ fn Plan.merit(self) -> (Int, Int) {
   (lasts, -@essential_misses().count(miss => miss.reason is :no_room))
 }
 
+// After merit comes running the generator for less of the quiet hours.
+fn Plan.standing(self) -> ((Int, Int), Int) { (@merit(), -noisy_slots(self).size) }
+
+// Whether nothing is short, and the quiet hours are kept.
+fn Plan.is_untroubled(self) -> Bool { @misses.is_empty() and noisy_slots(self).is_empty() }
+
 fn draft_essentials(supply: Supply, outage: Outage, essentials: [Load]) -> Plan {
   proved require has_distinct_ids(essentials)
   proved require every load in essentials { load.priority is :essential }
   claim result.is_for(supply, outage, essentials)
 
   var schedule = Schedule(supply, outage.length)
-  misses = plan_column(edit schedule, essentials, :essential, outage.start)
+  tactic = Tactic(:essential, supply.generator, outage)
+  misses = plan_column(edit schedule, essentials, :essential, outage.start, tactic)
   Plan { outage, schedule, misses }
 }
 
@@ -156,8 +179,8 @@ fn plan_lower_columns(edit schedule: Schedule, estate: Estate) -> List<Miss> {
     is_real(miss, estate.loads, schedule) and miss.load.priority is :important | :comfort
   }
 
-  important = plan_column(edit schedule, estate.loads, :important, estate.outage.start)
-  comfort = plan_column(edit schedule, estate.loads, :comfort, estate.outage.start)
+  important = plan_column(edit schedule, estate.loads, :important, estate.outage.start, none)
+  comfort = plan_column(edit schedule, estate.loads, :comfort, estate.outage.start, none)
   important + comfort
 }
 
@@ -166,6 +189,7 @@ fn plan_column(
   loads: [Load],
   priority: Priority,
   start: TimeOfDay,
+  charging: Tactic?,
 ) -> List<Miss> {
   proved require has_distinct_ids(loads)
   proved require every slot in schedule.slots { is_ready_for(slot, priority) }
@@ -194,9 +218,10 @@ fn plan_column(
     invariant every miss in rota.misses { miss.at < at and is_real(miss, rota.loads(), schedule) }
     invariant if priority is :essential { is_on_track(rota, schedule, start, at) }
 
+    tick = Tick(at, start, schedule.supply.generator)
+    if charging is some(tactic) { charge_ahead(edit schedule, tactic, tick, rota.demands) }
     spec earlier_rota = rota
     spec earlier_schedule = schedule
-    tick = Tick(at, start, schedule.supply.generator)
     rota.step(edit schedule, tick)
     prove if priority is :essential { is_on_track(rota, schedule, start, at + 1) } by {
       stays_on_track(earlier_rota, earlier_schedule, rota, schedule, tick, start)

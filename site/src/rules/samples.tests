@@ -116,3 +116,12 @@ pub fn Sample.estate(self) -> Estate {
     loads,
   }
 }
+
+// The ticket's equipment. The 10 kWh battery is flat, and half an hour's charging stores 1.8 kWh.
+pub fn a_charging_supply(litres: Int = 100, has_quiet_hours: Bool = true) -> Supply {
+  Supply {
+    ..a_diesel(8000, litres, has_quiet_hours: has_quiet_hours),
+    battery: Battery { rating: 3000, capacity: 10_000, charge: 0 },
+    charger: 4000,
+  }
+}

@@ -101,6 +101,14 @@ pub fn Schedule.with_quiet_hours_of(self, supply: Supply) -> Schedule {
   Schedule { ..self, supply }
 }
 
+// Gives the charger back to a schedule that was made without it.
+pub fn Schedule.with_charger_of(self, supply: Supply) -> Schedule {
+  proved require @supply == supply.without_charger()
+  claim result.supply == supply and result.slots == @slots
+
+  Schedule { ..self, supply }
+}
+
 // The most that a slot could take from a source in all, from energy that no other slot has.
 pub fn Schedule.available(self, at: Size, source: Source) -> Int {
   require at < @slots.size

@@ -1,0 +1,108 @@
+// Charges the battery for a slot that's about to be planned. Charging is only ever added because
+// some slot lacks it, and goes where the column's own loads have left room.
+import ./chances { Want, survey }
+import ./load { Load, Priority, total_watts }
+import ./offer { usual_source }
+import ./schedule { Schedule }
+import ./starting { can_start, with_load }
+import ./supply { Source }
+import ./tactic { Tactic }
+import ./turns { Demand, Tick }
+
+// What a source would carry of a queue. `watts` includes the columns to the left, and `meets` is as
+// in a bid.
+data Hope { watts: Int, is_empty: Bool, meets: List<Bool> }
+
+// Whether a schedule has the same loads as before, and any charging that it has gained is for this
+// column. The essentials only gain it in the slots that they've planned.
+pub spec fn only_charges(
+  before: Schedule,
+  after: Schedule,
+  priority: Priority,
+  planned: Int,
+) -> Bool {
+  after.supply == before.supply
+    and after.slots.size == before.slots.size
+    and every at in 0..before.slots.size {
+      (earlier, later) = (before.slots[at], after.slots[at])
+      later.running == earlier.running
+        and (later.charging == earlier.charging
+          or (earlier.charging is none
+            and later.charging == priority
+            and (priority is not :essential or at < planned)))
+    }
+}
+
+// Charges ahead for a column's loads, if the battery should carry them and hasn't the charge.
+pub fn charge_ahead(edit schedule: Schedule, tactic: Tactic, tick: Tick, demands: [Demand]) {
+  require tick.at < schedule.slots.size
+  claim only_charges(old schedule, schedule, tactic.priority, tick.at)
+
+  if schedule.supply.stored_per_slot() == 0 or schedule.slots[tick.at].charging is not none {
+    return
+  }
+
+  want = battery_wanted(schedule, tactic, tick, turns.queue(demands, tick)) else return
+  charge_for(edit schedule, tactic, want)
+}
+
+// What the battery should carry, if it would serve the queue better than the generator, or as well
+// in quiet hours.
+fn battery_wanted(schedule: Schedule, tactic: Tactic, tick: Tick, queue: [Demand]) -> Want? {
+  is_resting = tick.is_quiet and usual_source(schedule, tick) is :battery
+  may_run = tactic.priority is :essential or not is_resting
+  fuel = if may_run { schedule.available(tick.at, :generator) } else { -1 }
+  rival = hope_from(:generator, fuel, schedule, tick, queue)
+  if not is_resting and not rival.meets.has(false) { return none }
+
+  // If there's no charging enough for all that the inverter could start, there may be for some.
+  var charge: Int = schedule.bank.capacity
+  for _ in 0..2 {
+    hope = hope_from(:battery, charge, schedule, tick, queue)
+    is_vital = hope.meets > rival.meets
+    if hope.is_empty or not (is_vital or (is_resting and hope.meets == rival.meets)) { return none }
+    want = Want { at: tick.at, watts: hope.watts, is_vital }
+    draw = schedule.supply.cost(:battery, hope.watts)
+    if draw <= schedule.bank.available(tick.at) { return want }
+    charge = survey(schedule, tactic, want).most
+    if draw <= charge { return want }
+  }
+
+  none
+}
+
+// Goes down the queue as a bid would, if the source had this much energy for the slot.
+fn hope_from(source: Source, energy: Int, schedule: Schedule, tick: Tick, queue: [Demand]) -> Hope {
+  (base, rating) = (schedule.watts[tick.at], schedule.supply.rating(source))
+  can_restart = can_start(0, schedule.slots[tick.at].running, rating)
+  var order = List<Load>(), watts: Int = base, meets = List<Bool>()
+  for demand in queue {
+    more = watts + demand.load.watts
+    var fits = can_restart and more <= rating and schedule.supply.cost(source, more) <= energy
+    if fits {
+      longer = with_load(order, demand.load)
+      fits = can_start(base, longer, rating)
+      if fits { (order, watts) = (longer, more) }
+    }
+
+    meets.push(fits or (tick.is_quiet and demand.has_time_to_wait(tick)))
+  }
+
+  Hope { watts, is_empty: order.is_empty(), meets }
+}
+
+// Takes the best chances one by one, until the battery has enough or the fuel gives out.
+fn charge_for(edit schedule: Schedule, tactic: Tactic, want: Want) {
+  require want.at < schedule.slots.size
+  claim only_charges(old schedule, schedule, tactic.priority, want.at)
+
+  draw = schedule.supply.cost(:battery, want.watts)
+  for _ in 0..schedule.slots.size {
+    invariant only_charges(old schedule, schedule, tactic.priority, want.at)
+
+    if draw <= schedule.bank.available(want.at) { return }
+    found = survey(schedule, tactic, want)
+    at = found.best else return
+    if found.most < draw or not schedule.charge(at, tactic.priority) { return }
+  }
+}
