@@ -1,10 +1,15 @@
 // The slots in which the charger could store what another slot lacks, and which is best. This only
 // proposes. The schedule refuses any charging that there's no room or fuel for.
+import ./clock
 import ./schedule { Schedule }
+import ./supply { Supply }
 import ./tactic { Tactic }
 
-// The battery is to carry this many watts in a slot. If `is_vital`, a load would otherwise be short.
-pub data Want { at: Size, watts: Int, is_vital: Bool }
+// Why the battery is wanted: a load would otherwise be short, it's quiet hours, or it would save fuel.
+pub type Purpose = shortfall | quiet | thrift
+
+// The battery is to carry this many watts in a slot.
+pub data Want { at: Size, watts: Int, purpose: Purpose }
 
 // `most` is all that the slot could draw, if every chance were taken.
 pub data Survey { best: Size?, most: Int }
@@ -14,7 +19,7 @@ type Upset = already_running | longer_run | new_run
 
 // `gain` is the charge that the wanting slot would get. That includes any which this one would no
 // longer draw, and the rest is `stored`.
-data Chance { at: Size, gain: Int, stored: Int, upset: Upset }
+data Chance { at: Size, fuel: Int, gain: Int, stored: Int, upset: Upset }
 
 pub fn survey(schedule: Schedule, tactic: Tactic, want: Want) -> Survey {
   bank = schedule.bank
@@ -56,7 +61,7 @@ fn chance_in(schedule: Schedule, at: Size, room: Int) -> Chance? {
     :new_run
   }
 
-  Chance { at, gain, stored: gain - drawn, upset }
+  Chance { at, fuel, gain, stored: gain - drawn, upset }
 }
 
 fn is_running(schedule: Schedule, at: Int) -> Bool {
@@ -75,17 +80,41 @@ fn Chance.is_wasteful(self, schedule: Schedule) -> Bool {
 
 fn Chance.is_allowed(self, schedule: Schedule, tactic: Tactic, want: Want) -> Bool {
   if @stored <= 0 { return false }
+  if want.purpose is :thrift and not @is_thrifty(schedule, want) { return false }
   if not tactic.is_quiet[@at] { return true }
-  if not want.is_vital and not is_worth_a_changeover(schedule, want.watts) { return false }
+  if want.purpose is :quiet and not is_worth_a_changeover(schedule.supply, want.watts) { return false }
   @upset is :already_running
     or (tactic.priority is :essential
       and not @is_wasteful(schedule)
       and would_be_running(schedule, tactic, @at))
 }
 
+// The charge has to take less fuel than running the generator would. A new run is better started
+// now than earlier, unless the charger wouldn't fit beside these loads.
+fn Chance.is_thrifty(self, schedule: Schedule, want: Want) -> Bool {
+  supply = schedule.supply
+  is_cheaper(supply, want.watts, @fuel, @gain) and match @upset {
+    :already_running => true
+    :longer_run => not @is_wasteful(schedule)
+    :new_run => want.watts + supply.charger > supply.generator.rating
+  }
+}
+
+// Whether these watts would take less fuel through the battery, if this much fuel buys this charge.
+fn is_cheaper(supply: Supply, watts: Int, fuel: Int, charge: Int) -> Bool {
+  fuel * supply.cost(:battery, watts) < supply.cost(:generator, watts) * charge
+}
+
 // It isn't, unless a full battery could carry the loads for an hour.
-fn is_worth_a_changeover(schedule: Schedule, watts: Int) -> Bool {
-  schedule.supply.cost(:battery, watts) * 2 <= schedule.supply.battery.capacity
+fn is_worth_a_changeover(supply: Supply, watts: Int) -> Bool {
+  supply.cost(:battery, watts) * clock.slots_per_hour <= supply.battery.capacity
+}
+
+// Whether loads are light enough that running the generator hard and then stopping it saves fuel.
+pub fn is_light(supply: Supply, watts: Int) -> Bool {
+  fuel = supply.cost(:generator, watts + supply.charger)
+  charge = min(supply.stored_per_slot(), supply.battery.capacity) + supply.cost(:battery, watts)
+  is_worth_a_changeover(supply, watts) and is_cheaper(supply, watts, fuel, charge)
 }
 
 // Whether a quiet slot's essentials would have kept the generator running, but for the charge that

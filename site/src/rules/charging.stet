@@ -1,6 +1,6 @@
 // Charges the battery for a slot that's about to be planned. Charging is only ever added because
 // some slot lacks it, and goes where the column's own loads have left room.
-import ./chances { Want, survey }
+import ./chances { Purpose, Want, is_light, survey }
 import ./load { Load, Priority, total_watts }
 import ./offer { usual_source }
 import ./schedule { Schedule }
@@ -44,31 +44,40 @@ pub fn charge_ahead(edit schedule: Schedule, tactic: Tactic, tick: Tick, demands
 
   want = battery_wanted(schedule, tactic, tick, turns.queue(demands, tick)) else return
   charge_for(edit schedule, tactic, want)
+  if want.purpose is :thrift and has_charge_for(schedule, want) {
+    schedule.try_source(tick.at, :battery)
+  }
 }
 
-// What the battery should carry, if it would serve the queue better than the generator, or as well
-// in quiet hours.
+// What the battery should carry. It has to serve the queue better than the generator would, or else
+// as well, in hours that are quiet or light.
 fn battery_wanted(schedule: Schedule, tactic: Tactic, tick: Tick, queue: [Demand]) -> Want? {
   is_resting = tick.is_quiet and usual_source(schedule, tick) is :battery
+  is_thrifty = tick.at >= tactic.thrift_from and not tick.is_quiet
   may_run = tactic.priority is :essential or not is_resting
   fuel = if may_run { schedule.available(tick.at, :generator) } else { -1 }
   rival = hope_from(:generator, fuel, schedule, tick, queue)
-  if not is_resting and not rival.meets.has(false) { return none }
+  is_spared = is_resting or (is_thrifty and is_light(schedule.supply, rival.watts))
+  if not is_spared and not rival.meets.has(false) { return none }
 
   // If there's no charging enough for all that the inverter could start, there may be for some.
   var charge: Int = schedule.bank.capacity
   for _ in 0..2 {
     hope = hope_from(:battery, charge, schedule, tick, queue)
-    is_vital = hope.meets > rival.meets
-    if hope.is_empty or not (is_vital or (is_resting and hope.meets == rival.meets)) { return none }
-    want = Want { at: tick.at, watts: hope.watts, is_vital }
-    draw = schedule.supply.cost(:battery, hope.watts)
-    if draw <= schedule.bank.available(tick.at) { return want }
+    is_better = hope.meets > rival.meets
+    if hope.is_empty or not (is_better or (is_spared and hope.meets == rival.meets)) { return none }
+    purpose: Purpose = if is_better { :shortfall } else if is_resting { :quiet } else { :thrift }
+    want = Want { at: tick.at, watts: hope.watts, purpose }
+    if has_charge_for(schedule, want) { return want }
     charge = survey(schedule, tactic, want).most
-    if draw <= charge { return want }
+    if schedule.supply.cost(:battery, want.watts) <= charge { return want }
   }
 
   none
+}
+
+fn has_charge_for(schedule: Schedule, want: Want) -> Bool {
+  schedule.supply.cost(:battery, want.watts) <= schedule.bank.available(want.at)
 }
 
 // Goes down the queue as a bid would, if the source had this much energy for the slot.
@@ -100,7 +109,7 @@ fn charge_for(edit schedule: Schedule, tactic: Tactic, want: Want) {
   for _ in 0..schedule.slots.size {
     invariant only_charges(old schedule, schedule, tactic.priority, want.at)
 
-    if draw <= schedule.bank.available(want.at) { return }
+    if has_charge_for(schedule, want) { return }
     found = survey(schedule, tactic, want)
     at = found.best else return
     if found.most < draw or not schedule.charge(at, tactic.priority) { return }

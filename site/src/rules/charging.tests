@@ -1,7 +1,9 @@
 import ./clock { OutageLength, TimeOfDay }
+import ./endurance { endurance }
+import ./estate { Estate }
 import ./levels { levels }
 import ./plan { Plan, plan_for }
-import ./samples { a_charging_supply, a_load, an_estate }
+import ./samples { ChargingSample, a_charging_supply, a_load, an_estate }
 import ./supply { Supply }
 
 // Unless it's told otherwise, the grid fails at 22:00, an hour before quiet hours.
@@ -74,4 +76,51 @@ test "the battery is charged for a motor that only the inverter can start" {
   supply.battery.rating = 9000
   pump = a_load(1, 2000, surge: 9000, daily_slots: 2, timing: :from(0))
   expect sources(planned([pump], 7, supply: supply)) == "--CCBB-"
+}
+
+// Lights of 500 W for a day from noon, with no quiet hours.
+fn lamps(litres: Int) -> Estate {
+  an_estate(
+    [a_load(1, 500)],
+    a_charging_supply(litres: litres, has_quiet_hours: false),
+    48,
+    start: 24,
+  )
+}
+
+test "when fuel is scarce, the generator is run hard and then stopped" {
+  expect plan_for(lamps(10).without_charger()).first_essential_miss(:no_energy)?.at == 19
+  plan = plan_for(lamps(10))
+  expect plan.misses.is_empty() and sources(plan) == "C".repeat(6) + "B".repeat(35) + "CBBBBBB"
+}
+
+test "when it's only a little short, one changeover is enough" {
+  expect sources(plan_for(lamps(24))) == "G".repeat(20) + "CCCC" + "B".repeat(24)
+}
+
+test "with fuel to spare, the charger stays off" {
+  expect sources(plan_for(lamps(100))) == "G".repeat(48)
+}
+
+test "it stays off too if the generator burns nothing idling" {
+  var board = lamps(2)
+  board.supply.generator.idle_burn = 0
+  expect sources(plan_for(board)) == "G".repeat(31) + "-".repeat(17)
+  expect endurance(board, :essential).slots == 31
+}
+
+test "a charger that doesn't fit beside the lights saves fuel while they're off" {
+  var board = lamps(10)
+  (board.loads[0].timing, board.loads[0].daily_slots) = (:from(36), 24)
+  board.supply.generator.rating = 4000
+  expect plan_for(board).misses.is_empty()
+}
+
+test "with a charger too, the essentials' endurance is when the plan has them run out" (
+  sample: ChargingSample,
+) {
+  board = sample.estate()
+  lasts = endurance(board, :essential).slots
+  stop = plan_for(board).first_essential_miss(:no_energy)?.at
+  expect stop == if lasts < board.outage.length { some(lasts) } else { none }
 }

@@ -1,10 +1,12 @@
 // How long the fuel and the battery would last, and what each demotion would add.
+import ./charging { charge_ahead }
 import ./clock { longest_outage }
-import ./estate { Estate, ids_are_distinct }
+import ./estate { Estate, Outage, ids_are_distinct }
 import ./load { Load, Priority, demoted }
 import ./rota { Miss, Rota }
 import ./schedule { Schedule }
 import ./story { Story, is_on_track, order_is_ignored, stays_on_track, story_of }
+import ./tactic { Tactic }
 import ./turns { Tick }
 
 spec fn as_essentials(estate: Estate, through: Priority) -> [Load] {
@@ -40,30 +42,55 @@ spec fn is_shown(estate: Estate, through: Priority, lasts: Endurance) -> Bool {
 // planned as if they were all essential, so for the essentials this is just when the plan has them
 // run out. It looks no further than the longest outage.
 pub fn endurance(estate: Estate, through: Priority) -> Endurance {
+  spec bare = estate.without_charger()
   claim result.slots <= longest_outage
-  claim is_shown(estate, through, result)
-    or (is_only_essentials(estate, through)
-      and is_shown(estate.without_quiet_hours(), through, result))
+  claim is_borne_out(estate, through, result) or is_borne_out(bare, through, result)
+
+  // A charger never shortens a figure.
+  claim if quiet_or_loud(bare, through) returns without { result.merit() >= without.merit() }
 
   // Quiet hours never shorten the essentials' figure, nor are they why it says that not all fit.
-  claim if first_lack(estate.without_quiet_hours(), through) returns without {
-    not is_only_essentials(estate, through)
-      or result.slots > without.slots
-      or (result.slots == without.slots and (without.is_crowded or not result.is_crowded))
+  claim every other in [estate, bare] {
+    if first_lack(other.without_quiet_hours(), through) returns without {
+      not is_only_essentials(estate, through) or result.merit() >= without.merit()
+    }
   }
 
-  // As in the plan, quiet hours give way if that does better, but only for the essentials.
+  plain = quiet_or_loud(estate.without_charger(), through)
+  if estate.supply.charger == 0 or plain.is_ample() { return plain }
+  thrifty = quiet_or_loud(estate, through)
+  if thrifty.merit() > plain.merit() { thrifty } else { plain }
+}
+
+spec fn is_borne_out(estate: Estate, through: Priority, lasts: Endurance) -> Bool {
+  is_shown(estate, through, lasts)
+    or (is_only_essentials(estate, through)
+      and is_shown(estate.without_quiet_hours(), through, lasts))
+}
+
+// Lasting longer comes first, and then leaving nothing out.
+fn Endurance.merit(self) -> (Size, Bool) { (@slots, not @is_crowded) }
+
+fn Endurance.is_ample(self) -> Bool { @slots == longest_outage and not @is_crowded }
+
+// As in the plan, quiet hours give way if that does better, but only for the essentials.
+fn quiet_or_loud(estate: Estate, through: Priority) -> Endurance {
+  claim result.slots <= longest_outage and is_borne_out(estate, through, result)
+  claim if first_lack(estate.without_quiet_hours(), through) returns without {
+    not is_only_essentials(estate, through) or result.merit() >= without.merit()
+  }
+
   quiet = first_lack(estate, through)
-  is_ample = quiet.slots == longest_outage and not quiet.is_crowded
-  if is_ample or not is_only_essentials(estate, through) { return quiet }
+  if quiet.is_ample() or not is_only_essentials(estate, through) { return quiet }
   loud = first_lack(estate.without_quiet_hours(), through)
-  if (loud.slots, not loud.is_crowded) > (quiet.slots, not quiet.is_crowded) { loud } else { quiet }
+  if loud.merit() > quiet.merit() { loud } else { quiet }
 }
 
 fn is_only_essentials(estate: Estate, through: Priority) -> Bool {
   estate.loads.all(load => load.priority is :essential or Int(load.priority) > Int(through))
 }
 
+// With a charger, the plan is thrifty throughout.
 fn first_lack(estate: Estate, through: Priority) -> Endurance {
   claim result.slots <= longest_outage and is_shown(estate, through, result)
 
@@ -75,16 +102,18 @@ fn first_lack(estate: Estate, through: Priority) -> Endurance {
   prove is_permutation(promoted, wanted)
 
   start = estate.outage.start
+  tactic = Tactic(:essential, estate.supply.generator, Outage { start, length: longest_outage }, 0)
   var schedule = Schedule(estate.supply, longest_outage), rota = Rota(promoted, :essential)
   for at in 0..longest_outage {
     invariant schedule.supply == estate.supply and schedule.slots.size == longest_outage
     invariant rota.loads() == promoted and is_on_track(rota, schedule, start, at)
     invariant every miss in rota.misses { miss.reason is not :no_energy }
 
+    tick = Tick(at, start, estate.supply.generator)
+    charge_ahead(edit schedule, tactic, tick, rota.demands)
     spec earlier_rota = rota
     spec earlier_schedule = schedule
     known = rota.misses.size
-    tick = Tick(at, start, estate.supply.generator)
     rota.step(edit schedule, tick)
     proof stays_on_track(earlier_rota, earlier_schedule, rota, schedule, tick, start)
     if rota.misses[known..].any(miss => miss.reason is :no_energy) {

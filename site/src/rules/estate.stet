@@ -30,6 +30,10 @@ pub fn Estate.without_quiet_hours(self) -> Estate {
   Estate { ..self, supply: @supply.without_quiet_hours() }
 }
 
+pub fn Estate.without_charger(self) -> Estate {
+  Estate { ..self, supply: @supply.without_charger() }
+}
+
 pub fn Estate.find(self, id: Int) -> Load? { @loads.first_where(load => load.id == id) }
 
 // Puts a load in a column, just above another load or else at the foot.

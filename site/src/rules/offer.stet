@@ -88,13 +88,14 @@ fn bid_from(source: Source, schedule: Schedule, tick: Tick, queue: [Demand]) -> 
   Bid { offer, meets }
 }
 
-// The source that a slot stays on unless the other would do better.
+// The source that a slot stays on unless the other would do better. An empty one is only on the
+// battery if that has been charged for it.
 pub fn usual_source(schedule: Schedule, tick: Tick) -> Source {
   require tick.at < schedule.slots.size
 
   slot = schedule.slots[tick.at]
   if slot.live_source() is some(source) { return source }
-  if tick.is_quiet { :battery } else { :generator }
+  if tick.is_quiet { :battery } else { slot.source }
 }
 
 // The usual source's offer, unless a changeover is allowed and would do better.

@@ -9,7 +9,7 @@ import ./rota { Miss, Reason, Rota, is_ready_for, is_real, only_adds }
 import ./schedule { Schedule }
 import ./story { Story, is_on_track, quiet_hours_only_excuse, stays_on_track, story_of }
 import ./supply { Supply }
-import ./tactic { Tactic }
+import ./tactic { Tactic, thrift_starts }
 import ./turns { Tick }
 
 pub data Plan { outage: Outage, schedule: Schedule, misses: List<Miss> }
@@ -108,17 +108,30 @@ spec fn Plan.is_for(self, supply: Supply, outage: Outage, essentials: [Load]) ->
     and @story().is_true(essentials, outage.length)
 }
 
-// The charger is only used if that does better than the plan with none.
+// The charger is only used if that does better than the plan with none. How long the essentials
+// last is settled by that plan and by the one that's thrifty throughout, which are what `endurance`
+// plays out. The other drafts only look for a quieter or steadier way to do as well.
 fn plan_essentials(supply: Supply, outage: Outage, essentials: [Load]) -> Plan {
   proved require has_distinct_ids(essentials)
   proved require every load in essentials { load.priority is :essential }
   claim result.is_for(supply, outage, essentials)
 
   bare = quiet_or_loud(supply.without_charger(), outage, essentials)
-  plain = Plan { ..bare, schedule: bare.schedule.with_charger_of(supply) }
-  if supply.charger == 0 or plain.is_untroubled() { return plain }
-  charged = quiet_or_loud(supply, outage, essentials)
-  if charged.standing() > plain.standing() { charged } else { plain }
+  var best = Plan { ..bare, schedule: bare.schedule.with_charger_of(supply) }
+  if supply.charger == 0 or best.is_untroubled() { return best }
+
+  thrifty = quiet_or_loud(supply, outage, essentials)
+  for is_loud in [false, true] {
+    for thrift_from in thrift_starts(outage) {
+      if best.is_untroubled() { return best }
+      tactic = Tactic(:essential, supply.generator, outage, thrift_from)
+      draft = draft_with(tactic, is_loud, supply, outage, essentials)
+      is_as_good = draft.merit() == max(bare.merit(), thrifty.merit())
+      if is_as_good and draft.standing() > best.standing() { best = draft }
+    }
+  }
+
+  if thrifty.standing() > best.standing() { thrifty } else { best }
 }
 
 // Keeping quiet can take the hours or the charge that an essential needs later. So if one goes
@@ -127,17 +140,17 @@ fn quiet_or_loud(supply: Supply, outage: Outage, essentials: [Load]) -> Plan {
   proved require has_distinct_ids(essentials)
   proved require every load in essentials { load.priority is :essential }
   claim result.is_for(supply, outage, essentials)
-  claim result.misses.is_empty()
-    or result.is_no_worse_than(draft_essentials(supply.without_quiet_hours(), outage, essentials))
 
   quiet = draft_essentials(supply, outage, essentials)
   if quiet.misses.is_empty() { return quiet }
   loud = draft_essentials(supply.without_quiet_hours(), outage, essentials)
-  if loud.merit() <= quiet.merit() { return quiet }
-  spec story = loud.story()
-  plan = Plan { ..loud, schedule: loud.schedule.with_quiet_hours_of(supply) }
-  proof quiet_hours_only_excuse(story, plan.story(), essentials, outage.length)
-  plan
+  if loud.merit() <= quiet.merit() { quiet } else { loud.with_quiet_hours_of(supply) }
+}
+
+fn Plan.with_quiet_hours_of(self, supply: Supply) -> Plan {
+  proved require @schedule.supply == supply.without_quiet_hours()
+
+  Plan { ..self, schedule: @schedule.with_quiet_hours_of(supply) }
 }
 
 // Lasting longer comes first, and then being crowded out less often.
@@ -146,8 +159,11 @@ fn Plan.merit(self) -> (Int, Int) {
   (lasts, -@essential_misses().count(miss => miss.reason is :no_room))
 }
 
-// After merit comes running the generator for less of the quiet hours.
-fn Plan.standing(self) -> ((Int, Int), Int) { (@merit(), -noisy_slots(self).size) }
+// After merit comes keeping the quiet hours, and above all not breaking them for the charger alone.
+fn Plan.standing(self) -> ((Int, Int), Int, Int) {
+  noisy = noisy_slots(self)
+  (@merit(), -noisy.count(at => @schedule.slots[at].running.is_empty()), -noisy.size)
+}
 
 // Whether nothing is short, and the quiet hours are kept.
 fn Plan.is_untroubled(self) -> Bool { @misses.is_empty() and noisy_slots(self).is_empty() }
@@ -157,10 +173,26 @@ fn draft_essentials(supply: Supply, outage: Outage, essentials: [Load]) -> Plan 
   proved require every load in essentials { load.priority is :essential }
   claim result.is_for(supply, outage, essentials)
 
-  var schedule = Schedule(supply, outage.length)
-  tactic = Tactic(:essential, supply.generator, outage)
+  draft_with(Tactic(:essential, supply.generator, outage, 0), false, supply, outage, essentials)
+}
+
+// If `is_loud`, the loads are planned as if there were no quiet hours.
+fn draft_with(
+  tactic: Tactic,
+  is_loud: Bool,
+  supply: Supply,
+  outage: Outage,
+  essentials: [Load],
+) -> Plan {
+  proved require has_distinct_ids(essentials) and tactic.priority is :essential
+  proved require every load in essentials { load.priority is :essential }
+  claim result.is_for(supply, outage, essentials)
+
+  var schedule =
+    Schedule(if is_loud { supply.without_quiet_hours() } else { supply }, outage.length)
   misses = plan_column(edit schedule, essentials, :essential, outage.start, tactic)
-  Plan { outage, schedule, misses }
+  plan = Plan { outage, schedule, misses }
+  if is_loud { plan.with_quiet_hours_of(supply) } else { plan }
 }
 
 fn plan_lower_columns(edit schedule: Schedule, estate: Estate) -> List<Miss> {

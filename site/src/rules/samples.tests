@@ -125,3 +125,18 @@ pub fn a_charging_supply(litres: Int = 100, has_quiet_hours: Bool = true) -> Sup
     charger: 4000,
   }
 }
+
+// A generated estate with a charger. Its generator idles at any rate, and its battery may be low.
+pub data ChargingSample { sample: Sample, charger: Steps, idle: Steps, percent: Steps, lighten: Steps }
+
+pub fn ChargingSample.estate(self) -> Estate {
+  var estate = @sample.estate()
+  estate.supply.charger = 4000 - @charger * 190
+  estate.supply.generator.idle_burn = 6000 - @idle * 300
+  estate.supply.battery.rating = 6000 - @sample.inverter * 300
+  estate.supply.battery.capacity = 20_500 - @sample.charge * 1000
+  estate.supply.battery.charge = @percent * 5
+  estate.supply.generator.fuel = (21 - @sample.fuel) * 20_000
+  for edit load in estate.loads { load.watts = load.watts / (4 - @lighten % 4) }
+  estate
+}

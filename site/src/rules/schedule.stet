@@ -178,6 +178,17 @@ pub fn Schedule.add(edit self, at: Size, source: Source, added: [Load]) {
   @put(at, Slot { source, running: @slots[at].running + added, charging: @slots[at].charging })
 }
 
+// Puts a slot on a source, if that could carry what's in it.
+pub fn Schedule.try_source(edit self, at: Size, source: Source) {
+  require at < @slots.size
+  claim @supply == old @supply and @slots.size == old @slots.size
+  claim every index, slot in old @slots {
+    @slots[index].running == slot.running and @slots[index].charging == slot.charging
+  }
+
+  if @can_carry(at, source, []) { @add(at, source, []) }
+}
+
 // The fuel that it would take to switch the charger on in a slot, and put that on the generator.
 // It's none if the charger is on already, or the generator has no room for it.
 pub fn Schedule.fuel_to_charge(self, at: Size) -> Int? {

@@ -5,11 +5,19 @@ import ./load { Priority }
 import ./supply { Generator }
 
 // `is_quiet` has an item for each slot. It stands even if the loads are planned with no quiet hours.
-pub data Tactic { priority: Priority, is_quiet: List<Bool> }
+// From the slot `thrift_from`, the battery carries light hours to save fuel.
+pub data Tactic { priority: Priority, is_quiet: List<Bool>, thrift_from: Size }
 
-pub fn Tactic.new(priority: Priority, generator: Generator, outage: Outage) -> Tactic {
+pub fn Tactic.new(priority: Priority, generator: Generator, outage: Outage, thrift_from: Size) -> Tactic {
   claim result.priority == priority
 
   is_quiet = List.filled_by(outage.length, at => generator.is_quiet_at(time_after(outage.start, at)))
-  Tactic { priority, is_quiet }
+  Tactic { priority, is_quiet, thrift_from }
+}
+
+// Thrift costs changeovers, so it's tried for none of an outage, then for its last twelve hours, its
+// last day and so on, and then for all of it.
+pub fn thrift_starts(outage: Outage) -> List<Size> {
+  spans = [0, 24, 48, 96, 192].filter(span => span < outage.length)
+  spans.map(span => outage.length - span) + [0]
 }
