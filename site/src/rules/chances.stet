@@ -12,56 +12,69 @@ pub type Purpose = shortfall | quiet | thrift
 pub data Want { at: Size, watts: Int, purpose: Purpose }
 
 // `most` is all that the slot could draw, if every chance were taken.
-pub data Survey { best: Size?, most: Int }
+pub type Survey { pub readonly best: Size?, best_rank: Rank = (false, false, false, 0), pub readonly most: Int }
 
-// What charging in a slot does to the generator's running. Only a new run adds changeovers.
-type Upset = already_running | longer_run | new_run
+type Rank = (Bool, Bool, Bool, Int)
+
+// What charging in a slot does to the generator's running. Closing a short gap between two runs
+// saves changeovers, and a new run adds them.
+type Upset = already_running | closes_gap | longer_run | new_run
+
+const short_gap = 2 * clock.slots_per_hour
 
 // `gain` is the charge that the wanting slot would get. That includes any which this one would no
 // longer draw, and the rest is `stored`.
 data Chance { at: Size, fuel: Int, gain: Int, stored: Int, upset: Upset }
 
 pub fn survey(schedule: Schedule, tactic: Tactic, want: Want) -> Survey {
-  bank = schedule.bank
-  lack = schedule.supply.cost(:battery, want.watts) - bank.available(want.at)
-  var best: Chance? = none, most = bank.available(want.at)
-
-  // Charge that's stored earlier has to fit in the battery at every moment from then on.
-  var room: Int = bank.capacity, untaken: Int = bank.capacity
-  for at in reverse 0..want.at {
-    headroom = bank.capacity - bank.levels[at + 1]
-    (room, untaken) = (min(room, headroom), min(untaken, headroom))
-    if room == 0 { break }
-    chance = chance_in(schedule, at, room) else continue
-    if not chance.is_allowed(schedule, tactic, want) { continue }
-    most += min(untaken, chance.gain)
-    untaken -= min(untaken, chance.gain)
-    if best is some(rival) and rival.rank(schedule, tactic, lack) <= chance.rank(schedule, tactic, lack) {
-      continue
-    }
-
-    best = chance
-  }
-
-  Survey { best: best?.at, most }
+  var found = Survey { best: none, most: schedule.bank.available(want.at) }
+  found.look(schedule, tactic, want, :earlier)
+  found.look(schedule, tactic, want, :later)
+  found
 }
 
-fn chance_in(schedule: Schedule, at: Size, room: Int) -> Chance? {
+type Side = earlier | later
+
+// Works outward from the wanting slot. Charge that's stored earlier has to fit in the battery at
+// every moment from then on. Charge that's stored later only helps by paying back what the battery
+// is holding for the slots after that.
+fn Survey.look(edit self, schedule: Schedule, tactic: Tactic, want: Want, side: Side) {
+  bank = schedule.bank
+  lack = schedule.supply.cost(:battery, want.watts) - bank.available(want.at)
+  var room: Int = bank.capacity, untaken: Int = bank.capacity
+  for away in 1..=if side is :earlier { want.at } else { bank.flows.size - 1 - want.at } {
+    at = if side is :earlier { want.at - away } else { want.at + away }
+    limit = if side is :earlier { bank.capacity - bank.levels[at + 1] } else { bank.needs[at] }
+    (room, untaken) = (min(room, limit), min(untaken, limit))
+    if room == 0 { return }
+    if tactic.is_busy[at] { continue }
+    chance = chance_in(schedule, at, room, side) else continue
+    if not chance.is_allowed(schedule, tactic, want) { continue }
+    @most += min(untaken, chance.gain)
+    untaken -= min(untaken, chance.gain)
+    rank = chance.rank(schedule, tactic, lack)
+    if @best is none or rank < @best_rank { (@best, @best_rank) = (at, rank) }
+  }
+}
+
+fn chance_in(schedule: Schedule, at: Size, room: Int, side: Side) -> Chance? {
   fuel = try schedule.fuel_to_charge(at)
   is_on = is_running(schedule, at)
   if fuel > schedule.spare_fuel or not (is_on or has_room_to_restart(schedule, at)) { return none }
 
-  drawn = -schedule.bank.flows[at]
-  gain = min(room, schedule.supply.stored_per_slot() + drawn)
-  upset: Upset = if is_on {
-    :already_running
-  } else if is_running(schedule, at - 1) or is_running(schedule, at + 1) {
-    :longer_run
-  } else {
-    :new_run
+  (drawn, stores) = (-schedule.bank.flows[at], schedule.supply.stored_per_slot())
+  gain = min(room, stores + drawn)
+  upset = if is_on { Upset.already_running } else { upset_of(schedule, at) }
+  Chance { at, fuel, gain, stored: if side is :earlier { gain - drawn } else { stores }, upset }
+}
+
+fn upset_of(schedule: Schedule, at: Size) -> Upset {
+  away = if is_running(schedule, at - 1) { 1 } else if is_running(schedule, at + 1) { -1 } else { return :new_run }
+  for steps in 1..=short_gap {
+    if is_running(schedule, at + away * steps) { return :closes_gap }
   }
 
-  Chance { at, fuel, gain, stored: gain - drawn, upset }
+  :longer_run
 }
 
 fn is_running(schedule: Schedule, at: Int) -> Bool {
@@ -95,7 +108,7 @@ fn Chance.is_thrifty(self, schedule: Schedule, want: Want) -> Bool {
   supply = schedule.supply
   is_cheaper(supply, want.watts, @fuel, @gain) and match @upset {
     :already_running => true
-    :longer_run => not @is_wasteful(schedule)
+    :closes_gap | :longer_run => not @is_wasteful(schedule)
     :new_run => want.watts + supply.charger > supply.generator.rating
   }
 }
@@ -128,9 +141,9 @@ fn would_be_running(schedule: Schedule, tactic: Tactic, at: Size) -> Bool {
   schedule.bank.levels[first] < -schedule.bank.flows[at]
 }
 
-// The lowest is best, and a tie goes to the nearest. A scrap that still leaves a lack is the last
+// The lowest is best, and a tie goes to the first that's found. A scrap that still leaves a lack is the last
 // resort, and then comes more noise, wasted fuel and more changeovers.
-fn Chance.rank(self, schedule: Schedule, tactic: Tactic, lack: Int) -> (Bool, Bool, Bool, Int) {
+fn Chance.rank(self, schedule: Schedule, tactic: Tactic, lack: Int) -> Rank {
   is_wasteful = @is_wasteful(schedule)
   is_noisy = tactic.is_quiet[@at] and @upset is not :already_running
   (is_wasteful and @gain < lack, is_noisy, is_wasteful, Int(@upset))

@@ -1,5 +1,5 @@
 // Charges the battery for a slot that's about to be planned. Charging is only ever added because
-// some slot lacks it, and goes where the column's own loads have left room.
+// some slot lacks it.
 import ./chances { Purpose, Want, is_light, survey }
 import ./load { Load, Priority, total_watts }
 import ./offer { usual_source }
@@ -33,30 +33,76 @@ pub spec fn only_charges(
     }
 }
 
-// Charges ahead for a column's loads, if the battery should carry them and hasn't the charge.
-pub fn charge_ahead(edit schedule: Schedule, tactic: Tactic, tick: Tick, demands: [Demand]) {
+// Charges for a column's loads, if the battery should carry them and hasn't the charge.
+pub fn charge_ahead(edit schedule: Schedule, edit tactic: Tactic, tick: Tick, demands: [Demand]) {
   require tick.at < schedule.slots.size
   claim only_charges(old schedule, schedule, tactic.priority, tick.at)
+  claim tactic.priority == old tactic.priority
 
-  if schedule.supply.stored_per_slot() == 0 or schedule.slots[tick.at].charging is not none {
-    return
+  if not tactic.may_charge or schedule.supply.stored_per_slot() == 0 { return }
+  (at, queue) = (tick.at, turns.queue(demands, tick))
+  if queue.is_empty() { return }
+  if tactic.priority is not :essential and needs_the_room(schedule, tick, queue) {
+    tactic.is_busy[at] = true
   }
 
-  want = battery_wanted(schedule, tactic, tick, turns.queue(demands, tick)) else return
-  charge_for(edit schedule, tactic, want)
-  if want.purpose is :thrift and has_charge_for(schedule, want) {
-    schedule.try_source(tick.at, :battery)
+  if schedule.slots[at].charging is not none { return }
+  is_resting = tick.is_quiet and usual_source(schedule, tick) is :battery
+  may_run = tactic.priority is :essential or not is_resting
+  fuel = if may_run { schedule.available(at, :generator) } else { -1 }
+  rival = hope_from(:generator, fuel, schedule, tick, queue)
+  if battery_wanted(schedule, tactic, tick, queue, rival) is some(want)
+      and not (want.purpose is :thrift and is_too_brief(schedule, tactic, want)) {
+    charge_for(edit schedule, tactic, want)
+  } else if at > 0 and not tick.is_quiet and not rival.is_empty {
+    // Otherwise the estate would flick back whenever a little charge had been saved.
+    if schedule.slots[at - 1].live_source() == :generator { schedule.try_source(at, :generator) }
   }
+}
+
+// Whether the charger would keep out a load that the generator or the inverter has room for.
+fn needs_the_room(schedule: Schedule, tick: Tick, queue: [Demand]) -> Bool {
+  hope = hope_from(:generator, Int.max_value(), schedule, tick, queue)
+  hope.watts + schedule.supply.charger > schedule.supply.generator.rating
+    or (hope.meets.has(false)
+      and hope_from(:battery, Int.max_value(), schedule, tick, queue).meets > hope.meets)
+}
+
+// Frees fuel for a lower column, by putting the light hours of those to its left on the battery.
+pub fn spare_the_generator(edit schedule: Schedule, tactic: Tactic) {
+  claim only_charges(old schedule, schedule, tactic.priority, schedule.slots.size)
+
+  // The first charging comes before any saving, so the tank is taken to be full until it's all
+  // done.
+  var trial = schedule.with_fuel(100_000_000) else return
+  spec lent = trial
+  for at in tactic.thrift_from..trial.slots.size {
+    invariant only_charges(lent, trial, tactic.priority, trial.slots.size)
+
+    is_idling =
+      trial.slots[at].live_source() == :generator and is_light(trial.supply, trial.watts[at])
+    if is_idling and not tactic.is_busy[at] and trial.has_room(at, :battery, []) {
+      want = Want { at, watts: trial.watts[at], purpose: :thrift }
+      if not is_too_brief(trial, tactic, want) { charge_for(edit trial, tactic, want) }
+    }
+  }
+
+  spared = trial.with_fuel(schedule.supply.generator.fuel) else return
+  if spared.spare_fuel > schedule.spare_fuel { schedule = spared }
 }
 
 // What the battery should carry. It has to serve the queue better than the generator would, or else
 // as well, in hours that are quiet or light.
-fn battery_wanted(schedule: Schedule, tactic: Tactic, tick: Tick, queue: [Demand]) -> Want? {
-  is_resting = tick.is_quiet and usual_source(schedule, tick) is :battery
-  is_thrifty = tick.at >= tactic.thrift_from and not tick.is_quiet
-  may_run = tactic.priority is :essential or not is_resting
-  fuel = if may_run { schedule.available(tick.at, :generator) } else { -1 }
-  rival = hope_from(:generator, fuel, schedule, tick, queue)
+fn battery_wanted(
+  schedule: Schedule,
+  tactic: Tactic,
+  tick: Tick,
+  queue: [Demand],
+  rival: Hope,
+) -> Want? {
+  is_on_battery = usual_source(schedule, tick) is :battery
+  is_resting = tick.is_quiet and is_on_battery
+  is_thrifty = not tick.is_quiet and (is_on_battery or tick.at >= tactic.thrift_from)
   is_spared = is_resting or (is_thrifty and is_light(schedule.supply, rival.watts))
   if not is_spared and not rival.meets.has(false) { return none }
 
@@ -109,9 +155,23 @@ fn charge_for(edit schedule: Schedule, tactic: Tactic, want: Want) {
   for _ in 0..schedule.slots.size {
     invariant only_charges(old schedule, schedule, tactic.priority, want.at)
 
-    if has_charge_for(schedule, want) { return }
+    if has_charge_for(schedule, want) { break }
     found = survey(schedule, tactic, want)
     at = found.best else return
     if found.most < draw or not schedule.charge(at, tactic.priority) { return }
   }
+
+  if want.purpose is :thrift { schedule.try_source(want.at, :battery) }
+}
+
+// Whether the generator would have to be started again too soon for stopping it to be worthwhile.
+fn is_too_brief(schedule: Schedule, tactic: Tactic, want: Want) -> Bool {
+  if want.at == 0 or schedule.slots[want.at - 1].live_source() != :generator { return false }
+  rest = tactic.shortest_rest()
+  for at in want.at + 1..min(want.at + rest, schedule.slots.size) {
+    if not schedule.has_room(at, :battery, []) { return true }
+  }
+
+  needed = rest * schedule.supply.cost(:battery, want.watts)
+  needed > schedule.bank.available(want.at) and needed > survey(schedule, tactic, want).most
 }

@@ -1,9 +1,12 @@
+import ../example { example_estate }
+import ./noise { noisy_slots }
 import ./clock { OutageLength, TimeOfDay }
-import ./endurance { endurance }
+import ./endurance { demotions_from, endurance }
 import ./estate { Estate }
 import ./levels { levels }
 import ./plan { Plan, plan_for }
 import ./samples { ChargingSample, a_charging_supply, a_load, an_estate }
+import ./starting { can_start }
 import ./supply { Supply }
 
 // Unless it's told otherwise, the grid fails at 22:00, an hour before quiet hours.
@@ -123,4 +126,177 @@ test "with a charger too, the essentials' endurance is when the plan has them ru
   lasts = endurance(board, :essential).slots
   stop = plan_for(board).first_essential_miss(:no_energy)?.at
   expect stop == if lasts < board.outage.length { some(lasts) } else { none }
+}
+
+fn the_example(litres: Int, percent: supply.Percent, hours: Int) -> Estate {
+  var board = example_estate()
+  (board.supply.generator.fuel, board.supply.battery.charge) = (litres * 1000, percent)
+  (board.supply.charger, board.outage.length) = (4000, hours * 2)
+  board
+}
+
+test "the example keeps its nights quiet, and the flats lit if there's the fuel" {
+  (litres, percent, hours, through) = each(
+    (200, 40, 24, Priority.important),
+    (200, 100, 72, Priority.important),
+    (35, 90, 66, Priority.essential),
+  )
+  plan = plan_for(the_example(litres, percent, hours))
+  expect plan.misses.all(miss => Int(miss.load.priority) > Int(through))
+  expect noisy_slots(plan).is_empty()
+  expect plan.schedule.changeovers() <= hours / 6
+}
+
+test "the example's essentials last longer, and what each demotion buys counts the charging" {
+  board = the_example(35, 90, 66)
+  expect endurance(board.without_charger(), :essential).slots == 102
+  expect endurance(board, :essential).slots >= 132
+  expect demotions_from(board, :essential).all(it => it.before.slots >= 132 and it.gain() > 0)
+}
+
+const flats = a_load(1, 900, priority: :important)
+
+test "a lower column charges while it can, and then goes short for quiet hours" {
+  plan = planned([flats], 24)
+  expect sources(plan) == "CCBBBBBBB-----GGGGGGGGGG"
+  expect plan.misses.all(miss => miss.reason is :quiet_hours)
+}
+
+test "it stops charging once the battery is full" {
+  var supply = a_charging_supply()
+  supply.battery.capacity = 2000
+  plan = planned([flats], 48, supply: supply, start: 24)
+  expect sources(plan) == "G".repeat(20) + "CCBBBB--------" + "G".repeat(14)
+  expect plan.schedule.bank.levels.max() == 2000
+}
+
+test "no column to its right takes its charge, or its charger's room" {
+  comfort = a_load(2, each(900, 3101), priority: :comfort)
+  plan = planned([flats, comfort], 24)
+  expect plan.schedule.slots.count(slot => slot.has(1)) == 19
+  expect plan.schedule.slots[..2].all(slot => slot.charging == :important)
+}
+
+test "a lower column never starts the generator in quiet hours, even to charge" {
+  expect sources(planned([flats], 14, start: 46)) == "------------GG"
+}
+
+test "but it charges while an essential has the generator running" {
+  pump = a_load(2, 1000, surge: 7000, daily_slots: 1, timing: :from(46))
+  expect sources(planned([flats, pump], 6, start: 46)) == "CBBB--"
+}
+
+test "a lower column with little fuel runs the generator hard and stops it" {
+  var board = lamps(10)
+  board.loads[0].priority = :important
+  plan = plan_for(board)
+  expect plan.misses.is_empty() and plan.schedule.changeovers() <= 4
+}
+
+test "it can do that in the essentials' hours too, even if they've spared almost nothing" {
+  var board = lamps(23)
+  board.loads = [a_load(1, 200), a_load(2, 300, priority: :important)]
+  plan = plan_for(board)
+  expect plan.misses.is_empty() and plan.schedule.changeovers() <= 4
+}
+
+// The battery is full, and holds two nights for the essential. The flats want the first of them.
+fn borrowing(heater: Load) -> Plan {
+  var supply = a_charging_supply()
+  (supply.battery.capacity, supply.battery.charge) = (12_000, 100)
+  lit = a_load(2, 900, priority: :important, daily_slots: 12, timing: :from(46))
+  planned([a_load(1, 900), lit, heater], 58, supply: supply, start: 46)
+}
+
+test "a lower column may borrow the essentials' charge, if it's paid back around its own loads" {
+  plan = borrowing(a_load(3, 3200, priority: :important, daily_slots: 20, timing: :can_wait))
+  expect plan.misses.is_empty() and noisy_slots(plan).is_empty()
+  expect plan.schedule.slots.all(slot => not slot.has(3) or slot.charging is none)
+}
+
+test "but not if its own loads leave no room to pay it back" {
+  plan = borrowing(a_load(3, 3200, priority: :important, daily_slots: 36, timing: :from(10)))
+  expect plan.misses.all(miss => miss.load.id == 2) and not plan.misses.is_empty()
+  expect noisy_slots(plan).is_empty() and plan.schedule.slots.all(slot => slot.charging is none)
+}
+
+// The ticket forbids this, but quiet hours must never cost the essentials.
+test "the generator only runs just to charge in quiet hours if an essential would stop otherwise" {
+  var supply = a_charging_supply()
+  supply.battery.rating = 9000
+  (priority, expected) = each((Priority.essential, "-CB"), (Priority.important, "---"))
+  pump = a_load(1, 2000, surge: 9000, priority: priority, daily_slots: 1, timing: :from(0))
+  expect sources(planned([pump], 3, supply: supply, start: 46)) == expected
+}
+
+test "a plan agrees with a plain count of its power, fuel and charge" (sample: ChargingSample) {
+  board = sample.estate()
+  Supply { generator, battery, charger } = board.supply
+  plan = plan_for(board)
+  shown = levels(plan)
+  var fuel: Int = generator.fuel, charge = battery.capacity * battery.charge / 100
+  for at, slot in plan.schedule.slots {
+    expect (shown[at].fuel.left, shown[at].charge.left) == (fuel, charge)
+    watts = slot.running.sum(load => load.watts) + if slot.charging is none { 0 } else { charger }
+    if slot.source is :battery {
+      expect slot.charging is none and watts <= battery.rating
+      charge -= (watts * 10).ceil_div(18)
+    } else if watts > 0 {
+      expect watts <= generator.rating
+      fuel -= (generator.idle_burn * 1000 + generator.load_burn * watts).ceil_div(2000)
+      if slot.charging is not none { charge = min(battery.capacity, charge + charger * 45 / 100) }
+    }
+
+    expect fuel >= 0 and charge >= 0
+  }
+}
+
+test "no load is kept out by charging for its own column, or one to its right" (
+  sample: ChargingSample,
+) {
+  board = sample.estate()
+  plan = plan_for(board)
+  for miss in plan.misses.filter(miss => miss.reason is :no_room) {
+    (slot, column) = (plan.schedule.slots[miss.at], miss.load.priority)
+    if Int(slot.charging else continue) < Int(column) { continue }
+    left = slot.running.filter(load => Int(load.priority) < Int(column))
+    own = (slot.column(column) + [miss.load]).sorted_by(load => load.watts - load.surge)
+    expect not can_start(0, left + own, board.supply.generator.rating)
+  }
+}
+
+test "with a charger too, no column changes what those to its left get" (sample: ChargingSample) {
+  board = sample.estate()
+  through = each(Priority.essential, Priority.important)
+  fewer = Estate { ..board, loads: board.loads.filter(load => Int(load.priority) <= Int(through)) }
+  (plan, alone) = (plan_for(board), plan_for(fewer))
+  expect plan.misses.filter(miss => Int(miss.load.priority) <= Int(through)) == alone.misses
+  for at, slot in alone.schedule.slots {
+    expect slot.charging is none or plan.schedule.slots[at].charging == slot.charging
+  }
+}
+
+test "a lower column's charging never has the generator running in quiet hours" (
+  sample: ChargingSample,
+) {
+  board = sample.estate()
+  alone = plan_for(Estate { ..board, loads: board.column(:essential) })
+  expect noisy_slots(plan_for(board)).all(at => noisy_slots(alone).has(at))
+}
+
+test "the charger stays off if nothing needs it, and never leaves the essentials worse off" (
+  sample: ChargingSample,
+) {
+  board = sample.estate()
+  (plan, plain) = (plan_for(board), plan_for(board.without_charger()))
+  if plain.misses.is_empty() and noisy_slots(plain).is_empty() {
+    expect plan.schedule.slots == plain.schedule.slots
+  }
+
+  [with_it, without] = [plan, plain].map(it => {
+    crowded = it.essential_misses().count(miss => miss.reason is :no_room)
+    (it.first_essential_miss(:no_energy)?.at else 999, -crowded, -noisy_slots(it).size)
+  }) else panic("there are two plans")
+
+  expect with_it >= without
 }

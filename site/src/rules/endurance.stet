@@ -102,7 +102,8 @@ fn first_lack(estate: Estate, through: Priority) -> Endurance {
   prove is_permutation(promoted, wanted)
 
   start = estate.outage.start
-  tactic = Tactic(:essential, estate.supply.generator, Outage { start, length: longest_outage }, 0)
+  var tactic =
+    Tactic(:essential, estate.supply.generator, Outage { start, length: longest_outage }, 0)
   var schedule = Schedule(estate.supply, longest_outage), rota = Rota(promoted, :essential)
   for at in 0..longest_outage {
     invariant schedule.supply == estate.supply and schedule.slots.size == longest_outage
@@ -110,7 +111,7 @@ fn first_lack(estate: Estate, through: Priority) -> Endurance {
     invariant every miss in rota.misses { miss.reason is not :no_energy }
 
     tick = Tick(at, start, estate.supply.generator)
-    charge_ahead(edit schedule, tactic, tick, rota.demands)
+    charge_ahead(edit schedule, edit tactic, tick, rota.demands)
     spec earlier_rota = rota
     spec earlier_schedule = schedule
     known = rota.misses.size

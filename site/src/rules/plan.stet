@@ -1,7 +1,6 @@
 // Plays out the chosen outage. Each column is planned for the whole of it before the next column
 // gets anything, so the essentials have their last hour's energy before a fan has its first.
-import ./charging { charge_ahead }
-import ./clock { TimeOfDay }
+import ./column { plan_column, plan_lower_column }
 import ./estate { Estate, Outage, ids_are_distinct }
 import ./load { Load, Priority, has_distinct_ids }
 import ./noise { noisy_slots }
@@ -10,7 +9,6 @@ import ./schedule { Schedule }
 import ./story { Story, is_on_track, quiet_hours_only_excuse, stays_on_track, story_of }
 import ./supply { Supply }
 import ./tactic { Tactic, thrift_starts }
-import ./turns { Tick }
 
 pub data Plan { outage: Outage, schedule: Schedule, misses: List<Miss> }
 
@@ -20,6 +18,20 @@ pub spec fn Plan.story(self) -> Story {
 }
 
 pub fn plan_for(estate: Estate) -> Plan {
+  charged = plan_columns(estate)
+  if estate.supply.charger == 0 { return charged }
+
+  // A lower column can put a noisy slot on the battery, so only whole plans can be compared.
+  plain = plan_columns(estate.without_charger())
+  is_quieter = noisy_slots(plain).size < noisy_slots(charged).size
+  if plain.is_untroubled() or (is_quieter and plain.merit() == charged.merit()) {
+    return Plan { ..plain, schedule: plain.schedule.with_charger_of(estate.supply) }
+  }
+
+  charged
+}
+
+fn plan_columns(estate: Estate) -> Plan {
   spec alone = plan_essentials(estate.supply, estate.outage, estate.column(:essential))
   claim terminates
   claim result.outage == estate.outage and result.schedule.supply == estate.supply
@@ -56,7 +68,7 @@ pub fn plan_for(estate: Estate) -> Plan {
     plan.misses.append(plan_lower_columns(edit plan.schedule, estate))
   } else {
     // Even the dregs are the essentials' now, so the rest fare as if there were no energy at all.
-    var nothing = Schedule(estate.supply.emptied(), estate.outage.length)
+    var nothing = Schedule(estate.supply.emptied().without_charger(), estate.outage.length)
     plan.misses.append(plan_lower_columns(edit nothing, estate))
   }
 
@@ -178,7 +190,7 @@ fn draft_essentials(supply: Supply, outage: Outage, essentials: [Load]) -> Plan 
 
 // If `is_loud`, the loads are planned as if there were no quiet hours.
 fn draft_with(
-  tactic: Tactic,
+  take tactic: Tactic,
   is_loud: Bool,
   supply: Supply,
   outage: Outage,
@@ -190,7 +202,7 @@ fn draft_with(
 
   var schedule =
     Schedule(if is_loud { supply.without_quiet_hours() } else { supply }, outage.length)
-  misses = plan_column(edit schedule, essentials, :essential, outage.start, tactic)
+  misses = plan_column(edit schedule, essentials, :essential, outage.start, edit tactic)
   plan = Plan { outage, schedule, misses }
   if is_loud { plan.with_quiet_hours_of(supply) } else { plan }
 }
@@ -211,56 +223,9 @@ fn plan_lower_columns(edit schedule: Schedule, estate: Estate) -> List<Miss> {
     is_real(miss, estate.loads, schedule) and miss.load.priority is :important | :comfort
   }
 
-  important = plan_column(edit schedule, estate.loads, :important, estate.outage.start, none)
-  comfort = plan_column(edit schedule, estate.loads, :comfort, estate.outage.start, none)
+  important = plan_lower_column(edit schedule, estate, :important)
+  comfort = plan_lower_column(edit schedule, estate, :comfort)
   important + comfort
-}
-
-fn plan_column(
-  edit schedule: Schedule,
-  loads: [Load],
-  priority: Priority,
-  start: TimeOfDay,
-  charging: Tactic?,
-) -> List<Miss> {
-  proved require has_distinct_ids(loads)
-  proved require every slot in schedule.slots { is_ready_for(slot, priority) }
-  claim only_adds(old schedule, schedule, loads, priority)
-  claim every at, slot in old schedule.slots {
-    priority is :essential or schedule.slots[at].column(:essential) == slot.column(:essential)
-  }
-
-  claim every miss in result {
-    is_real(miss, loads, schedule) and miss.load.priority == priority
-  }
-
-  claim if priority is :essential {
-    essentials = loads.filter(load => load.priority == priority)
-    story_of(schedule, start, result).is_true(essentials, schedule.slots.size)
-  }
-
-  var rota = Rota(loads, priority)
-  for at in 0..schedule.slots.size {
-    invariant rota.priority == priority and only_adds(old schedule, schedule, loads, priority)
-    invariant rota.loads() == loads.filter(load => load.priority == priority)
-    invariant every later in at..schedule.slots.size {
-      schedule.slots[later].running == (old schedule).slots[later].running
-    }
-
-    invariant every miss in rota.misses { miss.at < at and is_real(miss, rota.loads(), schedule) }
-    invariant if priority is :essential { is_on_track(rota, schedule, start, at) }
-
-    tick = Tick(at, start, schedule.supply.generator)
-    if charging is some(tactic) { charge_ahead(edit schedule, tactic, tick, rota.demands) }
-    spec earlier_rota = rota
-    spec earlier_schedule = schedule
-    rota.step(edit schedule, tick)
-    prove if priority is :essential { is_on_track(rota, schedule, start, at + 1) } by {
-      stays_on_track(earlier_rota, earlier_schedule, rota, schedule, tick, start)
-    }
-  }
-
-  rota.misses
 }
 
 pub fn Plan.essential_misses(self) -> List<Miss> {

@@ -252,3 +252,14 @@ test "a column's endurance is when it would stop if it were moved to Essential" 
   expect endurance(estate, :comfort).slots
     == stop_if_essential(estate, [:essential, :important, :comfort])
 }
+
+test "the generator never runs just to charge in quiet hours, unless the essentials need it to" (
+  sample: samples.ChargingSample,
+) {
+  estate = sample.estate()
+  plan = plan_for(estate)
+  is_alone = noisy_slots(plan).any(at => plan.schedule.slots[at].column(:essential).is_empty())
+  quiet = draft_essentials(estate.supply, estate.outage, estate.column(:essential))
+  expect not is_alone
+    or plan.merit() > max(quiet.merit(), plan_for(estate.without_charger()).merit())
+}

@@ -3,7 +3,7 @@
 import ./bank { Bank }
 import ./load { Load, Priority, has_no_repeats, total_watts }
 import ./starting { can_start, starts_safely }
-import ./supply { Rating, Source, Supply, energy_for }
+import ./supply { Generator, Millilitres, Rating, Source, Supply, energy_for }
 
 // `running` is in the order that the loads would be started if they were all off. If the charger is
 // on, `charging` is the column that it's on for.
@@ -107,6 +107,30 @@ pub fn Schedule.with_charger_of(self, supply: Supply) -> Schedule {
   claim result.supply == supply and result.slots == @slots
 
   Schedule { ..self, supply }
+}
+
+// The same slots with another amount in the tank, if that's enough for them.
+pub fn Schedule.with_fuel(self, fuel: Millilitres) -> Schedule? {
+  claim if result is some(other) {
+    other.slots == @slots
+      and other.supply == Supply { ..@supply, generator: Generator { ..@supply.generator, fuel } }
+  }
+
+  spare_fuel = @spare_fuel + fuel - @supply.generator.fuel
+  if spare_fuel < 0 { return none }
+  var supply = @supply
+  supply.generator.fuel = fuel
+  Schedule { ..self, supply, spare_fuel }
+}
+
+// How often the connected source changes after the first slot.
+pub fn Schedule.changeovers(self) -> Size {
+  var count: Size = 0
+  for at in 1..@slots.size {
+    if @slots[at].live_source() != @slots[at - 1].live_source() { count += 1 }
+  }
+
+  count
 }
 
 // The most that a slot could take from a source in all, from energy that no other slot has.
@@ -217,6 +241,20 @@ pub fn Schedule.charge(edit self, at: Size, priority: Priority) -> Bool {
   if fuel > @spare_fuel or not @has_room(at, :generator, []) { return false }
   @put(at, Slot { source: :generator, running: @slots[at].running, charging: priority })
   true
+}
+
+// Switches off any of a column's charging that nothing has turned out to need.
+pub fn Schedule.drop_needless_charging(edit self, priority: Priority) {
+  claim @supply == old @supply and @slots.size == old @slots.size
+  claim every at, slot in old @slots {
+    @slots[at] == slot or (slot.charging == priority and @slots[at] == Slot { ..slot, charging: none })
+  }
+
+  for at in reverse 0..@slots.size {
+    if @slots[at].charging == priority and @bank.available(at) >= 0 {
+      @put(at, Slot { ..@slots[at], charging: none })
+    }
+  }
 }
 
 fn Schedule.put(edit self, at: Size, take slot: Slot) {

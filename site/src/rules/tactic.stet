@@ -5,14 +5,15 @@ import ./load { Priority }
 import ./supply { Generator }
 
 // `is_quiet` has an item for each slot. It stands even if the loads are planned with no quiet hours.
-// From the slot `thrift_from`, the battery carries light hours to save fuel.
-pub data Tactic { priority: Priority, is_quiet: List<Bool>, thrift_from: Size }
+// So has `is_busy`, which marks where the column's own loads have been seen to need the charger's
+// room. From the slot `thrift_from`, the battery carries light hours to save fuel.
+pub data Tactic { priority: Priority, is_quiet: List<Bool>, is_busy: List<Bool>, thrift_from: Size, may_charge: Bool = true }
 
 pub fn Tactic.new(priority: Priority, generator: Generator, outage: Outage, thrift_from: Size) -> Tactic {
   claim result.priority == priority
 
   is_quiet = List.filled_by(outage.length, at => generator.is_quiet_at(time_after(outage.start, at)))
-  Tactic { priority, is_quiet, thrift_from }
+  Tactic { priority, is_quiet, is_busy: List.filled(outage.length, false), thrift_from }
 }
 
 // Thrift costs changeovers, so it's tried for none of an outage, then for its last twelve hours, its
@@ -21,3 +22,6 @@ pub fn thrift_starts(outage: Outage) -> List<Size> {
   spans = [0, 24, 48, 96, 192].filter(span => span < outage.length)
   spans.map(span => outage.length - span) + [0]
 }
+
+// The fewest slots for which the generator is stopped to save fuel.
+pub fn Tactic.shortest_rest(self) -> Int { if @priority is :essential { 2 } else { 4 } }

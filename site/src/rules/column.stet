@@ -1,0 +1,124 @@
+// Plans one column for the whole outage, from what the columns to its left have spared.
+import ./charging { charge_ahead, spare_the_generator }
+import ./clock { TimeOfDay }
+import ./estate { Estate }
+import ./load { Load, Priority, has_distinct_ids }
+import ./rota { Miss, Rota, is_ready_for, is_real, only_adds }
+import ./schedule { Schedule }
+import ./story { is_on_track, stays_on_track, story_of }
+import ./tactic { Tactic, thrift_starts }
+import ./turns { Tick }
+
+pub fn plan_column(
+  edit schedule: Schedule,
+  loads: [Load],
+  priority: Priority,
+  start: TimeOfDay,
+  edit tactic: Tactic,
+) -> List<Miss> {
+  proved require has_distinct_ids(loads)
+  proved require every slot in schedule.slots { is_ready_for(slot, priority) }
+  claim only_adds(old schedule, schedule, loads, priority)
+  claim every at, slot in old schedule.slots {
+    priority is :essential or schedule.slots[at].column(:essential) == slot.column(:essential)
+  }
+
+  claim every miss in result {
+    is_real(miss, loads, schedule) and miss.load.priority == priority
+  }
+
+  claim if priority is :essential {
+    essentials = loads.filter(load => load.priority == priority)
+    story_of(schedule, start, result).is_true(essentials, schedule.slots.size)
+  }
+
+  var rota = Rota(loads, priority)
+  for at in 0..schedule.slots.size {
+    invariant rota.priority == priority and only_adds(old schedule, schedule, loads, priority)
+    invariant rota.loads() == loads.filter(load => load.priority == priority)
+    invariant every later in at..schedule.slots.size {
+      schedule.slots[later].running == (old schedule).slots[later].running
+    }
+
+    invariant every miss in rota.misses { miss.at < at and is_real(miss, rota.loads(), schedule) }
+    invariant if priority is :essential { is_on_track(rota, schedule, start, at) }
+
+    tick = Tick(at, start, schedule.supply.generator)
+    charge_ahead(edit schedule, edit tactic, tick, rota.demands)
+    spec earlier_rota = rota
+    spec earlier_schedule = schedule
+    rota.step(edit schedule, tick)
+    prove if priority is :essential { is_on_track(rota, schedule, start, at + 1) } by {
+      stays_on_track(earlier_rota, earlier_schedule, rota, schedule, tick, start)
+    }
+  }
+
+  rota.misses
+}
+
+data Draft { schedule: Schedule, misses: List<Miss> }
+
+// A lower column is drafted with no charging of its own, and then with more and more thrift. It takes
+// the draft that leaves it least short, and of those, the one with the fewest changeovers.
+pub fn plan_lower_column(edit schedule: Schedule, estate: Estate, priority: Priority) -> List<Miss> {
+  var tactic = Tactic(priority, schedule.supply.generator, estate.outage, 0)
+  tactic.may_charge = false
+  plain = draft_column(schedule, estate, edit tactic)
+  var best = plain
+  if schedule.supply.stored_per_slot() > 0 {
+    // If the estate is already going back and forth, charging may be what keeps that down.
+    is_cycling = schedule.slots.any(slot => slot.charging is not none)
+    for thrift_from in thrift_starts(estate.outage) {
+      if best.misses.is_empty() and not is_cycling { break }
+      (tactic.may_charge, tactic.thrift_from) = (true, thrift_from)
+      draft = draft_with_charging(schedule, estate, edit tactic) else continue
+      is_useful = is_cycling or draft.misses.size < plain.misses.size
+      is_fair = draft.shortfalls(estate, priority) <= plain.shortfalls(estate, priority)
+      if is_useful and is_fair and draft.faults(plain) < best.faults(plain) { best = draft }
+    }
+  }
+
+  schedule = best.schedule
+  best.misses
+}
+
+// Some of the charging is booked in slots that the column hasn't come to yet. If its own loads turn
+// out to need that room, it's drafted again with those slots kept clear. Each try marks another.
+fn draft_with_charging(schedule: Schedule, estate: Estate, edit tactic: Tactic) -> Draft? {
+  for _ in 0..=schedule.slots.size {
+    draft = draft_column(schedule, estate, edit tactic)
+    if not takes_own_room(draft.schedule, tactic) { return draft }
+  }
+
+  none
+}
+
+fn takes_own_room(schedule: Schedule, tactic: Tactic) -> Bool {
+  for at, slot in schedule.slots {
+    if slot.charging == tactic.priority and tactic.is_busy[at] { return true }
+  }
+
+  false
+}
+
+fn draft_column(take schedule: Schedule, estate: Estate, edit tactic: Tactic) -> Draft {
+  priority = tactic.priority
+  if tactic.may_charge { spare_the_generator(edit schedule, tactic) }
+  misses = plan_column(edit schedule, estate.loads, priority, estate.outage.start, edit tactic)
+  schedule.drop_needless_charging(priority)
+  Draft { schedule, misses }
+}
+
+// The slots that each load misses, from the top of the column. So the lesser of two lists is better
+// for the highest card that they treat differently.
+fn Draft.shortfalls(self, estate: Estate, priority: Priority) -> List<Size> {
+  estate.column(priority).map(load => @misses.count(miss => miss.load.id == load.id))
+}
+
+// The lesser is better. Every changeover blacks out the estate, so beyond four a day more than the
+// plain draft has, each counts as much as an hour that a load goes short.
+fn Draft.faults(self, plain: Draft) -> (Int, Size) {
+  days = @schedule.slots.size.ceil_div(clock.slots_per_day)
+  excess = max(0, @schedule.changeovers() - plain.schedule.changeovers() - 4 * days)
+  (@misses.size + excess * clock.slots_per_hour, @schedule.changeovers())
+}
