@@ -93,10 +93,14 @@ pub fn draw(load: Load) -> Text {
 }
 
 // What the switching list calls each load, by its id. Loads that share a name are told apart, since
-// starting the wrong one could overload the supply.
+// starting the wrong one could overload the supply. So is one that's named like the charger.
 pub fn load_names(estate: Estate) -> Map<Int, Text> {
   var uses = Map<Text, Int>(), names = Map<Int, Text>()
   for load in estate.loads { uses.get_or_insert(as_printed(load.name), 0) += 1 }
+  if estate.supply.charger > 0 {
+    for name in ["charger", "the charger"] { uses.get_or_insert(as_printed(name), 0) += 1 }
+  }
+
   for priority in Priority.all {
     for index, load in estate.column(priority) {
       is_shared = uses.get(as_printed(load.name)) != 1

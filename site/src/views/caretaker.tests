@@ -3,8 +3,14 @@
 import test_tabs { BrowserTab, css }
 import ../rules/estate { Estate }
 import ../rules/load { Load }
+import ../rules/samples { a_load }
 import ../rules/schedule { Slot }
 import ../rules/supply { Source }
+
+// The caretaker treats the charger as one more load, which has no surge.
+fn the_charger(estate: Estate) -> Load {
+  Load { ..a_load(-1, max(estate.supply.charger, 1)), name: "the charger" }
+}
 
 // Nothing is known to be off when the grid fails. `paused` are the loads that must come back on.
 data SwitchRoom {
@@ -53,7 +59,12 @@ fn SwitchRoom.slot(self) -> Slot {
   expect @paused.is_empty()
   expect @is_generator_running == (@connected == :generator)
   expect @on.is_empty() == (@connected is none)
-  Slot { source: @connected else :generator, running: @on }
+  running = @on.filter(load => load != the_charger(@estate))
+  is_charging = running.size < @on.size
+  expect not is_charging or @connected == :generator
+
+  // The list doesn't say which column the charging is for.
+  Slot { source: @connected else :generator, running, charging: if is_charging { :off } else { none } }
 }
 
 // `names` has the bold names that are still to be read, with the next one last.
@@ -62,7 +73,7 @@ fn SwitchRoom.obey(edit self, line: Str, edit names: List<Text>) {
   if line.strip_prefix("Switch off ") is some(rest) { return @switch_off(rest, edit names) }
   for order in line.lower_ascii().replace(".", "").replace(" and ", " ").split_text(", ") {
     match order {
-      "switch every load off" => @on = []
+      "switch every load off" => @on.retain(load => load == the_charger(@estate))
       "start the generator" => @is_generator_running = true
       "switch the inverter on" => @is_inverter_on = true
       "change over to it" => @connect(:generator)
@@ -97,6 +108,7 @@ fn SwitchRoom.switch_on(edit self, words: Str, edit names: List<Text>) {
   drawn = @on.sum(other => other.watts) + load.surge
   expect drawn <= limit and not @on.has(load)
   expect (watts_in(peak), watts_in(rating)) == (some(drawn), some(limit))
+  expect @paused.is_empty() or load != the_charger(@estate) or @paused == [load]
   @on.push(load)
   @paused.retain(other => other != load)
 }
@@ -106,7 +118,11 @@ fn SwitchRoom.switch_off(edit self, words: Str, edit names: List<Text>) {
   (load, rest) = @read_load(words, edit names)
   expect @on.has(load)
   @on.retain(other => other != load)
-  if rest.contains(" (for a moment)") { @paused.push(load) }
+  if rest.contains(" (for a moment)") {
+    expect not @on.has(the_charger(@estate))
+    @paused.push(load)
+  }
+
   if rest.cut_text(", ").1 is some(more) { @switch_off(more, edit names) }
 }
 
@@ -114,6 +130,7 @@ fn SwitchRoom.switch_off(edit self, words: Str, edit names: List<Text>) {
 fn SwitchRoom.read_load(self, words: Str, edit names: List<Text>) -> (Load, Text) {
   name = names.pop() else panic("no name in: {words}")
   rest = words.strip_prefix(name) else panic("{name} doesn't begin: {words}")
+  if name == "the charger" { return (the_charger(@estate), rest) }
   [load] = @estate.loads.filter(load => @answers_to(load, name)) else panic("which load is {name}?")
   (load, rest)
 }

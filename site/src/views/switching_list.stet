@@ -4,13 +4,16 @@ import ../outlook
 import ../rules/estate { Estate }
 import ../rules/load { Load }
 import ../rules/steps { Step }
-import ../rules/supply { Source, inverter_efficiency_percent }
+import ../rules/supply { Source, charger_efficiency_percent, inverter_efficiency_percent }
+import ../rules/switching { is_charger }
 import ../state
 import ../words
 import ./strip { percent }
 
 pub view SwitchingList() {
   outage = outlook.plan.outage
+  (fuel, charge) =
+    (outlook.fuel_levels[outage.length].left, outlook.charge_levels[outage.length].left)
 
   <section id="switching" aria-labelledby="switching-title">
     <div class="section-head">
@@ -33,7 +36,9 @@ pub view SwitchingList() {
       <article id="switching-end">
         <h3>{words.moment(outage, outage.length)}</h3>
         <p>
-          "The grid is due back. If it's still out, plan again with the fuel and charge that are left."
+          "The grid is due back. There should be {words.fuel(fuel)} of fuel and {words.energy(charge)} of charge left. "
+          "Switch everything off before changing back to the grid. "
+          "If it's still out, plan again with the fuel and charge that are left."
         </p>
       </article>
     </div>
@@ -43,7 +48,9 @@ pub view SwitchingList() {
 
 view Assumptions() {
   <p class="assumptions">
-    "The plan connects one source at a time, never recharges the battery, and allows {100 - inverter_efficiency_percent}% for the inverter's losses. "
+    "The plan connects one source at a time, and allows {100 - inverter_efficiency_percent}% for the inverter's losses. "
+    "A charger runs only on the generator, for whole half hours, and stores {charger_efficiency_percent}% of what it draws until the battery is full. "
+    "Keep it off except where this list switches it on. "
     "It checks the starts on this list, and not those that a thermostat or a float switch makes by itself, so leave a margin in the ratings."
   </p>
 }
@@ -58,8 +65,12 @@ view Line(step: Step) {
   match step {
     :all_off => <li class="stop">"Switch every load off."</li>
     :switch_off(loads, restarted) => {
-      <Stop loads={loads.filter(load => not restarted.has(load))}/>
-      <Stop loads={loads.filter(load => restarted.has(load))} note=" (for a moment)"/>
+      // The charger is the first to go.
+      for first in [true, false] key first {
+        group = loads.filter(load => is_charger(load) == first)
+        <Stop loads={group.filter(load => not restarted.has(load))}/>
+        <Stop loads={group.filter(load => restarted.has(load))} note=" (for a moment)"/>
+      }
     }
     :change_over(from, to) => <li class="changeover" data-tone={to}>
       {changeover(from, to) else panic("a changeover always changes the source")}
@@ -78,7 +89,11 @@ table changeover(from: Source?, to: Source?) -> Str? {
 }
 
 // The bold shows where each name ends, even if it has a comma in it.
-view Name(load: Load) { <b>{outlook.load_names.get(load.id) else load.name}</b> }
+view Name(load: Load) {
+  <b>
+    {if is_charger(load) { load.name } else { outlook.load_names.get(load.id) else load.name }}
+  </b>
+}
 
 // The note is about every load on the line.
 view Stop(loads: [Load], note: Str = "") {
@@ -97,7 +112,7 @@ view Stop(loads: [Load], note: Str = "") {
 view Start(load: Load, running: Int, rating: Int) {
   peak = running + load.surge
 
-  <li class="start" data-tone={load.priority}>
+  <li class="start" data-tone={if is_charger(load) { "battery" } else { load.priority.name }}>
     <span class="what">"Switch on " <Name load={load}/></span>
     <span
       class="peak"

@@ -1,8 +1,11 @@
 import test_tabs { BrowserTab, css, open_tab }
 import ../example { example_estate }
 import ../rules/estate { Estate }
+import ../rules/load { Load }
 import ../rules/plan { plan_for }
-import ../rules/samples { Sample, a_load, a_supply, an_estate, ids }
+import ../rules/samples {
+  ChargingSample, Sample, a_charging_supply, a_load, a_supply, an_estate, ids,
+}
 import ../rules/schedule { Slot }
 import ../words
 import ./caretaker { follow_the_list }
@@ -90,6 +93,8 @@ fn expect_the_list_to_give_the_plan(estate: Estate) {
   followed = follow_the_list(tab, estate)
   expect followed.map(slot => (slot.live_source(), ids(slot.running).sorted()))
     == plan_for(estate).schedule.slots.map(slot => (slot.live_source(), ids(slot.running).sorted()))
+  expect followed.map(slot => slot.charging is none)
+    == plan_for(estate).schedule.slots.map(slot => slot.charging is none)
   expect_a_warning_of_any_noise(tab, estate, followed)
 }
 
@@ -114,6 +119,7 @@ test "following the example's list is safe, and gives the plan" {
   var estate = example_estate()
   estate.outage.length = 96
   estate.supply.generator.fuel = each(0, 35_000, 90_000)
+  estate.supply.charger = each(0, 4000)
   expect_the_list_to_give_the_plan(estate)
 }
 
@@ -173,4 +179,66 @@ test "on paper, a long name doesn't push its peak beside the next step" {
 test "a load that stays off isn't listed with one that's off for a moment" {
   expect steps(open_tab("/"), 23)[..2]
     == ["Switch off Street lights.", "Switch off Block B ACs (for a moment)."]
+}
+
+test "following the list is safe with a charger too, and gives the plan" (sample: ChargingSample) {
+  set_time_limit(120s)
+  var estate = sample.estate()
+  estate.outage.length = estate.outage.length.ceil_div(4)
+  estate.supply.generator.fuel /= 4
+  estate.supply.battery.charge /= 4
+  estate.loads[0].name = "the charger"
+  expect_the_list_to_give_the_plan(estate)
+}
+
+const flats = Load { ..a_load(1, 900, priority: :important), name: "Flats" }
+
+fn open_evening(loads: [Load], hours: Int) -> BrowserTab {
+  open_estate(an_estate(loads, a_charging_supply(), hours * 2, start: 44))
+}
+
+test "the list says when to switch the charger on and off, and what should be left" {
+  tab = open_evening([flats], 12)
+  expect tab.texts(css("#switching h3"))
+    == ["22:00", "23:00", "02:30 on day 2", "05:00 on day 2", "10:00 on day 2"]
+  expect steps(tab, 0)[2..]
+    == ["Switch on Flats", "peak 900 W of 8 kW", "Switch on the charger", "peak 4.9 kW of 8 kW"]
+  expect steps(tab, 2)[..2] == ["Switch off the charger.", "Switch every load off."]
+  expect tab.texts(css(".what")).count(line => line.contains("charger")) == 1
+  expect tab.texts(css(".fate")) == ["9½ h of 12 h: quiet hours"]
+  expect tab.texts(css("#switching-end p")) == [
+    "The grid is due back. There should be 92.2 L of fuel and 0.1 kWh of charge left. "
+      + "Switch everything off before changing back to the grid. "
+      + "If it's still out, plan again with the fuel and charge that are left.",
+  ]
+  expect tab.has_text(css(".assumptions"), "stores 90% of what it draws")
+}
+
+test "the charger is paused for a motor, and the flats stay on" {
+  pump = Load { ..a_load(2, 1000, surge: 7000, daily_slots: 1, timing: :from(45)), name: "Pump" }
+  tab = open_evening([flats, pump], 12)
+  expect steps(tab, 1) == [
+    "Switch off the charger (for a moment).",
+    "Switch on Pump",
+    "peak 7.9 kW of 8 kW",
+    "Switch on the charger",
+    "peak 5.9 kW of 8 kW",
+  ]
+  expect tab.texts(css("#load-1 .fate")) == ["9½ h of 12 h: quiet hours"]
+}
+
+test "the charger starts after a lower column, which has only the room that it leaves" {
+  (watts, peak, fate) =
+    each((3500, "8 kW", "Gets all 1 h"), (3501, "4.5 kW", "0 h of 1 h: over the rating"))
+  acs = a_load(2, watts, priority: :comfort, daily_slots: 2, timing: :from(44))
+  tab = open_evening([a_load(1, 500), acs], 7)
+  expect steps(tab, 0).reversed()[..2] == ["peak {peak} of 8 kW", "Switch on the charger"]
+  expect tab.texts(css("#load-2 .fate")) == [fate]
+}
+
+test "the list starts the generator for the charger alone" {
+  tab = open_evening([a_load(1, 500, daily_slots: 12, timing: :from(46))], 7)
+  expect steps(tab, 0)[1..]
+    == ["Start the generator, and change over to it.", "Switch on the charger", "peak 4 kW of 8 kW"]
+  expect tab.has_text(css("#switching-end"), "98.1 L of fuel")
 }
