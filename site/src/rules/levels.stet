@@ -6,6 +6,9 @@ import ./supply { Source, Supply, energy_for }
 
 pub data Level { left: Int, reserved: Int }
 
+// The most that a source ever holds, which is the top of its chart and its gauge.
+pub fn highest(levels: [Level]) -> Int { levels.map(level => level.left).max() else 0 }
+
 // The fuel and the charge at one moment.
 pub data Levels { fuel: Level, charge: Level }
 

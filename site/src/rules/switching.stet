@@ -117,6 +117,9 @@ pub fn Switching.watts_before(self, index: Size) -> Int {
   total_watts(@kept) + total_watts(@starts[..index])
 }
 
+// What's running once it's all done.
+pub fn Switching.watts(self) -> Int { total_watts(@kept) + total_watts(@starts) }
+
 // The most that's drawn at any moment of the slot.
 pub fn Switching.peak(self) -> Int {
   var peak = total_watts(@kept)

@@ -2,6 +2,7 @@
 import ./load { Load }
 import ./plan { Plan }
 import ./rota { Reason }
+import ./switching { charger }
 
 pub type Status = running | resting | missed(Reason)
 
@@ -31,6 +32,14 @@ pub fn Track.new(plan: Plan, load: Load) -> Track {
   }
 
   Track { load, statuses }
+}
+
+// When the charger runs. It's never short, since it's only there for the loads.
+pub fn charger_track(plan: Plan) -> Track {
+  require plan.schedule.supply.charger > 0
+
+  statuses = plan.schedule.slots.map(slot => if slot.charging is none { Status.resting } else { :running })
+  Track { load: charger(plan.schedule.supply.charger), statuses }
 }
 
 pub fn Track.ran(self) -> Size { @statuses.count(status => status is :running) }

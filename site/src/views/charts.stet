@@ -1,6 +1,6 @@
 // The timeline's charts. Each is drawn in slots across and in its own unit up, and is then
 // stretched to fit its row.
-import ../rules/levels { Level }
+import ../rules/levels { Level, highest }
 import ../rules/load { Priority }
 import ../rules/schedule { Slot }
 import ../rules/switching { Switching }
@@ -50,6 +50,12 @@ pub view PowerChart(slots: [Slot], switchings: [Switching], top: Int) {
         <line class="surge" x1={switching.at} x2={switching.at} y1="0" y2={switching.peak()}/>
       }
     }
+    if slots.any(slot => slot.charging is not none) {
+      <polygon
+        data-tone="battery"
+        points={stepped(switchings.map(switching => switching.watts()))}
+      />
+    }
     for through in [Priority.comfort, :important, :essential] key through {
       <polygon
         data-tone={through}
@@ -60,7 +66,7 @@ pub view PowerChart(slots: [Slot], switchings: [Switching], top: Int) {
 }
 
 pub view LevelChart(label: Str, levels: [Level]) {
-  <Chart label={label} length={levels.size - 1} top={levels[0].left} class="level">
+  <Chart label={label} length={levels.size - 1} top={highest(levels)} class="level">
     <polygon class="left" points={sloped(levels.map(level => level.left))}/>
     <polygon class="reserved" points={sloped(levels.map(level => level.reserved))}/>
   </Chart>

@@ -3,8 +3,7 @@ import icons { Icon }
 import ../outlook
 import ../playback
 import ../rules/clock { time_after }
-import ../rules/levels { Level }
-import ../rules/load { total_watts }
+import ../rules/levels { Level, highest }
 import ../rules/supply { Source }
 import ../rules/switching { Switching }
 import ../words
@@ -14,6 +13,7 @@ import ./strip { percent }
 pub view Player() {
   (outage, at) = (outlook.plan.outage, playback.at)
   switching = outlook.switchings[at]
+  is_charging = outlook.plan.schedule.slots[at].charging is not none
 
   <section class="player screen-only" aria-label="The outage, played out">
     <div class="dials">
@@ -23,7 +23,12 @@ pub view Player() {
       </div>
       <PowerGauge switching={switching}/>
       <LevelGauge label="Fuel" source={:generator} levels={outlook.fuel_levels} at={at}/>
-      <LevelGauge label="Battery" source={:battery} levels={outlook.charge_levels} at={at}/>
+      <LevelGauge
+        label={if is_charging { "Battery, charging" } else { "Battery" }}
+        source={:battery}
+        levels={outlook.charge_levels}
+        at={at}
+      />
     </div>
     <Scene at={at}/>
     <div class="transport">
@@ -69,7 +74,7 @@ fn news(switching: Switching) -> Text {
 }
 
 view PowerGauge(switching: Switching) {
-  watts = total_watts(switching.kept + switching.starts)
+  watts = switching.watts()
 
   if switching.to is some(source) {
     <Gauge
@@ -85,7 +90,7 @@ view PowerGauge(switching: Switching) {
 }
 
 view LevelGauge(label: Str, source: Source, levels: [Level], at: Size) {
-  (level, full) = (levels[at], levels[0].left)
+  (level, full) = (levels[at], highest(levels))
 
   <Gauge
     label={label}

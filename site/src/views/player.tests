@@ -1,5 +1,5 @@
 import test_tabs { BrowserTab, css, wait }
-import ../rules/samples { Sample, a_load, a_supply, an_estate }
+import ../rules/samples { Sample, a_charging_supply, a_load, a_supply, an_estate }
 import ./visits { open_estate }
 
 with test_tabs
@@ -112,4 +112,25 @@ test "the player gives no orders, and points to the list whenever that has some"
     expect not ["switch ", "start ", "stop ", "change over"].any(order => said.contains(order))
     expect tab.count(css(".news a[href='#switching-{at}']")) == tab.count(css("#switching-{at}"))
   }
+}
+
+test "the player shows the charging, and what's held for the essentials as it goes" {
+  acs = a_load(2, 3500, priority: :comfort, daily_slots: 2, timing: :from(44))
+  tab = open_estate(an_estate([a_load(1, 500), acs], a_charging_supply(), 14, start: 44))
+  expect gauges(tab)
+    == "On generator | 8 kW | peak 8 kW of 8 kW | Fuel | 100 L | 2 L held for essentials"
+      + " | Battery, charging | 0 kWh | 0 kWh held for essentials"
+  expect tab.texts(css(".street .on .name"))
+    == ["Generator", "Battery charging", "Load 1", "Load 2"]
+
+  tab.type("Time in the outage", "1")
+  expect gauges(tab).ends_with("Battery, charging | 1.8 kWh | 1.5 kWh held for essentials")
+  expect bars(tab, 4)[0] == "width: 50%;"
+
+  tab.type("Time in the outage", "2")
+  expect gauges(tab)
+    .ends_with("0 L held for essentials | Battery | 3.6 kWh | 3.3 kWh held for essentials")
+  expect bars(tab, 4)[0] == "width: 100%;"
+  expect tab.texts(css(".news"))
+    == ["The battery takes over. Off: Load 2, the charger. See the steps."]
 }

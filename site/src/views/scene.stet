@@ -35,8 +35,9 @@ pub view Scene(at: Size) {
       for source in Source.all key source {
         if outlook.plan.schedule.supply.rating(source) == 0 { continue }
         status: Status = if live_source == source { :running } else { :resting }
-        <Plot name={source.label} status={status} data-tone={source}>
-          <SourcePicture source={source} is_on={status is :running}/>
+        is_charging = source is :battery and outlook.plan.schedule.slots[at].charging is not none
+        <Plot name={source.label} status={status} is_charging={is_charging} data-tone={source}>
+          <SourcePicture source={source} is_on={status is :running or is_charging}/>
         </Plot>
       }
       for track in outlook.tracks key track.load.id {
@@ -49,11 +50,15 @@ pub view Scene(at: Size) {
   </div>
 }
 
-view Plot(name: Str, status: Status, children: view(), ...li) {
-  <li class.on={status is :running} class.short={status is :missed(_)} ...>
+view Plot(name: Str, status: Status, is_charging: Bool = false, children: view(), ...li) {
+  <li class.on={status is :running or is_charging} class.short={status is :missed(_)} ...>
     children()
-    <span class="name">{name}</span>
-    <span class="sr-only">"is {status_label(status)}"</span>
+    if is_charging {
+      <span class="name">"{name} charging"</span>
+    } else {
+      <span class="name">{name}</span>
+      <span class="sr-only">"is {status_label(status)}"</span>
+    }
   </li>
 }
 

@@ -3,8 +3,9 @@ import ../outlook
 import ../playback
 import ../rules/clock { time_after }
 import ../rules/estate { Outage }
-import ../rules/levels { Level }
+import ../rules/levels { Level, highest }
 import ../rules/supply { Source }
+import ../rules/track { charger_track }
 import ../words
 import ./charts { LevelChart, PowerChart }
 import ./strip { Strip, percent }
@@ -20,6 +21,7 @@ pub view Timeline() {
       <PowerRow/>
       <LevelRow label="Fuel" source={:generator} levels={outlook.fuel_levels}/>
       <LevelRow label="Battery" source={:battery} levels={outlook.charge_levels}/>
+      if outlook.plan.schedule.supply.charger > 0 { <ChargerRow/> }
       for track in outlook.tracks key track.load.id {
         if track.load.priority is :off { continue }
         <Row label={track.load.name} class="track" data-tone={track.load.priority}>
@@ -112,9 +114,23 @@ view PowerRow() {
   </Row>
 }
 
+view ChargerRow() {
+  track = charger_track(outlook.plan)
+
+  <Row label="Charger" class="track charger" data-tone="battery">
+    <Strip track={track} data-tip="Charges for {words.hours(track.ran())}"/>
+  </Row>
+}
+
 view LevelRow(label: Str, source: Source, levels: [Level]) {
   (first, last) = (levels[0].left, levels[levels.size - 1].left)
-  note = "{words.amount(source, first)} to {words.amount(source, last)}"
+  rise = if highest(levels) > max(first, last) {
+    ", peak {words.amount(source, highest(levels))}"
+  } else {
+    ""
+  }
+
+  note = "{words.amount(source, first)} to {words.amount(source, last)}{rise}"
 
   <Row label={label} note={note} class="chart" data-tone={source}>
     <LevelChart label="{label} goes from {note}" levels={levels}/>

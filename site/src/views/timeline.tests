@@ -1,5 +1,5 @@
 import test_tabs { BrowserTab, css }
-import ../rules/samples { a_load, a_supply, an_estate }
+import ../rules/samples { a_charging_supply, a_load, a_supply, an_estate }
 import ./visits { open_estate }
 
 with test_tabs
@@ -50,4 +50,22 @@ test "a line marks where the essentials stop, if they do" {
   expect open_outage().count(css(".timeline .stop")) == 0
   tab = open_estate(an_estate([a_load(1, 1000)], a_supply(litres: 3), 4))
   expect tab.attribute(css(".timeline .stop"), "style") == "left: 75%;"
+}
+
+test "the charger has a row, a share of the power and a rise in the battery's chart" {
+  expect open_outage().count(css(".charger")) == 0
+  flats = a_load(1, 900, priority: :important)
+  tab = open_estate(an_estate([flats], a_charging_supply(), 4, start: 44))
+  expect tab.texts(css(".track .lane-label")) == ["Charger", "Load 1"]
+  expect tab.attribute(css(".charger .ran"), "style") == "left: 25%; width: 25%;"
+  expect points(tab, ".power [data-tone=battery]")
+    == "0,0 0,900 1,900 1,4900 2,4900 2,900 3,900 3,900 4,900 4,0"
+  expect points(tab, "[data-tone=battery] .left") == "0,0 0,0 1,0 2,1800 3,1300 4,800 4,0"
+  expect tab.attribute(css("[data-tone=battery] .level"), "viewBox") == "0 0 4 1800"
+  expect tab.texts(css(".chart small"))[2] == "0 kWh to 0.8 kWh, peak 1.8 kWh"
+}
+
+test "a charger that stays off has an empty row" {
+  tab = open_estate(an_estate([a_load(1, 900)], a_charging_supply(), 2, start: 20))
+  expect tab.count(css(".charger")) == 1 and tab.count(css(".charger .ran")) == 0
 }
