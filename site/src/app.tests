@@ -34,6 +34,7 @@ test "a large estate is planned for a whole week" {
   var estate = example_estate()
   estate.loads = List.filled_by(56, id => Load { ..estate.loads[id % 14], id, name: "Load {id}" })
   estate.supply = a_supply(rating: 48_000, litres: 40_000, inverter: 20_000, watt_hours: 90_000)
+  (estate.supply.charger, estate.supply.generator.quiet_until) = each((0, 0), (16_000, 10))
   estate.outage.length = 336
   tab = open_estate(estate)
   tab.type("Fuel in the tank", "30000")

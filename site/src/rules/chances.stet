@@ -5,14 +5,19 @@ import ./schedule { Schedule }
 import ./supply { Supply }
 import ./tactic { Tactic }
 
-// Why the battery is wanted: a load would otherwise be short, it's quiet hours, or it would save fuel.
+// Why the battery is wanted: a load would otherwise be short, it's quiet hours, or it would save
+// fuel.
 pub type Purpose = shortfall | quiet | thrift
 
 // The battery is to carry this many watts in a slot.
 pub data Want { at: Size, watts: Int, purpose: Purpose }
 
 // `most` is all that the slot could draw, if every chance were taken.
-pub type Survey { pub readonly best: Size?, best_rank: Rank = (false, false, false, 0), pub readonly most: Int }
+pub type Survey {
+  pub readonly best: Size?,
+  best_rank: Rank = (false, false, false, 0),
+  pub readonly most: Int,
+}
 
 type Rank = (Bool, Bool, Bool, Int)
 
@@ -69,7 +74,14 @@ fn chance_in(schedule: Schedule, at: Size, room: Int, side: Side) -> Chance? {
 }
 
 fn upset_of(schedule: Schedule, at: Size) -> Upset {
-  away = if is_running(schedule, at - 1) { 1 } else if is_running(schedule, at + 1) { -1 } else { return :new_run }
+  away = if is_running(schedule, at - 1) {
+    1
+  } else if is_running(schedule, at + 1) {
+    -1
+  } else {
+    return :new_run
+  }
+
   for steps in 1..=short_gap {
     if is_running(schedule, at + away * steps) { return :closes_gap }
   }
@@ -95,7 +107,10 @@ fn Chance.is_allowed(self, schedule: Schedule, tactic: Tactic, want: Want) -> Bo
   if @stored <= 0 { return false }
   if want.purpose is :thrift and not @is_thrifty(schedule, want) { return false }
   if not tactic.is_quiet[@at] { return true }
-  if want.purpose is :quiet and not is_worth_a_changeover(schedule.supply, want.watts) { return false }
+  if want.purpose is :quiet and not is_worth_a_changeover(schedule.supply, want.watts) {
+    return false
+  }
+
   @upset is :already_running
     or (tactic.priority is :essential
       and not @is_wasteful(schedule)
@@ -134,15 +149,17 @@ pub fn is_light(supply: Supply, watts: Int) -> Bool {
 // it has stored in the quiet slots just before.
 fn would_be_running(schedule: Schedule, tactic: Tactic, at: Size) -> Bool {
   var first = at
-  while first > 0 and tactic.is_quiet[first - 1] and schedule.slots[first - 1].charging is not none {
+  while first > 0
+      and tactic.is_quiet[first - 1]
+      and schedule.slots[first - 1].charging is not none {
     first -= 1
   }
 
   schedule.bank.levels[first] < -schedule.bank.flows[at]
 }
 
-// The lowest is best, and a tie goes to the first that's found. A scrap that still leaves a lack is the last
-// resort, and then comes more noise, wasted fuel and more changeovers.
+// The lowest is best, and a tie goes to the first that's found. A scrap that still leaves a lack is
+// the last resort, and then comes more noise, wasted fuel and more changeovers.
 fn Chance.rank(self, schedule: Schedule, tactic: Tactic, lack: Int) -> Rank {
   is_wasteful = @is_wasteful(schedule)
   is_noisy = tactic.is_quiet[@at] and @upset is not :already_running

@@ -2,15 +2,13 @@
 // some slot lacks it.
 import ./chances { Purpose, Want, is_light, survey }
 import ./load { Load, Priority, total_watts }
-import ./offer { usual_source }
+import ./offer { Bid, Means, bid_from, usual_source }
 import ./schedule { Schedule }
-import ./starting { can_start, with_load }
-import ./supply { Source }
+import ./supply { Source, Supply }
 import ./tactic { Tactic }
 import ./turns { Demand, Tick }
 
-// What a source would carry of a queue. `watts` includes the columns to the left, and `meets` is as
-// in a bid.
+// What a source would carry of a queue, as in a bid.
 data Hope { watts: Int, is_empty: Bool, meets: List<Bool> }
 
 // Whether a schedule has the same loads as before, and any charging that it has gained is for this
@@ -104,7 +102,16 @@ fn battery_wanted(
   is_resting = tick.is_quiet and is_on_battery
   is_thrifty = not tick.is_quiet and (is_on_battery or tick.at >= tactic.thrift_from)
   is_spared = is_resting or (is_thrifty and is_light(schedule.supply, rival.watts))
-  if not is_spared and not rival.meets.has(false) { return none }
+
+  // An inverter can't outdo a larger generator that has the fuel for all that it could carry.
+  Supply { generator, battery, .. } = schedule.supply
+  is_unbeatable = not rival.meets.has(false)
+    or (not is_resting
+      and battery.rating <= generator.rating
+      and schedule.supply.cost(:generator, generator.rating) <= schedule.spare_fuel)
+  if is_unbeatable and not (is_spared and (is_resting or rival.watts <= battery.rating)) {
+    return none
+  }
 
   // If there's no charging enough for all that the inverter could start, there may be for some.
   var charge: Int = schedule.bank.capacity
@@ -112,6 +119,7 @@ fn battery_wanted(
     hope = hope_from(:battery, charge, schedule, tick, queue)
     is_better = hope.meets > rival.meets
     if hope.is_empty or not (is_better or (is_spared and hope.meets == rival.meets)) { return none }
+
     purpose: Purpose = if is_better { :shortfall } else if is_resting { :quiet } else { :thrift }
     want = Want { at: tick.at, watts: hope.watts, purpose }
     if has_charge_for(schedule, want) { return want }
@@ -126,24 +134,23 @@ fn has_charge_for(schedule: Schedule, want: Want) -> Bool {
   schedule.supply.cost(:battery, want.watts) <= schedule.bank.available(want.at)
 }
 
-// Goes down the queue as a bid would, if the source had this much energy for the slot.
+// What a source would bid if it had this much energy for the slot, and the charger were off.
 fn hope_from(source: Source, energy: Int, schedule: Schedule, tick: Tick, queue: [Demand]) -> Hope {
-  (base, rating) = (schedule.watts[tick.at], schedule.supply.rating(source))
-  can_restart = can_start(0, schedule.slots[tick.at].running, rating)
-  var order = List<Load>(), watts: Int = base, meets = List<Bool>()
+  var watts: Int = schedule.watts[tick.at], kick = 0
+  for load in schedule.slots[tick.at].running { kick = max(kick, load.kick()) }
   for demand in queue {
-    more = watts + demand.load.watts
-    var fits = can_restart and more <= rating and schedule.supply.cost(source, more) <= energy
-    if fits {
-      longer = with_load(order, demand.load)
-      fits = can_start(base, longer, rating)
-      if fits { (order, watts) = (longer, more) }
-    }
-
-    meets.push(fits or (tick.is_quiet and demand.has_time_to_wait(tick)))
+    (watts, kick) = (watts + demand.load.watts, max(kick, demand.load.kick()))
   }
 
-  Hope { watts, is_empty: order.is_empty(), meets }
+  // If they'd all start in any order, it's much quicker not to work one out.
+  if watts + kick <= schedule.supply.rating(source)
+      and schedule.supply.cost(source, watts) <= energy {
+    return Hope { watts, is_empty: queue.is_empty(), meets: List.filled(queue.size, true) }
+  }
+
+  Bid { offer, watts: bid, meets } =
+    bid_from(Means { source, energy, charger: 0 }, schedule, tick, queue)
+  Hope { watts: bid, is_empty: offer.added.is_empty(), meets }
 }
 
 // Takes the best chances one by one, until the battery has enough or the fuel gives out.

@@ -58,9 +58,13 @@ pub fn plan_column(
 
 data Draft { schedule: Schedule, misses: List<Miss> }
 
-// A lower column is drafted with no charging of its own, and then with more and more thrift. It takes
-// the draft that leaves it least short, and of those, the one with the fewest changeovers.
-pub fn plan_lower_column(edit schedule: Schedule, estate: Estate, priority: Priority) -> List<Miss> {
+// A lower column is drafted with no charging of its own, and then with more and more thrift. It
+// takes the draft that leaves it least short, and of those, the one with the fewest changeovers.
+pub fn plan_lower_column(
+  edit schedule: Schedule,
+  estate: Estate,
+  priority: Priority,
+) -> List<Miss> {
   var tactic = Tactic(priority, schedule.supply.generator, estate.outage, 0)
   tactic.may_charge = false
   plain = draft_column(schedule, estate, edit tactic)

@@ -46,20 +46,22 @@ pub fn endurance(estate: Estate, through: Priority) -> Endurance {
   claim result.slots <= longest_outage
   claim is_borne_out(estate, through, result) or is_borne_out(bare, through, result)
 
-  // A charger never shortens a figure.
-  claim if quiet_or_loud(bare, through) returns without { result.merit() >= without.merit() }
-
-  // Quiet hours never shorten the essentials' figure, nor are they why it says that not all fit.
-  claim every other in [estate, bare] {
-    if first_lack(other.without_quiet_hours(), through) returns without {
-      not is_only_essentials(estate, through) or result.merit() >= without.merit()
-    }
-  }
-
   plain = quiet_or_loud(estate.without_charger(), through)
-  if estate.supply.charger == 0 or plain.is_ample() { return plain }
+  if estate.supply.charger == 0 or plain.has_energy_to_spare { return plain.best }
   thrifty = quiet_or_loud(estate, through)
-  if thrifty.merit() > plain.merit() { thrifty } else { plain }
+  if thrifty.best.merit() > plain.best.merit() { thrifty.best } else { plain.best }
+}
+
+// A charger never shortens a figure.
+pub proof fn charger_never_shortens(estate: Estate, through: Priority) {
+  claim endurance(estate, through).merit() >= endurance(estate.without_charger(), through).merit()
+}
+
+// Quiet hours never shorten the essentials' figure, nor are they why it says that not all fit.
+pub proof fn quiet_hours_never_shorten(estate: Estate, through: Priority) {
+  require is_only_essentials(estate, through)
+  claim endurance(estate, through).merit()
+    >= endurance(estate.without_quiet_hours(), through).merit()
 }
 
 spec fn is_borne_out(estate: Estate, through: Priority, lasts: Endurance) -> Bool {
@@ -71,19 +73,24 @@ spec fn is_borne_out(estate: Estate, through: Priority, lasts: Endurance) -> Boo
 // Lasting longer comes first, and then leaving nothing out.
 fn Endurance.merit(self) -> (Size, Bool) { (@slots, not @is_crowded) }
 
-fn Endurance.is_ample(self) -> Bool { @slots == longest_outage and not @is_crowded }
+// If there's energy to spare for a week, there's no need to play that out with the charger.
+data Trial { best: Endurance, has_energy_to_spare: Bool }
 
 // As in the plan, quiet hours give way if that does better, but only for the essentials.
-fn quiet_or_loud(estate: Estate, through: Priority) -> Endurance {
-  claim result.slots <= longest_outage and is_borne_out(estate, through, result)
-  claim if first_lack(estate.without_quiet_hours(), through) returns without {
-    not is_only_essentials(estate, through) or result.merit() >= without.merit()
-  }
+fn quiet_or_loud(estate: Estate, through: Priority) -> Trial {
+  claim result.best.slots <= longest_outage and is_borne_out(estate, through, result.best)
 
   quiet = first_lack(estate, through)
-  if quiet.is_ample() or not is_only_essentials(estate, through) { return quiet }
+  is_ample = quiet.slots == longest_outage and not quiet.is_crowded
+  if is_ample or not is_only_essentials(estate, through) {
+    return Trial { best: quiet, has_energy_to_spare: quiet.slots == longest_outage }
+  }
+
   loud = first_lack(estate.without_quiet_hours(), through)
-  if loud.merit() > quiet.merit() { loud } else { quiet }
+  Trial {
+    best: if loud.merit() > quiet.merit() { loud } else { quiet },
+    has_energy_to_spare: loud.slots == longest_outage,
+  }
 }
 
 fn is_only_essentials(estate: Estate, through: Priority) -> Bool {

@@ -1,5 +1,4 @@
 // How the tank and the battery run down, and how much of each is being held for the essentials.
-import ./load { total_watts }
 import ./plan { Plan }
 import ./schedule { Schedule, Slot, drawn_by, energy_used, stored_by }
 import ./supply { Source, Supply, energy_for }

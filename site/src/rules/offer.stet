@@ -3,7 +3,8 @@ import ./load { Load, has_no_repeats, total_watts }
 import ./prospect { Prospect, unpromised }
 import ./schedule { Schedule }
 import ./starting {
-  is_in_starting_order, running_power_must_fit, starting_order_decides, with_load,
+  Lineup, can_start, is_in_starting_order, running_power_must_fit, starting_order_decides,
+  with_load,
 }
 import ./supply { Source }
 import ./turns { Demand, Tick }
@@ -12,8 +13,9 @@ import ./turns { Demand, Tick }
 pub data Offer { source: Source, added: List<Load> }
 
 // `meets` says, for each place in the queue, whether that load is either served or happy to wait,
-// so the greater of two bids is the better for the front of it.
-data Bid { offer: Offer, meets: List<Bool> }
+// so the greater of two bids is the better for the front of it. `watts` includes the columns to the
+// left.
+pub data Bid { offer: Offer, watts: Int, meets: List<Bool> }
 
 pub fn Offer.has(self, id: Int) -> Bool { @added.any(load => load.id == id) }
 
@@ -61,12 +63,23 @@ pub spec fn is_sound(offer: Offer, schedule: Schedule, at: Size, queue: [Demand]
     and every load in offer.added { queue.any(demand => demand.load == load) }
 }
 
-// Goes down the queue, and takes each load that the source has the room and the energy for.
-fn bid_from(source: Source, schedule: Schedule, tick: Tick, queue: [Demand]) -> Bid {
+// What a source has to give in a slot: this much energy, and all of its room but `charger` watts.
+pub data Means { source: Source, energy: Int, charger: Int }
+
+pub fn means_of(source: Source, schedule: Schedule, at: Size) -> Means {
+  require at < schedule.slots.size
+
+  charger = schedule.slots[at].charger_watts(schedule.supply)
+  Means { source, energy: schedule.available(at, source), charger }
+}
+
+// Goes down the queue, and takes each load that there's the room and the energy for.
+pub fn bid_from(means: Means, schedule: Schedule, tick: Tick, queue: [Demand]) -> Bid {
   require tick.at < schedule.slots.size
-  proved require queue.all_distinct(demand => demand.load.id)
-  claim is_sound(result.offer, schedule, tick.at, queue) and result.offer.source == source
-  claim result.meets.size == queue.size
+  spec is_real = means == means_of(means.source, schedule, tick.at)
+    and queue.all_distinct(demand => demand.load.id)
+  claim if is_real { is_sound(result.offer, schedule, tick.at, queue) }
+  claim result.offer.source == means.source and result.meets.size == queue.size
   claim every place, demand in queue {
     if tick.is_quiet and demand.has_time_to_wait(tick) {
       result.meets[place]
@@ -75,17 +88,26 @@ fn bid_from(source: Source, schedule: Schedule, tick: Tick, queue: [Demand]) -> 
     }
   }
 
-  var offer = Offer { source, added: [] }, meets = List<Bool>()
+  Means { source, energy, charger } = means
+  rating = schedule.supply.rating(source)
+  is_open =
+    (source is :generator or charger == 0) and can_start(0, schedule.slots[tick.at].running, rating)
+  var lineup = Lineup(schedule.watts[tick.at], rating), meets = List<Bool>()
   for place, demand in queue {
-    invariant is_sound(offer, schedule, tick.at, queue[..place])
+    invariant lineup.base == schedule.watts[tick.at] and lineup.rating == rating
+    invariant if is_real {
+      is_sound(Offer { source, added: lineup.order }, schedule, tick.at, queue[..place])
+    }
 
-    longer = with_load(offer.added, demand.load)
-    fits = schedule.can_carry(tick.at, source, longer)
-    if fits { offer.added = longer }
+    watts = lineup.watts + demand.load.watts + charger
+    fits = is_open
+      and watts <= rating
+      and schedule.supply.cost(source, watts) <= energy
+      and lineup.try_add(demand.load)
     meets.push(fits or (tick.is_quiet and demand.has_time_to_wait(tick)))
   }
 
-  Bid { offer, meets }
+  Bid { watts: lineup.watts, offer: Offer { source, added: lineup.order }, meets }
 }
 
 // The source that a slot stays on unless the other would do better. An empty one is only on the
@@ -106,8 +128,9 @@ pub fn best_offer(schedule: Schedule, tick: Tick, queue: [Demand], may_change_ov
   claim (may_change_over and not result.added.is_empty())
     or result.source == usual_source(schedule, tick)
 
-  usual = bid_from(usual_source(schedule, tick), schedule, tick, queue)
+  source = usual_source(schedule, tick)
+  usual = bid_from(means_of(source, schedule, tick.at), schedule, tick, queue)
   if not may_change_over or not usual.meets.has(false) { return usual.offer }
-  other = bid_from(usual.offer.source.other(), schedule, tick, queue)
+  other = bid_from(means_of(source.other(), schedule, tick.at), schedule, tick, queue)
   if other.meets > usual.meets { other.offer } else { usual.offer }
 }

@@ -115,8 +115,9 @@ fn record_outcome(edit demand: Demand, offer: Offer, schedule: Schedule, tick: T
 }
 
 fn outcome_for(demand: Demand, offer: Offer, schedule: Schedule, tick: Tick) -> Outcome {
+  if not demand.is_due(tick) { return :rested }
   if offer.has(demand.load.id) { return :ran }
-  if not demand.is_due(tick) or may_wait(demand, offer, schedule, tick) { :rested } else { :missed }
+  if may_wait(demand, offer, schedule, tick) { :rested } else { :missed }
 }
 
 // Whether a load that isn't in the offer could still get its hours.

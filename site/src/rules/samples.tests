@@ -127,7 +127,13 @@ pub fn a_charging_supply(litres: Int = 100, has_quiet_hours: Bool = true) -> Sup
 }
 
 // A generated estate with a charger. Its generator idles at any rate, and its battery may be low.
-pub data ChargingSample { sample: Sample, charger: Steps, idle: Steps, percent: Steps, lighten: Steps }
+pub data ChargingSample {
+  sample: Sample,
+  charger: Steps,
+  idle: Steps,
+  percent: Steps,
+  lighten: Steps,
+}
 
 pub fn ChargingSample.estate(self) -> Estate {
   var estate = @sample.estate()

@@ -247,7 +247,8 @@ pub fn Schedule.charge(edit self, at: Size, priority: Priority) -> Bool {
 pub fn Schedule.drop_needless_charging(edit self, priority: Priority) {
   claim @supply == old @supply and @slots.size == old @slots.size
   claim every at, slot in old @slots {
-    @slots[at] == slot or (slot.charging == priority and @slots[at] == Slot { ..slot, charging: none })
+    @slots[at] == slot
+      or (slot.charging == priority and @slots[at] == Slot { ..slot, charging: none })
   }
 
   for at in reverse 0..@slots.size {

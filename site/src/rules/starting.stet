@@ -45,8 +45,52 @@ pub fn with_load(order: [Load], load: Load) -> List<Load> {
   claim if is_in_starting_order(order) { is_in_starting_order(result) }
 
   var longer: List<Load> = order
-  longer.insert(order.find_where(other => other.kick() < load.kick()) else order.size, load)
+  insert_in_order(edit longer, load)
   longer
+}
+
+fn insert_in_order(edit order: List<Load>, load: Load) {
+  claim is_permutation(order, old order + [load])
+  claim if is_in_starting_order(old order) { is_in_starting_order(order) }
+
+  kick = load.kick()
+  order.insert(order.partition_point(other => other.kick() >= kick), load)
+}
+
+// A starting order that's built up a load at a time, on top of `base` watts. `watts` includes
+// those.
+pub type Lineup {
+  pub readonly base: Int,
+  pub readonly rating: Int,
+  pub readonly order: List<Load> = [],
+  pub readonly watts: Int,
+}
+  claim is_in_starting_order(@order) and starts_safely(@base, @order, @rating)
+  claim @watts == @base + @order.sum(load => load.watts)
+
+pub fn Lineup.new(base: Int, rating: Int) -> Lineup {
+  claim result.base == base and result.rating == rating and result.order.is_empty()
+
+  Lineup { base, rating, watts: base }
+}
+
+// Adds a load, if they could all still be started.
+pub fn Lineup.try_add(edit self, load: Load) -> Bool {
+  claim @base == old @base and @rating == old @rating
+  claim if result { is_permutation(@order, old @order + [load]) } else { @order == old @order }
+
+  // If there's room for the biggest kick on top of everything, the order needn't be tried.
+  kick = max(load.kick(), @order.first()?.kick() else 0)
+  if @watts + load.watts + kick <= @rating {
+    insert_in_order(edit @order, load)
+  } else {
+    longer = with_load(@order, load)
+    if not can_start(@base, longer, @rating) { return false }
+    @order = longer
+  }
+
+  @watts += load.watts
+  true
 }
 
 // If some order of the loads starts safely, `could_start` says so.

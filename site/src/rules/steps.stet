@@ -77,11 +77,17 @@ pub fn switching_list(schedule: Schedule) -> List<Entry> {
     invariant every index in 1..list.size { list[index - 1].at < list[index].at }
     invariant if at == 0 { list.is_empty() } else { list.first()?.steps.first() == :all_off }
     invariant every done in 0..at {
-      followed_until(list, done, schedule.supply).has_reached(as_switched(schedule.slots[done], schedule.supply))
+      followed_until(list, done, schedule.supply)
+        .has_reached(as_switched(schedule.slots[done], schedule.supply))
     }
 
     spec earlier = list
-    spec before = if at == 0 { Slot {} } else { as_switched(schedule.slots[at - 1], schedule.supply) }
+    spec before = if at == 0 {
+      Slot {}
+    } else {
+      as_switched(schedule.slots[at - 1], schedule.supply)
+    }
+
     spec after = as_switched(schedule.slots[at], schedule.supply)
     spec board = followed_until(list, at - 1, schedule.supply)
     steps = steps_of(switching)

@@ -4,24 +4,38 @@ import ./estate { Outage }
 import ./load { Priority }
 import ./supply { Generator }
 
-// `is_quiet` has an item for each slot. It stands even if the loads are planned with no quiet hours.
-// So has `is_busy`, which marks where the column's own loads have been seen to need the charger's
-// room. From the slot `thrift_from`, the battery carries light hours to save fuel.
-pub data Tactic { priority: Priority, is_quiet: List<Bool>, is_busy: List<Bool>, thrift_from: Size, may_charge: Bool = true }
+// `is_quiet` has an item for each slot. It stands even if the loads are planned with no quiet
+// hours. So has `is_busy`, which marks where the column's own loads have been seen to need the
+// charger's room. From the slot `thrift_from`, the battery carries light hours to save fuel.
+pub data Tactic {
+  priority: Priority,
+  is_quiet: List<Bool>,
+  is_busy: List<Bool>,
+  thrift_from: Size,
+  may_charge: Bool = true,
+}
 
-pub fn Tactic.new(priority: Priority, generator: Generator, outage: Outage, thrift_from: Size) -> Tactic {
+pub fn Tactic.new(
+  priority: Priority,
+  generator: Generator,
+  outage: Outage,
+  thrift_from: Size,
+) -> Tactic {
   claim result.priority == priority
 
-  is_quiet = List.filled_by(outage.length, at => generator.is_quiet_at(time_after(outage.start, at)))
+  is_quiet =
+    List.filled_by(outage.length, at => generator.is_quiet_at(time_after(outage.start, at)))
   Tactic { priority, is_quiet, is_busy: List.filled(outage.length, false), thrift_from }
 }
 
-// Thrift costs changeovers, so it's tried for none of an outage, then for its last twelve hours, its
-// last day and so on, and then for all of it.
+// Thrift costs changeovers, so it's tried for none of an outage, then for its last twelve hours,
+// its last day and so on, and then for all of it.
 pub fn thrift_starts(outage: Outage) -> List<Size> {
   spans = [0, 24, 48, 96, 192].filter(span => span < outage.length)
   spans.map(span => outage.length - span) + [0]
 }
 
 // The fewest slots for which the generator is stopped to save fuel.
-pub fn Tactic.shortest_rest(self) -> Int { if @priority is :essential { 2 } else { 4 } }
+pub fn Tactic.shortest_rest(self) -> Int {
+  if @priority is :essential { 2 } else { 4 }
+}

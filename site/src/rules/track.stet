@@ -38,7 +38,8 @@ pub fn Track.new(plan: Plan, load: Load) -> Track {
 pub fn charger_track(plan: Plan) -> Track {
   require plan.schedule.supply.charger > 0
 
-  statuses = plan.schedule.slots.map(slot => if slot.charging is none { Status.resting } else { :running })
+  statuses =
+    plan.schedule.slots.map(slot => if slot.charging is none { Status.resting } else { :running })
   Track { load: charger(plan.schedule.supply.charger), statuses }
 }
 

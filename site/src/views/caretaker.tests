@@ -64,7 +64,11 @@ fn SwitchRoom.slot(self) -> Slot {
   expect not is_charging or @connected == :generator
 
   // The list doesn't say which column the charging is for.
-  Slot { source: @connected else :generator, running, charging: if is_charging { :off } else { none } }
+  Slot {
+    source: @connected else :generator,
+    running,
+    charging: if is_charging { :off } else { none },
+  }
 }
 
 // `names` has the bold names that are still to be read, with the next one last.
