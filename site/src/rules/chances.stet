@@ -32,9 +32,13 @@ const short_gap = 2 * clock.slots_per_hour
 data Chance { at: Size, fuel: Int, gain: Int, stored: Int, upset: Upset }
 
 pub fn survey(schedule: Schedule, tactic: Tactic, want: Want) -> Survey {
+  claim if result.best is some(at) { at < want.at or tactic.priority is not :essential }
+
   var found = Survey { best: none, most: schedule.bank.available(want.at) }
   found.look(schedule, tactic, want, :earlier)
-  found.look(schedule, tactic, want, :later)
+
+  // Nothing is planned after an essential's slot yet, so it has nothing to pay back.
+  if tactic.priority is not :essential { found.look(schedule, tactic, want, :later) }
   found
 }
 
@@ -44,6 +48,8 @@ type Side = earlier | later
 // every moment from then on. Charge that's stored later only helps by paying back what the battery
 // is holding for the slots after that.
 fn Survey.look(edit self, schedule: Schedule, tactic: Tactic, want: Want, side: Side) {
+  claim side is :later or @best == old @best or (@best is some(at) and at < want.at)
+
   bank = schedule.bank
   lack = schedule.supply.cost(:battery, want.watts) - bank.available(want.at)
   var room: Int = bank.capacity, untaken: Int = bank.capacity

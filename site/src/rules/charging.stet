@@ -1,7 +1,7 @@
 // Charges the battery for a slot that's about to be planned. Charging is only ever added because
 // some slot lacks it.
 import ./chances { Purpose, Want, is_light, survey }
-import ./load { Load, Priority, total_watts }
+import ./load { Priority }
 import ./offer { Bid, Means, bid_from, usual_source }
 import ./schedule { Schedule }
 import ./supply { Source, Supply }
@@ -98,6 +98,8 @@ fn battery_wanted(
   queue: [Demand],
   rival: Hope,
 ) -> Want? {
+  claim if result is some(want) { want.at == tick.at }
+
   is_on_battery = usual_source(schedule, tick) is :battery
   is_resting = tick.is_quiet and is_on_battery
   is_thrifty = not tick.is_quiet and (is_on_battery or tick.at >= tactic.thrift_from)

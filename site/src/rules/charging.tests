@@ -1,4 +1,5 @@
 import ../example { example_estate }
+import ./load { Load, Priority }
 import ./noise { noisy_slots }
 import ./clock { OutageLength, TimeOfDay }
 import ./endurance { demotions_from, endurance }

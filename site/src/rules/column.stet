@@ -1,11 +1,11 @@
 // Plans one column for the whole outage, from what the columns to its left have spared.
 import ./charging { charge_ahead, spare_the_generator }
 import ./clock { TimeOfDay }
-import ./estate { Estate }
+import ./estate { Estate, ids_are_distinct }
 import ./load { Load, Priority, has_distinct_ids }
 import ./rota { Miss, Rota, is_ready_for, is_real, only_adds }
 import ./schedule { Schedule }
-import ./story { is_on_track, stays_on_track, story_of }
+import ./story { charging_keeps_track, is_on_track, stays_on_track, story_of }
 import ./tactic { Tactic, thrift_starts }
 import ./turns { Tick }
 
@@ -16,9 +16,11 @@ pub fn plan_column(
   start: TimeOfDay,
   edit tactic: Tactic,
 ) -> List<Miss> {
-  proved require has_distinct_ids(loads)
+  proved require has_distinct_ids(loads) and priority is not :off and tactic.priority == priority
+  proved require priority is not :essential
+    or every slot in schedule.slots { slot.charging is none }
   proved require every slot in schedule.slots { is_ready_for(slot, priority) }
-  claim only_adds(old schedule, schedule, loads, priority)
+  claim only_adds(old schedule, schedule, loads, priority) and tactic.priority == priority
   claim every at, slot in old schedule.slots {
     priority is :essential or schedule.slots[at].column(:essential) == slot.column(:essential)
   }
@@ -35,6 +37,7 @@ pub fn plan_column(
   var rota = Rota(loads, priority)
   for at in 0..schedule.slots.size {
     invariant rota.priority == priority and only_adds(old schedule, schedule, loads, priority)
+    invariant tactic.priority == priority
     invariant rota.loads() == loads.filter(load => load.priority == priority)
     invariant every later in at..schedule.slots.size {
       schedule.slots[later].running == (old schedule).slots[later].running
@@ -44,7 +47,12 @@ pub fn plan_column(
     invariant if priority is :essential { is_on_track(rota, schedule, start, at) }
 
     tick = Tick(at, start, schedule.supply.generator)
+    spec uncharged = schedule
     charge_ahead(edit schedule, edit tactic, tick, rota.demands)
+    prove if priority is :essential { is_on_track(rota, schedule, start, at) } by {
+      charging_keeps_track(rota, uncharged, schedule, start, at)
+    }
+
     spec earlier_rota = rota
     spec earlier_schedule = schedule
     rota.step(edit schedule, tick)
@@ -58,6 +66,28 @@ pub fn plan_column(
 
 data Draft { schedule: Schedule, misses: List<Miss> }
 
+pub spec fn is_next(priority: Priority, schedule: Schedule) -> Bool {
+  priority is :important | :comfort
+    and every slot in schedule.slots { is_ready_for(slot, priority) }
+}
+
+// Whether a lower column has been added to a schedule, and has truly missed these slots.
+pub spec fn is_added(
+  before: Schedule,
+  after: Schedule,
+  misses: [Miss],
+  loads: [Load],
+  priority: Priority,
+) -> Bool {
+  only_adds(before, after, loads, priority)
+    and (every at, slot in before.slots {
+      after.slots[at].column(:essential) == slot.column(:essential)
+    })
+    and every miss in misses {
+      is_real(miss, loads, after) and miss.load.priority == priority
+    }
+}
+
 // A lower column is drafted with no charging of its own, and then with more and more thrift. It
 // takes the draft that leaves it least short, and of those, the one with the fewest changeovers.
 pub fn plan_lower_column(
@@ -65,6 +95,9 @@ pub fn plan_lower_column(
   estate: Estate,
   priority: Priority,
 ) -> List<Miss> {
+  proved require is_next(priority, schedule)
+  claim is_added(old schedule, schedule, result, estate.loads, priority)
+
   var tactic = Tactic(priority, schedule.supply.generator, estate.outage, 0)
   tactic.may_charge = false
   plain = draft_column(schedule, estate, edit tactic)
@@ -73,6 +106,9 @@ pub fn plan_lower_column(
     // If the estate is already going back and forth, charging may be what keeps that down.
     is_cycling = schedule.slots.any(slot => slot.charging is not none)
     for thrift_from in thrift_starts(estate.outage) {
+      invariant tactic.priority == priority
+      invariant is_added(schedule, best.schedule, best.misses, estate.loads, priority)
+
       if best.misses.is_empty() and not is_cycling { break }
       (tactic.may_charge, tactic.thrift_from) = (true, thrift_from)
       draft = draft_with_charging(schedule, estate, edit tactic) else continue
@@ -89,7 +125,15 @@ pub fn plan_lower_column(
 // Some of the charging is booked in slots that the column hasn't come to yet. If its own loads turn
 // out to need that room, it's drafted again with those slots kept clear. Each try marks another.
 fn draft_with_charging(schedule: Schedule, estate: Estate, edit tactic: Tactic) -> Draft? {
+  proved require is_next(tactic.priority, schedule)
+  claim tactic.priority == old tactic.priority
+  claim if result is some(draft) {
+    is_added(schedule, draft.schedule, draft.misses, estate.loads, tactic.priority)
+  }
+
   for _ in 0..=schedule.slots.size {
+    invariant tactic.priority == old tactic.priority
+
     draft = draft_column(schedule, estate, edit tactic)
     if not takes_own_room(draft.schedule, tactic) { return draft }
   }
@@ -105,8 +149,14 @@ fn takes_own_room(schedule: Schedule, tactic: Tactic) -> Bool {
   false
 }
 
-fn draft_column(take schedule: Schedule, estate: Estate, edit tactic: Tactic) -> Draft {
+fn draft_column(left: Schedule, estate: Estate, edit tactic: Tactic) -> Draft {
+  proved require is_next(tactic.priority, left)
+  claim tactic.priority == old tactic.priority
+  claim is_added(left, result.schedule, result.misses, estate.loads, tactic.priority)
+
+  proof ids_are_distinct(estate)
   priority = tactic.priority
+  var schedule = left
   if tactic.may_charge { spare_the_generator(edit schedule, tactic) }
   misses = plan_column(edit schedule, estate.loads, priority, estate.outage.start, edit tactic)
   schedule.drop_needless_charging(priority)

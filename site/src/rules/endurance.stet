@@ -5,7 +5,9 @@ import ./estate { Estate, Outage, ids_are_distinct }
 import ./load { Load, Priority, demoted }
 import ./rota { Miss, Rota }
 import ./schedule { Schedule }
-import ./story { Story, is_on_track, order_is_ignored, stays_on_track, story_of }
+import ./story {
+  Story, charging_keeps_track, is_on_track, order_is_ignored, stays_on_track, story_of,
+}
 import ./tactic { Tactic }
 import ./turns { Tick }
 
@@ -54,14 +56,28 @@ pub fn endurance(estate: Estate, through: Priority) -> Endurance {
 
 // A charger never shortens a figure.
 pub proof fn charger_never_shortens(estate: Estate, through: Priority) {
-  claim endurance(estate, through).merit() >= endurance(estate.without_charger(), through).merit()
+  claim if endurance(estate, through) returns lasts
+      and endurance(estate.without_charger(), through) returns without {
+    lasts.merit() >= without.merit()
+  }
+
+  prove estate.without_charger().without_charger() == estate.without_charger()
 }
 
 // Quiet hours never shorten the essentials' figure, nor are they why it says that not all fit.
 pub proof fn quiet_hours_never_shorten(estate: Estate, through: Priority) {
+  spec loud = estate.without_quiet_hours()
+
   require is_only_essentials(estate, through)
-  claim endurance(estate, through).merit()
-    >= endurance(estate.without_quiet_hours(), through).merit()
+
+  claim if endurance(estate, through) returns lasts and endurance(loud, through) returns without {
+    lasts.merit() >= without.merit()
+  }
+
+  prove loud.without_quiet_hours() == loud
+  prove loud.without_charger() == estate.without_charger().without_quiet_hours()
+  prove loud.without_charger().without_quiet_hours() == loud.without_charger()
+  prove is_only_essentials(estate.without_charger(), through)
 }
 
 spec fn is_borne_out(estate: Estate, through: Priority, lasts: Endurance) -> Bool {
@@ -114,11 +130,14 @@ fn first_lack(estate: Estate, through: Priority) -> Endurance {
   var schedule = Schedule(estate.supply, longest_outage), rota = Rota(promoted, :essential)
   for at in 0..longest_outage {
     invariant schedule.supply == estate.supply and schedule.slots.size == longest_outage
+    invariant tactic.priority is :essential
     invariant rota.loads() == promoted and is_on_track(rota, schedule, start, at)
     invariant every miss in rota.misses { miss.reason is not :no_energy }
 
     tick = Tick(at, start, estate.supply.generator)
+    spec uncharged = schedule
     charge_ahead(edit schedule, edit tactic, tick, rota.demands)
+    proof charging_keeps_track(rota, uncharged, schedule, start, at)
     spec earlier_rota = rota
     spec earlier_schedule = schedule
     known = rota.misses.size

@@ -6,7 +6,8 @@ import ./plan { Plan }
 // The slots in which it does, from the earliest.
 pub fn noisy_slots(plan: Plan) -> List<Size> {
   claim every at, slot in plan.schedule.slots {
-    is_running = slot.source is :generator and not slot.running.is_empty()
+    is_running =
+      slot.source is :generator and (not slot.running.is_empty() or slot.charging is not none)
     result.has(at)
       == (is_running and is_quiet(plan.schedule.supply.generator, plan.outage.start, at))
   }

@@ -1,12 +1,12 @@
 // What each source could do for a column in one slot, and which of them to take.
 import ./load { Load, has_no_repeats, total_watts }
 import ./prospect { Prospect, unpromised }
-import ./schedule { Schedule }
+import ./schedule { Schedule, could_carry }
 import ./starting {
   Lineup, can_start, is_in_starting_order, running_power_must_fit, starting_order_decides,
   with_load,
 }
-import ./supply { Source }
+import ./supply { Source, energy_for }
 import ./turns { Demand, Tick }
 
 // `added` is in starting order.
@@ -29,6 +29,7 @@ pub spec fn Offer.prospect(self, schedule: Schedule, at: Size) -> Prospect {
     connected: if @added.is_empty() { slot.live_source() } else { some(@source) },
     left: slot.running,
     own: @added,
+    charger: if slot.charging is none { 0 } else { schedule.supply.charger },
     fuel: unpromised(schedule, at, :generator),
     charge: unpromised(schedule, at, :battery),
   }
@@ -57,7 +58,7 @@ pub fn Offer.lack(self, load: Load, source: Source, schedule: Schedule, at: Size
 }
 
 pub spec fn is_sound(offer: Offer, schedule: Schedule, at: Size, queue: [Demand]) -> Bool {
-  (offer.added.is_empty() or schedule.can_carry(at, offer.source, offer.added))
+  (offer.added.is_empty() or could_carry(schedule, at, offer.source, offer.added))
     and has_no_repeats(offer.added)
     and is_in_starting_order(offer.added)
     and every load in offer.added { queue.any(demand => demand.load == load) }
@@ -95,9 +96,12 @@ pub fn bid_from(means: Means, schedule: Schedule, tick: Tick, queue: [Demand]) -
   var lineup = Lineup(schedule.watts[tick.at], rating), meets = List<Bool>()
   for place, demand in queue {
     invariant lineup.base == schedule.watts[tick.at] and lineup.rating == rating
-    invariant if is_real {
-      is_sound(Offer { source, added: lineup.order }, schedule, tick.at, queue[..place])
-    }
+    invariant every load in lineup.order { queue[..place].any(done => done.load == load) }
+    invariant has_no_repeats(lineup.order) or not queue.all_distinct(it => it.load.id)
+    invariant lineup.order.is_empty()
+      or (is_open
+        and lineup.watts + charger <= rating
+        and energy_for(schedule.supply, source, lineup.watts + charger) <= energy)
 
     watts = lineup.watts + demand.load.watts + charger
     fits = is_open

@@ -1,14 +1,14 @@
 // Plays out the chosen outage. Each column is planned for the whole of it before the next column
 // gets anything, so the essentials have their last hour's energy before a fan has its first.
-import ./column { plan_column, plan_lower_column }
+import ./column { plan_lower_column }
+import ./essentials { plan_essentials, quiet_hours_never_cost }
 import ./estate { Estate, Outage, ids_are_distinct }
-import ./load { Load, Priority, has_distinct_ids }
+import ./load { Load }
 import ./noise { noisy_slots }
-import ./rota { Miss, Reason, Rota, is_ready_for, is_real, only_adds }
+import ./rota { Miss, Reason, is_ready_for, is_real }
 import ./schedule { Schedule }
-import ./story { Story, is_on_track, quiet_hours_only_excuse, stays_on_track, story_of }
+import ./story { Story, other_equipment_excuses, story_of }
 import ./supply { Supply }
-import ./tactic { Tactic, thrift_starts }
 
 pub data Plan { outage: Outage, schedule: Schedule, misses: List<Miss> }
 
@@ -18,6 +18,22 @@ pub spec fn Plan.story(self) -> Story {
 }
 
 pub fn plan_for(estate: Estate) -> Plan {
+  spec essentials = estate.column(:essential)
+  spec alone = plan_essentials(estate.supply, estate.outage, essentials)
+  spec bare = plan_essentials(estate.supply.without_charger(), estate.outage, essentials)
+  claim terminates
+  claim result.is_of(estate)
+
+  // The second rule of the board. Whatever is in the lower columns, the essentials run and charge
+  // just as they would if they were alone on the estate. Or else the charger is left off
+  // altogether, where that serves them as well.
+  claim result.spares(alone) or (result.spares(bare) and result.has_no_charging())
+  claim result.merit() == alone.merit()
+
+  // The third rule. An essential never goes short without the plan saying so, and truly why.
+  claim result.story().is_true(essentials, estate.outage.length)
+
+  proof ids_are_distinct(estate)
   charged = plan_columns(estate)
   if estate.supply.charger == 0 { return charged }
 
@@ -25,40 +41,51 @@ pub fn plan_for(estate: Estate) -> Plan {
   plain = plan_columns(estate.without_charger())
   is_quieter = noisy_slots(plain).size < noisy_slots(charged).size
   if plain.is_untroubled() or (is_quieter and plain.merit() == charged.merit()) {
-    return Plan { ..plain, schedule: plain.schedule.with_charger_of(estate.supply) }
+    plan = plain.with_charger_of(estate.supply)
+    proof other_equipment_excuses(plain.story(), plan.story(), essentials, estate.outage.length)
+    return plan
   }
 
   charged
 }
 
+// Whether what runs is the board's own loads, just as they were entered, and so is what's reported.
+spec fn Plan.is_of(self, estate: Estate) -> Bool {
+  @outage == estate.outage
+    and @schedule.supply == estate.supply
+    and @schedule.slots.size == estate.outage.length
+    and (every slot in @schedule.slots {
+      slot.column(:off).is_empty() and every load in slot.running { estate.loads.has(load) }
+    })
+    and every miss in @misses { is_real(miss, estate.loads, @schedule) }
+}
+
+// Whether a plan gives the essentials just the loads, the charging and the shortfalls that one for
+// them alone does. If they run out, nothing else runs.
+spec fn Plan.spares(self, alone: Plan) -> Bool {
+  opaque
+
+  @schedule.slots.size == alone.schedule.slots.size
+    and (every at, slot in @schedule.slots {
+      theirs = alone.schedule.slots[at]
+      slot.column(:essential) == theirs.column(:essential)
+        and (slot.charging == :essential) == (theirs.charging == :essential)
+    })
+    and @essential_misses() == alone.misses
+    and (every reason: Reason {
+      @first_essential_miss(reason) == alone.first_essential_miss(reason)
+    })
+    and (alone.first_essential_miss(:no_energy) is none or @schedule.slots == alone.schedule.slots)
+}
+
+spec fn Plan.has_no_charging(self) -> Bool {
+  every slot in @schedule.slots { slot.charging is none }
+}
+
 fn plan_columns(estate: Estate) -> Plan {
   spec alone = plan_essentials(estate.supply, estate.outage, estate.column(:essential))
-  claim terminates
-  claim result.outage == estate.outage and result.schedule.supply == estate.supply
-  claim result.schedule.slots.size == estate.outage.length
-
-  // What runs is the board's own loads, just as they were entered, and so is what's reported.
-  claim every slot in result.schedule.slots {
-    every load in slot.running { estate.loads.has(load) }
-  }
-
-  claim every miss in result.misses { is_real(miss, estate.loads, result.schedule) }
-
-  // The second rule of the board. Whatever is in the lower columns, the essentials run just as they
-  // would if they were alone on the estate, and a schedule never spends more than there is.
-  claim every at, slot in result.schedule.slots {
-    slot.column(:essential) == alone.schedule.slots[at].column(:essential)
-  }
-
-  claim result.essential_misses() == alone.misses
-  claim every reason: Reason {
-    result.first_essential_miss(reason) == alone.first_essential_miss(reason)
-  }
-
-  claim if alone.first_essential_miss(:no_energy) is not none { result.schedule == alone.schedule }
-  claim every slot in result.schedule.slots { slot.column(:off).is_empty() }
-
-  // The third rule. An essential never goes short without the plan saying so, and truly why.
+  claim result.is_of(estate)
+  claim result.spares(alone) and result.merit() == alone.merit()
   claim result.story().is_true(estate.column(:essential), estate.outage.length)
 
   proof ids_are_distinct(estate)
@@ -79,7 +106,14 @@ fn plan_columns(estate: Estate) -> Plan {
     every load in slot.running { load.priority is not :off }
   }
 
+  prove every slot in plan.schedule.slots {
+    every load in slot.running { estate.loads.has(load) }
+  }
+
+  prove every slot in plan.schedule.slots { slot.column(:off).is_empty() }
+  prove every miss in plan.misses { is_real(miss, estate.loads, plan.schedule) }
   prove plan.story().running == alone.story().running
+  prove plan.story().charging_fuel == alone.story().charging_fuel
   prove plan.story() == alone.story()
 
   plan
@@ -88,15 +122,49 @@ fn plan_columns(estate: Estate) -> Plan {
 // Quiet hours never cost the essentials anything.
 pub proof fn quiet_hours_give_way(estate: Estate) {
   spec loud = estate.without_quiet_hours()
-  claim plan_for(estate).is_no_worse_than(plan_for(loud))
+  claim if plan_for(estate) returns plan and plan_for(loud) returns other {
+    plan.is_no_worse_than(other)
+  }
 
   ids_are_distinct(estate)
   essentials = estate.column(:essential)
-  prove loud.column(:essential) == essentials and loud.supply.without_quiet_hours() == loud.supply
-  alone = plan_essentials(estate.supply, estate.outage, essentials)
-  draft = draft_essentials(loud.supply, estate.outage, essentials)
-  prove plan_for(estate).essential_misses() == alone.essential_misses()
-  prove plan_for(loud).essential_misses() == draft.essential_misses()
+  prove loud.column(:essential) == essentials
+  if plan_for(estate) returns plan and plan_for(loud) returns other {
+    quiet_hours_never_cost(estate.supply, estate.outage, essentials)
+    merit_decides(plan, other, essentials)
+  }
+}
+
+// Nor does a charger, and if it gains them nothing, it makes the quiet hours no noisier. It stays
+// off unless something needs it.
+pub proof fn charger_does_no_harm(estate: Estate) {
+  spec bare = estate.without_charger()
+  claim if plan_for(estate) returns plan and plan_for(bare) returns plain {
+    plan.is_no_worse_than(plain)
+      and (plan.merit() > plain.merit() or noisy_slots(plan).size <= noisy_slots(plain).size)
+      and if plain.misses.is_empty() and noisy_slots(plain).is_empty() {
+        plan.schedule.slots == plain.schedule.slots
+          and plan.misses.is_empty()
+          and plan.has_no_charging()
+      }
+  }
+
+  ids_are_distinct(estate)
+  essentials = estate.column(:essential)
+  prove bare.column(:essential) == essentials
+  if plan_for(estate) returns plan and plan_for(bare) returns plain {
+    prove bare.supply.without_charger() == bare.supply
+    prove plain.merit() == plan_essentials(bare.supply, estate.outage, essentials).merit()
+    prove plan.merit() >= plain.merit()
+    merit_decides(plan, plain, essentials)
+  }
+}
+
+proof fn merit_decides(plan: Plan, other: Plan, essentials: [Load]) {
+  require plan.outage == other.outage and plan.merit() >= other.merit()
+  require plan.story().is_true(essentials, plan.outage.length)
+  require other.story().is_true(essentials, plan.outage.length)
+  claim plan.is_no_worse_than(other)
 }
 
 // The essentials last at least as long, and if no longer, they're crowded out no more often.
@@ -109,102 +177,25 @@ spec fn Plan.is_no_worse_than(self, other: Plan) -> Bool {
       or crowded <= other.essential_misses().count(miss => miss.reason is :no_room))
 }
 
-spec fn Plan.is_for(self, supply: Supply, outage: Outage, essentials: [Load]) -> Bool {
-  @outage == outage
-    and @schedule.supply == supply
-    and @schedule.slots.size == outage.length
-    and (every slot in @schedule.slots {
-      every load in slot.running { essentials.has(load) }
-    })
-    and (every miss in @misses { is_real(miss, essentials, @schedule) })
-    and @story().is_true(essentials, outage.length)
-}
-
-// The charger is only used if that does better than the plan with none. How long the essentials
-// last is settled by that plan and by the one that's thrifty throughout, which are what `endurance`
-// plays out. The other drafts only look for a quieter or steadier way to do as well.
-fn plan_essentials(supply: Supply, outage: Outage, essentials: [Load]) -> Plan {
-  proved require has_distinct_ids(essentials)
-  proved require every load in essentials { load.priority is :essential }
-  claim result.is_for(supply, outage, essentials)
-
-  bare = quiet_or_loud(supply.without_charger(), outage, essentials)
-  var best = Plan { ..bare, schedule: bare.schedule.with_charger_of(supply) }
-  if supply.charger == 0 or best.is_untroubled() { return best }
-
-  thrifty = quiet_or_loud(supply, outage, essentials)
-  for is_loud in [false, true] {
-    for thrift_from in thrift_starts(outage) {
-      if best.is_untroubled() { return best }
-      tactic = Tactic(:essential, supply.generator, outage, thrift_from)
-      draft = draft_with(tactic, is_loud, supply, outage, essentials)
-      is_as_good = draft.merit() == max(bare.merit(), thrifty.merit())
-      if is_as_good and draft.standing() > best.standing() { best = draft }
-    }
-  }
-
-  if thrifty.standing() > best.standing() { thrifty } else { best }
-}
-
-// Keeping quiet can take the hours or the charge that an essential needs later. So if one goes
-// short, the outage is planned again without quiet hours, and that plan is taken if it does better.
-fn quiet_or_loud(supply: Supply, outage: Outage, essentials: [Load]) -> Plan {
-  proved require has_distinct_ids(essentials)
-  proved require every load in essentials { load.priority is :essential }
-  claim result.is_for(supply, outage, essentials)
-
-  quiet = draft_essentials(supply, outage, essentials)
-  if quiet.misses.is_empty() { return quiet }
-  loud = draft_essentials(supply.without_quiet_hours(), outage, essentials)
-  if loud.merit() <= quiet.merit() { quiet } else { loud.with_quiet_hours_of(supply) }
-}
-
-fn Plan.with_quiet_hours_of(self, supply: Supply) -> Plan {
-  proved require @schedule.supply == supply.without_quiet_hours()
-
-  Plan { ..self, schedule: @schedule.with_quiet_hours_of(supply) }
-}
-
 // Lasting longer comes first, and then being crowded out less often.
-fn Plan.merit(self) -> (Int, Int) {
+pub fn Plan.merit(self) -> (Int, Int) {
+  claim if @misses.is_empty() { result == (@outage.length, 0) }
+
   lasts = @first_essential_miss(:no_energy)?.at else @outage.length
   (lasts, -@essential_misses().count(miss => miss.reason is :no_room))
 }
 
-// After merit comes keeping the quiet hours, and above all not breaking them for the charger alone.
-fn Plan.standing(self) -> ((Int, Int), Int, Int) {
-  noisy = noisy_slots(self)
-  (@merit(), -noisy.count(at => @schedule.slots[at].running.is_empty()), -noisy.size)
-}
-
 // Whether nothing is short, and the quiet hours are kept.
-fn Plan.is_untroubled(self) -> Bool { @misses.is_empty() and noisy_slots(self).is_empty() }
+pub fn Plan.is_untroubled(self) -> Bool { @misses.is_empty() and noisy_slots(self).is_empty() }
 
-fn draft_essentials(supply: Supply, outage: Outage, essentials: [Load]) -> Plan {
-  proved require has_distinct_ids(essentials)
-  proved require every load in essentials { load.priority is :essential }
-  claim result.is_for(supply, outage, essentials)
+// Gives the charger back to a plan that was made without it.
+pub fn Plan.with_charger_of(self, supply: Supply) -> Plan {
+  proved require @schedule.supply == supply.without_charger()
+  claim result.outage == @outage and result.misses == @misses and result.merit() == @merit()
+  claim result.schedule.supply == supply and result.schedule.slots == @schedule.slots
+  claim result.story() == Story { ..@story(), supply }
 
-  draft_with(Tactic(:essential, supply.generator, outage, 0), false, supply, outage, essentials)
-}
-
-// If `is_loud`, the loads are planned as if there were no quiet hours.
-fn draft_with(
-  take tactic: Tactic,
-  is_loud: Bool,
-  supply: Supply,
-  outage: Outage,
-  essentials: [Load],
-) -> Plan {
-  proved require has_distinct_ids(essentials) and tactic.priority is :essential
-  proved require every load in essentials { load.priority is :essential }
-  claim result.is_for(supply, outage, essentials)
-
-  var schedule =
-    Schedule(if is_loud { supply.without_quiet_hours() } else { supply }, outage.length)
-  misses = plan_column(edit schedule, essentials, :essential, outage.start, edit tactic)
-  plan = Plan { outage, schedule, misses }
-  if is_loud { plan.with_quiet_hours_of(supply) } else { plan }
+  Plan { ..self, schedule: @schedule.with_charger_of(supply) }
 }
 
 fn plan_lower_columns(edit schedule: Schedule, estate: Estate) -> List<Miss> {
@@ -212,6 +203,7 @@ fn plan_lower_columns(edit schedule: Schedule, estate: Estate) -> List<Miss> {
   claim schedule.supply == old schedule.supply and schedule.slots.size == old schedule.slots.size
   claim every at, slot in old schedule.slots {
     schedule.slots[at].column(:essential) == slot.column(:essential)
+      and (schedule.slots[at].charging == :essential) == (slot.charging == :essential)
       and every load in schedule.slots[at].running {
         slot.running.has(load)
           or (estate.loads.has(load) and load.priority is :important | :comfort)

@@ -1,4 +1,6 @@
 import ./endurance { endurance }
+import ./essentials { draft_essentials }
+import ./load { Priority }
 import ./samples { a_load, a_supply, an_estate }
 
 // The slots in which a load runs, as in "##..".

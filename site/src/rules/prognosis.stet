@@ -31,6 +31,8 @@ fn is_behind(load: Load, plan: Plan) -> Bool {
 
 // The third rule of the board, as the caretaker meets it.
 pub proof fn prognosis_is_true(estate: Estate) {
+  require plan_for(estate) returns _
+
   spec essentials = estate.column(:essential)
   spec plan = plan_for(estate)
   spec prognosis = prognosis_for(plan, essentials)
@@ -68,6 +70,12 @@ pub proof fn prognosis_is_true(estate: Estate) {
     misses.has(stop)
       and stop.reason is :no_energy
       and every miss in misses { miss.reason is not :no_energy or stop.at <= miss.at }
+  }
+
+  prove plan.outage == estate.outage and plan.schedule.slots.size == estate.outage.length
+  prove plan.story().is_true(essentials, estate.outage.length)
+  prove every miss in misses {
+    essentials.has(miss.load) and miss.reason is not :quiet_hours
   }
 
   if prognosis is :lasts | :waiting(_) {

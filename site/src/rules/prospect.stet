@@ -7,12 +7,14 @@ import ./starting { could_start, starts_safely }
 import ./supply { Source, Supply, energy_for }
 
 // One slot, as a column finds it. `left` is what runs from the columns to its left, and `own` is
-// what runs from the column itself. `fuel` and `charge` are what no other slot has been promised.
+// what runs from the column itself. `charger` is the power that's been set aside for charging.
+// `fuel` and `charge` are what no other slot has been promised.
 pub spec data Prospect {
   supply: Supply,
   connected: Source?,
   left: [Load],
   own: [Load],
+  charger: Int,
   fuel: Int,
   charge: Int,
 }
@@ -26,6 +28,7 @@ pub spec fn prospect_of(schedule: Schedule, at: Int, priority: Priority) -> Pros
     connected: slot.live_source(),
     left: slot.running.filter(load => Int(load.priority) < Int(priority)),
     own: slot.running.filter(load => load.priority == priority),
+    charger: if slot.charging is none { 0 } else { schedule.supply.charger },
     fuel: unpromised(schedule, at, :generator),
     charge: unpromised(schedule, at, :battery),
   }
@@ -33,6 +36,11 @@ pub spec fn prospect_of(schedule: Schedule, at: Int, priority: Priority) -> Pros
 
 pub spec fn unpromised(schedule: Schedule, at: Int, source: Source) -> Int {
   require 0 <= at < schedule.slots.size
+
+  // The battery has what's been stored by then, less what it must keep for later.
+  if source is :battery {
+    return schedule.bank.levels[at] - schedule.bank.needs[at + 1]
+  }
 
   supply = schedule.supply
   elsewhere =
@@ -44,17 +52,21 @@ pub spec fn Prospect.energy(self, source: Source) -> Int {
   if source is :generator { @fuel } else { @charge }
 }
 
-// Whether a source could start the columns to the left, and then this one and the load in any
-// order.
+// Whether a source could start the columns to the left, then this one and the load in any order,
+// and then any charger.
 pub spec fn Prospect.has_room(self, source: Source, load: Load) -> Bool {
   rating = @supply.rating(source)
   starts_safely(0, @left, rating)
     and could_start(@left.sum(other => other.watts), @own + [load], rating)
+    and (@charger == 0 or (source is :generator and @watts_with(load) <= rating))
+}
+
+pub spec fn Prospect.watts_with(self, load: Load) -> Int {
+  @left.sum(other => other.watts) + @own.sum(other => other.watts) + load.watts + @charger
 }
 
 pub spec fn Prospect.has_energy(self, source: Source, load: Load) -> Bool {
-  watts = @left.sum(other => other.watts) + @own.sum(other => other.watts) + load.watts
-  energy_for(@supply, source, watts) <= @energy(source)
+  energy_for(@supply, source, @watts_with(load)) <= @energy(source)
 }
 
 // Only an essential may start the generator in quiet hours.

@@ -3,7 +3,7 @@ import ./load { Load, Priority, has_distinct_ids, has_no_repeats }
 import ./offer { Offer, usual_source }
 import ./outcome { is_fair, record_outcomes }
 import ./prospect { prospect_of, unpromised }
-import ./schedule { Schedule, Slot }
+import ./schedule { Schedule, Slot, could_carry }
 import ./top_up { full_offer }
 import ./turns { Demand, Tick }
 
@@ -19,10 +19,11 @@ pub type Rota {
 }
   claim every demand in @demands { demand.load.priority == @priority }
   claim @demands.all_distinct(demand => demand.load.id)
+  claim @priority is not :off
 
 // A rota for those of the loads that are in this column.
 pub fn Rota.new(loads: [Load], priority: Priority) -> Rota {
-  proved require has_distinct_ids(loads)
+  proved require has_distinct_ids(loads) and priority is not :off
   claim result.priority == priority and result.misses.is_empty()
   claim every demand in result.demands { demand.settled == 0 }
   claim result.loads() == loads.filter(load => load.priority == priority)
@@ -39,6 +40,7 @@ pub spec fn is_accounted_for(load: Load, at: Int, schedule: Schedule, misses: [M
 }
 
 // Whether a schedule has kept all of its loads, and gained none but those of these in this column.
+// No other column's charging has changed.
 pub spec fn only_adds(
   before: Schedule,
   after: Schedule,
@@ -51,8 +53,15 @@ pub spec fn only_adds(
       (earlier, later) = (before.slots[at].running, after.slots[at].running)
       later.size >= earlier.size
         and later[..earlier.size] == earlier
+        and keeps_charging(before.slots[at], after.slots[at], priority)
         and every load in later[earlier.size..] { loads.has(load) and load.priority == priority }
     }
+}
+
+spec fn keeps_charging(before: Slot, after: Slot, priority: Priority) -> Bool {
+  after.charging == before.charging
+    or ((before.charging is none or before.charging == priority)
+      and (after.charging is none or after.charging == priority))
 }
 
 // Whether all that's in a slot is from the columns to the left of this one.
@@ -81,7 +90,8 @@ pub spec fn has_stepped(
   if not only_adds(schedule, next_schedule, rota.loads(), rota.priority) { return false }
   keeps_the_rest = (every miss in rota.misses { next_rota.misses.has(miss) })
     and every at, slot in schedule.slots {
-      at == tick.at or next_schedule.slots[at].running == slot.running
+      next_schedule.slots[at].charging == slot.charging
+        and (at == tick.at or next_schedule.slots[at].running == slot.running)
     }
 
   // A load is only reported short if no source could have carried it, and the reason is true.
@@ -125,12 +135,13 @@ pub fn Rota.step(edit self, edit schedule: Schedule, tick: Tick) {
 
 fn take_offer(edit schedule: Schedule, at: Size, offer: Offer, priority: Priority) {
   proved require at < schedule.slots.size and is_ready_for(schedule.slots[at], priority)
-  proved require offer.added.is_empty() or schedule.can_carry(at, offer.source, offer.added)
+  proved require offer.added.is_empty() or could_carry(schedule, at, offer.source, offer.added)
   proved require has_no_repeats(offer.added)
-  proved require every load in offer.added { load.priority == priority }
+  proved require every load in offer.added { load.priority == priority and priority is not :off }
   spec first = old schedule.slots[at].running
   claim schedule.supply == old schedule.supply and schedule.slots.size == old schedule.slots.size
   claim schedule.slots[at].running == first + offer.added
+  claim schedule.slots[at].charging == old schedule.slots[at].charging
   claim every other, slot in old schedule.slots { other == at or schedule.slots[other] == slot }
   claim prospect_of(schedule, at, priority) == offer.prospect(old schedule, at)
 
@@ -147,7 +158,11 @@ fn take_offer(edit schedule: Schedule, at: Size, offer: Offer, priority: Priorit
 fn find_fuel(edit schedule: Schedule, at: Size, queue: [Demand]) {
   require at < schedule.slots.size
   claim schedule.supply == old schedule.supply and schedule.slots.size == old schedule.slots.size
-  claim every index, slot in old schedule.slots { schedule.slots[index].running == slot.running }
+  claim every index, slot in old schedule.slots {
+    schedule.slots[index].running == slot.running
+      and schedule.slots[index].charging == slot.charging
+  }
+
   claim schedule.slots[at] == (old schedule).slots[at]
 
   wanted = schedule.supply.cost(:generator, queue.sum(demand => demand.load.watts))

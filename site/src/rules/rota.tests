@@ -9,6 +9,7 @@ fn play(
   length: Size,
   priority: Priority = :essential,
 ) -> (Text, List<(Int, Size, Reason)>) {
+  if priority is :off { panic("what's Off is never planned") }
   var schedule = Schedule(supply, length), rota = Rota(loads, priority)
   for at in 0..length { rota.step(edit schedule, Tick(at, 0, supply.generator)) }
   slots = schedule.slots.map(slot => {

@@ -2,6 +2,7 @@
 // made, so however the planner chooses, it can't overload a source or spend energy twice.
 import ./bank { Bank }
 import ./load { Load, Priority, has_no_repeats, total_watts }
+import ./prospect { unpromised }
 import ./starting { can_start, starts_safely }
 import ./supply { Generator, Millilitres, Rating, Source, Supply, energy_for }
 
@@ -136,6 +137,7 @@ pub fn Schedule.changeovers(self) -> Size {
 // The most that a slot could take from a source in all, from energy that no other slot has.
 pub fn Schedule.available(self, at: Size, source: Source) -> Int {
   require at < @slots.size
+  claim result == unpromised(self, at, source)
 
   match source {
     :generator => @spare_fuel + @slots[at].cost(@supply, :generator)
@@ -154,14 +156,34 @@ pub fn Schedule.spare(self, at: Size, source: Source) -> Int {
 }
 
 // Whether a source could start all that's in a slot, then these loads, and then any charger.
+pub spec fn is_room_for(schedule: Schedule, at: Int, source: Source, added: [Load]) -> Bool {
+  require 0 <= at < schedule.slots.size
+
+  (slot, supply) = (schedule.slots[at], schedule.supply)
+  watts = slot.running.sum(load => load.watts) + added.sum(load => load.watts)
+  starts_safely(0, slot.running + added, supply.rating(source))
+    and (slot.charging is none
+      or (source is :generator and watts + supply.charger <= supply.generator.rating))
+}
+
+// Whether a source could carry a slot with these loads added, from energy that no other slot has.
+pub spec fn is_energy_for(schedule: Schedule, at: Int, source: Source, added: [Load]) -> Bool {
+  require 0 <= at < schedule.slots.size
+
+  (slot, supply) = (schedule.slots[at], schedule.supply)
+  watts = slot.running.sum(load => load.watts) + added.sum(load => load.watts)
+  energy_for(supply, source, watts + slot.charger_watts(supply)) <= unpromised(schedule, at, source)
+}
+
+pub spec fn could_carry(schedule: Schedule, at: Int, source: Source, added: [Load]) -> Bool {
+  require 0 <= at < schedule.slots.size
+
+  is_room_for(schedule, at, source, added) and is_energy_for(schedule, at, source, added)
+}
+
 pub fn Schedule.has_room(self, at: Size, source: Source, added: [Load]) -> Bool {
   require at < @slots.size
-  spec loads = @slots[at].running + added
-  claim result
-    == (starts_safely(0, loads, @supply.rating(source))
-      and (@slots[at].charging is none
-        or (source is :generator
-          and loads.sum(load => load.watts) + @supply.charger <= @supply.generator.rating)))
+  claim result == is_room_for(self, at, source, added)
 
   (slot, rating) = (@slots[at], @supply.rating(source))
   if slot.charging is not none {
@@ -172,9 +194,9 @@ pub fn Schedule.has_room(self, at: Size, source: Source, added: [Load]) -> Bool 
   can_start(0, slot.running, rating) and can_start(@watts[at], added, rating)
 }
 
-// Whether a source could carry a slot with these loads added, from energy that no other slot has.
 pub fn Schedule.has_energy(self, at: Size, source: Source, added: [Load]) -> Bool {
   require at < @slots.size
+  claim result == is_energy_for(self, at, source, added)
 
   watts = @watts[at] + total_watts(added) + @slots[at].charger_watts(@supply)
   @supply.cost(source, watts) <= @available(at, source)
@@ -190,7 +212,7 @@ pub fn Schedule.can_carry(self, at: Size, source: Source, added: [Load]) -> Bool
 // out, which is what reserves energy for the columns that are planned first.
 pub fn Schedule.add(edit self, at: Size, source: Source, added: [Load]) {
   proved require at < @slots.size
-  proved require @has_room(at, source, added) and @has_energy(at, source, added)
+  proved require could_carry(self, at, source, added)
   proved require has_no_repeats(@slots[at].running + added)
   proved require every load in added { load.priority is not :off }
   claim @supply == old @supply and @slots.size == old @slots.size
@@ -260,7 +282,7 @@ pub fn Schedule.drop_needless_charging(edit self, priority: Priority) {
 
 fn Schedule.put(edit self, at: Size, take slot: Slot) {
   proved require at < @slots.size and is_safe(slot, @supply)
-  proved require drawn_by(slot, @supply, :generator) <= @available(at, :generator)
+  proved require drawn_by(slot, @supply, :generator) <= unpromised(self, at, :generator)
   proved require drawn_by(slot, @supply, :battery) - stored_by(slot, @supply) <= @bank.available(at)
   claim @supply == old @supply and @slots.size == old @slots.size and @slots[at] == slot
   claim every other in 0..@slots.size { other == at or @slots[other] == old @slots[other] }

@@ -4,7 +4,7 @@ part proofs/steps
 import ./load { Load }
 import ./schedule { Schedule, Slot }
 import ./supply { Source, Supply }
-import ./switching { Switching, as_switched, is_charger, switchings_for }
+import ./switching { Switching, is_charger, switched_on, switched_slots, switchings_through }
 
 // `running` is the power that's drawn just before a start. `restarted` has the loads that will be
 // switched on next, which may include some that have just been switched off.
@@ -62,7 +62,10 @@ pub spec fn followed_until(list: [Entry], at: Int, supply: Supply) -> Switchboar
 // An entry for each slot in which there's something to do.
 pub fn switching_list(schedule: Schedule) -> List<Entry> {
   claim every at, slot in schedule.slots {
-    followed_until(result, at, schedule.supply).has_reached(as_switched(slot, schedule.supply))
+    board = followed_until(result, at, schedule.supply)
+    board.is_safe
+      and board.source == slot.live_source()
+      and is_permutation(board.on, switched_on(slot, schedule.supply))
   }
 
   claim every entry in result { entry.at < schedule.slots.size }
@@ -71,28 +74,20 @@ pub fn switching_list(schedule: Schedule) -> List<Entry> {
   // It doesn't matter what was on when the grid failed.
   claim schedule.slots.is_empty() or result.first()?.steps.first() == :all_off
 
+  (slots, supply) = (switched_slots(schedule), schedule.supply)
   var list = List<Entry>()
-  for at, switching in switchings_for(schedule) {
+  for at, switching in switchings_through(slots, supply) {
     invariant every entry in list { entry.at < at }
     invariant every index in 1..list.size { list[index - 1].at < list[index].at }
     invariant if at == 0 { list.is_empty() } else { list.first()?.steps.first() == :all_off }
-    invariant every done in 0..at {
-      followed_until(list, done, schedule.supply)
-        .has_reached(as_switched(schedule.slots[done], schedule.supply))
-    }
+    invariant every done in 0..at { followed_until(list, done, supply).has_reached(slots[done]) }
 
     spec earlier = list
-    spec before = if at == 0 {
-      Slot {}
-    } else {
-      as_switched(schedule.slots[at - 1], schedule.supply)
-    }
-
-    spec after = as_switched(schedule.slots[at], schedule.supply)
-    spec board = followed_until(list, at - 1, schedule.supply)
+    spec before = if at == 0 { Slot {} } else { slots[at - 1] }
+    spec board = followed_until(list, at - 1, supply)
     steps = steps_of(switching)
-    proof switching_is_followed(board, switching, steps, before, after, schedule.supply)
-    proof entry_is_followed(earlier, Entry { at, steps }, schedule.supply)
+    proof switching_is_followed(board, switching, steps, before, slots[at], supply)
+    proof entry_is_followed(earlier, Entry { at, steps }, supply)
     if not steps.is_empty() { list.push(Entry { at, steps }) }
   }
 

@@ -6,16 +6,32 @@ import ./clock { TimeOfDay }
 import ./hours { is_quiet, loud_slots, round_end, round_start, share }
 import ./load { Load }
 import ./rota { Miss, Rota }
-import ./schedule { Schedule }
+import ./schedule { Schedule, Slot }
 import ./starting { could_start }
 import ./supply { Source, Supply, energy_for }
 
-// `running` has the essentials that run in each slot, and `misses` has theirs.
-pub spec data Story { supply: Supply, start: TimeOfDay, running: [[Load]], misses: [Miss] }
+// `running` has the essentials that run in each slot, and `charging_fuel` what their charging adds
+// to the fuel that it burns. `misses` has theirs.
+pub spec data Story {
+  supply: Supply,
+  start: TimeOfDay,
+  running: [[Load]],
+  charging_fuel: [Int],
+  misses: [Miss],
+}
 
 pub spec fn story_of(schedule: Schedule, start: TimeOfDay, misses: [Miss]) -> Story {
   running = schedule.slots.map(slot => slot.running.filter(load => load.priority is :essential))
-  Story { supply: schedule.supply, start, running, misses }
+  charging_fuel = schedule.slots.map(slot => charging_fuel_of(slot, schedule.supply))
+  Story { supply: schedule.supply, start, running, charging_fuel, misses }
+}
+
+pub spec fn charging_fuel_of(slot: Slot, supply: Supply) -> Int {
+  claim result >= 0
+
+  if slot.charging != :essential { return 0 }
+  watts = slot.running.filter(load => load.priority is :essential).sum(load => load.watts)
+  energy_for(supply, :generator, watts + supply.charger) - energy_for(supply, :generator, watts)
 }
 
 // Whether a load either runs in a slot, or is reported as missing it.
@@ -53,18 +69,25 @@ pub spec fn Story.may_sit_out(self, load: Load, at: Int) -> Bool {
   is_quiet_now = is_quiet(@supply.generator, @start, at)
   could_have_a_turn = any source: Source {
     load.surge <= @supply.rating(source)
-      and energy_for(@supply, source, load.watts) <= @supply.stock(source)
+      and energy_for(@supply, source, load.watts)
+        <= if source is :battery { most_charge(@supply) } else { @supply.stock(source) }
   }
 
   (is_quiet_now and @owed(load, at) <= loud_slots(@supply.generator, @start, at))
     or (could_have_a_turn and (is_quiet_now or not @running[at].is_empty()))
 }
 
+// The battery only holds more than it began with if there's a charger.
+pub spec fn most_charge(supply: Supply) -> Int {
+  if supply.charger == 0 { supply.stock(:battery) } else { supply.battery.capacity }
+}
+
 // Whether a miss's reason is true. There's no room if neither source could start the load with the
 // others in any order. There's no energy if one could, but none that could holds enough to have
-// carried the essentials this far by itself. Quiet hours never stop an essential.
+// carried the essentials this far by itself, which for the generator includes their charging so
+// far. Quiet hours never stop an essential.
 pub spec fn Story.bears_out(self, miss: Miss) -> Bool {
-  require miss.at < @running.size
+  require miss.at < @running.size and @running.size == @charging_fuel.size
 
   wanted = @running[miss.at] + [miss.load]
   match miss.reason {
@@ -73,7 +96,8 @@ pub spec fn Story.bears_out(self, miss: Miss) -> Bool {
       and every source: Source {
         if could_start(0, wanted, @supply.rating(source)) {
           so_far = @running[..miss.at].sum(loads => energy_of(loads, @supply, source))
-          so_far + energy_of(wanted, @supply, source) > @supply.stock(source)
+          charging = if source is :generator { @charging_fuel[..miss.at].sum() } else { 0 }
+          so_far + charging + energy_of(wanted, @supply, source) > @supply.stock(source)
         }
       }
     :quiet_hours => false
@@ -88,6 +112,7 @@ pub spec fn energy_of(loads: [Load], supply: Supply, source: Source) -> Int {
 // slots.
 pub spec fn Story.is_true(self, essentials: [Load], until: Int) -> Bool {
   0 <= until <= @running.size
+    and @running.size == @charging_fuel.size
     and (every loads in @running {
       every load in loads { essentials.has(load) }
     })
@@ -106,9 +131,10 @@ pub spec fn is_on_track(rota: Rota, schedule: Schedule, start: TimeOfDay, at: In
   rota.priority is :essential
     and story.is_true(rota.loads(), at)
     and (every slot in schedule.slots {
-      every load in slot.running { load.priority is :essential }
+      (slot.charging is none or slot.charging == :essential)
+        and every load in slot.running { load.priority is :essential }
     })
-    and (every later in at..schedule.slots.size { schedule.slots[later].running.is_empty() })
+    and (every later in at..schedule.slots.size { schedule.slots[later].live_source() is none })
     and every demand in rota.demands {
       share(demand.load, at) - demand.settled == story.owed(demand.load, at)
     }

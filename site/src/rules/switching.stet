@@ -7,6 +7,8 @@ import ./supply { Source, Supply }
 // At the switchboard the charger is a load with no surge. It's in no column, so it's marked as Off,
 // which no planned load is.
 pub fn charger(watts: Watts) -> Load {
+  claim result.watts == watts and result.surge == watts and is_charger(result)
+
   Load {
     id: 0,
     name: "the charger",
@@ -21,13 +23,38 @@ pub fn charger(watts: Watts) -> Load {
 
 pub fn is_charger(load: Load) -> Bool { load.priority is :off }
 
-// A slot with any charger as its last load, so that it starts last and is the first to be paused.
-pub fn as_switched(slot: Slot, supply: Supply) -> Slot {
-  claim if is_safe(slot, supply) {
-    starts_safely(0, result.running, supply.rating(slot.source)) and has_no_repeats(result.running)
+// What's to be on in a slot: its loads, and then any charger, which so starts last and is the first
+// to be paused.
+pub spec fn switched_on(slot: Slot, supply: Supply) -> [Load] {
+  if slot.charging is none or supply.charger == 0 { return slot.running }
+  slot.running + [charger(supply.charger)]
+}
+
+pub spec fn can_be_switched(slot: Slot, supply: Supply) -> Bool {
+  starts_safely(0, slot.running, supply.rating(slot.source)) and has_no_repeats(slot.running)
+}
+
+// A schedule's slots, with the charger as one of their loads.
+pub fn switched_slots(schedule: Schedule) -> List<Slot> {
+  claim result.size == schedule.slots.size
+  claim every at, slot in schedule.slots {
+    result[at].running == switched_on(slot, schedule.supply)
+      and result[at].live_source() == slot.live_source()
   }
 
-  if slot.charging is none or supply.charger == 0 { return Slot { ..slot, charging: none } }
+  claim every slot in result { can_be_switched(slot, schedule.supply) }
+
+  var slots = List<Slot>()
+  for slot in schedule.slots { slots.push(as_switched(slot, schedule.supply)) }
+  slots
+}
+
+fn as_switched(slot: Slot, supply: Supply) -> Slot {
+  proved require is_safe(slot, supply)
+  claim result.running == switched_on(slot, supply) and result.live_source() == slot.live_source()
+  claim can_be_switched(result, supply)
+
+  if slot.charging is none { return slot }
   Slot { source: slot.source, running: slot.running + [charger(supply.charger)] }
 }
 
@@ -57,20 +84,23 @@ pub spec fn leads_safely(switching: Switching, before: Slot, after: Slot, rating
 
 // A switching for every slot, including those in which there's nothing to do.
 pub fn switchings_for(schedule: Schedule) -> List<Switching> {
+  switchings_through(switched_slots(schedule), schedule.supply)
+}
+
+pub fn switchings_through(slots: [Slot], supply: Supply) -> List<Switching> {
+  proved require every slot in slots { can_be_switched(slot, supply) }
+
   // The first rule of the board, for the list that the caretaker follows.
-  claim result.size == schedule.slots.size
-  claim every at, slot in schedule.slots {
-    before = if at == 0 { Slot {} } else { as_switched(schedule.slots[at - 1], schedule.supply) }
-    after = as_switched(slot, schedule.supply)
-    result[at].at == at
-      and leads_safely(result[at], before, after, schedule.supply.rating(slot.source))
+  claim result.size == slots.size
+  claim every at, slot in slots {
+    before = if at == 0 { Slot {} } else { slots[at - 1] }
+    result[at].at == at and leads_safely(result[at], before, slot, supply.rating(slot.source))
   }
 
   var list = List<Switching>()
-  for at, slot in schedule.slots {
-    before = if at == 0 { Slot {} } else { as_switched(schedule.slots[at - 1], schedule.supply) }
-    after = as_switched(slot, schedule.supply)
-    list.push(between(before, after, at, schedule.supply.rating(slot.source)))
+  for at, slot in slots {
+    before = if at == 0 { Slot {} } else { slots[at - 1] }
+    list.push(between(before, slot, at, supply.rating(slot.source)))
   }
 
   list

@@ -1,6 +1,7 @@
 // Shows that what `Rota.step` claims of each slot adds up to a true story.
 part of story
 
+import ../charging { only_charges }
 import ../outcome { is_fair }
 import ../prospect { Prospect, prospect_of, unpromised }
 import ../rota { has_stepped, is_accounted_for }
@@ -32,6 +33,7 @@ pub proof fn stays_on_track(
   prove every miss in next_rota.misses { miss.at <= at and after.bears_out(miss) } by {
     if rota.misses.has(miss) {
       prove before.running[..miss.at] == after.running[..miss.at]
+      prove before.charging_fuel[..miss.at] == after.charging_fuel[..miss.at]
     } else {
       reason_holds(next_schedule, start, next_rota.misses, miss, tick.is_quiet)
     }
@@ -58,9 +60,11 @@ pub proof fn stays_on_track(
 spec fn is_only_essential(schedule: Schedule, at: Int) -> Bool {
   0 <= at < schedule.slots.size
     and (every slot in schedule.slots {
-      every load in slot.running { load.priority is :essential }
+      (slot.charging is none or slot.charging == :essential)
+        and every load in slot.running { load.priority is :essential }
     })
-    and every later in at + 1..schedule.slots.size { schedule.slots[later].running.is_empty() }
+    and schedule.slots[at].charging is none
+    and every later in at + 1..schedule.slots.size { schedule.slots[later].live_source() is none }
 }
 
 spec fn begins_alike(before: Story, after: Story, until: Int) -> Bool {
@@ -125,31 +129,59 @@ proof fn reason_holds(
   prospect = prospect_of(schedule, miss.at, :essential)
   story = story_of(schedule, start, misses)
   prove prospect.left.is_empty() and prospect.own == story.running[miss.at]
-  earlier_slots_cover_it(schedule, start, misses, miss.at, :generator)
-  earlier_slots_cover_it(schedule, start, misses, miss.at, :battery)
+  earlier_slots_cover_it(schedule, start, misses, miss.at)
 }
 
 // No more has been promised to other slots than the earlier ones would take if all were on a
-// source.
-proof fn earlier_slots_cover_it(
-  schedule: Schedule,
-  start: TimeOfDay,
-  misses: [Miss],
-  at: Int,
-  source: Source,
-) {
+// source, with their charging.
+proof fn earlier_slots_cover_it(schedule: Schedule, start: TimeOfDay, misses: [Miss], at: Int) {
   require is_only_essential(schedule, at)
 
   spec supply = schedule.supply
-  spec earlier = story_of(schedule, start, misses).running[..at]
-  claim unpromised(schedule, at, source)
-    >= supply.stock(source) - earlier.sum(loads => energy_of(loads, supply, source))
+  spec story = story_of(schedule, start, misses)
+  spec earlier = story.running[..at]
+  claim unpromised(schedule, at, :generator)
+    >= supply.stock(:generator)
+      - earlier.sum(loads => energy_of(loads, supply, :generator))
+      - story.charging_fuel[..at].sum()
+  claim unpromised(schedule, at, :battery)
+    >= supply.stock(:battery) - earlier.sum(loads => energy_of(loads, supply, :battery))
 
-  slots = schedule.slots
-  prove energy_used(slots[at + 1..], supply, source) == 0
-  prove earlier == slots[..at].map(slot => slot.running)
-  prove energy_used(slots[..at], supply, source)
-    <= slots[..at].sum(slot => energy_of(slot.running, supply, source))
+  prove energy_used(schedule.slots[at + 1..], supply, :generator) == 0
+  spent_by(schedule, start, misses, at)
+  nothing_is_needed(schedule, at + 1)
+}
+
+proof fn spent_by(schedule: Schedule, start: TimeOfDay, misses: [Miss], until: Int) {
+  require 0 <= until <= schedule.slots.size
+  require every slot in schedule.slots {
+    (slot.charging is none or slot.charging == :essential)
+      and every load in slot.running { load.priority is :essential }
+  }
+
+  spec supply = schedule.supply
+  spec story = story_of(schedule, start, misses)
+  claim energy_used(schedule.slots[..until], supply, :generator)
+    <= story.running[..until].sum(loads => energy_of(loads, supply, :generator))
+      + story.charging_fuel[..until].sum()
+  claim schedule.bank.levels[until]
+    >= supply.stock(:battery)
+      - story.running[..until].sum(loads => energy_of(loads, supply, :battery))
+
+  if until > 0 {
+    spent_by(schedule, start, misses, until - 1)
+    prove story.running[until - 1] == schedule.slots[until - 1].running
+  }
+}
+
+proof fn nothing_is_needed(schedule: Schedule, from: Int) {
+  require 0 <= from <= schedule.slots.size
+  require every later in from..schedule.slots.size { schedule.slots[later].live_source() is none }
+  claim schedule.bank.needs[from] == 0
+
+  decreases schedule.slots.size - from
+
+  if from < schedule.slots.size { nothing_is_needed(schedule, from + 1) }
 }
 
 proof fn wait_holds(schedule: Schedule, start: TimeOfDay, misses: [Miss], load: Load, at: Int) {
@@ -160,7 +192,49 @@ proof fn wait_holds(schedule: Schedule, start: TimeOfDay, misses: [Miss], load: 
 
   prospect = prospect_of(schedule, at, :essential)
   prove prospect.fuel <= schedule.supply.stock(:generator)
-  prove prospect.charge <= schedule.supply.stock(:battery)
+  never_above_the_start(schedule, at)
+  prove prospect.charge <= most_charge(schedule.supply)
+}
+
+proof fn never_above_the_start(schedule: Schedule, at: Int) {
+  require 0 <= at <= schedule.slots.size
+  claim schedule.bank.levels[at] <= most_charge(schedule.supply)
+
+  if at > 0 { never_above_the_start(schedule, at - 1) }
+}
+
+// Charging in the slots that have been planned leaves the story true.
+pub proof fn charging_keeps_track(
+  rota: Rota,
+  before: Schedule,
+  after: Schedule,
+  start: TimeOfDay,
+  at: Int,
+) {
+  require is_on_track(rota, before, start, at) and only_charges(before, after, :essential, at)
+  claim is_on_track(rota, after, start, at)
+
+  (earlier, story) = (story_of(before, start, rota.misses), story_of(after, start, rota.misses))
+  prove story.running == earlier.running
+  prove every miss in rota.misses { story.bears_out(miss) } by {
+    prove earlier.bears_out(miss)
+    more_is_burnt(earlier.charging_fuel, story.charging_fuel, miss.at)
+  }
+
+  prove every load in rota.loads() {
+    story.owed(load, at) == earlier.owed(load, at)
+      and every done in 0..at { story.is_true_to(load, done) }
+  } by {
+    past_is_kept(earlier, story, load, at)
+  }
+}
+
+proof fn more_is_burnt(before: [Int], after: [Int], until: Int) {
+  require 0 <= until <= before.size and before.size == after.size
+  require every at in 0..until { before[at] <= after[at] }
+  claim before[..until].sum() <= after[..until].sum()
+
+  if until > 0 { more_is_burnt(before, after, until - 1) }
 }
 
 pub proof fn order_is_ignored(story: Story, essentials: [Load], reordered: [Load], until: Int) {
@@ -168,17 +242,18 @@ pub proof fn order_is_ignored(story: Story, essentials: [Load], reordered: [Load
   claim story.is_true(reordered, until)
 }
 
-// A story that's true with no quiet hours is still true with some.
-pub proof fn quiet_hours_only_excuse(loud: Story, story: Story, essentials: [Load], until: Int) {
-  require loud == Story { ..story, supply: story.supply.without_quiet_hours() }
-  require loud.is_true(essentials, until)
+// A story that's true with no quiet hours, or with no charger, is still true with them.
+pub proof fn other_equipment_excuses(simpler: Story, story: Story, essentials: [Load], until: Int) {
+  require simpler == Story { ..story, supply: story.supply.without_quiet_hours() }
+    or simpler == Story { ..story, supply: story.supply.without_charger() }
+  require simpler.is_true(essentials, until)
   claim story.is_true(essentials, until)
 
-  prove every miss in story.misses { story.bears_out(miss) } by { prove loud.bears_out(miss) }
+  prove every miss in story.misses { story.bears_out(miss) } by { prove simpler.bears_out(miss) }
 
   prove every load in essentials {
     every at in 0..until { story.is_true_to(load, at) }
   } by {
-    prove loud.is_true_to(load, at) and story.owed(load, at) == loud.owed(load, at)
+    prove simpler.is_true_to(load, at) and story.owed(load, at) == simpler.owed(load, at)
   }
 }
