@@ -162,8 +162,6 @@ fn charge_for(edit schedule: Schedule, tactic: Tactic, want: Want) {
 
   draw = schedule.supply.cost(:battery, want.watts)
   for _ in 0..schedule.slots.size {
-    invariant only_charges(old schedule, schedule, tactic.priority, want.at)
-
     if has_charge_for(schedule, want) { break }
     found = survey(schedule, tactic, want)
     at = found.best else return

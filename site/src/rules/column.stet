@@ -106,9 +106,6 @@ pub fn plan_lower_column(
     // If the estate is already going back and forth, charging may be what keeps that down.
     is_cycling = schedule.slots.any(slot => slot.charging is not none)
     for thrift_from in thrift_starts(estate.outage) {
-      invariant tactic.priority == priority
-      invariant is_added(schedule, best.schedule, best.misses, estate.loads, priority)
-
       if best.misses.is_empty() and not is_cycling { break }
       (tactic.may_charge, tactic.thrift_from) = (true, thrift_from)
       draft = draft_with_charging(schedule, estate, edit tactic) else continue
@@ -132,8 +129,6 @@ fn draft_with_charging(schedule: Schedule, estate: Estate, edit tactic: Tactic) 
   }
 
   for _ in 0..=schedule.slots.size {
-    invariant tactic.priority == old tactic.priority
-
     draft = draft_column(schedule, estate, edit tactic)
     if not takes_own_room(draft.schedule, tactic) { return draft }
   }
@@ -154,7 +149,6 @@ fn draft_column(left: Schedule, estate: Estate, edit tactic: Tactic) -> Draft {
   claim tactic.priority == old tactic.priority
   claim is_added(left, result.schedule, result.misses, estate.loads, tactic.priority)
 
-  proof ids_are_distinct(estate)
   priority = tactic.priority
   var schedule = left
   if tactic.may_charge { spare_the_generator(edit schedule, tactic) }

@@ -60,8 +60,6 @@ pub proof fn charger_never_shortens(estate: Estate, through: Priority) {
       and endurance(estate.without_charger(), through) returns without {
     lasts.merit() >= without.merit()
   }
-
-  prove estate.without_charger().without_charger() == estate.without_charger()
 }
 
 // Quiet hours never shorten the essentials' figure, nor are they why it says that not all fit.
@@ -73,11 +71,6 @@ pub proof fn quiet_hours_never_shorten(estate: Estate, through: Priority) {
   claim if endurance(estate, through) returns lasts and endurance(loud, through) returns without {
     lasts.merit() >= without.merit()
   }
-
-  prove loud.without_quiet_hours() == loud
-  prove loud.without_charger() == estate.without_charger().without_quiet_hours()
-  prove loud.without_charger().without_quiet_hours() == loud.without_charger()
-  prove is_only_essentials(estate.without_charger(), through)
 }
 
 spec fn is_borne_out(estate: Estate, through: Priority, lasts: Endurance) -> Bool {

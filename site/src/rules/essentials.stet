@@ -57,9 +57,6 @@ pub fn plan_essentials(supply: Supply, outage: Outage, essentials: [Load]) -> Pl
     invariant is_plan_of(best, supply, outage, essentials) and bare.merit() <= best.merit() <= merit
 
     for thrift_from in thrift_starts(outage) {
-      invariant is_plan_of(best, supply, outage, essentials)
-        and bare.merit() <= best.merit() <= merit
-
       if best.is_untroubled() { return best }
       tactic = Tactic(:essential, supply.generator, outage, thrift_from)
       draft = draft_with(tactic, is_loud, supply, outage, essentials)
@@ -99,7 +96,6 @@ pub proof fn quiet_hours_never_cost(supply: Supply, outage: Outage, essentials: 
 
   (plan, other) =
     (plan_essentials(supply, outage, essentials), plan_essentials(loud, outage, essentials))
-  prove other.merit() <= (outage.length, 0)
   if plan.misses.is_empty() { return }
   prove loud.without_charger() == supply.without_charger().without_quiet_hours()
   if other.merit() == quiet_or_loud(loud.without_charger(), outage, essentials).merit() {
@@ -118,9 +114,6 @@ proof fn loud_is_tried(supply: Supply, outage: Outage, essentials: [Load]) {
 
   claim quiet_or_loud(supply, outage, essentials).merit()
     >= quiet_or_loud(loud, outage, essentials).merit()
-
-  prove loud.without_quiet_hours() == loud
-  prove quiet_or_loud(loud, outage, essentials).merit() <= (outage.length, 0)
 }
 
 // Gives the quiet hours back to a plan that was made without them, for the columns to come.

@@ -43,6 +43,7 @@ pub fn Offer.lack(self, load: Load, source: Source, schedule: Schedule, at: Size
   spec prospect = @prospect(schedule, at)
   claim if is_in_starting_order(@added) { (result is :room) == not prospect.has_room(source, load) }
   claim result is :room or (result is :energy) == not prospect.has_energy(source, load)
+  claim if result is :nothing { could_carry(schedule, at, source, with_load(@added, load)) }
 
   // A load whose running power alone wouldn't fit is turned away without working out an order.
   (base, rating) = (total_watts(schedule.slots[at].running), schedule.supply.rating(source))

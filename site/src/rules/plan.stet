@@ -90,6 +90,7 @@ fn plan_columns(estate: Estate) -> Plan {
 
   proof ids_are_distinct(estate)
   var plan = plan_essentials(estate.supply, estate.outage, estate.column(:essential))
+  prove every miss in plan.misses { miss.load.priority is :essential }
   prove plan.essential_misses() == alone.misses
   if plan.first_essential_miss(:no_energy) is none {
     plan.misses.append(plan_lower_columns(edit plan.schedule, estate))

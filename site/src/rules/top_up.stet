@@ -20,6 +20,7 @@ pub fn full_offer(schedule: Schedule, tick: Tick, queue: [Demand], may_change_ov
   while topped_up(offer, schedule, tick, queue, may_change_over) is some(fuller) {
     decreases queue.count(demand => not offer.has(demand.load.id))
 
+    proof fewer_are_left_out(fuller, offer, queue)
     offer = fuller
   }
 
@@ -84,4 +85,10 @@ fn topped_up(
 spec fn has_more(fuller: Offer, offer: Offer, queue: [Demand]) -> Bool {
   (every load in offer.added { fuller.added.has(load) })
     and any demand in queue { fuller.has(demand.load.id) and not offer.has(demand.load.id) }
+}
+
+proof fn fewer_are_left_out(fuller: Offer, offer: Offer, queue: [Demand]) {
+  require has_more(fuller, offer, queue)
+  claim queue.count(demand => not fuller.has(demand.load.id))
+    < queue.count(demand => not offer.has(demand.load.id))
 }

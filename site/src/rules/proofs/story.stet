@@ -193,7 +193,6 @@ proof fn wait_holds(schedule: Schedule, start: TimeOfDay, misses: [Miss], load: 
   prospect = prospect_of(schedule, at, :essential)
   prove prospect.fuel <= schedule.supply.stock(:generator)
   never_above_the_start(schedule, at)
-  prove prospect.charge <= most_charge(schedule.supply)
 }
 
 proof fn never_above_the_start(schedule: Schedule, at: Int) {
@@ -217,7 +216,6 @@ pub proof fn charging_keeps_track(
   (earlier, story) = (story_of(before, start, rota.misses), story_of(after, start, rota.misses))
   prove story.running == earlier.running
   prove every miss in rota.misses { story.bears_out(miss) } by {
-    prove earlier.bears_out(miss)
     more_is_burnt(earlier.charging_fuel, story.charging_fuel, miss.at)
   }
 
