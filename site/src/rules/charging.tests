@@ -301,3 +301,44 @@ test "the charger stays off if nothing needs it, and never leaves the essentials
 
   expect with_it >= without
 }
+
+test "with a charger too, the essentials only don't all fit if a week's plan leaves one out" (
+  sample: ChargingSample,
+) {
+  var board = sample.estate()
+  (board.outage.length, board.loads) = (336, board.column(:essential))
+  board.supply.generator.fuel *= each(1, 100)
+  lasts = endurance(board, :essential)
+  left_out = plan_for(board).first_essential_miss(:no_room)
+  expect not lasts.is_crowded or (left_out is some(miss) and miss.at <= lasts.slots)
+}
+
+test "with a charger too, every load's hours are run or reported, whatever the equipment" (
+  sample: ChargingSample,
+  equipment: Supply,
+) {
+  var board = sample.estate()
+  board.supply = each(board.supply, equipment)
+  plan = plan_for(board)
+  for load in board.loads.filter(load => load.priority is not :off) {
+    for day in 0..board.outage.length / 48 {
+      ran = plan.schedule.slots[day * 48..day * 48 + 48].count(slot => slot.has(load.id))
+      missed = plan.misses.count(miss => miss.load.id == load.id and miss.at / 48 == day)
+      expect ran + missed == load.daily_slots
+    }
+  }
+}
+
+test "the largest equipment is planned for a week" {
+  generator = supply.Generator {
+    ..a_charging_supply().generator,
+    rating: 1_000_000,
+    fuel: 100_000_000,
+    idle_burn: 100_000,
+    load_burn: 100_000,
+  }
+  battery = supply.Battery { rating: 1_000_000, capacity: 100_000_000, charge: 0 }
+  loads = [a_load(1, 1000), a_load(2, 20_000, priority: :important)]
+  plan = planned(loads, 336, supply: Supply { generator, battery, charger: each(1, 979_000, 1_000_000) })
+  expect plan.essential_misses().is_empty()
+}

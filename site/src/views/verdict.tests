@@ -1,6 +1,6 @@
 import test_tabs { BrowserTab, css, open_tab }
 import ../example { example_estate }
-import ../rules/samples { a_diesel, a_load, a_supply, an_estate }
+import ../rules/samples { a_charging_supply, a_diesel, a_load, a_supply, an_estate }
 import ./visits { open_estate }
 
 with test_tabs
@@ -209,4 +209,18 @@ test "it names them however many there are, and none that has had its turn" {
   tab = open_estate(an_estate([a_load(0, 6000), small] + pumps, a_supply(), 8))
   expect verdict(tab)[1].cut_text("Give a load").0
     == pumps.map(pump => "{pump.name} gets no turn before the grid is back. ").join("")
+}
+
+// 10 L buys nine half hours of charging, which store 55 on the battery, and one more without.
+test "the verdict and the heading count the charging, when that would help" {
+  (litres, idle_burn, charger, headline, lasts) = each(
+    (10, 900, 0, "The essentials would stop at 21:30", "9½ h"),
+    (10, 900, 4000, "The essentials last the whole 24 h", "32½ h"),
+    (2, 0, 0, "The essentials would stop at 03:30 on day 2", "15½ h"),
+    (2, 0, 4000, "The essentials would stop at 03:30 on day 2", "15½ h"),
+  )
+  var supply = a_charging_supply(litres: litres, has_quiet_hours: false)
+  (supply.generator.idle_burn, supply.charger) = (idle_burn, charger)
+  tab = open_estate(an_estate([a_load(1, 500)], supply, 48, start: 24))
+  expect verdict(tab)[0] == headline and tab.texts(css(".lasts"))[0] == "enough for {lasts}"
 }
