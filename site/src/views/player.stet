@@ -23,12 +23,7 @@ pub view Player() {
       </div>
       <PowerGauge switching={switching}/>
       <LevelGauge label="Fuel" source={:generator} levels={outlook.fuel_levels} at={at}/>
-      <LevelGauge
-        label={if is_charging { "Battery, charging" } else { "Battery" }}
-        source={:battery}
-        levels={outlook.charge_levels}
-        at={at}
-      />
+      <LevelGauge label="Battery" source={:battery} levels={outlook.charge_levels} at={at}/>
     </div>
     <Scene at={at}/>
     <div class="transport">
@@ -50,6 +45,7 @@ pub view Player() {
       />
       <p class="news">
         {news(switching)}
+        if is_charging { " The battery is charging." }
         if outlook.switching_list.any(entry => entry.at == at) {
           " " <a href="#switching-{at}">"See the steps."</a>
         }

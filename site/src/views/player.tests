@@ -119,13 +119,14 @@ test "the player shows the charging, and what's held for the essentials as it go
   tab = open_estate(an_estate([a_load(1, 500), acs], a_charging_supply(), 14, start: 44))
   expect gauges(tab)
     == "On generator | 8 kW | peak 8 kW of 8 kW | Fuel | 100 L | 2 L held for essentials"
-      + " | Battery, charging | 0 kWh | 0 kWh held for essentials"
+      + " | Battery | 0 kWh | 0 kWh held for essentials"
   expect tab.texts(css(".street .on .name"))
     == ["Generator", "Battery charging", "Load 1", "Load 2"]
 
   tab.type("Time in the outage", "1")
-  expect gauges(tab).ends_with("Battery, charging | 1.8 kWh | 1.5 kWh held for essentials")
+  expect gauges(tab).ends_with("Battery | 1.8 kWh | 1.5 kWh held for essentials")
   expect bars(tab, 4)[0] == "width: 50%;"
+  expect tab.texts(css(".news")) == ["Nothing to switch. The battery is charging."]
 
   tab.type("Time in the outage", "2")
   expect gauges(tab)
