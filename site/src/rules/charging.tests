@@ -337,8 +337,19 @@ test "the largest equipment is planned for a week" {
     idle_burn: 100_000,
     load_burn: 100_000,
   }
+
   battery = supply.Battery { rating: 1_000_000, capacity: 100_000_000, charge: 0 }
   loads = [a_load(1, 1000), a_load(2, 20_000, priority: :important)]
-  plan = planned(loads, 336, supply: Supply { generator, battery, charger: each(1, 979_000, 1_000_000) })
+  plan =
+    planned(loads, 336, supply: Supply { generator, battery, charger: each(1, 979_000, 1_000_000) })
   expect plan.essential_misses().is_empty()
+}
+
+test "an essential that can wait, and that only the inverter can start, waits for its charge" {
+  var supply = a_charging_supply(litres: each(100, 0), has_quiet_hours: false)
+  supply.battery.rating = 9000
+  pump = a_load(1, 1500, surge: 9000, daily_slots: 4, timing: :can_wait)
+  plan = planned([pump], 4, supply: supply)
+  expect (sources(plan), plan.misses.map(miss => miss.at))
+    == if supply.generator.fuel > 0 { ("CBB-", []) } else { ("----", [0, 1]) }
 }

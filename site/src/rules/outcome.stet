@@ -2,7 +2,7 @@
 import ./hours { share }
 import ./load { Load }
 import ./offer { Lack, Offer }
-import ./prospect { Prospect }
+import ./prospect { Prospect, relies_on_charger }
 import ./rota { Miss, Reason }
 import ./schedule { Schedule }
 import ./starting { is_in_starting_order }
@@ -124,7 +124,23 @@ fn outcome_for(demand: Demand, offer: Offer, schedule: Schedule, tick: Tick) -> 
 pub fn may_wait(demand: Demand, offer: Offer, schedule: Schedule, tick: Tick) -> Bool {
   require tick.at < schedule.slots.size
 
-  demand.has_time_to_wait(tick) and is_worth_waiting(demand.load, offer, schedule, tick.at)
+  demand.has_time_to_wait(tick)
+    and (is_worth_waiting(demand.load, offer, schedule, tick.at)
+      or can_be_charged_for(demand.load, schedule, tick.at))
+}
+
+// An essential that only the inverter can start waits for its charge, if the charger could run now.
+fn can_be_charged_for(load: Load, schedule: Schedule, at: Size) -> Bool {
+  require at < schedule.slots.size
+  claim if result { relies_on_charger(load, schedule.supply) }
+
+  supply = schedule.supply
+  load.priority is :essential
+    and supply.generator.rating < load.surge <= supply.battery.rating
+    and supply.cost(:battery, load.watts) <= supply.battery.capacity
+    and supply.stored_per_slot() > 0
+    and schedule.fuel_to_charge(at) is some(fuel)
+    and fuel <= schedule.spare_fuel
 }
 
 // There's no point in waiting for a turn that neither source could give. If the offer's source has

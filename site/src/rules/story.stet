@@ -5,6 +5,7 @@ part proofs/story
 import ./clock { TimeOfDay }
 import ./hours { is_quiet, loud_slots, round_end, round_start, share }
 import ./load { Load }
+import ./prospect { relies_on_charger }
 import ./rota { Miss, Rota }
 import ./schedule { Schedule, Slot }
 import ./starting { could_start }
@@ -62,7 +63,8 @@ pub spec fn Story.is_true_to(self, load: Load, at: Int) -> Bool {
 }
 
 // A load may hold out for the end of quiet hours, if the rest of its round has time for it.
-// Otherwise some source must be able to give it a turn, and it must be waiting for something.
+// Otherwise some source must be able to give it a turn, and it must be waiting for something,
+// which may be the charger.
 pub spec fn Story.may_sit_out(self, load: Load, at: Int) -> Bool {
   require 0 <= at < @running.size
 
@@ -75,6 +77,7 @@ pub spec fn Story.may_sit_out(self, load: Load, at: Int) -> Bool {
 
   (is_quiet_now and @owed(load, at) <= loud_slots(@supply.generator, @start, at))
     or (could_have_a_turn and (is_quiet_now or not @running[at].is_empty()))
+    or relies_on_charger(load, @supply)
 }
 
 // The battery only holds more than it began with if there's a charger.
