@@ -9,12 +9,23 @@ written in Stet, whose pages are experimental and have been tried mostly in Chro
     stet prove
     stet release        # writes the site to site/dist
 
+## Open questions
+
+- **May the generator ever run just to charge in quiet hours?** The charger's ticket says never. The
+  older rule, that quiet hours never cost the essentials, outranks it, so it may, but only if the
+  essentials would otherwise stop sooner or be crowded out more often. That takes an unusual board,
+  such as a flat battery and a night-time pump that only the inverter can start. The verdict warns of it.
+- **May a lower column borrow charge that the essentials need on a later night?** It may, if the plan
+  books the charging that pays it back, since a battery that starts full couldn't light the flats
+  otherwise. That charging then counts as the essentials' in what's held for them.
+
 ## Using it
 
 It opens on an example estate. The ⋯ menu starts an empty board or saves one to a file. Undo lasts
 until the page is closed or reloaded.
 
-1. Enter your generator and battery under **Equipment**, and then the outage, the fuel and the charge.
+1. Enter your generator, battery and any charger under **Equipment**, and then the outage, the fuel
+   and the charge.
 2. Add each load with its running power, starting surge and daily hours, and drag it to **Essential**,
    **Important**, **Comfort** or **Off**. From the keyboard, use Space and the arrows on its handle.
    The focus follows a card that's demoted or saved to another column, and after Remove it's on that
@@ -35,17 +46,28 @@ about calls that return.
   load's surge, on top of all that's on by then, is within the connected source's rating, and the
   step has those figures. The source only changes with everything off, and each half hour ends up
   with just the planned loads on. Those are the board's own, with the power and surge that were
-  entered. The proof stops at the steps, before they're put into words. (steps.stet, plan.stet)
-- **Lower columns never use the essentials' energy.** The essentials run, go short and stop just as
-  they would if they were alone on the estate, and no plan uses more fuel or charge than there is. If
-  the essentials run out of energy, nothing else runs. A load that's Off never does. The reserve on
-  the gauges is what the essentials have still to draw, and the dregs too if they run out.
+  entered, and the charger if it's planned, which is only ever on the generator. The proof stops at
+  the steps, before they're put into words. (steps.stet, plan.stet, schedule.stet)
+- **The battery is never below empty or above full,** and no half hour draws more than it held as
+  that began. Its gauge follows just what the plan stores and draws. (levels.stet, bank.stet)
+- **Lower columns never use the essentials' energy, or their charging time.** The essentials run,
+  charge, go short and stop just as they would if they were alone on the estate. Or else the charger
+  stays off throughout, and they run as they would alone without it, lasting as long and crowded out
+  as often. No plan uses more fuel than there is. If the essentials run out of energy, nothing else
+  runs. A load that's Off never does. The fuel held for them is what they and their charging have
+  still to burn. The charge held is the least that the battery must have, given their charging still
+  to come. Neither is ever more than there is, and if they run out, both take in the dregs.
   (plan.stet, schedule.stet, levels.stet)
+- **A charger never costs the essentials.** They last at least as long as with none. If no longer,
+  they're crowded out no more often, and if that's equal too, the generator runs no longer in quiet
+  hours. If with no charger nothing is short and quiet hours are kept, it stays off and the plan is
+  the same. That it ever helps is only tested. (plan.stet)
 - **An essential never goes short unreported.** One with set hours runs or is reported in just those
   hours. One that can wait is never left owed more than the rest of its twelve hours could give it,
-  even if the outage ends partway through them. Unless it's holding out for the end of quiet hours,
-  it only waits while some source could start it and pay for half an hour of it. That doesn't promise
-  the turn: if the energy goes first, it's reported then. (story.stet, prospect.stet)
+  even if the outage ends partway through them. Unless it's holding out for the end of quiet hours, it
+  only waits while some source could start it and pay for half an hour of it, which with a charger may
+  be a battery that has yet to be filled. That doesn't promise the turn: if the energy goes first, it's
+  reported then. (story.stet, prospect.stet)
 - **The verdict is true.** It's that the essentials last just when there are some, none misses
   anything, and none is left waiting. That's one that can wait and gets no turn, or is half an hour
   behind what its daily hours come to in this outage. If it's amber, it has every such load, though
@@ -57,16 +79,19 @@ about calls that return.
 - **No noise is overlooked.** The verdict's warning is made from just those half hours in which the
   plan runs the generator in quiet hours, each counted once. Putting them into its last sentence is
   only tested. (noise.stet)
-- **The reason for a shortfall is true.** A load is only reported if no source that it may use has
-  both the energy, and the room in any order of starting its column. Low energy isn't blamed if
-  either source has both. That's judged as its half hour is planned, and if the essentials run out,
-  the other columns count as having no energy. For an essential it's also proved of the finished
-  plan, so a planner that ran nothing wouldn't pass: a lack of energy means that no source which
-  could start it could have carried the essentials that far by itself. (rota.stet, story.stet)
+- **The reason for a shortfall is true.** A load is only reported if no source that it may use has both
+  the energy, and the room in any order of starting its column. Low energy isn't blamed if either
+  source has both. That's judged as its half hour is planned, with the charging booked by then, and a
+  half hour that's charging can't move to the battery. If the essentials run out, the other columns
+  count as having no energy. For an essential it's also proved of the finished plan, so a planner that
+  ran nothing wouldn't pass: a lack of energy means that no source which could start it could have
+  carried the essentials that far by itself, counting the fuel for their charging. A lack of room for
+  an essential is never the charger's doing. (rota.stet, story.stet)
 - **"Enough for 27 h"** is the first lack of energy in a plan that treats a column and those to its
   left as essential, counted from when the grid fails. It's marked as crowded just when that plan
   leaves a load out for lack of room. Essential's is never shorter than it would be with no quiet
-  hours, and if it's no longer, it's only marked as crowded if it would be then too. (endurance.stet)
+  hours, and if it's no longer, it's only marked as crowded if it would be then too. A charger never
+  shortens any column's figure. (endurance.stet)
 - **A lower column never contradicts the plan.** Its figure is marked red just when the plan reports
   a load short in it or to its left. If the estimate covers the outage all the same, it comes with the
   earliest such shortfall. If it doesn't and nothing is short, it gives way to "this outage".
@@ -90,8 +115,12 @@ about calls that return.
 - That the lower columns' hours are all run or reported over the whole outage, that with enough
   supply nothing goes short, and that only an essential starts the generator in quiet hours.
 - That a load is never paused just to start one in a lower column.
-- The order of turns, the choice of source, and the formulas for fuel, charge and the inverter's
-  loss, which the proofs take as given.
+- That a lower column's charging never takes the room of its own loads, or the charge of a column to
+  its left, and never has the generator running in quiet hours. That the essentials' only does that
+  for the charger alone if they'd fare worse otherwise.
+- When the charger runs, and how few the changeovers are. That it starts last and is paused first.
+- The order of turns, the choice of source, and the formulas for fuel, charge, and the inverter's and
+  the charger's losses, which the proofs take as given.
 
 ### Checked as it runs
 
@@ -139,35 +168,64 @@ The brief leaves these open, so they're choices.
   highest card. If the estimate is too low and none is short, it says "enough for this outage". As on the
   cards, a load that's still waiting for its turn isn't short.
 
-### The charger
+### When it charges
 
-- It's on or off for a whole half hour, and only on the generator, where it counts against the rating
-  and burns fuel like a load with no surge. It stores 90% of what it draws, and the excess is lost.
-  It starts last, and is the first to be paused for a motor.
-- It charges to carry a load that would otherwise be short, or to keep the quiet hours. If with no
-  charger nothing is short and they're kept, it stays off and the plan is the same.
-- Charging ranks with the column that it's for, and never takes the room of a load in that column or
-  to its left. Lower columns never take the fuel, charge or charging time that the essentials need.
-- The generator may run just to charge, but in quiet hours it only charges while an essential has it
-  running anyway.
-- The essentials last at least as long as with no charger. If no longer, they're crowded out no more
-  often, and if that's equal too, the generator runs no longer in quiet hours.
-- The battery is never below empty or above full, and nothing runs on charge that isn't stored yet.
+The charger is on or off for a whole half hour. It counts against the generator's rating and burns
+fuel like a load with no surge. It stores 90% of what it draws, and any excess is lost. Charging ranks
+with the column that it's for, and never takes the room of a load in that column or to its left.
 
-### Limits
+- **It only charges for a half hour that lacks it.** That's one in which the battery would carry a
+  load that the generator can't, or keep quiet hours, or save fuel. The plan then adds the charging to
+  half hours where the column's own loads have left room. It prefers one that doesn't waste charge on
+  a full battery. Then it takes one in which the generator is running anyway, then one that lengthens
+  a run, and last a new run. Among equals it takes the latest one before.
+- **In quiet hours it only charges while an essential has the generator running anyway.** If that's
+  because the battery is flat, it goes on for as long as the rest of the night needs, and then stops.
+- **To save fuel,** the battery carries any hours that are light enough to cost less that way. The
+  generator runs with the charger until the battery is about full, or has enough for the rest of the
+  outage. It isn't stopped unless the battery could carry those loads for an hour, or for two if it's
+  for a lower column.
+- **Each column is drafted several ways:** with no charging, with charging but no fuel saving, and
+  saving fuel for the last 12 hours, day, two days, four days or all of the outage. The essentials
+  take the first that lasts longest, is least crowded and is quietest. A lower column takes the one
+  that leaves it least short, unless that would cost a higher card for the sake of a lower one. Beyond
+  four extra changeovers a day, each has to buy it more than an hour of some load.
+- **A lower column charges from what those to its left spare,** and may put their light hours on the
+  battery to free fuel. If they're already charging, it may also charge just to save changeovers. A
+  column to its right only gets any charge that's left over.
+- **"Enough for"** and the demotions take the better of no charging and saving fuel throughout.
 
-The planner is greedy, so a cleverer plan may exist. It can't see a start that a thermostat or a float
-switch makes by itself, so leave a margin in the ratings. A change takes about 0.1 s to plan with 56
-loads, 0.4 s with 112 and 2 s with 224, since each load's demotion is played out for a week.
+### Where it falls short
+
+The planner is greedy, so a cleverer plan may exist.
+
+- A draft that saves fuel for only part of the outage is never used to last longer than both of those
+  that "enough for" plays out. It would have gained an hour or less on 3 of 4,000 drawn estates.
+- A small battery on little fuel can mean a changeover every hour or two, if the essentials last
+  longer for it. Even with a large one, it may take over for only an hour before the generator is
+  needed again, since the plan doesn't look ahead to a column's own loads.
+- The essentials' charging stays in the plan even if a lower column then runs the generator more, and
+  so leaves some of it unneeded.
+- A load that can wait, and that only the inverter can start, only waits for a flat battery to be
+  charged if it's essential. In a lower column it's reported short for that half hour.
+- It can't see a start that a thermostat or a float switch makes by itself, so leave a margin in the
+  ratings.
+
+Each load's demotion is played out for a week, so a change takes about 0.1 s to plan with 56 loads,
+0.4 s with 112 and 2 s with 224. With 56 loads and a charger, a change to a week's outage takes 0.3 to
+0.6 s, with the drawing. If all 56 are essential it's nearer 1 s, and up to 1.8 s if they're also
+crowded and the fuel lasts for most of the week.
 
 ## The code
 
-site/src/rules has the rules, with no page in them, and plan.stet is the place to begin. Only
-claims use its hours.stet, prospect.stet and story.stet, which say the rules apart from the planner
-and mustn't be merged with it. Its proofs/ has the longer lemmas. In site/src, state.stet holds
-the saved estate, outlook.stet derives the rest, and views/ draws it.
+site/src/rules has the rules, with no page in them, and plan.stet is the place to begin.
+essentials.stet and column.stet choose among the drafts, charging.stet says when the battery is wanted,
+and chances.stet where to charge it. Only claims use its hours.stet, prospect.stet and story.stet,
+which say the rules apart from the planner and mustn't be merged with it. Its proofs/ has the longer
+lemmas. In site/src, state.stet holds the saved estate, outlook.stet derives the rest, and views/ draws
+it.
 
-It uses Stet's look, sortable board, data table, dialogs, menus, toasts, notices, tooltips, shortcuts, undo,
-file button and icons. It leaves out tabs, so that the switching list is always there to print. The
-switching list isn't a data table, since it's a sequence of steps that mustn't be sorted, and the
+It uses Stet's look, sortable board, data table, dialogs, menus, toasts, notices, tooltips, shortcuts,
+undo, file button and icons. It leaves out tabs, so that the switching list is always there to print.
+The switching list isn't a data table, since it's a sequence of steps that mustn't be sorted, and the
 timeline is drawn by hand, since there's no part for charts.
