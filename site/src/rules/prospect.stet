@@ -94,8 +94,8 @@ pub spec fn Prospect.bears_out(self, reason: Reason, load: Load, is_quiet: Bool)
 
 // Whether a load that wants the slot may be left to wait, with nothing reported. Outside quiet
 // hours there must be no way to run it now. And some source must be able to start it and pay for a
-// turn, which can't be the connected one if that's keeping it off only for lack of energy. Or else it
-// must be waiting for the charger.
+// turn, which can't be the connected one if that's keeping it off only for lack of energy. Or else
+// it must be waiting for the charger.
 pub spec fn Prospect.promises_a_turn(self, load: Load, is_quiet: Bool) -> Bool {
   (is_quiet or @is_closed_to(load, is_quiet))
     and (@could_give_a_turn(:generator, load)
@@ -103,7 +103,8 @@ pub spec fn Prospect.promises_a_turn(self, load: Load, is_quiet: Bool) -> Bool {
       or relies_on_charger(load, @supply))
 }
 
-// Whether only the inverter can start an essential, and the battery could be charged for a turn of it.
+// Whether only the inverter can start an essential, and the battery could be charged for a turn of
+// it.
 pub spec fn relies_on_charger(load: Load, supply: Supply) -> Bool {
   load.priority is :essential
     and 0 < supply.charger <= supply.generator.rating
