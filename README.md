@@ -9,16 +9,6 @@ written in Stet, whose pages are experimental and have been tried mostly in Chro
     stet prove
     stet release        # writes the site to site/dist
 
-## Open questions
-
-- **May the generator ever run just to charge in quiet hours?** The charger's ticket says never. The
-  older rule, that quiet hours never cost the essentials, outranks it, so it may, but only if the
-  essentials would otherwise stop sooner or be crowded out more often. That takes an unusual board,
-  such as a flat battery and a night-time pump that only the inverter can start. The verdict warns of it.
-- **May a lower column borrow charge that the essentials need on a later night?** It may, if the plan
-  books the charging that pays it back, since a battery that starts full couldn't light the flats
-  otherwise. That charging then counts as the essentials' in what's held for them.
-
 ## Using it
 
 It opens on an example estate. The ⋯ menu starts an empty board or saves one to a file. Undo lasts
@@ -179,8 +169,11 @@ with the column that it's for, and never takes the room of a load in that column
   half hours where the column's own loads have left room. It prefers one that doesn't waste charge on
   a full battery. Then it takes one in which the generator is running anyway, then one that lengthens
   a run, and last a new run. Among equals it takes the latest one before.
-- **In quiet hours it only charges while an essential has the generator running anyway.** If that's
+- **In quiet hours it charges while an essential has the generator running anyway.** If that's
   because the battery is flat, it goes on for as long as the rest of the night needs, and then stops.
+- **The generator may run just to charge in quiet hours only if the essentials would otherwise fare
+  worse,** by stopping sooner or being crowded out more often. That takes an unusual board, such as a
+  flat battery and a night-time pump that only the inverter can start. The verdict warns of it.
 - **To save fuel,** the battery carries any hours that are light enough to cost less that way. The
   generator runs with the charger until the battery is about full, or has enough for the rest of the
   outage. It isn't stopped unless the battery could carry those loads for an hour, or for two if it's
@@ -193,6 +186,8 @@ with the column that it's for, and never takes the room of a load in that column
 - **A lower column charges from what those to its left spare,** and may put their light hours on the
   battery to free fuel. If they're already charging, it may also charge just to save changeovers. A
   column to its right only gets any charge that's left over.
+- **A lower column may borrow charge that the essentials need later,** if the charging that pays it
+  back is booked and held. That charging then counts as the essentials' in what's held for them.
 - **"Enough for"** and the demotions take the better of no charging and saving fuel throughout.
 
 ### Where it falls short
@@ -214,7 +209,7 @@ The planner is greedy, so a cleverer plan may exist.
 Each load's demotion is played out for a week, so a change takes about 0.1 s to plan with 56 loads,
 0.4 s with 112 and 2 s with 224. With 56 loads and a charger, a change to a week's outage takes 0.3 to
 0.6 s, with the drawing. If all 56 are essential it's nearer 1 s, and up to 1.8 s if they're also
-crowded and the fuel lasts for most of the week.
+crowded and the fuel lasts for most of the week. The owner has accepted these times for 56 loads.
 
 ## The code
 

@@ -221,7 +221,7 @@ test "but not if its own loads leave no room to pay it back" {
   expect noisy_slots(plan).is_empty() and plan.schedule.slots.all(slot => slot.charging is none)
 }
 
-// The ticket forbids this, but quiet hours must never cost the essentials.
+// This is allowed because quiet hours must never cost the essentials.
 test "the generator only runs just to charge in quiet hours if an essential would stop otherwise" {
   var supply = a_charging_supply()
   supply.battery.rating = 9000
