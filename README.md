@@ -158,6 +158,17 @@ The brief leaves these open, so they're choices.
   highest card. If the estimate is too low and none is short, it says "enough for this outage". As on the
   cards, a load that's still waiting for its turn isn't short.
 
+### Which loads share a line
+
+- **Small loads of one column share a line of the switching list,** if they start one straight after
+  another under the same time. They're switched on at the same moment. A load is small if its running
+  power is 1,000 W or less, and a line has four at most. The charger always has a line of its own.
+- **A line's peak is all of its surges at once,** on top of what's running. No start may overload the
+  supply, so **a line ends early if one more surge would take it over the rating.** Three 500 W pumps
+  that surge to 3 kW get two lines on an 8 kW generator. The player and the timeline show these peaks.
+- The list has as few lines as that allows, and fills the earlier line first. Sharing never changes
+  the plan, the order of the starts, or what's paused for them.
+
 ### When it charges
 
 The charger is on or off for a whole half hour. It counts against the generator's rating and burns
