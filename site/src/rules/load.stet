@@ -56,6 +56,7 @@ pub fn Load.is_set_for(self, time: TimeOfDay) -> Bool {
 }
 
 pub fn total_watts(loads: [Load]) -> Int { loads.sum(load => load.watts) }
+pub fn total_surge(loads: [Load]) -> Int { loads.sum(load => load.surge) }
 
 pub spec fn has_no_repeats(loads: [Load]) -> Bool { loads.all_distinct(load => load) }
 pub spec fn has_distinct_ids(loads: [Load]) -> Bool { loads.all_distinct(load => load.id) }
