@@ -1,18 +1,19 @@
 // The switching list, as the steps that are printed one to a line.
 part proofs/steps
 
-import ./load { Load }
+import ./load { Load, has_no_repeats }
 import ./schedule { Schedule, Slot }
 import ./supply { Source, Supply }
 import ./switching { Switching, is_charger, switched_on, switched_slots, switchings_through }
 
-// `running` is the power that's drawn just before a start. `restarted` has the loads that will be
-// switched on next, which may include some that have just been switched off.
+// A start's loads are switched on at the same moment, and `running` is the power that's drawn just
+// before. `restarted` has the loads that will be switched on next, which may include some that have
+// just been switched off.
 pub type Step =
   | all_off
   | switch_off(loads: List<Load>, restarted: List<Load>)
   | change_over(from: Source?, to: Source?)
-  | switch_on(load: Load, running: Int, rating: Int)
+  | switch_on(loads: List<Load>, running: Int, rating: Int)
 
 // The steps under one heading of the list.
 pub data Entry { at: Size, steps: List<Step> }
@@ -20,8 +21,8 @@ pub data Entry { at: Size, steps: List<Step> }
 // The switchboard as someone follows the list. Once a step is unsafe, `is_safe` stays false.
 pub spec data Switchboard { source: Source?, on: [Load], is_safe: Bool }
 
-// The first rule of the board. A load is only started if its surge fits on top of all that's on,
-// within the rating of the source that's connected, and those are the figures that are printed.
+// The first rule of the board. Loads are only started if all their surges at once fit on top of all
+// that's on, within the connected source's rating, and those are the figures that are printed.
 // The source is only changed with everything off, since all that was on would start at once.
 pub spec fn Switchboard.after(self, step: Step, supply: Supply) -> Switchboard {
   match step {
@@ -32,13 +33,14 @@ pub spec fn Switchboard.after(self, step: Step, supply: Supply) -> Switchboard {
       on: @on,
       is_safe: @is_safe and @on.is_empty() and from == @source,
     }
-    :switch_on(load, running, rating) => {
+    :switch_on(loads, running, rating) => {
       is_safe = @is_safe
-        and not @on.has(load)
+        and has_no_repeats(loads)
+        and (every load in loads { not @on.has(load) })
         and running == @on.sum(other => other.watts)
         and (@source is some(source) and rating == supply.rating(source))
-        and running + load.surge <= rating
-      Switchboard { source: @source, on: @on + [load], is_safe }
+        and running + loads.sum(load => load.surge) <= rating
+      Switchboard { source: @source, on: @on + loads, is_safe }
     }
   }
 }
@@ -108,8 +110,9 @@ fn steps_of(switching: Switching) -> List<Step> {
   }
 
   if from != to { steps.push(:change_over(from, to)) }
-  for index, load in starts {
-    steps.push(:switch_on(load, switching.watts_before(index), rating))
+  for batch in switching.batches() {
+    loads = starts[batch.from..batch.until]
+    steps.push(:switch_on(loads, switching.watts_before(batch.from), rating))
   }
 
   steps

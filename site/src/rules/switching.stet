@@ -1,5 +1,6 @@
 // Turns a schedule into what the caretaker does at the switchboard.
-import ./load { Load, Watts, has_no_repeats, total_watts }
+import ./batches { Batch, batches }
+import ./load { Load, Watts, has_no_repeats, total_surge, total_watts }
 import ./schedule { Schedule, Slot, is_safe }
 import ./starting { can_start, starts_safely }
 import ./supply { Source, Supply }
@@ -140,6 +141,9 @@ proof fn same_loads_once_each(a: [Load], b: [Load]) {
   }
 }
 
+// The starts, as they're put on the list's lines.
+pub fn Switching.batches(self) -> List<Batch> { batches(total_watts(@kept), @starts, @rating) }
+
 // What's running just before the start at this index.
 pub fn Switching.watts_before(self, index: Size) -> Int {
   require index < @starts.size
@@ -153,6 +157,9 @@ pub fn Switching.watts(self) -> Int { total_watts(@kept) + total_watts(@starts) 
 // The most that's drawn at any moment of the slot.
 pub fn Switching.peak(self) -> Int {
   var peak = total_watts(@kept)
-  for index, load in @starts { peak = max(peak, @watts_before(index) + load.surge) }
+  for batch in @batches() {
+    peak = max(peak, @watts_before(batch.from) + total_surge(@starts[batch.from..batch.until]))
+  }
+
   peak
 }

@@ -102,19 +102,31 @@ fn SwitchRoom.shut_down(edit self, source: Source) {
   if @connected == source { @connected = none }
 }
 
+// All the breakers on a line are thrown at once, so their loads surge at once.
 fn SwitchRoom.switch_on(edit self, words: Str, edit names: List<Text>) {
-  (load, figures) = @read_load(words, edit names)
+  together = words.strip_prefix("together: ")
+  (loads, figures) = @read_loads(together else words, edit names)
+  expect if together is none { loads.size == 1 } else { @can_throw_together(loads) }
   (peak, some(rating)) =
     figures.replace("peak", "").trim().cut_text(" of ") else panic("no rating in: {words}")
-  source = @connected else panic("{load.name} is switched on with no source")
+  source = @connected else panic("there's no source for: {words}")
   supply = @estate.supply
   limit = if source is :generator { supply.generator.rating } else { supply.battery.rating }
-  drawn = @on.sum(other => other.watts) + load.surge
-  expect drawn <= limit and not @on.has(load)
+  drawn = @on.sum(other => other.watts) + loads.sum(load => load.surge)
+  expect drawn <= limit
   expect (watts_in(peak), watts_in(rating)) == (some(drawn), some(limit))
-  expect @paused.is_empty() or load != the_charger(@estate) or @paused == [load]
-  @on.push(load)
-  @paused.retain(other => other != load)
+  for load in loads {
+    expect not @on.has(load)
+    expect @paused.is_empty() or load != the_charger(@estate) or @paused == [load]
+    @on.push(load)
+    @paused.retain(other => other != load)
+  }
+}
+
+fn SwitchRoom.can_throw_together(self, loads: [Load]) -> Bool {
+  2 <= loads.size <= 4
+    and not loads.has(the_charger(@estate))
+    and loads.all(load => load.watts <= 1000 and load.priority == loads[0].priority)
 }
 
 // A note at the end of a line may be taken to cover every name in it.
@@ -128,6 +140,14 @@ fn SwitchRoom.switch_off(edit self, words: Str, edit names: List<Text>) {
   }
 
   if rest.cut_text(", ").1 is some(more) { @switch_off(more, edit names) }
+}
+
+// The loads that some words begin by listing, and the words that follow.
+fn SwitchRoom.read_loads(self, words: Str, edit names: List<Text>) -> (List<Load>, Text) {
+  (load, rest) = @read_load(words, edit names)
+  more = rest.strip_prefix(", ") else return ([load], rest)
+  (others, after) = @read_loads(more, edit names)
+  ([load] + others, after)
 }
 
 // The one load that some words begin by naming, and the words that follow.

@@ -2,7 +2,7 @@
 import icons { Icon }
 import ../outlook
 import ../rules/estate { Estate }
-import ../rules/load { Load }
+import ../rules/load { Load, total_surge }
 import ../rules/steps { Step }
 import ../rules/supply { Source, charger_efficiency_percent, inverter_efficiency_percent }
 import ../rules/switching { is_charger }
@@ -18,7 +18,7 @@ pub view SwitchingList() {
   <section id="switching" aria-labelledby="switching-title">
     <div class="section-head">
       <h2 id="switching-title">"Switching list"</h2>
-      <p>"Keep to the order, and let each motor get up to speed before you start the next."</p>
+      <p>"Keep to the order, and let each line's motors get up to speed before the next line."</p>
       <button class="print screen-only" on.click={Window.print()}>
         <Icon name={icons.printer}/>"Print"
       </button>
@@ -75,7 +75,7 @@ view Line(step: Step) {
     :change_over(from, to) => <li class="changeover" data-tone={to}>
       {changeover(from, to) else panic("a changeover always changes the source")}
     </li>
-    :switch_on(load, running, rating) => <Start load={load} running={running} rating={rating}/>
+    :switch_on(loads, running, rating) => <Start loads={loads} running={running} rating={rating}/>
   }
 }
 
@@ -89,40 +89,38 @@ table changeover(from: Source?, to: Source?) -> Str? {
 }
 
 // The bold shows where each name ends, even if it has a comma in it.
-view Name(load: Load) {
-  <b>
-    {if is_charger(load) { load.name } else { outlook.load_names.get(load.id) else load.name }}
-  </b>
+view Names(loads: [Load]) {
+  for index, load in loads {
+    if index > 0 { ", " }
+    <b>
+      {if is_charger(load) { load.name } else { outlook.load_names.get(load.id) else load.name }}
+    </b>
+  }
 }
 
 // The note is about every load on the line.
 view Stop(loads: [Load], note: Str = "") {
   if loads.is_empty() { return }
 
-  <li class="stop">
-    "Switch off "
-    for index, load in loads {
-      if index > 0 { ", " }
-      <Name load={load}/>
-    }
-    "{note}."
-  </li>
+  <li class="stop">"Switch off " <Names loads={loads}/> "{note}."</li>
 }
 
-view Start(load: Load, running: Int, rating: Int) {
-  peak = running + load.surge
+// The loads on a line are all of one column.
+view Start(loads: [Load], running: Int, rating: Int) {
+  (first, surge) = (loads[0], total_surge(loads))
+  peak = running + surge
 
-  <li class="start" data-tone={if is_charger(load) { "battery" } else { load.priority.name }}>
-    <span class="what">"Switch on " <Name load={load}/></span>
-    <span
-      class="peak"
-      data-tip="{words.power(running)} running, and {words.power(load.surge)} to start"
-    >
+  <li class="start" data-tone={if is_charger(first) { "battery" } else { first.priority.name }}>
+    <span class="what">
+      if loads.size == 1 { "Switch on " } else { "Switch on together: " }
+      <Names loads={loads}/>
+    </span>
+    <span class="peak" data-tip="{words.power(running)} running, and {words.power(surge)} to start">
       "peak {words.power(peak)} of {words.power(rating)}"
     </span>
     <span class="meter" aria-hidden="true">
       <span class="running" style.width="{percent(running, rating)}%"></span>
-      <span class="surge" style.width="{percent(load.surge, rating)}%"></span>
+      <span class="surge" style.width="{percent(surge, rating)}%"></span>
     </span>
   </li>
 }

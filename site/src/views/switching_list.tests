@@ -1,10 +1,10 @@
 import test_tabs { BrowserTab, css, open_tab }
 import ../example { example_estate }
 import ../rules/estate { Estate }
-import ../rules/load { Load }
+import ../rules/load { Load, Priority }
 import ../rules/plan { plan_for }
 import ../rules/samples {
-  ChargingSample, Sample, a_charging_supply, a_load, a_supply, an_estate, ids,
+  ChargingSample, Sample, a_charging_supply, a_diesel, a_load, a_supply, an_estate, ids,
 }
 import ../rules/schedule { Slot }
 import ../words
@@ -43,10 +43,8 @@ test "the motor starts first, and each start shows its peak" {
   expect steps(open_outage(), 0) == [
     "Switch every load off.",
     "Start the generator, and change over to it.",
-    "Switch on Load 2",
-    "peak 2.5 kW of 10 kW",
-    "Switch on Load 1",
-    "peak 1.5 kW of 10 kW",
+    "Switch on together: Load 2, Load 1",
+    "peak 3.5 kW of 10 kW",
     "Switch on Load 4",
     "peak 3.5 kW of 10 kW",
   ]
@@ -67,6 +65,7 @@ test "a pause for a surge is told apart from a stop" {
 }
 
 test "after a changeover, the starts are held to the inverter's rating" {
+  // The two that shared a line on the generator would surge to 3.5 kW together.
   expect steps(open_outage(), 3)[..4] == [
     "Switch every load off.",
     "Switch the inverter on, change over to the battery, and stop the generator.",
@@ -153,8 +152,7 @@ test "loads that share a name are told apart" {
   expect open_estate(estate).texts(css(".what")) == [
     "Switch on Old pump (no. 2 in Essential: 1 kW, surge 9 kW)",
     "Switch on Old pump (no. 1 in Essential: 4 kW)",
-    "Switch on Gate",
-    "Switch on old PUMP (no. 2 in Comfort: 10 W)",
+    "Switch on together: Gate, old PUMP (no. 2 in Comfort: 10 W)",
   ]
 }
 
@@ -167,7 +165,7 @@ test "names that only differ in how they were typed are told apart too" {
 }
 
 test "on paper, a long name doesn't push its peak beside the next step" {
-  var estate = an_estate([a_load(1, 1000), a_load(2, 1000)], a_supply(), 1)
+  var estate = an_estate([a_load(1, 1000), a_load(2, 1001)], a_supply(), 1)
   estate.loads[0].name = "The borehole pump behind Block A, by the wall"
   tab = open_estate(estate)
   tab.resize(900, 1100)
@@ -241,4 +239,91 @@ test "the list starts the generator for the charger alone" {
   expect steps(tab, 0)[1..]
     == ["Start the generator, and change over to it.", "Switch on the charger", "peak 4 kW of 8 kW"]
   expect tab.has_text(css("#switching-end"), "98.1 L of fuel")
+}
+
+// An 8 kW generator for 2 h from noon, with loads that are named A, B, C and so on.
+fn at_noon(take loads: List<Load>) -> Estate {
+  for index, edit load in loads { load.name = ["A", "B", "C", "D", "E", "F"][index] }
+  an_estate(loads, a_diesel(8000, 100), 4, start: 24)
+}
+
+fn start_lines(tab: BrowserTab, at: Int) -> List<Text> { tab.texts(css("#switching-{at} .what")) }
+
+test "the example's small loads share lines" {
+  tab = open_tab("/")
+  essentials = "Switch on together: Main gate, Clinic fridge, CCTV, Street lights"
+  expect start_lines(tab, 0) == [
+    "Switch on Borehole pump",
+    essentials,
+    "Switch on Sewage pump",
+    "Switch on together: Shop freezers, Block A flats, Block B flats",
+  ]
+  expect start_lines(tab, 8) == [essentials, "Switch on together: Block A flats, Block B flats"]
+  expect tab.texts(css("#switching-8 .peak")) == ["peak 2.45 kW of 5 kW", "peak 3.9 kW of 5 kW"]
+  expect tab.count(css(".sheet .start")) == 18
+  expect tab.texts(css("#switching .section-head p"))
+    == ["Keep to the order, and let each line's motors get up to speed before the next line."]
+}
+
+test "four small loads share a line, and one that's left over reads as it would alone" {
+  (count, second, peak) =
+    each((6, "Switch on together: E, F", "600 W"), (5, "Switch on E", "500 W"))
+  tab = open_estate(at_noon(List.filled_by(count, id => a_load(id, 100))))
+  expect steps(tab, 0)[2..]
+    == ["Switch on together: A, B, C, D", "peak 400 W of 8 kW", second, "peak {peak} of 8 kW"]
+  expect tab.texts(css(".what b")).join("") == "ABCDEF".first_bytes(count)
+}
+
+test "a load of 1,000 W is small, and one of 1,001 W isn't" {
+  tab = open_estate(at_noon([a_load(1, 1000), a_load(2, 1000), a_load(3, 1001), a_load(4, 100)]))
+  expect steps(tab, 0)[2..] == [
+    "Switch on together: A, B",
+    "peak 2 kW of 8 kW",
+    "Switch on C",
+    "peak 3.001 kW of 8 kW",
+    "Switch on D",
+    "peak 3.101 kW of 8 kW",
+  ]
+}
+
+test "each column has its own lines, in its color" {
+  columns = [Priority.essential, :essential, :important, :important, :comfort]
+  tab = open_estate(at_noon(List.filled_by(5, id => a_load(id, 100, priority: columns[id]))))
+  expect tab.count(css(".sheet .start")) == 3
+  lines = ["essential", "important", "comfort"].map(
+    tone => tab.texts(css(".start[data-tone={tone}] :is(.what, .peak)")).join(" | ")
+  )
+  expect lines == [
+    "Switch on together: A, B | peak 200 W of 8 kW",
+    "Switch on together: C, D | peak 400 W of 8 kW",
+    "Switch on E | peak 500 W of 8 kW",
+  ]
+}
+
+test "a small charger follows a shared line on its own" {
+  loads = [
+    Load { ..a_load(1, 400, priority: :important), name: "Flats" },
+    Load { ..a_load(2, 300, priority: :important), name: "Shop" },
+  ]
+  var estate = an_estate(loads, a_charging_supply(), 24, start: 44)
+  estate.supply.charger = 1000
+  tab = open_estate(estate)
+  both = "Switch on together: Flats, Shop"
+  expect steps(tab, 0)[2..]
+    == [both, "peak 700 W of 8 kW", "Switch on the charger", "peak 1.7 kW of 8 kW"]
+  expect steps(tab, 2)[3..] == [both, "peak 700 W of 3 kW"]
+}
+
+test "small motors only share a line if their surges fit together" {
+  tab = open_estate(at_noon(List.filled_by(3, id => a_load(id, 500, surge: 3000))))
+  expect steps(tab, 0)[2..]
+    == ["Switch on together: A, B", "peak 6 kW of 8 kW", "Switch on C", "peak 4 kW of 8 kW"]
+  shared = "#switching-0 li:nth-child(3)"
+  expect tab.attribute(css("{shared} .surge"), "style") == "width: 75%;"
+  expect tab.attribute(css("{shared} .peak"), "data-tip") == "0 W running, and 6 kW to start"
+
+  // One at a time, they'd peak at 4 kW.
+  expect tab.texts(css(".gauge small"))[0] == "peak 6 kW of 8 kW"
+  expect tab.texts(css(".chart small"))[0] == "peak 6 kW"
+  expect tab.attribute(css(".power .surge"), "y2") == "6000"
 }

@@ -25,12 +25,12 @@ spec fn opening(switching: Switching) -> [Step] {
 
 spec fn spells_out(steps: [Step], switching: Switching) -> Bool {
   first = opening(switching).size
-  steps.size == first + switching.starts.size
+  steps.size == first + switching.batches().size
     and steps[..first] == opening(switching)
-    and every index, load in switching.starts {
+    and every index, batch in switching.batches() {
       steps[first + index] is :switch_on(started, running, rating)
-        and started == load
-        and running == watts_of(switching.kept) + watts_of(switching.starts[..index])
+        and started == switching.starts[batch.from..batch.until]
+        and running == watts_of(switching.kept) + watts_of(switching.starts[..batch.from])
         and rating == switching.rating
     }
 }
