@@ -19,7 +19,7 @@ h3 {
   font-size: 0.95rem;
 }
 
-ol { margin: 0; padding-inline-start: 1.6rem }
+ol { display: flow-root; margin: 0; padding-inline-start: 1.6rem }
 li { clear: both; margin: 0; padding-block: 0.15rem; overflow-wrap: anywhere }
 li::marker { color: var(--muted-foreground); font-weight: 400 }
 

@@ -327,3 +327,25 @@ test "small motors only share a line if their surges fit together" {
   expect tab.texts(css(".chart small"))[0] == "peak 6 kW"
   expect tab.attribute(css(".power .surge"), "y2") == "6000"
 }
+
+test "a long shared line wraps on a phone and on paper, and keeps clear of its peak" {
+  var estate = at_noon([a_load(1, 100), a_load(2, 200)])
+  for edit load in estate.loads { load.name = "Lamp" }
+  tab = open_estate(estate)
+  (width, is_printing) = each((360, false), (720, true))
+  tab.resize(width, 900)
+  tab.set_printing(is_printing)
+  expect steps(tab, 0)[2..] == [
+    "Switch on together: Lamp (no. 1 in Essential: 100 W), Lamp (no. 2 in Essential: 200 W)",
+    "peak 300 W of 8 kW",
+  ]
+  expect not tab.overflows_horizontally(css("html"))
+
+  (words, peak) = (tab.bounding_box(css(".what")), tab.bounding_box(css(".peak")))
+  expect words.height > peak.height * 1.5
+
+  // The peak is no higher than the last row of words, and stays inside its own entry's steps.
+  list = tab.bounding_box(css("#switching-0 ol"))
+  expect peak.y + peak.height * 1.5 > words.y + words.height
+  expect peak.y + peak.height <= list.y + list.height
+}
