@@ -49,7 +49,7 @@ fn slot_named(heading: Str, estate: Estate) -> Int? {
 }
 
 // Reads a figure such as "750 W" or "2.25 kW".
-fn watts_in(figure: Str) -> Int? {
+pub fn watts_in(figure: Str) -> Int? {
   if figure.strip_suffix(" W") is some(watts) { return watts.to_int() }
   ((try (try figure.strip_suffix(" kW")).replace(",", "").to_float()) * 1000.0).round().to_int()
 }

@@ -8,7 +8,7 @@ import ../rules/samples {
 }
 import ../rules/schedule { Slot }
 import ../words
-import ./caretaker { follow_the_list }
+import ./caretaker { follow_the_list, watts_in }
 import ./visits { open_estate }
 
 with test_tabs
@@ -260,9 +260,21 @@ test "the example's small loads share lines" {
   ]
   expect start_lines(tab, 8) == [essentials, "Switch on together: Block A flats, Block B flats"]
   expect tab.texts(css("#switching-8 .peak")) == ["peak 2.45 kW of 5 kW", "peak 3.9 kW of 5 kW"]
-  expect tab.count(css(".sheet .start")) == 18
+  expect (tab.count(css(".sheet .start")), tab.count(css(".what b"))) == (18, 37)
   expect tab.texts(css("#switching .section-head p"))
     == ["Keep to the order, and let each line's motors get up to speed before the next line."]
+}
+
+test "the example has 21 lines of starts with a charger, and the headings that it had" {
+  var estate = example_estate()
+  estate.supply.charger = 4000
+  tab = open_estate(estate)
+  expect (tab.count(css(".sheet .start")), tab.count(css(".what b"))) == (21, 38)
+  expect tab.texts(css(".lasts")) == [
+    "enough for 81½ h",
+    "enough for about 34½ h",
+    "enough for about 24 h, but short from 04:00 on day 2 (quiet hours)",
+  ]
 }
 
 test "four small loads share a line, and one that's left over reads as it would alone" {
@@ -348,4 +360,33 @@ test "a long shared line wraps on a phone and on paper, and keeps clear of its p
   list = tab.bounding_box(css("#switching-0 ol"))
   expect peak.y + peak.height * 1.5 > words.y + words.height
   expect peak.y + peak.height <= list.y + list.height
+}
+
+// The highest of the figures, such as "peak 2 kW of 8 kW", that a selector finds.
+fn highest_peak(tab: BrowserTab, selector: Str) -> Int? {
+  tab.texts(css(selector))
+    .filter_map(figure => watts_in(try figure.cut_text(" of ").0.strip_prefix("peak ")))
+    .max()
+}
+
+test "any small motors' list is safe, and the player and the timeline have its peaks" (
+  sample: ChargingSample,
+) {
+  set_time_limit(120s)
+  var estate = sample.estate()
+  estate.outage.length = estate.outage.length.ceil_div(20)
+  for edit load in estate.loads {
+    load.watts = min(load.watts, 1000)
+    load.priority = Priority.all[Int(load.priority) / 3]
+    load.daily_slots = max(load.daily_slots, 48 - load.daily_slots)
+  }
+
+  tab = open_estate(estate)
+  _ = follow_the_list(tab, estate)
+  expect highest_peak(tab, ".chart small") == (highest_peak(tab, ".sheet .peak") else 0)
+  for at in 0..estate.outage.length {
+    listed = highest_peak(tab, "#switching-{at} .peak") else continue
+    tab.type("Time in the outage", "{at}")
+    expect highest_peak(tab, ".gauge small") == listed
+  }
 }
