@@ -4,7 +4,9 @@ part proofs/steps
 import ./load { Load, has_no_repeats }
 import ./schedule { Schedule, Slot }
 import ./supply { Source, Supply }
-import ./switching { Switching, is_charger, switched_on, switched_slots, switchings_through }
+import ./switching {
+  Switching, is_charger, switched_on, switched_slots, switchings_for, switchings_through,
+}
 
 // A start's loads are switched on at the same moment, and `running` is the power that's drawn just
 // before. `restarted` has the loads that will be switched on next, which may include some that have
@@ -61,6 +63,11 @@ pub spec fn followed_until(list: [Entry], at: Int, supply: Supply) -> Switchboar
   Switchboard { source: none, on: [], is_safe: true }.after_all(steps, supply)
 }
 
+// The loads that some steps switch on, read from the top.
+pub spec fn started_by(steps: [Step]) -> [Load] {
+  steps.flat_map(step => if step is :switch_on(loads, _, _) { loads } else { [] })
+}
+
 // An entry for each slot in which there's something to do.
 pub fn switching_list(schedule: Schedule) -> List<Entry> {
   claim every at, slot in schedule.slots {
@@ -72,6 +79,17 @@ pub fn switching_list(schedule: Schedule) -> List<Entry> {
 
   claim every entry in result { entry.at < schedule.slots.size }
   claim every index in 1..result.size { result[index - 1].at < result[index].at }
+
+  // Each entry has its switching's lines, which name all of its starts, once each and in order.
+  spec switchings = switchings_for(schedule)
+  claim every entry in result {
+    spells_out(entry.steps, switchings[entry.at])
+      and started_by(entry.steps) == switchings[entry.at].starts
+  }
+
+  claim every at, switching in switchings {
+    switching.starts.is_empty() or any entry in result { entry.at == at }
+  }
 
   // It doesn't matter what was on when the grid failed.
   claim schedule.slots.is_empty() or result.first()?.steps.first() == :all_off
@@ -89,6 +107,7 @@ pub fn switching_list(schedule: Schedule) -> List<Entry> {
     spec board = followed_until(list, at - 1, supply)
     steps = steps_of(switching)
     proof switching_is_followed(board, switching, steps, before, slots[at], supply)
+    proof starts_are_named(switching, steps, switching.batches().size)
     proof entry_is_followed(earlier, Entry { at, steps }, supply)
     if not steps.is_empty() { list.push(Entry { at, steps }) }
   }

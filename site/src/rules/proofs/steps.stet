@@ -1,6 +1,7 @@
 // Shows that the steps of each switching, and so of the whole list, are safe to follow.
 part of steps
 
+import ../batches { is_split, starts_in }
 import ../load { has_no_repeats }
 import ../starting { starts_safely }
 import ../switching { leads_safely }
@@ -24,10 +25,11 @@ spec fn opening(switching: Switching) -> [Step] {
 }
 
 spec fn spells_out(steps: [Step], switching: Switching) -> Bool {
-  first = opening(switching).size
-  steps.size == first + switching.batches().size
+  (first, lines) = (opening(switching).size, switching.batches())
+  is_split(lines, watts_of(switching.kept), switching.starts, switching.rating)
+    and steps.size == first + lines.size
     and steps[..first] == opening(switching)
-    and every index, batch in switching.batches() {
+    and every index, batch in lines {
       steps[first + index] is :switch_on(started, running, rating)
         and started == switching.starts[batch.from..batch.until]
         and running == watts_of(switching.kept) + watts_of(switching.starts[..batch.from])
@@ -55,7 +57,7 @@ proof fn switching_is_followed(
   ready = board.after_all(opening(switching), supply)
   prove ready.is_safe and ready.source == switching.to and is_permutation(ready.on, switching.kept)
   permutation_distinct(switching.kept + switching.starts, after.running, load => load)
-  starts_are_followed(board, switching, steps, switching.starts.size, supply)
+  starts_are_followed(board, switching, steps, switching.batches().size, supply)
 }
 
 proof fn only_the_kept_stay_on(on: [Load], stops: [Load], kept: [Load], running: [Load]) {
@@ -76,8 +78,9 @@ proof fn starts_are_followed(
 ) {
   spec ready = board.after_all(opening(switching), supply)
   spec starts = switching.starts
+  spec lines = switching.batches()
 
-  require spells_out(steps, switching) and 0 <= count <= starts.size
+  require spells_out(steps, switching) and 0 <= count <= lines.size
   require ready.is_safe and is_permutation(ready.on, switching.kept)
   require starts.is_empty()
     or (ready.source is some(source) and switching.rating == supply.rating(source))
@@ -85,17 +88,31 @@ proof fn starts_are_followed(
   require starts_safely(watts_of(switching.kept), starts, switching.rating)
 
   claim board.after_all(steps[..opening(switching).size + count], supply)
-    == Switchboard { ..ready, on: ready.on + starts[..count] }
+    == Switchboard { ..ready, on: ready.on + starts[..starts_in(lines, count)] }
 
   if count > 0 {
     starts_are_followed(board, switching, steps, count - 1, supply)
     done = opening(switching).size + count - 1
     prove steps[..done + 1][..done] == steps[..done]
-    prove not switching.kept.has(starts[count - 1])
-      and not starts[..count - 1].has(starts[count - 1])
-    prove watts_of(ready.on + starts[..count - 1])
-      == watts_of(switching.kept) + watts_of(starts[..count - 1])
+    (from, until) = (lines[count - 1].from, lines[count - 1].until)
+    prove every load in starts[from..until] {
+      not switching.kept.has(load) and not starts[..from].has(load)
+    }
+
+    prove watts_of(ready.on + starts[..from]) == watts_of(switching.kept) + watts_of(starts[..from])
   }
+}
+
+// The first `count` lines name the starts that far.
+proof fn starts_are_named(switching: Switching, steps: [Step], count: Int) {
+  spec lines = switching.batches()
+
+  require spells_out(steps, switching) and 0 <= count <= lines.size
+
+  claim started_by(steps[..opening(switching).size + count])
+    == switching.starts[..starts_in(lines, count)]
+
+  if count > 0 { starts_are_named(switching, steps, count - 1) }
 }
 
 // Adding an entry to the list changes nothing before its time.
