@@ -85,9 +85,6 @@ pub proof fn no_split_is_better(other: [Batch], base: Int, starts: [Load], ratin
     } by {
       stays_ahead(list, other, count, base, starts, rating)
     }
-
-    prove starts_in(other, min(list.size, other.size))
-      <= starts_in(list, min(list.size, other.size))
   }
 }
 
@@ -127,7 +124,4 @@ proof fn part_of_a_line(
   require may_be_a_line(base, starts, line.from, line.until, rating)
   require line.from <= from < until <= line.until
   claim may_be_a_line(base, starts, from, until, rating)
-
-  earlier = starts[line.from..from]
-  prove earlier.sum(load => load.watts) <= earlier.sum(load => load.surge)
 }
