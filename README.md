@@ -32,12 +32,16 @@ until the page is closed or reloaded.
 These hold for every board, and all but the last are of the code in site/src/rules. The proofs are
 about calls that return.
 
-- **No planned start overloads the supply.** Follow the switching list's steps from the top. Each
-  load's surge, on top of all that's on by then, is within the connected source's rating, and the
-  step has those figures. The source only changes with everything off, and each half hour ends up
-  with just the planned loads on. Those are the board's own, with the power and surge that were
+- **No planned start overloads the supply.** Follow the switching list's steps from the top. All of a
+  line's surges at once, on top of all that's on by then, are within the connected source's rating,
+  and the step has those figures. The source only changes with everything off, and each half hour ends
+  up with just the planned loads on. Those are the board's own, with the power and surge that were
   entered, and the charger if it's planned, which is only ever on the generator. The proof stops at
   the steps, before they're put into words. (steps.stet, plan.stet, schedule.stet)
+- **Sharing a line loses no start.** The steps under each time name all of its starts, once each and
+  in the starting order. A shared line has up to four small loads of one column, and never the
+  charger. No other way of splitting them that keeps to this and to the rating has fewer lines, or
+  fills an earlier line further. (steps.stet, batches.stet)
 - **The battery is never below empty or above full,** and no half hour draws more than it held as
   that began. Its gauge follows just what the plan stores and draws. (levels.stet, bank.stet)
 - **Lower columns never use the essentials' energy, or their charging time.** The essentials run,
@@ -94,6 +98,7 @@ about calls that return.
 - **The printed words.** A test caretaker obeys whole lists, of the example and of generated estates,
   checks each start and printed figure against the ratings, and must end up with the plan. The
   verdict must warn of just the quiet hours that the list broke. The player gives no orders of its own.
+- That the peaks in the player and the timeline are the list's, and each line's color and wrapping.
 - The wording of the verdict, that the page hands the rules the board that's shown, and all that it
   draws and saves. Page tests read the figures, lists and charts back.
 - The headings' words and color as they're drawn, and which of two shortfalls at once they name.
@@ -226,10 +231,10 @@ crowded and the fuel lasts for most of the week. The owner has accepted these ti
 
 site/src/rules has the rules, with no page in them, and plan.stet is the place to begin.
 essentials.stet and column.stet choose among the drafts, charging.stet says when the battery is wanted,
-and chances.stet where to charge it. Only claims use its hours.stet, prospect.stet and story.stet,
-which say the rules apart from the planner and mustn't be merged with it. Its proofs/ has the longer
-lemmas. In site/src, state.stet holds the saved estate, outlook.stet derives the rest, and views/ draws
-it.
+and chances.stet where to charge it. batches.stet puts the starts on lines. Only claims use hours.stet,
+prospect.stet and story.stet, which say the rules apart from the planner and mustn't be merged with it.
+Its proofs/ has the longer lemmas. In site/src, state.stet holds the saved estate, outlook.stet derives
+the rest, and views/ draws it.
 
 It uses Stet's look, sortable board, data table, dialogs, menus, toasts, notices, tooltips, shortcuts,
 undo, file button and icons. It leaves out tabs, so that the switching list is always there to print.
