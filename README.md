@@ -29,69 +29,77 @@ until the page is closed or reloaded.
 
 ### Proved
 
-These hold for every board, and all but the last are of the code in site/src/rules. The proofs are
-about calls that return.
+These hold for every board. They're about the plan and its figures, and stop before those are put into
+words or drawn. The files are in site/src/rules, apart from app.stet.
 
-- **No planned start overloads the supply.** Follow the switching list's steps from the top. All of a
-  line's surges at once, on top of all that's on by then, are within the connected source's rating,
-  and the step has those figures. The source only changes with everything off, and each half hour ends
-  up with just the planned loads on. Those are the board's own, with the power and surge that were
-  entered, and the charger if it's planned, which is only ever on the generator. The proof stops at
-  the steps, before they're put into words. (steps.stet, plan.stet, schedule.stet)
+**Nothing proves that the plan makes the best use of the fuel and charge.** It may say that the
+essentials stop when a cleverer plan would carry them. With a charger, more fuel can leave Important
+worse off, and Comfort can run while Important is short of energy. REVIEWS.md has examples.
+
+- **No planned start overloads the supply.** If the switching list is followed from the top, each
+  line's surges, all at once and on top of what's already on, are within the connected source's rating.
+  The source only changes with everything off. Each half hour ends up with just the planned loads on,
+  at the power and surge that were entered, and the charger is only ever on the generator. The proof
+  takes the list's first step to switch everything off, including the charger. (steps.stet, plan.stet,
+  schedule.stet)
 - **Sharing a line loses no start.** The steps under each time name all of its starts, once each and
-  in the starting order. A shared line has up to four small loads of one column, and never the
-  charger. No other way of splitting them that keeps to this and to the rating has fewer lines, or
-  fills an earlier line further. (steps.stet, batches.stet)
-- **The battery is never below empty or above full,** and no half hour draws more than it held as
-  that began. Its gauge follows just what the plan stores and draws. (levels.stet, bank.stet)
+  in order. A shared line has up to four small loads of one column, and never the charger. No other
+  split that keeps to this and to the rating has fewer lines, or fills an earlier line further.
+  (steps.stet, batches.stet)
+- **No plan uses fuel or charge that isn't there.** The battery is never below empty or above full,
+  and no half hour draws more than it held as that began. The gauges follow just what the plan burns,
+  stores and draws. (schedule.stet, bank.stet, levels.stet)
 - **Lower columns never use the essentials' energy, or their charging time.** The essentials run,
-  charge, go short and stop just as they would if they were alone on the estate. Or else the charger
-  stays off throughout, and they run as they would alone without it, lasting as long and crowded out
-  as often. No plan uses more fuel than there is. If the essentials run out of energy, nothing else
-  runs. A load that's Off never does. The fuel held for them is what they and their charging have
-  still to burn. The charge held is the least that the battery must have, given their charging still
-  to come. Neither is ever more than there is, and if they run out, both take in the dregs.
-  (plan.stet, schedule.stet, levels.stet)
-- **A charger never costs the essentials.** They last at least as long as with none. If no longer,
-  they're crowded out no more often, and if that's equal too, the generator runs no longer in quiet
-  hours. If with no charger nothing is short and quiet hours are kept, it stays off and the plan is
-  the same. That it ever helps is only tested. (plan.stet)
+  charge and go short in the same half hours as if they were alone on the estate, though a lower column
+  may add changeovers. The one exception is a plan that leaves the charger off throughout, and they last
+  as long in that, and are crowded out (left off for lack of room) as often. If they run out of energy,
+  nothing else runs at all. A load that's Off never runs. (plan.stet, schedule.stet)
+- **"Held for essentials" is what they still need.** For fuel, that's what they and their charging have
+  yet to burn. For charge, it's the least that the battery must have, given their charging to come.
+  Neither is ever more than there is. If they run out, any leftovers count as held too. (levels.stet)
+- **A charger never costs the essentials.** They last at least as long as with none. If it's a tie,
+  they're crowded out no more often, and if that's a tie too, the generator runs no longer in quiet
+  hours. If nothing is short and quiet hours are kept without it, it stays off and the plan is the same.
+  It can leave a lower column with less, and that it ever helps is only tested. (plan.stet)
+- **Quiet hours never cost the essentials.** They last at least as long as with none, and if it's a
+  tie, they're crowded out no more often. If they would miss nothing without quiet hours, they miss
+  nothing with them. (plan.stet)
 - **An essential never goes short unreported.** One with set hours runs or is reported in just those
-  hours. One that can wait is never left owed more than the rest of its twelve hours could give it,
-  even if the outage ends partway through them. Unless it's holding out for the end of quiet hours, it
-  only waits while some source could start it and pay for half an hour of it, which with a charger may
-  be a battery that has yet to be filled. That doesn't promise the turn: if the energy goes first, it's
-  reported then. (story.stet, prospect.stet)
-- **The verdict is true.** It's that the essentials last just when there are some, none misses
-  anything, and none is left waiting. That's one that can wait and gets no turn, or is half an hour
-  behind what its daily hours come to in this outage. If it's amber, it has every such load, though
-  naming them is only tested. It gives a stop just when one lacks energy in the plan, and that's the
-  first time that one does. A cleverer plan might last longer. (prognosis.stet)
-- **Quiet hours never cost the essentials.** They last at least as long as they would with none, and
-  if no longer, they're crowded out no more often. If nothing would be missed without quiet hours,
-  nothing is. (plan.stet)
-- **No noise is overlooked.** The verdict's warning is made from just those half hours in which the
-  plan runs the generator in quiet hours, each counted once. Putting them into its last sentence is
-  only tested. (noise.stet)
-- **The reason for a shortfall is true.** A load is only reported if no source that it may use has both
-  the energy, and the room in any order of starting its column. Low energy isn't blamed if either
-  source has both. That's judged as its half hour is planned, with the charging booked by then, and a
-  half hour that's charging can't move to the battery. If the essentials run out, the other columns
-  count as having no energy. For an essential it's also proved of the finished plan, so a planner that
-  ran nothing wouldn't pass: a lack of energy means that no source which could start it could have
-  carried the essentials that far by itself, counting the fuel for their charging. A lack of room for
-  an essential is never the charger's doing. (rota.stet, story.stet)
-- **"Enough for 27 h"** is the first lack of energy in a plan that treats a column and those to its
-  left as essential, counted from when the grid fails. It's marked as crowded just when that plan
-  leaves a load out for lack of room. Essential's is never shorter than it would be with no quiet
-  hours, and if it's no longer, it's only marked as crowded if it would be then too. A charger never
-  shortens any column's figure. (endurance.stet)
-- **A lower column never contradicts the plan.** Its figure is marked red just when the plan reports
-  a load short in it or to its left. If the estimate covers the outage all the same, it comes with the
-  earliest such shortfall. If it doesn't and nothing is short, it gives way to "this outage".
-  (reach.stet)
-- A column's starting order works whenever any order would, and planning an outage always ends.
-- The example, an empty board or a file never replaces the board until the page has asked. (app.stet)
+  hours. One that can wait is reported once the rest of its twelve hours is too short for what it's
+  owed. Before that it only waits for the end of quiet hours, or while some source could start it on its
+  own and run it for half an hour, if need be after charging. That doesn't promise it a turn, and the
+  outage may end first. For the lower columns, the whole outage's hours are only tested. (story.stet,
+  prospect.stet)
+- **The verdict agrees with the plan.** It says that the essentials last just when there are some, none
+  misses anything, and none is left waiting. A load is left waiting if it can wait, and gets no turn or
+  is half an hour behind its daily hours' share of this outage. An amber verdict counts every such
+  load. The verdict gives a stop just when an essential lacks energy in the plan, and gives the first
+  such time. (prognosis.stet)
+- **No noise is overlooked.** The verdict's warning counts just the half hours in which the plan runs
+  the generator in quiet hours, once each. (noise.stet)
+- **A shortfall's reason was true when its half hour was planned.** A load is only reported if no
+  source that it may use had both the room and the energy, and "low energy" is never blamed if either
+  source had both. (rota.stet, story.stet)
+  - Room means starting everything from off: the columns to its left, and then its own in any order.
+    So a motor that's already running still needs room for its surge. Charging that's booked takes room
+    too, and keeps its half hour on the generator, but it never crowds out an essential.
+  - Energy means what wasn't yet promised elsewhere, with only the charging booked by then. If the
+    essentials run out, the other columns count as having none. So "low energy" can appear with fuel
+    still in the tank.
+  - An essential only lacks energy if no source that could start it could have carried the essentials
+    that far by itself, counting the fuel for their charging. So a plan that ran nothing wouldn't pass.
+- **"Enough for 27 h"** is when energy first runs short in a trial plan that treats a column and those
+  to its left as essential, counted from when the grid fails. It counts as "not all fit" just when that
+  trial leaves a load out for lack of room. A charger never shortens the time, for any column. Quiet
+  hours never shorten Essential's, and if it's a tie, they aren't why it says "not all fit".
+  (endurance.stet)
+- **A lower column's heading never contradicts the plan.** It's red just when the plan reports a load
+  short in that column or to its left. If its time covers the outage all the same, it adds the earliest
+  shortfall. If its time doesn't and nothing is short, it says "this outage". (reach.stet)
+- **A column's starting order works whenever any order would,** once the columns to its left are
+  running. (starting.stet)
+- **Planning an outage always ends.** (plan.stet)
+- **The page asks before it replaces the board** with the example, an empty board or a file. (app.stet)
 
 ### Only tested
 
@@ -122,7 +130,7 @@ about calls that return.
 Each entry and each board that's opened is checked: a surge is at least the running power, no two
 loads share an id, and the figures are limited (1 MW, 100,000 L, seven days) to keep the sums from
 overflowing. A number that's refused changes nothing, and the page says what its field takes, with the
-range. Nothing proves that the page never panics.
+range. Nothing proves that the page never panics, and the proofs say nothing of a call that does.
 
 ## How it plans
 
