@@ -78,3 +78,81 @@ README.md or the page allows each of these, but they could hurt.
   full storage and a crashed browser. Also numbers in six languages, odd and repeated names, a phone's
   width, printing from dark mode, no supply at all, and the largest figures. A change to a week with
   224 loads and a charger took under 3 s.
+
+## 2027-01-09, of 16b20fb
+
+A second look at the same code, mostly at boards with no charger. Four more bugs, of which the first
+two matter. Nothing panicked, and no board was lost.
+
+Every case was seen in the built page, in Chromium. Unless it says otherwise, there's **no charger**,
+and the other defaults are those of the review above.
+
+### Bugs, worst first
+
+**1. With a larger inverter the essentials stop, where with a smaller one they last.**
+
+- Input: a 5 kW generator with 23 L and a full 10 kWh battery, for 48 h from 12:00. Essential has Gate
+  (200 W) and Pump (1,000 W, surge 3,000 W, 6 h from 18:00). Enter a 2 kW inverter, and then a 3 kW one.
+- Right answer: they last the 48 h with either. The list for 2 kW can be followed just as well with 3 kW,
+  since the inverter's rating doesn't change its losses.
+- What it did: with 2 kW, "The essentials last the whole 48 h", "enough for 63½ h", and 3.9 kWh is left.
+  With 3 kW or 5 kW, **"The essentials would stop at 01:00 on day 3"**, "enough for 37 h", and the list
+  leaves Gate dark for the last 11 h.
+- The example also drops from 51 h to 48½ h with a 10 kW inverter. Adding 2 kW to the inverter brought
+  the stop forward on 765 of 40,000 drawn estates of up to three essentials, 450 of them with no charger.
+  Question 1 above asks whether a cleverer plan is wanted. Here the page has that plan, and loses it.
+
+**2. With no charger too, more fuel blacks out Important, and Comfort runs in its place.** The review
+above and README.md only say this of boards with a charger, so mending those may not mend this.
+
+- Input: an 8 kW generator with 15 L, a full 10 kWh battery and a 2 kW inverter, for 24 h from 06:00.
+  Essential has Gate (200 W). Important has Flats, and Comfort has Shop, both 2,000 W for 12 h from 18:00.
+- Right answer: Flats gets at least the 9½ h that it gets with 14 L, and any shortfall is Shop's first.
+  The two are alike, and the board says that Comfort gets "whatever is left".
+- What it did: **Flats gets "2 h of 12 h: low energy", and Shop gets 9½ h.** The list says "Switch off
+  Flats" at 20:00, and keeps the generator running for Shop until 03:30. With Shop in Off, Flats still
+  gets 2 h.
+- Two loads are enough. Take that generator and battery with a 3 kW inverter, for 24 h from 00:00, with
+  Gate and with Flats at 3,000 W for 6 h from 18:00. With 19 L, Flats "Gets all 6 h". With 20 L it gets
+  **"1½ h of 6 h: low energy"**, and 8.8 kWh is left.
+- It shows in the example, with 55 L for 48 h. At 09:30 on day 3 the list starts the generator and runs
+  Comfort's Block A ACs (3.5 kW), while Important's Shop freezers (900 W) are off for "low energy".
+
+**3. Print does nothing if it's the first click after typing the fuel.**
+
+- Input: in the example, in a window 1,400 px wide, type 30 in "Fuel in the tank" without pressing
+  Enter. Scroll down, and click Print.
+- Right answer: it prints the list for 30 L.
+- What it did: it took the 30 L, the page jumped by 84 px under the pointer, and nothing was printed or
+  said. That happened for five of the six amounts that I tried.
+
+**4. An estate with "No battery" is told how much charge it has.**
+
+- Input: in the example, set the inverter to 0, as its hint says ("0 if there's no battery"). Enter 10 L.
+- Right answer: no charge is shown or held, since the page itself says "No battery".
+- What it did: the printed list is headed "with 10 L of fuel and **21.6 kWh in the battery**", and ends
+  with "21.6 kWh of charge left". The player says "21.6 kWh held for essentials", just under the verdict
+  that they stop after 7½ h. The plan itself rightly uses none of it.
+
+### For the owner to decide
+
+1. **Should a load that can wait use up the fuel of a higher card with set hours?** Take an 8 kW
+   generator with 13 L and no battery, for 12 h from 12:00. Essential has Gate (200 W). Important has
+   Flats (1,000 W, 6 h from 18:00) above Pump (2,000 W, 6 h a day, can wait). Pump gets its 3 h at noon,
+   and Flats gets "0 h of 6 h". The board says "Higher in a column goes first", and README.md that set
+   hours are served before loads that can wait, but both only hold within a half hour.
+2. **Should a list with a changeover every half hour come with a warning?** Take a 3 kW generator with
+   100 L, a 10 kWh battery at 20%, a 5 kW inverter and a 2 kW charger, for 24 h from 06:00. Essential has
+   Gate (200 W) and Pump (1,000 W, surge 4,000 W, 12 h a day, can wait). The verdict is green, and the
+   list has 25 changeovers after the first start, most of them half an hour apart, with 84.6 L left.
+   README.md only warns of one every hour or two, on a small battery and little fuel.
+
+### What else was tried
+
+- About 170,000 drawn estates through the rules: a larger inverter or generator, a shorter outage, twin
+  loads in one column or two, and the lower columns taken away. Comfort never changed how much Important
+  went short, and no lower column ever added to the running in quiet hours.
+- In the page: printing four pages with a toast or a dialog open, dragging by touch, Undo during a
+  keyboard drag and under a dialog, changing the outage while it plays, sorting the demotions, and going
+  Back after another tab's change. Also a board in the old storage area, an unreadable one, saving to a
+  file, and opening files with a byte order mark, odd ids or two boards. All of those were right.
