@@ -146,3 +146,11 @@ pub fn ChargingSample.estate(self) -> Estate {
   for edit load in estate.loads { load.watts = load.watts / (4 - @lighten % 4) }
   estate
 }
+
+// The same generator with a full 10 kWh battery, and no quiet hours or charger.
+pub fn a_hybrid(rating: Rating, litres: Int, inverter: Rating) -> Supply {
+  Supply {
+    ..a_diesel(rating, litres),
+    battery: Battery { rating: inverter, capacity: 10_000, charge: 100 },
+  }
+}
