@@ -1,4 +1,5 @@
 // Short ways to write the values that the rules' tests need.
+import random
 import ./clock { OutageLength, TimeOfDay }
 import ./estate { Estate, Outage }
 import ./load { DailySlots, Load, Priority, Timing, Watts }
@@ -153,4 +154,37 @@ pub fn a_hybrid(rating: Rating, litres: Int, inverter: Rating) -> Supply {
     ..a_diesel(rating, litres),
     battery: Battery { rating: inverter, capacity: 10_000, charge: 100 },
   }
+}
+
+// An estate like the ticket's, with two to six loads and about enough energy for some of them. Half
+// have a charger, a third have quiet hours, and a quarter of the loads can wait.
+pub fn drawn_estate(seed: Int) -> Estate {
+  var rng = random.new(seed), loads = List<Load>()
+  for id in 0..rng.between(2, 6) {
+    watts = 100 * rng.between(1, if id == 0 or rng.chance(0.5) { 8 } else { 30 })
+    loads.push(
+      a_load(
+        id,
+        watts,
+        surge: watts * if rng.chance(0.3) { rng.between(2, 4) } else { 1 },
+        priority: if id == 0 { :essential } else { Priority.all[rng.below(5) / 2] },
+        daily_slots: if rng.chance(0.3) { 48 } else { rng.between(2, 28) },
+        timing: if rng.chance(0.25) { :can_wait } else { :from(rng.below(48)) },
+      )
+    )
+  }
+
+  length = rng.between(24, 144)
+  litres = rng.between(length / 12, length * 2 / 3)
+  supply = Supply {
+    ..a_diesel(1000 * rng.between(3, 10), litres, has_quiet_hours: rng.below(3) == 0),
+    battery: Battery {
+      rating: 1000 * rng.between(1, 6),
+      capacity: 1000 * rng.between(2, 20),
+      charge: min(100, rng.below(200)),
+    },
+    charger: if rng.chance(0.5) { 1000 * rng.between(1, 4) } else { 0 },
+  }
+
+  an_estate(loads, supply, length, start: rng.below(48))
 }

@@ -1,0 +1,79 @@
+// The owner's yardstick, worked out slowly from the owner's words. It calls nothing of the planner.
+import ./endurance { endurance }
+import ./estate { Estate }
+import ./load { Load, Priority }
+import ./noise { noisy_slots }
+import ./plan { plan_for }
+import ./samples { drawn_estate }
+import ./supply { Supply }
+
+data HalfHour { watts: Int, fits_generator: Bool, fits_battery: Bool }
+
+// What these columns have due in a slot. They start from the left, and the hardest kick first.
+fn half_hour(estate: Estate, at: Int, columns: [Priority]) -> HalfHour {
+  var watts = 0, peak = 0
+  for column in columns {
+    for load in estate.column(column).sorted_by(load => load.watts - load.surge) {
+      :from(from) = load.timing else panic("the yardstick is for set hours")
+      if (estate.outage.start + at + 48 - from) % 48 >= load.daily_slots { continue }
+      (peak, watts) = (max(peak, watts + load.surge), watts + load.watts)
+    }
+  }
+
+  Supply { generator, battery, .. } = estate.supply
+  HalfHour { watts, fits_generator: peak <= generator.rating, fits_battery: peak <= battery.rating }
+}
+
+fn day_of(estate: Estate, columns: [Priority]) -> List<HalfHour> {
+  List.filled_by(48, at => half_hour(estate, at, columns))
+}
+
+fn has_room(day: [HalfHour]) -> Bool { day.all(it => it.fits_generator or it.fits_battery) }
+
+// The battery carries the half hours that only it can, and then the lightest of those that it can,
+// until its charge is spent. The generator carries the rest.
+fn is_carried(half_hours: [HalfHour], supply: Supply) -> Bool {
+  Supply { generator, battery, .. } = supply
+  var fuel: Int = generator.fuel, charge = battery.capacity * battery.charge / 100
+  for it in half_hours.filter(it => it.watts > 0).sorted_by(it => (it.fits_generator, it.watts)) {
+    draw = (it.watts * 10).ceil_div(18)
+    if not it.fits_generator or (it.fits_battery and draw <= charge) {
+      charge -= draw
+    } else {
+      fuel -= (generator.idle_burn * 1000 + generator.load_burn * it.watts).ceil_div(2000)
+    }
+  }
+
+  fuel >= 0 and charge >= 0
+}
+
+// For how many slots the yardstick carries the essentials, up to a week.
+fn essentials_last(estate: Estate) -> Int? {
+  day = day_of(estate, [:essential])
+  if not has_room(day) { return none }
+  week = List.filled_by(336, at => day[at % 48])
+  var slots = 0
+  while slots < 336 and is_carried(week[..slots + 1], estate.supply) { slots += 1 }
+  slots
+}
+
+fn with_set_hours(take estate: Estate) -> Estate {
+  for edit load in estate.loads {
+    if load.timing is :can_wait { load.timing = :from(load.daily_slots % 48) }
+  }
+
+  estate
+}
+
+test "the essentials last as long as by the yardstick, in the plan and in their heading" (
+  seed: u32,
+) {
+  var estate = with_set_hours(drawn_estate(seed))
+  estate.loads = estate.column(:essential)
+  lasts = essentials_last(estate) else return
+  expect endurance(estate, :essential).slots >= lasts
+
+  // The hardest outage is one that the yardstick only just gets through.
+  estate.outage.length = each(estate.outage.length, max(lasts, 1))
+  expect plan_for(estate).misses.all(miss => miss.at >= lasts)
+}
