@@ -32,6 +32,23 @@ pub fn Bank.new(capacity: WattHours, stock: WattHours, length: Size) -> Bank {
   }
 }
 
+// A bank with these flows, unless one would draw more than there is.
+pub fn Bank.with_flows(self, take flows: List<Flow>) -> Bank? {
+  claim if result is some(bank) {
+    bank.capacity == @capacity and bank.levels[0] == @levels[0] and bank.flows == flows
+  }
+
+  var levels = List.filled(flows.size + 1, @levels[0])
+  for at, flow in flows {
+    if levels[at] + flow < 0 { return none }
+    levels[at + 1] = min(@capacity, levels[at] + flow)
+  }
+
+  var needs = List.filled(flows.size + 1, WattHours(0))
+  for at in reverse 0..flows.size { needs[at] = max(0, needs[at + 1] - flows[at]) }
+  Bank { capacity: @capacity, flows, levels, needs }
+}
+
 // The most that a slot could draw in all, and leave enough for the later ones.
 pub fn Bank.available(self, at: Size) -> Int {
   require at < @flows.size

@@ -150,7 +150,7 @@ test "the example keeps its nights quiet, and the flats lit if there's the fuel"
 
 test "the example's essentials last longer, and what each demotion buys counts the charging" {
   board = the_example(35, 90, 66)
-  expect endurance(board.without_charger(), :essential).slots == 102
+  expect endurance(board.without_charger(), :essential).slots == 108
   expect endurance(board, :essential).slots >= 132
   expect demotions_from(board, :essential).all(it => it.before.slots >= 132 and it.gain() > 0)
 }

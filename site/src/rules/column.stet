@@ -55,7 +55,7 @@ pub fn plan_column(
 
     spec earlier_rota = rota
     spec earlier_schedule = schedule
-    rota.step(edit schedule, tick)
+    rota.step(edit schedule, tick, leeway: tactic.leeway)
     prove if priority is :essential { is_on_track(rota, schedule, start, at + 1) } by {
       stays_on_track(earlier_rota, earlier_schedule, rota, schedule, tick, start)
     }

@@ -134,7 +134,7 @@ fn first_lack(estate: Estate, through: Priority) -> Endurance {
     spec earlier_rota = rota
     spec earlier_schedule = schedule
     known = rota.misses.size
-    rota.step(edit schedule, tick)
+    rota.step(edit schedule, tick, leeway: :rearrange)
     proof stays_on_track(earlier_rota, earlier_schedule, rota, schedule, tick, start)
     if rota.misses[known..].any(miss => miss.reason is :no_energy) {
       prove every miss in rota.misses { miss.reason is not :no_energy or miss.at == at }

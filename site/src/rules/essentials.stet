@@ -5,8 +5,9 @@ import ./estate { Outage }
 import ./load { Load, has_distinct_ids }
 import ./noise { noisy_slots }
 import ./plan { Plan }
-import ./rota { is_real }
+import ./rota { Leeway, is_real }
 import ./schedule { Schedule }
+import ./sources { hush }
 import ./story { Story, other_equipment_excuses }
 import ./supply { Supply }
 import ./tactic { Tactic, thrift_starts }
@@ -27,31 +28,56 @@ pub spec fn is_plan_of(plan: Plan, supply: Supply, outage: Outage, essentials: [
     and plan.story().is_true(essentials, outage.length)
 }
 
-// The charger is only used if that does better than the plan with none. How long the essentials
-// last is settled by that plan and by the one that's thrifty throughout, which are what `endurance`
-// plays out. The other drafts only look for a quieter or steadier way to do as well.
+// Sharing the outage out again costs changeovers, so it's only tried if an essential goes short.
+// How long they last is then settled by that plan and by the one that's thrifty throughout, which
+// are what `endurance` plays out.
 pub fn plan_essentials(supply: Supply, outage: Outage, essentials: [Load]) -> Plan {
+  proved require are_essentials(essentials)
+  claim is_plan_of(result, supply, outage, essentials)
+
+  steady = steady_plan(supply, outage, essentials)
+  if steady.misses.is_empty() { return steady }
+  rearranged = rearranged_plan(supply, outage, essentials)
+  if standing(rearranged) > standing(steady) { rearranged } else { steady }
+}
+
+// This plan never charges. Sharing out spends the battery with no thought for the nights to come,
+// so those are given back to it at the end.
+fn rearranged_plan(supply: Supply, outage: Outage, essentials: [Load]) -> Plan {
+  proved require are_essentials(essentials)
+  claim is_plan_of(result, supply, outage, essentials)
+
+  var bare = quiet_or_loud(supply.without_charger(), outage, essentials, :rearrange)
+  hush(edit bare.schedule, outage.start, noisy_slots(bare))
+  plan = bare.with_charger_of(supply)
+  proof other_equipment_excuses(bare.story(), plan.story(), essentials, outage.length)
+  plan
+}
+
+// The charger is only used if that does better than the plan with none. The drafts that are thrifty
+// for part of the outage only look for a quieter or steadier way to do as well.
+fn steady_plan(supply: Supply, outage: Outage, essentials: [Load]) -> Plan {
   proved require are_essentials(essentials)
   claim is_plan_of(result, supply, outage, essentials)
 
   // It has the merit of the better of those two.
   spec no_charger = supply.without_charger()
-  claim quiet_or_loud(no_charger, outage, essentials) returns _
-  claim result.merit() >= quiet_or_loud(no_charger, outage, essentials).merit()
-  claim result.merit() == quiet_or_loud(no_charger, outage, essentials).merit()
+  claim quiet_or_loud(no_charger, outage, essentials, :relieve) returns _
+  claim result.merit() >= quiet_or_loud(no_charger, outage, essentials, :relieve).merit()
+  claim result.merit() == quiet_or_loud(no_charger, outage, essentials, :relieve).merit()
     or (supply.charger > 0
-      and quiet_or_loud(supply, outage, essentials) returns _
-      and result.merit() == quiet_or_loud(supply, outage, essentials).merit())
+      and quiet_or_loud(supply, outage, essentials, :relieve) returns _
+      and result.merit() == quiet_or_loud(supply, outage, essentials, :relieve).merit())
   claim result.misses.is_empty()
-    or (quiet_or_loud(supply, outage, essentials) returns _
-      and result.merit() >= quiet_or_loud(supply, outage, essentials).merit())
+    or (quiet_or_loud(supply, outage, essentials, :relieve) returns _
+      and result.merit() >= quiet_or_loud(supply, outage, essentials, :relieve).merit())
 
-  bare = quiet_or_loud(supply.without_charger(), outage, essentials)
+  bare = quiet_or_loud(supply.without_charger(), outage, essentials, :relieve)
   var best = bare.with_charger_of(supply)
   proof other_equipment_excuses(bare.story(), best.story(), essentials, outage.length)
   if supply.charger == 0 or best.is_untroubled() { return best }
 
-  thrifty = quiet_or_loud(supply, outage, essentials)
+  thrifty = quiet_or_loud(supply, outage, essentials, :relieve)
   merit = max(bare.merit(), thrifty.merit())
   for is_loud in [false, true] {
     invariant is_plan_of(best, supply, outage, essentials) and bare.merit() <= best.merit() <= merit
@@ -69,18 +95,18 @@ pub fn plan_essentials(supply: Supply, outage: Outage, essentials: [Load]) -> Pl
 
 // Keeping quiet can take the hours or the charge that an essential needs later. So if one goes
 // short, the outage is planned again without quiet hours, and that plan is taken if it does better.
-fn quiet_or_loud(supply: Supply, outage: Outage, essentials: [Load]) -> Plan {
+fn quiet_or_loud(supply: Supply, outage: Outage, essentials: [Load], leeway: Leeway) -> Plan {
   proved require are_essentials(essentials)
   claim is_plan_of(result, supply, outage, essentials)
   spec no_quiet = supply.without_quiet_hours()
-  claim result.merit() == draft_essentials(supply, outage, essentials).merit()
-    or result.merit() == draft_essentials(no_quiet, outage, essentials).merit()
+  claim result.merit() == draft_essentials(supply, outage, essentials, leeway).merit()
+    or result.merit() == draft_essentials(no_quiet, outage, essentials, leeway).merit()
   claim result.misses.is_empty()
-    or result.merit() >= draft_essentials(no_quiet, outage, essentials).merit()
+    or result.merit() >= draft_essentials(no_quiet, outage, essentials, leeway).merit()
 
-  quiet = draft_essentials(supply, outage, essentials)
+  quiet = draft_essentials(supply, outage, essentials, leeway)
   if quiet.misses.is_empty() { return quiet }
-  loud = draft_essentials(supply.without_quiet_hours(), outage, essentials)
+  loud = draft_essentials(supply.without_quiet_hours(), outage, essentials, leeway)
   if loud.merit() <= quiet.merit() { quiet } else { with_quiet_hours(loud, supply, essentials) }
 }
 
@@ -98,22 +124,20 @@ pub proof fn quiet_hours_never_cost(supply: Supply, outage: Outage, essentials: 
     (plan_essentials(supply, outage, essentials), plan_essentials(loud, outage, essentials))
   if plan.misses.is_empty() { return }
   prove loud.without_charger() == supply.without_charger().without_quiet_hours()
-  if other.merit() == quiet_or_loud(loud.without_charger(), outage, essentials).merit() {
-    loud_is_tried(supply.without_charger(), outage, essentials)
-  } else {
-    loud_is_tried(supply, outage, essentials)
-  }
+  loud_is_tried(supply.without_charger(), outage, essentials, :relieve)
+  loud_is_tried(supply.without_charger(), outage, essentials, :rearrange)
+  loud_is_tried(supply, outage, essentials, :relieve)
 }
 
-proof fn loud_is_tried(supply: Supply, outage: Outage, essentials: [Load]) {
+proof fn loud_is_tried(supply: Supply, outage: Outage, essentials: [Load], leeway: Leeway) {
   spec loud = supply.without_quiet_hours()
 
   require are_essentials(essentials)
-  require quiet_or_loud(supply, outage, essentials) returns _
-  require quiet_or_loud(loud, outage, essentials) returns _
+  require quiet_or_loud(supply, outage, essentials, leeway) returns _
+  require quiet_or_loud(loud, outage, essentials, leeway) returns _
 
-  claim quiet_or_loud(supply, outage, essentials).merit()
-    >= quiet_or_loud(loud, outage, essentials).merit()
+  claim quiet_or_loud(supply, outage, essentials, leeway).merit()
+    >= quiet_or_loud(loud, outage, essentials, leeway).merit()
 }
 
 // Gives the quiet hours back to a plan that was made without them, for the columns to come.
@@ -133,11 +157,17 @@ fn standing(plan: Plan) -> ((Int, Int), Int, Int) {
 }
 
 // With a charger, this draft is thrifty throughout.
-pub fn draft_essentials(supply: Supply, outage: Outage, essentials: [Load]) -> Plan {
+pub fn draft_essentials(
+  supply: Supply,
+  outage: Outage,
+  essentials: [Load],
+  leeway: Leeway,
+) -> Plan {
   proved require are_essentials(essentials)
   claim is_plan_of(result, supply, outage, essentials)
 
-  draft_with(Tactic(:essential, supply.generator, outage, 0), false, supply, outage, essentials)
+  tactic = Tactic { ..Tactic(:essential, supply.generator, outage, 0), leeway }
+  draft_with(tactic, false, supply, outage, essentials)
 }
 
 // If `is_loud`, the loads are planned as if there were no quiet hours.

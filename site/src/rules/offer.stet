@@ -139,3 +139,14 @@ pub fn best_offer(schedule: Schedule, tick: Tick, queue: [Demand], may_change_ov
   other = bid_from(means_of(source.other(), schedule, tick.at), schedule, tick, queue)
   if other.meets > usual.meets { other.offer } else { usual.offer }
 }
+
+// The better of the two sources' offers, if energy were no object.
+pub fn fullest_offer(schedule: Schedule, tick: Tick, queue: [Demand]) -> Offer {
+  require tick.at < schedule.slots.size
+
+  bids = Source.all.map(source => {
+    bid_from(Means { source, energy: Int.max_value(), charger: 0 }, schedule, tick, queue)
+  })
+
+  if bids[1].meets > bids[0].meets { bids[1].offer } else { bids[0].offer }
+}

@@ -120,6 +120,16 @@ fn outcome_for(demand: Demand, offer: Offer, schedule: Schedule, tick: Tick) -> 
   if may_wait(demand, offer, schedule, tick) { :rested } else { :missed }
 }
 
+// Whether any of a queue would go short for want of energy, if the offer were taken.
+pub fn lacks_energy(offer: Offer, schedule: Schedule, tick: Tick, queue: [Demand]) -> Bool {
+  require tick.at < schedule.slots.size
+
+  offer.added.size < queue.size and queue.any(demand => {
+    outcome_for(demand, offer, schedule, tick) is :missed
+      and Source.all.any(source => offer.lack(demand.load, source, schedule, tick.at) is :energy)
+  })
+}
+
 // Whether a load that isn't in the offer could still get its hours.
 pub fn may_wait(demand: Demand, offer: Offer, schedule: Schedule, tick: Tick) -> Bool {
   require tick.at < schedule.slots.size

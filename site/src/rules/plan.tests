@@ -240,7 +240,7 @@ fn stop_if_essential(estate: Estate, columns: [Priority]) -> Size {
   plan = if loads == carried {
     plan_for(Estate { ..estate, loads, outage })
   } else {
-    draft_essentials(estate.supply, outage, loads)
+    draft_essentials(estate.supply, outage, loads, :rearrange)
   }
 
   plan.first_essential_miss(:no_energy)?.at else 336
@@ -261,7 +261,7 @@ test "the generator never runs just to charge in quiet hours, unless the essenti
   estate = sample.estate()
   plan = plan_for(estate)
   is_alone = noisy_slots(plan).any(at => plan.schedule.slots[at].column(:essential).is_empty())
-  quiet = draft_essentials(estate.supply, estate.outage, estate.column(:essential))
+  quiet = draft_essentials(estate.supply, estate.outage, estate.column(:essential), :relieve)
   expect not is_alone
     or plan.merit() > max(quiet.merit(), plan_for(estate.without_charger()).merit())
 }

@@ -1,9 +1,10 @@
 // Plans one column of the board, a slot at a time, from whatever the schedule has to spare.
 import ./load { Load, Priority, has_distinct_ids, has_no_repeats }
-import ./offer { Offer, usual_source }
-import ./outcome { is_fair, record_outcomes }
+import ./offer { Offer, fullest_offer, usual_source }
+import ./outcome { is_fair, lacks_energy, record_outcomes }
 import ./prospect { prospect_of, unpromised }
 import ./schedule { Schedule, Slot, could_carry }
+import ./sources { make_way }
 import ./top_up { full_offer }
 import ./turns { Demand, Tick }
 
@@ -112,8 +113,12 @@ pub spec fn has_stepped(
   keeps_the_rest and reports_truly and reports_fully
 }
 
+// How far other slots may change source to find a slot its energy. The battery may relieve the
+// generator of some, or failing that, all the earlier ones may be shared out again.
+pub type Leeway = relieve | rearrange
+
 // Plans one slot. Call it for each slot in order.
-pub fn Rota.step(edit self, edit schedule: Schedule, tick: Tick) {
+pub fn Rota.step(edit self, edit schedule: Schedule, tick: Tick, leeway: Leeway = :relieve) {
   require tick.at < schedule.slots.size
   proved require is_ready_for(schedule.slots[tick.at], @priority) and tick.loud_slots_left >= 0
   proved require every miss in @misses { miss.at < tick.at }
@@ -125,7 +130,19 @@ pub fn Rota.step(edit self, edit schedule: Schedule, tick: Tick) {
   may_change_over = @priority is :essential or not is_resting
   queue = turns.queue(@demands, tick)
   if may_change_over { find_fuel(edit schedule, tick.at, queue) }
-  offer = full_offer(schedule, tick, queue, may_change_over)
+  var offer = full_offer(schedule, tick, queue, may_change_over)
+  if leeway is :rearrange
+      and schedule.supply.charger == 0
+      and lacks_energy(offer, schedule, tick, queue)
+      and make_way(
+        edit schedule,
+        tick.at,
+        tick.start(),
+        fullest_offer(schedule, tick, queue).added,
+      ) {
+    offer = full_offer(schedule, tick, queue, may_change_over)
+  }
+
   prove every demand in @demands { offer.has(demand.load.id) == offer.added.has(demand.load) }
   prove every demand in @demands { demand.is_due(tick) == queue.has(demand) }
   missed = record_outcomes(edit @demands, offer, schedule, tick)

@@ -1,6 +1,6 @@
 // What runs in each slot of an outage. The claims on `Schedule` hold for every one that can be
 // made, so however the planner chooses, it can't overload a source or spend energy twice.
-import ./bank { Bank }
+import ./bank { Bank, Flow }
 import ./load { Load, Priority, has_no_repeats, total_watts }
 import ./prospect { unpromised }
 import ./starting { can_start, starts_safely }
@@ -9,6 +9,9 @@ import ./supply { Generator, Millilitres, Rating, Source, Supply, energy_for }
 // `running` is in the order that the loads would be started if they were all off. If the charger is
 // on, `charging` is the column that it's on for.
 pub data Slot { source: Source = :generator, running: List<Load> = [], charging: Priority? = none }
+
+// How a slot is supplied, apart from what runs in it.
+pub data Setting { source: Source = :generator, charging: Priority? = none }
 
 pub fn Slot.charger_watts(self, supply: Supply) -> Rating {
   if @charging is none { 0 } else { supply.charger }
@@ -233,6 +236,51 @@ pub fn Schedule.try_source(edit self, at: Size, source: Source) {
   }
 
   if @can_carry(at, source, []) { @add(at, source, []) }
+}
+
+// Gives every slot a new setting at once, if there's the room and the energy for them all.
+pub fn Schedule.rearrange(edit self, settings: [Setting]) -> Bool {
+  require settings.size == @slots.size
+  claim @supply == old @supply and @slots.size == old @slots.size
+  claim every at, slot in old @slots {
+    Setting { source, charging } = settings[at]
+    @slots[at] == if result { Slot { source, running: slot.running, charging } } else { slot }
+  }
+
+  var spare_fuel = @supply.stock(:generator), flows = List<Flow>()
+  for at, setting in settings {
+    if not @has_room_on(at, setting) { return false }
+    watts = @watts[at] + if setting.charging is none { 0 } else { Int(@supply.charger) }
+    cost = @supply.cost(setting.source, watts)
+    if setting.source is :generator { spare_fuel -= cost }
+    stored = if setting.charging is none { 0 } else { @supply.stored_per_slot() }
+    flows.push(if setting.source is :battery { -cost } else { stored })
+  }
+
+  if spare_fuel < 0 { return false }
+  @bank = @bank.with_flows(flows) else return false
+  @spare_fuel = spare_fuel
+  for at, edit slot in @slots {
+    (slot.source, slot.charging) = (settings[at].source, settings[at].charging)
+  }
+
+  true
+}
+
+fn Schedule.has_room_on(self, at: Size, setting: Setting) -> Bool {
+  require at < @slots.size
+  spec slot = Slot {
+    source: setting.source,
+    running: @slots[at].running,
+    charging: setting.charging,
+  }
+
+  claim result == is_safe(slot, @supply)
+
+  rating = @supply.rating(setting.source)
+  (setting.source == @slots[at].source or can_start(0, @slots[at].running, rating))
+    and (setting.charging is none
+      or (setting.source is :generator and 0 < @supply.charger <= rating - @watts[at]))
 }
 
 // The fuel that it would take to switch the charger on in a slot, and put that on the generator.

@@ -1,7 +1,8 @@
-// How one draft of a column may use the charger.
+// How one draft of a column may use the charger and the two sources.
 import ./clock { time_after }
 import ./estate { Outage }
 import ./load { Priority }
+import ./rota { Leeway }
 import ./supply { Generator }
 
 // `is_quiet` has an item for each slot. It stands even if the loads are planned with no quiet
@@ -13,6 +14,7 @@ pub data Tactic {
   is_busy: List<Bool>,
   thrift_from: Size,
   may_charge: Bool = true,
+  leeway: Leeway = :relieve,
 }
 
 pub fn Tactic.new(

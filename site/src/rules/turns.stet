@@ -34,6 +34,9 @@ pub fn Tick.new(at: Size, start: TimeOfDay, generator: Generator) -> Tick {
   Tick { at, time, is_quiet: generator.is_quiet_at(time), slots_left, loud_slots_left }
 }
 
+// The time at which the grid failed.
+pub fn Tick.start(self) -> TimeOfDay { (@time - @at).floor_mod(clock.slots_per_day) }
+
 // A load, and how it has fared so far. `settled` counts the slots of this round that it has either
 // had or lost for good, and `streak` those that it has run without a break.
 pub type Demand {

@@ -1,8 +1,8 @@
 // The owner's yardstick, worked out slowly from the owner's words. It calls nothing of the planner.
 import ./endurance { endurance }
+import ./essentials { draft_essentials }
 import ./estate { Estate }
 import ./load { Load, Priority }
-import ./noise { noisy_slots }
 import ./plan { plan_for }
 import ./samples { drawn_estate }
 import ./supply { Supply }
@@ -50,10 +50,13 @@ fn is_carried(half_hours: [HalfHour], supply: Supply) -> Bool {
 // For how many slots the yardstick carries the essentials, up to a week.
 fn essentials_last(estate: Estate) -> Int? {
   day = day_of(estate, [:essential])
-  if not has_room(day) { return none }
+  if has_room(day) { slots_carried(day, estate.supply) } else { none }
+}
+
+fn slots_carried(day: [HalfHour], supply: Supply) -> Int {
   week = List.filled_by(336, at => day[at % 48])
   var slots = 0
-  while slots < 336 and is_carried(week[..slots + 1], estate.supply) { slots += 1 }
+  while slots < 336 and is_carried(week[..slots + 1], supply) { slots += 1 }
   slots
 }
 
@@ -76,4 +79,25 @@ test "the essentials last as long as by the yardstick, in the plan and in their 
   // The hardest outage is one that the yardstick only just gets through.
   estate.outage.length = each(estate.outage.length, max(lasts, 1))
   expect plan_for(estate).misses.all(miss => miss.at >= lasts)
+}
+
+test "essentials that are shared out again keep quiet hours, if the yardstick could" (seed: u32) {
+  var estate = with_set_hours(drawn_estate(seed)).without_charger()
+  estate.loads = estate.column(:essential)
+  (estate.supply.generator.quiet_from, estate.supply.generator.quiet_until) = (46, 10)
+  var day = day_of(estate, [:essential])
+  for at, edit it in day {
+    if (estate.outage.start + at + 2) % 48 < 12 { it.fits_generator = false }
+  }
+
+  if not has_room(day.filter(it => it.watts > 0)) { return }
+  estate.outage.length = max(1, slots_carried(day, estate.supply))
+  if not is_carried(List.filled_by(estate.outage.length, at => day[at % 48]), estate.supply) {
+    return
+  }
+
+  // A plan that lacks nothing as it is stays as it is, even if it's noisy.
+  loud =
+    draft_essentials(estate.supply.without_quiet_hours(), estate.outage, estate.loads, :relieve)
+  expect loud.misses.is_empty() or plan_for(estate).is_untroubled()
 }

@@ -128,11 +128,11 @@ test "the equipment's form opens with what was saved, and refuses a negative rat
   expect saved(tab) == example_estate()
 }
 
-test "the example has no charger, and its headings are as they were before there could be one" {
+test "the example has no charger, and its headings count on none" {
   tab = open_tab("/")
   expect tab.texts(css(".equipment li"))[1] == "24 kWh battery, 5 kW inverter, no charger"
   expect tab.texts(css(".lasts"))
-    == ["enough for 51 h", "enough for about 27 h", "enough for about 22½ h"]
+    == ["enough for 54 h", "enough for about 28½ h", "enough for about 22½ h"]
 }
 
 test "a charger that's out of range is refused" {

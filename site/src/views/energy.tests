@@ -30,11 +30,11 @@ test "the battery carries the lightest hours, and the generator the lights" {
   lights = a_load(2, 800, daily_slots: 16, timing: :from(36))
   tab = open_estate(an_estate([gate, lights], a_hybrid(8000, 12, 3000), 64, start: 42))
   expect verdict(tab) == "The essentials last the whole 32 h"
-  expect essentials_heading(tab) == "enough for 42½ h"
+  expect essentials_heading(tab) == "enough for 43 h"
 }
 
 test "the example's essentials last as long with a larger inverter" {
   var estate = example_estate()
   estate.supply.battery.rating = each(5000, 10_000)
-  expect essentials_heading(open_estate(estate)) == "enough for 51 h"
+  expect essentials_heading(open_estate(estate)) == "enough for 54 h"
 }

@@ -25,8 +25,8 @@ fn headings(tab: BrowserTab) -> List<(Text, Bool)> {
 test "the lower columns' figures are given as estimates" {
   tab = open_tab("/")
   expect headings(tab) == [
-    ("enough for 51 h", false),
-    ("enough for about 27 h", false),
+    ("enough for 54 h", false),
+    ("enough for about 28½ h", false),
     ("enough for about 22½ h", true),
   ]
   expect tab.texts(css("#demotions"))[0].split_text("estimate").list().size == 2
@@ -39,10 +39,10 @@ test "a heading owns up to flats that go dark in quiet hours" {
   tab = open_estate(estate)
   expect headings(tab) == [
     ("enough for 7 days+", false),
-    ("enough for about 126 h, but short from 00:00 on day 2 (quiet hours)", true),
-    ("enough for about 96 h, but short from 00:00 on day 2 (quiet hours)", true),
+    ("enough for about 127½ h, but short from 00:00 on day 2 (quiet hours)", true),
+    ("enough for about 97 h, but short from 00:00 on day 2 (quiet hours)", true),
   ]
-  expect tab.is_visible("Demote Block A flats to Comfort: +12 h")
+  expect tab.is_visible("Demote Block A flats to Comfort: +11 h")
 }
 
 test "a heading owns up to a load that runs out of energy before the estimate does" {
