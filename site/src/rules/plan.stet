@@ -33,6 +33,9 @@ pub fn plan_for(estate: Estate) -> Plan {
   // The third rule. An essential never goes short without the plan saying so, and truly why.
   claim result.story().is_true(essentials, estate.outage.length)
 
+  // Comfort never has a half hour that would have done for Important.
+  claim result.puts_important_first()
+
   proof ids_are_distinct(estate)
   charged = plan_columns(estate)
   if estate.supply.charger == 0 { return charged }
@@ -76,6 +79,17 @@ spec fn Plan.spares(self, alone: Plan) -> Bool {
       @first_essential_miss(reason) == alone.first_essential_miss(reason)
     })
     and (alone.first_essential_miss(:no_energy) is none or @schedule.slots == alone.schedule.slots)
+}
+
+// Whether no Comfort load runs while an Important one that takes no more is off for low energy.
+spec fn Plan.puts_important_first(self) -> Bool {
+  every miss in @misses {
+    if miss.load.priority is :important and miss.reason is :no_energy {
+      miss.at < @schedule.slots.size and every load in @schedule.slots[miss.at].running {
+        load.priority is not :comfort or load.watts < miss.load.watts or load.surge < miss.load.surge
+      }
+    }
+  }
 }
 
 spec fn Plan.has_no_charging(self) -> Bool {

@@ -60,6 +60,26 @@ fn slots_carried(day: [HalfHour], supply: Supply) -> Int {
   slots
 }
 
+// The longest that the yardstick carries Important for, with the essentials carried to the end.
+fn important_lasts(estate: Estate) -> Int? {
+  (alone, both) = (day_of(estate, [:essential]), day_of(estate, [:essential, :important]))
+  if not has_room(both) or slots_carried(alone, estate.supply) < estate.outage.length {
+    return none
+  }
+
+  for until in reverse 0..=estate.outage.length {
+    half_hours = List.filled_by(estate.outage.length, at => if at < until {
+      both[at % 48]
+    } else {
+      alone[at % 48]
+    })
+
+    if is_carried(half_hours, estate.supply) { return until }
+  }
+
+  none
+}
+
 fn with_set_hours(take estate: Estate) -> Estate {
   for edit load in estate.loads {
     if load.timing is :can_wait { load.timing = :from(load.daily_slots % 48) }
@@ -100,4 +120,10 @@ test "essentials that are shared out again keep quiet hours, if the yardstick co
   loud =
     draft_essentials(estate.supply.without_quiet_hours(), estate.outage, estate.loads, :relieve)
   expect loud.misses.is_empty() or plan_for(estate).is_untroubled()
+}
+
+test "with no quiet hours, Important goes short no sooner than by the yardstick" (seed: u32) {
+  estate = with_set_hours(drawn_estate(seed)).without_quiet_hours()
+  lasts = important_lasts(estate) else return
+  expect plan_for(estate).misses.all(miss => miss.load.priority is :comfort or miss.at >= lasts)
 }
