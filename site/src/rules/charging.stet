@@ -38,6 +38,7 @@ pub fn charge_ahead(edit schedule: Schedule, edit tactic: Tactic, tick: Tick, de
   claim tactic.priority == old tactic.priority
 
   if not tactic.may_charge or schedule.supply.stored_per_slot() == 0 { return }
+  if tick.at < tactic.settled_until { return }
   (at, queue) = (tick.at, turns.queue(demands, tick))
   if queue.is_empty() { return }
   if tactic.priority is not :essential and needs_the_room(schedule, tick, queue) {

@@ -55,7 +55,7 @@ pub fn plan_column(
 
     spec earlier_rota = rota
     spec earlier_schedule = schedule
-    rota.step(edit schedule, tick, leeway: tactic.leeway)
+    rota.step(edit schedule, tick, leeway: tactic.leeway_at(at))
     prove if priority is :essential { is_on_track(rota, schedule, start, at + 1) } by {
       stays_on_track(earlier_rota, earlier_schedule, rota, schedule, tick, start)
     }
@@ -64,7 +64,7 @@ pub fn plan_column(
   rota.misses
 }
 
-data Draft { schedule: Schedule, misses: List<Miss> }
+pub data Draft { schedule: Schedule, misses: List<Miss> }
 
 pub spec fn is_next(priority: Priority, schedule: Schedule) -> Bool {
   priority is :important | :comfort
@@ -90,13 +90,9 @@ pub spec fn is_added(
 
 // A lower column is drafted with no charging of its own, and then with more and more thrift. It
 // takes the draft that leaves it least short, and of those, the one with the fewest changeovers.
-pub fn plan_lower_column(
-  edit schedule: Schedule,
-  estate: Estate,
-  priority: Priority,
-) -> List<Miss> {
+pub fn plan_lower_column(schedule: Schedule, estate: Estate, priority: Priority) -> Draft {
   proved require is_next(priority, schedule)
-  claim is_added(old schedule, schedule, result, estate.loads, priority)
+  claim is_added(schedule, result.schedule, result.misses, estate.loads, priority)
 
   var tactic = Tactic(priority, schedule.supply.generator, estate.outage, 0)
   tactic.may_charge = false
@@ -115,13 +111,12 @@ pub fn plan_lower_column(
     }
   }
 
-  schedule = best.schedule
-  best.misses
+  best
 }
 
 // Some of the charging is booked in slots that the column hasn't come to yet. If its own loads turn
 // out to need that room, it's drafted again with those slots kept clear. Each try marks another.
-fn draft_with_charging(schedule: Schedule, estate: Estate, edit tactic: Tactic) -> Draft? {
+pub fn draft_with_charging(schedule: Schedule, estate: Estate, edit tactic: Tactic) -> Draft? {
   proved require is_next(tactic.priority, schedule)
   claim tactic.priority == old tactic.priority
   claim if result is some(draft) {
@@ -159,7 +154,7 @@ fn draft_column(left: Schedule, estate: Estate, edit tactic: Tactic) -> Draft {
 
 // The slots that each load misses, from the top of the column. So the lesser of two lists is better
 // for the highest card that they treat differently.
-fn Draft.shortfalls(self, estate: Estate, priority: Priority) -> List<Size> {
+pub fn Draft.shortfalls(self, estate: Estate, priority: Priority) -> List<Size> {
   estate.column(priority).map(load => @misses.count(miss => miss.load.id == load.id))
 }
 

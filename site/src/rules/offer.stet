@@ -140,13 +140,18 @@ pub fn best_offer(schedule: Schedule, tick: Tick, queue: [Demand], may_change_ov
   if other.meets > usual.meets { other.offer } else { usual.offer }
 }
 
-// The better of the two sources' offers, if energy were no object.
-pub fn fullest_offer(schedule: Schedule, tick: Tick, queue: [Demand]) -> Offer {
+// The better of the two sources' offers, if energy were no object and the charger were off.
+pub fn fullest_offer(
+  schedule: Schedule,
+  tick: Tick,
+  queue: [Demand],
+  may_use_generator: Bool = true,
+) -> Offer {
   require tick.at < schedule.slots.size
 
-  bids = Source.all.map(source => {
-    bid_from(Means { source, energy: Int.max_value(), charger: 0 }, schedule, tick, queue)
-  })
-
-  if bids[1].meets > bids[0].meets { bids[1].offer } else { bids[0].offer }
+  ample = Means { source: :battery, energy: Int.max_value(), charger: 0 }
+  battery = bid_from(ample, schedule, tick, queue)
+  if not may_use_generator { return battery.offer }
+  generator = bid_from(Means { ..ample, source: :generator }, schedule, tick, queue)
+  if battery.meets > generator.meets { battery.offer } else { generator.offer }
 }

@@ -3,6 +3,7 @@
 import ./column { plan_lower_column }
 import ./essentials { plan_essentials, quiet_hours_never_cost }
 import ./estate { Estate, Outage, ids_are_distinct }
+import ./important { plan_important }
 import ./load { Load }
 import ./noise { noisy_slots }
 import ./rota { Miss, Reason, is_ready_for, is_real }
@@ -86,7 +87,9 @@ spec fn Plan.puts_important_first(self) -> Bool {
   every miss in @misses {
     if miss.load.priority is :important and miss.reason is :no_energy {
       miss.at < @schedule.slots.size and every load in @schedule.slots[miss.at].running {
-        load.priority is not :comfort or load.watts < miss.load.watts or load.surge < miss.load.surge
+        load.priority is not :comfort
+          or load.watts < miss.load.watts
+          or load.surge < miss.load.surge
       }
     }
   }
@@ -230,9 +233,10 @@ fn plan_lower_columns(edit schedule: Schedule, estate: Estate) -> List<Miss> {
     is_real(miss, estate.loads, schedule) and miss.load.priority is :important | :comfort
   }
 
-  important = plan_lower_column(edit schedule, estate, :important)
-  comfort = plan_lower_column(edit schedule, estate, :comfort)
-  important + comfort
+  important = plan_important(schedule, estate)
+  comfort = plan_lower_column(important.schedule, estate, :comfort)
+  schedule = comfort.schedule
+  important.misses + comfort.misses
 }
 
 pub fn Plan.essential_misses(self) -> List<Miss> {

@@ -113,9 +113,10 @@ pub spec fn has_stepped(
   keeps_the_rest and reports_truly and reports_fully
 }
 
-// How far other slots may change source to find a slot its energy. The battery may relieve the
-// generator of some, or failing that, all the earlier ones may be shared out again.
-pub type Leeway = relieve | rearrange
+// How far other slots may change source to find a slot its energy. They may be settled already. Or
+// the battery may relieve the generator of some. Or failing that, all the earlier ones may be
+// shared out again, which only the essentials do.
+pub type Leeway = settled | relieve | rearrange
 
 // Plans one slot. Call it for each slot in order.
 pub fn Rota.step(edit self, edit schedule: Schedule, tick: Tick, leeway: Leeway = :relieve) {
@@ -129,7 +130,7 @@ pub fn Rota.step(edit self, edit schedule: Schedule, tick: Tick, leeway: Leeway 
   is_resting = tick.is_quiet and usual_source(schedule, tick) is :battery
   may_change_over = @priority is :essential or not is_resting
   queue = turns.queue(@demands, tick)
-  if may_change_over { find_fuel(edit schedule, tick.at, queue) }
+  if may_change_over and leeway is not :settled { find_fuel(edit schedule, tick.at, queue) }
   var offer = full_offer(schedule, tick, queue, may_change_over)
   if leeway is :rearrange
       and schedule.supply.charger == 0

@@ -18,15 +18,16 @@ pub fn need_of(loads: [Load], supply: Supply) -> Need {
   }
 }
 
-// What a slot would need with these loads in it. If the generator is resting for quiet hours, it
-// goes on resting.
+// Whether the generator is stopped in a slot for quiet hours.
+pub fn is_resting(schedule: Schedule, at: Size, start: TimeOfDay) -> Bool {
+  schedule.slots[at].live_source() != :generator
+    and schedule.supply.generator.is_quiet_at(time_after(start, at))
+}
+
+// What a slot would need with these loads in it. A generator that's resting goes on resting.
 pub fn need_in(schedule: Schedule, at: Size, start: TimeOfDay, loads: [Load]) -> Need {
   var need = need_of(loads, schedule.supply)
-  if schedule.slots[at].live_source() != :generator
-      and schedule.supply.generator.is_quiet_at(time_after(start, at)) {
-    need.may_use_generator = false
-  }
-
+  if is_resting(schedule, at, start) { need.may_use_generator = false }
   need
 }
 

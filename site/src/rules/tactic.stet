@@ -7,7 +7,8 @@ import ./supply { Generator }
 
 // `is_quiet` has an item for each slot. It stands even if the loads are planned with no quiet
 // hours. So has `is_busy`, which marks where the column's own loads have been seen to need the
-// charger's room. From the slot `thrift_from`, the battery carries light hours to save fuel.
+// charger's room. From the slot `thrift_from`, the battery carries light hours to save fuel. The
+// slots before `settled_until` have been given their sources and charging already.
 pub data Tactic {
   priority: Priority,
   is_quiet: List<Bool>,
@@ -15,6 +16,7 @@ pub data Tactic {
   thrift_from: Size,
   may_charge: Bool = true,
   leeway: Leeway = :relieve,
+  settled_until: Size = 0,
 }
 
 pub fn Tactic.new(
@@ -35,6 +37,10 @@ pub fn Tactic.new(
 pub fn thrift_starts(outage: Outage) -> List<Size> {
   spans = [0, 24, 48, 96, 192].filter(span => span < outage.length)
   spans.map(span => outage.length - span) + [0]
+}
+
+pub fn Tactic.leeway_at(self, at: Size) -> Leeway {
+  if at < @settled_until { :settled } else { @leeway }
 }
 
 // The fewest slots for which the generator is stopped to save fuel.

@@ -1,0 +1,50 @@
+// Plans the Important column, for which the essentials' sources and charging may be rearranged.
+import ./column { Draft, draft_with_charging, is_next, plan_lower_column }
+import ./estate { Estate }
+import ./foresight { Foresight, Wishes }
+import ./schedule { Schedule }
+import ./tactic { Tactic }
+
+// It's first drafted on the sources that the essentials have chosen. If it goes short, it's drafted
+// again on sources that are chosen with its own loads in view.
+pub fn plan_important(schedule: Schedule, estate: Estate) -> Draft {
+  proved require is_next(:important, schedule)
+
+  var best = plan_lower_column(schedule, estate, :important)
+  if best.misses.is_empty() { return best }
+
+  wishes = Wishes(schedule, estate.column(:important), estate.outage.start)
+  if draft_on(wishes.without_charging(schedule.supply), schedule, estate) is some(draft)
+      and (puts_off_shortfall(draft, best) or gains_on(draft, best, estate)) {
+    best = draft
+  }
+
+  best
+}
+
+fn draft_on(foresight: Foresight?, take schedule: Schedule, estate: Estate) -> Draft? {
+  proved require is_next(:important, schedule)
+
+  Foresight { settings, until } = try foresight
+  if not schedule.rearrange(settings) { return none }
+  var tactic = Tactic(:important, schedule.supply.generator, estate.outage, estate.outage.length)
+  tactic.settled_until = until
+  draft_with_charging(schedule, estate, edit tactic)
+}
+
+// The first slot in which a load goes short, or else the end of the outage.
+fn lasts(draft: Draft) -> Size { draft.misses.first()?.at else draft.schedule.slots.size }
+
+// Whether a draft goes short later than another. That's no gain by itself if the other first goes
+// short for quiet hours, since it may have the energy for all the rest.
+fn puts_off_shortfall(draft: Draft, other: Draft) -> Bool {
+  lasts(draft) > lasts(other) and other.misses.first()?.reason != :quiet_hours
+}
+
+// Whether a draft goes short no sooner than another, and by less or later, with no higher card
+// paying for a lower one.
+fn gains_on(draft: Draft, other: Draft, estate: Estate) -> Bool {
+  lasts(draft) >= lasts(other)
+    and (draft.misses.size, -lasts(draft)) < (other.misses.size, -lasts(other))
+    and draft.shortfalls(estate, :important) <= other.shortfalls(estate, :important)
+}
