@@ -6,7 +6,7 @@ import ./endurance { demotions_from, endurance }
 import ./estate { Estate }
 import ./levels { levels }
 import ./plan { Plan, plan_for }
-import ./samples { ChargingSample, a_charging_supply, a_load, an_estate }
+import ./samples { ChargingSample, a_charging_supply, a_load, an_estate, drawn_estate }
 import ./starting { can_start }
 import ./supply { Supply }
 
@@ -142,10 +142,15 @@ test "the example keeps its nights quiet, and the flats lit if there's the fuel"
     (200, 100, 72, Priority.important),
     (35, 90, 66, Priority.essential),
   )
-  plan = plan_for(the_example(litres, percent, hours))
+  board = the_example(litres, percent, hours)
+  plan = plan_for(board)
   expect plan.misses.all(miss => Int(miss.load.priority) > Int(through))
   expect noisy_slots(plan).is_empty()
-  expect plan.schedule.changeovers() <= hours / 6
+
+  // If Important is short of fuel, it takes two more changeovers to save some for it.
+  expect plan.schedule.changeovers() <= hours / 6 + if through is :essential { 2 } else { 0 }
+  expect plan_for(Estate { ..board, loads: board.column(:essential) }).schedule.changeovers()
+    <= hours / 6
 }
 
 test "the example's essentials last longer, and what each demotion buys counts the charging" {
@@ -272,8 +277,11 @@ test "with a charger too, no column changes what those to its left get" (sample:
   fewer = Estate { ..board, loads: board.loads.filter(load => Int(load.priority) <= Int(through)) }
   (plan, alone) = (plan_for(board), plan_for(fewer))
   expect plan.misses.filter(miss => Int(miss.load.priority) <= Int(through)) == alone.misses
+
+  // Important may rearrange the essentials' charging, but Comfort changes nobody's.
+  with_comfort = plan_for(Estate { ..board, loads: fewer.loads + board.column(:comfort) })
   for at, slot in alone.schedule.slots {
-    expect slot.charging is none or plan.schedule.slots[at].charging == slot.charging
+    expect slot.charging is none or with_comfort.schedule.slots[at].charging == slot.charging
   }
 }
 
@@ -352,4 +360,33 @@ test "an essential that can wait, and that only the inverter can start, waits fo
   plan = planned([pump], 4, supply: supply)
   expect (sources(plan), plan.misses.map(miss => miss.at))
     == if supply.generator.fuel > 0 { ("CBB-", []) } else { ("----", [0, 1]) }
+}
+
+test "the charger saves no more fuel for Important than it needs, to keep changeovers few" {
+  var supply = a_charging_supply(litres: 42, has_quiet_hours: false)
+  (supply.battery.capacity, supply.charger) = (2000, 2000)
+  plan = planned([a_load(1, 300), a_load(2, 1100, priority: :important)], 70, supply: supply)
+
+  // The tank is 1.75 L short, and an hour on the battery saves 0.75 L. The third ends the outage.
+  expect plan.misses.is_empty() and plan.schedule.changeovers() == 5
+}
+
+test "the essentials' charging moves out of Important's way" {
+  heater = a_load(2, 3501, priority: :important, daily_slots: 2, timing: :from(44))
+  expect sources(planned([a_load(1, 500)], 16, start: 42)) == "GGCCBBBBBBBBBBBB"
+  plan = planned([a_load(1, 500), heater], 16, start: 42)
+  expect sources(plan) == "CCGGBBBBBBBBBBBB" and plan.misses.is_empty()
+}
+
+test "with a charger too, Important gets all its hours if it would as an essential" (seed: u32) {
+  var board = drawn_estate(seed).without_quiet_hours()
+  board.supply.charger = 3000
+  board.loads.retain(load => load.timing is not :can_wait and load.priority is not :comfort)
+  for edit load in board.loads { load.surge = load.watts }
+  var promoted = copy board
+  for edit load in promoted.loads { load.priority = :essential }
+
+  // The two are searched in different ways, so the one is given a litre in hand.
+  board.supply.generator.fuel += 1000
+  expect plan_for(board).misses.is_empty() or not plan_for(promoted).misses.is_empty()
 }

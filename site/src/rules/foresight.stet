@@ -6,6 +6,7 @@ import ./offer { fullest_offer }
 import ./schedule { Schedule, Setting }
 import ./sources { Need, is_resting, lightest_on_battery, need_in, needs_of }
 import ./supply { Supply }
+import ./thrift { thriftiest }
 import ./turns { Demand, Tick }
 
 // With these settings, the column can have all that it wants before the slot `until`, and the
@@ -54,4 +55,51 @@ pub fn Wishes.without_charging(self, supply: Supply) -> Foresight? {
   }
 
   none
+}
+
+// The furthest that the column gets if the charger saves all the fuel that it can. It then takes
+// the steadiest way that still gets that far.
+pub fn Wishes.with_charging(self, supply: Supply) -> Foresight? {
+  if supply.stored_per_slot() == 0 { return none }
+  length = @left.size
+  until = last_that(
+    length,
+    slot => thriftiest(@granted(slot), supply, tolls(supply, length, 0)) is not none,
+  )
+  needs = @granted(until)
+  steadiness = last_that(
+    (toll_steps.size - 1) * length,
+    step => thriftiest(needs, supply, tolls(supply, length, step)) is not none,
+  )
+
+  // Once the column has been given up, the charging can only be for the essentials.
+  var settings = try thriftiest(needs, supply, tolls(supply, length, steadiness))
+  for edit setting in settings[until..] {
+    if setting.charging is not none { setting.charging = :essential }
+  }
+
+  Foresight { settings, until }
+}
+
+// What a changeover may count as, in quarter hours of the generator's idling. Even at the first, a
+// stop has to save more than half an hour of that to pay for its two changeovers.
+const toll_steps = [1, 4, 16, 64]
+
+// Each step of steadiness raises one more slot's toll, from the start of the outage.
+fn tolls(supply: Supply, length: Size, steadiness: Size) -> List<Int> {
+  quarter_hour = supply.generator.idle_burn / 4 + 1
+  List.filled_by(length, at => quarter_hour * toll_steps[(steadiness + length - 1 - at) / length])
+}
+
+// The greatest number up to `most` that works, if any below one that works would too. It's 0 if
+// none does.
+fn last_that(most: Size, works: fn(Size) -> Bool) -> Size {
+  if works(most) { return most }
+  var low: Size = 0, high: Size = most
+  while low + 1 < high {
+    middle = (low + high) / 2
+    if works(middle) { low = middle } else { high = middle }
+  }
+
+  low
 }

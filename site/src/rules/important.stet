@@ -2,6 +2,8 @@
 import ./column { Draft, draft_with_charging, is_next, plan_lower_column }
 import ./estate { Estate }
 import ./foresight { Foresight, Wishes }
+import ./load { Load }
+import ./rota { Miss }
 import ./schedule { Schedule }
 import ./tactic { Tactic }
 
@@ -16,6 +18,13 @@ pub fn plan_important(schedule: Schedule, estate: Estate) -> Draft {
   wishes = Wishes(schedule, estate.column(:important), estate.outage.start)
   if draft_on(wishes.without_charging(schedule.supply), schedule, estate) is some(draft)
       and (puts_off_shortfall(draft, best) or gains_on(draft, best, estate)) {
+    best = draft
+  }
+
+  if not best.misses.is_empty()
+      and draft_on(wishes.with_charging(schedule.supply), schedule, estate) is some(draft)
+      and gains_on(draft, best, estate)
+      and not crowds_out(draft, best, estate) {
     best = draft
   }
 
@@ -47,4 +56,17 @@ fn gains_on(draft: Draft, other: Draft, estate: Estate) -> Bool {
   lasts(draft) >= lasts(other)
     and (draft.misses.size, -lasts(draft)) < (other.misses.size, -lasts(other))
     and draft.shortfalls(estate, :important) <= other.shortfalls(estate, :important)
+}
+
+// Whether a load gets fewer hours in a draft than in another, and the charger has taken its room.
+fn crowds_out(draft: Draft, other: Draft, estate: Estate) -> Bool {
+  estate.column(:important).any(load => {
+    (mine, theirs) = (misses_of(draft, load), misses_of(other, load))
+    mine.size > theirs.size
+      and mine.count(it => it.reason is :no_room) > theirs.count(it => it.reason is :no_room)
+  })
+}
+
+fn misses_of(draft: Draft, load: Load) -> List<Miss> {
+  draft.misses.filter(miss => miss.load.id == load.id)
 }

@@ -37,7 +37,8 @@ pub fn needs_of(schedule: Schedule, start: TimeOfDay, until: Size) -> List<Need>
 }
 
 // The battery carries the slots that only it can, and then the lightest, since those waste the most
-// fuel on idling. Among equals it takes the latest. It's none if the energy won't stretch.
+// fuel on idling, until the fuel will do for the rest. Among equals it takes the latest. It's none
+// if the charge is spent first.
 pub fn lightest_on_battery(needs: [Need], supply: Supply) -> List<Setting>? {
   claim if result is some(settings) {
     every setting in settings { setting.charging is none }
@@ -60,8 +61,9 @@ pub fn lightest_on_battery(needs: [Need], supply: Supply) -> List<Setting>? {
 
   either.sort_by(at => needs[at].watts)
   for at in either {
+    if fuel >= 0 { break }
     charge -= supply.cost(:battery, needs[at].watts)
-    if charge < 0 { break }
+    if charge < 0 { return none }
     fuel += supply.cost(:generator, needs[at].watts)
     settings[at].source = :battery
   }
