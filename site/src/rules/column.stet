@@ -46,7 +46,7 @@ pub fn plan_column(
     invariant every miss in rota.misses { miss.at < at and is_real(miss, rota.loads(), schedule) }
     invariant if priority is :essential { is_on_track(rota, schedule, start, at) }
 
-    tick = Tick(at, start, schedule.supply.generator)
+    tick = Tick { ..Tick(at, start, schedule.supply.generator), starved: tactic.starved[at] }
     spec uncharged = schedule
     charge_ahead(edit schedule, edit tactic, tick, rota.demands)
     prove if priority is :essential { is_on_track(rota, schedule, start, at) } by {
@@ -90,11 +90,18 @@ pub spec fn is_added(
 
 // A lower column is drafted with no charging of its own, and then with more and more thrift. It
 // takes the draft that leaves it least short, and of those, the one with the fewest changeovers.
-pub fn plan_lower_column(schedule: Schedule, estate: Estate, priority: Priority) -> Draft {
+// `higher` has the misses of Important, if that has been planned.
+pub fn plan_lower_column(
+  schedule: Schedule,
+  estate: Estate,
+  priority: Priority,
+  higher: [Miss],
+) -> Draft {
   proved require is_next(priority, schedule)
   claim is_added(schedule, result.schedule, result.misses, estate.loads, priority)
 
   var tactic = Tactic(priority, schedule.supply.generator, estate.outage, 0)
+  tactic.starve(higher)
   tactic.may_charge = false
   plain = draft_column(schedule, estate, edit tactic)
   var best = plain

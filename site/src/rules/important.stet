@@ -12,7 +12,7 @@ import ./tactic { Tactic }
 pub fn plan_important(schedule: Schedule, estate: Estate) -> Draft {
   proved require is_next(:important, schedule)
 
-  var best = plan_lower_column(schedule, estate, :important)
+  var best = plan_lower_column(schedule, estate, :important, [])
   if best.misses.is_empty() { return best }
 
   wishes = Wishes(schedule, estate.column(:important), estate.outage.start)

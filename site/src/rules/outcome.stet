@@ -21,7 +21,8 @@ pub spec fn is_fair(
   owed = share(load, tick.at) - before.settled
   may_sit_out = owed <= 0
     or (tick.is_quiet and owed <= tick.loud_slots_left)
-    or (owed < tick.slots_left and prospect.promises_a_turn(load, tick.is_quiet))
+    or (owed < tick.slots_left
+      and (tick.bars(load) or prospect.promises_a_turn(load, tick.is_quiet)))
   after.load == load
     and after.settled == (if tick.slots_left == 1 { 0 } else { before.settled + Int(is_counted) })
     and match load.timing {
@@ -30,14 +31,22 @@ pub spec fn is_fair(
     }
 }
 
-// Whether an offer leaves a load out only if it isn't due, is happy to wait, or can't be carried.
+// A load that's barred counts as having no energy, unless it has no room either.
+pub spec fn is_true_reason(reason: Reason, load: Load, prospect: Prospect, tick: Tick) -> Bool {
+  if not tick.bars(load) { return prospect.bears_out(reason, load, tick.is_quiet) }
+  has_room = prospect.has_room(:generator, load) or prospect.has_room(:battery, load)
+  reason == if has_room { Reason.no_energy } else { :no_room }
+}
+
+// Whether an offer leaves a load out only if it isn't due, is barred, is happy to wait, or can't be
+// carried.
 pub spec fn does_right_by(demand: Demand, offer: Offer, schedule: Schedule, tick: Tick) -> Bool {
   require tick.at < schedule.slots.size
 
   (load, prospect) = (demand.load, offer.prospect(schedule, tick.at))
-  if offer.has(load.id) { return demand.is_due(tick) }
+  if offer.has(load.id) { return demand.may_run(tick) }
   fits = prospect.has_room(offer.source, load) and prospect.has_energy(offer.source, load)
-  not demand.is_due(tick)
+  not demand.may_run(tick)
     or (tick.is_quiet and may_wait(demand, offer, schedule, tick))
     or (prospect.is_closed_to(load, tick.is_quiet) and not fits)
 }
@@ -73,7 +82,7 @@ pub fn record_outcomes(
     miss.at == tick.at
       and (old demands).any(demand => demand.load == miss.load)
       and not offer.has(miss.load.id)
-      and prospect.bears_out(miss.reason, miss.load, tick.is_quiet)
+      and is_true_reason(miss.reason, miss.load, prospect, tick)
   }
 
   var misses = List<Miss>()
@@ -82,7 +91,7 @@ pub fn record_outcomes(
       miss.at == tick.at
         and (old demands)[..index].any(done => done.load == miss.load)
         and not offer.has(miss.load.id)
-        and prospect.bears_out(miss.reason, miss.load, tick.is_quiet)
+        and is_true_reason(miss.reason, miss.load, prospect, tick)
     }
 
     if record_outcome(edit demand, offer, schedule, tick) is some(reason) {
@@ -102,13 +111,14 @@ fn record_outcome(edit demand: Demand, offer: Offer, schedule: Schedule, tick: T
   proved require does_right_by(demand, offer, schedule, tick)
   claim is_fair(old demand, demand, offer.has(load.id) or result is not none, prospect, tick)
   claim if result is some(reason) {
-    not offer.has(load.id) and prospect.bears_out(reason, load, tick.is_quiet)
+    not offer.has(load.id) and is_true_reason(reason, load, prospect, tick)
   }
 
   outcome = outcome_for(demand, offer, schedule, tick)
   demand.record(tick, outcome)
   if outcome is not :missed { return none }
   reason_for(
+    tick.bars(demand.load),
     offer.lack(demand.load, offer.source, schedule, tick.at),
     offer.lack(demand.load, offer.source.other(), schedule, tick.at),
   )
@@ -117,6 +127,7 @@ fn record_outcome(edit demand: Demand, offer: Offer, schedule: Schedule, tick: T
 fn outcome_for(demand: Demand, offer: Offer, schedule: Schedule, tick: Tick) -> Outcome {
   if not demand.is_due(tick) { return :rested }
   if offer.has(demand.load.id) { return :ran }
+  if tick.bars(demand.load) and demand.has_time_to_wait(tick) { return :rested }
   if may_wait(demand, offer, schedule, tick) { :rested } else { :missed }
 }
 
@@ -165,9 +176,10 @@ fn is_worth_waiting(load: Load, offer: Offer, schedule: Schedule, at: Size) -> B
   })
 }
 
-// The other source can only lack nothing if quiet hours forbade the changeover.
-table reason_for(on_offered_source: Lack, on_other_source: Lack) -> Reason {
-  :room | :room    => :no_room
-  _     | :nothing => :quiet_hours
-  _     | _        => :no_energy
+// Unless the load is barred, the other source can only lack nothing if quiet hours forbade the
+// changeover.
+table reason_for(is_barred: Bool, on_offered_source: Lack, on_other_source: Lack) -> Reason {
+  _     | :room | :room    => :no_room
+  false | _     | :nothing => :quiet_hours
+  _     | _     | _        => :no_energy
 }

@@ -234,7 +234,7 @@ fn plan_lower_columns(edit schedule: Schedule, estate: Estate) -> List<Miss> {
   }
 
   important = plan_important(schedule, estate)
-  comfort = plan_lower_column(important.schedule, estate, :comfort)
+  comfort = plan_lower_column(important.schedule, estate, :comfort, important.misses)
   schedule = comfort.schedule
   important.misses + comfort.misses
 }

@@ -1,7 +1,7 @@
 // Plans one column of the board, a slot at a time, from whatever the schedule has to spare.
 import ./load { Load, Priority, has_distinct_ids, has_no_repeats }
 import ./offer { Offer, fullest_offer, usual_source }
-import ./outcome { is_fair, lacks_energy, record_outcomes }
+import ./outcome { is_fair, is_true_reason, lacks_energy, record_outcomes }
 import ./prospect { prospect_of, unpromised }
 import ./schedule { Schedule, Slot, could_carry }
 import ./sources { make_way }
@@ -101,7 +101,7 @@ pub spec fn has_stepped(
     rota.misses.has(miss)
       or (miss.at == tick.at
         and is_real(miss, rota.loads(), next_schedule)
-        and prospect.bears_out(miss.reason, miss.load, tick.is_quiet))
+        and is_true_reason(miss.reason, miss.load, prospect, tick))
   }
 
   // A load that wants the slot gets it or is reported short, unless it can wait for a later one.
@@ -124,6 +124,10 @@ pub fn Rota.step(edit self, edit schedule: Schedule, tick: Tick, leeway: Leeway 
   proved require is_ready_for(schedule.slots[tick.at], @priority) and tick.loud_slots_left >= 0
   proved require every miss in @misses { miss.at < tick.at }
   claim has_stepped(old self, old schedule, self, schedule, tick)
+  claim every load in schedule.slots[tick.at].running {
+    (old schedule).slots[tick.at].running.has(load) or not tick.bars(load)
+  }
+
   claim @misses.size >= old @misses.size and @misses[..old @misses.size] == old @misses
 
   // Only the essentials may start the generator in quiet hours.
@@ -145,7 +149,7 @@ pub fn Rota.step(edit self, edit schedule: Schedule, tick: Tick, leeway: Leeway 
   }
 
   prove every demand in @demands { offer.has(demand.load.id) == offer.added.has(demand.load) }
-  prove every demand in @demands { demand.is_due(tick) == queue.has(demand) }
+  prove every demand in @demands { demand.may_run(tick) == queue.has(demand) }
   missed = record_outcomes(edit @demands, offer, schedule, tick)
   @misses.append(missed)
   take_offer(edit schedule, tick.at, offer, @priority)

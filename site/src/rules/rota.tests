@@ -124,3 +124,29 @@ test "a load that's kept from a full tank by quiet hours isn't put down to low e
   expect play([a_load(1, 1000, priority: :important)], supply, 3, :important)
     == ("B1 - G1", [(1, 1, :quiet_hours)])
 }
+
+// Plans Comfort for two slots, in the first of which an Important load is off for low energy.
+fn beside_a_starved_load(load: Load) -> (List<Bool>, List<(Size, Reason)>) {
+  supply = a_supply()
+  var schedule = Schedule(supply, 2), rota = Rota([Load { ..load, priority: :comfort }], :comfort)
+  starved = [a_load(9, 1000, surge: 3000, priority: :important)]
+  rota.step(edit schedule, Tick { ..Tick(0, 0, supply.generator), starved })
+  rota.step(edit schedule, Tick(1, 0, supply.generator))
+  (schedule.slots.map(slot => slot.has(load.id)), rota.misses.map(miss => (miss.at, miss.reason)))
+}
+
+test "Comfort stays off where its power would have done for a starved Important load" {
+  expect beside_a_starved_load(a_load(1, 1000, surge: 3000)) == ([false, true], [(0, :no_energy)])
+  expect beside_a_starved_load(a_load(1, 11_000))
+    == ([false, false], [(0, :no_room), (1, :no_room)])
+}
+
+test "but not if it takes less to run, or less to start" {
+  load = each(a_load(1, 999, surge: 3000), a_load(1, 1000, surge: 2999))
+  expect beside_a_starved_load(load) == ([true, true], [])
+}
+
+test "and if it can wait, it takes its turn later" {
+  pump = a_load(1, 1000, surge: 3000, daily_slots: 2, timing: :can_wait)
+  expect beside_a_starved_load(pump) == ([false, true], [])
+}

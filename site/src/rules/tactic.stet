@@ -1,18 +1,20 @@
 // How one draft of a column may use the charger and the two sources.
 import ./clock { time_after }
 import ./estate { Outage }
-import ./load { Priority }
-import ./rota { Leeway }
+import ./load { Load, Priority }
+import ./rota { Leeway, Miss }
 import ./supply { Generator }
 
 // `is_quiet` has an item for each slot. It stands even if the loads are planned with no quiet
 // hours. So has `is_busy`, which marks where the column's own loads have been seen to need the
-// charger's room. From the slot `thrift_from`, the battery carries light hours to save fuel. The
-// slots before `settled_until` have been given their sources and charging already.
+// charger's room, and so has `starved`, which lists the Important loads that are off for low
+// energy. From the slot `thrift_from`, the battery carries light hours to save fuel. The slots
+// before `settled_until` have been given their sources and charging already.
 pub data Tactic {
   priority: Priority,
   is_quiet: List<Bool>,
   is_busy: List<Bool>,
+  starved: List<List<Load>>,
   thrift_from: Size,
   may_charge: Bool = true,
   leeway: Leeway = :relieve,
@@ -29,7 +31,20 @@ pub fn Tactic.new(
 
   is_quiet =
     List.filled_by(outage.length, at => generator.is_quiet_at(time_after(outage.start, at)))
-  Tactic { priority, is_quiet, is_busy: List.filled(outage.length, false), thrift_from }
+  Tactic {
+    priority,
+    is_quiet,
+    is_busy: List.filled(outage.length, false),
+    starved: List.filled(outage.length, []),
+    thrift_from,
+  }
+}
+
+// Notes which of these misses are for low energy, slot by slot.
+pub fn Tactic.starve(edit self, misses: [Miss]) {
+  for miss in misses {
+    if miss.reason is :no_energy { @starved[miss.at].push(miss.load) }
+  }
 }
 
 // Thrift costs changeovers, so it's tried for none of an outage, then for its last twelve hours,

@@ -11,7 +11,21 @@ const round_slots = 12 * clock.slots_per_hour
 const turn_slots = 2 * clock.slots_per_hour
 
 // One slot of the outage. Both counts are of what's left of the round, and include this slot.
-pub data Tick { at: Size, time: TimeOfDay, is_quiet: Bool, slots_left: Int, loud_slots_left: Int }
+// `starved` has the Important loads that are off in it for low energy.
+pub data Tick {
+  at: Size,
+  time: TimeOfDay,
+  is_quiet: Bool,
+  slots_left: Int,
+  loud_slots_left: Int,
+  starved: List<Load> = [],
+}
+
+// Whether a load is kept off in this slot, since its power would have done for a starved one.
+pub fn Tick.bars(self, load: Load) -> Bool {
+  load.priority is :comfort
+    and @starved.any(other => other.watts <= load.watts and other.surge <= load.surge)
+}
 
 // Whether a tick is right for an outage that began at `start`.
 pub spec fn Tick.is_of(self, start: TimeOfDay, generator: Generator) -> Bool {
@@ -65,6 +79,9 @@ pub fn Demand.is_due(self, tick: Tick) -> Bool {
   }
 }
 
+// Whether the load is in this slot's queue.
+pub fn Demand.may_run(self, tick: Tick) -> Bool { @is_due(tick) and not tick.bars(@load) }
+
 // Whether the load could sit this slot out, and still get all of its hours.
 pub fn Demand.has_time_to_wait(self, tick: Tick) -> Bool {
   @load.timing is :can_wait and @owed(tick) < tick.slots_left
@@ -98,9 +115,9 @@ fn Demand.place_in_queue(self, tick: Tick) -> Int {
 // The loads that want this slot, first served first. Ties keep the order that they have on the
 // board.
 pub fn queue(demands: [Demand], tick: Tick) -> List<Demand> {
-  claim is_permutation(result, demands.filter(demand => demand.is_due(tick)))
+  claim is_permutation(result, demands.filter(demand => demand.may_run(tick)))
 
-  var due = demands.filter(demand => demand.is_due(tick))
+  var due = demands.filter(demand => demand.may_run(tick))
   due.sort_by(demand => demand.place_in_queue(tick))
   due
 }
