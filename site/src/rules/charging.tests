@@ -8,7 +8,7 @@ import ./levels { levels }
 import ./plan { Plan, plan_for }
 import ./samples { ChargingSample, a_charging_supply, a_load, an_estate, drawn_estate }
 import ./starting { can_start }
-import ./supply { Supply }
+import ./supply { Battery, Supply }
 
 // Unless it's told otherwise, the grid fails at 22:00, an hour before quiet hours.
 fn planned(
@@ -389,4 +389,19 @@ test "with a charger too, Important gets all its hours if it would as an essenti
   // The two are searched in different ways, so the one is given a litre in hand.
   board.supply.generator.fuel += 1000
   expect plan_for(board).misses.is_empty() or not plan_for(promoted).misses.is_empty()
+}
+
+// With no charger, the essentials only last if they're shared out again, and are then the quieter.
+test "Important keeps the charger when the essentials are quieter without it" {
+  loads = [
+    a_load(0, 300, daily_slots: 14, timing: :can_wait),
+    a_load(1, 100, priority: :important, daily_slots: 18, timing: :can_wait),
+    a_load(2, 200, surge: 400, daily_slots: 18, timing: :from(27)),
+    a_load(3, 500, surge: 2000, priority: :important, daily_slots: 16, timing: :from(21)),
+    a_load(4, 3000, daily_slots: 27, timing: :from(38)),
+  ]
+  var supply = a_charging_supply(litres: 21)
+  (supply.generator.rating, supply.charger) = (4000, 1000)
+  supply.battery = Battery { rating: 5000, capacity: 9000, charge: 100 }
+  expect planned(loads, 37, supply: supply, start: 26).misses.is_empty()
 }

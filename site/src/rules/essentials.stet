@@ -35,8 +35,9 @@ pub fn plan_essentials(supply: Supply, outage: Outage, essentials: [Load]) -> Pl
   proved require are_essentials(essentials)
   claim is_plan_of(result, supply, outage, essentials)
 
-  steady = steady_plan(supply, outage, essentials)
-  if steady.misses.is_empty() { return steady }
+  bare = quiet_or_loud(supply.without_charger(), outage, essentials, :relieve)
+  steady = steady_plan(bare, supply, essentials)
+  if bare.misses.is_empty() or steady.is_untroubled() { return steady }
   rearranged = rearranged_plan(supply, outage, essentials)
   if standing(rearranged) > standing(steady) { rearranged } else { steady }
 }
@@ -56,23 +57,23 @@ fn rearranged_plan(supply: Supply, outage: Outage, essentials: [Load]) -> Plan {
 
 // The charger is only used if that does better than the plan with none. The drafts that are thrifty
 // for part of the outage only look for a quieter or steadier way to do as well.
-fn steady_plan(supply: Supply, outage: Outage, essentials: [Load]) -> Plan {
+fn steady_plan(bare: Plan, supply: Supply, essentials: [Load]) -> Plan {
   proved require are_essentials(essentials)
-  claim is_plan_of(result, supply, outage, essentials)
+  proved require is_plan_of(bare, supply.without_charger(), bare.outage, essentials)
+  claim is_plan_of(result, supply, bare.outage, essentials)
 
-  // It has the merit of the better of those two.
-  spec no_charger = supply.without_charger()
-  claim quiet_or_loud(no_charger, outage, essentials, :relieve) returns _
-  claim result.merit() >= quiet_or_loud(no_charger, outage, essentials, :relieve).merit()
-  claim result.merit() == quiet_or_loud(no_charger, outage, essentials, :relieve).merit()
+  // It has the merit of the better of the bare plan and the one that's thrifty throughout.
+  claim result.merit() >= bare.merit()
+  claim result.merit() == bare.merit()
     or (supply.charger > 0
-      and quiet_or_loud(supply, outage, essentials, :relieve) returns _
-      and result.merit() == quiet_or_loud(supply, outage, essentials, :relieve).merit())
+      and quiet_or_loud(supply, bare.outage, essentials, :relieve) returns _
+      and result.merit() == quiet_or_loud(supply, bare.outage, essentials, :relieve).merit())
   claim result.misses.is_empty()
-    or (quiet_or_loud(supply, outage, essentials, :relieve) returns _
-      and result.merit() >= quiet_or_loud(supply, outage, essentials, :relieve).merit())
+    or supply.charger == 0
+    or (quiet_or_loud(supply, bare.outage, essentials, :relieve) returns _
+      and result.merit() >= quiet_or_loud(supply, bare.outage, essentials, :relieve).merit())
 
-  bare = quiet_or_loud(supply.without_charger(), outage, essentials, :relieve)
+  outage = bare.outage
   var best = bare.with_charger_of(supply)
   proof other_equipment_excuses(bare.story(), best.story(), essentials, outage.length)
   if supply.charger == 0 or best.is_untroubled() { return best }
