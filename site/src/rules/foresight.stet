@@ -44,14 +44,20 @@ pub fn Wishes.new(schedule: Schedule, column: [Load], start: TimeOfDay) -> Wishe
 // The needs if the column is carried until a slot, and no further.
 fn Wishes.granted(self, until: Size) -> List<Need> { @with_column[..until] + @left[until..] }
 
-// The furthest that the column gets with the lightest slots on the battery, and no charging. Every
-// slot is tried, since a motor that keeps a light slot on the generator can free the battery for a
-// heavier one, so that going further takes less fuel.
+// The furthest that the column gets with the lightest slots on the battery, and no charging.
 pub fn Wishes.without_charging(self, supply: Supply) -> Foresight? {
-  for until in reverse 0..=@left.size {
-    if until < @left.size and @with_column[until] == @left[until] { continue }
-    settings = lightest_on_battery(@granted(until), supply) else continue
-    return Foresight { settings, until }
+  // Going further can take less fuel, if it uses up a scrap of charge that was left over. But that
+  // never saves more than the heaviest slot burns, with every slot's rounding.
+  length = @left.size
+  heaviest = @with_column.map(need => need.watts).max() else 0
+  scrap = supply.cost(:generator, heaviest + 2 * length) + length
+  most = last_that(length, until => {
+    lightest_on_battery(@granted(until), supply) is some(share) and share.spare_fuel >= -scrap
+  })
+
+  for until in reverse 0..=most {
+    share = lightest_on_battery(@granted(until), supply) else continue
+    if share.spare_fuel >= 0 { return Foresight { settings: share.settings, until } }
   }
 
   none
@@ -91,8 +97,8 @@ fn tolls(supply: Supply, length: Size, steadiness: Size) -> List<Int> {
   List.filled_by(length, at => quarter_hour * toll_steps[(steadiness + length - 1 - at) / length])
 }
 
-// The greatest number up to `most` that works, if any below one that works would too. It's 0 if
-// none does.
+// Searches by halves for the last number up to `most` that works, or else gives 0. It may stop at a
+// gap, but only at a number whose next one doesn't work.
 fn last_that(most: Size, works: fn(Size) -> Bool) -> Size {
   if works(most) { return most }
   var low: Size = 0, high: Size = most

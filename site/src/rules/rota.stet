@@ -115,7 +115,7 @@ pub spec fn has_stepped(
 
 // How far other slots may change source to find a slot its energy. They may be settled already. Or
 // the battery may relieve the generator of some. Or failing that, all the earlier ones may be
-// shared out again, which only the essentials do.
+// shared out again, which only the essentials do, and only until they stop.
 pub type Leeway = settled | relieve | rearrange
 
 // Plans one slot. Call it for each slot in order.
@@ -139,6 +139,7 @@ pub fn Rota.step(edit self, edit schedule: Schedule, tick: Tick, leeway: Leeway 
   if leeway is :rearrange
       and schedule.supply.charger == 0
       and lacks_energy(offer, schedule, tick, queue)
+      and @misses.all(miss => miss.reason is not :no_energy)
       and make_way(
         edit schedule,
         tick.at,

@@ -1,20 +1,24 @@
 // Shares a whole outage out between the generator and the battery, once it's known what has to run.
 // This only proposes. The schedule refuses any settings that there's no room or energy for.
 import ./clock { TimeOfDay, time_after }
-import ./load { Load, total_watts }
+import ./load { Load }
 import ./schedule { Schedule, Setting }
-import ./starting { can_start }
-import ./supply { Source, Supply }
+import ./supply { Supply }
 
 // What a slot draws, and which sources may carry it.
 pub data Need { watts: Int, may_use_generator: Bool, may_use_battery: Bool }
 
 // The loads are in starting order.
 pub fn need_of(loads: [Load], supply: Supply) -> Need {
+  var watts = 0, peak = 0
+  for load in loads {
+    (watts, peak) = (watts + load.watts, max(peak, watts + load.surge))
+  }
+
   Need {
-    watts: total_watts(loads),
-    may_use_generator: can_start(0, loads, supply.generator.rating),
-    may_use_battery: can_start(0, loads, supply.battery.rating),
+    watts,
+    may_use_generator: peak <= supply.generator.rating,
+    may_use_battery: peak <= supply.battery.rating,
   }
 }
 
@@ -36,21 +40,20 @@ pub fn needs_of(schedule: Schedule, start: TimeOfDay, until: Size) -> List<Need>
   List.filled_by(until, at => need_in(schedule, at, start, schedule.slots[at].running))
 }
 
-// The battery carries the slots that only it can, and then the lightest, since those waste the most
-// fuel on idling, until the fuel will do for the rest. Among equals it takes the latest. It's none
-// if the charge is spent first.
-pub fn lightest_on_battery(needs: [Need], supply: Supply) -> List<Setting>? {
-  claim if result is some(settings) {
-    every setting in settings { setting.charging is none }
-  }
+// A source for each slot. `spare_fuel` is negative if the tank wouldn't do for the generator's.
+pub data Share { settings: List<Setting>, spare_fuel: Int }
 
-  var fuel = supply.stock(:generator), charge = supply.stock(:battery)
+// The battery carries the slots that only it can, and then the lightest, since those waste the most
+// fuel on idling. It goes on until its charge is spent, or this much fuel is spare. Among equals it
+// takes the latest. It's none if some slot can have neither source.
+pub fn lightest_on_battery(needs: [Need], supply: Supply, enough_fuel: Int = 0) -> Share? {
+  var spare_fuel = supply.stock(:generator), charge = supply.stock(:battery)
   var settings = List.filled(needs.size, Setting {}), either = List<Size>()
   for at in reverse 0..needs.size {
     need = needs[at]
     if need.watts == 0 { continue }
     if need.may_use_generator {
-      fuel -= supply.cost(:generator, need.watts)
+      spare_fuel -= supply.cost(:generator, need.watts)
       if need.may_use_battery { either.push(at) }
     } else {
       charge -= supply.cost(:battery, need.watts)
@@ -61,14 +64,13 @@ pub fn lightest_on_battery(needs: [Need], supply: Supply) -> List<Setting>? {
 
   either.sort_by(at => needs[at].watts)
   for at in either {
-    if fuel >= 0 { break }
     charge -= supply.cost(:battery, needs[at].watts)
-    if charge < 0 { return none }
-    fuel += supply.cost(:generator, needs[at].watts)
+    if charge < 0 or spare_fuel >= enough_fuel { break }
+    spare_fuel += supply.cost(:generator, needs[at].watts)
     settings[at].source = :battery
   }
 
-  if fuel < 0 { none } else { settings }
+  Share { settings, spare_fuel }
 }
 
 // Whether a schedule has the same loads as before in every slot.
@@ -87,22 +89,32 @@ pub fn make_way(edit schedule: Schedule, at: Size, start: TimeOfDay, loads: [Loa
 
   var needs = needs_of(schedule, start, at)
   needs.push(need_of(loads, schedule.supply))
-  var settings = lightest_on_battery(needs, schedule.supply) else return false
-  settings.truncate(at)
-  settings.grow_by(schedule.slots.size - at, Setting {})
-  schedule.rearrange(settings)
+
+  // The slots to come are quicker to plan from spare fuel than from spare charge.
+  share =
+    lightest_on_battery(needs, schedule.supply, enough_fuel: Int.max_value()) else return false
+  unplanned = List.filled(schedule.slots.size - at, Setting {})
+  share.spare_fuel >= 0 and schedule.rearrange(share.settings[..at] + unplanned)
 }
 
-// Puts as many of these noisy slots on the battery as it can, the lightest first, and the rest of
-// the outage wherever that leaves energy for it.
+// Shares a whole outage out again, so that what's spare is charge and not fuel, as the lower
+// columns expect. Then it puts as many of these noisy slots on the battery as it can, the lightest
+// first.
 pub fn hush(edit schedule: Schedule, start: TimeOfDay, noisy: [Size]) {
   proved require schedule.supply.charger == 0
   claim runs_alike(old schedule, schedule)
 
   var needs = needs_of(schedule, start, schedule.slots.size)
+  _ = share_out(edit schedule, needs)
   for at in noisy.filter(at => needs[at].may_use_battery).sorted_by(at => needs[at].watts) {
     needs[at].may_use_generator = false
-    settings = lightest_on_battery(needs, schedule.supply) else return
-    _ = schedule.rearrange(settings)
+    if not share_out(edit schedule, needs) { return }
   }
+}
+
+fn share_out(edit schedule: Schedule, needs: [Need]) -> Bool {
+  claim runs_alike(old schedule, schedule)
+
+  share = lightest_on_battery(needs, schedule.supply) else return false
+  schedule.rearrange(share.settings)
 }

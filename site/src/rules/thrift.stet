@@ -6,7 +6,7 @@ import ./sources { Need }
 import ./supply { Source, Supply }
 
 // Ways whose charge is in the same one of this many bands count as alike.
-const bands = 48
+const bands = 24
 
 // One way of supplying the outage up to the end of a slot. It follows on from the way at `earlier`
 // in the slot before. `cost` is its fuel, with a toll for each changeover.

@@ -155,7 +155,7 @@ test "the example's verdict says nothing of quiet hours while they're kept" {
 }
 
 test "the verdict ends with a noisy night, whether the essentials last or not" {
-  later_night = " The generator runs for 5½ h in quiet hours, starting at 03:00 on day 2."
+  later_night = " The generator runs for 5½ h in quiet hours, starting at 02:00 on day 2."
   (slots, color, headline, noise) = each(
     (100, "good", "The essentials last the whole 50 h", noisy_night),
     (120, "bad", "The essentials would stop at 01:00 on day 4", later_night),
