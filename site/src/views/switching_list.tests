@@ -390,3 +390,15 @@ test "any small motors' list is safe, and the player and the timeline have its p
     expect highest_peak(tab, ".gauge small") == listed
   }
 }
+
+test "the list begins by switching off any charger, even one that the plan never uses" {
+  var estate = example_estate()
+  (estate.supply.generator.fuel, estate.outage.length) = each((35_000, 48), (100_000, 4))
+  opening: List<Text> = ["Switch every load off.", "Start the generator, and change over to it."]
+  expect steps(open_estate(estate), 0)[..2] == opening
+
+  estate.supply.charger = 4000
+  tab = open_estate(estate)
+  expect steps(tab, 0)[0] == "Switch off the charger." and steps(tab, 0)[1..3] == opening
+  expect tab.has_text(css(".assumptions"), "switches it on. The plan checks the starts on this list")
+}
