@@ -5,7 +5,7 @@ import ./load { Load, has_no_repeats }
 import ./schedule { Schedule, Slot }
 import ./supply { Source, Supply }
 import ./switching {
-  Switching, is_charger, switched_on, switched_slots, switchings_for, switchings_through,
+  Switching, charger, is_charger, switched_on, switched_slots, switchings_for, switchings_through,
 }
 
 // A start's loads are switched on at the same moment, and `running` is the power that's drawn just
@@ -26,9 +26,10 @@ pub spec data Switchboard { source: Source?, on: [Load], is_safe: Bool }
 // The first rule of the board. Loads are only started if all their surges at once fit on top of all
 // that's on, within the connected source's rating, and those are the figures that are printed.
 // The source is only changed with everything off, since all that was on would start at once.
+// Nobody should have to guess that the charger is a load too, so it stays on unless it's named.
 pub spec fn Switchboard.after(self, step: Step, supply: Supply) -> Switchboard {
   match step {
-    :all_off => Switchboard { ..self, on: [] }
+    :all_off => Switchboard { ..self, on: @on.filter(is_charger) }
     :switch_off(loads, _) => Switchboard { ..self, on: @on.filter(load => not loads.has(load)) }
     :change_over(from, to) => Switchboard {
       source: to,
@@ -57,10 +58,24 @@ pub spec fn Switchboard.has_reached(self, slot: Slot) -> Bool {
   @is_safe and @source == slot.live_source() and is_permutation(@on, slot.running)
 }
 
+// Any charger is on when the grid fails. Which loads are on doesn't matter, since the list's first
+// steps are claimed to switch them all off.
+pub spec fn as_the_grid_fails(supply: Supply) -> Switchboard {
+  on: [Load] = if supply.charger == 0 { [] } else { [charger(supply.charger)] }
+  Switchboard { source: none, on, is_safe: true }
+}
+
 // The switchboard during a slot, if the list has been followed from the top.
 pub spec fn followed_until(list: [Entry], at: Int, supply: Supply) -> Switchboard {
   steps = list.filter(entry => entry.at <= at).flat_map(entry => entry.steps)
-  Switchboard { source: none, on: [], is_safe: true }.after_all(steps, supply)
+  as_the_grid_fails(supply).after_all(steps, supply)
+}
+
+// Whether a list begins by switching off any charger, and then every load.
+spec fn begins_with_all_off(list: [Entry], supply: Supply) -> Bool {
+  first = list.first() else return false
+  if supply.charger == 0 { return first.steps.first() == :all_off }
+  first.steps.first() == :switch_off([charger(supply.charger)], []) and first.steps.get(1) == :all_off
 }
 
 // The loads that some steps switch on, read from the top.
@@ -92,14 +107,14 @@ pub fn switching_list(schedule: Schedule) -> List<Entry> {
   }
 
   // It doesn't matter what was on when the grid failed.
-  claim schedule.slots.is_empty() or result.first()?.steps.first() == :all_off
+  claim schedule.slots.is_empty() or begins_with_all_off(result, schedule.supply)
 
   (slots, supply) = (switched_slots(schedule), schedule.supply)
   var list = List<Entry>()
   for at, switching in switchings_through(slots, supply) {
     invariant every entry in list { entry.at < at }
     invariant every index in 1..list.size { list[index - 1].at < list[index].at }
-    invariant if at == 0 { list.is_empty() } else { list.first()?.steps.first() == :all_off }
+    invariant if at == 0 { list.is_empty() } else { begins_with_all_off(list, supply) }
     invariant every done in 0..at { followed_until(list, done, supply).has_reached(slots[done]) }
 
     spec earlier = list

@@ -26,6 +26,7 @@ data SwitchRoom {
 // wrong figure. Returns what was on in each slot of the outage.
 pub fn follow_the_list(tab: BrowserTab, estate: Estate) -> List<Slot> {
   var room = SwitchRoom { estate, on: estate.loads }, slots = List<Slot>()
+  if estate.supply.charger > 0 { room.on.push(the_charger(estate)) }
   var names = tab.texts(css(".sheet li b")).reversed()
   for line in tab.texts(css(".sheet :is(h3, li)")) {
     if slot_named(line, estate) is some(at) {

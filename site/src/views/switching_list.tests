@@ -400,5 +400,8 @@ test "the list begins by switching off any charger, even one that the plan never
   estate.supply.charger = 4000
   tab = open_estate(estate)
   expect steps(tab, 0)[0] == "Switch off the charger." and steps(tab, 0)[1..3] == opening
-  expect tab.has_text(css(".assumptions"), "switches it on. The plan checks the starts on this list")
+  expect tab.has_text(
+    css(".assumptions"),
+    "switches it on. The plan checks the starts on this list",
+  )
 }

@@ -130,7 +130,7 @@ proof fn entry_is_followed(list: [Entry], entry: Entry, supply: Supply) {
   prove list.filter(it => it.at <= entry.at - 1) == list
     and list.filter(it => it.at <= entry.at) == list
   followed_in_turn(
-    Switchboard { source: none, on: [], is_safe: true },
+    as_the_grid_fails(supply),
     list.flat_map(it => it.steps),
     entry.steps,
     supply,
