@@ -75,7 +75,8 @@ pub spec fn followed_until(list: [Entry], at: Int, supply: Supply) -> Switchboar
 spec fn begins_with_all_off(list: [Entry], supply: Supply) -> Bool {
   first = list.first() else return false
   if supply.charger == 0 { return first.steps.first() == :all_off }
-  first.steps.first() == :switch_off([charger(supply.charger)], []) and first.steps.get(1) == :all_off
+  first.steps.first() == :switch_off([charger(supply.charger)], [])
+    and first.steps.get(1) == :all_off
 }
 
 // The loads that some steps switch on, read from the top.
@@ -98,7 +99,7 @@ pub fn switching_list(schedule: Schedule) -> List<Entry> {
   // Each entry has its switching's lines, which name all of its starts, once each and in order.
   spec switchings = switchings_for(schedule)
   claim every entry in result {
-    spells_out(entry.steps, switchings[entry.at])
+    spells_out(entry.steps, switchings[entry.at], schedule.supply)
       and started_by(entry.steps) == switchings[entry.at].starts
   }
 
@@ -120,9 +121,9 @@ pub fn switching_list(schedule: Schedule) -> List<Entry> {
     spec earlier = list
     spec before = if at == 0 { Slot {} } else { slots[at - 1] }
     spec board = followed_until(list, at - 1, supply)
-    steps = steps_of(switching)
+    steps = steps_of(switching, supply)
     proof switching_is_followed(board, switching, steps, before, slots[at], supply)
-    proof starts_are_named(switching, steps, switching.batches().size)
+    proof starts_are_named(switching, steps, switching.batches().size, supply)
     proof entry_is_followed(earlier, Entry { at, steps }, supply)
     if not steps.is_empty() { list.push(Entry { at, steps }) }
   }
@@ -130,12 +131,16 @@ pub fn switching_list(schedule: Schedule) -> List<Entry> {
   list
 }
 
-fn steps_of(switching: Switching) -> List<Step> {
-  claim spells_out(result, switching)
+fn steps_of(switching: Switching, supply: Supply) -> List<Step> {
+  claim spells_out(result, switching, supply)
 
   Switching { at, from, to, rating, stops, starts, .. } = switching
   var steps = List<Step>()
-  if at == 0 or (from != to and not stops.is_empty()) {
+  if at == 0 and supply.charger > 0 {
+    // A charger is on whenever the grid is, even if the plan never uses it.
+    steps.push(:switch_off([charger(supply.charger)], []))
+    steps.push(:all_off)
+  } else if at == 0 or (from != to and not stops.is_empty()) {
     // Nobody should have to guess that the charger is a load too.
     if stops.any(is_charger) { steps.push(:switch_off(stops.filter(is_charger), [])) }
     steps.push(:all_off)

@@ -51,7 +51,7 @@ view Assumptions() {
     "The plan connects one source at a time, and allows {100 - inverter_efficiency_percent}% for the inverter's losses. "
     "A charger runs only on the generator, for whole half hours, and stores {charger_efficiency_percent}% of what it draws until the battery is full. "
     "Keep it off except where this list switches it on. "
-    "It checks the starts on this list, and not those that a thermostat or a float switch makes by itself, so leave a margin in the ratings."
+    "The plan checks the starts on this list, and not those that a thermostat or a float switch makes by itself, so leave a margin in the ratings."
   </p>
 }
 

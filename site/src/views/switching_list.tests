@@ -199,7 +199,7 @@ test "the list says when to switch the charger on and off, and what should be le
   tab = open_evening([flats], 12)
   expect tab.texts(css("#switching h3"))
     == ["22:00", "23:00", "02:30 on day 2", "05:00 on day 2", "10:00 on day 2"]
-  expect steps(tab, 0)[2..]
+  expect steps(tab, 0)[3..]
     == ["Switch on Flats", "peak 900 W of 8 kW", "Switch on the charger", "peak 4.9 kW of 8 kW"]
   expect steps(tab, 2)[..2] == ["Switch off the charger.", "Switch every load off."]
   expect tab.texts(css(".what")).count(line => line.contains("charger")) == 1
@@ -236,7 +236,7 @@ test "the charger starts after a lower column, which has only the room that it l
 
 test "the list starts the generator for the charger alone" {
   tab = open_evening([a_load(1, 500, daily_slots: 12, timing: :from(46))], 7)
-  expect steps(tab, 0)[1..]
+  expect steps(tab, 0)[2..]
     == ["Start the generator, and change over to it.", "Switch on the charger", "peak 4 kW of 8 kW"]
   expect tab.has_text(css("#switching-end"), "98.1 L of fuel")
 }
@@ -321,7 +321,7 @@ test "a small charger follows a shared line on its own" {
   estate.supply.charger = 1000
   tab = open_estate(estate)
   both = "Switch on together: Flats, Shop"
-  expect steps(tab, 0)[2..]
+  expect steps(tab, 0)[3..]
     == [both, "peak 700 W of 8 kW", "Switch on the charger", "peak 1.7 kW of 8 kW"]
   expect steps(tab, 2)[3..] == [both, "peak 700 W of 3 kW"]
 }

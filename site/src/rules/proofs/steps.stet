@@ -6,10 +6,12 @@ import ../load { has_no_repeats }
 import ../starting { starts_safely }
 import ../switching { leads_safely }
 
-// The steps that come before a switching's starts.
-spec fn opening(switching: Switching) -> [Step] {
+// The steps that switch a switching's stops off.
+spec fn stopping(switching: Switching, supply: Supply) -> [Step] {
   Switching { at, from, to, stops, starts, .. } = switching
-  stopping: [Step] = if at == 0 or (from != to and not stops.is_empty()) {
+  if at == 0 and supply.charger > 0 {
+    [Step.switch_off([charger(supply.charger)], []), Step.all_off]
+  } else if at == 0 or (from != to and not stops.is_empty()) {
     if stops.any(is_charger) {
       [Step.switch_off(stops.filter(is_charger), []), Step.all_off]
     } else {
@@ -20,15 +22,19 @@ spec fn opening(switching: Switching) -> [Step] {
   } else {
     [Step.switch_off(stops, starts)]
   }
-
-  if from == to { stopping } else { stopping + [Step.change_over(from, to)] }
 }
 
-spec fn spells_out(steps: [Step], switching: Switching) -> Bool {
-  (first, lines) = (opening(switching).size, switching.batches())
+// The steps that come before its starts.
+spec fn opening(switching: Switching, supply: Supply) -> [Step] {
+  (first, from, to) = (stopping(switching, supply), switching.from, switching.to)
+  if from == to { first } else { first + [Step.change_over(from, to)] }
+}
+
+spec fn spells_out(steps: [Step], switching: Switching, supply: Supply) -> Bool {
+  (first, lines) = (opening(switching, supply).size, switching.batches())
   is_split(lines, watts_of(switching.kept), switching.starts, switching.rating)
     and steps.size == first + lines.size
-    and steps[..first] == opening(switching)
+    and steps[..first] == opening(switching, supply)
     and every index, batch in lines {
       steps[first + index] is :switch_on(started, running, rating)
         and started == switching.starts[batch.from..batch.until]
@@ -47,17 +53,49 @@ proof fn switching_is_followed(
   after: Slot,
   supply: Supply,
 ) {
-  require board.has_reached(before) and spells_out(steps, switching)
+  require if switching.at == 0 {
+    board == as_the_grid_fails(supply)
+  } else {
+    board.has_reached(before)
+  }
+
+  require spells_out(steps, switching, supply)
   require has_no_repeats(before.running) and has_no_repeats(after.running)
-  require switching.at > 0 or before.running.is_empty()
+  require switching.at > 0 or before.live_source() is none
   require leads_safely(switching, before, after, supply.rating(after.source))
   claim board.after_all(steps, supply).has_reached(after)
 
-  only_the_kept_stay_on(board.on, switching.stops, switching.kept, before.running)
-  ready = board.after_all(opening(switching), supply)
+  stopping_is_followed(board, switching, before, supply)
+  ready = board.after_all(opening(switching, supply), supply)
   prove ready.is_safe and ready.source == switching.to and is_permutation(ready.on, switching.kept)
   permutation_distinct(switching.kept + switching.starts, after.running, load => load)
   starts_are_followed(board, switching, steps, switching.batches().size, supply)
+}
+
+proof fn stopping_is_followed(
+  board: Switchboard,
+  switching: Switching,
+  before: Slot,
+  supply: Supply,
+) {
+  spec stopped = board.after_all(stopping(switching, supply), supply)
+
+  require if switching.at == 0 {
+    board == as_the_grid_fails(supply) and before.running.is_empty()
+  } else {
+    is_permutation(board.on, before.running)
+  }
+
+  require has_no_repeats(before.running)
+    and is_permutation(switching.stops + switching.kept, before.running)
+  require switching.from == switching.to or switching.kept.is_empty()
+
+  claim stopped.is_safe == board.is_safe and stopped.source == board.source
+  claim is_permutation(stopped.on, switching.kept)
+
+  if switching.at > 0 {
+    only_the_kept_stay_on(board.on, switching.stops, switching.kept, before.running)
+  }
 }
 
 proof fn only_the_kept_stay_on(on: [Load], stops: [Load], kept: [Load], running: [Load]) {
@@ -76,23 +114,23 @@ proof fn starts_are_followed(
   count: Int,
   supply: Supply,
 ) {
-  spec ready = board.after_all(opening(switching), supply)
+  spec ready = board.after_all(opening(switching, supply), supply)
   spec starts = switching.starts
   spec lines = switching.batches()
 
-  require spells_out(steps, switching) and 0 <= count <= lines.size
+  require spells_out(steps, switching, supply) and 0 <= count <= lines.size
   require ready.is_safe and is_permutation(ready.on, switching.kept)
   require starts.is_empty()
     or (ready.source is some(source) and switching.rating == supply.rating(source))
   require has_no_repeats(switching.kept + starts)
   require starts_safely(watts_of(switching.kept), starts, switching.rating)
 
-  claim board.after_all(steps[..opening(switching).size + count], supply)
+  claim board.after_all(steps[..opening(switching, supply).size + count], supply)
     == Switchboard { ..ready, on: ready.on + starts[..starts_in(lines, count)] }
 
   if count > 0 {
     starts_are_followed(board, switching, steps, count - 1, supply)
-    done = opening(switching).size + count - 1
+    done = opening(switching, supply).size + count - 1
     prove steps[..done + 1][..done] == steps[..done]
     (from, until) = (lines[count - 1].from, lines[count - 1].until)
     prove every load in starts[from..until] {
@@ -104,15 +142,15 @@ proof fn starts_are_followed(
 }
 
 // The first `count` lines name the starts that far.
-proof fn starts_are_named(switching: Switching, steps: [Step], count: Int) {
+proof fn starts_are_named(switching: Switching, steps: [Step], count: Int, supply: Supply) {
   spec lines = switching.batches()
 
-  require spells_out(steps, switching) and 0 <= count <= lines.size
+  require spells_out(steps, switching, supply) and 0 <= count <= lines.size
 
-  claim started_by(steps[..opening(switching).size + count])
+  claim started_by(steps[..opening(switching, supply).size + count])
     == switching.starts[..starts_in(lines, count)]
 
-  if count > 0 { starts_are_named(switching, steps, count - 1) }
+  if count > 0 { starts_are_named(switching, steps, count - 1, supply) }
 }
 
 // Adding an entry to the list changes nothing before its time.
@@ -129,12 +167,7 @@ proof fn entry_is_followed(list: [Entry], entry: Entry, supply: Supply) {
 
   prove list.filter(it => it.at <= entry.at - 1) == list
     and list.filter(it => it.at <= entry.at) == list
-  followed_in_turn(
-    as_the_grid_fails(supply),
-    list.flat_map(it => it.steps),
-    entry.steps,
-    supply,
-  )
+  followed_in_turn(as_the_grid_fails(supply), list.flat_map(it => it.steps), entry.steps, supply)
 }
 
 proof fn followed_in_turn(board: Switchboard, first: [Step], second: [Step], supply: Supply) {
