@@ -146,3 +146,31 @@ test "a charger that's out of range is refused" {
     == ["{doubt}Enter from 0 to 1,000 kW."]
   expect saved(tab) == example_estate()
 }
+
+// All that the list, the player and the timeline say.
+fn reports(tab: BrowserTab) -> Text { tab.texts(css("#switching, .player, #timeline")).join(" ") }
+
+fn set_equipment(tab: BrowserTab, field: Str, entry: Str) {
+  tab.click("Equipment")
+  tab.type(field, entry)
+  tab.click("Save")
+}
+
+test "with no battery, no charge is shown, and what was entered is kept" {
+  tab = open_tab("/")
+  enter(tab, "Fuel in the tank", "10")
+  set_equipment(tab, "Inverter rating", "0")
+  expect tab.is_visible("The essentials would stop at 02:30 on day 2")
+  expect not reports(tab).contains("21.6 kWh") and tab.value("Battery charge") == "90"
+  set_equipment(tab, "Inverter rating", "5")
+  expect reports(tab).contains("21.6 kWh in the battery")
+}
+
+test "with no generator, no fuel is shown, and what was entered is kept" {
+  tab = open_tab("/")
+  enter(tab, "Fuel in the tank", "10")
+  set_equipment(tab, "Generator rating", "0")
+  expect not reports(tab).contains("10 L") and tab.value("Fuel in the tank") == "10"
+  set_equipment(tab, "Generator rating", "12.8")
+  expect reports(tab).contains("10 L of fuel")
+}
