@@ -57,6 +57,12 @@ pub fn levels(plan: Plan) -> List<Levels> {
   claim result[0].charge.left == supply.stock(:battery)
   claim every at, slot in slots { follows(slot, supply, result[at], result[at + 1]) }
 
+  // The harm: a source that the estate doesn't have is never shown to hold anything.
+  claim every moment in result {
+    (supply.generator.rating > 0 or moment.fuel == Level { left: 0, reserved: 0 })
+      and (supply.battery.rating > 0 or moment.charge == Level { left: 0, reserved: 0 })
+  }
+
   // Nothing is reserved at the end, unless the essentials run out, when even the dregs are.
   claim every level in [result[slots.size].fuel, result[slots.size].charge] {
     level.reserved == if runs_out(plan) { level.left } else { 0 }

@@ -2,6 +2,9 @@ import json
 import test_tabs { BrowserTab, css, open_blank_tab, open_tab, role }
 import ../example { example_estate }
 import ../rules/estate { Estate }
+import ../rules/samples { drawn_estate }
+import ../rules/supply { Source }
+import ./visits { open_estate }
 
 with test_tabs
 
@@ -173,4 +176,28 @@ test "with no generator, no fuel is shown, and what was entered is kept" {
   expect not reports(tab).contains("10 L") and tab.value("Fuel in the tank") == "10"
   set_equipment(tab, "Generator rating", "12.8")
   expect reports(tab).contains("10 L of fuel")
+}
+
+test "nothing that's reported depends on what a missing source is said to hold" (seed: u32) {
+  set_time_limit(120s)
+  var full = drawn_estate(seed)
+  full.outage.length = 4
+  var empty = copy full
+  match each(Source.generator, :battery) {
+    :generator => (
+      full.supply.generator.rating,
+      empty.supply.generator.rating,
+      empty.supply.generator.fuel,
+    ) = (0, 0, 0)
+    :battery => (
+      full.supply.battery.rating,
+      empty.supply.battery.rating,
+      empty.supply.battery.capacity,
+    ) = (0, 0, 0)
+  }
+
+  tab = open_estate(full)
+  said = reports(tab)
+  tab.close()
+  expect said == reports(open_estate(empty))
 }
