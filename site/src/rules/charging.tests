@@ -240,7 +240,8 @@ test "a plan agrees with a plain count of its power, fuel and charge" (sample: C
   Supply { generator, battery, charger } = board.supply
   plan = plan_for(board)
   shown = levels(plan)
-  var fuel: Int = generator.fuel, charge = battery.capacity * battery.charge / 100
+  var fuel: Int = if generator.rating == 0 { 0 } else { generator.fuel }
+  var charge = if battery.rating == 0 { 0 } else { battery.capacity * battery.charge / 100 }
   for at, slot in plan.schedule.slots {
     expect (shown[at].fuel.left, shown[at].charge.left) == (fuel, charge)
     watts = slot.running.sum(load => load.watts) + if slot.charging is none { 0 } else { charger }

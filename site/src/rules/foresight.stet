@@ -66,7 +66,7 @@ pub fn Wishes.without_charging(self, supply: Supply) -> Foresight? {
 // The furthest that the column gets if the charger saves all the fuel that it can. It then takes
 // the steadiest way that still gets that far.
 pub fn Wishes.with_charging(self, supply: Supply) -> Foresight? {
-  if supply.stored_per_slot() == 0 { return none }
+  if supply.stored_per_slot() == 0 or supply.battery.rating == 0 { return none }
   length = @left.size
   until = last_that(
     length,

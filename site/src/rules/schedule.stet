@@ -47,7 +47,8 @@ pub fn Slot.column(self, priority: Priority) -> List<Load> {
   @running.filter(load => load.priority == priority)
 }
 
-// Whether a slot's loads start safely, and then the charger, which only the generator can carry.
+// Whether a slot's loads start safely, and then the charger, which only the generator can carry,
+// and only for a battery that's there.
 pub spec fn is_safe(slot: Slot, supply: Supply) -> Bool {
   starts_safely(0, slot.running, supply.rating(slot.source))
     and has_no_repeats(slot.running)
@@ -55,6 +56,7 @@ pub spec fn is_safe(slot: Slot, supply: Supply) -> Bool {
     and if slot.charging is not none {
       slot.source is :generator
         and supply.charger > 0
+        and supply.battery.rating > 0
         and slot.running.sum(load => load.watts) + supply.charger <= supply.generator.rating
     }
 }
@@ -120,10 +122,10 @@ pub fn Schedule.with_fuel(self, fuel: Millilitres) -> Schedule? {
       and other.supply == Supply { ..@supply, generator: Generator { ..@supply.generator, fuel } }
   }
 
-  spare_fuel = @spare_fuel + fuel - @supply.generator.fuel
-  if spare_fuel < 0 { return none }
   var supply = @supply
   supply.generator.fuel = fuel
+  spare_fuel = @spare_fuel + supply.stock(:generator) - @supply.stock(:generator)
+  if spare_fuel < 0 { return none }
   Schedule { ..self, supply, spare_fuel }
 }
 
@@ -280,16 +282,21 @@ fn Schedule.has_room_on(self, at: Size, setting: Setting) -> Bool {
   rating = @supply.rating(setting.source)
   (setting.source == @slots[at].source or can_start(0, @slots[at].running, rating))
     and (setting.charging is none
-      or (setting.source is :generator and 0 < @supply.charger <= rating - @watts[at]))
+      or (setting.source is :generator
+        and @supply.battery.rating > 0
+        and 0 < @supply.charger <= rating - @watts[at]))
 }
 
 // The fuel that it would take to switch the charger on in a slot, and put that on the generator.
-// It's none if the charger is on already, or the generator has no room for it.
+// It's none if the charger is on already, there's no battery, or the generator has no room for it.
 pub fn Schedule.fuel_to_charge(self, at: Size) -> Int? {
   require at < @slots.size
 
   (slot, watts) = (@slots[at], Int(@watts[at]) + @supply.charger)
-  if slot.charging is not none or @supply.charger == 0 { return none }
+  if slot.charging is not none or @supply.charger == 0 or @supply.battery.rating == 0 {
+    return none
+  }
+
   if watts > @supply.generator.rating { return none }
   already = if slot.source is :generator { @supply.cost(:generator, @watts[at]) } else { 0 }
   @supply.cost(:generator, watts) - already

@@ -52,11 +52,13 @@ pub fn Supply.rating(self, source: Source) -> Rating {
   }
 }
 
-// What a source holds as the outage begins. Here and in `cost`, the generator's energy is in
-// millilitres of fuel, and the battery's is in watt-hours.
+// What a source holds as the outage begins, which is nothing if the estate doesn't have it. Here
+// and in `cost`, the generator's energy is in millilitres of fuel, and the battery's is in
+// watt-hours.
 pub fn Supply.stock(self, source: Source) -> Int {
   claim result >= 0
 
+  if @rating(source) == 0 { return 0 }
   match source {
     :generator => @generator.fuel
     :battery => @battery.capacity * @battery.charge / 100

@@ -46,7 +46,7 @@ test "a load is never paused just for one in a lower column" (sample: Sample) {
 
 // An 8 kW generator carries 900 W and a 4 kW charger, and then starts a pump with this surge.
 fn starting_a_pump(surge: Watts) -> List<Switching> {
-  var schedule = Schedule(Supply { ..a_supply(rating: 8000), charger: 4000 }, 3)
+  var schedule = Schedule(Supply { ..a_supply(rating: 8000, inverter: 2000), charger: 4000 }, 3)
   flats = a_load(1, 900)
   for at, loads in [[flats].map(it => it), [a_load(2, 1000, surge: surge), flats].map(it => it)] {
     if at < schedule.slots.size and schedule.can_carry(at, :generator, loads) {

@@ -178,9 +178,9 @@ test "with no generator, no fuel is shown, and what was entered is kept" {
   expect reports(tab).contains("10 L of fuel")
 }
 
-test "nothing that's reported depends on what a missing source is said to hold" (seed: u32) {
+test "nothing that's reported depends on what a missing source is said to hold" {
   set_time_limit(120s)
-  var full = drawn_estate(seed)
+  var full = drawn_estate(each(0..8))
   full.outage.length = 4
   var empty = copy full
   match each(Source.generator, :battery) {

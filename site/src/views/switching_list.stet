@@ -58,7 +58,7 @@ view Assumptions() {
 // A printed list is only good for the conditions that it was made for.
 fn basis(estate: Estate) -> Text {
   Estate { supply, outage, .. } = estate
-  "For {words.hours(outage.length)} from {words.time_of_day(outage.start)}, with {words.fuel(supply.generator.fuel)} of fuel and {words.energy(supply.stock(:battery))} in the battery."
+  "For {words.hours(outage.length)} from {words.time_of_day(outage.start)}, with {words.fuel(supply.stock(:generator))} of fuel and {words.energy(supply.stock(:battery))} in the battery."
 }
 
 view Line(step: Step) {
