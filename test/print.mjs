@@ -79,11 +79,26 @@ async function printedAfterTyping(field, entry, [width, height]) {
 const basis = ({ hours = 24, litres = 35, charge = 21.6 }) =>
   `For ${hours} h from 19:00, with ${litres} L of fuel and ${charge} kWh in the battery.`
 
+// These make the list longer, shorter and nearly empty. One that's refused changes nothing.
+const entries = [
+  ['Fuel in the tank', '30', { litres: 30 }],
+  ['Fuel in the tank', '60', { litres: 60 }],
+  ['Fuel in the tank', '0', { litres: 0 }],
+  ['Fuel in the tank', 'lots', {}],
+  ['Outage lasts', '2', { hours: 2 }],
+  ['Outage lasts', '72', { hours: 72 }],
+  ['Battery charge', '5', { charge: 1.2 }],
+  ['Battery charge', '100', { charge: 24 }],
+]
+
 try {
   const { targetId } = await send('Target.createTarget', { url: 'about:blank' })
   sessionId = (await send('Target.attachToTarget', { targetId, flatten: true })).sessionId
-  for (const litres of [30, 60]) {
-    assert.deepEqual(await printedAfterTyping('Fuel in the tank', `${litres}`, [1400, 900]), [basis({ litres })])
+  for (const window of [[1400, 900], [700, 900], [1400, 1600]]) {
+    for (const [field, entry, entered] of entries) {
+      const printed = await printedAfterTyping(field, entry, window)
+      assert.deepEqual(printed, [basis(entered)], `${field}: ${entry}, in ${window}: ${printed}`)
+    }
   }
 } finally {
   sessionId = undefined
