@@ -55,6 +55,14 @@ test "a refusal says what the field takes, and the plan stays as it was" {
   expect not tab.is_visible(role(:alert))
 }
 
+test "a refusal is also said if Print is the next click" {
+  tab = open_tab("/")
+  tab.type("Fuel in the tank", "lots")
+  tab.click("Print")
+  expect tab.has_text(role(:alert), "Fuel in the tank: Enter from 0 to 100,000 litres.")
+  expect tab.is_focused("Print") and tab.value("Fuel in the tank") == "35"
+}
+
 test "a refusal doesn't move what's being clicked" {
   tab = open_tab("/")
   tab.resize(1280, 800)

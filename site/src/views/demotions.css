@@ -3,3 +3,6 @@
 .panel :global(th) { background: var(--panel) }
 .panel :global(td) { padding-block: 0.25rem }
 .move { color: var(--tone) }
+
+/* A new plan sorts the rows again, and the browser would scroll the page to follow one. */
+.panel { overflow-anchor: none }

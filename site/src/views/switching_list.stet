@@ -1,4 +1,5 @@
 // The sheet for the switch room. It's all that's printed, apart from the heading and the verdict.
+import browser
 import icons { Icon }
 import ../outlook
 import ../rules/estate { Estate }
@@ -19,9 +20,7 @@ pub view SwitchingList() {
     <div class="section-head">
       <h2 id="switching-title">"Switching list"</h2>
       <p>"Keep to the order, and let each line's motors get up to speed before the next line."</p>
-      <button class="print screen-only" on.click={Window.print()}>
-        <Icon name={icons.printer}/>"Print"
-      </button>
+      <PrintButton/>
     </div>
     <p class="basis">{basis(state.estate)}</p>
     <div class="sheet panel">
@@ -44,6 +43,27 @@ pub view SwitchingList() {
     </div>
     <Assumptions/>
   </section>
+}
+
+// A field takes what was typed as it's left, and the new plan can move this button. So the press
+// leaves the focus where it is, and the click hands in the entry, and prints once its list is drawn.
+view PrintButton() {
+  <button
+    id="print"
+    class="print screen-only"
+    on.mousedown={event.prevent_default()}
+    on.click={
+      // Just moving the focus would hand it in too, but a refusal wouldn't say what the field takes.
+      if document.active_element is some(field) {
+        _ = await field.dispatch_event(Event("change", bubbles: true))
+      }
+      Window.focus("print")
+      await next_draw()
+      Window.print()
+    }
+  >
+    <Icon name={icons.printer}/>"Print"
+  </button>
 }
 
 view Assumptions() {
