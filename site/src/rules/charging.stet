@@ -35,7 +35,7 @@ pub spec fn only_charges(
 pub fn charge_ahead(edit schedule: Schedule, edit tactic: Tactic, tick: Tick, demands: [Demand]) {
   require tick.at < schedule.slots.size
   claim only_charges(old schedule, schedule, tactic.priority, tick.at)
-  claim tactic.priority == old tactic.priority
+  claim tactic.priority == old tactic.priority and tactic.starved == old tactic.starved
 
   if not tactic.may_charge or schedule.supply.stored_per_slot() == 0 { return }
   if tick.at < tactic.settled_until { return }

@@ -7,7 +7,14 @@ import ./rota { Miss, Rota, is_ready_for, is_real, only_adds }
 import ./schedule { Schedule }
 import ./story { charging_keeps_track, is_on_track, stays_on_track, story_of }
 import ./tactic { Tactic, thrift_starts }
-import ./turns { Tick }
+import ./turns { Tick, is_barred }
+
+// Whether no load runs in a slot where a starved one bars it.
+pub spec fn yields_to(starved: [List<Load>], schedule: Schedule) -> Bool {
+  every at, slot in schedule.slots {
+    at >= starved.size or every load in slot.running { not is_barred(load, starved[at]) }
+  }
+}
 
 pub fn plan_column(
   edit schedule: Schedule,
@@ -21,6 +28,7 @@ pub fn plan_column(
     or every slot in schedule.slots { slot.charging is none }
   proved require every slot in schedule.slots { is_ready_for(slot, priority) }
   claim only_adds(old schedule, schedule, loads, priority) and tactic.priority == priority
+  claim tactic.starved == old tactic.starved and yields_to(tactic.starved, schedule)
   claim every at, slot in old schedule.slots {
     priority is :essential or schedule.slots[at].column(:essential) == slot.column(:essential)
   }
@@ -37,7 +45,8 @@ pub fn plan_column(
   var rota = Rota(loads, priority)
   for at in 0..schedule.slots.size {
     invariant rota.priority == priority and only_adds(old schedule, schedule, loads, priority)
-    invariant tactic.priority == priority
+    invariant tactic.priority == priority and tactic.starved == old tactic.starved
+    invariant yields_to(tactic.starved, schedule)
     invariant rota.loads() == loads.filter(load => load.priority == priority)
     invariant every later in at..schedule.slots.size {
       schedule.slots[later].running == (old schedule).slots[later].running
@@ -99,6 +108,11 @@ pub fn plan_lower_column(
 ) -> Draft {
   proved require is_next(priority, schedule)
   claim is_added(schedule, result.schedule, result.misses, estate.loads, priority)
+  claim every miss in higher {
+    miss.reason is not :no_energy
+      or miss.at >= schedule.slots.size
+      or every load in result.schedule.slots[miss.at].running { not is_barred(load, [miss.load]) }
+  }
 
   var tactic = Tactic(priority, schedule.supply.generator, estate.outage, 0)
   tactic.starve(higher)
@@ -125,9 +139,10 @@ pub fn plan_lower_column(
 // out to need that room, it's drafted again with those slots kept clear. Each try marks another.
 pub fn draft_with_charging(schedule: Schedule, estate: Estate, edit tactic: Tactic) -> Draft? {
   proved require is_next(tactic.priority, schedule)
-  claim tactic.priority == old tactic.priority
+  claim tactic.priority == old tactic.priority and tactic.starved == old tactic.starved
   claim if result is some(draft) {
     is_added(schedule, draft.schedule, draft.misses, estate.loads, tactic.priority)
+      and yields_to(tactic.starved, draft.schedule)
   }
 
   for _ in 0..=schedule.slots.size {
@@ -148,8 +163,9 @@ fn takes_own_room(schedule: Schedule, tactic: Tactic) -> Bool {
 
 fn draft_column(left: Schedule, estate: Estate, edit tactic: Tactic) -> Draft {
   proved require is_next(tactic.priority, left)
-  claim tactic.priority == old tactic.priority
+  claim tactic.priority == old tactic.priority and tactic.starved == old tactic.starved
   claim is_added(left, result.schedule, result.misses, estate.loads, tactic.priority)
+  claim yields_to(tactic.starved, result.schedule)
 
   priority = tactic.priority
   var schedule = left

@@ -35,6 +35,16 @@ pub fn plan_essentials(supply: Supply, outage: Outage, essentials: [Load]) -> Pl
   proved require are_essentials(essentials)
   claim is_plan_of(result, supply, outage, essentials)
 
+  // It has the merit of the best of three plans, or else the essentials lack nothing.
+  spec no_charger = supply.without_charger()
+  claim has_merit_of(result, no_charger, essentials, :relieve)
+    or has_merit_of(result, no_charger, essentials, :rearrange)
+    or (supply.charger > 0 and has_merit_of(result, supply, essentials, :relieve))
+  claim result.merit() == (outage.length, 0)
+    or (does_as_well(result, no_charger, essentials, :relieve)
+      and does_as_well(result, no_charger, essentials, :rearrange)
+      and does_as_well(result, supply, essentials, :relieve))
+
   bare = quiet_or_loud(supply.without_charger(), outage, essentials, :relieve)
   steady = steady_plan(bare, supply, essentials)
   if bare.misses.is_empty() or steady.is_untroubled() { return steady }
@@ -42,11 +52,24 @@ pub fn plan_essentials(supply: Supply, outage: Outage, essentials: [Load]) -> Pl
   if standing(rearranged) > standing(steady) { rearranged } else { steady }
 }
 
+spec fn has_merit_of(plan: Plan, supply: Supply, essentials: [Load], leeway: Leeway) -> Bool {
+  are_essentials(essentials)
+    and quiet_or_loud(supply, plan.outage, essentials, leeway) returns _
+    and plan.merit() == quiet_or_loud(supply, plan.outage, essentials, leeway).merit()
+}
+
+spec fn does_as_well(plan: Plan, supply: Supply, essentials: [Load], leeway: Leeway) -> Bool {
+  are_essentials(essentials)
+    and quiet_or_loud(supply, plan.outage, essentials, leeway) returns _
+    and plan.merit() >= quiet_or_loud(supply, plan.outage, essentials, leeway).merit()
+}
+
 // This plan never charges. Sharing out spends the battery with no thought for the nights to come,
 // so those are given back to it at the end.
 fn rearranged_plan(supply: Supply, outage: Outage, essentials: [Load]) -> Plan {
   proved require are_essentials(essentials)
   claim is_plan_of(result, supply, outage, essentials)
+  claim has_merit_of(result, supply.without_charger(), essentials, :rearrange)
 
   var bare = quiet_or_loud(supply.without_charger(), outage, essentials, :rearrange)
   hush(edit bare.schedule, outage.start, noisy_slots(bare))
@@ -65,13 +88,10 @@ fn steady_plan(bare: Plan, supply: Supply, essentials: [Load]) -> Plan {
   // It has the merit of the better of the bare plan and the one that's thrifty throughout.
   claim result.merit() >= bare.merit()
   claim result.merit() == bare.merit()
-    or (supply.charger > 0
-      and quiet_or_loud(supply, bare.outage, essentials, :relieve) returns _
-      and result.merit() == quiet_or_loud(supply, bare.outage, essentials, :relieve).merit())
+    or (supply.charger > 0 and has_merit_of(result, supply, essentials, :relieve))
   claim result.misses.is_empty()
     or supply.charger == 0
-    or (quiet_or_loud(supply, bare.outage, essentials, :relieve) returns _
-      and result.merit() >= quiet_or_loud(supply, bare.outage, essentials, :relieve).merit())
+    or does_as_well(result, supply, essentials, :relieve)
 
   outage = bare.outage
   var best = bare.with_charger_of(supply)
@@ -123,11 +143,15 @@ pub proof fn quiet_hours_never_cost(supply: Supply, outage: Outage, essentials: 
 
   (plan, other) =
     (plan_essentials(supply, outage, essentials), plan_essentials(loud, outage, essentials))
-  if plan.misses.is_empty() { return }
+  if plan.merit() == (outage.length, 0) { return }
   prove loud.without_charger() == supply.without_charger().without_quiet_hours()
-  loud_is_tried(supply.without_charger(), outage, essentials, :relieve)
-  loud_is_tried(supply.without_charger(), outage, essentials, :rearrange)
-  loud_is_tried(supply, outage, essentials, :relieve)
+  if has_merit_of(other, loud.without_charger(), essentials, :relieve) {
+    loud_is_tried(supply.without_charger(), outage, essentials, :relieve)
+  } else if has_merit_of(other, loud.without_charger(), essentials, :rearrange) {
+    loud_is_tried(supply.without_charger(), outage, essentials, :rearrange)
+  } else {
+    loud_is_tried(supply, outage, essentials, :relieve)
+  }
 }
 
 proof fn loud_is_tried(supply: Supply, outage: Outage, essentials: [Load], leeway: Leeway) {

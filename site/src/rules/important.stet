@@ -1,16 +1,37 @@
 // Plans the Important column, for which the essentials' sources and charging may be rearranged.
-import ./column { Draft, draft_with_charging, is_next, plan_lower_column }
+import ./column { Draft, draft_with_charging, is_added, is_next, plan_lower_column }
 import ./estate { Estate }
 import ./foresight { Foresight, Wishes }
 import ./load { Load }
-import ./rota { Miss }
+import ./rota { Miss, is_real }
 import ./schedule { Schedule }
 import ./tactic { Tactic }
+
+// Whether a draft has the essentials in the same slots as before, whatever their sources, and
+// otherwise just Important's loads and its true misses.
+pub spec fn adds_important(before: Schedule, draft: Draft, estate: Estate) -> Bool {
+  after = draft.schedule
+  after.supply == before.supply
+    and after.slots.size == before.slots.size
+    and (every at, slot in before.slots {
+      after.slots[at].column(:essential) == slot.column(:essential)
+        and every load in after.slots[at].running {
+          slot.running.has(load) or (estate.loads.has(load) and load.priority is :important)
+        }
+    })
+    and every miss in draft.misses {
+      is_real(miss, estate.loads, after) and miss.load.priority is :important
+    }
+}
 
 // It's first drafted on the sources that the essentials have chosen. If it goes short, it's drafted
 // again on sources that are chosen with its own loads in view.
 pub fn plan_important(schedule: Schedule, estate: Estate) -> Draft {
   proved require is_next(:important, schedule)
+  claim adds_important(schedule, result, estate)
+  claim if estate.column(:important).is_empty() {
+    is_added(schedule, result.schedule, result.misses, estate.loads, :important)
+  }
 
   var best = plan_lower_column(schedule, estate, :important, [])
   if best.misses.is_empty() { return best }
@@ -33,6 +54,7 @@ pub fn plan_important(schedule: Schedule, estate: Estate) -> Draft {
 
 fn draft_on(foresight: Foresight?, take schedule: Schedule, estate: Estate) -> Draft? {
   proved require is_next(:important, schedule)
+  claim if result is some(draft) { adds_important(old schedule, draft, estate) }
 
   Foresight { settings, until } = try foresight
   if not schedule.rearrange(settings) { return none }

@@ -8,7 +8,7 @@ import ./load { Load }
 import ./noise { noisy_slots }
 import ./rota { Miss, Reason, is_ready_for, is_real }
 import ./schedule { Schedule }
-import ./story { Story, other_equipment_excuses, story_of }
+import ./story { Story, charging_only_excuses_a_stop, other_equipment_excuses, story_of }
 import ./supply { Supply }
 
 pub data Plan { outage: Outage, schedule: Schedule, misses: List<Miss> }
@@ -25,10 +25,10 @@ pub fn plan_for(estate: Estate) -> Plan {
   claim terminates
   claim result.is_of(estate)
 
-  // The second rule of the board. Whatever is in the lower columns, the essentials run and charge
-  // just as they would if they were alone on the estate. Or else the charger is left off
-  // altogether, where that serves them as well.
-  claim result.spares(alone) or (result.spares(bare) and result.has_no_charging())
+  // The second rule of the board. Whatever is in the lower columns, the essentials run just as they
+  // would if they were alone on the estate, and only Important may move their charging. Or else the
+  // charger is left off altogether, where that serves them as well.
+  claim result.spares(alone, estate) or (result.spares(bare, estate) and result.has_no_charging())
   claim result.merit() == alone.merit()
 
   // The third rule. An essential never goes short without the plan saying so, and truly why.
@@ -65,15 +65,17 @@ spec fn Plan.is_of(self, estate: Estate) -> Bool {
 }
 
 // Whether a plan gives the essentials just the loads, the charging and the shortfalls that one for
-// them alone does. If they run out, nothing else runs.
-spec fn Plan.spares(self, alone: Plan) -> Bool {
+// them alone does, apart from charging that Important may have moved. If they run out, nothing else
+// runs.
+spec fn Plan.spares(self, alone: Plan, estate: Estate) -> Bool {
   opaque
 
   @schedule.slots.size == alone.schedule.slots.size
     and (every at, slot in @schedule.slots {
       theirs = alone.schedule.slots[at]
       slot.column(:essential) == theirs.column(:essential)
-        and (slot.charging == :essential) == (theirs.charging == :essential)
+        and (not estate.column(:important).is_empty()
+          or (slot.charging == :essential) == (theirs.charging == :essential))
     })
     and @essential_misses() == alone.misses
     and (every reason: Reason {
@@ -102,7 +104,8 @@ spec fn Plan.has_no_charging(self) -> Bool {
 fn plan_columns(estate: Estate) -> Plan {
   spec alone = plan_essentials(estate.supply, estate.outage, estate.column(:essential))
   claim result.is_of(estate)
-  claim result.spares(alone) and result.merit() == alone.merit()
+  claim result.spares(alone, estate) and result.merit() == alone.merit()
+  claim result.puts_important_first()
   claim result.story().is_true(estate.column(:essential), estate.outage.length)
 
   proof ids_are_distinct(estate)
@@ -131,8 +134,12 @@ fn plan_columns(estate: Estate) -> Plan {
   prove every slot in plan.schedule.slots { slot.column(:off).is_empty() }
   prove every miss in plan.misses { is_real(miss, estate.loads, plan.schedule) }
   prove plan.story().running == alone.story().running
-  prove plan.story().charging_fuel == alone.story().charging_fuel
-  prove plan.story() == alone.story()
+  proof charging_only_excuses_a_stop(
+    alone.story(),
+    plan.story(),
+    estate.column(:essential),
+    estate.outage.length,
+  )
 
   plan
 }
@@ -221,7 +228,8 @@ fn plan_lower_columns(edit schedule: Schedule, estate: Estate) -> List<Miss> {
   claim schedule.supply == old schedule.supply and schedule.slots.size == old schedule.slots.size
   claim every at, slot in old schedule.slots {
     schedule.slots[at].column(:essential) == slot.column(:essential)
-      and (schedule.slots[at].charging == :essential) == (slot.charging == :essential)
+      and (not estate.column(:important).is_empty()
+        or (schedule.slots[at].charging == :essential) == (slot.charging == :essential))
       and every load in schedule.slots[at].running {
         slot.running.has(load)
           or (estate.loads.has(load) and load.priority is :important | :comfort)
@@ -232,6 +240,8 @@ fn plan_lower_columns(edit schedule: Schedule, estate: Estate) -> List<Miss> {
   claim every miss in result {
     is_real(miss, estate.loads, schedule) and miss.load.priority is :important | :comfort
   }
+
+  claim Plan { outage: estate.outage, schedule, misses: result }.puts_important_first()
 
   important = plan_important(schedule, estate)
   comfort = plan_lower_column(important.schedule, estate, :comfort, important.misses)

@@ -4,8 +4,8 @@ import ./offer { Offer, fullest_offer, usual_source }
 import ./outcome { is_fair, is_true_reason, lacks_energy, record_outcomes }
 import ./prospect { prospect_of, unpromised }
 import ./schedule { Schedule, Slot, could_carry }
-import ./sources { make_way }
-import ./top_up { full_offer }
+import ./sources { make_way, runs_alike }
+import ./top_up { full_offer, is_full }
 import ./turns { Demand, Tick }
 
 pub type Reason = no_energy | no_room | quiet_hours
@@ -136,24 +136,31 @@ pub fn Rota.step(edit self, edit schedule: Schedule, tick: Tick, leeway: Leeway 
   queue = turns.queue(@demands, tick)
   if may_change_over and leeway is not :settled { find_fuel(edit schedule, tick.at, queue) }
   var offer = full_offer(schedule, tick, queue, may_change_over)
-  if leeway is :rearrange
-      and schedule.supply.charger == 0
-      and lacks_energy(offer, schedule, tick, queue)
-      and @misses.all(miss => miss.reason is not :no_energy)
-      and make_way(
-        edit schedule,
-        tick.at,
-        tick.start(),
-        fullest_offer(schedule, tick, queue).added,
-      ) {
-    offer = full_offer(schedule, tick, queue, may_change_over)
+  if leeway is :rearrange and @priority is :essential {
+    rescue(edit offer, edit schedule, tick, queue, @misses)
   }
 
   prove every demand in @demands { offer.has(demand.load.id) == offer.added.has(demand.load) }
   prove every demand in @demands { demand.may_run(tick) == queue.has(demand) }
+  prove every load in offer.added { @loads().has(load) and not tick.bars(load) }
   missed = record_outcomes(edit @demands, offer, schedule, tick)
   @misses.append(missed)
   take_offer(edit schedule, tick.at, offer, @priority)
+}
+
+// If an offer would stop the essentials for want of energy, the earlier slots are shared out again,
+// and it's made afresh. A draft with a charger has its own ways to save fuel.
+fn rescue(edit offer: Offer, edit schedule: Schedule, tick: Tick, queue: [Demand], misses: [Miss]) {
+  require tick.at < schedule.slots.size
+  proved require queue.all_distinct(demand => demand.load.id)
+    and is_full(offer, schedule, tick, queue, true)
+  claim runs_alike(old schedule, schedule) and is_full(offer, schedule, tick, queue, true)
+  claim every at, slot in old schedule.slots { schedule.slots[at].charging == slot.charging }
+
+  if schedule.supply.charger > 0 or not lacks_energy(offer, schedule, tick, queue) { return }
+  if misses.any(miss => miss.reason is :no_energy) { return }
+  make_way(edit schedule, tick.at, tick.start(), fullest_offer(schedule, tick, queue).added)
+  offer = full_offer(schedule, tick, queue, true)
 }
 
 fn take_offer(edit schedule: Schedule, at: Size, offer: Offer, priority: Priority) {

@@ -13,6 +13,10 @@ pub data Slot { source: Source = :generator, running: List<Load> = [], charging:
 // How a slot is supplied, apart from what runs in it.
 pub data Setting { source: Source = :generator, charging: Priority? = none }
 
+pub spec fn Slot.set_to(self, setting: Setting) -> Slot {
+  Slot { source: setting.source, running: @running, charging: setting.charging }
+}
+
 pub fn Slot.charger_watts(self, supply: Supply) -> Rating {
   if @charging is none { 0 } else { supply.charger }
 }
@@ -245,12 +249,15 @@ pub fn Schedule.rearrange(edit self, settings: [Setting]) -> Bool {
   require settings.size == @slots.size
   claim @supply == old @supply and @slots.size == old @slots.size
   claim every at, slot in old @slots {
-    Setting { source, charging } = settings[at]
-    @slots[at] == if result { Slot { source, running: slot.running, charging } } else { slot }
+    @slots[at] == if result { slot.set_to(settings[at]) } else { slot }
   }
 
   var spare_fuel = @supply.stock(:generator), flows = List<Flow>()
+  spec arranged = range_list(0, @slots.size).map(at => @slots[at].set_to(settings[at]))
   for at, setting in settings {
+    invariant spare_fuel + energy_used(arranged[..at], @supply, :generator)
+      == @supply.stock(:generator)
+
     if not @has_room_on(at, setting) { return false }
     watts = @watts[at] + if setting.charging is none { 0 } else { Int(@supply.charger) }
     cost = @supply.cost(setting.source, watts)
@@ -266,18 +273,14 @@ pub fn Schedule.rearrange(edit self, settings: [Setting]) -> Bool {
     (slot.source, slot.charging) = (settings[at].source, settings[at].charging)
   }
 
+  prove @slots == arranged
+
   true
 }
 
 fn Schedule.has_room_on(self, at: Size, setting: Setting) -> Bool {
   require at < @slots.size
-  spec slot = Slot {
-    source: setting.source,
-    running: @slots[at].running,
-    charging: setting.charging,
-  }
-
-  claim result == is_safe(slot, @supply)
+  claim result == is_safe(@slots[at].set_to(setting), @supply)
 
   rating = @supply.rating(setting.source)
   (setting.source == @slots[at].source or can_start(0, @slots[at].running, rating))

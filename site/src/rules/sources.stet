@@ -80,9 +80,9 @@ pub spec fn runs_alike(before: Schedule, after: Schedule) -> Bool {
     and every at, slot in before.slots { after.slots[at].running == slot.running }
 }
 
-// Shares the slots before this one out again, so that it has the energy for these loads. Nothing
-// may be planned from it on, and there must be no charger.
-pub fn make_way(edit schedule: Schedule, at: Size, start: TimeOfDay, loads: [Load]) -> Bool {
+// Shares the slots before this one out again, if it would then have the energy for these loads.
+// Nothing may be planned from it on, and there must be no charger.
+pub fn make_way(edit schedule: Schedule, at: Size, start: TimeOfDay, loads: [Load]) {
   require at < schedule.slots.size
   proved require schedule.supply.charger == 0
   claim runs_alike(old schedule, schedule)
@@ -91,10 +91,9 @@ pub fn make_way(edit schedule: Schedule, at: Size, start: TimeOfDay, loads: [Loa
   needs.push(need_of(loads, schedule.supply))
 
   // The slots to come are quicker to plan from spare fuel than from spare charge.
-  share =
-    lightest_on_battery(needs, schedule.supply, enough_fuel: Int.max_value()) else return false
+  share = lightest_on_battery(needs, schedule.supply, enough_fuel: Int.max_value()) else return
   unplanned = List.filled(schedule.slots.size - at, Setting {})
-  share.spare_fuel >= 0 and schedule.rearrange(share.settings[..at] + unplanned)
+  if share.spare_fuel >= 0 { _ = schedule.rearrange(share.settings[..at] + unplanned) }
 }
 
 // Shares a whole outage out again, so that what's spare is charge and not fuel, as the lower
@@ -113,6 +112,7 @@ pub fn hush(edit schedule: Schedule, start: TimeOfDay, noisy: [Size]) {
 }
 
 fn share_out(edit schedule: Schedule, needs: [Need]) -> Bool {
+  proved require schedule.supply.charger == 0
   claim runs_alike(old schedule, schedule)
 
   share = lightest_on_battery(needs, schedule.supply) else return false

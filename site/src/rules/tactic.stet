@@ -42,6 +42,11 @@ pub fn Tactic.new(
 
 // Notes which of these misses are for low energy, slot by slot.
 pub fn Tactic.starve(edit self, misses: [Miss]) {
+  claim @priority == old @priority
+  claim every miss in misses {
+    miss.reason is not :no_energy or (miss.at < @starved.size and @starved[miss.at].has(miss.load))
+  }
+
   for miss in misses {
     if miss.reason is :no_energy { @starved[miss.at].push(miss.load) }
   }

@@ -11,10 +11,7 @@ import ./turns { Demand, Tick }
 pub fn full_offer(schedule: Schedule, tick: Tick, queue: [Demand], may_change_over: Bool) -> Offer {
   require tick.at < schedule.slots.size
   proved require queue.all_distinct(demand => demand.load.id)
-  claim is_sound(result, schedule, tick.at, queue)
-  claim (may_change_over and not result.added.is_empty())
-    or result.source == usual_source(schedule, tick)
-  claim every demand in queue { is_settled(demand, result, schedule, tick, may_change_over) }
+  claim is_full(result, schedule, tick, queue, may_change_over)
 
   var offer = best_offer(schedule, tick, queue, may_change_over)
   while topped_up(offer, schedule, tick, queue, may_change_over) is some(fuller) {
@@ -25,6 +22,21 @@ pub fn full_offer(schedule: Schedule, tick: Tick, queue: [Demand], may_change_ov
   }
 
   offer
+}
+
+pub spec fn is_full(
+  offer: Offer,
+  schedule: Schedule,
+  tick: Tick,
+  queue: [Demand],
+  may_change_over: Bool,
+) -> Bool {
+  require tick.at < schedule.slots.size
+
+  is_sound(offer, schedule, tick.at, queue)
+    and ((may_change_over and not offer.added.is_empty())
+      or offer.source == usual_source(schedule, tick))
+    and every demand in queue { is_settled(demand, offer, schedule, tick, may_change_over) }
 }
 
 pub spec fn is_settled(

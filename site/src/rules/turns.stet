@@ -22,9 +22,11 @@ pub data Tick {
 }
 
 // Whether a load is kept off in this slot, since its power would have done for a starved one.
-pub fn Tick.bars(self, load: Load) -> Bool {
+pub fn Tick.bars(self, load: Load) -> Bool { is_barred(load, @starved) }
+
+pub fn is_barred(load: Load, starved: [Load]) -> Bool {
   load.priority is :comfort
-    and @starved.any(other => other.watts <= load.watts and other.surge <= load.surge)
+    and starved.any(other => other.watts <= load.watts and other.surge <= load.surge)
 }
 
 // Whether a tick is right for an outage that began at `start`.

@@ -46,14 +46,16 @@ pub view SwitchingList() {
 }
 
 // A field takes what was typed as it's left, and the new plan can move this button. So the press
-// leaves the focus where it is, and the click hands in the entry, and prints once its list is drawn.
+// leaves the focus where it is, and the click hands in the entry, and prints once its list is
+// drawn.
 view PrintButton() {
   <button
     id="print"
     class="print screen-only"
     on.mousedown={event.prevent_default()}
     on.click={
-      // Just moving the focus would hand it in too, but a refusal wouldn't say what the field takes.
+      // Just moving the focus would hand it in too, but a refusal wouldn't say what the field
+      // takes.
       if document.active_element is some(field) {
         _ = await field.dispatch_event(Event("change", bubbles: true))
       }

@@ -90,6 +90,7 @@ proof fn past_is_kept(before: Story, after: Story, load: Load, until: Int) {
 proof fn slot_is_true(story: Story, demand: Demand, next: Demand, prospect: Prospect, tick: Tick) {
   spec load = demand.load
 
+  require load.priority is :essential
   require tick.at < story.running.size and tick.is_of(story.start, story.supply.generator)
   require share(load, tick.at) - demand.settled == story.owed(load, tick.at)
   require tick.at == 0 or story.is_true_to(load, tick.at - 1)
@@ -253,5 +254,27 @@ pub proof fn other_equipment_excuses(simpler: Story, story: Story, essentials: [
     every at in 0..until { story.is_true_to(load, at) }
   } by {
     prove simpler.is_true_to(load, at) and story.owed(load, at) == simpler.owed(load, at)
+  }
+}
+
+// If the essentials never lack energy, their story is true wherever their charging is.
+pub proof fn charging_only_excuses_a_stop(
+  alone: Story,
+  story: Story,
+  essentials: [Load],
+  until: Int,
+) {
+  require alone.is_true(essentials, until)
+  require story == Story { ..alone, charging_fuel: story.charging_fuel }
+  require story.charging_fuel.size == alone.charging_fuel.size
+  require story == alone or every miss in alone.misses { miss.reason is not :no_energy }
+  claim story.is_true(essentials, until)
+
+  prove every miss in story.misses { story.bears_out(miss) } by { prove alone.bears_out(miss) }
+
+  prove every load in essentials {
+    every at in 0..until { story.is_true_to(load, at) }
+  } by {
+    prove alone.is_true_to(load, at) and story.owed(load, at) == alone.owed(load, at)
   }
 }
