@@ -98,23 +98,23 @@ pub fn make_way(edit schedule: Schedule, at: Size, start: TimeOfDay, loads: [Loa
 
 // Shares a whole outage out again, so that what's spare is charge and not fuel, as the lower
 // columns expect. Then it puts as many of these noisy slots on the battery as it can, the lightest
-// first.
+// first. It goes on past one that won't work, since a later one may leave less charge unused.
 pub fn hush(edit schedule: Schedule, start: TimeOfDay, noisy: [Size]) {
   proved require schedule.supply.charger == 0
   claim runs_alike(old schedule, schedule)
 
   var needs = needs_of(schedule, start, schedule.slots.size)
-  _ = share_out(edit schedule, needs)
+  share_out(edit schedule, needs)
   for at in noisy.filter(at => needs[at].may_use_battery).sorted_by(at => needs[at].watts) {
     needs[at].may_use_generator = false
-    if not share_out(edit schedule, needs) { return }
+    share_out(edit schedule, needs)
   }
 }
 
-fn share_out(edit schedule: Schedule, needs: [Need]) -> Bool {
+fn share_out(edit schedule: Schedule, needs: [Need]) {
   proved require schedule.supply.charger == 0
   claim runs_alike(old schedule, schedule)
 
-  share = lightest_on_battery(needs, schedule.supply) else return false
-  schedule.rearrange(share.settings)
+  share = lightest_on_battery(needs, schedule.supply) else return
+  _ = schedule.rearrange(share.settings)
 }

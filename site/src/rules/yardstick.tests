@@ -4,8 +4,8 @@ import ./essentials { draft_essentials }
 import ./estate { Estate }
 import ./load { Load, Priority }
 import ./plan { plan_for }
-import ./samples { drawn_estate }
-import ./supply { Supply }
+import ./samples { a_diesel, a_load, an_estate, drawn_estate }
+import ./supply { Battery, Supply }
 
 data HalfHour { watts: Int, fits_generator: Bool, fits_battery: Bool }
 
@@ -111,7 +111,8 @@ test "essentials that are shared out again keep quiet hours, if the yardstick co
   }
 
   if not has_room(day.filter(it => it.watts > 0)) { return }
-  estate.outage.length = max(1, slots_carried(day, estate.supply))
+  promised = essentials_last(estate) else return
+  estate.outage.length = max(1, min(promised, slots_carried(day, estate.supply)))
   if not is_carried(List.filled_by(estate.outage.length, at => day[at % 48]), estate.supply) {
     return
   }
@@ -120,6 +121,13 @@ test "essentials that are shared out again keep quiet hours, if the yardstick co
   loud =
     draft_essentials(estate.supply.without_quiet_hours(), estate.outage, estate.loads, :relieve)
   expect loud.misses.is_empty() or plan_for(estate).is_untroubled()
+}
+
+test "they keep the whole night quiet, even if they couldn't keep just a part of it" {
+  loads = [a_load(1, 500, surge: 1500), a_load(2, 1700, daily_slots: 15, timing: :from(33))]
+  var supply = a_diesel(8000, 10, has_quiet_hours: true)
+  supply.battery = Battery { rating: 5000, capacity: 5000, charge: 100 }
+  expect plan_for(an_estate(loads, supply, 25, start: 27)).is_untroubled()
 }
 
 test "with no quiet hours, Important goes short no sooner than by the yardstick" (seed: u32) {
