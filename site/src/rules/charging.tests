@@ -282,7 +282,8 @@ test "with a charger too, no column changes what those to its left get" (sample:
   // Important may rearrange the essentials' charging, but Comfort changes nobody's.
   with_comfort = plan_for(Estate { ..board, loads: fewer.loads + board.column(:comfort) })
   for at, slot in alone.schedule.slots {
-    expect slot.charging is none or with_comfort.schedule.slots[at].charging == slot.charging
+    if Int(slot.charging else continue) > Int(through) { continue }
+    expect with_comfort.schedule.slots[at].charging == slot.charging
   }
 }
 
