@@ -265,3 +265,16 @@ test "the generator never runs just to charge in quiet hours, unless the essenti
   expect not is_alone
     or plan.merit() > max(quiet.merit(), plan_for(estate.without_charger()).merit())
 }
+
+test "rearranging for Important leaves the essentials their half hours, and adds no noise" (
+  seed: u32,
+) {
+  var estate = samples.drawn_estate(seed)
+  (estate.supply.generator.quiet_from, estate.supply.generator.quiet_until) = (46, 10)
+  plan = plan_for(estate)
+  alone = plan_for(Estate { ..estate, loads: estate.column(:essential) })
+  expect plan.merit() == alone.merit() and noisy_slots(plan).size <= noisy_slots(alone).size
+  for load in estate.column(:essential).filter(load => load.timing is not :can_wait) {
+    expect runs(plan, load.id) == runs(alone, load.id)
+  }
+}
