@@ -5,7 +5,7 @@ across pumps, lights, gates and homes. It has no server, and keeps the board in 
 written in Stet, whose pages are experimental and have been tried mostly in Chromium.
 
     stet run --watch    # serves it at http://127.0.0.1:8080, and needs Node 22.15 or later
-    stet test
+    stet test --scripts
     stet prove
     stet release        # writes the site to site/dist
 
@@ -33,27 +33,32 @@ These hold for every board. They're about the plan and its figures, and stop bef
 words or drawn. The files are in site/src/rules, apart from app.stet.
 
 **Nothing proves that the plan makes the best use of the fuel and charge.** It may say that the
-essentials stop when a cleverer plan would carry them. With a charger, more fuel can leave Important
-worse off, and Comfort can run while Important is short of energy. REVIEWS.md has examples.
+essentials stop when a cleverer plan would carry them. That it does as well as the yardstick is only
+tested, and "Where it falls short" has the limits.
 
 - **No planned start overloads the supply.** If the switching list is followed from the top, each
   line's surges, all at once and on top of what's already on, are within the connected source's rating.
   The source only changes with everything off. Each half hour ends up with just the planned loads on,
-  at the power and surge that were entered, and the charger is only ever on the generator. The proof
-  takes the list's first step to switch everything off, including the charger. (steps.stet, plan.stet,
-  schedule.stet)
+  at the power and surge that were entered, and the charger is only ever on the generator. Any charger
+  is taken to be on when the grid fails, and the list begins by switching it off, and then every load.
+  (steps.stet, plan.stet, schedule.stet)
 - **Sharing a line loses no start.** The steps under each time name all of its starts, once each and
   in order. A shared line has up to four small loads of one column, and never the charger. No other
   split that keeps to this and to the rating has fewer lines, or fills an earlier line further.
   (steps.stet, batches.stet)
 - **No plan uses fuel or charge that isn't there.** The battery is never below empty or above full,
   and no half hour draws more than it held as that began. The gauges follow just what the plan burns,
-  stores and draws. (schedule.stet, bank.stet, levels.stet)
-- **Lower columns never use the essentials' energy, or their charging time.** The essentials run,
-  charge and go short in the same half hours as if they were alone on the estate, though a lower column
-  may add changeovers. The one exception is a plan that leaves the charger off throughout, and they last
-  as long in that, and are crowded out (left off for lack of room) as often. If they run out of energy,
-  nothing else runs at all. A load that's Off never runs. (plan.stet, schedule.stet)
+  stores and draws. With no generator they never have any fuel, left or held, and with no battery they
+  never have any charge. (schedule.stet, bank.stet, levels.stet)
+- **A lower column never costs an essential a half hour.** The essentials run and go short in the same
+  half hours as if they were alone on the estate, though a lower column may change their source. They
+  charge in the same ones too, unless there's an Important load. The one exception is a plan that leaves
+  the charger off throughout, and they last as long in that, and are crowded out (left off for lack of
+  room) as often. If they run out of energy, nothing else runs at all. A load that's Off never runs.
+  (plan.stet, schedule.stet)
+- **Comfort never runs in Important's place.** A Comfort load never runs in a half hour in which an
+  Important load with no more running power and no more surge is reported off for low energy.
+  (plan.stet)
 - **"Held for essentials" is what they still need.** For fuel, that's what they and their charging have
   yet to burn. For charge, it's the least that the battery must have, given their charging to come.
   Neither is ever more than there is. If they run out, any leftovers count as held too. (levels.stet)
@@ -84,8 +89,8 @@ worse off, and Comfort can run while Important is short of energy. REVIEWS.md ha
     So a motor that's already running still needs room for its surge. Charging that's booked takes room
     too, and keeps its half hour on the generator, but it never crowds out an essential.
   - Energy means what wasn't yet promised elsewhere, with only the charging booked by then. If the
-    essentials run out, the other columns count as having none. So "low energy" can appear with fuel
-    still in the tank.
+    essentials run out, the other columns count as having none, and so does a Comfort load that's kept
+    off for an Important one. So "low energy" can appear with fuel still in the tank.
   - An essential only lacks energy if no source that could start it could have carried the essentials
     that far by itself, counting the fuel for their charging. So a plan that ran nothing wouldn't pass.
 - **"Enough for 27 h"** is when energy first runs short in a trial plan that treats a column and those
@@ -103,6 +108,12 @@ worse off, and Comfort can run while Important is short of energy. REVIEWS.md ha
 
 ### Only tested
 
+- **That no plan does worse than the yardstick,** for the essentials, their heading and Important. A
+  slow model of it is compared with drawn estates.
+- That rearranging for Important never has the generator running longer in quiet hours, and that the
+  fuel which charging could save reaches it.
+- That the first click on Print after typing prints the new list. test/print.mjs does that in Chromium.
+- That the list, the player and the timeline say nothing of what a missing source holds.
 - **The printed words.** A test caretaker obeys whole lists, of the example and of generated estates,
   checks each start and printed figure against the ratings, and must end up with the plan. The
   verdict must warn of just the quiet hours that the list broke. The player gives no orders of its own.
@@ -113,7 +124,7 @@ worse off, and Comfort can run while Important is short of energy. REVIEWS.md ha
 - That the essentials' "enough for" is when the plan itself would stop, and only says "but not all
   fit" if a week's plan leaves one out. What each demotion buys.
 - Where the focus goes after each button on the board, and each number field's refusals.
-- That quiet hours are kept when giving them up wouldn't help.
+- That quiet hours are kept when giving them up wouldn't help. "Where it falls short" has an exception.
 - That the board is saved in the area that outlasts a power cut. Killing the browser was tried by hand.
 - That the lower columns' hours are all run or reported over the whole outage, that with enough
   supply nothing goes short, and that only an essential starts the generator in quiet hours.
@@ -139,20 +150,31 @@ The brief leaves these open, so they're choices.
 - **A surge is all that a load draws as it starts,** and not what it adds to its running power.
 - **One source is connected at a time,** so the ratings don't add up, and everything is switched off
   and restarted at a changeover. That includes the essentials, even if it's made for a lower column.
+- **A source whose rating is 0 isn't there,** and holds nothing. The fuel or charge that was entered for
+  it is kept, for when it's back.
 - The generator burns fuel just by running, and more for each kWh. The inverter loses 10%.
 - The battery carries the generator's **quiet hours**, which only an essential may break. It also
   takes over when that saves fuel which a load needs. If an essential goes short, and would do better
   with no quiet hours, the essentials are planned without them. The essentials outrank quiet hours, so
-  that's done for the whole outage, even to gain half an hour. With no generator there are none.
+  that's done even to gain half an hour. It's for the whole outage, unless they're shared out again as
+  below. With no generator there are none.
 - **Whenever the generator runs in quiet hours, the verdict ends by saying so,** whatever its color,
   and on paper too. It gives the total for the outage, and the first such moment.
 - Time goes in half hours. Each column is planned for the whole outage before the next gets anything.
   Within a column, loads with set hours are served from the top down, and then those that can wait.
+- **That order only holds within a half hour.** No energy is held back for a higher card, so a load
+  that can wait may use up the fuel of one above it that's due later. The top essential doesn't outlast
+  the others either, and the verdict names the first that stops.
+- **If an essential lacks energy, the other columns stay off,** even if all that it lacks is charge for
+  a motor that only the inverter can start, and the tank is full.
+- **A running motor keeps needing room for its surge,** so it's switched off as "over the rating" when a
+  column to its left takes that room.
 - **A load that can wait** is owed half of its daily hours in each twelve, from when the grid fails.
   It avoids quiet hours, and takes turns of two hours or so if there isn't room for all. It only
   counts as short once no turn could make that up, so a short outage may end before its turn.
   Even an essential isn't hurried for that, and lower columns may run while it waits. The verdict is
-  then amber, and giving the load set hours makes it run.
+  then amber, and giving the load set hours makes it run, if there's room for it. The verdict is amber
+  and gives that advice even if it could never fit beside the other essentials.
 - If loads share a name, the switching list adds each one's place on the board and what it draws.
 - The essentials are started first. Within a column, the load whose surge is furthest above its
   running power goes first. Loads later in that order may be paused while a motor starts.
@@ -171,6 +193,30 @@ The brief leaves these open, so they're choices.
   highest card. If the estimate is too low and none is short, it says "enough for this outage". As on the
   cards, a load that's still waiting for its turn isn't short.
 
+### When energy is short
+
+**The yardstick:** the battery carries the half hours that only it can, and then the lightest of those
+that it can, until its charge is spent. The generator carries the rest. It applies where the loads all
+have set hours, and some source always has room for all that are due.
+
+- **The essentials last at least as long as by the yardstick,** in the plan and in their heading. When
+  one would go short of energy, the half hours so far are shared out again in that way, whether or not
+  they can wait. That's tried with and without quiet hours, and the plan then keeps as many of those as
+  it can. The lower columns' estimates are shared out too.
+- **With no quiet hours, Important goes short no sooner than by the yardstick,** with the essentials
+  carried to the end. If it goes short on any board, the planner works out all that it would want, and
+  finds the sources that carry that furthest. It takes them if Important then goes short later, even
+  if its loads get fewer hours in all. If there's no such gain, or it had first gone short for quiet
+  hours, it only takes them if it's short no sooner and no longer, and no higher card pays for a lower.
+- **Fuel that the essentials could save by charging is Important's.** If it's still short, the planner
+  searches for the running and charging that carry it furthest, and then for few changeovers. It takes
+  that if Important gains, goes short no sooner, and no load loses hours to the charger's room or for a
+  lower card. The essentials keep their half hours, and a generator that's resting stays resting.
+- **Comfort is kept off** wherever an Important load that takes no more is off for low energy. It's
+  reported as low on energy too, or waits if it can.
+- **A column that lacks nothing isn't rearranged.** But the charger's rules come first. It stays off if
+  sharing out leaves nothing short or noisy without it, and it never makes the essentials noisier.
+
 ### Which loads share a line
 
 - **Small loads of one column share a line of the switching list,** if they start one straight after
@@ -186,7 +232,9 @@ The brief leaves these open, so they're choices.
 
 The charger is on or off for a whole half hour. It counts against the generator's rating and burns
 fuel like a load with no surge. It stores 90% of what it draws, and any excess is lost. Charging ranks
-with the column that it's for, and never takes the room of a load in that column or to its left.
+with the column that it's for, and never takes the room of a load in that column or to its left. The search
+for Important, above, places all the charging afresh, so the ways of choosing below don't apply to it.
+Once it has had to give Important up, the charging is the essentials'.
 
 - **It only charges for a half hour that lacks it.** That's one in which the battery would carry a
   load that the generator can't, or keep quiet hours, or save fuel. The plan then adds the charging to
@@ -195,6 +243,8 @@ with the column that it's for, and never takes the room of a load in that column
   a run, and last a new run. Among equals it takes the latest one before.
 - **In quiet hours it charges while an essential has the generator running anyway.** If that's
   because the battery is flat, it goes on for as long as the rest of the night needs, and then stops.
+- **The essentials' quiet night comes before a lower column.** If charging keeps it quiet, a load that
+  only the generator can carry loses those hours, though with no charger it would have had them.
 - **The generator may run just to charge in quiet hours only if the essentials would otherwise fare
   worse,** by stopping sooner or being crowded out more often. That takes an unusual board, such as a
   flat battery and a night-time pump that only the inverter can start. The verdict warns of it.
@@ -216,13 +266,34 @@ with the column that it's for, and never takes the room of a load in that column
 
 ### Where it falls short
 
-The planner is greedy, so a cleverer plan may exist.
+The planner doesn't look for the best plan, so a cleverer one may exist, and **more fuel or a larger
+inverter can still make an estate worse.** These are the counts for 10,000 drawn estates of two to six
+loads, from limits.tests. Half have a charger and a third have quiet hours.
 
+| With | 2 L more fuel | 2 kW more inverter |
+|-|-:|-:|
+| The essentials stop sooner, having all had room | 0 | 19 |
+| They stop sooner, where some had been crowded out | 0 | 139 |
+| They fare the same, and Important goes short sooner | 14 | 29 |
+| They fare the same, and Important is short for longer | 30 | 155 |
+
+- A larger inverter lets in loads that had no room, and lets one that can wait take its turn sooner.
+  Either uses energy sooner. It can also move the essentials' night to the battery, as more fuel can,
+  and a lower column then can't start the generator.
+- The essentials' drafts with a charger aren't shared out again, and don't get Important's search. So
+  they're only sure to do as well as the yardstick does with no charging.
+- Important's sources are only chosen ahead as far as its first shortfall. If that's an early quiet
+  night, it can waste energy after it.
+- **Comfort takes the sources as it finds them,** so it can be off for low energy when sharing out again
+  would have carried it.
+- A load that can wait goes on waiting while it has time to, even if sharing out again would run it now.
+- Essentials that lack nothing keep their plan, even if it gives up quiet hours that sharing out again
+  could have kept. The example does that at 50 h.
 - A draft that saves fuel for only part of the outage is never used to last longer than both of those
   that "enough for" plays out. It would have gained an hour or less on 3 of 4,000 drawn estates.
-- A small battery on little fuel can mean a changeover every hour or two, if the essentials last
-  longer for it. Even with a large one, it may take over for only an hour before the generator is
-  needed again, since the plan doesn't look ahead to a column's own loads.
+- **Nothing warns of many changeovers.** A small battery on little fuel can mean one every half hour, if
+  the essentials or Important last longer for it. So can a motor that only the inverter can start, under
+  a green verdict. Even a large battery may take over for only an hour before the generator is needed.
 - The essentials' charging stays in the plan even if a lower column then runs the generator more, and
   so leaves some of it unneeded.
 - A load that can wait, and that only the inverter can start, only waits for a flat battery to be
@@ -233,16 +304,19 @@ The planner is greedy, so a cleverer plan may exist.
 Each load's demotion is played out for a week, so a change takes about 0.1 s to plan with 56 loads,
 0.4 s with 112 and 2 s with 224. With 56 loads and a charger, a change to a week's outage takes 0.3 to
 0.6 s, with the drawing. If all 56 are essential it's nearer 1 s, and up to 1.8 s if they're also
-crowded and the fuel lasts for most of the week. The owner has accepted these times for 56 loads.
+crowded and the fuel lasts for most of the week. The owner has accepted up to twice these times for
+56 loads, and sharing out again usually adds a tenth to a third, and at most 80% on the boards tried.
 
 ## The code
 
 site/src/rules has the rules, with no page in them, and plan.stet is the place to begin.
 essentials.stet and column.stet choose among the drafts, charging.stet says when the battery is wanted,
-and chances.stet where to charge it. batches.stet puts the starts on lines. Only claims use hours.stet,
-prospect.stet and story.stet, which say the rules apart from the planner and mustn't be merged with it.
-Its proofs/ has the longer lemmas. In site/src, state.stet holds the saved estate, outlook.stet derives
-the rest, and views/ draws it.
+and chances.stet where to charge it. sources.stet shares an outage out again. important.stet chooses
+among Important's drafts, for which foresight.stet and thrift.stet propose the sources and charging.
+batches.stet puts the starts on lines. Only claims use hours.stet, prospect.stet and story.stet, which
+say the rules apart from the planner and mustn't be merged with it, and nor must yardstick.tests. Its
+proofs/ has the longer lemmas. In site/src, state.stet holds the saved estate, outlook.stet derives the
+rest, and views/ draws it.
 
 It uses Stet's look, sortable board, data table, dialogs, menus, toasts, notices, tooltips, shortcuts,
 undo, file button and icons. It leaves out tabs, so that the switching list is always there to print.
