@@ -114,6 +114,7 @@ fn plan_columns(estate: Estate) -> Plan {
   prove plan.essential_misses() == alone.misses
   if plan.first_essential_miss(:no_energy) is none {
     plan.misses.append(plan_lower_columns(edit plan.schedule, estate))
+    proof essentials_run_alike(alone, plan)
   } else {
     // Even the dregs are the essentials' now, so the rest fare as if there were no energy at all.
     var nothing = Schedule(estate.supply.emptied().without_charger(), estate.outage.length)
@@ -142,6 +143,16 @@ fn plan_columns(estate: Estate) -> Plan {
   )
 
   plan
+}
+
+// This only makes the proof that the essentials' story is kept quicker and steadier.
+proof fn essentials_run_alike(alone: Plan, plan: Plan) {
+  require plan.schedule.slots.size == alone.schedule.slots.size
+  require every at, slot in alone.schedule.slots {
+    plan.schedule.slots[at].column(:essential) == slot.column(:essential)
+  }
+
+  claim plan.story().running == alone.story().running
 }
 
 // Quiet hours never cost the essentials anything.

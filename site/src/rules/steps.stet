@@ -114,7 +114,6 @@ pub fn switching_list(schedule: Schedule) -> List<Entry> {
   var list = List<Entry>()
   for at, switching in switchings_through(slots, supply) {
     invariant every entry in list { entry.at < at }
-    invariant every index in 1..list.size { list[index - 1].at < list[index].at }
     invariant if at == 0 { list.is_empty() } else { begins_with_all_off(list, supply) }
     invariant every done in 0..at { followed_until(list, done, supply).has_reached(slots[done]) }
 

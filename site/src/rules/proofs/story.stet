@@ -269,12 +269,4 @@ pub proof fn charging_only_excuses_a_stop(
   require story.charging_fuel.size == alone.charging_fuel.size
   require story == alone or every miss in alone.misses { miss.reason is not :no_energy }
   claim story.is_true(essentials, until)
-
-  prove every miss in story.misses { story.bears_out(miss) } by { prove alone.bears_out(miss) }
-
-  prove every load in essentials {
-    every at in 0..until { story.is_true_to(load, at) }
-  } by {
-    prove alone.is_true_to(load, at) and story.owed(load, at) == alone.owed(load, at)
-  }
 }
