@@ -43,6 +43,7 @@ pub view Conditions() {
     <Labeled measure={:length}>
       <input
         inputmode="decimal"
+        id="measure-length"
         aria-label={Measure.length.label}
         value={@hours}
         on.change={state.set_length(slots_in(Measure.length.require_entry(value)))}
@@ -51,6 +52,7 @@ pub view Conditions() {
     <Labeled measure={:fuel}>
       <input
         inputmode="decimal"
+        id="measure-fuel"
         aria-label={Measure.fuel.label}
         value={@litres}
         on.change={state.set_fuel(to_thousandths(Measure.fuel.require_entry(value)))}
@@ -59,6 +61,7 @@ pub view Conditions() {
     <Labeled measure={:charge}>
       <input
         inputmode="numeric"
+        id="measure-charge"
         aria-label={Measure.charge.label}
         value={@charge}
         on.change={state.set_charge(Measure.charge.require_entry(value))}

@@ -1,5 +1,4 @@
 // The sheet for the switch room. It's all that's printed, apart from the heading and the verdict.
-import browser
 import icons { Icon }
 import ../outlook
 import ../rules/estate { Estate }
@@ -56,9 +55,8 @@ view PrintButton() {
     on.click={
       // Just moving the focus would hand it in too, but a refusal wouldn't say what the field
       // takes.
-      if document.active_element is some(field) {
-        _ = await field.dispatch_event(Event("change", bubbles: true))
-      }
+      for (id, _) in Window.find(".conditions input:focus", "id") { Window.report_change(id) }
+      await next_draw()
       Window.focus("print")
       await next_draw()
       Window.print()
