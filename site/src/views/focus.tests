@@ -8,7 +8,7 @@ with test_tabs
 
 test "the focus follows a demoted card, and a removed one leaves it on Add a load" {
   tab = open_tab("/")
-  tab.press_in("Demote CCTV to Important: +6 h", "enter")
+  tab.press_in("Demote CCTV to Important: +7 h", "enter")
   expect tab.is_focused(css("#column-important #load-3"))
   expect tab.name_of(css("#load-3")) == "CCTV"
   tab.press("tab")
@@ -20,13 +20,13 @@ test "the focus follows a demoted card, and a removed one leaves it on Add a loa
 
 test "the focus follows a card to Off, where it has no Demote" {
   tab = open_tab("/")
-  tab.press_in("Demote Tower lift to Off: +½ h", "enter")
+  tab.press_in("Demote Tower lift to Off: +1½ h", "enter")
   expect tab.is_focused(css("#column-off #load-10"))
 }
 
 test "the focus stays in the column if Undo takes its card away" {
   tab = open_tab("/")
-  tab.press_in("Demote CCTV to Important: +6 h", "enter")
+  tab.press_in("Demote CCTV to Important: +7 h", "enter")
   tab.press("ctrl+z")
   expect names_in(tab, "essential").has("CCTV") and tab.is_focused(css("#column-important"))
 }
