@@ -232,9 +232,9 @@ have set hours, and some source always has room for all that are due.
 
 The charger is on or off for a whole half hour. It counts against the generator's rating and burns
 fuel like a load with no surge. It stores 90% of what it draws, and any excess is lost. Charging ranks
-with the column that it's for, and never takes the room of a load in that column or to its left. The search
-for Important, above, places all the charging afresh, so the ways of choosing below don't apply to it.
-Once it has had to give Important up, the charging is the essentials'.
+with the column that it's for, and never takes the room of a load in that column or to its left. The
+search for Important, above, places all the charging afresh, so the ways of choosing below don't apply
+to it. Once it has had to give Important up, the charging is the essentials'.
 
 - **It only charges for a half hour that lacks it.** That's one in which the battery would carry a
   load that the generator can't, or keep quiet hours, or save fuel. The plan then adds the charging to
