@@ -298,6 +298,12 @@ loads, from limits.tests. Half have a charger and a third have quiet hours.
   so leaves some of it unneeded.
 - A load that can wait, and that only the inverter can start, only waits for a flat battery to be
   charged if it's essential. In a lower column it's reported short for that half hour.
+- The charger stays off if nothing is short or noisy without it. So the essentials alone may leave it
+  off where the whole board uses it, and one that can wait may then take its turn at another time.
+- Going short later may cost Important some hours in all.
+- A lower column may charge to save a changeover even if it's empty.
+- Leaving a field sorts the demotions' table again, so a first click on a Demote there can miss. It does
+  on Shop freezers in the example, after typing 30 L without Enter.
 - It can't see a start that a thermostat or a float switch makes by itself, so leave a margin in the
   ratings.
 
