@@ -315,14 +315,22 @@ crowded and the fuel lasts for most of the week. The owner has accepted up to tw
 
 ## The code
 
-site/src/rules has the rules, with no page in them, and plan.stet is the place to begin.
-essentials.stet and column.stet choose among the drafts, charging.stet says when the battery is wanted,
-and chances.stet where to charge it. sources.stet shares an outage out again. important.stet chooses
-among Important's drafts, for which foresight.stet and thrift.stet propose the sources and charging.
-batches.stet puts the starts on lines. Only claims use hours.stet, prospect.stet and story.stet, which
-say the rules apart from the planner and mustn't be merged with it, and nor must yardstick.tests. Its
-proofs/ has the longer lemmas. In site/src, state.stet holds the saved estate, outlook.stet derives the
-rest, and views/ draws it.
+In site/src, state.stet holds the saved estate, outlook.stet derives the rest, and views/ draws it. The
+rules are in site/src/rules, with no page in them.
+
+| Folder | What it does |
+|-|-|
+| estate | It describes what the caretaker entered. |
+| schedule | It records what runs in each half hour, and refuses whatever there's no room or energy for. |
+| planner | It drafts each column and chooses among the drafts. Begin with plan.stet. |
+| planner/slot | It decides which of a column's loads get one half hour. |
+| planner/energy | It proposes the charging, and which source carries each half hour. |
+| reports | It works out the verdict, the gauges, "enough for" and the switching list. |
+| specs | It says the rules again for the claims, and is never built. |
+| testing | It has what the tests share. |
+
+The spec functions, yardstick.tests and caretaker.tests check the code by saying things again, so they
+mustn't be merged with it.
 
 It uses Stet's look, sortable board, data table, dialogs, menus, toasts, notices, tooltips, shortcuts,
 undo, file button and icons. It leaves out tabs, so that the switching list is always there to print.

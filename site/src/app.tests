@@ -1,7 +1,7 @@
 import test_tabs { css, open_tab, wait }
 import ./example { example_estate }
-import ./rules/load { Load }
-import ./rules/samples { a_supply, an_estate }
+import ./rules/estate/load { Load }
+import ./rules/testing/samples { a_supply, an_estate }
 import ./views/visits { open_estate }
 
 with test_tabs

@@ -1,8 +1,8 @@
 // The estate that a first visit shows. Its generator can't carry everything at once, and its fuel
 // can't carry everything all day, so there are turns to see and choices to make.
-import ./rules/estate { Estate, Outage }
-import ./rules/load { DailySlots, Kind, Load, Priority, Timing, Watts }
-import ./rules/supply { Battery, Generator, Supply }
+import ./rules/estate/estate { Estate, Outage }
+import ./rules/estate/load { DailySlots, Kind, Load, Priority, Timing, Watts }
+import ./rules/estate/supply { Battery, Generator, Supply }
 
 pub fn example_estate() -> Estate {
   Estate {

@@ -1,13 +1,13 @@
 // All that's worked out from the estate. None of it is stored.
-import ./rules/endurance { demotions_from }
-import ./rules/levels { levels }
-import ./rules/load { Priority }
-import ./rules/plan { plan_for }
-import ./rules/prognosis { prognosis_for }
-import ./rules/reach { reach_of }
-import ./rules/steps
-import ./rules/switching { switchings_for }
-import ./rules/track { Track }
+import ./rules/estate/load { Priority }
+import ./rules/planner/plan { plan_for }
+import ./rules/reports/endurance { demotions_from }
+import ./rules/reports/levels { levels }
+import ./rules/reports/prognosis { prognosis_for }
+import ./rules/reports/reach { reach_of }
+import ./rules/reports/steps
+import ./rules/reports/switching { switchings_for }
+import ./rules/reports/track { Track }
 import ./state
 import ./words
 

@@ -3,10 +3,10 @@ import calls
 import storage
 import extra/undo
 import ./example { example_estate }
-import ./rules/clock { OutageLength, TimeOfDay }
-import ./rules/estate { Estate }
-import ./rules/load { Load, Priority }
-import ./rules/supply { Millilitres, Percent, Supply }
+import ./rules/estate/clock { OutageLength, TimeOfDay }
+import ./rules/estate/estate { Estate }
+import ./rules/estate/load { Load, Priority }
+import ./rules/estate/supply { Millilitres, Percent, Supply }
 
 var history = undo.History<Estate>.new(max_steps: 200)
 

@@ -1,13 +1,13 @@
 // How the page writes its figures.
 import unicode
-import ./rules/clock { TimeOfDay }
-import ./rules/endurance { Demotion, Endurance }
-import ./rules/estate { Estate, Outage }
-import ./rules/load { Load, Priority }
-import ./rules/reach { Reach }
-import ./rules/rota { Reason }
-import ./rules/supply { Battery, Generator, Source }
-import ./rules/track { Track }
+import ./rules/estate/clock { TimeOfDay }
+import ./rules/estate/estate { Estate, Outage }
+import ./rules/estate/load { Load, Priority }
+import ./rules/estate/supply { Battery, Generator, Source }
+import ./rules/planner/slot/rota { Reason }
+import ./rules/reports/endurance { Demotion, Endurance }
+import ./rules/reports/reach { Reach }
+import ./rules/reports/track { Track }
 
 // Writes a count of thousandths exactly, with no trailing zeros.
 fn thousandths(count: Int) -> Text {

@@ -2,7 +2,7 @@
 import icons { Icon }
 import extra/sortable
 import ../outlook
-import ../rules/load { Priority }
+import ../rules/estate/load { Priority }
 import ../state
 import ../words
 import ./load_card { LoadCard }

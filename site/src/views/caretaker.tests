@@ -1,11 +1,11 @@
 // A caretaker who knows the estate's equipment, and does just what the printed list says. Nothing
 // here calls the planner, or the code that writes the words.
 import test_tabs { BrowserTab, css }
-import ../rules/estate { Estate }
-import ../rules/load { Load }
-import ../rules/samples { a_load }
-import ../rules/schedule { Slot }
-import ../rules/supply { Source }
+import ../rules/estate/estate { Estate }
+import ../rules/estate/load { Load }
+import ../rules/estate/supply { Source }
+import ../rules/schedule/schedule { Slot }
+import ../rules/testing/samples { a_load }
 
 // The caretaker treats the charger as one more load, which has no surge.
 fn the_charger(estate: Estate) -> Load {

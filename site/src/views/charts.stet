@@ -1,9 +1,9 @@
 // The timeline's charts. Each is drawn in slots across and in its own unit up, and is then
 // stretched to fit its row.
-import ../rules/levels { Level, highest }
-import ../rules/load { Priority }
-import ../rules/schedule { Slot }
-import ../rules/switching { Switching }
+import ../rules/estate/load { Priority }
+import ../rules/reports/levels { Level, highest }
+import ../rules/reports/switching { Switching }
+import ../rules/schedule/schedule { Slot }
 
 // The outline of an area that holds each height for a whole slot.
 fn stepped(heights: [Int]) -> Text {

@@ -2,8 +2,8 @@
 import calls
 import icons { Icon }
 import notices { Notices }
-import ../rules/estate { Estate }
-import ../rules/supply { Supply }
+import ../rules/estate/estate { Estate }
+import ../rules/estate/supply { Supply }
 import ../state
 import ../words
 import ./equipment_form { EquipmentForm }

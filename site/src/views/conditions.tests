@@ -1,9 +1,9 @@
 import json
 import test_tabs { BrowserTab, css, open_blank_tab, open_tab, role }
 import ../example { example_estate }
-import ../rules/estate { Estate }
-import ../rules/samples { drawn_estate }
-import ../rules/supply { Source }
+import ../rules/estate/estate { Estate }
+import ../rules/estate/supply { Source }
+import ../rules/testing/samples { drawn_estate }
 import ./visits { open_estate }
 
 with test_tabs

@@ -2,8 +2,8 @@
 import fields
 import extra/data_table
 import ../outlook
-import ../rules/endurance { Demotion }
-import ../rules/load { Priority }
+import ../rules/estate/load { Priority }
+import ../rules/reports/endurance { Demotion }
 import ../state
 import ../words
 

@@ -1,5 +1,5 @@
 import test_tabs { BrowserTab, css }
-import ../rules/samples { a_load, a_supply, an_estate }
+import ../rules/testing/samples { a_load, a_supply, an_estate }
 import ./visits { names_in, open_estate }
 
 with test_tabs

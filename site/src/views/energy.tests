@@ -1,9 +1,9 @@
 // Boards on which a load was once left dark, though there was energy for it.
 import test_tabs { BrowserTab, css }
 import ../example { example_estate }
-import ../rules/load { Load, Watts }
-import ../rules/plan { Plan, plan_for }
-import ../rules/samples { a_hybrid, a_load, an_estate }
+import ../rules/estate/load { Load, Watts }
+import ../rules/planner/plan { Plan, plan_for }
+import ../rules/testing/samples { a_hybrid, a_load, an_estate }
 import ./visits { open_estate }
 
 with test_tabs

@@ -1,9 +1,9 @@
 // The dialog for the estate's name, its generator, its battery bank and its charger.
 import unicode
 import widgets/dialog
-import ../rules/clock { TimeOfDay }
-import ../rules/estate { Estate }
-import ../rules/supply { Battery, Generator, Supply }
+import ../rules/estate/clock { TimeOfDay }
+import ../rules/estate/estate { Estate }
+import ../rules/estate/supply { Battery, Generator, Supply }
 import ../state
 import ./fields { NumberField, TimeOptions, from_thousandths, to_thousandths }
 

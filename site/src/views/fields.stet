@@ -1,6 +1,6 @@
 // Pieces that the forms share.
 import notices { Notices }
-import ../rules/clock { TimeOfDay }
+import ../rules/estate/clock { TimeOfDay }
 import ../words
 
 pub fn is_half_hours(hours: F64) -> Bool { (hours * 2.0).round() == hours * 2.0 }

@@ -1,7 +1,7 @@
 // Where the keyboard is left after a card has moved or gone.
 import test_tabs { css, open_tab, role }
-import ../rules/load { Priority }
-import ../rules/samples { a_load, a_supply, an_estate }
+import ../rules/estate/load { Priority }
+import ../rules/testing/samples { a_load, a_supply, an_estate }
 import ./visits { names_in, open_estate }
 
 with test_tabs

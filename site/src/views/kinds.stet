@@ -1,6 +1,6 @@
 // What each kind of load is called, and its icon.
 import icons { Icon }
-import ../rules/load { Kind }
+import ../rules/estate/load { Kind }
 
 table kind_icon(kind: Kind) -> icons.Drawing {
   :pump     => icons.droplets

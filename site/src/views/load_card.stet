@@ -1,8 +1,8 @@
 // One load on the board.
 import icons { Icon }
 import ../outlook
-import ../rules/endurance { Demotion }
-import ../rules/load { Load }
+import ../rules/estate/load { Load }
+import ../rules/reports/endurance { Demotion }
 import ../state
 import ../words
 import ./kinds { KindIcon }

@@ -2,8 +2,8 @@
 import calls
 import unicode
 import widgets/dialog
-import ../rules/clock { TimeOfDay }
-import ../rules/load { Kind, Load, Priority, max_watts }
+import ../rules/estate/clock { TimeOfDay }
+import ../rules/estate/load { Kind, Load, Priority, max_watts }
 import ../state
 import ./fields { NumberField, TimeOptions, hours_in, is_half_hours, slots_in }
 import ./kinds { kind_label }

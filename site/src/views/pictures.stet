@@ -1,7 +1,7 @@
 // The drawings in the scene. Each stands on the bottom edge of an 80 by 120 box, and its style
 // sheet lights it up or sets it moving while it's on.
-import ../rules/load { Kind }
-import ../rules/supply { Source }
+import ../rules/estate/load { Kind }
+import ../rules/estate/supply { Source }
 
 pub view LoadPicture(kind: Kind, is_on: Bool) {
   <svg viewBox="0 0 80 120" aria-hidden="true" class.on={is_on}>

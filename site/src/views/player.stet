@@ -2,10 +2,10 @@
 import icons { Icon }
 import ../outlook
 import ../playback
-import ../rules/clock { time_after }
-import ../rules/levels { Level, highest }
-import ../rules/supply { Source }
-import ../rules/switching { Switching }
+import ../rules/estate/clock { time_after }
+import ../rules/estate/supply { Source }
+import ../rules/reports/levels { Level, highest }
+import ../rules/reports/switching { Switching }
 import ../words
 import ./scene { Scene }
 import ./strip { percent }

@@ -1,5 +1,5 @@
 import test_tabs { BrowserTab, css, wait }
-import ../rules/samples { Sample, a_charging_supply, a_load, a_supply, an_estate }
+import ../rules/testing/samples { Sample, a_charging_supply, a_load, a_supply, an_estate }
 import ./visits { open_estate }
 
 with test_tabs

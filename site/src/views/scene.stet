@@ -1,8 +1,8 @@
 // The estate as a street, lit by whatever is on in the slot that's being shown.
 import ../outlook
-import ../rules/clock { TimeOfDay, time_after }
-import ../rules/supply { Source }
-import ../rules/track { Status }
+import ../rules/estate/clock { TimeOfDay, time_after }
+import ../rules/estate/supply { Source }
+import ../rules/reports/track { Status }
 import ./pictures { LoadPicture, SourcePicture }
 import ./strip { percent }
 

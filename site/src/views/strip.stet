@@ -1,5 +1,5 @@
 // A load's outage as a bar: solid while it runs, and hatched while it goes short.
-import ../rules/track { Track }
+import ../rules/reports/track { Track }
 
 // A share of a whole, for a width or a position.
 pub fn percent(part: Int, whole: Int) -> F64 {

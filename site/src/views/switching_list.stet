@@ -1,11 +1,11 @@
 // The sheet for the switch room. It's all that's printed, apart from the heading and the verdict.
 import icons { Icon }
 import ../outlook
-import ../rules/estate { Estate }
-import ../rules/load { Load, total_surge }
-import ../rules/steps { Step }
-import ../rules/supply { Source, charger_efficiency_percent, inverter_efficiency_percent }
-import ../rules/switching { is_charger }
+import ../rules/estate/estate { Estate }
+import ../rules/estate/load { Load, total_surge }
+import ../rules/estate/supply { Source, charger_efficiency_percent, inverter_efficiency_percent }
+import ../rules/reports/steps { Step }
+import ../rules/reports/switching { is_charger }
 import ../state
 import ../words
 import ./strip { percent }

@@ -1,12 +1,12 @@
 import test_tabs { BrowserTab, css, open_tab }
 import ../example { example_estate }
-import ../rules/estate { Estate }
-import ../rules/load { Load, Priority }
-import ../rules/plan { plan_for }
-import ../rules/samples {
+import ../rules/estate/estate { Estate }
+import ../rules/estate/load { Load, Priority }
+import ../rules/planner/plan { plan_for }
+import ../rules/schedule/schedule { Slot }
+import ../rules/testing/samples {
   ChargingSample, Sample, a_charging_supply, a_diesel, a_load, a_supply, an_estate, ids,
 }
-import ../rules/schedule { Slot }
 import ../words
 import ./caretaker { follow_the_list, watts_in }
 import ./visits { open_estate }

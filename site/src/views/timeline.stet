@@ -1,11 +1,11 @@
 // The whole outage at a glance: the supply on top, and then a row for each load.
 import ../outlook
 import ../playback
-import ../rules/clock { time_after }
-import ../rules/estate { Outage }
-import ../rules/levels { Level, highest }
-import ../rules/supply { Source }
-import ../rules/track { charger_track }
+import ../rules/estate/clock { time_after }
+import ../rules/estate/estate { Outage }
+import ../rules/estate/supply { Source }
+import ../rules/reports/levels { Level, highest }
+import ../rules/reports/track { charger_track }
 import ../words
 import ./charts { LevelChart, PowerChart }
 import ./strip { Strip, percent }

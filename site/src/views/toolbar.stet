@@ -7,7 +7,7 @@ import widgets/dialog
 import widgets/menus
 import widgets/toasts
 import ../example { example_estate }
-import ../rules/estate { Estate }
+import ../rules/estate/estate { Estate }
 import ../state
 
 fn save_file() {

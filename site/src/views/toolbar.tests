@@ -1,6 +1,6 @@
 import json
 import test_tabs { BrowserTab, css, open_blank_tab, open_tab, role }
-import ../rules/samples { a_load, a_supply, an_estate }
+import ../rules/testing/samples { a_load, a_supply, an_estate }
 import ./visits { names_in, open_estate }
 
 with test_tabs

@@ -1,11 +1,11 @@
 // The answer that the caretaker came for: whether the essentials last, and how far the supply goes.
 import icons { Icon }
 import ../outlook
-import ../rules/noise { noisy_slots }
-import ../rules/plan { Plan }
-import ../rules/prognosis { Prognosis }
-import ../rules/rota { Miss }
-import ../rules/track { Track }
+import ../rules/planner/plan { Plan }
+import ../rules/planner/slot/rota { Miss }
+import ../rules/reports/noise { noisy_slots }
+import ../rules/reports/prognosis { Prognosis }
+import ../rules/reports/track { Track }
 import ../state
 import ../words
 import ./strip { percent }

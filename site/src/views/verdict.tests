@@ -1,6 +1,6 @@
 import test_tabs { BrowserTab, css, open_tab }
 import ../example { example_estate }
-import ../rules/samples { a_charging_supply, a_diesel, a_load, a_supply, an_estate }
+import ../rules/testing/samples { a_charging_supply, a_diesel, a_load, a_supply, an_estate }
 import ./visits { open_estate }
 
 with test_tabs

@@ -1,7 +1,7 @@
 // What the page tests share.
 import json
 import test_tabs { BrowserTab, css, open_blank_tab }
-import ../rules/estate { Estate }
+import ../rules/estate/estate { Estate }
 
 // A test can only write to `:unsent` once the page is open, so the board begins in the old area.
 pub fn open_estate(estate: Estate) -> BrowserTab {

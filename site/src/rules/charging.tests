@@ -1,409 +1,0 @@
-import ../example { example_estate }
-import ./load { Load, Priority }
-import ./noise { noisy_slots }
-import ./clock { OutageLength, TimeOfDay }
-import ./endurance { demotions_from, endurance }
-import ./estate { Estate }
-import ./levels { levels }
-import ./plan { Plan, plan_for }
-import ./samples { ChargingSample, a_charging_supply, a_load, an_estate, drawn_estate }
-import ./starting { can_start }
-import ./supply { Battery, Supply }
-
-// Unless it's told otherwise, the grid fails at 22:00, an hour before quiet hours.
-fn planned(
-  loads: [Load],
-  length: OutageLength,
-  supply: Supply = a_charging_supply(),
-  start: TimeOfDay = 44,
-) -> Plan {
-  plan_for(an_estate(loads, supply, length, start: start))
-}
-
-// Each slot is on the generator, charging, on the battery, or has nothing on.
-fn sources(plan: Plan) -> Text {
-  plan.schedule.slots
-    .map(slot => {
-      if slot.charging is not none { return "C" }
-      slot.live_source()?.label.first_bytes(1) else "-"
-    })
-    .join("")
-}
-
-test "the essentials charge ahead to keep their night quiet, and that's held for them" {
-  plan = planned([a_load(1, 500)], 14)
-  expect sources(plan) == "CCBBBBBBBBBBBB" and plan.misses.is_empty()
-  expect levels(plan)[..3].map(it => (it.fuel.reserved, it.charge.reserved))
-    == [(2026, 0), (1013, 1536), (0, 3336)]
-}
-
-test "a lower column gets just the room that the essentials' charging leaves" {
-  (watts, reasons) = each((3500, 0), (3501, 2))
-  acs = a_load(2, watts, priority: :comfort, daily_slots: 2, timing: :from(44))
-  plan = planned([a_load(1, 500), acs], 14)
-  expect sources(plan) == "CCBBBBBBBBBBBB"
-  expect plan.misses.map(miss => miss.reason) == List.filled(reasons, :no_room)
-}
-
-test "the generator is started just to charge" {
-  plan = planned([a_load(1, 500, daily_slots: 12, timing: :from(46))], 14)
-  expect sources(plan) == "CCBBBBBBBBBBBB" and plan.schedule.spare_fuel == 98_100
-}
-
-test "but not in quiet hours, where it waits for an essential to start it" {
-  lights = a_load(1, 500, daily_slots: 8, timing: :from(2))
-  expect sources(planned([lights], 12, start: 46)) == "----CCBBBBBB"
-}
-
-test "the generator isn't kept on into quiet hours while the battery could take over" {
-  expect sources(planned([a_load(1, 500)], 13, start: 45)) == "CBBBBBBCBBBBB"
-}
-
-test "once an essential has it running in quiet hours, it charges in one run" {
-  expect sources(planned([a_load(1, 2700)], 12, start: 46)) == "CCCCCCBBBBBB"
-}
-
-test "the night isn't chopped up for a battery that couldn't carry an hour of it" {
-  var supply = a_charging_supply()
-  supply.battery.capacity = 2000
-  expect sources(planned([a_load(1, 2700)], 8, supply: supply)) == "GCBGGGGG"
-}
-
-test "the charger never takes an essential's room" {
-  heater = a_load(2, 3501, daily_slots: 1, timing: :from(45))
-  plan = planned([a_load(1, 500), heater], 15, start: 43)
-  expect sources(plan) == "CCGBBBBBBBBBBBB" and plan.misses.is_empty()
-}
-
-test "the battery is charged for a motor that only the inverter can start" {
-  var supply = a_charging_supply(has_quiet_hours: false)
-  supply.battery.rating = 9000
-  pump = a_load(1, 2000, surge: 9000, daily_slots: 2, timing: :from(0))
-  expect sources(planned([pump], 7, supply: supply)) == "--CCBB-"
-}
-
-// Lights of 500 W for a day from noon, with no quiet hours.
-fn lamps(litres: Int) -> Estate {
-  an_estate(
-    [a_load(1, 500)],
-    a_charging_supply(litres: litres, has_quiet_hours: false),
-    48,
-    start: 24,
-  )
-}
-
-test "when fuel is scarce, the generator is run hard and then stopped" {
-  expect plan_for(lamps(10).without_charger()).first_essential_miss(:no_energy)?.at == 19
-  plan = plan_for(lamps(10))
-  expect plan.misses.is_empty() and sources(plan) == "C".repeat(6) + "B".repeat(35) + "CBBBBBB"
-}
-
-test "when it's only a little short, one changeover is enough" {
-  expect sources(plan_for(lamps(24))) == "G".repeat(20) + "CCCC" + "B".repeat(24)
-}
-
-test "with fuel to spare, the charger stays off" {
-  expect sources(plan_for(lamps(100))) == "G".repeat(48)
-}
-
-test "it stays off too if the generator burns nothing idling" {
-  var board = lamps(2)
-  board.supply.generator.idle_burn = 0
-  expect sources(plan_for(board)) == "G".repeat(31) + "-".repeat(17)
-  expect endurance(board, :essential).slots == 31
-}
-
-test "a charger that doesn't fit beside the lights saves fuel while they're off" {
-  var board = lamps(10)
-  (board.loads[0].timing, board.loads[0].daily_slots) = (:from(36), 24)
-  board.supply.generator.rating = 4000
-  expect plan_for(board).misses.is_empty()
-}
-
-test "with a charger too, the essentials' endurance is when the plan has them run out" (
-  sample: ChargingSample,
-) {
-  board = sample.estate()
-  lasts = endurance(board, :essential).slots
-  stop = plan_for(board).first_essential_miss(:no_energy)?.at
-  expect stop == if lasts < board.outage.length { some(lasts) } else { none }
-}
-
-fn the_example(litres: Int, percent: supply.Percent, hours: Int) -> Estate {
-  var board = example_estate()
-  (board.supply.generator.fuel, board.supply.battery.charge) = (litres * 1000, percent)
-  (board.supply.charger, board.outage.length) = (4000, hours * 2)
-  board
-}
-
-test "the example keeps its nights quiet, and the flats lit if there's the fuel" {
-  (litres, percent, hours, through) = each(
-    (200, 40, 24, Priority.important),
-    (200, 100, 72, Priority.important),
-    (35, 90, 66, Priority.essential),
-  )
-  board = the_example(litres, percent, hours)
-  plan = plan_for(board)
-  expect plan.misses.all(miss => Int(miss.load.priority) > Int(through))
-  expect noisy_slots(plan).is_empty()
-
-  // If Important is short of fuel, it takes two more changeovers to save some for it.
-  expect plan.schedule.changeovers() <= hours / 6 + if through is :essential { 2 } else { 0 }
-  expect plan_for(Estate { ..board, loads: board.column(:essential) }).schedule.changeovers()
-    <= hours / 6
-}
-
-test "the example's essentials last longer, and what each demotion buys counts the charging" {
-  board = the_example(35, 90, 66)
-  expect endurance(board.without_charger(), :essential).slots == 108
-  expect endurance(board, :essential).slots >= 132
-  expect demotions_from(board, :essential).all(it => it.before.slots >= 132 and it.gain() > 0)
-}
-
-const flats = a_load(1, 900, priority: :important)
-
-test "a lower column charges while it can, and then goes short for quiet hours" {
-  plan = planned([flats], 24)
-  expect sources(plan) == "CCBBBBBBB-----GGGGGGGGGG"
-  expect plan.misses.all(miss => miss.reason is :quiet_hours)
-}
-
-test "it stops charging once the battery is full" {
-  var supply = a_charging_supply()
-  supply.battery.capacity = 2000
-  plan = planned([flats], 48, supply: supply, start: 24)
-  expect sources(plan) == "G".repeat(20) + "CCBBBB--------" + "G".repeat(14)
-  expect plan.schedule.bank.levels.max() == 2000
-}
-
-test "no column to its right takes its charge, or its charger's room" {
-  comfort = a_load(2, each(900, 3101), priority: :comfort)
-  plan = planned([flats, comfort], 24)
-  expect plan.schedule.slots.count(slot => slot.has(1)) == 19
-  expect plan.schedule.slots[..2].all(slot => slot.charging == :important)
-}
-
-test "a lower column never starts the generator in quiet hours, even to charge" {
-  expect sources(planned([flats], 14, start: 46)) == "------------GG"
-}
-
-test "but it charges while an essential has the generator running" {
-  pump = a_load(2, 1000, surge: 7000, daily_slots: 1, timing: :from(46))
-  expect sources(planned([flats, pump], 6, start: 46)) == "CBBB--"
-}
-
-test "a lower column with little fuel runs the generator hard and stops it" {
-  var board = lamps(10)
-  board.loads[0].priority = :important
-  plan = plan_for(board)
-  expect plan.misses.is_empty() and plan.schedule.changeovers() <= 4
-}
-
-test "it can do that in the essentials' hours too, even if they've spared almost nothing" {
-  var board = lamps(23)
-  board.loads = [a_load(1, 200), a_load(2, 300, priority: :important)]
-  plan = plan_for(board)
-  expect plan.misses.is_empty() and plan.schedule.changeovers() <= 4
-}
-
-// The battery is full, and holds two nights for the essential. The flats want the first of them.
-fn borrowing(heater: Load) -> Plan {
-  var supply = a_charging_supply()
-  (supply.battery.capacity, supply.battery.charge) = (12_000, 100)
-  lit = a_load(2, 900, priority: :important, daily_slots: 12, timing: :from(46))
-  planned([a_load(1, 900), lit, heater], 58, supply: supply, start: 46)
-}
-
-test "a lower column may borrow the essentials' charge, if it's paid back around its own loads" {
-  plan = borrowing(a_load(3, 3200, priority: :important, daily_slots: 20, timing: :can_wait))
-  expect plan.misses.is_empty() and noisy_slots(plan).is_empty()
-  expect plan.schedule.slots.all(slot => not slot.has(3) or slot.charging is none)
-}
-
-test "but not if its own loads leave no room to pay it back" {
-  plan = borrowing(a_load(3, 3200, priority: :important, daily_slots: 36, timing: :from(10)))
-  expect plan.misses.all(miss => miss.load.id == 2) and not plan.misses.is_empty()
-  expect noisy_slots(plan).is_empty() and plan.schedule.slots.all(slot => slot.charging is none)
-}
-
-// This is allowed because quiet hours must never cost the essentials.
-test "the generator only runs just to charge in quiet hours if an essential would stop otherwise" {
-  var supply = a_charging_supply()
-  supply.battery.rating = 9000
-  (priority, expected) = each((Priority.essential, "-CB"), (Priority.important, "---"))
-  pump = a_load(1, 2000, surge: 9000, priority: priority, daily_slots: 1, timing: :from(0))
-  expect sources(planned([pump], 3, supply: supply, start: 46)) == expected
-}
-
-test "a plan agrees with a plain count of its power, fuel and charge" (sample: ChargingSample) {
-  board = sample.estate()
-  Supply { generator, battery, charger } = board.supply
-  plan = plan_for(board)
-  shown = levels(plan)
-  var fuel: Int = if generator.rating == 0 { 0 } else { generator.fuel }
-  var charge = if battery.rating == 0 { 0 } else { battery.capacity * battery.charge / 100 }
-  for at, slot in plan.schedule.slots {
-    expect (shown[at].fuel.left, shown[at].charge.left) == (fuel, charge)
-    watts = slot.running.sum(load => load.watts) + if slot.charging is none { 0 } else { charger }
-    if slot.source is :battery {
-      expect slot.charging is none and watts <= battery.rating
-      charge -= (watts * 10).ceil_div(18)
-    } else if watts > 0 {
-      expect watts <= generator.rating
-      fuel -= (generator.idle_burn * 1000 + generator.load_burn * watts).ceil_div(2000)
-      if slot.charging is not none { charge = min(battery.capacity, charge + charger * 45 / 100) }
-    }
-
-    expect fuel >= 0 and charge >= 0
-  }
-}
-
-test "no load is kept out by charging for its own column, or one to its right" (
-  sample: ChargingSample,
-) {
-  board = sample.estate()
-  plan = plan_for(board)
-  for miss in plan.misses.filter(miss => miss.reason is :no_room) {
-    (slot, column) = (plan.schedule.slots[miss.at], miss.load.priority)
-    if Int(slot.charging else continue) < Int(column) { continue }
-    left = slot.running.filter(load => Int(load.priority) < Int(column))
-    own = (slot.column(column) + [miss.load]).sorted_by(load => load.watts - load.surge)
-    expect not can_start(0, left + own, board.supply.generator.rating)
-  }
-}
-
-test "with a charger too, no column changes what those to its left get" (sample: ChargingSample) {
-  board = sample.estate()
-  through = each(Priority.essential, Priority.important)
-  fewer = Estate { ..board, loads: board.loads.filter(load => Int(load.priority) <= Int(through)) }
-  (plan, alone) = (plan_for(board), plan_for(fewer))
-  expect plan.misses.filter(miss => Int(miss.load.priority) <= Int(through)) == alone.misses
-
-  // Important may rearrange the essentials' charging, but Comfort changes nobody's.
-  with_comfort = plan_for(Estate { ..board, loads: fewer.loads + board.column(:comfort) })
-  for at, slot in alone.schedule.slots {
-    if Int(slot.charging else continue) > Int(through) { continue }
-    expect with_comfort.schedule.slots[at].charging == slot.charging
-  }
-}
-
-test "a lower column's charging never has the generator running in quiet hours" (
-  sample: ChargingSample,
-) {
-  board = sample.estate()
-  alone = plan_for(Estate { ..board, loads: board.column(:essential) })
-  expect noisy_slots(plan_for(board)).all(at => noisy_slots(alone).has(at))
-}
-
-test "the charger stays off if nothing needs it, and never leaves the essentials worse off" (
-  sample: ChargingSample,
-) {
-  board = sample.estate()
-  (plan, plain) = (plan_for(board), plan_for(board.without_charger()))
-  if plain.misses.is_empty() and noisy_slots(plain).is_empty() {
-    expect plan.schedule.slots == plain.schedule.slots
-  }
-
-  [with_it, without] = [plan, plain].map(it => {
-    crowded = it.essential_misses().count(miss => miss.reason is :no_room)
-    (it.first_essential_miss(:no_energy)?.at else 999, -crowded, -noisy_slots(it).size)
-  }) else panic("there are two plans")
-
-  expect with_it >= without
-}
-
-test "with a charger too, the essentials only don't all fit if a week's plan leaves one out" (
-  sample: ChargingSample,
-) {
-  var board = sample.estate()
-  (board.outage.length, board.loads) = (336, board.column(:essential))
-  board.supply.generator.fuel *= each(1, 100)
-  lasts = endurance(board, :essential)
-  left_out = plan_for(board).first_essential_miss(:no_room)
-  expect not lasts.is_crowded or (left_out is some(miss) and miss.at <= lasts.slots)
-}
-
-test "with a charger too, every load's hours are run or reported, whatever the equipment" (
-  sample: ChargingSample,
-  equipment: Supply,
-) {
-  var board = sample.estate()
-  board.supply = each(board.supply, equipment)
-  plan = plan_for(board)
-  for load in board.loads.filter(load => load.priority is not :off) {
-    for day in 0..board.outage.length / 48 {
-      ran = plan.schedule.slots[day * 48..day * 48 + 48].count(slot => slot.has(load.id))
-      missed = plan.misses.count(miss => miss.load.id == load.id and miss.at / 48 == day)
-      expect ran + missed == load.daily_slots
-    }
-  }
-}
-
-test "the largest equipment is planned for a week" {
-  generator = supply.Generator {
-    ..a_charging_supply().generator,
-    rating: 1_000_000,
-    fuel: 100_000_000,
-    idle_burn: 100_000,
-    load_burn: 100_000,
-  }
-
-  battery = supply.Battery { rating: 1_000_000, capacity: 100_000_000, charge: 0 }
-  loads = [a_load(1, 1000), a_load(2, 20_000, priority: :important)]
-  plan =
-    planned(loads, 336, supply: Supply { generator, battery, charger: each(1, 979_000, 1_000_000) })
-  expect plan.essential_misses().is_empty()
-}
-
-test "an essential that can wait, and that only the inverter can start, waits for its charge" {
-  var supply = a_charging_supply(litres: each(100, 0), has_quiet_hours: false)
-  supply.battery.rating = 9000
-  pump = a_load(1, 1500, surge: 9000, daily_slots: 4, timing: :can_wait)
-  plan = planned([pump], 4, supply: supply)
-  expect (sources(plan), plan.misses.map(miss => miss.at))
-    == if supply.generator.fuel > 0 { ("CBB-", []) } else { ("----", [0, 1]) }
-}
-
-test "the charger saves no more fuel for Important than it needs, to keep changeovers few" {
-  var supply = a_charging_supply(litres: 42, has_quiet_hours: false)
-  (supply.battery.capacity, supply.charger) = (2000, 2000)
-  plan = planned([a_load(1, 300), a_load(2, 1100, priority: :important)], 70, supply: supply)
-
-  // The tank is 1.75 L short, and an hour on the battery saves 0.75 L. The third ends the outage.
-  expect plan.misses.is_empty() and plan.schedule.changeovers() == 5
-}
-
-test "the essentials' charging moves out of Important's way" {
-  heater = a_load(2, 3501, priority: :important, daily_slots: 2, timing: :from(44))
-  expect sources(planned([a_load(1, 500)], 16, start: 42)) == "GGCCBBBBBBBBBBBB"
-  plan = planned([a_load(1, 500), heater], 16, start: 42)
-  expect sources(plan) == "CCGGBBBBBBBBBBBB" and plan.misses.is_empty()
-}
-
-test "with a charger too, Important gets all its hours if it would as an essential" (seed: u32) {
-  var board = drawn_estate(seed).without_quiet_hours()
-  board.supply.charger = 3000
-  board.loads.retain(load => load.timing is not :can_wait and load.priority is not :comfort)
-  for edit load in board.loads { load.surge = load.watts }
-  var promoted = copy board
-  for edit load in promoted.loads { load.priority = :essential }
-
-  // The two are searched in different ways, so the one is given a litre in hand.
-  board.supply.generator.fuel += 1000
-  expect plan_for(board).misses.is_empty() or not plan_for(promoted).misses.is_empty()
-}
-
-// With no charger, the essentials only last if they're shared out again, and are then the quieter.
-test "Important keeps the charger when the essentials are quieter without it" {
-  loads = [
-    a_load(0, 300, daily_slots: 14, timing: :can_wait),
-    a_load(1, 100, priority: :important, daily_slots: 18, timing: :can_wait),
-    a_load(2, 200, surge: 400, daily_slots: 18, timing: :from(27)),
-    a_load(3, 500, surge: 2000, priority: :important, daily_slots: 16, timing: :from(21)),
-    a_load(4, 3000, daily_slots: 27, timing: :from(38)),
-  ]
-  var supply = a_charging_supply(litres: 21)
-  (supply.generator.rating, supply.charger) = (4000, 1000)
-  supply.battery = Battery { rating: 5000, capacity: 9000, charge: 100 }
-  expect planned(loads, 37, supply: supply, start: 26).misses.is_empty()
-}

@@ -1,171 +1,0 @@
-// How long the fuel and the battery would last, and what each demotion would add.
-import ./charging { charge_ahead }
-import ./clock { longest_outage }
-import ./estate { Estate, Outage, ids_are_distinct }
-import ./load { Load, Priority, demoted }
-import ./rota { Miss, Rota }
-import ./schedule { Schedule }
-import ./story {
-  Story, charging_keeps_track, is_on_track, order_is_ignored, stays_on_track, story_of,
-}
-import ./tactic { Tactic }
-import ./turns { Tick }
-
-spec fn as_essentials(estate: Estate, through: Priority) -> [Load] {
-  carried = estate.loads.filter(load => Int(load.priority) <= Int(through))
-  carried.map(load => Load { ..load, priority: :essential })
-}
-
-// `slots` is how long the energy lasts. If `is_crowded`, that's only with some load left out at
-// times, because the ratings have no room for it.
-pub data Endurance { slots: Size, is_crowded: Bool }
-
-// Whether a story has these columns all treated as essential, from when the grid fails, and first
-// short of energy after this many slots. Any other shortfall until then must be owned up to.
-spec fn shows_endurance(story: Story, estate: Estate, through: Priority, lasts: Endurance) -> Bool {
-  stops = story.misses.filter(miss => miss.reason is :no_energy)
-  story.supply == estate.supply
-    and story.start == estate.outage.start
-    and story.is_true(as_essentials(estate, through), min(lasts.slots + 1, longest_outage))
-    and (lasts.slots == longest_outage or not stops.is_empty())
-    and (every stop in stops { stop.at == lasts.slots })
-    and lasts.is_crowded == story.misses.any(miss => miss.reason is not :no_energy)
-}
-
-spec fn is_shown(estate: Estate, through: Priority, lasts: Endurance) -> Bool {
-  any schedule: Schedule {
-    any misses: List<Miss> {
-      shows_endurance(story_of(schedule, estate.outage.start, misses), estate, through, lasts)
-    }
-  }
-}
-
-// For how many slots a column and those to its left could all run, with nothing held back. They're
-// planned as if they were all essential, so for the essentials this is just when the plan has them
-// run out. It looks no further than the longest outage.
-pub fn endurance(estate: Estate, through: Priority) -> Endurance {
-  spec bare = estate.without_charger()
-  claim result.slots <= longest_outage
-  claim is_borne_out(estate, through, result) or is_borne_out(bare, through, result)
-
-  plain = quiet_or_loud(estate.without_charger(), through)
-  if estate.supply.charger == 0 or plain.has_energy_to_spare { return plain.best }
-  thrifty = quiet_or_loud(estate, through)
-  if thrifty.best.merit() > plain.best.merit() { thrifty.best } else { plain.best }
-}
-
-// A charger never shortens a figure.
-pub proof fn charger_never_shortens(estate: Estate, through: Priority) {
-  claim if endurance(estate, through) returns lasts
-      and endurance(estate.without_charger(), through) returns without {
-    lasts.merit() >= without.merit()
-  }
-}
-
-// Quiet hours never shorten the essentials' figure, nor are they why it says that not all fit.
-pub proof fn quiet_hours_never_shorten(estate: Estate, through: Priority) {
-  spec loud = estate.without_quiet_hours()
-
-  require is_only_essentials(estate, through)
-
-  claim if endurance(estate, through) returns lasts and endurance(loud, through) returns without {
-    lasts.merit() >= without.merit()
-  }
-}
-
-spec fn is_borne_out(estate: Estate, through: Priority, lasts: Endurance) -> Bool {
-  is_shown(estate, through, lasts)
-    or (is_only_essentials(estate, through)
-      and is_shown(estate.without_quiet_hours(), through, lasts))
-}
-
-// Lasting longer comes first, and then leaving nothing out.
-fn Endurance.merit(self) -> (Size, Bool) { (@slots, not @is_crowded) }
-
-// If there's energy to spare for a week, there's no need to play that out with the charger.
-data Trial { best: Endurance, has_energy_to_spare: Bool }
-
-// As in the plan, quiet hours give way if that does better, but only for the essentials.
-fn quiet_or_loud(estate: Estate, through: Priority) -> Trial {
-  claim result.best.slots <= longest_outage and is_borne_out(estate, through, result.best)
-
-  quiet = first_lack(estate, through)
-  is_ample = quiet.slots == longest_outage and not quiet.is_crowded
-  if is_ample or not is_only_essentials(estate, through) {
-    return Trial { best: quiet, has_energy_to_spare: quiet.slots == longest_outage }
-  }
-
-  loud = first_lack(estate.without_quiet_hours(), through)
-  Trial {
-    best: if loud.merit() > quiet.merit() { loud } else { quiet },
-    has_energy_to_spare: loud.slots == longest_outage,
-  }
-}
-
-fn is_only_essentials(estate: Estate, through: Priority) -> Bool {
-  estate.loads.all(load => load.priority is :essential or Int(load.priority) > Int(through))
-}
-
-// With a charger, the plan is thrifty throughout.
-fn first_lack(estate: Estate, through: Priority) -> Endurance {
-  claim result.slots <= longest_outage and is_shown(estate, through, result)
-
-  proof ids_are_distinct(estate)
-  carried = estate.loads.filter(load => Int(load.priority) <= Int(through))
-  promoted =
-    carried.sorted_by(load => Int(load.priority)).map(load => Load { ..load, priority: :essential })
-  spec wanted = as_essentials(estate, through)
-  prove is_permutation(promoted, wanted)
-
-  start = estate.outage.start
-  var tactic =
-    Tactic(:essential, estate.supply.generator, Outage { start, length: longest_outage }, 0)
-  var schedule = Schedule(estate.supply, longest_outage), rota = Rota(promoted, :essential)
-  for at in 0..longest_outage {
-    invariant schedule.supply == estate.supply and schedule.slots.size == longest_outage
-    invariant tactic.priority is :essential
-    invariant rota.loads() == promoted and is_on_track(rota, schedule, start, at)
-    invariant every miss in rota.misses { miss.reason is not :no_energy }
-
-    tick = Tick(at, start, estate.supply.generator)
-    spec uncharged = schedule
-    charge_ahead(edit schedule, edit tactic, tick, rota.demands)
-    proof charging_keeps_track(rota, uncharged, schedule, start, at)
-    spec earlier_rota = rota
-    spec earlier_schedule = schedule
-    known = rota.misses.size
-    rota.step(edit schedule, tick, leeway: :rearrange)
-    proof stays_on_track(earlier_rota, earlier_schedule, rota, schedule, tick, start)
-    if rota.misses[known..].any(miss => miss.reason is :no_energy) {
-      prove every miss in rota.misses { miss.reason is not :no_energy or miss.at == at }
-      proof order_is_ignored(story_of(schedule, start, rota.misses), promoted, wanted, at + 1)
-      lasts = Endurance { slots: at, is_crowded: is_crowded(rota) }
-      prove shows_endurance(story_of(schedule, start, rota.misses), estate, through, lasts)
-      return lasts
-    }
-  }
-
-  proof order_is_ignored(story_of(schedule, start, rota.misses), promoted, wanted, longest_outage)
-  lasts = Endurance { slots: longest_outage, is_crowded: is_crowded(rota) }
-  prove shows_endurance(story_of(schedule, start, rota.misses), estate, through, lasts)
-  lasts
-}
-
-fn is_crowded(rota: Rota) -> Bool { rota.misses.any(miss => miss.reason is :no_room) }
-
-// `before` and `after` are the endurance of the column that the load would leave.
-pub data Demotion { load: Load, to: Priority, before: Endurance, after: Endurance }
-
-// It can be negative, if the load has been crowding out a hungrier one.
-pub fn Demotion.gain(self) -> Int { @after.slots - @before.slots }
-
-// What moving each of a column's loads one column to the right would do.
-pub fn demotions_from(estate: Estate, priority: Priority) -> List<Demotion> {
-  to = demoted(priority) else return []
-  before = endurance(estate, priority)
-  estate.column(priority).map(load => {
-    var changed = estate
-    changed.move(load.id, to, none)
-    Demotion { load, to, before, after: endurance(changed, priority) }
-  })
-}

@@ -1,0 +1,173 @@
+// The slots in which the charger could store what another slot lacks, and which is best. This only
+// proposes. The schedule refuses any charging that there's no room or fuel for.
+import ../../estate/clock
+import ../../estate/supply { Supply }
+import ../../schedule/schedule { Schedule }
+import ../tactic { Tactic }
+
+// Why the battery is wanted: a load would otherwise be short, it's quiet hours, or it would save
+// fuel.
+pub type Purpose = shortfall | quiet | thrift
+
+// The battery is to carry this many watts in a slot.
+pub data Want { at: Size, watts: Int, purpose: Purpose }
+
+// `most` is all that the slot could draw, if every chance were taken.
+pub type Survey {
+  pub readonly best: Size?,
+  best_rank: Rank = (false, false, false, 0),
+  pub readonly most: Int,
+}
+
+type Rank = (Bool, Bool, Bool, Int)
+
+// What charging in a slot does to the generator's running. Closing a short gap between two runs
+// saves changeovers, and a new run adds them.
+type Upset = already_running | closes_gap | longer_run | new_run
+
+const short_gap = 2 * clock.slots_per_hour
+
+// `gain` is the charge that the wanting slot would get. That includes any which this one would no
+// longer draw, and the rest is `stored`.
+data Chance { at: Size, fuel: Int, gain: Int, stored: Int, upset: Upset }
+
+pub fn survey(schedule: Schedule, tactic: Tactic, want: Want) -> Survey {
+  claim if result.best is some(at) { at < want.at or tactic.priority is not :essential }
+
+  var found = Survey { best: none, most: schedule.bank.available(want.at) }
+  found.look(schedule, tactic, want, :earlier)
+
+  // Nothing is planned after an essential's slot yet, so it has nothing to pay back.
+  if tactic.priority is not :essential { found.look(schedule, tactic, want, :later) }
+  found
+}
+
+type Side = earlier | later
+
+// Works outward from the wanting slot. Charge that's stored earlier has to fit in the battery at
+// every moment from then on. Charge that's stored later only helps by paying back what the battery
+// is holding for the slots after that.
+fn Survey.look(edit self, schedule: Schedule, tactic: Tactic, want: Want, side: Side) {
+  claim side is :later or @best == old @best or (@best is some(at) and at < want.at)
+
+  bank = schedule.bank
+  lack = schedule.supply.cost(:battery, want.watts) - bank.available(want.at)
+  var room: Int = bank.capacity, untaken: Int = bank.capacity
+  for away in 1..=if side is :earlier { want.at } else { bank.flows.size - 1 - want.at } {
+    at = if side is :earlier { want.at - away } else { want.at + away }
+    limit = if side is :earlier { bank.capacity - bank.levels[at + 1] } else { bank.needs[at] }
+    (room, untaken) = (min(room, limit), min(untaken, limit))
+    if room == 0 { return }
+    if tactic.is_busy[at] { continue }
+    chance = chance_in(schedule, at, room, side) else continue
+    if not chance.is_allowed(schedule, tactic, want) { continue }
+    @most += min(untaken, chance.gain)
+    untaken -= min(untaken, chance.gain)
+    rank = chance.rank(schedule, tactic, lack)
+    if @best is none or rank < @best_rank { (@best, @best_rank) = (at, rank) }
+  }
+}
+
+fn chance_in(schedule: Schedule, at: Size, room: Int, side: Side) -> Chance? {
+  fuel = try schedule.fuel_to_charge(at)
+  is_on = is_running(schedule, at)
+  if fuel > schedule.spare_fuel or not (is_on or has_room_to_restart(schedule, at)) { return none }
+
+  (drawn, stores) = (-schedule.bank.flows[at], schedule.supply.stored_per_slot())
+  gain = min(room, stores + drawn)
+  upset = if is_on { Upset.already_running } else { upset_of(schedule, at) }
+  Chance { at, fuel, gain, stored: if side is :earlier { gain - drawn } else { stores }, upset }
+}
+
+fn upset_of(schedule: Schedule, at: Size) -> Upset {
+  away = if is_running(schedule, at - 1) {
+    1
+  } else if is_running(schedule, at + 1) {
+    -1
+  } else {
+    return :new_run
+  }
+
+  for steps in 1..=short_gap {
+    if is_running(schedule, at + away * steps) { return :closes_gap }
+  }
+
+  :longer_run
+}
+
+fn is_running(schedule: Schedule, at: Int) -> Bool {
+  0 <= at < schedule.slots.size and schedule.slots[at].live_source() == :generator
+}
+
+// The generator can start whatever a smaller inverter can.
+fn has_room_to_restart(schedule: Schedule, at: Size) -> Bool {
+  schedule.supply.battery.rating <= schedule.supply.generator.rating
+    or schedule.has_room(at, :generator, [])
+}
+
+fn Chance.is_wasteful(self, schedule: Schedule) -> Bool {
+  @stored * 2 < schedule.supply.stored_per_slot()
+}
+
+fn Chance.is_allowed(self, schedule: Schedule, tactic: Tactic, want: Want) -> Bool {
+  if @stored <= 0 { return false }
+  if want.purpose is :thrift and not @is_thrifty(schedule, want) { return false }
+  if not tactic.is_quiet[@at] { return true }
+  if want.purpose is :quiet and not is_worth_a_changeover(schedule.supply, want.watts) {
+    return false
+  }
+
+  @upset is :already_running
+    or (tactic.priority is :essential
+      and not @is_wasteful(schedule)
+      and would_be_running(schedule, tactic, @at))
+}
+
+// The charge has to take less fuel than running the generator would. A new run is better started
+// now than earlier, unless the charger wouldn't fit beside these loads.
+fn Chance.is_thrifty(self, schedule: Schedule, want: Want) -> Bool {
+  supply = schedule.supply
+  is_cheaper(supply, want.watts, @fuel, @gain) and match @upset {
+    :already_running => true
+    :closes_gap | :longer_run => not @is_wasteful(schedule)
+    :new_run => want.watts + supply.charger > supply.generator.rating
+  }
+}
+
+// Whether these watts would take less fuel through the battery, if this much fuel buys this charge.
+fn is_cheaper(supply: Supply, watts: Int, fuel: Int, charge: Int) -> Bool {
+  fuel * supply.cost(:battery, watts) < supply.cost(:generator, watts) * charge
+}
+
+// It isn't, unless a full battery could carry the loads for an hour.
+fn is_worth_a_changeover(supply: Supply, watts: Int) -> Bool {
+  supply.cost(:battery, watts) * clock.slots_per_hour <= supply.battery.capacity
+}
+
+// Whether loads are light enough that running the generator hard and then stopping it saves fuel.
+pub fn is_light(supply: Supply, watts: Int) -> Bool {
+  fuel = supply.cost(:generator, watts + supply.charger)
+  charge = min(supply.stored_per_slot(), supply.battery.capacity) + supply.cost(:battery, watts)
+  is_worth_a_changeover(supply, watts) and is_cheaper(supply, watts, fuel, charge)
+}
+
+// Whether a quiet slot's essentials would have kept the generator running, but for the charge that
+// it has stored in the quiet slots just before.
+fn would_be_running(schedule: Schedule, tactic: Tactic, at: Size) -> Bool {
+  var first = at
+  while first > 0
+      and tactic.is_quiet[first - 1]
+      and schedule.slots[first - 1].charging is not none {
+    first -= 1
+  }
+
+  schedule.bank.levels[first] < -schedule.bank.flows[at]
+}
+
+// The lowest is best, and a tie goes to the first that's found. A scrap that still leaves a lack is
+// the last resort, and then comes more noise, wasted fuel and more changeovers.
+fn Chance.rank(self, schedule: Schedule, tactic: Tactic, lack: Int) -> Rank {
+  is_wasteful = @is_wasteful(schedule)
+  is_noisy = tactic.is_quiet[@at] and @upset is not :already_running
+  (is_wasteful and @gain < lack, is_noisy, is_wasteful, Int(@upset))
+}

@@ -1,0 +1,120 @@
+// Shares a whole outage out between the generator and the battery, once it's known what has to run.
+// This only proposes. The schedule refuses any settings that there's no room or energy for.
+import ../../estate/clock { TimeOfDay, time_after }
+import ../../estate/load { Load }
+import ../../estate/supply { Supply }
+import ../../schedule/schedule { Schedule, Setting }
+
+// What a slot draws, and which sources may carry it.
+pub data Need { watts: Int, may_use_generator: Bool, may_use_battery: Bool }
+
+// The loads are in starting order.
+pub fn need_of(loads: [Load], supply: Supply) -> Need {
+  var watts = 0, peak = 0
+  for load in loads {
+    (watts, peak) = (watts + load.watts, max(peak, watts + load.surge))
+  }
+
+  Need {
+    watts,
+    may_use_generator: peak <= supply.generator.rating,
+    may_use_battery: peak <= supply.battery.rating,
+  }
+}
+
+// Whether the generator is stopped in a slot for quiet hours.
+pub fn is_resting(schedule: Schedule, at: Size, start: TimeOfDay) -> Bool {
+  schedule.slots[at].live_source() != :generator
+    and schedule.supply.generator.is_quiet_at(time_after(start, at))
+}
+
+// What a slot would need with these loads in it. A generator that's resting goes on resting.
+pub fn need_in(schedule: Schedule, at: Size, start: TimeOfDay, loads: [Load]) -> Need {
+  var need = need_of(loads, schedule.supply)
+  if is_resting(schedule, at, start) { need.may_use_generator = false }
+  need
+}
+
+// The needs of what runs in a schedule's first slots.
+pub fn needs_of(schedule: Schedule, start: TimeOfDay, until: Size) -> List<Need> {
+  List.filled_by(until, at => need_in(schedule, at, start, schedule.slots[at].running))
+}
+
+// A source for each slot. `spare_fuel` is negative if the tank wouldn't do for the generator's.
+pub data Share { settings: List<Setting>, spare_fuel: Int }
+
+// The battery carries the slots that only it can, and then the lightest, since those waste the most
+// fuel on idling. It goes on until its charge is spent, or this much fuel is spare. Among equals it
+// takes the latest. It's none if some slot can have neither source.
+pub fn lightest_on_battery(needs: [Need], supply: Supply, enough_fuel: Int = 0) -> Share? {
+  var spare_fuel = supply.stock(:generator), charge = supply.stock(:battery)
+  var settings = List.filled(needs.size, Setting {}), either = List<Size>()
+  for at in reverse 0..needs.size {
+    need = needs[at]
+    if need.watts == 0 { continue }
+    if need.may_use_generator {
+      spare_fuel -= supply.cost(:generator, need.watts)
+      if need.may_use_battery { either.push(at) }
+    } else {
+      charge -= supply.cost(:battery, need.watts)
+      if charge < 0 or not need.may_use_battery { return none }
+      settings[at].source = :battery
+    }
+  }
+
+  either.sort_by(at => needs[at].watts)
+  for at in either {
+    charge -= supply.cost(:battery, needs[at].watts)
+    if charge < 0 or spare_fuel >= enough_fuel { break }
+    spare_fuel += supply.cost(:generator, needs[at].watts)
+    settings[at].source = :battery
+  }
+
+  Share { settings, spare_fuel }
+}
+
+// Whether a schedule has the same loads as before in every slot.
+pub spec fn runs_alike(before: Schedule, after: Schedule) -> Bool {
+  after.supply == before.supply
+    and after.slots.size == before.slots.size
+    and every at, slot in before.slots { after.slots[at].running == slot.running }
+}
+
+// Shares the slots before this one out again, if it would then have the energy for these loads.
+// Nothing may be planned from it on, and there must be no charger.
+pub fn make_way(edit schedule: Schedule, at: Size, start: TimeOfDay, loads: [Load]) {
+  require at < schedule.slots.size
+  proved require schedule.supply.charger == 0
+  claim runs_alike(old schedule, schedule)
+
+  var needs = needs_of(schedule, start, at)
+  needs.push(need_of(loads, schedule.supply))
+
+  // The slots to come are quicker to plan from spare fuel than from spare charge.
+  share = lightest_on_battery(needs, schedule.supply, enough_fuel: Int.max_value()) else return
+  unplanned = List.filled(schedule.slots.size - at, Setting {})
+  if share.spare_fuel >= 0 { _ = schedule.rearrange(share.settings[..at] + unplanned) }
+}
+
+// Shares a whole outage out again, so that what's spare is charge and not fuel, as the lower
+// columns expect. Then it puts as many of these noisy slots on the battery as it can, the lightest
+// first. It goes on past one that won't work, since a later one may leave less charge unused.
+pub fn hush(edit schedule: Schedule, start: TimeOfDay, noisy: [Size]) {
+  proved require schedule.supply.charger == 0
+  claim runs_alike(old schedule, schedule)
+
+  var needs = needs_of(schedule, start, schedule.slots.size)
+  share_out(edit schedule, needs)
+  for at in noisy.filter(at => needs[at].may_use_battery).sorted_by(at => needs[at].watts) {
+    needs[at].may_use_generator = false
+    share_out(edit schedule, needs)
+  }
+}
+
+fn share_out(edit schedule: Schedule, needs: [Need]) {
+  proved require schedule.supply.charger == 0
+  claim runs_alike(old schedule, schedule)
+
+  share = lightest_on_battery(needs, schedule.supply) else return
+  _ = schedule.rearrange(share.settings)
+}

@@ -1,0 +1,88 @@
+// Finds when to run the generator and the charger for little fuel, once it's known what has to run.
+// This only proposes. The schedule refuses any settings that there's no room or energy for.
+import ../../estate/load { Priority }
+import ../../estate/supply { Source, Supply }
+import ../../schedule/schedule { Setting }
+import ./sources { Need }
+
+// Ways whose charge is in the same one of this many bands count as alike.
+const bands = 24
+
+// One way of supplying the outage up to the end of a slot. It follows on from the way at `earlier`
+// in the slot before. `cost` is its fuel, with a toll for each changeover.
+data Way { earlier: Size, setting: Setting, live: Source?, charge: Int, fuel: Int, cost: Int }
+
+// Goes through the outage, and carries on every way that has been kept in every way that it can.
+// `tolls` has the millilitres that a changeover counts as in each slot. The charging is marked as
+// Important's. It's none if no way is found that the energy would stretch to.
+pub fn thriftiest(needs: [Need], supply: Supply, tolls: [Int]) -> List<Setting>? {
+  start = Way {
+    earlier: 0,
+    setting: Setting {},
+    live: none,
+    charge: supply.stock(:battery),
+    fuel: 0,
+    cost: 0,
+  }
+
+  var history: List<List<Way>> = [[start]]
+  for at, need in needs {
+    ways = ways_after(history[at], need, supply, if at == 0 { 0 } else { tolls[at] })
+    if ways.is_empty() { return none }
+    history.push(ways)
+  }
+
+  var way = try history[needs.size].min_by(it => it.cost), settings = List<Setting>()
+  for at in reverse 0..needs.size {
+    settings.push(way.setting)
+    way = history[at][way.earlier]
+  }
+
+  settings.reversed()
+}
+
+fn settings_for(need: Need, supply: Supply) -> List<Setting> {
+  var settings = List<Setting>()
+  if need.watts == 0 or need.may_use_generator { settings.push(Setting {}) }
+  if need.watts > 0 and need.may_use_battery { settings.push(Setting { source: :battery }) }
+  if need.may_use_generator and need.watts + supply.charger <= supply.generator.rating {
+    settings.push(Setting { charging: Priority.important })
+  }
+
+  settings
+}
+
+// Of the ways that are alike, and alike in whether the generator is running, only the best is kept.
+// So is the one with the most charge of all, since a night may need every watt-hour.
+fn ways_after(earlier_ways: [Way], need: Need, supply: Supply, toll: Int) -> List<Way> {
+  (capacity, tank) = (supply.battery.capacity, supply.stock(:generator))
+
+  // Charge is worth the fuel that it takes to run the charger for it.
+  (stored, price) = (supply.stored_per_slot(), supply.cost(:generator, supply.charger))
+  var kept = List<Way?>.filled(2 * bands, none), fullest: Way? = none
+  for setting in settings_for(need, supply) {
+    watts = need.watts + if setting.charging is none { 0 } else { Int(supply.charger) }
+    live = if watts == 0 { none } else { some(setting.source) }
+    burnt = if live == :generator { supply.cost(:generator, watts) } else { 0 }
+    drawn = if live == :battery { supply.cost(:battery, watts) } else { 0 }
+    flow = if setting.charging is none { -drawn } else { stored }
+    for earlier, it in earlier_ways {
+      (charge, fuel) = (min(capacity, it.charge + flow), it.fuel + burnt)
+      if charge < 0 or fuel > tank { continue }
+      cost = it.cost + burnt + if it.live == live { 0 } else { toll }
+      way = Way { earlier, setting, live, charge, fuel, cost }
+      place = 2 * (charge * bands / (capacity + 1)) + Int(live == :generator)
+      if kept[place] is not some(rival)
+          or (cost - rival.cost) * stored < (charge - rival.charge) * price {
+        kept[place] = way
+      }
+
+      if fullest is not some(rival) or (charge, -cost) > (rival.charge, -rival.cost) {
+        fullest = way
+      }
+    }
+  }
+
+  kept.push(fullest)
+  kept.filter_map(way => way)
+}

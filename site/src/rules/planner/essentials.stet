@@ -1,0 +1,214 @@
+// Plans the essentials as if they were alone on the estate. They're drafted in several ways, with
+// and without quiet hours and the charger, and take the draft that serves them best.
+import ../estate/estate { Outage }
+import ../estate/load { Load, has_distinct_ids }
+import ../estate/supply { Supply }
+import ../reports/noise { noisy_slots }
+import ../schedule/schedule { Schedule }
+import ../specs/story { Story, other_equipment_excuses }
+import ./column { plan_column }
+import ./energy/sources { hush }
+import ./plan { Plan }
+import ./slot/rota { Leeway, is_real }
+import ./tactic { Tactic, thrift_starts }
+
+pub spec fn are_essentials(loads: [Load]) -> Bool {
+  has_distinct_ids(loads) and every load in loads { load.priority is :essential }
+}
+
+pub spec fn is_plan_of(plan: Plan, supply: Supply, outage: Outage, essentials: [Load]) -> Bool {
+  plan.outage == outage
+    and plan.schedule.supply == supply
+    and plan.schedule.slots.size == outage.length
+    and (every slot in plan.schedule.slots {
+      every load in slot.running { essentials.has(load) }
+    })
+    and (every miss in plan.misses { is_real(miss, essentials, plan.schedule) })
+    and plan.merit() <= (outage.length, 0)
+    and plan.story().is_true(essentials, outage.length)
+}
+
+// Sharing the outage out again costs changeovers, so it's only tried if an essential goes short.
+// How long they last is then settled by that plan and by the one that's thrifty throughout, which
+// are what `endurance` plays out.
+pub fn plan_essentials(supply: Supply, outage: Outage, essentials: [Load]) -> Plan {
+  proved require are_essentials(essentials)
+  claim is_plan_of(result, supply, outage, essentials)
+
+  // It has the merit of the best of three plans, or else the essentials lack nothing.
+  spec no_charger = supply.without_charger()
+  claim has_merit_of(result, no_charger, essentials, :relieve)
+    or has_merit_of(result, no_charger, essentials, :rearrange)
+    or (supply.charger > 0 and has_merit_of(result, supply, essentials, :relieve))
+  claim result.merit() == (outage.length, 0)
+    or (does_as_well(result, no_charger, essentials, :relieve)
+      and does_as_well(result, no_charger, essentials, :rearrange)
+      and does_as_well(result, supply, essentials, :relieve))
+
+  bare = quiet_or_loud(supply.without_charger(), outage, essentials, :relieve)
+  steady = steady_plan(bare, supply, essentials)
+  if bare.misses.is_empty() or steady.is_untroubled() { return steady }
+  rearranged = rearranged_plan(supply, outage, essentials)
+  if standing(rearranged) > standing(steady) { rearranged } else { steady }
+}
+
+spec fn has_merit_of(plan: Plan, supply: Supply, essentials: [Load], leeway: Leeway) -> Bool {
+  are_essentials(essentials)
+    and quiet_or_loud(supply, plan.outage, essentials, leeway) returns _
+    and plan.merit() == quiet_or_loud(supply, plan.outage, essentials, leeway).merit()
+}
+
+spec fn does_as_well(plan: Plan, supply: Supply, essentials: [Load], leeway: Leeway) -> Bool {
+  are_essentials(essentials)
+    and quiet_or_loud(supply, plan.outage, essentials, leeway) returns _
+    and plan.merit() >= quiet_or_loud(supply, plan.outage, essentials, leeway).merit()
+}
+
+// This plan never charges. Sharing out spends the battery with no thought for the nights to come,
+// so those are given back to it at the end.
+fn rearranged_plan(supply: Supply, outage: Outage, essentials: [Load]) -> Plan {
+  proved require are_essentials(essentials)
+  claim is_plan_of(result, supply, outage, essentials)
+  claim has_merit_of(result, supply.without_charger(), essentials, :rearrange)
+
+  var bare = quiet_or_loud(supply.without_charger(), outage, essentials, :rearrange)
+  hush(edit bare.schedule, outage.start, noisy_slots(bare))
+  plan = bare.with_charger_of(supply)
+  proof other_equipment_excuses(bare.story(), plan.story(), essentials, outage.length)
+  plan
+}
+
+// The charger is only used if that does better than the plan with none. The drafts that are thrifty
+// for part of the outage only look for a quieter or steadier way to do as well.
+fn steady_plan(bare: Plan, supply: Supply, essentials: [Load]) -> Plan {
+  proved require are_essentials(essentials)
+  proved require is_plan_of(bare, supply.without_charger(), bare.outage, essentials)
+  claim is_plan_of(result, supply, bare.outage, essentials)
+
+  // It has the merit of the better of the bare plan and the one that's thrifty throughout.
+  claim result.merit() >= bare.merit()
+  claim result.merit() == bare.merit()
+    or (supply.charger > 0 and has_merit_of(result, supply, essentials, :relieve))
+  claim result.misses.is_empty()
+    or supply.charger == 0
+    or does_as_well(result, supply, essentials, :relieve)
+
+  outage = bare.outage
+  var best = bare.with_charger_of(supply)
+  proof other_equipment_excuses(bare.story(), best.story(), essentials, outage.length)
+  if supply.charger == 0 or best.is_untroubled() { return best }
+
+  thrifty = quiet_or_loud(supply, outage, essentials, :relieve)
+  merit = max(bare.merit(), thrifty.merit())
+  for is_loud in [false, true] {
+    invariant is_plan_of(best, supply, outage, essentials) and bare.merit() <= best.merit() <= merit
+
+    for thrift_from in thrift_starts(outage) {
+      if best.is_untroubled() { return best }
+      tactic = Tactic(:essential, supply.generator, outage, thrift_from)
+      draft = draft_with(tactic, is_loud, supply, outage, essentials)
+      if draft.merit() == merit and standing(draft) > standing(best) { best = draft }
+    }
+  }
+
+  if standing(thrifty) > standing(best) { thrifty } else { best }
+}
+
+// Keeping quiet can take the hours or the charge that an essential needs later. So if one goes
+// short, the outage is planned again without quiet hours, and that plan is taken if it does better.
+fn quiet_or_loud(supply: Supply, outage: Outage, essentials: [Load], leeway: Leeway) -> Plan {
+  proved require are_essentials(essentials)
+  claim is_plan_of(result, supply, outage, essentials)
+  spec no_quiet = supply.without_quiet_hours()
+  claim result.merit() == draft_essentials(supply, outage, essentials, leeway).merit()
+    or result.merit() == draft_essentials(no_quiet, outage, essentials, leeway).merit()
+  claim result.misses.is_empty()
+    or result.merit() >= draft_essentials(no_quiet, outage, essentials, leeway).merit()
+
+  quiet = draft_essentials(supply, outage, essentials, leeway)
+  if quiet.misses.is_empty() { return quiet }
+  loud = draft_essentials(supply.without_quiet_hours(), outage, essentials, leeway)
+  if loud.merit() <= quiet.merit() { quiet } else { with_quiet_hours(loud, supply, essentials) }
+}
+
+pub proof fn quiet_hours_never_cost(supply: Supply, outage: Outage, essentials: [Load]) {
+  spec loud = supply.without_quiet_hours()
+
+  require are_essentials(essentials)
+  require plan_essentials(supply, outage, essentials) returns _
+  require plan_essentials(loud, outage, essentials) returns _
+
+  claim plan_essentials(supply, outage, essentials).merit()
+    >= plan_essentials(loud, outage, essentials).merit()
+
+  (plan, other) =
+    (plan_essentials(supply, outage, essentials), plan_essentials(loud, outage, essentials))
+  if plan.merit() == (outage.length, 0) { return }
+  prove loud.without_charger() == supply.without_charger().without_quiet_hours()
+  if has_merit_of(other, loud.without_charger(), essentials, :relieve) {
+    loud_is_tried(supply.without_charger(), outage, essentials, :relieve)
+  } else if has_merit_of(other, loud.without_charger(), essentials, :rearrange) {
+    loud_is_tried(supply.without_charger(), outage, essentials, :rearrange)
+  } else {
+    loud_is_tried(supply, outage, essentials, :relieve)
+  }
+}
+
+proof fn loud_is_tried(supply: Supply, outage: Outage, essentials: [Load], leeway: Leeway) {
+  spec loud = supply.without_quiet_hours()
+
+  require are_essentials(essentials)
+  require quiet_or_loud(supply, outage, essentials, leeway) returns _
+  require quiet_or_loud(loud, outage, essentials, leeway) returns _
+
+  claim quiet_or_loud(supply, outage, essentials, leeway).merit()
+    >= quiet_or_loud(loud, outage, essentials, leeway).merit()
+}
+
+// Gives the quiet hours back to a plan that was made without them, for the columns to come.
+fn with_quiet_hours(loud: Plan, supply: Supply, essentials: [Load]) -> Plan {
+  proved require is_plan_of(loud, supply.without_quiet_hours(), loud.outage, essentials)
+  claim is_plan_of(result, supply, loud.outage, essentials) and result.merit() == loud.merit()
+
+  plan = Plan { ..loud, schedule: loud.schedule.with_quiet_hours_of(supply) }
+  proof other_equipment_excuses(loud.story(), plan.story(), essentials, loud.outage.length)
+  plan
+}
+
+// After merit comes keeping the quiet hours, and above all not breaking them for the charger alone.
+fn standing(plan: Plan) -> ((Int, Int), Int, Int) {
+  noisy = noisy_slots(plan)
+  (plan.merit(), -noisy.count(at => plan.schedule.slots[at].running.is_empty()), -noisy.size)
+}
+
+// With a charger, this draft is thrifty throughout.
+pub fn draft_essentials(
+  supply: Supply,
+  outage: Outage,
+  essentials: [Load],
+  leeway: Leeway,
+) -> Plan {
+  proved require are_essentials(essentials)
+  claim is_plan_of(result, supply, outage, essentials)
+
+  tactic = Tactic { ..Tactic(:essential, supply.generator, outage, 0), leeway }
+  draft_with(tactic, false, supply, outage, essentials)
+}
+
+// If `is_loud`, the loads are planned as if there were no quiet hours.
+fn draft_with(
+  take tactic: Tactic,
+  is_loud: Bool,
+  supply: Supply,
+  outage: Outage,
+  essentials: [Load],
+) -> Plan {
+  proved require are_essentials(essentials) and tactic.priority is :essential
+  claim is_plan_of(result, supply, outage, essentials)
+
+  var schedule =
+    Schedule(if is_loud { supply.without_quiet_hours() } else { supply }, outage.length)
+  misses = plan_column(edit schedule, essentials, :essential, outage.start, edit tactic)
+  plan = Plan { outage, schedule, misses }
+  if is_loud { with_quiet_hours(plan, supply, essentials) } else { plan }
+}
