@@ -3,7 +3,7 @@ import test_tabs { BrowserTab, css }
 import ../example { example_estate }
 import ../rules/estate/load { Load, Watts }
 import ../rules/planner/plan { Plan, plan_for }
-import ../rules/testing/samples { a_hybrid, a_load, an_estate }
+import ../rules/testing/samples { a_battery, a_diesel, a_load, an_estate }
 import ./visits { open_estate }
 
 with test_tabs
@@ -15,7 +15,7 @@ const gate = a_load(1, 200)
 
 test "a larger inverter doesn't spend the battery on the pump" {
   pump = a_load(2, 1000, surge: 3000, daily_slots: 12, timing: :from(36))
-  supply = a_hybrid(5000, 23, each(2000, 3000, 5000))
+  supply = a_diesel(5000, 23, battery: a_battery(each(2000, 3000, 5000), 10_000))
   tab = open_estate(an_estate([gate, pump], supply, 96, start: 24))
   expect verdict(tab) == "The essentials last the whole 48 h"
   expect essentials_heading(tab) == "enough for 63½ h"
@@ -23,14 +23,16 @@ test "a larger inverter doesn't spend the battery on the pump" {
 
 test "nor on a pump that can wait" {
   pump = a_load(2, 1000, surge: 3000, daily_slots: 12, timing: :can_wait)
-  supply = a_hybrid(5000, 23, each(2000, 3000, 5000))
+  supply = a_diesel(5000, 23, battery: a_battery(each(2000, 3000, 5000), 10_000))
   tab = open_estate(an_estate([gate, pump], supply, 96, start: 24))
   expect verdict(tab) == "The essentials last the whole 48 h"
 }
 
 test "the battery carries the lightest hours, and the generator the lights" {
   lights = a_load(2, 800, daily_slots: 16, timing: :from(36))
-  tab = open_estate(an_estate([gate, lights], a_hybrid(8000, 12, 3000), 64, start: 42))
+  tab = open_estate(
+    an_estate([gate, lights], a_diesel(8000, 12, battery: a_battery(3000, 10_000)), 64, start: 42)
+  )
   expect verdict(tab) == "The essentials last the whole 32 h"
   expect essentials_heading(tab) == "enough for 43 h"
 }
@@ -53,7 +55,9 @@ fn runs(plan: Plan, id: Int) -> List<Int> {
 }
 
 test "more fuel doesn't black out the flats" {
-  tab = open_estate(an_estate([gate, flats(3000, 6)], a_hybrid(8000, 11, 3000), 48))
+  tab = open_estate(
+    an_estate([gate, flats(3000, 6)], a_diesel(8000, 11, battery: a_battery(3000, 10_000)), 48)
+  )
   for litres in 11..=33 {
     enter_fuel(tab, litres)
     expect (litres, fate(tab, 2)) == (litres, "Gets all 6 h")
@@ -67,7 +71,12 @@ fn enter_fuel(tab: BrowserTab, litres: Int) {
 
 test "the flats get the fuel before the shop does" {
   shop = Load { ..flats(2000, 12), id: 3, priority: :comfort }
-  estate = an_estate([gate, flats(2000, 12), shop], a_hybrid(8000, 15, 2000), 48, start: 12)
+  estate = an_estate(
+    [gate, flats(2000, 12), shop],
+    a_diesel(8000, 15, battery: a_battery(2000, 10_000)),
+    48,
+    start: 12,
+  )
   expect fate(open_estate(estate), 2) == "10 h of 12 h: low energy"
 
   // That's from 18:00 to 04:00.
@@ -77,8 +86,7 @@ test "the flats get the fuel before the shop does" {
 }
 
 test "with a charger too, more fuel doesn't black out the flats" {
-  var supply = a_hybrid(8000, 25, 3000)
-  (supply.battery.capacity, supply.charger) = (5000, 3000)
+  supply = a_diesel(8000, 25, battery: a_battery(3000, 5000), charger: 3000)
   tab = open_estate(an_estate([a_load(1, 500), flats(500, 12)], supply, 96, start: 24))
   for litres in 25..=41 {
     enter_fuel(tab, litres)
@@ -87,8 +95,7 @@ test "with a charger too, more fuel doesn't black out the flats" {
 }
 
 test "the fuel that the essentials could save by charging goes to the flats" {
-  var supply = a_hybrid(8000, 35, 5000)
-  (supply.battery.capacity, supply.battery.charge, supply.charger) = (20_000, 50, 2000)
+  supply = a_diesel(8000, 35, battery: a_battery(5000, 20_000, percent: 50), charger: 2000)
   loads = [a_load(1, 500), flats(200, 24), a_load(3, 200, priority: :comfort)]
   expect fate(open_estate(an_estate(loads, supply, 144, start: 12)), 2) == "Gets all 72 h"
 }

@@ -1,5 +1,5 @@
 import test_tabs { BrowserTab, css, wait }
-import ../rules/testing/samples { Sample, a_charging_supply, a_load, a_supply, an_estate }
+import ../rules/testing/samples { Sample, a_load, a_supply, an_estate, flat_with_a_charger }
 import ./visits { open_estate }
 
 with test_tabs
@@ -116,7 +116,7 @@ test "the player gives no orders, and points to the list whenever that has some"
 
 test "the player shows the charging, and what's held for the essentials as it goes" {
   acs = a_load(2, 3500, priority: :comfort, daily_slots: 2, timing: :from(44))
-  tab = open_estate(an_estate([a_load(1, 500), acs], a_charging_supply(), 14, start: 44))
+  tab = open_estate(an_estate([a_load(1, 500), acs], flat_with_a_charger, 14, start: 44))
   expect gauges(tab)
     == "On generator | 8 kW | peak 8 kW of 8 kW | Fuel | 100 L | 2 L held for essentials"
       + " | Battery | 0 kWh | 0 kWh held for essentials"

@@ -5,7 +5,7 @@ import ../rules/estate/load { Load, Priority }
 import ../rules/planner/plan { plan_for }
 import ../rules/schedule/schedule { Slot }
 import ../rules/testing/samples {
-  ChargingSample, Sample, a_charging_supply, a_diesel, a_load, a_supply, an_estate, ids,
+  ChargingSample, Sample, a_diesel, a_load, a_supply, an_estate, flat_with_a_charger, ids,
 }
 import ../words
 import ./caretaker { follow_the_list, watts_in }
@@ -192,7 +192,7 @@ test "following the list is safe with a charger too, and gives the plan" (sample
 const flats = Load { ..a_load(1, 900, priority: :important), name: "Flats" }
 
 fn open_evening(loads: [Load], hours: Int) -> BrowserTab {
-  open_estate(an_estate(loads, a_charging_supply(), hours * 2, start: 44))
+  open_estate(an_estate(loads, flat_with_a_charger, hours * 2, start: 44))
 }
 
 test "the list says when to switch the charger on and off, and what should be left" {
@@ -317,7 +317,7 @@ test "a small charger follows a shared line on its own" {
     Load { ..a_load(1, 400, priority: :important), name: "Flats" },
     Load { ..a_load(2, 300, priority: :important), name: "Shop" },
   ]
-  var estate = an_estate(loads, a_charging_supply(), 24, start: 44)
+  var estate = an_estate(loads, flat_with_a_charger, 24, start: 44)
   estate.supply.charger = 1000
   tab = open_estate(estate)
   both = "Switch on together: Flats, Shop"

@@ -1,5 +1,5 @@
 import test_tabs { BrowserTab, css }
-import ../rules/testing/samples { a_charging_supply, a_load, a_supply, an_estate }
+import ../rules/testing/samples { a_load, a_supply, an_estate, flat_with_a_charger }
 import ./visits { open_estate }
 
 with test_tabs
@@ -55,7 +55,7 @@ test "a line marks where the essentials stop, if they do" {
 test "the charger has a row, a share of the power and a rise in the battery's chart" {
   expect open_outage().count(css(".charger")) == 0
   flats = a_load(1, 900, priority: :important)
-  tab = open_estate(an_estate([flats], a_charging_supply(), 4, start: 44))
+  tab = open_estate(an_estate([flats], flat_with_a_charger, 4, start: 44))
   expect tab.texts(css(".track .lane-label")) == ["Charger", "Load 1"]
   expect tab.attribute(css(".charger .ran"), "style") == "left: 25%; width: 25%;"
   expect points(tab, ".power [data-tone=battery]")
@@ -66,6 +66,6 @@ test "the charger has a row, a share of the power and a rise in the battery's ch
 }
 
 test "a charger that stays off has an empty row" {
-  tab = open_estate(an_estate([a_load(1, 900)], a_charging_supply(), 2, start: 20))
+  tab = open_estate(an_estate([a_load(1, 900)], flat_with_a_charger, 2, start: 20))
   expect tab.count(css(".charger")) == 1 and tab.count(css(".charger .ran")) == 0
 }

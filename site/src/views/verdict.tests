@@ -1,6 +1,6 @@
 import test_tabs { BrowserTab, css, open_tab }
 import ../example { example_estate }
-import ../rules/testing/samples { a_charging_supply, a_diesel, a_load, a_supply, an_estate }
+import ../rules/testing/samples { a_battery, a_diesel, a_load, a_supply, an_estate }
 import ./visits { open_estate }
 
 with test_tabs
@@ -220,8 +220,9 @@ test "the verdict and the heading count the charging, when that would help" {
     (2, 0, 0, "The essentials would stop at 03:30 on day 2", "15½ h"),
     (2, 0, 4000, "The essentials would stop at 03:30 on day 2", "15½ h"),
   )
-  var supply = a_charging_supply(litres: litres, has_quiet_hours: false)
-  (supply.generator.idle_burn, supply.charger) = (idle_burn, charger)
+  var supply =
+    a_diesel(8000, litres, battery: a_battery(3000, 10_000, percent: 0), charger: charger)
+  supply.generator.idle_burn = idle_burn
   tab = open_estate(an_estate([a_load(1, 500)], supply, 48, start: 24))
   expect verdict(tab)[0] == headline and tab.texts(css(".lasts"))[0] == "enough for {lasts}"
 }

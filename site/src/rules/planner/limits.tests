@@ -1,15 +1,10 @@
 // What README.md gives as the planner's limits, so that a change to one is noticed.
 import ../estate/load { Priority }
-import ../estate/supply { Battery, Rating, Supply }
 import ../reports/prognosis { prognosis_for }
-import ../testing/samples { a_diesel, a_load, an_estate, drawn_estate }
+import ../testing/samples { a_battery, a_diesel, a_load, an_estate, drawn_estate }
 import ./plan { Plan, plan_for }
 
 fn ran(plan: Plan, id: Int) -> Size { plan.schedule.slots.count(slot => slot.has(id)) }
-
-fn with_battery(supply: Supply, battery: Battery, charger: Rating = 0) -> Supply {
-  Supply { ..supply, battery, charger }
-}
 
 test "if one essential lacks charge, the other columns stay off, however much fuel there is" {
   loads = [
@@ -17,7 +12,7 @@ test "if one essential lacks charge, the other columns stay off, however much fu
     a_load(2, 1000, surge: 4000, daily_slots: 2, timing: :from(14)),
     a_load(3, 1000, priority: :important),
   ]
-  supply = with_battery(a_diesel(3000, 100), Battery { rating: 5000, capacity: 5000, charge: 0 })
+  supply = a_diesel(3000, 100, battery: a_battery(5000, 5000, percent: 0))
   plan = plan_for(an_estate(loads, supply, 48, start: 36))
   expect (ran(plan, 3), plan.schedule.spare_fuel) == (0, 77_200)
 }
@@ -27,7 +22,7 @@ test "energy isn't held back for the top essential" {
     a_load(1, 150, surge: 750),
     a_load(2, 2200, surge: 4000, daily_slots: 24, timing: :from(24)),
   ]
-  supply = with_battery(a_diesel(8000, 5), Battery { rating: 5000, capacity: 5000, charge: 100 })
+  supply = a_diesel(8000, 5, battery: a_battery(5000, 5000))
   plan = plan_for(an_estate(loads, supply, 48, start: 24))
   expect (ran(plan, 1), ran(plan, 2)) == (22, 9)
 }
@@ -53,8 +48,8 @@ test "a charger keeps quiet hours, even if a lower column loses its night by tha
     a_load(2, 1500, priority: :important),
   ]
   (charger, slots) = each((0, 12), (4000, 0))
-  flat = Battery { rating: 1000, capacity: 5000, charge: 0 }
-  supply = with_battery(a_diesel(5000, 100, has_quiet_hours: true), flat, charger: charger)
+  flat = a_battery(1000, 5000, percent: 0)
+  supply = a_diesel(5000, 100, battery: flat, charger: charger, has_quiet_hours: true)
   expect ran(plan_for(an_estate(loads, supply, 12, start: 44)), 2) == slots
 }
 
@@ -70,9 +65,8 @@ test "a load that can wait may use up the fuel of a higher card that's due later
 
 test "a plan that lacks nothing may have a changeover every half hour" {
   loads = [a_load(1, 200), a_load(2, 1000, surge: 4000, daily_slots: 24, timing: :can_wait)]
-  low = Battery { rating: 5000, capacity: 10_000, charge: 20 }
-  plan =
-    plan_for(an_estate(loads, with_battery(a_diesel(3000, 100), low, charger: 2000), 48, start: 12))
+  supply = a_diesel(3000, 100, battery: a_battery(5000, 10_000, percent: 20), charger: 2000)
+  plan = plan_for(an_estate(loads, supply, 48, start: 12))
   expect plan.misses.is_empty() and plan.schedule.changeovers() == 25
 }
 

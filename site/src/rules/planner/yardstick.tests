@@ -1,9 +1,9 @@
 // The owner's yardstick, worked out slowly from the owner's words. It calls nothing of the planner.
 import ../estate/estate { Estate }
 import ../estate/load { Load, Priority }
-import ../estate/supply { Battery, Supply }
+import ../estate/supply { Supply }
 import ../reports/endurance { endurance }
-import ../testing/samples { a_diesel, a_load, an_estate, drawn_estate }
+import ../testing/samples { a_battery, a_diesel, a_load, an_estate, drawn_estate }
 import ./essentials { draft_essentials }
 import ./plan { plan_for }
 
@@ -125,8 +125,7 @@ test "essentials that are shared out again keep quiet hours, if the yardstick co
 
 test "they keep the whole night quiet, even if they couldn't keep just a part of it" {
   loads = [a_load(1, 500, surge: 1500), a_load(2, 1700, daily_slots: 15, timing: :from(33))]
-  var supply = a_diesel(8000, 10, has_quiet_hours: true)
-  supply.battery = Battery { rating: 5000, capacity: 5000, charge: 100 }
+  supply = a_diesel(8000, 10, battery: a_battery(5000, 5000), has_quiet_hours: true)
   expect plan_for(an_estate(loads, supply, 25, start: 27)).is_untroubled()
 }
 

@@ -3,7 +3,7 @@ import random
 import ../estate/clock { OutageLength, TimeOfDay }
 import ../estate/estate { Estate, Outage }
 import ../estate/load { DailySlots, Load, Priority, Timing, Watts }
-import ../estate/supply { Battery, BurnRate, Generator, Rating, Supply, WattHours }
+import ../estate/supply { Battery, BurnRate, Generator, Percent, Rating, Supply, WattHours }
 
 // Unless it's told otherwise, this is an essential with no surge that runs all day.
 pub fn a_load(
@@ -28,7 +28,8 @@ pub fn a_load(
 
 pub fn ids(loads: [Load]) -> List<Int> { loads.map(load => load.id) }
 
-// A kilowatt for one slot takes exactly a litre, or 556 Wh. There are no quiet hours.
+// Use this for figures that are easy to work out by hand. A kilowatt for one slot takes exactly a
+// litre, or 556 Wh. There are no quiet hours.
 pub fn a_supply(
   rating: Rating = 10_000,
   litres: Int = 1000,
@@ -45,20 +46,43 @@ pub fn a_supply(
       quiet_from: 0,
       quiet_until: 0,
     },
-    battery: Battery { rating: inverter, capacity: watt_hours, charge: 100 },
+    battery: a_battery(inverter, watt_hours),
   }
 }
 
-// A generator that burns as the example's does, with no battery. It may be quiet 23:00 to 05:00.
-pub fn a_diesel(rating: Rating, litres: Int, has_quiet_hours: Bool = false) -> Supply {
-  var supply = a_supply(rating: rating, litres: litres, idle_burn: 900)
-  supply.generator.load_burn = 250
-  if has_quiet_hours {
-    (supply.generator.quiet_from, supply.generator.quiet_until) = (46, 10)
+// Use this where it matters what a real generator burns, as it does for charging. It burns as the
+// example's does, and any quiet hours are from 23:00 to 05:00.
+pub fn a_diesel(
+  rating: Rating,
+  litres: Int,
+  battery: Battery = a_battery(0, 0),
+  charger: Rating = 0,
+  has_quiet_hours: Bool = false,
+) -> Supply {
+  generator = Generator {
+    rating,
+    fuel: litres * 1000,
+    idle_burn: 900,
+    load_burn: 250,
+    quiet_from: if has_quiet_hours { 46 } else { 0 },
+    quiet_until: if has_quiet_hours { 10 } else { 0 },
   }
 
-  supply
+  Supply { generator, battery, charger }
 }
+
+pub fn a_battery(inverter: Rating, watt_hours: WattHours, percent: Percent = 100) -> Battery {
+  Battery { rating: inverter, capacity: watt_hours, charge: percent }
+}
+
+// This has to charge before it can keep a night quiet. Half an hour of that stores 1.8 kWh.
+pub const flat_with_a_charger = a_diesel(
+  8000,
+  100,
+  battery: a_battery(3000, 10_000, percent: 0),
+  charger: 4000,
+  has_quiet_hours: true,
+)
 
 // Unless it's told otherwise, the outage begins at midnight.
 pub fn an_estate(
@@ -118,15 +142,6 @@ pub fn Sample.estate(self) -> Estate {
   }
 }
 
-// The ticket's equipment. The 10 kWh battery is flat, and half an hour's charging stores 1.8 kWh.
-pub fn a_charging_supply(litres: Int = 100, has_quiet_hours: Bool = true) -> Supply {
-  Supply {
-    ..a_diesel(8000, litres, has_quiet_hours: has_quiet_hours),
-    battery: Battery { rating: 3000, capacity: 10_000, charge: 0 },
-    charger: 4000,
-  }
-}
-
 // A generated estate with a charger. Its generator idles at any rate, and its battery may be low.
 pub data ChargingSample {
   sample: Sample,
@@ -146,14 +161,6 @@ pub fn ChargingSample.estate(self) -> Estate {
   estate.supply.generator.fuel = (21 - @sample.fuel) * 20_000
   for edit load in estate.loads { load.watts = load.watts / (4 - @lighten % 4) }
   estate
-}
-
-// The same generator with a full 10 kWh battery, and no quiet hours or charger.
-pub fn a_hybrid(rating: Rating, litres: Int, inverter: Rating) -> Supply {
-  Supply {
-    ..a_diesel(rating, litres),
-    battery: Battery { rating: inverter, capacity: 10_000, charge: 100 },
-  }
 }
 
 // An estate like the ticket's, with two to six loads and about enough energy for some of them. Half

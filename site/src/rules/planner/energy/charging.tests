@@ -2,19 +2,21 @@ import ../../../example { example_estate }
 import ../../estate/clock { OutageLength, TimeOfDay }
 import ../../estate/estate { Estate }
 import ../../estate/load { Load, Priority }
-import ../../estate/supply { Battery, Supply }
+import ../../estate/supply { Supply }
 import ../../reports/endurance { demotions_from, endurance }
 import ../../reports/levels { levels }
 import ../../reports/noise { noisy_slots }
 import ../../schedule/starting { can_start }
-import ../../testing/samples { ChargingSample, a_charging_supply, a_load, an_estate, drawn_estate }
+import ../../testing/samples {
+  ChargingSample, a_battery, a_diesel, a_load, an_estate, drawn_estate, flat_with_a_charger,
+}
 import ../plan { Plan, plan_for }
 
 // Unless it's told otherwise, the grid fails at 22:00, an hour before quiet hours.
 fn planned(
   loads: [Load],
   length: OutageLength,
-  supply: Supply = a_charging_supply(),
+  supply: Supply = flat_with_a_charger,
   start: TimeOfDay = 44,
 ) -> Plan {
   plan_for(an_estate(loads, supply, length, start: start))
@@ -64,7 +66,7 @@ test "once an essential has it running in quiet hours, it charges in one run" {
 }
 
 test "the night isn't chopped up for a battery that couldn't carry an hour of it" {
-  var supply = a_charging_supply()
+  var supply = flat_with_a_charger
   supply.battery.capacity = 2000
   expect sources(planned([a_load(1, 2700)], 8, supply: supply)) == "GCBGGGGG"
 }
@@ -76,20 +78,15 @@ test "the charger never takes an essential's room" {
 }
 
 test "the battery is charged for a motor that only the inverter can start" {
-  var supply = a_charging_supply(has_quiet_hours: false)
-  supply.battery.rating = 9000
+  supply = a_diesel(8000, 100, battery: a_battery(9000, 10_000, percent: 0), charger: 4000)
   pump = a_load(1, 2000, surge: 9000, daily_slots: 2, timing: :from(0))
   expect sources(planned([pump], 7, supply: supply)) == "--CCBB-"
 }
 
 // Lights of 500 W for a day from noon, with no quiet hours.
 fn lamps(litres: Int) -> Estate {
-  an_estate(
-    [a_load(1, 500)],
-    a_charging_supply(litres: litres, has_quiet_hours: false),
-    48,
-    start: 24,
-  )
+  supply = a_diesel(8000, litres, battery: a_battery(3000, 10_000, percent: 0), charger: 4000)
+  an_estate([a_load(1, 500)], supply, 48, start: 24)
 }
 
 test "when fuel is scarce, the generator is run hard and then stopped" {
@@ -169,7 +166,7 @@ test "a lower column charges while it can, and then goes short for quiet hours" 
 }
 
 test "it stops charging once the battery is full" {
-  var supply = a_charging_supply()
+  var supply = flat_with_a_charger
   supply.battery.capacity = 2000
   plan = planned([flats], 48, supply: supply, start: 24)
   expect sources(plan) == "G".repeat(20) + "CCBBBB--------" + "G".repeat(14)
@@ -208,7 +205,7 @@ test "it can do that in the essentials' hours too, even if they've spared almost
 
 // The battery is full, and holds two nights for the essential. The flats want the first of them.
 fn borrowing(heater: Load) -> Plan {
-  var supply = a_charging_supply()
+  var supply = flat_with_a_charger
   (supply.battery.capacity, supply.battery.charge) = (12_000, 100)
   lit = a_load(2, 900, priority: :important, daily_slots: 12, timing: :from(46))
   planned([a_load(1, 900), lit, heater], 58, supply: supply, start: 46)
@@ -228,7 +225,7 @@ test "but not if its own loads leave no room to pay it back" {
 
 // This is allowed because quiet hours must never cost the essentials.
 test "the generator only runs just to charge in quiet hours if an essential would stop otherwise" {
-  var supply = a_charging_supply()
+  var supply = flat_with_a_charger
   supply.battery.rating = 9000
   (priority, expected) = each((Priority.essential, "-CB"), (Priority.important, "---"))
   pump = a_load(1, 2000, surge: 9000, priority: priority, daily_slots: 1, timing: :from(0))
@@ -341,7 +338,7 @@ test "with a charger too, every load's hours are run or reported, whatever the e
 
 test "the largest equipment is planned for a week" {
   generator = supply.Generator {
-    ..a_charging_supply().generator,
+    ..flat_with_a_charger.generator,
     rating: 1_000_000,
     fuel: 100_000_000,
     idle_burn: 100_000,
@@ -356,8 +353,7 @@ test "the largest equipment is planned for a week" {
 }
 
 test "an essential that can wait, and that only the inverter can start, waits for its charge" {
-  var supply = a_charging_supply(litres: each(100, 0), has_quiet_hours: false)
-  supply.battery.rating = 9000
+  supply = a_diesel(8000, each(100, 0), battery: a_battery(9000, 10_000, percent: 0), charger: 4000)
   pump = a_load(1, 1500, surge: 9000, daily_slots: 4, timing: :can_wait)
   plan = planned([pump], 4, supply: supply)
   expect (sources(plan), plan.misses.map(miss => miss.at))
@@ -365,8 +361,7 @@ test "an essential that can wait, and that only the inverter can start, waits fo
 }
 
 test "the charger saves no more fuel for Important than it needs, to keep changeovers few" {
-  var supply = a_charging_supply(litres: 42, has_quiet_hours: false)
-  (supply.battery.capacity, supply.charger) = (2000, 2000)
+  supply = a_diesel(8000, 42, battery: a_battery(3000, 2000, percent: 0), charger: 2000)
   plan = planned([a_load(1, 300), a_load(2, 1100, priority: :important)], 70, supply: supply)
 
   // The tank is 1.75 L short, and an hour on the battery saves 0.75 L. The third ends the outage.
@@ -402,8 +397,6 @@ test "Important keeps the charger when the essentials are quieter without it" {
     a_load(3, 500, surge: 2000, priority: :important, daily_slots: 16, timing: :from(21)),
     a_load(4, 3000, daily_slots: 27, timing: :from(38)),
   ]
-  var supply = a_charging_supply(litres: 21)
-  (supply.generator.rating, supply.charger) = (4000, 1000)
-  supply.battery = Battery { rating: 5000, capacity: 9000, charge: 100 }
+  supply = a_diesel(4000, 21, battery: a_battery(5000, 9000), charger: 1000, has_quiet_hours: true)
   expect planned(loads, 37, supply: supply, start: 26).misses.is_empty()
 }
