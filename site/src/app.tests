@@ -2,7 +2,7 @@ import test_tabs { css, open_tab, wait }
 import ./example { example_estate }
 import ./rules/estate/load { Load }
 import ./rules/testing/samples { a_supply, an_estate }
-import ./views/visits { open_estate }
+import ./views/visits { enter, open_estate }
 
 with test_tabs
 
@@ -37,8 +37,7 @@ test "a large estate is planned for a whole week" {
   (estate.supply.charger, estate.supply.generator.quiet_until) = each((0, 0), (16_000, 10))
   estate.outage.length = 336
   tab = open_estate(estate)
-  tab.type("Fuel in the tank", "30000")
-  tab.press("enter")
+  enter(tab, "Fuel in the tank", "30000")
   expect tab.is_visible("The essentials last the whole 168 h")
 }
 

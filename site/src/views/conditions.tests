@@ -4,17 +4,12 @@ import ../example { example_estate }
 import ../rules/estate/estate { Estate }
 import ../rules/estate/supply { Source }
 import ../rules/testing/samples { drawn_estate }
-import ./visits { open_estate }
+import ./visits { enter, open_estate }
 
 with test_tabs
 
 fn saved(tab: BrowserTab) -> Estate {
   json.try_decode<Estate>(tab.stored(:unsent, "estate") else "") else example_estate()
-}
-
-fn enter(tab: BrowserTab, field: Str, entry: Str) {
-  tab.type(field, entry)
-  tab.press("enter")
 }
 
 test "the outage, the fuel and the charge are saved as they're entered" {

@@ -1,6 +1,6 @@
 import test_tabs { BrowserTab, css, role }
 import ../rules/testing/samples { a_load, a_supply, an_estate }
-import ./visits { open_estate }
+import ./visits { enter, open_estate }
 
 with test_tabs
 
@@ -41,10 +41,9 @@ fn Field.open(self) -> BrowserTab {
   tab
 }
 
-// Returns all that the page says against an entry.
-fn Field.enter(self, tab: BrowserTab, entry: Str) -> Text {
-  tab.type(@label, entry)
-  tab.press("enter")
+// Makes an entry, and returns all that the page says against it.
+fn Field.objection_to(self, tab: BrowserTab, entry: Str) -> Text {
+  enter(tab, @label, entry)
   tab.texts(role(:alert)).join(" ")
 }
 
@@ -61,21 +60,21 @@ test "whatever a number field refuses, it gives the range that it takes" {
   (low, high) = (field.low, field.high.replace(",", ""))
   tab = field.open()
   for entry in ["x", "-3", "NaN", "{high}1"] {
-    expect field.enter(tab, entry).contains("Enter from {low} to {field.high}")
+    expect field.objection_to(tab, entry).contains("Enter from {low} to {field.high}")
   }
 
   if field.label != "Starting surge" {
-    expect field.enter(tab, "").contains("Enter from {low} to {field.high}")
+    expect field.objection_to(tab, "").contains("Enter from {low} to {field.high}")
   }
 
   if field.misfit is some(entry) {
-    refusal = field.enter(tab, entry)
+    refusal = field.objection_to(tab, entry)
     expect refusal.contains("half hours") or refusal.contains("whole numbers")
   }
 
-  expect field.enter(tab, low) == ""
+  expect field.objection_to(tab, low) == ""
   if field.opener is some(button) { tab.click(button) }
-  expect field.enter(tab, high) == ""
+  expect field.objection_to(tab, high) == ""
 }
 
 test "in a dialog, each refusal is under its own field, and moves no field sideways" {

@@ -1,6 +1,6 @@
 import test_tabs { BrowserTab, css, wait }
 import ../rules/testing/samples { Sample, a_load, a_supply, an_estate, flat_with_a_charger }
-import ./visits { open_estate }
+import ./visits { enter, open_estate }
 
 with test_tabs
 
@@ -70,8 +70,7 @@ test "pausing or moving the slider stops the clock" {
 test "shortening the outage brings the clock back inside it" {
   tab = open_outage()
   tab.type("Time in the outage", "3")
-  tab.type("Outage lasts", "1")
-  tab.press("enter")
+  enter(tab, "Outage lasts", "1")
   expect clock(tab).starts_with("23:30")
 }
 

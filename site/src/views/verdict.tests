@@ -1,11 +1,9 @@
 import test_tabs { BrowserTab, css, open_tab }
 import ../example { example_estate }
 import ../rules/testing/samples { a_battery, a_diesel, a_load, a_supply, an_estate }
-import ./visits { open_estate }
+import ./visits { enter, open_estate, verdict }
 
 with test_tabs
-
-fn verdict(tab: BrowserTab) -> List<Text> { tab.texts(css(".finding h2, .finding p")) }
 
 // Each load burns a litre a slot, from 22:00.
 fn open_with_litres(litres: Int) -> BrowserTab {
@@ -35,8 +33,7 @@ test "with fuel for just the essentials, they last" {
 
 test "a litre less, and the page says when they stop" {
   tab = open_with_litres(8)
-  tab.type("Fuel in the tank", "7")
-  tab.press("enter")
+  enter(tab, "Fuel in the tank", "7")
   expect verdict(tab) == [
     "The essentials would stop at 01:30 on day 2",
     "Load 1 goes first, 3½ h into the 4 h outage. The other columns stay off, since there's nothing to spare.",
@@ -131,11 +128,11 @@ test "essentials that have had their turns last, even if they've more to come" {
 
 test "the example's Important loads get through an outage as long as there's enough for" {
   tab = open_tab("/")
-  tab.type(
+  enter(
+    tab,
     "Outage lasts",
     tab.texts(css(".reach .figure"))[1].replace("about ", "").replace(" h", ""),
   )
-  tab.press("enter")
   expect tab.value("Outage lasts") != "24" and tab.count(css("#column-comfort .fate.short")) > 0
   expect tab.count(css("#column-important .fate.short")) == 0
 }
@@ -225,4 +222,38 @@ test "the verdict and the heading count the charging, when that would help" {
   supply.generator.idle_burn = idle_burn
   tab = open_estate(an_estate([a_load(1, 500)], supply, 48, start: 24))
   expect verdict(tab)[0] == headline and tab.texts(css(".lasts"))[0] == "enough for {lasts}"
+}
+
+fn essentials_heading(tab: BrowserTab) -> Text { tab.texts(css("#column-essential .lasts"))[0] }
+
+const gate = a_load(1, 200)
+
+test "a larger inverter doesn't spend the battery on the pump" {
+  pump = a_load(2, 1000, surge: 3000, daily_slots: 12, timing: :from(36))
+  supply = a_diesel(5000, 23, battery: a_battery(each(2000, 3000, 5000), 10_000))
+  tab = open_estate(an_estate([gate, pump], supply, 96, start: 24))
+  expect verdict(tab)[0] == "The essentials last the whole 48 h"
+  expect essentials_heading(tab) == "enough for 63½ h"
+}
+
+test "a larger inverter doesn't spend the battery on a pump that can wait" {
+  pump = a_load(2, 1000, surge: 3000, daily_slots: 12, timing: :can_wait)
+  supply = a_diesel(5000, 23, battery: a_battery(each(2000, 3000, 5000), 10_000))
+  tab = open_estate(an_estate([gate, pump], supply, 96, start: 24))
+  expect verdict(tab)[0] == "The essentials last the whole 48 h"
+}
+
+test "the battery carries the lightest hours, and the generator the lights" {
+  lights = a_load(2, 800, daily_slots: 16, timing: :from(36))
+  tab = open_estate(
+    an_estate([gate, lights], a_diesel(8000, 12, battery: a_battery(3000, 10_000)), 64, start: 42)
+  )
+  expect verdict(tab)[0] == "The essentials last the whole 32 h"
+  expect essentials_heading(tab) == "enough for 43 h"
+}
+
+test "the example's essentials last as long with a larger inverter" {
+  var estate = example_estate()
+  estate.supply.battery.rating = each(5000, 10_000)
+  expect essentials_heading(open_estate(estate)) == "enough for 54 h"
 }

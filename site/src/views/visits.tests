@@ -16,3 +16,15 @@ pub fn open_estate(estate: Estate) -> BrowserTab {
 pub fn names_in(tab: BrowserTab, column: Str) -> List<Text> {
   tab.texts(css("#column-{column} h4"))
 }
+
+// The verdict's headline, and then its detail.
+pub fn verdict(tab: BrowserTab) -> List<Text> { tab.texts(css(".finding h2, .finding p")) }
+
+// What a card says that its load gets.
+pub fn fate(tab: BrowserTab, id: Int) -> Text { tab.texts(css("#load-{id} .fate"))[0] }
+
+// Types in a field, and presses Enter.
+pub fn enter(tab: BrowserTab, field: Str, entry: Str) {
+  tab.type(field, entry)
+  tab.press("enter")
+}

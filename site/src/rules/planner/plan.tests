@@ -1,16 +1,9 @@
+import ../../example { example_estate }
 import ../estate/load { Priority }
 import ../reports/endurance { endurance }
+import ../testing/readings { runs, sources }
 import ../testing/samples { a_load, a_supply, an_estate }
 import ./essentials { draft_essentials }
-
-// The slots in which a load runs, as in "##..".
-fn runs(plan: Plan, id: Int) -> Text {
-  plan.schedule.slots.map(slot => if slot.has(id) { "#" } else { "." }).join("")
-}
-
-fn sources(plan: Plan) -> Text {
-  plan.schedule.slots.map(slot => slot.source.label.first_bytes(1)).join("")
-}
 
 test "a lower column gets only what the essentials won't need later" {
   loads = [a_load(1, 1000, priority: :comfort), a_load(2, 1000)]
@@ -276,5 +269,16 @@ test "rearranging for Important leaves the essentials their half hours, and adds
   expect plan.merit() == alone.merit() and noisy_slots(plan).size <= noisy_slots(alone).size
   for load in estate.column(:essential).filter(load => load.timing is not :can_wait) {
     expect runs(plan, load.id) == runs(alone, load.id)
+  }
+}
+
+test "the example's ACs don't run while its freezers are off for low energy" {
+  var estate = example_estate()
+  (estate.supply.generator.fuel, estate.outage.length) = (55_000, 96)
+  plan = plan_for(estate)
+  for miss in plan.misses.filter(
+    it => it.load.name == "Shop freezers" and it.reason is :no_energy
+  ) {
+    expect not plan.schedule.slots[miss.at].running.any(load => load.name.ends_with("ACs"))
   }
 }

@@ -7,6 +7,7 @@ import ../../reports/endurance { demotions_from, endurance }
 import ../../reports/levels { levels }
 import ../../reports/noise { noisy_slots }
 import ../../schedule/starting { can_start }
+import ../../testing/readings { sources }
 import ../../testing/samples {
   ChargingSample, a_battery, a_diesel, a_load, an_estate, drawn_estate, flat_with_a_charger,
 }
@@ -20,16 +21,6 @@ fn planned(
   start: TimeOfDay = 44,
 ) -> Plan {
   plan_for(an_estate(loads, supply, length, start: start))
-}
-
-// Each slot is on the generator, charging, on the battery, or has nothing on.
-fn sources(plan: Plan) -> Text {
-  plan.schedule.slots
-    .map(slot => {
-      if slot.charging is not none { return "C" }
-      slot.live_source()?.label.first_bytes(1) else "-"
-    })
-    .join("")
 }
 
 test "the essentials charge ahead to keep their night quiet, and that's held for them" {
