@@ -3,7 +3,7 @@ import ../rules/estate/load { Load, Watts }
 import ../rules/planner/plan { plan_for }
 import ../rules/testing/readings { runs }
 import ../rules/testing/samples { a_battery, a_diesel, a_load, a_supply, an_estate }
-import ./visits { enter, fate, open_estate }
+import ./visits { enter, fate, open_estate, verdict }
 
 with test_tabs
 
@@ -96,4 +96,16 @@ test "the fuel that the essentials could save by charging goes to the flats" {
   supply = a_diesel(8000, 35, battery: a_battery(5000, 20_000, percent: 50), charger: 2000)
   loads = [a_load(1, 500), flats(200, 24), a_load(3, 200, priority: :comfort)]
   expect fate(open_estate(an_estate(loads, supply, 144, start: 12)), 2) == "Gets all 72 h"
+}
+
+test "a higher card doesn't pay for a lower one when Important's charging is searched for" {
+  loads = [
+    a_load(1, 500),
+    a_load(2, 2000, priority: :important, daily_slots: 24, timing: :from(12)),
+    a_load(3, 1000, priority: :important, daily_slots: 24, timing: :from(24)),
+  ]
+  supply = a_diesel(8000, 10, battery: a_battery(3000, 10_000, percent: 50), charger: 4000)
+  tab = open_estate(an_estate(loads, supply, 24, start: 12))
+  expect verdict(tab)[0] == "The essentials last the whole 12 h"
+  expect (fate(tab, 2), fate(tab, 3)) == ("9½ h of 12 h: low energy", "1½ h of 6 h: low energy")
 }

@@ -5,11 +5,12 @@ import ../rules/estate/load { Load, Priority }
 import ../rules/planner/plan { plan_for }
 import ../rules/schedule/schedule { Slot }
 import ../rules/testing/samples {
-  ChargingSample, Sample, a_diesel, a_load, a_supply, an_estate, flat_with_a_charger, ids,
+  ChargingSample, Sample, a_battery, a_diesel, a_load, a_supply, an_estate, flat_with_a_charger,
+  ids,
 }
 import ../words
 import ./caretaker { follow_the_list, watts_in }
-import ./visits { open_estate }
+import ./visits { fate, open_estate, verdict }
 
 with test_tabs
 
@@ -241,6 +242,86 @@ test "the list starts the generator for the charger alone" {
   expect tab.has_text(css("#switching-end"), "98.1 L of fuel")
 }
 
+test "the list begins by switching off any charger, even one that the plan never uses" {
+  var estate = example_estate()
+  (estate.supply.generator.fuel, estate.outage.length) = each((35_000, 48), (100_000, 4))
+  opening: List<Text> = ["Switch every load off.", "Start the generator, and change over to it."]
+  expect steps(open_estate(estate), 0)[..2] == opening
+
+  estate.supply.charger = 4000
+  tab = open_estate(estate)
+  expect steps(tab, 0)[0] == "Switch off the charger." and steps(tab, 0)[1..3] == opening
+  expect tab.has_text(
+    css(".assumptions"),
+    "switches it on. The plan checks the starts on this list",
+  )
+}
+
+// The slots in which the list switches the charger on.
+fn charger_starts(tab: BrowserTab, estate: Estate) -> List<Int> {
+  List
+    .filled_by(estate.outage.length, at => at)
+    .filter(at => steps(tab, at).has("Switch on the charger"))
+}
+
+const to_the_battery = "Switch the inverter on, change over to the battery, and stop the generator."
+
+test "Comfort's charging doesn't take its own load's room" {
+  loads = [
+    a_load(1, 500),
+    a_load(2, 500, priority: :important, daily_slots: 12, timing: :from(12)),
+    a_load(3, 4000, priority: :comfort, daily_slots: 24, timing: :from(36)),
+  ]
+  supply = a_diesel(5000, 12, battery: a_battery(5000, 10_000), charger: 2000)
+  estate = an_estate(loads, supply, 24, start: 44)
+  tab = open_estate(estate)
+  expect verdict(tab)[0] == "The essentials last the whole 12 h"
+  expect (fate(tab, 2), fate(tab, 3)) == ("Gets all 4 h", "6½ h of 8 h: low energy")
+  expect tab.texts(css("#switching h3"))[..3] == ["22:00", "03:30 on day 2", "04:30 on day 2"]
+  expect steps(tab, 0).has("Switch on Load 3")
+  expect steps(tab, 11).has(to_the_battery) and steps(tab, 11).has("Switch on Load 3")
+  expect steps(tab, 13) == ["Switch off Load 3."]
+  expect charger_starts(tab, estate).is_empty()
+}
+
+test "once Important is given up, the charging is the essentials'" {
+  flat = a_battery(5000, 10_000, percent: 0)
+  supply = a_diesel(5000, 8, battery: flat, charger: 3000, has_quiet_hours: true)
+  estate = an_estate([a_load(1, 200), a_load(2, 3000, priority: :important)], supply, 24, start: 24)
+  tab = open_estate(estate)
+  expect verdict(tab)[0] == "The essentials last the whole 12 h"
+  expect fate(tab, 2) == "3½ h of 12 h: low energy"
+  expect tab.texts(css("#switching h3")) == ["12:00", "15:30", "16:30", "00:00 on day 2"]
+  expect steps(tab, 7)[..2] == ["Switch off Load 2.", "Switch on the charger"]
+  expect steps(tab, 9).has(to_the_battery)
+  expect tab.has_text(css("#switching-end"), "be 0.3 L of fuel and 1 kWh of charge left")
+}
+
+test "an empty column may still charge" {
+  flat = a_battery(2000, 5000, percent: 0)
+  supply = a_diesel(5000, 20, battery: flat, charger: 3000, has_quiet_hours: true)
+  estate = an_estate([a_load(1, 200), a_load(2, 4000, priority: :comfort)], supply, 48, start: 24)
+  tab = open_estate(estate)
+  expect verdict(tab)[0] == "The essentials last the whole 24 h"
+  expect fate(tab, 2) == "8 h of 24 h: low energy"
+  expect tab.texts(css("#switching h3")) == ["12:00", "20:00", "21:30", "23:00", "12:00 on day 2"]
+  expect steps(tab, 16) == ["Switch off Load 2."] and charger_starts(tab, estate) == [19]
+  expect steps(tab, 22)[..4]
+    == ["Switch off the charger.", "Switch every load off.", to_the_battery, "Switch on Load 1"]
+  expect tab.has_text(css("#switching-end"), "be 0.4 L of fuel and 1.1 kWh of charge left")
+}
+
+test "a charger with no battery is switched off, and stays off" {
+  var estate = example_estate()
+  (estate.supply.generator.fuel, estate.supply.battery.rating) = (10_000, 0)
+  expect verdict(open_estate(estate))[0] == "The essentials would stop at 02:30 on day 2"
+
+  estate.supply.charger = 4000
+  tab = open_estate(estate)
+  expect verdict(tab)[0] == "The essentials would stop at 02:30 on day 2"
+  expect steps(tab, 0)[0] == "Switch off the charger." and charger_starts(tab, estate).is_empty()
+}
+
 // An 8 kW generator for 2 h from noon, with loads that are named A, B, C and so on.
 fn at_noon(take loads: List<Load>) -> Estate {
   for index, edit load in loads { load.name = ["A", "B", "C", "D", "E", "F"][index] }
@@ -389,19 +470,4 @@ test "any small motors' list is safe, and the player and the timeline have its p
     tab.type("Time in the outage", "{at}")
     expect highest_peak(tab, ".gauge small") == listed
   }
-}
-
-test "the list begins by switching off any charger, even one that the plan never uses" {
-  var estate = example_estate()
-  (estate.supply.generator.fuel, estate.outage.length) = each((35_000, 48), (100_000, 4))
-  opening: List<Text> = ["Switch every load off.", "Start the generator, and change over to it."]
-  expect steps(open_estate(estate), 0)[..2] == opening
-
-  estate.supply.charger = 4000
-  tab = open_estate(estate)
-  expect steps(tab, 0)[0] == "Switch off the charger." and steps(tab, 0)[1..3] == opening
-  expect tab.has_text(
-    css(".assumptions"),
-    "switches it on. The plan checks the starts on this list",
-  )
 }
