@@ -3,7 +3,7 @@ import test_tabs { BrowserTab, css, open_blank_tab, open_tab, role }
 import ../example { example_estate }
 import ../rules/estate/estate { Estate }
 import ../rules/estate/supply { Source }
-import ../rules/testing/samples { drawn_estate }
+import ../rules/testing/drawn { typical_estate }
 import ./visits { enter, open_estate }
 
 with test_tabs
@@ -183,7 +183,7 @@ test "with no generator, no fuel is shown, and what was entered is kept" {
 
 test "nothing that's reported depends on what a missing source is said to hold" {
   set_time_limit(120s)
-  var full = drawn_estate(each(0..8))
+  var full = typical_estate(each(0..8))
   full.outage.length = 4
   var empty = copy full
   match each(Source.generator, :battery) {

@@ -1,5 +1,6 @@
 import test_tabs { BrowserTab, css, wait }
-import ../rules/testing/samples { Sample, a_load, a_supply, an_estate, flat_with_a_charger }
+import ../rules/testing/drawn { Sample }
+import ../rules/testing/samples { a_load, a_supply, an_estate, flat_with_a_charger }
 import ./visits { enter, open_estate }
 
 with test_tabs

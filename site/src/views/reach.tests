@@ -1,7 +1,8 @@
 // Each column's "enough for", in its heading and beside its bar.
 import test_tabs { BrowserTab, css, open_tab }
 import ../example { example_estate }
-import ../rules/testing/samples { Sample, a_diesel, a_load, a_supply, an_estate }
+import ../rules/testing/drawn { Sample }
+import ../rules/testing/samples { a_diesel, a_load, a_supply, an_estate }
 import ./visits { open_estate }
 
 with test_tabs

@@ -4,9 +4,9 @@ import ../rules/estate/estate { Estate }
 import ../rules/estate/load { Load, Priority }
 import ../rules/planner/plan { plan_for }
 import ../rules/schedule/schedule { Slot }
+import ../rules/testing/drawn { Sample }
 import ../rules/testing/samples {
-  ChargingSample, Sample, a_battery, a_diesel, a_load, a_supply, an_estate, flat_with_a_charger,
-  ids,
+  a_battery, a_diesel, a_load, a_supply, an_estate, flat_with_a_charger, ids,
 }
 import ../words
 import ./caretaker { follow_the_list, watts_in }
@@ -180,9 +180,9 @@ test "a load that stays off isn't listed with one that's off for a moment" {
     == ["Switch off Street lights.", "Switch off Block B ACs (for a moment)."]
 }
 
-test "following the list is safe with a charger too, and gives the plan" (sample: ChargingSample) {
+test "following the list is safe with a charger too, and gives the plan" (sample: Sample) {
   set_time_limit(120s)
-  var estate = sample.estate()
+  var estate = sample.estate_with_charger()
   estate.outage.length = estate.outage.length.ceil_div(4)
   estate.supply.generator.fuel /= 4
   estate.supply.battery.charge /= 4
@@ -346,7 +346,7 @@ test "the example's small loads share lines" {
     == ["Keep to the order, and let each line's motors get up to speed before the next line."]
 }
 
-test "the example has 21 lines of starts with a charger, and the headings that it had" {
+test "with a charger, the example has 21 lines of starts, and longer times in its headings" {
   var estate = example_estate()
   estate.supply.charger = 4000
   tab = open_estate(estate)
@@ -451,10 +451,10 @@ fn highest_peak(tab: BrowserTab, selector: Str) -> Int? {
 }
 
 test "any small motors' list is safe, and the player and the timeline have its peaks" (
-  sample: ChargingSample,
+  sample: Sample,
 ) {
   set_time_limit(120s)
-  var estate = sample.estate()
+  var estate = sample.estate_with_charger()
   estate.outage.length = estate.outage.length.ceil_div(20)
   for edit load in estate.loads {
     load.watts = min(load.watts, 1000)

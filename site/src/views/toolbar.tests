@@ -98,7 +98,7 @@ test "a board is kept if the caretaker thinks better of opening a file over it" 
 }
 
 // Only the `:unsent` area outlasts a killed browser, which a test can't bring about.
-test "a board from before is carried on, and is saved where a power cut can't undo it" {
+test "a board in the old storage area is carried on, and is saved where a power cut can't undo it" {
   tab = open_blank_tab()
   tab.store(:local, "estate", json.encode(small))
   tab.visit("/")
@@ -125,14 +125,14 @@ test "a charger is still there after a reload, and after saving to a file and op
   expect tab.value("Charger") == "4"
 }
 
-// The page saved this before it knew of chargers.
+// Files like this one, with no `charger`, are still in use.
 const old_file = `{"name":"Old Court","supply":{"generator":{"rating":8000,"fuel":100000,`
   + `"idle_burn":900,"load_burn":250,"quiet_from":46,"quiet_until":10},`
   + `"battery":{"rating":3000,"capacity":10000,"charge":0}},"outage":{"start":44,"length":24},`
   + `"loads":[{"id":1,"name":"Flats","kind":"homes","priority":"important","watts":900,`
   + `"surge":900,"daily_slots":48,"timing":{"from":0}}]}`
 
-test "a file from before the charger opens with none, and the steps that it had" {
+test "a file that says nothing of a charger opens with none, and its list never names one" {
   tab = open_tab("/")
   open_text(tab, old_file)
   tab.click("Replace")

@@ -1,7 +1,8 @@
 // What README.md gives as the planner's limits, so that a change to one is noticed.
 import ../estate/load { Priority }
 import ../reports/prognosis { prognosis_for }
-import ../testing/samples { a_battery, a_diesel, a_load, an_estate, drawn_estate }
+import ../testing/drawn { typical_estate }
+import ../testing/samples { a_battery, a_diesel, a_load, an_estate }
 import ./plan { Plan, plan_for }
 
 fn ran(plan: Plan, id: Int) -> Size { plan.schedule.slots.count(slot => slot.has(id)) }
@@ -88,7 +89,7 @@ data Harm {
 fn harm_of(litres: Int, kilowatts: Int, estates: Int) -> Harm {
   var harm = Harm {}
   for seed in 0..estates {
-    var estate = drawn_estate(seed)
+    var estate = typical_estate(seed)
     before = plan_for(estate)
     estate.supply.generator.fuel += 1000 * litres
     estate.supply.battery.rating += 1000 * kilowatts

@@ -1,6 +1,7 @@
 import ../../example { example_estate }
 import ../estate/load { Priority }
 import ../reports/endurance { endurance }
+import ../testing/drawn { Sample, typical_estate }
 import ../testing/readings { runs, sources }
 import ../testing/samples { a_load, a_supply, an_estate }
 import ./essentials { draft_essentials }
@@ -67,7 +68,7 @@ test "the battery takes over earlier slots, so that an essential motor has fuel 
   expect sources(plan) == "GGBBGB" and plan.misses.is_empty()
 }
 
-test "a plan agrees with a plain count of its power, energy and hours" (sample: samples.Sample) {
+test "a plan agrees with a plain count of its power, energy and hours" (sample: Sample) {
   estate = sample.estate()
   plan = plan_for(estate)
   var litres = 0.0, watt_hours = 0.0
@@ -100,7 +101,7 @@ test "a plan agrees with a plain count of its power, energy and hours" (sample: 
   }
 }
 
-test "with room and energy to spare, nothing is missed" (sample: samples.Sample) {
+test "with room and energy to spare, nothing is missed" (sample: Sample) {
   var estate = sample.estate()
   estate.supply.generator.rating = 1_000_000
   estate.supply.generator.fuel = 100_000_000
@@ -108,7 +109,7 @@ test "with room and energy to spare, nothing is missed" (sample: samples.Sample)
   expect plan_for(estate).misses.is_empty()
 }
 
-test "a load with set hours never runs outside them" (sample: samples.Sample) {
+test "a load with set hours never runs outside them" (sample: Sample) {
   estate = sample.estate()
   for at, slot in plan_for(estate).schedule.slots {
     for load in slot.running {
@@ -120,7 +121,7 @@ test "a load with set hours never runs outside them" (sample: samples.Sample) {
 }
 
 test "in every column, a load that can wait is never owed more than its round has left" (
-  sample: samples.Sample,
+  sample: Sample,
 ) {
   estate = sample.estate()
   plan = plan_for(estate)
@@ -136,9 +137,7 @@ test "in every column, a load that can wait is never owed more than its round ha
   }
 }
 
-test "in every column, a load with set hours is run or reported once in each" (
-  sample: samples.Sample,
-) {
+test "in every column, a load with set hours is run or reported once in each" (sample: Sample) {
   estate = sample.estate()
   plan = plan_for(estate)
   for load in estate.loads.filter(load => load.priority is not :off) {
@@ -151,7 +150,7 @@ test "in every column, a load with set hours is run or reported once in each" (
   }
 }
 
-test "only an essential has the generator running in quiet hours" (sample: samples.Sample) {
+test "only an essential has the generator running in quiet hours" (sample: Sample) {
   estate = sample.estate()
   alone = plan_for(Estate { ..estate, loads: estate.column(:essential) })
   for at, slot in plan_for(estate).schedule.slots {
@@ -177,9 +176,7 @@ test "with no generator, a pump doesn't wait for its quiet hours to end" {
   expect runs(plan_for(an_estate([pump], supply, 4)), 1) == "##.."
 }
 
-test "the settings of a source that the estate doesn't have change nothing" (
-  sample: samples.Sample,
-) {
+test "the settings of a source that the estate doesn't have change nothing" (sample: Sample) {
   var estate = sample.estate(), blank = sample.estate()
   nothing = a_supply(rating: 0, litres: 0)
   match each(supply.Source.generator, :battery) {
@@ -239,9 +236,7 @@ fn stop_if_essential(estate: Estate, columns: [Priority]) -> Size {
   plan.first_essential_miss(:no_energy)?.at else 336
 }
 
-test "a column's endurance is when it would stop if it were moved to Essential" (
-  sample: samples.Sample,
-) {
+test "a column's endurance is when it would stop if it were moved to Essential" (sample: Sample) {
   estate = sample.estate()
   expect endurance(estate, :important).slots == stop_if_essential(estate, [:essential, :important])
   expect endurance(estate, :comfort).slots
@@ -249,9 +244,9 @@ test "a column's endurance is when it would stop if it were moved to Essential" 
 }
 
 test "the generator never runs just to charge in quiet hours, unless the essentials need it to" (
-  sample: samples.ChargingSample,
+  sample: Sample,
 ) {
-  estate = sample.estate()
+  estate = sample.estate_with_charger()
   plan = plan_for(estate)
   is_alone = noisy_slots(plan).any(at => plan.schedule.slots[at].column(:essential).is_empty())
   quiet = draft_essentials(estate.supply, estate.outage, estate.column(:essential), :relieve)
@@ -262,7 +257,7 @@ test "the generator never runs just to charge in quiet hours, unless the essenti
 test "rearranging for Important leaves the essentials their half hours, and adds no noise" (
   seed: u32,
 ) {
-  var estate = samples.drawn_estate(seed)
+  var estate = typical_estate(seed)
   (estate.supply.generator.quiet_from, estate.supply.generator.quiet_until) = (46, 10)
   plan = plan_for(estate)
   alone = plan_for(Estate { ..estate, loads: estate.column(:essential) })

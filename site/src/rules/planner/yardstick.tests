@@ -1,9 +1,10 @@
-// The owner's yardstick, worked out slowly from the owner's words. It calls nothing of the planner.
+// The yardstick, worked out slowly from README.md's words. The model calls nothing of the planner.
 import ../estate/estate { Estate }
 import ../estate/load { Load, Priority }
 import ../estate/supply { Supply }
 import ../reports/endurance { endurance }
-import ../testing/samples { a_battery, a_diesel, a_load, an_estate, drawn_estate }
+import ../testing/drawn { typical_estate }
+import ../testing/samples { a_battery, a_diesel, a_load, an_estate }
 import ./essentials { draft_essentials }
 import ./plan { plan_for }
 
@@ -91,7 +92,7 @@ fn with_set_hours(take estate: Estate) -> Estate {
 test "the essentials last as long as by the yardstick, in the plan and in their heading" (
   seed: u32,
 ) {
-  var estate = with_set_hours(drawn_estate(seed))
+  var estate = with_set_hours(typical_estate(seed))
   estate.loads = estate.column(:essential)
   lasts = essentials_last(estate) else return
   expect endurance(estate, :essential).slots >= lasts
@@ -102,7 +103,7 @@ test "the essentials last as long as by the yardstick, in the plan and in their 
 }
 
 test "essentials that are shared out again keep quiet hours, if the yardstick could" (seed: u32) {
-  var estate = with_set_hours(drawn_estate(seed)).without_charger()
+  var estate = with_set_hours(typical_estate(seed)).without_charger()
   estate.loads = estate.column(:essential)
   (estate.supply.generator.quiet_from, estate.supply.generator.quiet_until) = (46, 10)
   var day = day_of(estate, [:essential])
@@ -130,7 +131,7 @@ test "they keep the whole night quiet, even if they couldn't keep just a part of
 }
 
 test "with no quiet hours, Important goes short no sooner than by the yardstick" (seed: u32) {
-  estate = with_set_hours(drawn_estate(seed)).without_quiet_hours()
+  estate = with_set_hours(typical_estate(seed)).without_quiet_hours()
   lasts = important_lasts(estate) else return
   expect plan_for(estate).misses.all(miss => miss.load.priority is :comfort or miss.at >= lasts)
 }

@@ -41,7 +41,7 @@ test "a line ends where one more surge would be over the rating" {
 type Few = Int where 0 <= it <= 5
 data DrawnLoad { size: Few, kick: Few, is_next_column: Bool }
 
-// Whether lines of these sizes keep to the ticket, and overload nothing by sharing.
+// Whether lines of these sizes keep to the rules for sharing one, and overload nothing.
 fn is_allowed(sizes: [Int], starts: [Load], base: Int, rating: Int) -> Bool {
   var done = 0
   for size in sizes {

@@ -1,5 +1,6 @@
 import ../planner/plan { plan_for }
-import ../testing/samples { Sample, a_load, a_supply, an_estate }
+import ../testing/drawn { Sample }
+import ../testing/samples { a_load, a_supply, an_estate }
 
 fn board() -> Estate {
   loads = [

@@ -1,6 +1,7 @@
 import ../estate/clock
 import ../planner/plan { plan_for }
-import ../testing/samples { Sample, a_load, a_supply, an_estate, ids }
+import ../testing/drawn { Sample }
+import ../testing/samples { a_load, a_supply, an_estate, ids }
 
 fn needed(loads: [Load], supply: supply.Supply, length: clock.OutageLength) -> List<Switching> {
   switchings_for(plan_for(an_estate(loads, supply, length)).schedule)

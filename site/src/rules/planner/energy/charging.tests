@@ -7,10 +7,9 @@ import ../../reports/endurance { demotions_from, endurance }
 import ../../reports/levels { levels }
 import ../../reports/noise { noisy_slots }
 import ../../schedule/starting { can_start }
+import ../../testing/drawn { Sample, typical_estate }
 import ../../testing/readings { sources }
-import ../../testing/samples {
-  ChargingSample, a_battery, a_diesel, a_load, an_estate, drawn_estate, flat_with_a_charger,
-}
+import ../../testing/samples { a_battery, a_diesel, a_load, an_estate, flat_with_a_charger }
 import ../plan { Plan, plan_for }
 
 // Unless it's told otherwise, the grid fails at 22:00, an hour before quiet hours.
@@ -109,9 +108,9 @@ test "a charger that doesn't fit beside the lights saves fuel while they're off"
 }
 
 test "with a charger too, the essentials' endurance is when the plan has them run out" (
-  sample: ChargingSample,
+  sample: Sample,
 ) {
-  board = sample.estate()
+  board = sample.estate_with_charger()
   lasts = endurance(board, :essential).slots
   stop = plan_for(board).first_essential_miss(:no_energy)?.at
   expect stop == if lasts < board.outage.length { some(lasts) } else { none }
@@ -223,8 +222,8 @@ test "the generator only runs just to charge in quiet hours if an essential woul
   expect sources(planned([pump], 3, supply: supply, start: 46)) == expected
 }
 
-test "a plan agrees with a plain count of its power, fuel and charge" (sample: ChargingSample) {
-  board = sample.estate()
+test "a plan agrees with a plain count of its power, fuel and charge" (sample: Sample) {
+  board = sample.estate_with_charger()
   Supply { generator, battery, charger } = board.supply
   plan = plan_for(board)
   shown = levels(plan)
@@ -246,10 +245,8 @@ test "a plan agrees with a plain count of its power, fuel and charge" (sample: C
   }
 }
 
-test "no load is kept out by charging for its own column, or one to its right" (
-  sample: ChargingSample,
-) {
-  board = sample.estate()
+test "no load is kept out by charging for its own column, or one to its right" (sample: Sample) {
+  board = sample.estate_with_charger()
   plan = plan_for(board)
   for miss in plan.misses.filter(miss => miss.reason is :no_room) {
     (slot, column) = (plan.schedule.slots[miss.at], miss.load.priority)
@@ -260,8 +257,8 @@ test "no load is kept out by charging for its own column, or one to its right" (
   }
 }
 
-test "with a charger too, no column changes what those to its left get" (sample: ChargingSample) {
-  board = sample.estate()
+test "with a charger too, no column changes what those to its left get" (sample: Sample) {
+  board = sample.estate_with_charger()
   through = each(Priority.essential, Priority.important)
   fewer = Estate { ..board, loads: board.loads.filter(load => Int(load.priority) <= Int(through)) }
   (plan, alone) = (plan_for(board), plan_for(fewer))
@@ -275,18 +272,16 @@ test "with a charger too, no column changes what those to its left get" (sample:
   }
 }
 
-test "a lower column's charging never has the generator running in quiet hours" (
-  sample: ChargingSample,
-) {
-  board = sample.estate()
+test "a lower column's charging never has the generator running in quiet hours" (sample: Sample) {
+  board = sample.estate_with_charger()
   alone = plan_for(Estate { ..board, loads: board.column(:essential) })
   expect noisy_slots(plan_for(board)).all(at => noisy_slots(alone).has(at))
 }
 
 test "the charger stays off if nothing needs it, and never leaves the essentials worse off" (
-  sample: ChargingSample,
+  sample: Sample,
 ) {
-  board = sample.estate()
+  board = sample.estate_with_charger()
   (plan, plain) = (plan_for(board), plan_for(board.without_charger()))
   if plain.misses.is_empty() and noisy_slots(plain).is_empty() {
     expect plan.schedule.slots == plain.schedule.slots
@@ -301,9 +296,9 @@ test "the charger stays off if nothing needs it, and never leaves the essentials
 }
 
 test "with a charger too, the essentials only don't all fit if a week's plan leaves one out" (
-  sample: ChargingSample,
+  sample: Sample,
 ) {
-  var board = sample.estate()
+  var board = sample.estate_with_charger()
   (board.outage.length, board.loads) = (336, board.column(:essential))
   board.supply.generator.fuel *= each(1, 100)
   lasts = endurance(board, :essential)
@@ -312,10 +307,10 @@ test "with a charger too, the essentials only don't all fit if a week's plan lea
 }
 
 test "with a charger too, every load's hours are run or reported, whatever the equipment" (
-  sample: ChargingSample,
+  sample: Sample,
   equipment: Supply,
 ) {
-  var board = sample.estate()
+  var board = sample.estate_with_charger()
   board.supply = each(board.supply, equipment)
   plan = plan_for(board)
   for load in board.loads.filter(load => load.priority is not :off) {
@@ -367,7 +362,7 @@ test "the essentials' charging moves out of Important's way" {
 }
 
 test "with a charger too, Important gets all its hours if it would as an essential" (seed: u32) {
-  var board = drawn_estate(seed).without_quiet_hours()
+  var board = typical_estate(seed).without_quiet_hours()
   board.supply.charger = 3000
   board.loads.retain(load => load.timing is not :can_wait and load.priority is not :comfort)
   for edit load in board.loads { load.surge = load.watts }
