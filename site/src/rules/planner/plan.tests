@@ -1,6 +1,7 @@
 import ../../example { example_estate }
 import ../estate/load { Priority }
 import ../reports/endurance { endurance }
+import ../reports/levels { levels }
 import ../testing/drawn { Sample, typical_estate }
 import ../testing/readings { runs, sources }
 import ../testing/samples { a_load, a_supply, an_estate }
@@ -68,31 +69,45 @@ test "the battery takes over earlier slots, so that an essential motor has fuel 
   expect sources(plan) == "GGBBGB" and plan.misses.is_empty()
 }
 
-test "a plan agrees with a plain count of its power, energy and hours" (sample: Sample) {
-  estate = sample.estate()
+test "a plan agrees with a plain count of its power, fuel and charge" (sample: Sample) {
+  estate = each(sample.estate(), sample.estate_with_charger())
+  Supply { generator, battery, charger } = estate.supply
   plan = plan_for(estate)
-  var litres = 0.0, watt_hours = 0.0
-  for slot in plan.schedule.slots {
+  shown = levels(plan)
+  var fuel: Int = if generator.rating == 0 { 0 } else { generator.fuel }
+  var charge = if battery.rating == 0 { 0 } else { battery.capacity * battery.charge / 100 }
+  for at, slot in plan.schedule.slots {
+    expect (shown[at].fuel.left, shown[at].charge.left) == (fuel, charge)
+    rating = if slot.source is :battery { battery.rating } else { generator.rating }
     var watts = 0
     for load in slot.running {
-      expect watts + load.surge <= estate.supply.rating(slot.source)
+      expect watts + load.surge <= rating
       expect slot.running.count(other => other.id == load.id) == 1
       watts += load.watts
     }
 
+    if slot.charging is not none { watts += charger }
+    expect watts <= rating
     if slot.source is :battery {
-      watt_hours += F64(watts) * 0.5 / 0.9
+      expect slot.charging is none
+      charge -= (watts * 10).ceil_div(18)
     } else if watts > 0 {
-      litres += F64(estate.supply.generator.idle_burn) / 2000.0 + F64(watts) / 1000.0
+      fuel -= (generator.idle_burn * 1000 + generator.load_burn * watts).ceil_div(2000)
+      if slot.charging is not none { charge = min(battery.capacity, charge + charger * 45 / 100) }
     }
+
+    expect fuel >= 0 and charge >= 0
   }
+}
 
-  expect litres * 1000.0 <= F64(estate.supply.generator.fuel) + 0.001
-  expect watt_hours <= F64(estate.supply.battery.capacity) + 0.001
-
-  // In each whole day, every load's hours are either run or reported as missed.
-  for load in estate.loads {
-    if load.priority is :off { continue }
+test "in each whole day, every load's hours are run or reported, whatever the equipment" (
+  sample: Sample,
+  equipment: Supply,
+) {
+  var estate = each(sample.estate(), sample.estate_with_charger())
+  estate.supply = each(estate.supply, equipment)
+  plan = plan_for(estate)
+  for load in estate.loads.filter(load => load.priority is not :off) {
     for day in 0..estate.outage.length / 48 {
       ran = plan.schedule.slots[day * 48..day * 48 + 48].count(slot => slot.has(load.id))
       missed = plan.misses.count(miss => miss.load.id == load.id and miss.at / 48 == day)
@@ -151,7 +166,7 @@ test "in every column, a load with set hours is run or reported once in each" (s
 }
 
 test "only an essential has the generator running in quiet hours" (sample: Sample) {
-  estate = sample.estate()
+  estate = each(sample.estate(), sample.estate_with_charger())
   alone = plan_for(Estate { ..estate, loads: estate.column(:essential) })
   for at, slot in plan_for(estate).schedule.slots {
     is_quiet = estate.supply.generator.is_quiet_at((estate.outage.start + at) % 48)

@@ -59,14 +59,14 @@ test "a demotion buys as much as doing without the load would" (sample: Sample, 
 }
 
 test "the essentials' endurance is when the plan has them run out" (sample: Sample) {
-  estate = sample.estate()
+  estate = each(sample.estate(), sample.estate_with_charger())
   lasts = endurance(estate, :essential).slots
   stop = plan_for(estate).first_essential_miss(:no_energy)?.at
   expect stop == if lasts < estate.outage.length { some(lasts) } else { none }
 }
 
 test "the essentials only don't all fit if a week's plan leaves one out" (sample: Sample) {
-  var estate = sample.estate()
+  var estate = each(sample.estate(), sample.estate_with_charger())
   estate.outage.length = longest_outage
   estate.loads = estate.column(:essential)
   estate.supply.generator.fuel *= each(1, 100)

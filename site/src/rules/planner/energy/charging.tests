@@ -107,15 +107,6 @@ test "a charger that doesn't fit beside the lights saves fuel while they're off"
   expect plan_for(board).misses.is_empty()
 }
 
-test "with a charger too, the essentials' endurance is when the plan has them run out" (
-  sample: Sample,
-) {
-  board = sample.estate_with_charger()
-  lasts = endurance(board, :essential).slots
-  stop = plan_for(board).first_essential_miss(:no_energy)?.at
-  expect stop == if lasts < board.outage.length { some(lasts) } else { none }
-}
-
 fn the_example(litres: Int, percent: supply.Percent, hours: Int) -> Estate {
   var board = example_estate()
   (board.supply.generator.fuel, board.supply.battery.charge) = (litres * 1000, percent)
@@ -222,29 +213,6 @@ test "the generator only runs just to charge in quiet hours if an essential woul
   expect sources(planned([pump], 3, supply: supply, start: 46)) == expected
 }
 
-test "a plan agrees with a plain count of its power, fuel and charge" (sample: Sample) {
-  board = sample.estate_with_charger()
-  Supply { generator, battery, charger } = board.supply
-  plan = plan_for(board)
-  shown = levels(plan)
-  var fuel: Int = if generator.rating == 0 { 0 } else { generator.fuel }
-  var charge = if battery.rating == 0 { 0 } else { battery.capacity * battery.charge / 100 }
-  for at, slot in plan.schedule.slots {
-    expect (shown[at].fuel.left, shown[at].charge.left) == (fuel, charge)
-    watts = slot.running.sum(load => load.watts) + if slot.charging is none { 0 } else { charger }
-    if slot.source is :battery {
-      expect slot.charging is none and watts <= battery.rating
-      charge -= (watts * 10).ceil_div(18)
-    } else if watts > 0 {
-      expect watts <= generator.rating
-      fuel -= (generator.idle_burn * 1000 + generator.load_burn * watts).ceil_div(2000)
-      if slot.charging is not none { charge = min(battery.capacity, charge + charger * 45 / 100) }
-    }
-
-    expect fuel >= 0 and charge >= 0
-  }
-}
-
 test "no load is kept out by charging for its own column, or one to its right" (sample: Sample) {
   board = sample.estate_with_charger()
   plan = plan_for(board)
@@ -257,7 +225,9 @@ test "no load is kept out by charging for its own column, or one to its right" (
   }
 }
 
-test "with a charger too, no column changes what those to its left get" (sample: Sample) {
+test "no column changes what those to its left get, and Comfort moves none of their charging" (
+  sample: Sample,
+) {
   board = sample.estate_with_charger()
   through = each(Priority.essential, Priority.important)
   fewer = Estate { ..board, loads: board.loads.filter(load => Int(load.priority) <= Int(through)) }
@@ -270,12 +240,6 @@ test "with a charger too, no column changes what those to its left get" (sample:
     if Int(slot.charging else continue) > Int(through) { continue }
     expect with_comfort.schedule.slots[at].charging == slot.charging
   }
-}
-
-test "a lower column's charging never has the generator running in quiet hours" (sample: Sample) {
-  board = sample.estate_with_charger()
-  alone = plan_for(Estate { ..board, loads: board.column(:essential) })
-  expect noisy_slots(plan_for(board)).all(at => noisy_slots(alone).has(at))
 }
 
 test "the charger stays off if nothing needs it, and never leaves the essentials worse off" (
@@ -293,33 +257,6 @@ test "the charger stays off if nothing needs it, and never leaves the essentials
   }) else panic("there are two plans")
 
   expect with_it >= without
-}
-
-test "with a charger too, the essentials only don't all fit if a week's plan leaves one out" (
-  sample: Sample,
-) {
-  var board = sample.estate_with_charger()
-  (board.outage.length, board.loads) = (336, board.column(:essential))
-  board.supply.generator.fuel *= each(1, 100)
-  lasts = endurance(board, :essential)
-  left_out = plan_for(board).first_essential_miss(:no_room)
-  expect not lasts.is_crowded or (left_out is some(miss) and miss.at <= lasts.slots)
-}
-
-test "with a charger too, every load's hours are run or reported, whatever the equipment" (
-  sample: Sample,
-  equipment: Supply,
-) {
-  var board = sample.estate_with_charger()
-  board.supply = each(board.supply, equipment)
-  plan = plan_for(board)
-  for load in board.loads.filter(load => load.priority is not :off) {
-    for day in 0..board.outage.length / 48 {
-      ran = plan.schedule.slots[day * 48..day * 48 + 48].count(slot => slot.has(load.id))
-      missed = plan.misses.count(miss => miss.load.id == load.id and miss.at / 48 == day)
-      expect ran + missed == load.daily_slots
-    }
-  }
 }
 
 test "the largest equipment is planned for a week" {
