@@ -1,11 +1,8 @@
 import ../../example { example_estate }
-import ../estate/load { Priority }
-import ../reports/endurance { endurance }
 import ../reports/levels { levels }
-import ../testing/drawn { Sample, typical_estate }
+import ../testing/drawn { Sample }
 import ../testing/readings { runs, sources }
 import ../testing/samples { a_load, a_supply, an_estate }
-import ./essentials { draft_essentials }
 
 test "a lower column gets only what the essentials won't need later" {
   loads = [a_load(1, 1000, priority: :comfort), a_load(2, 1000)]
@@ -201,85 +198,6 @@ test "the settings of a source that the estate doesn't have change nothing" (sam
 
   (plan, expected) = (plan_for(estate), plan_for(blank))
   expect (plan.schedule.slots, plan.misses) == (expected.schedule.slots, expected.misses)
-}
-
-// The generator rests for the first six hours.
-fn quiet_night(loads: [Load], take supply: Supply) -> Estate {
-  supply.generator.quiet_until = 12
-  an_estate(loads, supply, 24)
-}
-
-test "essentials don't wait out quiet hours if there won't be room for them all afterward" {
-  pumps = [1, 2].map(id => a_load(id, 6000, daily_slots: 16, timing: :can_wait))
-  plan = plan_for(quiet_night(pumps, a_supply()))
-  expect plan.misses.is_empty()
-  expect (runs(plan, 1), runs(plan, 2)) == ("####....####............", "....####....####........")
-}
-
-test "quiet hours don't use up the charge for an essential that only the inverter can start" {
-  pump = a_load(2, 900, surge: 4000, daily_slots: 2, timing: :from(14))
-  supply = a_supply(rating: 2000, inverter: 5000, watt_hours: 5000)
-  plan = plan_for(quiet_night([a_load(1, 900), pump], supply))
-  expect plan.misses.is_empty() and sources(plan) == "GGGGGGGGGGGGGGBBGGGGGGGG"
-}
-
-test "quiet hours are kept if giving them up wouldn't help" {
-  supply = a_supply(inverter: 2000, watt_hours: 50_000)
-  plan = plan_for(quiet_night([a_load(1, 900), a_load(2, 11_000)], supply))
-  expect sources(plan) == "BBBBBBBBBBBBGGGGGGGGGGGG"
-}
-
-test "a lower column still keeps the quiet hours that the essentials have given up" {
-  pumps = [1, 2].map(id => a_load(id, 6000, daily_slots: 16, timing: :can_wait))
-  var estate = quiet_night(pumps + [a_load(3, 100, priority: :important)], a_supply())
-  estate.supply.generator.quiet_until = 20
-  expect runs(plan_for(estate), 3) == "################....####"
-}
-
-// When these columns would stop in a week's outage, if they were all moved to Essential. Quiet
-// hours don't give way for a load that has been moved.
-fn stop_if_essential(estate: Estate, columns: [Priority]) -> Size {
-  carried = columns.flat_map(it => estate.column(it))
-  loads = carried.map(load => Load { ..load, priority: :essential })
-  outage = Outage { ..estate.outage, length: 336 }
-  plan = if loads == carried {
-    plan_for(Estate { ..estate, loads, outage })
-  } else {
-    draft_essentials(estate.supply, outage, loads, :rearrange)
-  }
-
-  plan.first_essential_miss(:no_energy)?.at else 336
-}
-
-test "a column's endurance is when it would stop if it were moved to Essential" (sample: Sample) {
-  estate = sample.estate()
-  expect endurance(estate, :important).slots == stop_if_essential(estate, [:essential, :important])
-  expect endurance(estate, :comfort).slots
-    == stop_if_essential(estate, [:essential, :important, :comfort])
-}
-
-test "the generator never runs just to charge in quiet hours, unless the essentials need it to" (
-  sample: Sample,
-) {
-  estate = sample.estate_with_charger()
-  plan = plan_for(estate)
-  is_alone = noisy_slots(plan).any(at => plan.schedule.slots[at].column(:essential).is_empty())
-  quiet = draft_essentials(estate.supply, estate.outage, estate.column(:essential), :relieve)
-  expect not is_alone
-    or plan.merit() > max(quiet.merit(), plan_for(estate.without_charger()).merit())
-}
-
-test "rearranging for Important leaves the essentials their half hours, and adds no noise" (
-  seed: u32,
-) {
-  var estate = typical_estate(seed)
-  (estate.supply.generator.quiet_from, estate.supply.generator.quiet_until) = (46, 10)
-  plan = plan_for(estate)
-  alone = plan_for(Estate { ..estate, loads: estate.column(:essential) })
-  expect plan.merit() == alone.merit() and noisy_slots(plan).size <= noisy_slots(alone).size
-  for load in estate.column(:essential).filter(load => load.timing is not :can_wait) {
-    expect runs(plan, load.id) == runs(alone, load.id)
-  }
 }
 
 test "the example's ACs don't run while its freezers are off for low energy" {

@@ -1,3 +1,4 @@
+import ../planner/essentials { draft_essentials }
 import ../planner/plan { plan_for }
 import ../testing/drawn { Sample }
 import ../testing/samples { a_load, a_supply, an_estate }
@@ -73,4 +74,26 @@ test "the essentials only don't all fit if a week's plan leaves one out" (sample
   lasts = endurance(estate, :essential)
   left_out = plan_for(estate).first_essential_miss(:no_room)
   expect not lasts.is_crowded or (left_out is some(miss) and miss.at <= lasts.slots)
+}
+
+// When these columns would stop in a week's outage, if they were all moved to Essential. Quiet
+// hours don't give way for a load that has been moved.
+fn stop_if_essential(estate: Estate, columns: [Priority]) -> Size {
+  carried = columns.flat_map(it => estate.column(it))
+  loads = carried.map(load => Load { ..load, priority: :essential })
+  outage = Outage { ..estate.outage, length: 336 }
+  plan = if loads == carried {
+    plan_for(Estate { ..estate, loads, outage })
+  } else {
+    draft_essentials(estate.supply, outage, loads, :rearrange)
+  }
+
+  plan.first_essential_miss(:no_energy)?.at else 336
+}
+
+test "a column's endurance is when it would stop if it were moved to Essential" (sample: Sample) {
+  estate = sample.estate()
+  expect endurance(estate, :important).slots == stop_if_essential(estate, [:essential, :important])
+  expect endurance(estate, :comfort).slots
+    == stop_if_essential(estate, [:essential, :important, :comfort])
 }

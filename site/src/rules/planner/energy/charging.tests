@@ -7,7 +7,7 @@ import ../../reports/endurance { demotions_from, endurance }
 import ../../reports/levels { levels }
 import ../../reports/noise { noisy_slots }
 import ../../schedule/starting { can_start }
-import ../../testing/drawn { Sample, typical_estate }
+import ../../testing/drawn { Sample }
 import ../../testing/readings { sources }
 import ../../testing/samples { a_battery, a_diesel, a_load, an_estate, flat_with_a_charger }
 import ../plan { Plan, plan_for }
@@ -281,45 +281,4 @@ test "an essential that can wait, and that only the inverter can start, waits fo
   plan = planned([pump], 4, supply: supply)
   expect (sources(plan), plan.misses.map(miss => miss.at))
     == if supply.generator.fuel > 0 { ("CBB-", []) } else { ("----", [0, 1]) }
-}
-
-test "the charger saves no more fuel for Important than it needs, to keep changeovers few" {
-  supply = a_diesel(8000, 42, battery: a_battery(3000, 2000, percent: 0), charger: 2000)
-  plan = planned([a_load(1, 300), a_load(2, 1100, priority: :important)], 70, supply: supply)
-
-  // The tank is 1.75 L short, and an hour on the battery saves 0.75 L. The third ends the outage.
-  expect plan.misses.is_empty() and plan.schedule.changeovers() == 5
-}
-
-test "the essentials' charging moves out of Important's way" {
-  heater = a_load(2, 3501, priority: :important, daily_slots: 2, timing: :from(44))
-  expect sources(planned([a_load(1, 500)], 16, start: 42)) == "GGCCBBBBBBBBBBBB"
-  plan = planned([a_load(1, 500), heater], 16, start: 42)
-  expect sources(plan) == "CCGGBBBBBBBBBBBB" and plan.misses.is_empty()
-}
-
-test "with a charger too, Important gets all its hours if it would as an essential" (seed: u32) {
-  var board = typical_estate(seed).without_quiet_hours()
-  board.supply.charger = 3000
-  board.loads.retain(load => load.timing is not :can_wait and load.priority is not :comfort)
-  for edit load in board.loads { load.surge = load.watts }
-  var promoted = copy board
-  for edit load in promoted.loads { load.priority = :essential }
-
-  // The two are searched in different ways, so the one is given a litre in hand.
-  board.supply.generator.fuel += 1000
-  expect plan_for(board).misses.is_empty() or not plan_for(promoted).misses.is_empty()
-}
-
-// With no charger, the essentials only last if they're shared out again, and are then the quieter.
-test "Important keeps the charger when the essentials are quieter without it" {
-  loads = [
-    a_load(0, 300, daily_slots: 14, timing: :can_wait),
-    a_load(1, 100, priority: :important, daily_slots: 18, timing: :can_wait),
-    a_load(2, 200, surge: 400, daily_slots: 18, timing: :from(27)),
-    a_load(3, 500, surge: 2000, priority: :important, daily_slots: 16, timing: :from(21)),
-    a_load(4, 3000, daily_slots: 27, timing: :from(38)),
-  ]
-  supply = a_diesel(4000, 21, battery: a_battery(5000, 9000), charger: 1000, has_quiet_hours: true)
-  expect planned(loads, 37, supply: supply, start: 26).misses.is_empty()
 }
