@@ -7,7 +7,7 @@ import ../reports/noise { noisy_slots }
 import ../schedule/schedule { Schedule }
 import ../specs/story { Story, other_equipment_excuses }
 import ./column { plan_column }
-import ./energy/sources { hush }
+import ./energy/allocation { hush }
 import ./plan { Plan }
 import ./slot/rota { Leeway, is_real }
 import ./tactic { Tactic, thrift_starts }

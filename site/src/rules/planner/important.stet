@@ -3,7 +3,7 @@ import ../estate/estate { Estate }
 import ../estate/load { Load }
 import ../schedule/schedule { Schedule }
 import ./column { Draft, draft_with_charging, is_added, is_next, plan_lower_column }
-import ./energy/foresight { Foresight, Wishes }
+import ./energy/forecast { Forecast, Proposal }
 import ./slot/rota { Miss, is_real }
 import ./tactic { Tactic }
 
@@ -36,14 +36,14 @@ pub fn plan_important(schedule: Schedule, estate: Estate) -> Draft {
   var best = plan_lower_column(schedule, estate, :important, [])
   if best.misses.is_empty() { return best }
 
-  wishes = Wishes(schedule, estate.column(:important), estate.outage.start)
-  if draft_on(wishes.without_charging(schedule.supply), schedule, estate) is some(draft)
+  forecast = Forecast(schedule, estate.column(:important), estate.outage.start)
+  if draft_on(forecast.without_charging(schedule.supply), schedule, estate) is some(draft)
       and (puts_off_shortfall(draft, best) or gains_on(draft, best, estate)) {
     best = draft
   }
 
   if not best.misses.is_empty()
-      and draft_on(wishes.with_charging(schedule.supply), schedule, estate) is some(draft)
+      and draft_on(forecast.with_charging(schedule.supply), schedule, estate) is some(draft)
       and gains_on(draft, best, estate)
       and not crowds_out(draft, best, estate) {
     best = draft
@@ -52,11 +52,11 @@ pub fn plan_important(schedule: Schedule, estate: Estate) -> Draft {
   best
 }
 
-fn draft_on(foresight: Foresight?, take schedule: Schedule, estate: Estate) -> Draft? {
+fn draft_on(proposal: Proposal?, take schedule: Schedule, estate: Estate) -> Draft? {
   proved require is_next(:important, schedule)
   claim if result is some(draft) { adds_important(old schedule, draft, estate) }
 
-  Foresight { settings, until } = try foresight
+  Proposal { settings, until } = try proposal
   if not schedule.rearrange(settings) { return none }
   var tactic = Tactic(:important, schedule.supply.generator, estate.outage, estate.outage.length)
   tactic.settled_until = until

@@ -10,7 +10,7 @@ import ../tactic { Tactic }
 pub type Purpose = shortfall | quiet | thrift
 
 // The battery is to carry this many watts in a slot.
-pub data Want { at: Size, watts: Int, purpose: Purpose }
+pub data BatteryRequest { at: Size, watts: Int, purpose: Purpose }
 
 // `most` is all that the slot could draw, if every chance were taken.
 pub type Survey {
@@ -27,40 +27,40 @@ type Upset = already_running | closes_gap | longer_run | new_run
 
 const short_gap = 2 * clock.slots_per_hour
 
-// `gain` is the charge that the wanting slot would get. That includes any which this one would no
+// `gain` is the charge that the requested slot would get. That includes any which this one would no
 // longer draw, and the rest is `stored`.
 data Chance { at: Size, fuel: Int, gain: Int, stored: Int, upset: Upset }
 
-pub fn survey(schedule: Schedule, tactic: Tactic, want: Want) -> Survey {
-  claim if result.best is some(at) { at < want.at or tactic.priority is not :essential }
+pub fn survey(schedule: Schedule, tactic: Tactic, request: BatteryRequest) -> Survey {
+  claim if result.best is some(at) { at < request.at or tactic.priority is not :essential }
 
-  var found = Survey { best: none, most: schedule.bank.available(want.at) }
-  found.look(schedule, tactic, want, :earlier)
+  var found = Survey { best: none, most: schedule.bank.available(request.at) }
+  found.look(schedule, tactic, request, :earlier)
 
   // Nothing is planned after an essential's slot yet, so it has nothing to pay back.
-  if tactic.priority is not :essential { found.look(schedule, tactic, want, :later) }
+  if tactic.priority is not :essential { found.look(schedule, tactic, request, :later) }
   found
 }
 
 type Side = earlier | later
 
-// Works outward from the wanting slot. Charge that's stored earlier has to fit in the battery at
+// Works outward from the requested slot. Charge that's stored earlier has to fit in the battery at
 // every moment from then on. Charge that's stored later only helps by paying back what the battery
 // is holding for the slots after that.
-fn Survey.look(edit self, schedule: Schedule, tactic: Tactic, want: Want, side: Side) {
-  claim side is :later or @best == old @best or (@best is some(at) and at < want.at)
+fn Survey.look(edit self, schedule: Schedule, tactic: Tactic, request: BatteryRequest, side: Side) {
+  claim side is :later or @best == old @best or (@best is some(at) and at < request.at)
 
   bank = schedule.bank
-  lack = schedule.supply.cost(:battery, want.watts) - bank.available(want.at)
+  lack = schedule.supply.cost(:battery, request.watts) - bank.available(request.at)
   var room: Int = bank.capacity, untaken: Int = bank.capacity
-  for away in 1..=if side is :earlier { want.at } else { bank.flows.size - 1 - want.at } {
-    at = if side is :earlier { want.at - away } else { want.at + away }
+  for away in 1..=if side is :earlier { request.at } else { bank.flows.size - 1 - request.at } {
+    at = if side is :earlier { request.at - away } else { request.at + away }
     limit = if side is :earlier { bank.capacity - bank.levels[at + 1] } else { bank.needs[at] }
     (room, untaken) = (min(room, limit), min(untaken, limit))
     if room == 0 { return }
     if tactic.is_busy[at] { continue }
     chance = chance_in(schedule, at, room, side) else continue
-    if not chance.is_allowed(schedule, tactic, want) { continue }
+    if not chance.is_allowed(schedule, tactic, request) { continue }
     @most += min(untaken, chance.gain)
     untaken -= min(untaken, chance.gain)
     rank = chance.rank(schedule, tactic, lack)
@@ -109,11 +109,11 @@ fn Chance.is_wasteful(self, schedule: Schedule) -> Bool {
   @stored * 2 < schedule.supply.stored_per_slot()
 }
 
-fn Chance.is_allowed(self, schedule: Schedule, tactic: Tactic, want: Want) -> Bool {
+fn Chance.is_allowed(self, schedule: Schedule, tactic: Tactic, request: BatteryRequest) -> Bool {
   if @stored <= 0 { return false }
-  if want.purpose is :thrift and not @is_thrifty(schedule, want) { return false }
+  if request.purpose is :thrift and not @is_thrifty(schedule, request) { return false }
   if not tactic.is_quiet[@at] { return true }
-  if want.purpose is :quiet and not is_worth_a_changeover(schedule.supply, want.watts) {
+  if request.purpose is :quiet and not is_worth_a_changeover(schedule.supply, request.watts) {
     return false
   }
 
@@ -125,12 +125,12 @@ fn Chance.is_allowed(self, schedule: Schedule, tactic: Tactic, want: Want) -> Bo
 
 // The charge has to take less fuel than running the generator would. A new run is better started
 // now than earlier, unless the charger wouldn't fit beside these loads.
-fn Chance.is_thrifty(self, schedule: Schedule, want: Want) -> Bool {
+fn Chance.is_thrifty(self, schedule: Schedule, request: BatteryRequest) -> Bool {
   supply = schedule.supply
-  is_cheaper(supply, want.watts, @fuel, @gain) and match @upset {
+  is_cheaper(supply, request.watts, @fuel, @gain) and match @upset {
     :already_running => true
     :closes_gap | :longer_run => not @is_wasteful(schedule)
-    :new_run => want.watts + supply.charger > supply.generator.rating
+    :new_run => request.watts + supply.charger > supply.generator.rating
   }
 }
 

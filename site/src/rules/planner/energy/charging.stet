@@ -6,10 +6,10 @@ import ../../schedule/schedule { Schedule }
 import ../slot/offer { Bid, Means, bid_from, usual_source }
 import ../slot/turns { Demand, Tick }
 import ../tactic { Tactic }
-import ./chances { Purpose, Want, is_light, survey }
+import ./chances { BatteryRequest, Purpose, is_light, survey }
 
-// What a source would carry of a queue, as in a bid.
-data Hope { watts: Int, is_empty: Bool, meets: List<Bool> }
+// What a source would carry of a queue. It's a bid with no starting order, which is often quicker.
+data BidSummary { watts: Int, is_empty: Bool, meets: List<Bool> }
 
 // Whether a schedule has the same loads as before, and any charging that it has gained is for this
 // column. The essentials only gain it in the slots that they've planned.
@@ -49,10 +49,10 @@ pub fn charge_ahead(edit schedule: Schedule, edit tactic: Tactic, tick: Tick, de
   is_resting = tick.is_quiet and usual_source(schedule, tick) is :battery
   may_run = tactic.priority is :essential or not is_resting
   fuel = if may_run { schedule.available(at, :generator) } else { -1 }
-  rival = hope_from(:generator, fuel, schedule, tick, queue)
-  if battery_wanted(schedule, tactic, tick, queue, rival) is some(want)
-      and not (want.purpose is :thrift and is_too_brief(schedule, tactic, want)) {
-    charge_for(edit schedule, tactic, want)
+  rival = summary_from(:generator, fuel, schedule, tick, queue)
+  if battery_request(schedule, tactic, tick, queue, rival) is some(request)
+      and not (request.purpose is :thrift and is_too_brief(schedule, tactic, request)) {
+    charge_for(edit schedule, tactic, request)
   } else if at > 0 and not tick.is_quiet and not rival.is_empty {
     // Otherwise the estate would flick back whenever a little charge had been saved.
     if schedule.slots[at - 1].live_source() == :generator { schedule.try_source(at, :generator) }
@@ -61,10 +61,10 @@ pub fn charge_ahead(edit schedule: Schedule, edit tactic: Tactic, tick: Tick, de
 
 // Whether the charger would keep out a load that the generator or the inverter has room for.
 fn needs_the_room(schedule: Schedule, tick: Tick, queue: [Demand]) -> Bool {
-  hope = hope_from(:generator, Int.max_value(), schedule, tick, queue)
-  hope.watts + schedule.supply.charger > schedule.supply.generator.rating
-    or (hope.meets.has(false)
-      and hope_from(:battery, Int.max_value(), schedule, tick, queue).meets > hope.meets)
+  summary = summary_from(:generator, Int.max_value(), schedule, tick, queue)
+  summary.watts + schedule.supply.charger > schedule.supply.generator.rating
+    or (summary.meets.has(false)
+      and summary_from(:battery, Int.max_value(), schedule, tick, queue).meets > summary.meets)
 }
 
 // Frees fuel for a lower column, by putting the light hours of those to its left on the battery.
@@ -81,8 +81,8 @@ pub fn spare_the_generator(edit schedule: Schedule, tactic: Tactic) {
     is_idling =
       trial.slots[at].live_source() == :generator and is_light(trial.supply, trial.watts[at])
     if is_idling and not tactic.is_busy[at] and trial.has_room(at, :battery, []) {
-      want = Want { at, watts: trial.watts[at], purpose: :thrift }
-      if not is_too_brief(trial, tactic, want) { charge_for(edit trial, tactic, want) }
+      request = BatteryRequest { at, watts: trial.watts[at], purpose: :thrift }
+      if not is_too_brief(trial, tactic, request) { charge_for(edit trial, tactic, request) }
     }
   }
 
@@ -92,14 +92,14 @@ pub fn spare_the_generator(edit schedule: Schedule, tactic: Tactic) {
 
 // What the battery should carry. It has to serve the queue better than the generator would, or else
 // as well, in hours that are quiet or light.
-fn battery_wanted(
+fn battery_request(
   schedule: Schedule,
   tactic: Tactic,
   tick: Tick,
   queue: [Demand],
-  rival: Hope,
-) -> Want? {
-  claim if result is some(want) { want.at == tick.at }
+  rival: BidSummary,
+) -> BatteryRequest? {
+  claim if result is some(request) { request.at == tick.at }
 
   is_on_battery = usual_source(schedule, tick) is :battery
   is_resting = tick.is_quiet and is_on_battery
@@ -119,26 +119,34 @@ fn battery_wanted(
   // If there's no charging enough for all that the inverter could start, there may be for some.
   var charge: Int = schedule.bank.capacity
   for _ in 0..2 {
-    hope = hope_from(:battery, charge, schedule, tick, queue)
-    is_better = hope.meets > rival.meets
-    if hope.is_empty or not (is_better or (is_spared and hope.meets == rival.meets)) { return none }
+    summary = summary_from(:battery, charge, schedule, tick, queue)
+    is_better = summary.meets > rival.meets
+    if summary.is_empty or not (is_better or (is_spared and summary.meets == rival.meets)) {
+      return none
+    }
 
     purpose: Purpose = if is_better { :shortfall } else if is_resting { :quiet } else { :thrift }
-    want = Want { at: tick.at, watts: hope.watts, purpose }
-    if has_charge_for(schedule, want) { return want }
-    charge = survey(schedule, tactic, want).most
-    if schedule.supply.cost(:battery, want.watts) <= charge { return want }
+    request = BatteryRequest { at: tick.at, watts: summary.watts, purpose }
+    if has_charge_for(schedule, request) { return request }
+    charge = survey(schedule, tactic, request).most
+    if schedule.supply.cost(:battery, request.watts) <= charge { return request }
   }
 
   none
 }
 
-fn has_charge_for(schedule: Schedule, want: Want) -> Bool {
-  schedule.supply.cost(:battery, want.watts) <= schedule.bank.available(want.at)
+fn has_charge_for(schedule: Schedule, request: BatteryRequest) -> Bool {
+  schedule.supply.cost(:battery, request.watts) <= schedule.bank.available(request.at)
 }
 
 // What a source would bid if it had this much energy for the slot, and the charger were off.
-fn hope_from(source: Source, energy: Int, schedule: Schedule, tick: Tick, queue: [Demand]) -> Hope {
+fn summary_from(
+  source: Source,
+  energy: Int,
+  schedule: Schedule,
+  tick: Tick,
+  queue: [Demand],
+) -> BidSummary {
   var watts: Int = schedule.watts[tick.at], kick = 0
   for load in schedule.slots[tick.at].running { kick = max(kick, load.kick()) }
   for demand in queue {
@@ -148,38 +156,38 @@ fn hope_from(source: Source, energy: Int, schedule: Schedule, tick: Tick, queue:
   // If they'd all start in any order, it's much quicker not to work one out.
   if watts + kick <= schedule.supply.rating(source)
       and schedule.supply.cost(source, watts) <= energy {
-    return Hope { watts, is_empty: queue.is_empty(), meets: List.filled(queue.size, true) }
+    return BidSummary { watts, is_empty: queue.is_empty(), meets: List.filled(queue.size, true) }
   }
 
   Bid { offer, watts: bid, meets } =
     bid_from(Means { source, energy, charger: 0 }, schedule, tick, queue)
-  Hope { watts: bid, is_empty: offer.added.is_empty(), meets }
+  BidSummary { watts: bid, is_empty: offer.added.is_empty(), meets }
 }
 
 // Takes the best chances one by one, until the battery has enough or the fuel gives out.
-fn charge_for(edit schedule: Schedule, tactic: Tactic, want: Want) {
-  require want.at < schedule.slots.size
-  claim only_charges(old schedule, schedule, tactic.priority, want.at)
+fn charge_for(edit schedule: Schedule, tactic: Tactic, request: BatteryRequest) {
+  require request.at < schedule.slots.size
+  claim only_charges(old schedule, schedule, tactic.priority, request.at)
 
-  draw = schedule.supply.cost(:battery, want.watts)
+  draw = schedule.supply.cost(:battery, request.watts)
   for _ in 0..schedule.slots.size {
-    if has_charge_for(schedule, want) { break }
-    found = survey(schedule, tactic, want)
+    if has_charge_for(schedule, request) { break }
+    found = survey(schedule, tactic, request)
     at = found.best else return
     if found.most < draw or not schedule.charge(at, tactic.priority) { return }
   }
 
-  if want.purpose is :thrift { schedule.try_source(want.at, :battery) }
+  if request.purpose is :thrift { schedule.try_source(request.at, :battery) }
 }
 
 // Whether the generator would have to be started again too soon for stopping it to be worthwhile.
-fn is_too_brief(schedule: Schedule, tactic: Tactic, want: Want) -> Bool {
-  if want.at == 0 or schedule.slots[want.at - 1].live_source() != :generator { return false }
+fn is_too_brief(schedule: Schedule, tactic: Tactic, request: BatteryRequest) -> Bool {
+  if request.at == 0 or schedule.slots[request.at - 1].live_source() != :generator { return false }
   rest = tactic.shortest_rest()
-  for at in want.at + 1..min(want.at + rest, schedule.slots.size) {
+  for at in request.at + 1..min(request.at + rest, schedule.slots.size) {
     if not schedule.has_room(at, :battery, []) { return true }
   }
 
-  needed = rest * schedule.supply.cost(:battery, want.watts)
-  needed > schedule.bank.available(want.at) and needed > survey(schedule, tactic, want).most
+  needed = rest * schedule.supply.cost(:battery, request.watts)
+  needed > schedule.bank.available(request.at) and needed > survey(schedule, tactic, request).most
 }

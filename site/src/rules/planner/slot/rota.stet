@@ -2,7 +2,7 @@
 import ../../estate/load { Load, Priority, has_distinct_ids, has_no_repeats }
 import ../../schedule/schedule { Schedule, Slot, could_carry }
 import ../../specs/prospect { prospect_of, unpromised }
-import ../energy/sources { make_way, runs_alike }
+import ../energy/allocation { make_way, runs_alike }
 import ./offer { Offer, fullest_offer, usual_source }
 import ./outcome { is_fair, is_true_reason, lacks_energy, record_outcomes }
 import ./top_up { full_offer, is_full }

@@ -6,19 +6,19 @@ import ../../estate/supply { Supply }
 import ../../schedule/schedule { Schedule, Setting }
 import ../slot/offer { fullest_offer }
 import ../slot/turns { Demand, Tick }
-import ./sources { Need, is_resting, lightest_on_battery, need_in, needs_of }
-import ./thrift { thriftiest }
+import ./allocation { Duty, duties_of, duty_in, is_resting, lightest_on_battery }
+import ./search { cheapest_settings }
 
 // With these settings, the column can have all that it wants before the slot `until`, and the
 // essentials are carried to the end.
-pub data Foresight { settings: List<Setting>, until: Size }
+pub data Proposal { settings: List<Setting>, until: Size }
 
-// What each slot needs for the essentials alone, and with the column too.
-pub type Wishes { left: List<Need>, with_column: List<Need> }
+// Each slot's duty for the essentials alone, and with the column too.
+pub type Forecast { left: List<Duty>, with_column: List<Duty> }
 
 // The column takes its turns as it would if energy were no object.
-pub fn Wishes.new(schedule: Schedule, column: [Load], start: TimeOfDay) -> Wishes {
-  var demands = column.map(load => Demand(load)), with_column = List<Need>()
+pub fn Forecast.new(schedule: Schedule, column: [Load], start: TimeOfDay) -> Forecast {
+  var demands = column.map(load => Demand(load)), with_column = List<Duty>()
   for at, slot in schedule.slots {
     tick = Tick(at, start, schedule.supply.generator)
     may_use_generator = not is_resting(schedule, at, start)
@@ -28,7 +28,7 @@ pub fn Wishes.new(schedule: Schedule, column: [Load], start: TimeOfDay) -> Wishe
       turns.queue(demands, tick),
       may_use_generator: may_use_generator,
     )
-    with_column.push(need_in(schedule, at, start, slot.running + offer.added))
+    with_column.push(duty_in(schedule, at, start, slot.running + offer.added))
     for edit demand in demands {
       is_lost = demand.is_due(tick) and not demand.has_time_to_wait(tick)
       demand.record(
@@ -38,26 +38,27 @@ pub fn Wishes.new(schedule: Schedule, column: [Load], start: TimeOfDay) -> Wishe
     }
   }
 
-  Wishes { left: needs_of(schedule, start, schedule.slots.size), with_column }
+  Forecast { left: duties_of(schedule, start, schedule.slots.size), with_column }
 }
 
-// The needs if the column is carried until a slot, and no further.
-fn Wishes.granted(self, until: Size) -> List<Need> { @with_column[..until] + @left[until..] }
+// The duties if the column is carried until a slot, and no further.
+fn Forecast.granted(self, until: Size) -> List<Duty> { @with_column[..until] + @left[until..] }
 
 // The furthest that the column gets with the lightest slots on the battery, and no charging.
-pub fn Wishes.without_charging(self, supply: Supply) -> Foresight? {
+pub fn Forecast.without_charging(self, supply: Supply) -> Proposal? {
   // Going further can take less fuel, if it uses up a scrap of charge that was left over. But that
   // never saves more than the heaviest slot burns, with every slot's rounding.
   length = @left.size
-  heaviest = @with_column.map(need => need.watts).max() else 0
+  heaviest = @with_column.map(duty => duty.watts).max() else 0
   scrap = supply.cost(:generator, heaviest + 2 * length) + length
   most = last_that(length, until => {
-    lightest_on_battery(@granted(until), supply) is some(share) and share.spare_fuel >= -scrap
+    lightest_on_battery(@granted(until), supply) is some(allocation)
+      and allocation.spare_fuel >= -scrap
   })
 
   for until in reverse 0..=most {
-    share = lightest_on_battery(@granted(until), supply) else continue
-    if share.spare_fuel >= 0 { return Foresight { settings: share.settings, until } }
+    allocation = lightest_on_battery(@granted(until), supply) else continue
+    if allocation.spare_fuel >= 0 { return Proposal { settings: allocation.settings, until } }
   }
 
   none
@@ -65,26 +66,26 @@ pub fn Wishes.without_charging(self, supply: Supply) -> Foresight? {
 
 // The furthest that the column gets if the charger saves all the fuel that it can. It then takes
 // the steadiest way that still gets that far.
-pub fn Wishes.with_charging(self, supply: Supply) -> Foresight? {
+pub fn Forecast.with_charging(self, supply: Supply) -> Proposal? {
   if supply.stored_per_slot() == 0 or supply.battery.rating == 0 { return none }
   length = @left.size
   until = last_that(
     length,
-    slot => thriftiest(@granted(slot), supply, tolls(supply, length, 0)) is not none,
+    slot => cheapest_settings(@granted(slot), supply, tolls(supply, length, 0)) is not none,
   )
-  needs = @granted(until)
+  duties = @granted(until)
   steadiness = last_that(
     (toll_steps.size - 1) * length,
-    step => thriftiest(needs, supply, tolls(supply, length, step)) is not none,
+    step => cheapest_settings(duties, supply, tolls(supply, length, step)) is not none,
   )
 
   // Once the column has been given up, the charging can only be for the essentials.
-  var settings = try thriftiest(needs, supply, tolls(supply, length, steadiness))
+  var settings = try cheapest_settings(duties, supply, tolls(supply, length, steadiness))
   for edit setting in settings[until..] {
     if setting.charging is not none { setting.charging = :essential }
   }
 
-  Foresight { settings, until }
+  Proposal { settings, until }
 }
 
 // What a changeover may count as, in quarter hours of the generator's idling. Even at the first, a

@@ -6,16 +6,16 @@ import ../../estate/supply { Supply }
 import ../../schedule/schedule { Schedule, Setting }
 
 // What a slot draws, and which sources may carry it.
-pub data Need { watts: Int, may_use_generator: Bool, may_use_battery: Bool }
+pub data Duty { watts: Int, may_use_generator: Bool, may_use_battery: Bool }
 
 // The loads are in starting order.
-pub fn need_of(loads: [Load], supply: Supply) -> Need {
+pub fn duty_of(loads: [Load], supply: Supply) -> Duty {
   var watts = 0, peak = 0
   for load in loads {
     (watts, peak) = (watts + load.watts, max(peak, watts + load.surge))
   }
 
-  Need {
+  Duty {
     watts,
     may_use_generator: peak <= supply.generator.rating,
     may_use_battery: peak <= supply.battery.rating,
@@ -28,49 +28,49 @@ pub fn is_resting(schedule: Schedule, at: Size, start: TimeOfDay) -> Bool {
     and schedule.supply.generator.is_quiet_at(time_after(start, at))
 }
 
-// What a slot would need with these loads in it. A generator that's resting goes on resting.
-pub fn need_in(schedule: Schedule, at: Size, start: TimeOfDay, loads: [Load]) -> Need {
-  var need = need_of(loads, schedule.supply)
-  if is_resting(schedule, at, start) { need.may_use_generator = false }
-  need
+// A slot's duty with these loads in it. A generator that's resting goes on resting.
+pub fn duty_in(schedule: Schedule, at: Size, start: TimeOfDay, loads: [Load]) -> Duty {
+  var duty = duty_of(loads, schedule.supply)
+  if is_resting(schedule, at, start) { duty.may_use_generator = false }
+  duty
 }
 
-// The needs of what runs in a schedule's first slots.
-pub fn needs_of(schedule: Schedule, start: TimeOfDay, until: Size) -> List<Need> {
-  List.filled_by(until, at => need_in(schedule, at, start, schedule.slots[at].running))
+// The duties of what runs in a schedule's first slots.
+pub fn duties_of(schedule: Schedule, start: TimeOfDay, until: Size) -> List<Duty> {
+  List.filled_by(until, at => duty_in(schedule, at, start, schedule.slots[at].running))
 }
 
 // A source for each slot. `spare_fuel` is negative if the tank wouldn't do for the generator's.
-pub data Share { settings: List<Setting>, spare_fuel: Int }
+pub data Allocation { settings: List<Setting>, spare_fuel: Int }
 
 // The battery carries the slots that only it can, and then the lightest, since those waste the most
 // fuel on idling. It goes on until its charge is spent, or this much fuel is spare. Among equals it
 // takes the latest. It's none if some slot can have neither source.
-pub fn lightest_on_battery(needs: [Need], supply: Supply, enough_fuel: Int = 0) -> Share? {
+pub fn lightest_on_battery(duties: [Duty], supply: Supply, enough_fuel: Int = 0) -> Allocation? {
   var spare_fuel = supply.stock(:generator), charge = supply.stock(:battery)
-  var settings = List.filled(needs.size, Setting {}), either = List<Size>()
-  for at in reverse 0..needs.size {
-    need = needs[at]
-    if need.watts == 0 { continue }
-    if need.may_use_generator {
-      spare_fuel -= supply.cost(:generator, need.watts)
-      if need.may_use_battery { either.push(at) }
+  var settings = List.filled(duties.size, Setting {}), either = List<Size>()
+  for at in reverse 0..duties.size {
+    duty = duties[at]
+    if duty.watts == 0 { continue }
+    if duty.may_use_generator {
+      spare_fuel -= supply.cost(:generator, duty.watts)
+      if duty.may_use_battery { either.push(at) }
     } else {
-      charge -= supply.cost(:battery, need.watts)
-      if charge < 0 or not need.may_use_battery { return none }
+      charge -= supply.cost(:battery, duty.watts)
+      if charge < 0 or not duty.may_use_battery { return none }
       settings[at].source = :battery
     }
   }
 
-  either.sort_by(at => needs[at].watts)
+  either.sort_by(at => duties[at].watts)
   for at in either {
-    charge -= supply.cost(:battery, needs[at].watts)
+    charge -= supply.cost(:battery, duties[at].watts)
     if charge < 0 or spare_fuel >= enough_fuel { break }
-    spare_fuel += supply.cost(:generator, needs[at].watts)
+    spare_fuel += supply.cost(:generator, duties[at].watts)
     settings[at].source = :battery
   }
 
-  Share { settings, spare_fuel }
+  Allocation { settings, spare_fuel }
 }
 
 // Whether a schedule has the same loads as before in every slot.
@@ -87,13 +87,16 @@ pub fn make_way(edit schedule: Schedule, at: Size, start: TimeOfDay, loads: [Loa
   proved require schedule.supply.charger == 0
   claim runs_alike(old schedule, schedule)
 
-  var needs = needs_of(schedule, start, at)
-  needs.push(need_of(loads, schedule.supply))
+  var duties = duties_of(schedule, start, at)
+  duties.push(duty_of(loads, schedule.supply))
 
   // The slots to come are quicker to plan from spare fuel than from spare charge.
-  share = lightest_on_battery(needs, schedule.supply, enough_fuel: Int.max_value()) else return
+  allocation =
+    lightest_on_battery(duties, schedule.supply, enough_fuel: Int.max_value()) else return
   unplanned = List.filled(schedule.slots.size - at, Setting {})
-  if share.spare_fuel >= 0 { _ = schedule.rearrange(share.settings[..at] + unplanned) }
+  if allocation.spare_fuel >= 0 {
+    _ = schedule.rearrange(allocation.settings[..at] + unplanned)
+  }
 }
 
 // Shares a whole outage out again, so that what's spare is charge and not fuel, as the lower
@@ -103,18 +106,18 @@ pub fn hush(edit schedule: Schedule, start: TimeOfDay, noisy: [Size]) {
   proved require schedule.supply.charger == 0
   claim runs_alike(old schedule, schedule)
 
-  var needs = needs_of(schedule, start, schedule.slots.size)
-  share_out(edit schedule, needs)
-  for at in noisy.filter(at => needs[at].may_use_battery).sorted_by(at => needs[at].watts) {
-    needs[at].may_use_generator = false
-    share_out(edit schedule, needs)
+  var duties = duties_of(schedule, start, schedule.slots.size)
+  allocate(edit schedule, duties)
+  for at in noisy.filter(at => duties[at].may_use_battery).sorted_by(at => duties[at].watts) {
+    duties[at].may_use_generator = false
+    allocate(edit schedule, duties)
   }
 }
 
-fn share_out(edit schedule: Schedule, needs: [Need]) {
+fn allocate(edit schedule: Schedule, duties: [Duty]) {
   proved require schedule.supply.charger == 0
   claim runs_alike(old schedule, schedule)
 
-  share = lightest_on_battery(needs, schedule.supply) else return
-  _ = schedule.rearrange(share.settings)
+  allocation = lightest_on_battery(duties, schedule.supply) else return
+  _ = schedule.rearrange(allocation.settings)
 }

@@ -3,7 +3,7 @@
 import ../../estate/load { Priority }
 import ../../estate/supply { Source, Supply }
 import ../../schedule/schedule { Setting }
-import ./sources { Need }
+import ./allocation { Duty }
 
 // Ways whose charge is in the same one of this many bands count as alike.
 const bands = 24
@@ -15,7 +15,7 @@ data Way { earlier: Size, setting: Setting, live: Source?, charge: Int, fuel: In
 // Goes through the outage, and carries on every way that has been kept in every way that it can.
 // `tolls` has the millilitres that a changeover counts as in each slot. The charging is marked as
 // Important's. It's none if no way is found that the energy would stretch to.
-pub fn thriftiest(needs: [Need], supply: Supply, tolls: [Int]) -> List<Setting>? {
+pub fn cheapest_settings(duties: [Duty], supply: Supply, tolls: [Int]) -> List<Setting>? {
   start = Way {
     earlier: 0,
     setting: Setting {},
@@ -26,14 +26,14 @@ pub fn thriftiest(needs: [Need], supply: Supply, tolls: [Int]) -> List<Setting>?
   }
 
   var history: List<List<Way>> = [[start]]
-  for at, need in needs {
-    ways = ways_after(history[at], need, supply, if at == 0 { 0 } else { tolls[at] })
+  for at, duty in duties {
+    ways = ways_after(history[at], duty, supply, if at == 0 { 0 } else { tolls[at] })
     if ways.is_empty() { return none }
     history.push(ways)
   }
 
-  var way = try history[needs.size].min_by(it => it.cost), settings = List<Setting>()
-  for at in reverse 0..needs.size {
+  var way = try history[duties.size].min_by(it => it.cost), settings = List<Setting>()
+  for at in reverse 0..duties.size {
     settings.push(way.setting)
     way = history[at][way.earlier]
   }
@@ -41,11 +41,11 @@ pub fn thriftiest(needs: [Need], supply: Supply, tolls: [Int]) -> List<Setting>?
   settings.reversed()
 }
 
-fn settings_for(need: Need, supply: Supply) -> List<Setting> {
+fn settings_for(duty: Duty, supply: Supply) -> List<Setting> {
   var settings = List<Setting>()
-  if need.watts == 0 or need.may_use_generator { settings.push(Setting {}) }
-  if need.watts > 0 and need.may_use_battery { settings.push(Setting { source: :battery }) }
-  if need.may_use_generator and need.watts + supply.charger <= supply.generator.rating {
+  if duty.watts == 0 or duty.may_use_generator { settings.push(Setting {}) }
+  if duty.watts > 0 and duty.may_use_battery { settings.push(Setting { source: :battery }) }
+  if duty.may_use_generator and duty.watts + supply.charger <= supply.generator.rating {
     settings.push(Setting { charging: Priority.important })
   }
 
@@ -54,14 +54,14 @@ fn settings_for(need: Need, supply: Supply) -> List<Setting> {
 
 // Of the ways that are alike, and alike in whether the generator is running, only the best is kept.
 // So is the one with the most charge of all, since a night may need every watt-hour.
-fn ways_after(earlier_ways: [Way], need: Need, supply: Supply, toll: Int) -> List<Way> {
+fn ways_after(earlier_ways: [Way], duty: Duty, supply: Supply, toll: Int) -> List<Way> {
   (capacity, tank) = (supply.battery.capacity, supply.stock(:generator))
 
   // Charge is worth the fuel that it takes to run the charger for it.
   (stored, price) = (supply.stored_per_slot(), supply.cost(:generator, supply.charger))
   var kept = List<Way?>.filled(2 * bands, none), fullest: Way? = none
-  for setting in settings_for(need, supply) {
-    watts = need.watts + if setting.charging is none { 0 } else { Int(supply.charger) }
+  for setting in settings_for(duty, supply) {
+    watts = duty.watts + if setting.charging is none { 0 } else { Int(supply.charger) }
     live = if watts == 0 { none } else { some(setting.source) }
     burnt = if live == :generator { supply.cost(:generator, watts) } else { 0 }
     drawn = if live == :battery { supply.cost(:battery, watts) } else { 0 }
