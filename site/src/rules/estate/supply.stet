@@ -12,6 +12,9 @@ pub table Source | label: Str {
   battery        | "Battery"
 }
 
+// The most fuel that can be entered.
+pub const largest_tank: Millilitres = 100_000_000
+
 // A rating of zero means that the estate doesn't have that source.
 pub type Rating = Int where 0 <= it <= max_watts
 pub type Millilitres = Int where 0 <= it <= 100_000_000

@@ -43,10 +43,18 @@ pub fn duties_of(schedule: Schedule, start: TimeOfDay, until: Size) -> List<Duty
 // A source for each slot. `spare_fuel` is negative if the tank wouldn't do for the generator's.
 pub data Allocation { settings: List<Setting>, spare_fuel: Int }
 
+// Which energy is left over, if there's more than enough.
+pub type Leftover = fuel | charge
+
 // The battery carries the slots that only it can, and then the lightest, since those waste the most
-// fuel on idling. It goes on until its charge is spent, or this much fuel is spare. Among equals it
-// takes the latest. It's none if some slot can have neither source.
-pub fn lightest_on_battery(duties: [Duty], supply: Supply, enough_fuel: Int = 0) -> Allocation? {
+// fuel on idling. It goes on until its charge is spent, unless that's to be left over, when it
+// stops as soon as the fuel will do for the rest. Among equals it takes the latest. It's none if
+// some slot can have neither source.
+pub fn lightest_on_battery(
+  duties: [Duty],
+  supply: Supply,
+  leftover: Leftover = :charge,
+) -> Allocation? {
   var spare_fuel = supply.stock(:generator), charge = supply.stock(:battery)
   var settings = List.filled(duties.size, Setting {}), either = List<Size>()
   for at in reverse 0..duties.size {
@@ -65,7 +73,7 @@ pub fn lightest_on_battery(duties: [Duty], supply: Supply, enough_fuel: Int = 0)
   either.sort_by(at => duties[at].watts)
   for at in either {
     charge -= supply.cost(:battery, duties[at].watts)
-    if charge < 0 or spare_fuel >= enough_fuel { break }
+    if charge < 0 or (leftover is :charge and spare_fuel >= 0) { break }
     spare_fuel += supply.cost(:generator, duties[at].watts)
     settings[at].source = :battery
   }
@@ -91,8 +99,7 @@ pub fn make_way(edit schedule: Schedule, at: Size, start: TimeOfDay, loads: [Loa
   duties.push(duty_of(loads, schedule.supply))
 
   // The slots to come are quicker to plan from spare fuel than from spare charge.
-  allocation =
-    lightest_on_battery(duties, schedule.supply, enough_fuel: Int.max_value()) else return
+  allocation = lightest_on_battery(duties, schedule.supply, leftover: :fuel) else return
   unplanned = List.filled(schedule.slots.size - at, Setting {})
   if allocation.spare_fuel >= 0 {
     _ = schedule.rearrange(allocation.settings[..at] + unplanned)

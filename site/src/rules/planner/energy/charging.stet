@@ -1,9 +1,9 @@
 // Charges the battery for a slot that's about to be planned. Charging is only ever added because
 // some slot lacks it.
 import ../../estate/load { Priority }
-import ../../estate/supply { Source, Supply }
+import ../../estate/supply { Source, Supply, largest_tank }
 import ../../schedule/schedule { Schedule }
-import ../slot/offer { Bid, Means, bid_from, usual_source }
+import ../slot/offer { Bid, Means, bid_from, unlimited_energy, usual_source }
 import ../slot/turns { Demand, Tick }
 import ../tactic { Tactic }
 import ./chances { BatteryRequest, Purpose, is_light, survey }
@@ -61,19 +61,19 @@ pub fn charge_ahead(edit schedule: Schedule, edit tactic: Tactic, tick: Tick, de
 
 // Whether the charger would keep out a load that the generator or the inverter has room for.
 fn needs_the_room(schedule: Schedule, tick: Tick, queue: [Demand]) -> Bool {
-  summary = summary_from(:generator, Int.max_value(), schedule, tick, queue)
+  summary = summary_from(:generator, unlimited_energy, schedule, tick, queue)
   summary.watts + schedule.supply.charger > schedule.supply.generator.rating
     or (summary.meets.has(false)
-      and summary_from(:battery, Int.max_value(), schedule, tick, queue).meets > summary.meets)
+      and summary_from(:battery, unlimited_energy, schedule, tick, queue).meets > summary.meets)
 }
 
 // Frees fuel for a lower column, by putting the light hours of those to its left on the battery.
 pub fn spare_the_generator(edit schedule: Schedule, tactic: Tactic) {
   claim only_charges(old schedule, schedule, tactic.priority, schedule.slots.size)
 
-  // The first charging comes before any saving, so the tank is taken to be full until it's all
-  // done.
-  var trial = schedule.with_fuel(100_000_000) else return
+  // Charging burns fuel before it saves any. So this is tried on the largest tank, and only kept if
+  // it then leaves more to spare in the real one.
+  var trial = schedule.with_fuel(largest_tank) else return
   spec lent = trial
   for at in tactic.thrift_from..trial.slots.size {
     invariant only_charges(lent, trial, tactic.priority, trial.slots.size)

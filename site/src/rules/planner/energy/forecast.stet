@@ -92,10 +92,15 @@ pub fn Forecast.with_charging(self, supply: Supply) -> Proposal? {
 // stop has to save more than half an hour of that to pay for its two changeovers.
 const toll_steps = [1, 4, 16, 64]
 
-// Each step of steadiness raises one more slot's toll, from the start of the outage.
+// Each step of steadiness raises one more slot's toll, from the start of the outage. Once they've
+// all been raised, it begins at the start again.
 fn tolls(supply: Supply, length: Size, steadiness: Size) -> List<Int> {
   quarter_hour = supply.generator.idle_burn / 4 + 1
-  List.filled_by(length, at => quarter_hour * toll_steps[(steadiness + length - 1 - at) / length])
+  (whole_passes, raised_again) = (steadiness / length, steadiness % length)
+  List.filled_by(length, at => {
+    raises = if at < raised_again { whole_passes + 1 } else { whole_passes }
+    quarter_hour * toll_steps[raises]
+  })
 }
 
 // Searches by halves for the last number up to `most` that works, or else gives 0. It may stop at a

@@ -8,6 +8,9 @@ import ./allocation { Duty }
 // Ways whose charge is in the same one of this many bands count as alike.
 const bands = 24
 
+// A flat battery is in the first band, and the bands are of equal width up to a full one.
+fn band_of(charge: Int, capacity: Int) -> Int { charge * bands / (capacity + 1) }
+
 // One way of supplying the outage up to the end of a slot. It follows on from the way at `earlier`
 // in the slot before. `cost` is its fuel, with a toll for each changeover.
 data Way { earlier: Size, setting: Setting, live: Source?, charge: Int, fuel: Int, cost: Int }
@@ -59,7 +62,8 @@ fn ways_after(earlier_ways: [Way], duty: Duty, supply: Supply, toll: Int) -> Lis
 
   // Charge is worth the fuel that it takes to run the charger for it.
   (stored, price) = (supply.stored_per_slot(), supply.cost(:generator, supply.charger))
-  var kept = List<Way?>.filled(2 * bands, none), fullest: Way? = none
+  var stopped = List<Way?>.filled(bands, none), running = List<Way?>.filled(bands, none)
+  var fullest: Way? = none
   for setting in settings_for(duty, supply) {
     watts = duty.watts + if setting.charging is none { 0 } else { Int(supply.charger) }
     live = if watts == 0 { none } else { some(setting.source) }
@@ -71,10 +75,10 @@ fn ways_after(earlier_ways: [Way], duty: Duty, supply: Supply, toll: Int) -> Lis
       if charge < 0 or fuel > tank { continue }
       cost = it.cost + burnt + if it.live == live { 0 } else { toll }
       way = Way { earlier, setting, live, charge, fuel, cost }
-      place = 2 * (charge * bands / (capacity + 1)) + Int(live == :generator)
-      if kept[place] is not some(rival)
-          or (cost - rival.cost) * stored < (charge - rival.charge) * price {
-        kept[place] = way
+      band = band_of(charge, capacity)
+      edit best = if live == :generator { running[band] } else { stopped[band] }
+      if best is not some(rival) or (cost - rival.cost) * stored < (charge - rival.charge) * price {
+        best = way
       }
 
       if fullest is not some(rival) or (charge, -cost) > (rival.charge, -rival.cost) {
@@ -83,6 +87,13 @@ fn ways_after(earlier_ways: [Way], duty: Duty, supply: Supply, toll: Int) -> Lis
     }
   }
 
-  kept.push(fullest)
-  kept.filter_map(way => way)
+  // A tie in the next slot goes to the way that's listed first.
+  var kept = List<Way>()
+  for band in 0..bands {
+    if stopped[band] is some(way) { kept.push(way) }
+    if running[band] is some(way) { kept.push(way) }
+  }
+
+  if fullest is some(way) { kept.push(way) }
+  kept
 }

@@ -68,6 +68,9 @@ pub spec fn is_sound(offer: Offer, schedule: Schedule, at: Size, queue: [Demand]
 // What a source has to give in a slot: this much energy, and all of its room but `charger` watts.
 pub data Means { source: Source, energy: Int, charger: Int }
 
+// With this much, only the room limits a bid.
+pub const unlimited_energy = Int.max_value()
+
 pub fn means_of(source: Source, schedule: Schedule, at: Size) -> Means {
   require at < schedule.slots.size
 
@@ -149,7 +152,7 @@ pub fn fullest_offer(
 ) -> Offer {
   require tick.at < schedule.slots.size
 
-  ample = Means { source: :battery, energy: Int.max_value(), charger: 0 }
+  ample = Means { source: :battery, energy: unlimited_energy, charger: 0 }
   battery = bid_from(ample, schedule, tick, queue)
   if not may_use_generator { return battery.offer }
   generator = bid_from(Means { ..ample, source: :generator }, schedule, tick, queue)
