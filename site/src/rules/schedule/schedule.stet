@@ -45,6 +45,14 @@ pub fn Slot.live_source(self) -> Source? {
   if @running.is_empty() and @charging is none { none } else { @source }
 }
 
+// Whether the generator is stopped for quiet hours.
+pub fn Slot.is_resting(self, is_quiet: Bool) -> Bool { is_quiet and @live_source() != :generator }
+
+// Only the essentials may start a generator that's resting.
+pub fn Slot.may_use_generator(self, priority: Priority, is_quiet: Bool) -> Bool {
+  priority is :essential or not @is_resting(is_quiet)
+}
+
 pub fn Slot.has(self, id: Int) -> Bool { @running.any(load => load.id == id) }
 
 pub fn Slot.column(self, priority: Priority) -> List<Load> {

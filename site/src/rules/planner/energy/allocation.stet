@@ -22,22 +22,19 @@ pub fn duty_of(loads: [Load], supply: Supply) -> Duty {
   }
 }
 
-// Whether the generator is stopped in a slot for quiet hours.
-pub fn is_resting(schedule: Schedule, at: Size, start: TimeOfDay) -> Bool {
-  schedule.slots[at].live_source() != :generator
-    and schedule.supply.generator.is_quiet_at(time_after(start, at))
-}
-
 // A slot's duty with these loads in it. A generator that's resting goes on resting.
-pub fn duty_in(schedule: Schedule, at: Size, start: TimeOfDay, loads: [Load]) -> Duty {
+pub fn duty_in(schedule: Schedule, at: Size, is_quiet: Bool, loads: [Load]) -> Duty {
   var duty = duty_of(loads, schedule.supply)
-  if is_resting(schedule, at, start) { duty.may_use_generator = false }
+  if schedule.slots[at].is_resting(is_quiet) { duty.may_use_generator = false }
   duty
 }
 
 // The duties of what runs in a schedule's first slots.
 pub fn duties_of(schedule: Schedule, start: TimeOfDay, until: Size) -> List<Duty> {
-  List.filled_by(until, at => duty_in(schedule, at, start, schedule.slots[at].running))
+  List.filled_by(until, at => {
+    is_quiet = schedule.supply.generator.is_quiet_at(time_after(start, at))
+    duty_in(schedule, at, is_quiet, schedule.slots[at].running)
+  })
 }
 
 // A source for each slot. `spare_fuel` is negative if the tank wouldn't do for the generator's.

@@ -46,8 +46,7 @@ pub fn charge_ahead(edit schedule: Schedule, edit tactic: Tactic, tick: Tick, de
   }
 
   if schedule.slots[at].charging is not none { return }
-  is_resting = tick.is_quiet and usual_source(schedule, tick) is :battery
-  may_run = tactic.priority is :essential or not is_resting
+  may_run = schedule.slots[at].may_use_generator(tactic.priority, tick.is_quiet)
   fuel = if may_run { schedule.available(at, :generator) } else { -1 }
   rival = summary_from(:generator, fuel, schedule, tick, queue)
   if battery_request(schedule, tactic, tick, queue, rival) is some(request)
@@ -102,7 +101,7 @@ fn battery_request(
   claim if result is some(request) { request.at == tick.at }
 
   is_on_battery = usual_source(schedule, tick) is :battery
-  is_resting = tick.is_quiet and is_on_battery
+  is_resting = schedule.slots[tick.at].is_resting(tick.is_quiet)
   is_thrifty = not tick.is_quiet and (is_on_battery or tick.at >= tactic.thrift_from)
   is_spared = is_resting or (is_thrifty and is_light(schedule.supply, rival.watts))
 

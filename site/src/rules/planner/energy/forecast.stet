@@ -6,7 +6,7 @@ import ../../estate/supply { Supply }
 import ../../schedule/schedule { Schedule, Setting }
 import ../slot/offer { fullest_offer }
 import ../slot/turns { Demand, Tick }
-import ./allocation { Duty, duties_of, duty_in, is_resting, lightest_on_battery }
+import ./allocation { Duty, duties_of, duty_in, lightest_on_battery }
 import ./search { cheapest_settings }
 
 // With these settings, the column can have all that it wants before the slot `until`, and the
@@ -21,14 +21,14 @@ pub fn Forecast.new(schedule: Schedule, column: [Load], start: TimeOfDay) -> For
   var demands = column.map(load => Demand(load)), with_column = List<Duty>()
   for at, slot in schedule.slots {
     tick = Tick(at, start, schedule.supply.generator)
-    may_use_generator = not is_resting(schedule, at, start)
+    may_use_generator = not slot.is_resting(tick.is_quiet)
     offer = fullest_offer(
       schedule,
       tick,
       turns.queue(demands, tick),
       may_use_generator: may_use_generator,
     )
-    with_column.push(duty_in(schedule, at, start, slot.running + offer.added))
+    with_column.push(duty_in(schedule, at, tick.is_quiet, slot.running + offer.added))
     for edit demand in demands {
       is_lost = demand.is_due(tick) and not demand.has_time_to_wait(tick)
       demand.record(

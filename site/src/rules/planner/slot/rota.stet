@@ -3,7 +3,7 @@ import ../../estate/load { Load, Priority, has_distinct_ids, has_no_repeats }
 import ../../schedule/schedule { Schedule, Slot, could_carry }
 import ../../specs/prospect { prospect_of, unpromised }
 import ../energy/allocation { make_way, runs_alike }
-import ./offer { Offer, fullest_offer, usual_source }
+import ./offer { Offer, fullest_offer }
 import ./outcome { is_fair, is_true_reason, lacks_energy, record_outcomes }
 import ./top_up { full_offer, is_full }
 import ./turns { Demand, Tick }
@@ -130,9 +130,7 @@ pub fn Rota.step(edit self, edit schedule: Schedule, tick: Tick, leeway: Leeway 
 
   claim @misses.size >= old @misses.size and @misses[..old @misses.size] == old @misses
 
-  // Only the essentials may start the generator in quiet hours.
-  is_resting = tick.is_quiet and usual_source(schedule, tick) is :battery
-  may_change_over = @priority is :essential or not is_resting
+  may_change_over = schedule.slots[tick.at].may_use_generator(@priority, tick.is_quiet)
   queue = turns.queue(@demands, tick)
   if may_change_over and leeway is not :settled { find_fuel(edit schedule, tick.at, queue) }
   var offer = full_offer(schedule, tick, queue, may_change_over)
