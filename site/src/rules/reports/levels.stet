@@ -129,15 +129,12 @@ fn levels_before(schedule: Schedule, at: Size, next: Levels) -> Levels {
     charging: if is_theirs { slot.charging } else { none },
   }
 
-  stored = if theirs.charging is none { 0 } else { supply.stored_per_slot() }
+  (usage, their_usage) = (slot.usage(supply), theirs.usage(supply))
   Levels {
     fuel: Level {
-      left: next.fuel.left + slot.cost(supply, :generator),
-      reserved: next.fuel.reserved + theirs.cost(supply, :generator),
+      left: next.fuel.left + usage.fuel,
+      reserved: next.fuel.reserved + their_usage.fuel,
     },
-    charge: Level {
-      left: charge,
-      reserved: max(0, next.charge.reserved + theirs.cost(supply, :battery) - stored),
-    },
+    charge: Level { left: charge, reserved: max(0, next.charge.reserved - their_usage.flow) },
   }
 }

@@ -17,7 +17,9 @@ pub spec fn Slot.set_to(self, setting: Setting) -> Slot {
   Slot { source: setting.source, running: @running, charging: setting.charging }
 }
 
-pub fn Slot.charger_watts(self, supply: Supply) -> Rating {
+pub fn Slot.setting(self) -> Setting { Setting { source: @source, charging: @charging } }
+
+pub fn Setting.charger_watts(self, supply: Supply) -> Rating {
   if @charging is none { 0 } else { supply.charger }
 }
 
@@ -32,12 +34,25 @@ pub spec fn stored_by(slot: Slot, supply: Supply) -> Int {
   if slot.charging is none { 0 } else { supply.charger * 9 / 20 }
 }
 
-// What this slot takes from a source.
-pub fn Slot.cost(self, supply: Supply, source: Source) -> Int {
-  claim result == drawn_by(self, supply, source)
+// The fuel that half an hour burns, and what it puts into the battery, which is negative if it
+// draws on it.
+pub data Usage { fuel: Int, flow: Int }
 
-  if source != @source { return 0 }
-  supply.cost(source, total_watts(@running) + @charger_watts(supply))
+// The usage of loads that draw this many watts, and of any charger.
+pub fn Setting.usage(self, supply: Supply, watts: Int) -> Usage {
+  cost = supply.cost(@source, watts + @charger_watts(supply))
+  stored = if @charging is none { 0 } else { supply.stored_per_slot() }
+  match @source {
+    :generator => Usage { fuel: cost, flow: stored }
+    :battery => Usage { fuel: 0, flow: stored - cost }
+  }
+}
+
+pub fn Slot.usage(self, supply: Supply) -> Usage {
+  claim result.fuel == drawn_by(self, supply, :generator)
+  claim result.flow == stored_by(self, supply) - drawn_by(self, supply, :battery)
+
+  @setting().usage(supply, total_watts(@running))
 }
 
 // The source that's connected, which is neither if nothing runs.
@@ -151,13 +166,20 @@ pub fn Schedule.changeovers(self) -> Size {
   count
 }
 
+fn Schedule.fuel_burnt(self, at: Size) -> Int {
+  require at < @slots.size
+  claim result == drawn_by(@slots[at], @supply, :generator)
+
+  @slots[at].setting().usage(@supply, @watts[at]).fuel
+}
+
 // The most that a slot could take from a source in all, from energy that no other slot has.
 pub fn Schedule.available(self, at: Size, source: Source) -> Int {
   require at < @slots.size
   claim result == unpromised(self, at, source)
 
   match source {
-    :generator => @spare_fuel + @slots[at].cost(@supply, :generator)
+    :generator => @spare_fuel + @fuel_burnt(at)
     :battery => @bank.available(at)
   }
 }
@@ -189,7 +211,8 @@ pub spec fn is_energy_for(schedule: Schedule, at: Int, source: Source, added: [L
 
   (slot, supply) = (schedule.slots[at], schedule.supply)
   watts = slot.running.sum(load => load.watts) + added.sum(load => load.watts)
-  energy_for(supply, source, watts + slot.charger_watts(supply)) <= unpromised(schedule, at, source)
+  charger = if slot.charging is none { 0 } else { supply.charger }
+  energy_for(supply, source, watts + charger) <= unpromised(schedule, at, source)
 }
 
 pub spec fn could_carry(schedule: Schedule, at: Int, source: Source, added: [Load]) -> Bool {
@@ -215,7 +238,7 @@ pub fn Schedule.has_energy(self, at: Size, source: Source, added: [Load]) -> Boo
   require at < @slots.size
   claim result == is_energy_for(self, at, source, added)
 
-  watts = @watts[at] + total_watts(added) + @slots[at].charger_watts(@supply)
+  watts = @watts[at] + total_watts(added) + @slots[at].setting().charger_watts(@supply)
   @supply.cost(source, watts) <= @available(at, source)
 }
 
@@ -267,11 +290,9 @@ pub fn Schedule.rearrange(edit self, settings: [Setting]) -> Bool {
       == @supply.stock(:generator)
 
     if not @has_room_on(at, setting) { return false }
-    watts = @watts[at] + if setting.charging is none { 0 } else { Int(@supply.charger) }
-    cost = @supply.cost(setting.source, watts)
-    if setting.source is :generator { spare_fuel -= cost }
-    stored = if setting.charging is none { 0 } else { @supply.stored_per_slot() }
-    flows.push(if setting.source is :battery { -cost } else { stored })
+    usage = setting.usage(@supply, @watts[at])
+    spare_fuel -= usage.fuel
+    flows.push(usage.flow)
   }
 
   if spare_fuel < 0 { return false }
@@ -309,8 +330,7 @@ pub fn Schedule.fuel_to_charge(self, at: Size) -> Int? {
   }
 
   if watts > @supply.generator.rating { return none }
-  already = if slot.source is :generator { @supply.cost(:generator, @watts[at]) } else { 0 }
-  @supply.cost(:generator, watts) - already
+  @supply.cost(:generator, watts) - @fuel_burnt(at)
 }
 
 // Switches the charger on in a slot for a column, if there's the room and the fuel.
@@ -354,9 +374,9 @@ fn Schedule.put(edit self, at: Size, take slot: Slot) {
   claim every other in 0..@slots.size { other == at or @slots[other] == old @slots[other] }
   claim @bank.available(at) == old @bank.available(at)
 
-  stored = if slot.charging is none { 0 } else { @supply.stored_per_slot() }
-  @bank.set_flow(at, stored - slot.cost(@supply, :battery))
-  @spare_fuel += @slots[at].cost(@supply, :generator) - slot.cost(@supply, :generator)
+  (usage, freed) = (slot.usage(@supply), @fuel_burnt(at))
+  @bank.set_flow(at, usage.flow)
+  @spare_fuel += freed - usage.fuel
   @watts[at] = total_watts(slot.running)
   @slots[at] = slot
 }

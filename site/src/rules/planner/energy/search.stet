@@ -2,7 +2,7 @@
 // This only proposes. The schedule refuses any settings that there's no room or energy for.
 import ../../estate/load { Priority }
 import ../../estate/supply { Source, Supply }
-import ../../schedule/schedule { Setting }
+import ../../schedule/schedule { Setting, Usage }
 import ./allocation { Duty }
 
 // Ways whose charge is in the same one of this many bands count as alike.
@@ -65,11 +65,8 @@ fn ways_after(earlier_ways: [Way], duty: Duty, supply: Supply, toll: Int) -> Lis
   var stopped = List<Way?>.filled(bands, none), running = List<Way?>.filled(bands, none)
   var fullest: Way? = none
   for setting in settings_for(duty, supply) {
-    watts = duty.watts + if setting.charging is none { 0 } else { Int(supply.charger) }
-    live = if watts == 0 { none } else { some(setting.source) }
-    burnt = if live == :generator { supply.cost(:generator, watts) } else { 0 }
-    drawn = if live == :battery { supply.cost(:battery, watts) } else { 0 }
-    flow = if setting.charging is none { -drawn } else { stored }
+    live = if duty.watts == 0 and setting.charging is none { none } else { some(setting.source) }
+    Usage { fuel: burnt, flow } = setting.usage(supply, duty.watts)
     for earlier, it in earlier_ways {
       (charge, fuel) = (min(capacity, it.charge + flow), it.fuel + burnt)
       if charge < 0 or fuel > tank { continue }

@@ -74,7 +74,7 @@ pub const unlimited_energy = Int.max_value()
 pub fn means_of(source: Source, schedule: Schedule, at: Size) -> Means {
   require at < schedule.slots.size
 
-  charger = schedule.slots[at].charger_watts(schedule.supply)
+  charger = schedule.slots[at].setting().charger_watts(schedule.supply)
   Means { source, energy: schedule.available(at, source), charger }
 }
 
