@@ -97,7 +97,7 @@ pub fn draw(load: Load) -> Text {
 pub fn load_names(estate: Estate) -> Map<Int, Text> {
   var uses = Map<Text, Int>(), names = Map<Int, Text>()
   for load in estate.loads { uses.get_or_insert(as_printed(load.name), 0) += 1 }
-  if estate.supply.charger > 0 {
+  if estate.supply.has_charger() {
     for name in ["charger", "the charger"] { uses.get_or_insert(as_printed(name), 0) += 1 }
   }
 

@@ -21,7 +21,7 @@ pub view Timeline() {
       <PowerRow/>
       <LevelRow label="Fuel" source={:generator} levels={outlook.fuel_levels}/>
       <LevelRow label="Battery" source={:battery} levels={outlook.charge_levels}/>
-      if outlook.plan.schedule.supply.charger > 0 { <ChargerRow/> }
+      if outlook.plan.schedule.supply.has_charger() { <ChargerRow/> }
       for track in outlook.tracks key track.load.id {
         if track.load.priority is :off { continue }
         <Row label={track.load.name} class="track" data-tone={track.load.priority}>

@@ -99,6 +99,13 @@ pub fn Supply.stored_per_slot(self) -> Int {
   @charger * charger_efficiency_percent / (100 * clock.slots_per_hour)
 }
 
+// Whether there's a charger at all. The list has to switch it off and the planner drafts for it,
+// even if it can't charge, since those drafts try other things as well.
+pub fn Supply.has_charger(self) -> Bool { @charger > 0 }
+
+// Whether the charger may ever be on. That takes a battery, and enough power to store something.
+pub fn Supply.can_charge(self) -> Bool { @battery.rating > 0 and @stored_per_slot() > 0 }
+
 pub fn Generator.is_quiet_at(self, time: TimeOfDay) -> Bool {
   length = (@quiet_until - @quiet_from).floor_mod(clock.slots_per_day)
   @rating > 0 and clock.is_within(time, @quiet_from, length)

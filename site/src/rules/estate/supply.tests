@@ -36,3 +36,10 @@ test "the charger stores nine tenths of what it draws, rounded down" {
   expect Supply { ..supply, charger: 4000 }.stored_per_slot() == 1800
   expect Supply { ..supply, charger: 11 }.stored_per_slot() == 4
 }
+
+test "a charger can only charge if there's a battery, and it would store something" {
+  (charger, inverter, can_charge) = each((3, 3000, true), (2, 3000, false), (4000, 0, false))
+  other = Supply { ..supply, charger, battery: Battery { ..supply.battery, rating: inverter } }
+  expect other.has_charger() and other.can_charge() == can_charge
+  expect not supply.has_charger() and not supply.can_charge()
+}

@@ -119,7 +119,7 @@ pub fn plan_lower_column(
   tactic.may_charge = false
   plain = draft_column(schedule, estate, edit tactic)
   var best = plain
-  if schedule.supply.stored_per_slot() > 0 {
+  if schedule.supply.can_charge() {
     // If the estate is already going back and forth, charging may be what keeps that down.
     is_cycling = schedule.slots.any(slot => slot.charging is not none)
     for thrift_from in thrift_starts(estate.outage) {

@@ -96,7 +96,7 @@ fn steady_plan(bare: Plan, supply: Supply, essentials: [Load]) -> Plan {
   outage = bare.outage
   var best = bare.with_charger_of(supply)
   proof other_equipment_excuses(bare.story(), best.story(), essentials, outage.length)
-  if supply.charger == 0 or best.is_untroubled() { return best }
+  if not supply.has_charger() or best.is_untroubled() { return best }
 
   thrifty = quiet_or_loud(supply, outage, essentials, :relieve)
   merit = max(bare.merit(), thrifty.merit())

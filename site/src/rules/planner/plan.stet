@@ -39,7 +39,7 @@ pub fn plan_for(estate: Estate) -> Plan {
 
   proof ids_are_distinct(estate)
   charged = plan_columns(estate)
-  if estate.supply.charger == 0 { return charged }
+  if not estate.supply.has_charger() { return charged }
 
   // A lower column can put a noisy slot on the battery, so only whole plans can be compared.
   plain = plan_columns(estate.without_charger())

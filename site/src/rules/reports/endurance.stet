@@ -49,7 +49,7 @@ pub fn endurance(estate: Estate, through: Priority) -> Endurance {
   claim is_borne_out(estate, through, result) or is_borne_out(bare, through, result)
 
   plain = quiet_or_loud(estate.without_charger(), through)
-  if estate.supply.charger == 0 or plain.has_energy_to_spare { return plain.best }
+  if not estate.supply.has_charger() or plain.has_energy_to_spare { return plain.best }
   thrifty = quiet_or_loud(estate, through)
   if thrifty.best.merit() > plain.best.merit() { thrifty.best } else { plain.best }
 }

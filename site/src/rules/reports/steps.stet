@@ -135,7 +135,7 @@ fn steps_of(switching: Switching, supply: Supply) -> List<Step> {
 
   Switching { at, from, to, rating, stops, starts, .. } = switching
   var steps = List<Step>()
-  if at == 0 and supply.charger > 0 {
+  if at == 0 and supply.has_charger() {
     // A charger is on whenever the grid is, even if the plan never uses it.
     steps.push(:switch_off([charger(supply.charger)], []))
     steps.push(:all_off)

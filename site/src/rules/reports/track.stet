@@ -36,7 +36,7 @@ pub fn Track.new(plan: Plan, load: Load) -> Track {
 
 // When the charger runs. It's never short, since it's only there for the loads.
 pub fn charger_track(plan: Plan) -> Track {
-  require plan.schedule.supply.charger > 0
+  require plan.schedule.supply.has_charger()
 
   statuses =
     plan.schedule.slots.map(slot => if slot.charging is none { Status.resting } else { :running })

@@ -75,14 +75,14 @@ pub fn Slot.column(self, priority: Priority) -> List<Load> {
 }
 
 // Whether a slot's loads start safely, and then the charger, which only the generator can carry,
-// and only for a battery that's there.
+// and only if it stores something in a battery that's there.
 pub spec fn is_safe(slot: Slot, supply: Supply) -> Bool {
   starts_safely(0, slot.running, supply.rating(slot.source))
     and has_no_repeats(slot.running)
     and (every load in slot.running { load.priority is not :off })
     and if slot.charging is not none {
       slot.source is :generator
-        and supply.charger > 0
+        and stored_by(slot, supply) > 0
         and supply.battery.rating > 0
         and slot.running.sum(load => load.watts) + supply.charger <= supply.generator.rating
     }
@@ -313,24 +313,23 @@ fn Schedule.has_room_on(self, at: Size, setting: Setting) -> Bool {
 
   rating = @supply.rating(setting.source)
   (setting.source == @slots[at].source or can_start(0, @slots[at].running, rating))
-    and (setting.charging is none
-      or (setting.source is :generator
-        and @supply.battery.rating > 0
-        and 0 < @supply.charger <= rating - @watts[at]))
+    and (setting.charging is none or (setting.source is :generator and @has_room_to_charge(at)))
+}
+
+// Whether the generator could run the charger beside a slot's loads, and store something by it.
+fn Schedule.has_room_to_charge(self, at: Size) -> Bool {
+  require at < @slots.size
+
+  @supply.can_charge() and Int(@watts[at]) + @supply.charger <= @supply.generator.rating
 }
 
 // The fuel that it would take to switch the charger on in a slot, and put that on the generator.
-// It's none if the charger is on already, there's no battery, or the generator has no room for it.
+// It's none if the charger is on already, or can't be.
 pub fn Schedule.fuel_to_charge(self, at: Size) -> Int? {
   require at < @slots.size
 
-  (slot, watts) = (@slots[at], Int(@watts[at]) + @supply.charger)
-  if slot.charging is not none or @supply.charger == 0 or @supply.battery.rating == 0 {
-    return none
-  }
-
-  if watts > @supply.generator.rating { return none }
-  @supply.cost(:generator, watts) - @fuel_burnt(at)
+  if @slots[at].charging is not none or not @has_room_to_charge(at) { return none }
+  @supply.cost(:generator, Int(@watts[at]) + @supply.charger) - @fuel_burnt(at)
 }
 
 // Switches the charger on in a slot for a column, if there's the room and the fuel.

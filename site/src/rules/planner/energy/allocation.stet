@@ -89,7 +89,7 @@ pub spec fn runs_alike(before: Schedule, after: Schedule) -> Bool {
 // Nothing may be planned from it on, and there must be no charger.
 pub fn make_way(edit schedule: Schedule, at: Size, start: TimeOfDay, loads: [Load]) {
   require at < schedule.slots.size
-  proved require schedule.supply.charger == 0
+  proved require not schedule.supply.has_charger()
   claim runs_alike(old schedule, schedule)
 
   var duties = duties_of(schedule, start, at)
@@ -107,7 +107,7 @@ pub fn make_way(edit schedule: Schedule, at: Size, start: TimeOfDay, loads: [Loa
 // columns expect. Then it puts as many of these noisy slots on the battery as it can, the lightest
 // first. It goes on past one that won't work, since a later one may leave less charge unused.
 pub fn hush(edit schedule: Schedule, start: TimeOfDay, noisy: [Size]) {
-  proved require schedule.supply.charger == 0
+  proved require not schedule.supply.has_charger()
   claim runs_alike(old schedule, schedule)
 
   var duties = duties_of(schedule, start, schedule.slots.size)
@@ -119,7 +119,7 @@ pub fn hush(edit schedule: Schedule, start: TimeOfDay, noisy: [Size]) {
 }
 
 fn allocate(edit schedule: Schedule, duties: [Duty]) {
-  proved require schedule.supply.charger == 0
+  proved require not schedule.supply.has_charger()
   claim runs_alike(old schedule, schedule)
 
   allocation = lightest_on_battery(duties, schedule.supply) else return

@@ -37,7 +37,7 @@ pub fn charge_ahead(edit schedule: Schedule, edit tactic: Tactic, tick: Tick, de
   claim only_charges(old schedule, schedule, tactic.priority, tick.at)
   claim tactic.priority == old tactic.priority and tactic.starved == old tactic.starved
 
-  if not tactic.may_charge or schedule.supply.stored_per_slot() == 0 { return }
+  if not tactic.may_charge or not schedule.supply.can_charge() { return }
   if tick.at < tactic.settled_until { return }
   (at, queue) = (tick.at, turns.queue(demands, tick))
   if queue.is_empty() { return }

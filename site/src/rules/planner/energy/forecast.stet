@@ -67,7 +67,7 @@ pub fn Forecast.without_charging(self, supply: Supply) -> Proposal? {
 // The furthest that the column gets if the charger saves all the fuel that it can. It then takes
 // the steadiest way that still gets that far.
 pub fn Forecast.with_charging(self, supply: Supply) -> Proposal? {
-  if supply.stored_per_slot() == 0 or supply.battery.rating == 0 { return none }
+  if not supply.can_charge() { return none }
   length = @left.size
   until = last_that(
     length,

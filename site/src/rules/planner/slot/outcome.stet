@@ -159,7 +159,6 @@ fn can_be_charged_for(load: Load, schedule: Schedule, at: Size) -> Bool {
   load.priority is :essential
     and supply.generator.rating < load.surge <= supply.battery.rating
     and supply.cost(:battery, load.watts) <= supply.battery.capacity
-    and supply.stored_per_slot() > 0
     and schedule.fuel_to_charge(at) is some(fuel)
     and fuel <= schedule.spare_fuel
 }

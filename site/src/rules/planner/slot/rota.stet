@@ -155,7 +155,7 @@ fn rescue(edit offer: Offer, edit schedule: Schedule, tick: Tick, queue: [Demand
   claim runs_alike(old schedule, schedule) and is_full(offer, schedule, tick, queue, true)
   claim every at, slot in old schedule.slots { schedule.slots[at].charging == slot.charging }
 
-  if schedule.supply.charger > 0 or not lacks_energy(offer, schedule, tick, queue) { return }
+  if schedule.supply.has_charger() or not lacks_energy(offer, schedule, tick, queue) { return }
   if misses.any(miss => miss.reason is :no_energy) { return }
   make_way(edit schedule, tick.at, tick.start(), fullest_offer(schedule, tick, queue).added)
   offer = full_offer(schedule, tick, queue, true)
