@@ -16,33 +16,61 @@ pub spec fn yields_to(starved: [List<Load>], schedule: Schedule) -> Bool {
   }
 }
 
+// How much of the outage is planned. The second ends with the first slot in which a load lacks
+// energy.
+pub type Extent = whole_outage | until_first_lack
+
+// `first_lack` is the first slot in which one of the column's loads lacks energy.
+pub data Draft { schedule: Schedule, misses: List<Miss>, first_lack: Size? }
+
+// How many slots a draft has planned.
+pub spec fn Draft.planned(self, extent: Extent) -> Int {
+  if extent is :until_first_lack and @first_lack is some(at) {
+    at + 1
+  } else {
+    @schedule.slots.size
+  }
+}
+
+pub spec fn is_first_lack(first: Size?, misses: [Miss]) -> Bool {
+  (every miss in misses {
+    miss.reason is not :no_energy or (first is some(at) and at <= miss.at)
+  })
+    and if first is some(at) {
+      any miss in misses { miss.reason is :no_energy and miss.at == at }
+    }
+}
+
 pub fn plan_column(
-  edit schedule: Schedule,
+  take schedule: Schedule,
   loads: [Load],
   priority: Priority,
   start: TimeOfDay,
   edit tactic: Tactic,
-) -> List<Miss> {
+  extent: Extent = :whole_outage,
+) -> Draft {
   proved require has_distinct_ids(loads) and priority is not :off and tactic.priority == priority
   proved require priority is not :essential
     or every slot in schedule.slots { slot.charging is none }
   proved require every slot in schedule.slots { is_ready_for(slot, priority) }
-  claim only_adds(old schedule, schedule, loads, priority) and tactic.priority == priority
-  claim tactic.starved == old tactic.starved and yields_to(tactic.starved, schedule)
+  claim only_adds(old schedule, result.schedule, loads, priority) and tactic.priority == priority
+  claim tactic.starved == old tactic.starved and yields_to(tactic.starved, result.schedule)
   claim every at, slot in old schedule.slots {
-    priority is :essential or schedule.slots[at].column(:essential) == slot.column(:essential)
+    priority is :essential
+      or result.schedule.slots[at].column(:essential) == slot.column(:essential)
   }
 
-  claim every miss in result {
-    is_real(miss, loads, schedule) and miss.load.priority == priority
+  claim every miss in result.misses {
+    is_real(miss, loads, result.schedule) and miss.load.priority == priority
   }
 
+  claim is_first_lack(result.first_lack, result.misses)
   claim if priority is :essential {
     essentials = loads.filter(load => load.priority == priority)
-    story_of(schedule, start, result).is_true(essentials, schedule.slots.size)
+    story_of(result.schedule, start, result.misses).is_true(essentials, result.planned(extent))
   }
 
-  var rota = Rota(loads, priority)
+  var rota = Rota(loads, priority), first_lack: Size? = none
   for at in 0..schedule.slots.size {
     invariant rota.priority == priority and only_adds(old schedule, schedule, loads, priority)
     invariant tactic.priority == priority and tactic.starved == old tactic.starved
@@ -54,6 +82,8 @@ pub fn plan_column(
 
     invariant every miss in rota.misses { miss.at < at and is_real(miss, rota.loads(), schedule) }
     invariant if priority is :essential { is_on_track(rota, schedule, start, at) }
+    invariant is_first_lack(first_lack, rota.misses)
+    invariant extent is :whole_outage or first_lack is none
 
     tick = Tick { ..Tick(at, start, schedule.supply.generator), starved: tactic.starved[at] }
     spec uncharged = schedule
@@ -64,16 +94,20 @@ pub fn plan_column(
 
     spec earlier_rota = rota
     spec earlier_schedule = schedule
+    known = rota.misses.size
     rota.step(edit schedule, tick, leeway: tactic.leeway_at(at))
     prove if priority is :essential { is_on_track(rota, schedule, start, at + 1) } by {
       stays_on_track(earlier_rota, earlier_schedule, rota, schedule, tick, start)
     }
+
+    if first_lack is none and rota.misses[known..].any(miss => miss.reason is :no_energy) {
+      first_lack = at
+      if extent is :until_first_lack { break }
+    }
   }
 
-  rota.misses
+  Draft { schedule, misses: rota.misses, first_lack }
 }
-
-pub data Draft { schedule: Schedule, misses: List<Miss> }
 
 pub spec fn is_next(priority: Priority, schedule: Schedule) -> Bool {
   priority is :important | :comfort
@@ -170,9 +204,9 @@ fn draft_column(left: Schedule, estate: Estate, edit tactic: Tactic) -> Draft {
   priority = tactic.priority
   var schedule = left
   if tactic.may_charge { spare_the_generator(edit schedule, tactic) }
-  misses = plan_column(edit schedule, estate.loads, priority, estate.outage.start, edit tactic)
-  schedule.drop_needless_charging(priority)
-  Draft { schedule, misses }
+  var draft = plan_column(schedule, estate.loads, priority, estate.outage.start, edit tactic)
+  draft.schedule.drop_needless_charging(priority)
+  draft
 }
 
 // The slots that each load misses, from the top of the column. So the lesser of two lists is better

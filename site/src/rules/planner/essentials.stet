@@ -6,7 +6,7 @@ import ../estate/supply { Supply }
 import ../reports/noise { noisy_slots }
 import ../schedule/schedule { Schedule }
 import ../specs/story { Story, other_equipment_excuses }
-import ./column { plan_column }
+import ./column { Draft, plan_column }
 import ./energy/allocation { hush }
 import ./plan { Plan }
 import ./slot/rota { Leeway, is_real }
@@ -206,9 +206,9 @@ fn draft_with(
   proved require are_essentials(essentials) and tactic.priority is :essential
   claim is_plan_of(result, supply, outage, essentials)
 
-  var schedule =
-    Schedule(if is_loud { supply.without_quiet_hours() } else { supply }, outage.length)
-  misses = plan_column(edit schedule, essentials, :essential, outage.start, edit tactic)
+  empty = Schedule(if is_loud { supply.without_quiet_hours() } else { supply }, outage.length)
+  Draft { schedule, misses, .. } =
+    plan_column(empty, essentials, :essential, outage.start, edit tactic)
   plan = Plan { outage, schedule, misses }
   if is_loud { with_quiet_hours(plan, supply, essentials) } else { plan }
 }

@@ -2,14 +2,11 @@
 import ../estate/clock { longest_outage }
 import ../estate/estate { Estate, Outage, ids_are_distinct }
 import ../estate/load { Load, Priority, demoted }
-import ../planner/energy/charging { charge_ahead }
-import ../planner/slot/rota { Miss, Rota }
-import ../planner/slot/turns { Tick }
+import ../planner/column { plan_column }
+import ../planner/slot/rota { Miss }
 import ../planner/tactic { Tactic }
 import ../schedule/schedule { Schedule }
-import ../specs/story {
-  Story, charging_keeps_track, is_on_track, order_is_ignored, stays_on_track, story_of,
-}
+import ../specs/story { Story, order_is_ignored, story_of }
 
 spec fn as_essentials(estate: Estate, through: Priority) -> [Load] {
   carried = estate.loads.filter(load => Int(load.priority) <= Int(through))
@@ -120,38 +117,19 @@ fn first_lack(estate: Estate, through: Priority) -> Endurance {
   start = estate.outage.start
   var tactic =
     Tactic(:essential, estate.supply.generator, Outage { start, length: longest_outage }, 0)
-  var schedule = Schedule(estate.supply, longest_outage), rota = Rota(promoted, :essential)
-  for at in 0..longest_outage {
-    invariant schedule.supply == estate.supply and schedule.slots.size == longest_outage
-    invariant tactic.priority is :essential
-    invariant rota.loads() == promoted and is_on_track(rota, schedule, start, at)
-    invariant every miss in rota.misses { miss.reason is not :no_energy }
-
-    tick = Tick(at, start, estate.supply.generator)
-    spec uncharged = schedule
-    charge_ahead(edit schedule, edit tactic, tick, rota.demands)
-    proof charging_keeps_track(rota, uncharged, schedule, start, at)
-    spec earlier_rota = rota
-    spec earlier_schedule = schedule
-    known = rota.misses.size
-    rota.step(edit schedule, tick, leeway: :rearrange)
-    proof stays_on_track(earlier_rota, earlier_schedule, rota, schedule, tick, start)
-    if rota.misses[known..].any(miss => miss.reason is :no_energy) {
-      prove every miss in rota.misses { miss.reason is not :no_energy or miss.at == at }
-      proof order_is_ignored(story_of(schedule, start, rota.misses), promoted, wanted, at + 1)
-      lasts = Endurance { slots: at, is_crowded: is_crowded(rota) }
-      prove shows_endurance(story_of(schedule, start, rota.misses), estate, through, lasts)
-      return lasts
-    }
+  tactic.leeway = :rearrange
+  empty = Schedule(estate.supply, longest_outage)
+  draft = plan_column(empty, promoted, :essential, start, edit tactic, extent: :until_first_lack)
+  lasts = Endurance {
+    slots: draft.first_lack else longest_outage,
+    is_crowded: draft.misses.any(miss => miss.reason is :no_room),
   }
 
-  proof order_is_ignored(story_of(schedule, start, rota.misses), promoted, wanted, longest_outage)
-  lasts = Endurance { slots: longest_outage, is_crowded: is_crowded(rota) }
-  prove shows_endurance(story_of(schedule, start, rota.misses), estate, through, lasts)
+  spec story = story_of(draft.schedule, start, draft.misses)
+  proof order_is_ignored(story, promoted, wanted, draft.planned(:until_first_lack))
+  prove shows_endurance(story, estate, through, lasts)
   lasts
 }
-
-fn is_crowded(rota: Rota) -> Bool { rota.misses.any(miss => miss.reason is :no_room) }
 
 // `before` and `after` are the endurance of the column that the load would leave.
 pub data Demotion { load: Load, to: Priority, before: Endurance, after: Endurance }
