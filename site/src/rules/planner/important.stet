@@ -2,8 +2,9 @@
 import ../estate/estate { Estate }
 import ../estate/load { Load }
 import ../schedule/schedule { Schedule }
-import ./column { Draft, draft_with_charging, is_added, is_next, plan_lower_column }
+import ./column { Draft }
 import ./energy/forecast { Forecast, Proposal }
+import ./lower { draft_with_charging, is_added, is_next, plan_lower_column, shortfalls }
 import ./slot/rota { Miss, is_real }
 import ./tactic { Tactic }
 
@@ -77,7 +78,7 @@ fn puts_off_shortfall(draft: Draft, other: Draft) -> Bool {
 fn gains_on(draft: Draft, other: Draft, estate: Estate) -> Bool {
   lasts(draft) >= lasts(other)
     and (draft.misses.size, -lasts(draft)) < (other.misses.size, -lasts(other))
-    and draft.shortfalls(estate, :important) <= other.shortfalls(estate, :important)
+    and shortfalls(draft, estate, :important) <= shortfalls(other, estate, :important)
 }
 
 // Whether a load gets fewer hours in a draft than in another, and the charger has taken its room.

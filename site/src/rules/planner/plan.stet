@@ -6,9 +6,9 @@ import ../estate/supply { Supply }
 import ../reports/noise { noisy_slots }
 import ../schedule/schedule { Schedule }
 import ../specs/story { Story, charging_only_excuses_a_stop, other_equipment_excuses, story_of }
-import ./column { plan_lower_column }
 import ./essentials { plan_essentials, quiet_hours_never_cost }
 import ./important { plan_important }
+import ./lower { plan_lower_column }
 import ./slot/rota { Miss, Reason, is_ready_for, is_real }
 
 pub data Plan { outage: Outage, schedule: Schedule, misses: List<Miss> }
