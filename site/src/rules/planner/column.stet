@@ -94,7 +94,7 @@ pub fn plan_column(
     spec earlier_rota = rota
     spec earlier_schedule = schedule
     known = rota.misses.size
-    rota.step(edit schedule, tick, leeway: tactic.leeway_at(at))
+    rota.step(edit schedule, tick, leeway: tactic.leeway_at(at, first_lack is not none))
     prove if priority is :essential { is_on_track(rota, schedule, start, at + 1) } by {
       stays_on_track(earlier_rota, earlier_schedule, rota, schedule, tick, start)
     }

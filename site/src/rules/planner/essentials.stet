@@ -9,7 +9,8 @@ import ../specs/story { Story, other_equipment_excuses }
 import ./column { Draft, plan_column }
 import ./energy/allocation { hush }
 import ./plan { Plan }
-import ./slot/rota { Leeway, is_real }
+import ./slot/leeway { Leeway }
+import ./slot/rota { is_real }
 import ./tactic { Tactic, thrift_starts }
 
 pub spec fn are_essentials(loads: [Load]) -> Bool {

@@ -3,7 +3,8 @@ import ../estate/clock { time_after }
 import ../estate/estate { Outage }
 import ../estate/load { Load, Priority }
 import ../estate/supply { Generator }
-import ./slot/rota { Leeway, Miss }
+import ./slot/leeway { Leeway }
+import ./slot/rota { Miss }
 
 // `is_quiet` has an item for each slot. It stands even if the loads are planned with no quiet
 // hours. So has `is_busy`, which marks where the column's own loads have been seen to need the
@@ -59,8 +60,9 @@ pub fn thrift_starts(outage: Outage) -> List<Size> {
   spans.map(span => outage.length - span) + [0]
 }
 
-pub fn Tactic.leeway_at(self, at: Size) -> Leeway {
-  if at < @settled_until { :settled } else { @leeway }
+// Once the essentials have stopped, sharing out again would come too late.
+pub fn Tactic.leeway_at(self, at: Size, has_lacked: Bool) -> Leeway {
+  if at < @settled_until { :fixed } else if has_lacked { :relieve } else { @leeway }
 }
 
 // The fewest slots for which the generator is stopped to save fuel.

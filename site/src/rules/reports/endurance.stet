@@ -117,7 +117,7 @@ fn first_lack(estate: Estate, through: Priority) -> Endurance {
   start = estate.outage.start
   var tactic =
     Tactic(:essential, estate.supply.generator, Outage { start, length: longest_outage }, 0)
-  tactic.leeway = :rearrange
+  if not estate.supply.has_charger() { tactic.leeway = :rearrange }
   empty = Schedule(estate.supply, longest_outage)
   draft = plan_column(empty, promoted, :essential, start, edit tactic, extent: :until_first_lack)
   lasts = Endurance {

@@ -2,10 +2,9 @@
 import ../../estate/load { Load, Priority, has_distinct_ids, has_no_repeats }
 import ../../schedule/schedule { Schedule, Slot, could_carry }
 import ../../specs/prospect { prospect_of, unpromised }
-import ../energy/allocation { make_way, runs_alike }
-import ./offer { Offer, fullest_offer }
-import ./outcome { is_fair, is_true_reason, lacks_energy, record_outcomes }
-import ./top_up { full_offer, is_full }
+import ./leeway { Leeway, offer_within }
+import ./offer { Offer }
+import ./outcome { is_fair, is_true_reason, record_outcomes }
 import ./turns { Demand, Tick }
 
 pub type Reason = no_energy | no_room | quiet_hours
@@ -113,16 +112,12 @@ pub spec fn has_stepped(
   keeps_the_rest and reports_truly and reports_fully
 }
 
-// How far other slots may change source to find a slot its energy. They may be settled already. Or
-// the battery may relieve the generator of some. Or failing that, all the earlier ones may be
-// shared out again, which only the essentials do, and only until they stop.
-pub type Leeway = settled | relieve | rearrange
-
 // Plans one slot. Call it for each slot in order.
 pub fn Rota.step(edit self, edit schedule: Schedule, tick: Tick, leeway: Leeway = :relieve) {
   require tick.at < schedule.slots.size
   proved require is_ready_for(schedule.slots[tick.at], @priority) and tick.loud_slots_left >= 0
   proved require every miss in @misses { miss.at < tick.at }
+  proved require leeway is not :rearrange or not schedule.supply.has_charger()
   claim has_stepped(old self, old schedule, self, schedule, tick)
   claim every load in schedule.slots[tick.at].running {
     (old schedule).slots[tick.at].running.has(load) or not tick.bars(load)
@@ -132,33 +127,13 @@ pub fn Rota.step(edit self, edit schedule: Schedule, tick: Tick, leeway: Leeway 
 
   may_change_over = schedule.slots[tick.at].may_use_generator(@priority, tick.is_quiet)
   queue = turns.queue(@demands, tick)
-  if may_change_over and leeway is not :settled { find_fuel(edit schedule, tick.at, queue) }
-  var offer = full_offer(schedule, tick, queue, may_change_over)
-  if leeway is :rearrange and @priority is :essential {
-    rescue(edit offer, edit schedule, tick, queue, @misses)
-  }
-
+  offer = offer_within(leeway, edit schedule, tick, queue, may_change_over)
   prove every demand in @demands { offer.has(demand.load.id) == offer.added.has(demand.load) }
   prove every demand in @demands { demand.may_run(tick) == queue.has(demand) }
   prove every load in offer.added { @loads().has(load) and not tick.bars(load) }
   missed = record_outcomes(edit @demands, offer, schedule, tick)
   @misses.append(missed)
   take_offer(edit schedule, tick.at, offer, @priority)
-}
-
-// If an offer would stop the essentials for want of energy, the earlier slots are shared out again,
-// and it's made afresh. A draft with a charger has its own ways to save fuel.
-fn rescue(edit offer: Offer, edit schedule: Schedule, tick: Tick, queue: [Demand], misses: [Miss]) {
-  require tick.at < schedule.slots.size
-  proved require queue.all_distinct(demand => demand.load.id)
-    and is_full(offer, schedule, tick, queue, true)
-  claim runs_alike(old schedule, schedule) and is_full(offer, schedule, tick, queue, true)
-  claim every at, slot in old schedule.slots { schedule.slots[at].charging == slot.charging }
-
-  if schedule.supply.has_charger() or not lacks_energy(offer, schedule, tick, queue) { return }
-  if misses.any(miss => miss.reason is :no_energy) { return }
-  make_way(edit schedule, tick.at, tick.start(), fullest_offer(schedule, tick, queue).added)
-  offer = full_offer(schedule, tick, queue, true)
 }
 
 fn take_offer(edit schedule: Schedule, at: Size, offer: Offer, priority: Priority) {
@@ -178,25 +153,4 @@ fn take_offer(edit schedule: Schedule, at: Size, offer: Offer, priority: Priorit
   prove schedule.slots[at].running.filter(load => load.priority == priority) == offer.added
   prove unpromised(schedule, at, :generator) == unpromised(old schedule, at, :generator)
   prove unpromised(schedule, at, :battery) == unpromised(old schedule, at, :battery)
-}
-
-// When the spare fuel won't cover a queue, the battery relieves the generator in other slots. It
-// takes over the end of the outage first. It only takes earlier slots for loads that it couldn't
-// simply carry now.
-fn find_fuel(edit schedule: Schedule, at: Size, queue: [Demand]) {
-  require at < schedule.slots.size
-  claim schedule.supply == old schedule.supply and schedule.slots.size == old schedule.slots.size
-  claim every index, slot in old schedule.slots {
-    schedule.slots[index].running == slot.running
-      and schedule.slots[index].charging == slot.charging
-  }
-
-  claim schedule.slots[at] == (old schedule).slots[at]
-
-  wanted = schedule.supply.cost(:generator, queue.sum(demand => demand.load.watts))
-  if schedule.spare_fuel >= wanted { return }
-  schedule.free_fuel(at + 1, schedule.slots.size, wanted)
-
-  in_order = queue.map(demand => demand.load).sorted_by(load => -load.kick())
-  if not schedule.has_room(at, :battery, in_order) { schedule.free_fuel(0, at, wanted) }
 }
