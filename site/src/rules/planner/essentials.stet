@@ -6,12 +6,11 @@ import ../estate/supply { Supply }
 import ../reports/noise { noisy_slots }
 import ../schedule/schedule { Schedule }
 import ../specs/story { Story, other_equipment_excuses }
-import ./column { Draft, plan_column }
+import ./column { Draft, draft_column, essential_column }
 import ./energy/allocation { hush }
 import ./plan { Plan }
-import ./slot/leeway { Leeway }
 import ./slot/rota { is_real }
-import ./tactic { Tactic, thrift_starts }
+import ./tactic { Tactic, charging_tactics }
 
 pub spec fn are_essentials(loads: [Load]) -> Bool {
   has_distinct_ids(loads) and every load in loads { load.priority is :essential }
@@ -38,31 +37,33 @@ pub fn plan_essentials(supply: Supply, outage: Outage, essentials: [Load]) -> Pl
 
   // It has the merit of the best of three plans, or else the essentials lack nothing.
   spec no_charger = supply.without_charger()
-  claim has_merit_of(result, no_charger, essentials, :relieve)
-    or has_merit_of(result, no_charger, essentials, :rearrange)
-    or (supply.charger > 0 and has_merit_of(result, supply, essentials, :relieve))
+  claim has_merit_of(result, no_charger, essentials, :plain)
+    or has_merit_of(result, no_charger, essentials, :rearranging)
+    or (supply.charger > 0 and has_merit_of(result, supply, essentials, :thrifty(0)))
   claim result.merit() == (outage.length, 0)
-    or (does_as_well(result, no_charger, essentials, :relieve)
-      and does_as_well(result, no_charger, essentials, :rearrange)
-      and does_as_well(result, supply, essentials, :relieve))
+    or (does_as_well(result, no_charger, essentials, :plain)
+      and does_as_well(result, no_charger, essentials, :rearranging)
+      and (supply.charger == 0 or does_as_well(result, supply, essentials, :thrifty(0))))
 
-  bare = quiet_or_loud(supply.without_charger(), outage, essentials, :relieve)
+  bare = quiet_or_loud(supply.without_charger(), outage, essentials, :plain)
   steady = steady_plan(bare, supply, essentials)
   if bare.misses.is_empty() or steady.is_untroubled() { return steady }
   rearranged = rearranged_plan(supply, outage, essentials)
   if standing(rearranged) > standing(steady) { rearranged } else { steady }
 }
 
-spec fn has_merit_of(plan: Plan, supply: Supply, essentials: [Load], leeway: Leeway) -> Bool {
+spec fn has_merit_of(plan: Plan, supply: Supply, essentials: [Load], tactic: Tactic) -> Bool {
   are_essentials(essentials)
-    and quiet_or_loud(supply, plan.outage, essentials, leeway) returns _
-    and plan.merit() == quiet_or_loud(supply, plan.outage, essentials, leeway).merit()
+    and tactic.suits(supply)
+    and quiet_or_loud(supply, plan.outage, essentials, tactic) returns _
+    and plan.merit() == quiet_or_loud(supply, plan.outage, essentials, tactic).merit()
 }
 
-spec fn does_as_well(plan: Plan, supply: Supply, essentials: [Load], leeway: Leeway) -> Bool {
+spec fn does_as_well(plan: Plan, supply: Supply, essentials: [Load], tactic: Tactic) -> Bool {
   are_essentials(essentials)
-    and quiet_or_loud(supply, plan.outage, essentials, leeway) returns _
-    and plan.merit() >= quiet_or_loud(supply, plan.outage, essentials, leeway).merit()
+    and tactic.suits(supply)
+    and quiet_or_loud(supply, plan.outage, essentials, tactic) returns _
+    and plan.merit() >= quiet_or_loud(supply, plan.outage, essentials, tactic).merit()
 }
 
 // This plan never charges. Sharing out spends the battery with no thought for the nights to come,
@@ -70,9 +71,9 @@ spec fn does_as_well(plan: Plan, supply: Supply, essentials: [Load], leeway: Lee
 fn rearranged_plan(supply: Supply, outage: Outage, essentials: [Load]) -> Plan {
   proved require are_essentials(essentials)
   claim is_plan_of(result, supply, outage, essentials)
-  claim has_merit_of(result, supply.without_charger(), essentials, :rearrange)
+  claim has_merit_of(result, supply.without_charger(), essentials, :rearranging)
 
-  var bare = quiet_or_loud(supply.without_charger(), outage, essentials, :rearrange)
+  var bare = quiet_or_loud(supply.without_charger(), outage, essentials, :rearranging)
   hush(edit bare.schedule, outage.start, noisy_slots(bare))
   plan = bare.with_charger_of(supply)
   proof other_equipment_excuses(bare.story(), plan.story(), essentials, outage.length)
@@ -89,24 +90,23 @@ fn steady_plan(bare: Plan, supply: Supply, essentials: [Load]) -> Plan {
   // It has the merit of the better of the bare plan and the one that's thrifty throughout.
   claim result.merit() >= bare.merit()
   claim result.merit() == bare.merit()
-    or (supply.charger > 0 and has_merit_of(result, supply, essentials, :relieve))
+    or (supply.charger > 0 and has_merit_of(result, supply, essentials, :thrifty(0)))
   claim result.misses.is_empty()
     or supply.charger == 0
-    or does_as_well(result, supply, essentials, :relieve)
+    or does_as_well(result, supply, essentials, :thrifty(0))
 
   outage = bare.outage
   var best = bare.with_charger_of(supply)
   proof other_equipment_excuses(bare.story(), best.story(), essentials, outage.length)
   if not supply.has_charger() or best.is_untroubled() { return best }
 
-  thrifty = quiet_or_loud(supply, outage, essentials, :relieve)
+  thrifty = quiet_or_loud(supply, outage, essentials, :thrifty(0))
   merit = max(bare.merit(), thrifty.merit())
   for is_loud in [false, true] {
     invariant is_plan_of(best, supply, outage, essentials) and bare.merit() <= best.merit() <= merit
 
-    for thrift_from in thrift_starts(outage) {
+    for tactic in charging_tactics(outage) {
       if best.is_untroubled() { return best }
-      tactic = Tactic(:essential, supply.generator, outage, thrift_from)
       draft = draft_with(tactic, is_loud, supply, outage, essentials)
       if draft.merit() == merit and standing(draft) > standing(best) { best = draft }
     }
@@ -117,18 +117,18 @@ fn steady_plan(bare: Plan, supply: Supply, essentials: [Load]) -> Plan {
 
 // Keeping quiet can take the hours or the charge that an essential needs later. So if one goes
 // short, the outage is planned again without quiet hours, and that plan is taken if it does better.
-fn quiet_or_loud(supply: Supply, outage: Outage, essentials: [Load], leeway: Leeway) -> Plan {
-  proved require are_essentials(essentials)
+fn quiet_or_loud(supply: Supply, outage: Outage, essentials: [Load], tactic: Tactic) -> Plan {
+  proved require are_essentials(essentials) and tactic.suits(supply)
   claim is_plan_of(result, supply, outage, essentials)
   spec no_quiet = supply.without_quiet_hours()
-  claim result.merit() == draft_essentials(supply, outage, essentials, leeway).merit()
-    or result.merit() == draft_essentials(no_quiet, outage, essentials, leeway).merit()
+  claim result.merit() == draft_essentials(supply, outage, essentials, tactic).merit()
+    or result.merit() == draft_essentials(no_quiet, outage, essentials, tactic).merit()
   claim result.misses.is_empty()
-    or result.merit() >= draft_essentials(no_quiet, outage, essentials, leeway).merit()
+    or result.merit() >= draft_essentials(no_quiet, outage, essentials, tactic).merit()
 
-  quiet = draft_essentials(supply, outage, essentials, leeway)
+  quiet = draft_essentials(supply, outage, essentials, tactic)
   if quiet.misses.is_empty() { return quiet }
-  loud = draft_essentials(supply.without_quiet_hours(), outage, essentials, leeway)
+  loud = draft_essentials(supply.without_quiet_hours(), outage, essentials, tactic)
   if loud.merit() <= quiet.merit() { quiet } else { with_quiet_hours(loud, supply, essentials) }
 }
 
@@ -146,24 +146,24 @@ pub proof fn quiet_hours_never_cost(supply: Supply, outage: Outage, essentials: 
     (plan_essentials(supply, outage, essentials), plan_essentials(loud, outage, essentials))
   if plan.merit() == (outage.length, 0) { return }
   prove loud.without_charger() == supply.without_charger().without_quiet_hours()
-  if has_merit_of(other, loud.without_charger(), essentials, :relieve) {
-    loud_is_tried(supply.without_charger(), outage, essentials, :relieve)
-  } else if has_merit_of(other, loud.without_charger(), essentials, :rearrange) {
-    loud_is_tried(supply.without_charger(), outage, essentials, :rearrange)
+  if has_merit_of(other, loud.without_charger(), essentials, :plain) {
+    loud_is_tried(supply.without_charger(), outage, essentials, :plain)
+  } else if has_merit_of(other, loud.without_charger(), essentials, :rearranging) {
+    loud_is_tried(supply.without_charger(), outage, essentials, :rearranging)
   } else {
-    loud_is_tried(supply, outage, essentials, :relieve)
+    loud_is_tried(supply, outage, essentials, :thrifty(0))
   }
 }
 
-proof fn loud_is_tried(supply: Supply, outage: Outage, essentials: [Load], leeway: Leeway) {
+proof fn loud_is_tried(supply: Supply, outage: Outage, essentials: [Load], tactic: Tactic) {
   spec loud = supply.without_quiet_hours()
 
-  require are_essentials(essentials)
-  require quiet_or_loud(supply, outage, essentials, leeway) returns _
-  require quiet_or_loud(loud, outage, essentials, leeway) returns _
+  require are_essentials(essentials) and tactic.suits(supply)
+  require quiet_or_loud(supply, outage, essentials, tactic) returns _
+  require quiet_or_loud(loud, outage, essentials, tactic) returns _
 
-  claim quiet_or_loud(supply, outage, essentials, leeway).merit()
-    >= quiet_or_loud(loud, outage, essentials, leeway).merit()
+  claim quiet_or_loud(supply, outage, essentials, tactic).merit()
+    >= quiet_or_loud(loud, outage, essentials, tactic).merit()
 }
 
 // Gives the quiet hours back to a plan that was made without them, for the columns to come.
@@ -182,34 +182,32 @@ fn standing(plan: Plan) -> ((Int, Int), Int, Int) {
   (plan.merit(), -noisy.count(at => plan.schedule.slots[at].running.is_empty()), -noisy.size)
 }
 
-// With a charger, this draft is thrifty throughout.
 pub fn draft_essentials(
   supply: Supply,
   outage: Outage,
   essentials: [Load],
-  leeway: Leeway,
+  tactic: Tactic,
 ) -> Plan {
-  proved require are_essentials(essentials)
+  proved require are_essentials(essentials) and tactic.suits(supply)
   claim is_plan_of(result, supply, outage, essentials)
 
-  tactic = Tactic { ..Tactic(:essential, supply.generator, outage, 0), leeway }
   draft_with(tactic, false, supply, outage, essentials)
 }
 
 // If `is_loud`, the loads are planned as if there were no quiet hours.
 fn draft_with(
-  take tactic: Tactic,
+  tactic: Tactic,
   is_loud: Bool,
   supply: Supply,
   outage: Outage,
   essentials: [Load],
 ) -> Plan {
-  proved require are_essentials(essentials) and tactic.priority is :essential
+  proved require are_essentials(essentials) and tactic.suits(supply)
   claim is_plan_of(result, supply, outage, essentials)
 
   empty = Schedule(if is_loud { supply.without_quiet_hours() } else { supply }, outage.length)
-  Draft { schedule, misses, .. } =
-    plan_column(empty, essentials, :essential, outage.start, edit tactic)
+  column = essential_column(essentials, outage.start, empty, supply.generator)
+  Draft { schedule, misses, .. } = draft_column(empty, column, tactic, column.none_busy())
   plan = Plan { outage, schedule, misses }
   if is_loud { with_quiet_hours(plan, supply, essentials) } else { plan }
 }

@@ -2,11 +2,10 @@
 import ../estate/estate { Estate }
 import ../estate/load { Load }
 import ../schedule/schedule { Schedule }
-import ./column { Draft }
+import ./column { Draft, lower_column }
 import ./energy/forecast { Forecast, Proposal }
 import ./lower { draft_with_charging, is_added, is_next, plan_lower_column, shortfalls }
 import ./slot/rota { Miss, is_real }
-import ./tactic { Tactic }
 
 // Whether a draft has the essentials in the same slots as before, whatever their sources, and
 // otherwise just Important's loads and its true misses.
@@ -59,9 +58,8 @@ fn draft_on(proposal: Proposal?, take schedule: Schedule, estate: Estate) -> Dra
 
   Proposal { settings, until } = try proposal
   if not schedule.rearrange(settings) { return none }
-  var tactic = Tactic(:important, schedule.supply.generator, estate.outage, estate.outage.length)
-  tactic.settled_until = until
-  draft_with_charging(schedule, estate, edit tactic)
+  column = lower_column(estate, :important, schedule, [])
+  draft_with_charging(schedule, column, :prearranged(until), column.none_busy())
 }
 
 // The first slot in which a load goes short, or else the end of the outage.

@@ -4,11 +4,11 @@ import ../estate/clock
 import ../estate/estate { Estate }
 import ../estate/load { Load, Priority }
 import ../schedule/schedule { Schedule }
-import ./column { Draft, plan_column, yields_to }
+import ./column { Column, Draft, draft_column, lower_column }
 import ./energy/charging { spare_the_generator }
 import ./slot/rota { Miss, is_ready_for, is_real, only_adds }
 import ./slot/turns { is_barred }
-import ./tactic { Tactic, thrift_starts }
+import ./tactic { Tactic, charging_tactics }
 
 pub spec fn is_next(priority: Priority, schedule: Schedule) -> Bool {
   priority is :important | :comfort
@@ -49,22 +49,20 @@ pub fn plan_lower_column(
       or every load in result.schedule.slots[miss.at].running { not is_barred(load, [miss.load]) }
   }
 
-  var tactic = Tactic(priority, schedule.supply.generator, estate.outage, 0)
-  tactic.starve(higher)
-  tactic.may_charge = false
-  plain = draft_column(schedule, estate, edit tactic)
-  var best = plain
-  if schedule.supply.can_charge() {
-    // If the estate is already going back and forth, charging may be what keeps that down.
-    is_cycling = schedule.slots.any(slot => slot.charging is not none)
-    for thrift_from in thrift_starts(estate.outage) {
-      if best.misses.is_empty() and not is_cycling { break }
-      (tactic.may_charge, tactic.thrift_from) = (true, thrift_from)
-      draft = draft_with_charging(schedule, estate, edit tactic) else continue
-      is_useful = is_cycling or draft.misses.size < plain.misses.size
-      is_fair = shortfalls(draft, estate, priority) <= shortfalls(plain, estate, priority)
-      if is_useful and is_fair and faults(draft, plain) < faults(best, plain) { best = draft }
-    }
+  column = lower_column(estate, priority, schedule, higher)
+  plain = draft_lower(schedule, column, :plain, column.none_busy())
+  if not schedule.supply.can_charge() { return plain }
+
+  // If the estate is already going back and forth, charging may be what keeps that down.
+  is_cycling = schedule.slots.any(slot => slot.charging is not none)
+  var best = plain, is_busy = plain.is_busy
+  for tactic in charging_tactics(estate.outage) {
+    if best.misses.is_empty() and not is_cycling { break }
+    draft = draft_with_charging(schedule, column, tactic, is_busy) else continue
+    is_busy = draft.is_busy
+    is_useful = is_cycling or draft.misses.size < plain.misses.size
+    is_fair = shortfalls(draft, estate, priority) <= shortfalls(plain, estate, priority)
+    if is_useful and is_fair and faults(draft, plain) < faults(best, plain) { best = draft }
   }
 
   best
@@ -72,41 +70,52 @@ pub fn plan_lower_column(
 
 // Some of the charging is booked in slots that the column hasn't come to yet. If its own loads turn
 // out to need that room, it's drafted again with those slots kept clear. Each try marks another.
-pub fn draft_with_charging(schedule: Schedule, estate: Estate, edit tactic: Tactic) -> Draft? {
-  proved require is_next(tactic.priority, schedule)
-  claim tactic.priority == old tactic.priority and tactic.starved == old tactic.starved
+pub fn draft_with_charging(
+  left: Schedule,
+  column: Column,
+  tactic: Tactic,
+  known_busy: [Bool],
+) -> Draft? {
+  proved require column.priority is not :essential
+    and column.fits(left)
+    and tactic.suits(left.supply)
   claim if result is some(draft) {
-    is_added(schedule, draft.schedule, draft.misses, estate.loads, tactic.priority)
-      and yields_to(tactic.starved, draft.schedule)
+    is_added(left, draft.schedule, draft.misses, column.loads, column.priority)
+      and column.yields_in(draft.schedule)
   }
 
-  for _ in 0..=schedule.slots.size {
-    draft = draft_column(schedule, estate, edit tactic)
-    if not takes_own_room(draft.schedule, tactic) { return draft }
+  var is_busy: List<Bool> = known_busy
+  for _ in 0..=left.slots.size {
+    draft = draft_lower(left, column, tactic, is_busy)
+    if not takes_own_room(draft, column.priority) { return draft }
+    is_busy = draft.is_busy
   }
 
   none
 }
 
-fn takes_own_room(schedule: Schedule, tactic: Tactic) -> Bool {
-  for at, slot in schedule.slots {
-    if slot.charging == tactic.priority and tactic.is_busy[at] { return true }
+fn takes_own_room(draft: Draft, priority: Priority) -> Bool {
+  for at, slot in draft.schedule.slots {
+    if slot.charging == priority and draft.is_busy[at] { return true }
   }
 
   false
 }
 
-fn draft_column(left: Schedule, estate: Estate, edit tactic: Tactic) -> Draft {
-  proved require is_next(tactic.priority, left)
-  claim tactic.priority == old tactic.priority and tactic.starved == old tactic.starved
-  claim is_added(left, result.schedule, result.misses, estate.loads, tactic.priority)
-  claim yields_to(tactic.starved, result.schedule)
+fn draft_lower(left: Schedule, column: Column, tactic: Tactic, known_busy: [Bool]) -> Draft {
+  proved require column.priority is not :essential
+    and column.fits(left)
+    and tactic.suits(left.supply)
+  claim is_added(left, result.schedule, result.misses, column.loads, column.priority)
+  claim column.yields_in(result.schedule)
 
-  priority = tactic.priority
   var schedule = left
-  if tactic.may_charge { spare_the_generator(edit schedule, tactic) }
-  var draft = plan_column(schedule, estate.loads, priority, estate.outage.start, edit tactic)
-  draft.schedule.drop_needless_charging(priority)
+  if tactic is :thrifty(from) {
+    spare_the_generator(edit schedule, column.bounds(known_busy), from)
+  }
+
+  var draft = draft_column(schedule, column, tactic, known_busy)
+  draft.schedule.drop_needless_charging(column.priority)
   draft
 }
 

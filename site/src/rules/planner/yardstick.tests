@@ -119,8 +119,7 @@ test "essentials that are shared out again keep quiet hours, if the yardstick co
   }
 
   // A plan that lacks nothing as it is stays as it is, even if it's noisy.
-  loud =
-    draft_essentials(estate.supply.without_quiet_hours(), estate.outage, estate.loads, :relieve)
+  loud = draft_essentials(estate.supply.without_quiet_hours(), estate.outage, estate.loads, :plain)
   expect loud.misses.is_empty() or plan_for(estate).is_untroubled()
 }
 

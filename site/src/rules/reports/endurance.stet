@@ -2,7 +2,7 @@
 import ../estate/clock { longest_outage }
 import ../estate/estate { Estate, Outage, ids_are_distinct }
 import ../estate/load { Load, Priority, demoted }
-import ../planner/column { plan_column }
+import ../planner/column { draft_column, essential_column }
 import ../planner/slot/rota { Miss }
 import ../planner/tactic { Tactic }
 import ../schedule/schedule { Schedule }
@@ -103,7 +103,6 @@ fn is_only_essentials(estate: Estate, through: Priority) -> Bool {
   estate.loads.all(load => load.priority is :essential or Int(load.priority) > Int(through))
 }
 
-// With a charger, the plan is thrifty throughout.
 fn first_lack(estate: Estate, through: Priority) -> Endurance {
   claim result.slots <= longest_outage and is_shown(estate, through, result)
 
@@ -115,11 +114,10 @@ fn first_lack(estate: Estate, through: Priority) -> Endurance {
   prove is_permutation(promoted, wanted)
 
   start = estate.outage.start
-  var tactic =
-    Tactic(:essential, estate.supply.generator, Outage { start, length: longest_outage }, 0)
-  if not estate.supply.has_charger() { tactic.leeway = :rearrange }
   empty = Schedule(estate.supply, longest_outage)
-  draft = plan_column(empty, promoted, :essential, start, edit tactic, extent: :until_first_lack)
+  column = essential_column(promoted, start, empty, estate.supply.generator)
+  tactic: Tactic = if estate.supply.has_charger() { :thrifty(0) } else { :rearranging }
+  draft = draft_column(empty, column, tactic, column.none_busy(), extent: :until_first_lack)
   lasts = Endurance {
     slots: draft.first_lack else longest_outage,
     is_crowded: draft.misses.any(miss => miss.reason is :no_room),

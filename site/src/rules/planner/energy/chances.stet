@@ -1,9 +1,9 @@
 // The slots in which the charger could store what another slot lacks, and which is best. This only
 // proposes. The schedule refuses any charging that there's no room or fuel for.
 import ../../estate/clock
+import ../../estate/load { Priority }
 import ../../estate/supply { Supply }
 import ../../schedule/schedule { Schedule }
-import ../tactic { Tactic }
 
 // Why the battery is wanted: a load would otherwise be short, it's quiet hours, or it would save
 // fuel.
@@ -11,6 +11,10 @@ pub type Purpose = shortfall | quiet | thrift
 
 // The battery is to carry this many watts in a slot.
 pub data BatteryRequest { at: Size, watts: Int, purpose: Purpose }
+
+// Whose charging this is, and the slots that it has to avoid. A quiet one is only used if the
+// generator would be running anyway, and a busy one never is.
+pub data Bounds { priority: Priority, is_quiet: [Bool], is_busy: [Bool] }
 
 // `most` is all that the slot could draw, if every chance were taken.
 pub type Survey {
@@ -31,14 +35,14 @@ const short_gap = 2 * clock.slots_per_hour
 // longer draw, and the rest is `stored`.
 data Chance { at: Size, fuel: Int, gain: Int, stored: Int, upset: Upset }
 
-pub fn survey(schedule: Schedule, tactic: Tactic, request: BatteryRequest) -> Survey {
-  claim if result.best is some(at) { at < request.at or tactic.priority is not :essential }
+pub fn survey(schedule: Schedule, bounds: Bounds, request: BatteryRequest) -> Survey {
+  claim if result.best is some(at) { at < request.at or bounds.priority is not :essential }
 
   var found = Survey { best: none, most: schedule.bank.available(request.at) }
-  found.look(schedule, tactic, request, :earlier)
+  found.look(schedule, bounds, request, :earlier)
 
   // Nothing is planned after an essential's slot yet, so it has nothing to pay back.
-  if tactic.priority is not :essential { found.look(schedule, tactic, request, :later) }
+  if bounds.priority is not :essential { found.look(schedule, bounds, request, :later) }
   found
 }
 
@@ -47,7 +51,7 @@ type Side = earlier | later
 // Works outward from the requested slot. Charge that's stored earlier has to fit in the battery at
 // every moment from then on. Charge that's stored later only helps by paying back what the battery
 // is holding for the slots after that.
-fn Survey.look(edit self, schedule: Schedule, tactic: Tactic, request: BatteryRequest, side: Side) {
+fn Survey.look(edit self, schedule: Schedule, bounds: Bounds, request: BatteryRequest, side: Side) {
   claim side is :later or @best == old @best or (@best is some(at) and at < request.at)
 
   bank = schedule.bank
@@ -58,12 +62,12 @@ fn Survey.look(edit self, schedule: Schedule, tactic: Tactic, request: BatteryRe
     limit = if side is :earlier { bank.capacity - bank.levels[at + 1] } else { bank.needs[at] }
     (room, untaken) = (min(room, limit), min(untaken, limit))
     if room == 0 { return }
-    if tactic.is_busy[at] { continue }
+    if bounds.is_busy[at] { continue }
     chance = chance_in(schedule, at, room, side) else continue
-    if not chance.is_allowed(schedule, tactic, request) { continue }
+    if not chance.is_allowed(schedule, bounds, request) { continue }
     @most += min(untaken, chance.gain)
     untaken -= min(untaken, chance.gain)
-    rank = chance.rank(schedule, tactic, lack)
+    rank = chance.rank(schedule, bounds, lack)
     if @best is none or rank < @best_rank { (@best, @best_rank) = (at, rank) }
   }
 }
@@ -109,18 +113,18 @@ fn Chance.is_wasteful(self, schedule: Schedule) -> Bool {
   @stored * 2 < schedule.supply.stored_per_slot()
 }
 
-fn Chance.is_allowed(self, schedule: Schedule, tactic: Tactic, request: BatteryRequest) -> Bool {
+fn Chance.is_allowed(self, schedule: Schedule, bounds: Bounds, request: BatteryRequest) -> Bool {
   if @stored <= 0 { return false }
   if request.purpose is :thrift and not @is_thrifty(schedule, request) { return false }
-  if not tactic.is_quiet[@at] { return true }
+  if not bounds.is_quiet[@at] { return true }
   if request.purpose is :quiet and not is_worth_a_changeover(schedule.supply, request.watts) {
     return false
   }
 
   @upset is :already_running
-    or (tactic.priority is :essential
+    or (bounds.priority is :essential
       and not @is_wasteful(schedule)
-      and would_be_running(schedule, tactic, @at))
+      and would_be_running(schedule, bounds, @at))
 }
 
 // The charge has to take less fuel than running the generator would. A new run is better started
@@ -153,10 +157,10 @@ pub fn is_light(supply: Supply, watts: Int) -> Bool {
 
 // Whether a quiet slot's essentials would have kept the generator running, but for the charge that
 // it has stored in the quiet slots just before.
-fn would_be_running(schedule: Schedule, tactic: Tactic, at: Size) -> Bool {
+fn would_be_running(schedule: Schedule, bounds: Bounds, at: Size) -> Bool {
   var first = at
   while first > 0
-      and tactic.is_quiet[first - 1]
+      and bounds.is_quiet[first - 1]
       and schedule.slots[first - 1].charging is not none {
     first -= 1
   }
@@ -166,8 +170,8 @@ fn would_be_running(schedule: Schedule, tactic: Tactic, at: Size) -> Bool {
 
 // The lowest is best, and a tie goes to the first that's found. A scrap that still leaves a lack is
 // the last resort, and then comes more noise, wasted fuel and more changeovers.
-fn Chance.rank(self, schedule: Schedule, tactic: Tactic, lack: Int) -> Rank {
+fn Chance.rank(self, schedule: Schedule, bounds: Bounds, lack: Int) -> Rank {
   is_wasteful = @is_wasteful(schedule)
-  is_noisy = tactic.is_quiet[@at] and @upset is not :already_running
+  is_noisy = bounds.is_quiet[@at] and @upset is not :already_running
   (is_wasteful and @gain < lack, is_noisy, is_wasteful, Int(@upset))
 }

@@ -3,10 +3,10 @@
 import ../../estate/load { Priority }
 import ../../estate/supply { Source, Supply, largest_tank }
 import ../../schedule/schedule { Schedule }
+import ../slot/leeway { Leeway }
 import ../slot/offer { Bid, Means, bid_from, unlimited_energy, usual_source }
 import ../slot/turns { Demand, Tick }
-import ../tactic { Tactic }
-import ./chances { BatteryRequest, Purpose, is_light, survey }
+import ./chances { BatteryRequest, Bounds, Purpose, is_light, survey }
 
 // What a source would carry of a queue. It's a bid with no starting order, which is often quicker.
 data BidSummary { watts: Int, is_empty: Bool, meets: List<Bool> }
@@ -32,26 +32,24 @@ pub spec fn only_charges(
 }
 
 // Charges for a column's loads, if the battery should carry them and hasn't the charge.
-pub fn charge_ahead(edit schedule: Schedule, edit tactic: Tactic, tick: Tick, demands: [Demand]) {
+pub fn charge_ahead(
+  edit schedule: Schedule,
+  bounds: Bounds,
+  leeway: Leeway,
+  tick: Tick,
+  queue: [Demand],
+) {
   require tick.at < schedule.slots.size
-  claim only_charges(old schedule, schedule, tactic.priority, tick.at)
-  claim tactic.priority == old tactic.priority and tactic.starved == old tactic.starved
+  claim only_charges(old schedule, schedule, bounds.priority, tick.at)
 
-  if not tactic.may_charge or not schedule.supply.can_charge() { return }
-  if tick.at < tactic.settled_until { return }
-  (at, queue) = (tick.at, turns.queue(demands, tick))
-  if queue.is_empty() { return }
-  if tactic.priority is not :essential and needs_the_room(schedule, tick, queue) {
-    tactic.is_busy[at] = true
-  }
-
-  if schedule.slots[at].charging is not none { return }
-  may_run = schedule.slots[at].may_use_generator(tactic.priority, tick.is_quiet)
+  at = tick.at
+  if queue.is_empty() or schedule.slots[at].charging is not none { return }
+  may_run = schedule.slots[at].may_use_generator(bounds.priority, tick.is_quiet)
   fuel = if may_run { schedule.available(at, :generator) } else { -1 }
   rival = summary_from(:generator, fuel, schedule, tick, queue)
-  if battery_request(schedule, tactic, tick, queue, rival) is some(request)
-      and not (request.purpose is :thrift and is_too_brief(schedule, tactic, request)) {
-    charge_for(edit schedule, tactic, request)
+  if battery_request(schedule, bounds, leeway, tick, queue, rival) is some(request)
+      and not (request.purpose is :thrift and is_too_brief(schedule, bounds, request)) {
+    charge_for(edit schedule, bounds, request)
   } else if at > 0 and not tick.is_quiet and not rival.is_empty {
     // Otherwise the estate would flick back whenever a little charge had been saved.
     if schedule.slots[at - 1].live_source() == :generator { schedule.try_source(at, :generator) }
@@ -59,29 +57,31 @@ pub fn charge_ahead(edit schedule: Schedule, edit tactic: Tactic, tick: Tick, de
 }
 
 // Whether the charger would keep out a load that the generator or the inverter has room for.
-fn needs_the_room(schedule: Schedule, tick: Tick, queue: [Demand]) -> Bool {
+pub fn needs_the_room(schedule: Schedule, tick: Tick, queue: [Demand]) -> Bool {
+  if queue.is_empty() { return false }
   summary = summary_from(:generator, unlimited_energy, schedule, tick, queue)
   summary.watts + schedule.supply.charger > schedule.supply.generator.rating
     or (summary.meets.has(false)
       and summary_from(:battery, unlimited_energy, schedule, tick, queue).meets > summary.meets)
 }
 
-// Frees fuel for a lower column, by putting the light hours of those to its left on the battery.
-pub fn spare_the_generator(edit schedule: Schedule, tactic: Tactic) {
-  claim only_charges(old schedule, schedule, tactic.priority, schedule.slots.size)
+// Frees fuel for a lower column, by putting the light hours of those to its left on the battery,
+// from this slot on.
+pub fn spare_the_generator(edit schedule: Schedule, bounds: Bounds, from: Size) {
+  claim only_charges(old schedule, schedule, bounds.priority, schedule.slots.size)
 
   // Charging burns fuel before it saves any. So this is tried on the largest tank, and only kept if
   // it then leaves more to spare in the real one.
   var trial = schedule.with_fuel(largest_tank) else return
   spec lent = trial
-  for at in tactic.thrift_from..trial.slots.size {
-    invariant only_charges(lent, trial, tactic.priority, trial.slots.size)
+  for at in from..trial.slots.size {
+    invariant only_charges(lent, trial, bounds.priority, trial.slots.size)
 
     is_idling =
       trial.slots[at].live_source() == :generator and is_light(trial.supply, trial.watts[at])
-    if is_idling and not tactic.is_busy[at] and trial.has_room(at, :battery, []) {
+    if is_idling and not bounds.is_busy[at] and trial.has_room(at, :battery, []) {
       request = BatteryRequest { at, watts: trial.watts[at], purpose: :thrift }
-      if not is_too_brief(trial, tactic, request) { charge_for(edit trial, tactic, request) }
+      if not is_too_brief(trial, bounds, request) { charge_for(edit trial, bounds, request) }
     }
   }
 
@@ -93,7 +93,8 @@ pub fn spare_the_generator(edit schedule: Schedule, tactic: Tactic) {
 // as well, in hours that are quiet or light.
 fn battery_request(
   schedule: Schedule,
-  tactic: Tactic,
+  bounds: Bounds,
+  leeway: Leeway,
   tick: Tick,
   queue: [Demand],
   rival: BidSummary,
@@ -102,7 +103,7 @@ fn battery_request(
 
   is_on_battery = usual_source(schedule, tick) is :battery
   is_resting = schedule.slots[tick.at].is_resting(tick.is_quiet)
-  is_thrifty = not tick.is_quiet and (is_on_battery or tick.at >= tactic.thrift_from)
+  is_thrifty = not tick.is_quiet and (is_on_battery or leeway is :thrift)
   is_spared = is_resting or (is_thrifty and is_light(schedule.supply, rival.watts))
 
   // An inverter can't outdo a larger generator that has the fuel for all that it could carry.
@@ -127,7 +128,7 @@ fn battery_request(
     purpose: Purpose = if is_better { :shortfall } else if is_resting { :quiet } else { :thrift }
     request = BatteryRequest { at: tick.at, watts: summary.watts, purpose }
     if has_charge_for(schedule, request) { return request }
-    charge = survey(schedule, tactic, request).most
+    charge = survey(schedule, bounds, request).most
     if schedule.supply.cost(:battery, request.watts) <= charge { return request }
   }
 
@@ -164,29 +165,34 @@ fn summary_from(
 }
 
 // Takes the best chances one by one, until the battery has enough or the fuel gives out.
-fn charge_for(edit schedule: Schedule, tactic: Tactic, request: BatteryRequest) {
+fn charge_for(edit schedule: Schedule, bounds: Bounds, request: BatteryRequest) {
   require request.at < schedule.slots.size
-  claim only_charges(old schedule, schedule, tactic.priority, request.at)
+  claim only_charges(old schedule, schedule, bounds.priority, request.at)
 
   draw = schedule.supply.cost(:battery, request.watts)
   for _ in 0..schedule.slots.size {
     if has_charge_for(schedule, request) { break }
-    found = survey(schedule, tactic, request)
+    found = survey(schedule, bounds, request)
     at = found.best else return
-    if found.most < draw or not schedule.charge(at, tactic.priority) { return }
+    if found.most < draw or not schedule.charge(at, bounds.priority) { return }
   }
 
   if request.purpose is :thrift { schedule.try_source(request.at, :battery) }
 }
 
 // Whether the generator would have to be started again too soon for stopping it to be worthwhile.
-fn is_too_brief(schedule: Schedule, tactic: Tactic, request: BatteryRequest) -> Bool {
+fn is_too_brief(schedule: Schedule, bounds: Bounds, request: BatteryRequest) -> Bool {
   if request.at == 0 or schedule.slots[request.at - 1].live_source() != :generator { return false }
-  rest = tactic.shortest_rest()
+  rest = shortest_rest(bounds.priority)
   for at in request.at + 1..min(request.at + rest, schedule.slots.size) {
     if not schedule.has_room(at, :battery, []) { return true }
   }
 
   needed = rest * schedule.supply.cost(:battery, request.watts)
-  needed > schedule.bank.available(request.at) and needed > survey(schedule, tactic, request).most
+  needed > schedule.bank.available(request.at) and needed > survey(schedule, bounds, request).most
+}
+
+// The fewest slots for which the generator is stopped to save fuel.
+fn shortest_rest(priority: Priority) -> Int {
+  if priority is :essential { 2 } else { 4 }
 }

@@ -14,6 +14,13 @@ pub type Leeway =
   // If that isn't enough, all the earlier ones may be shared out again. That knows nothing of
   // charging, so there must be no charger.
   | rearrange
+  // They may be relieved, and may charge for the slot if it would be short or it's quiet hours.
+  | charge
+  // They may also charge for it just to save fuel.
+  | thrift
+
+// Any charging is booked before the slot's offer is made.
+pub fn Leeway.allows_charging(self) -> Bool { self is :charge | :thrift }
 
 // The best offer for a slot, once the other slots have done what they may for it.
 pub fn offer_within(

@@ -50,6 +50,16 @@ pub fn Tick.new(at: Size, start: TimeOfDay, generator: Generator) -> Tick {
   Tick { at, time, is_quiet: generator.is_quiet_at(time), slots_left, loud_slots_left }
 }
 
+// A tick for each slot of an outage.
+pub fn ticks_for(length: Size, start: TimeOfDay, generator: Generator) -> List<Tick> {
+  claim result.size == length
+  claim every at, tick in result { tick.at == at and tick.is_of(start, generator) }
+
+  // Every day has the same ticks, and it's quicker to copy one than to count its round again.
+  day = List.filled_by(min(length, clock.slots_per_day), at => Tick(at, start, generator))
+  List.filled_by(length, at => Tick { ..day[at % clock.slots_per_day], at })
+}
+
 // The time at which the grid failed.
 pub fn Tick.start(self) -> TimeOfDay { (@time - @at).floor_mod(clock.slots_per_day) }
 
