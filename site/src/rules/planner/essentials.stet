@@ -2,7 +2,7 @@
 // and without quiet hours and the charger, and take the draft that serves them best.
 import ../estate/estate { Outage }
 import ../estate/load { Load, has_distinct_ids }
-import ../estate/supply { Supply }
+import ../estate/supply { Generator, Supply }
 import ../reports/noise { noisy_slots }
 import ../schedule/schedule { Schedule }
 import ../specs/story { Story, other_equipment_excuses }
@@ -10,7 +10,7 @@ import ./column { Draft, draft_column, essential_column }
 import ./energy/allocation { hush }
 import ./plan { Plan }
 import ./slot/rota { is_real }
-import ./tactic { Tactic, charging_tactics }
+import ./tactic { QuietHours, Tactic, charging_tactics }
 
 pub spec fn are_essentials(loads: [Load]) -> Bool {
   has_distinct_ids(loads) and every load in loads { load.priority is :essential }
@@ -45,7 +45,7 @@ pub fn plan_essentials(supply: Supply, outage: Outage, essentials: [Load]) -> Pl
       and does_as_well(result, no_charger, essentials, :rearranging)
       and (supply.charger == 0 or does_as_well(result, supply, essentials, :thrifty(0))))
 
-  bare = quiet_or_loud(supply.without_charger(), outage, essentials, :plain)
+  bare = plan_by(supply.without_charger(), outage, essentials, :plain)
   steady = steady_plan(bare, supply, essentials)
   if bare.misses.is_empty() or steady.is_untroubled() { return steady }
   rearranged = rearranged_plan(supply, outage, essentials)
@@ -55,15 +55,15 @@ pub fn plan_essentials(supply: Supply, outage: Outage, essentials: [Load]) -> Pl
 spec fn has_merit_of(plan: Plan, supply: Supply, essentials: [Load], tactic: Tactic) -> Bool {
   are_essentials(essentials)
     and tactic.suits(supply)
-    and quiet_or_loud(supply, plan.outage, essentials, tactic) returns _
-    and plan.merit() == quiet_or_loud(supply, plan.outage, essentials, tactic).merit()
+    and plan_by(supply, plan.outage, essentials, tactic) returns _
+    and plan.merit() == plan_by(supply, plan.outage, essentials, tactic).merit()
 }
 
 spec fn does_as_well(plan: Plan, supply: Supply, essentials: [Load], tactic: Tactic) -> Bool {
   are_essentials(essentials)
     and tactic.suits(supply)
-    and quiet_or_loud(supply, plan.outage, essentials, tactic) returns _
-    and plan.merit() >= quiet_or_loud(supply, plan.outage, essentials, tactic).merit()
+    and plan_by(supply, plan.outage, essentials, tactic) returns _
+    and plan.merit() >= plan_by(supply, plan.outage, essentials, tactic).merit()
 }
 
 // This plan never charges. Sharing out spends the battery with no thought for the nights to come,
@@ -73,7 +73,7 @@ fn rearranged_plan(supply: Supply, outage: Outage, essentials: [Load]) -> Plan {
   claim is_plan_of(result, supply, outage, essentials)
   claim has_merit_of(result, supply.without_charger(), essentials, :rearranging)
 
-  var bare = quiet_or_loud(supply.without_charger(), outage, essentials, :rearranging)
+  var bare = plan_by(supply.without_charger(), outage, essentials, :rearranging)
   hush(edit bare.schedule, outage.start, noisy_slots(bare))
   plan = bare.with_charger_of(supply)
   proof other_equipment_excuses(bare.story(), plan.story(), essentials, outage.length)
@@ -100,14 +100,14 @@ fn steady_plan(bare: Plan, supply: Supply, essentials: [Load]) -> Plan {
   proof other_equipment_excuses(bare.story(), best.story(), essentials, outage.length)
   if not supply.has_charger() or best.is_untroubled() { return best }
 
-  thrifty = quiet_or_loud(supply, outage, essentials, :thrifty(0))
+  thrifty = plan_by(supply, outage, essentials, :thrifty(0))
   merit = max(bare.merit(), thrifty.merit())
-  for is_loud in [false, true] {
+  for quiet_hours in [QuietHours.kept, :kept_by_charger] {
     invariant is_plan_of(best, supply, outage, essentials) and bare.merit() <= best.merit() <= merit
 
     for tactic in charging_tactics(outage) {
       if best.is_untroubled() { return best }
-      draft = draft_with(tactic, is_loud, supply, outage, essentials)
+      draft = draft_essentials(supply, outage, essentials, tactic, quiet_hours)
       if draft.merit() == merit and standing(draft) > standing(best) { best = draft }
     }
   }
@@ -117,19 +117,18 @@ fn steady_plan(bare: Plan, supply: Supply, essentials: [Load]) -> Plan {
 
 // Keeping quiet can take the hours or the charge that an essential needs later. So if one goes
 // short, the outage is planned again without quiet hours, and that plan is taken if it does better.
-fn quiet_or_loud(supply: Supply, outage: Outage, essentials: [Load], tactic: Tactic) -> Plan {
+fn plan_by(supply: Supply, outage: Outage, essentials: [Load], tactic: Tactic) -> Plan {
   proved require are_essentials(essentials) and tactic.suits(supply)
   claim is_plan_of(result, supply, outage, essentials)
-  spec no_quiet = supply.without_quiet_hours()
-  claim result.merit() == draft_essentials(supply, outage, essentials, tactic).merit()
-    or result.merit() == draft_essentials(no_quiet, outage, essentials, tactic).merit()
+  claim result.merit() == draft_essentials(supply, outage, essentials, tactic, :kept).merit()
+    or result.merit() == draft_essentials(supply, outage, essentials, tactic, :given_up).merit()
   claim result.misses.is_empty()
-    or result.merit() >= draft_essentials(no_quiet, outage, essentials, tactic).merit()
+    or result.merit() >= draft_essentials(supply, outage, essentials, tactic, :given_up).merit()
 
-  quiet = draft_essentials(supply, outage, essentials, tactic)
+  quiet = draft_essentials(supply, outage, essentials, tactic, :kept)
   if quiet.misses.is_empty() { return quiet }
-  loud = draft_essentials(supply.without_quiet_hours(), outage, essentials, tactic)
-  if loud.merit() <= quiet.merit() { quiet } else { with_quiet_hours(loud, supply, essentials) }
+  loud = draft_essentials(supply, outage, essentials, tactic, :given_up)
+  if loud.merit() <= quiet.merit() { quiet } else { loud }
 }
 
 pub proof fn quiet_hours_never_cost(supply: Supply, outage: Outage, essentials: [Load]) {
@@ -159,21 +158,11 @@ proof fn loud_is_tried(supply: Supply, outage: Outage, essentials: [Load], tacti
   spec loud = supply.without_quiet_hours()
 
   require are_essentials(essentials) and tactic.suits(supply)
-  require quiet_or_loud(supply, outage, essentials, tactic) returns _
-  require quiet_or_loud(loud, outage, essentials, tactic) returns _
+  require plan_by(supply, outage, essentials, tactic) returns _
+  require plan_by(loud, outage, essentials, tactic) returns _
 
-  claim quiet_or_loud(supply, outage, essentials, tactic).merit()
-    >= quiet_or_loud(loud, outage, essentials, tactic).merit()
-}
-
-// Gives the quiet hours back to a plan that was made without them, for the columns to come.
-fn with_quiet_hours(loud: Plan, supply: Supply, essentials: [Load]) -> Plan {
-  proved require is_plan_of(loud, supply.without_quiet_hours(), loud.outage, essentials)
-  claim is_plan_of(result, supply, loud.outage, essentials) and result.merit() == loud.merit()
-
-  plan = Plan { ..loud, schedule: loud.schedule.with_quiet_hours_of(supply) }
-  proof other_equipment_excuses(loud.story(), plan.story(), essentials, loud.outage.length)
-  plan
+  claim plan_by(supply, outage, essentials, tactic).merit()
+    >= plan_by(loud, outage, essentials, tactic).merit()
 }
 
 // After merit comes keeping the quiet hours, and above all not breaking them for the charger alone.
@@ -187,27 +176,43 @@ pub fn draft_essentials(
   outage: Outage,
   essentials: [Load],
   tactic: Tactic,
+  quiet_hours: QuietHours,
 ) -> Plan {
   proved require are_essentials(essentials) and tactic.suits(supply)
   claim is_plan_of(result, supply, outage, essentials)
 
-  draft_with(tactic, false, supply, outage, essentials)
+  if quiet_hours is :kept {
+    return draft_alone(supply, supply.generator, outage, essentials, tactic)
+  }
+
+  loud = supply.without_quiet_hours()
+  for_charger = if quiet_hours is :kept_by_charger { supply.generator } else { loud.generator }
+  with_quiet_hours(draft_alone(loud, for_charger, outage, essentials, tactic), supply, essentials)
 }
 
-// If `is_loud`, the loads are planned as if there were no quiet hours.
-fn draft_with(
-  tactic: Tactic,
-  is_loud: Bool,
+// The charger keeps the quiet hours of `for_charger`.
+fn draft_alone(
   supply: Supply,
+  for_charger: Generator,
   outage: Outage,
   essentials: [Load],
+  tactic: Tactic,
 ) -> Plan {
   proved require are_essentials(essentials) and tactic.suits(supply)
   claim is_plan_of(result, supply, outage, essentials)
 
-  empty = Schedule(if is_loud { supply.without_quiet_hours() } else { supply }, outage.length)
-  column = essential_column(essentials, outage.start, empty, supply.generator)
+  empty = Schedule(supply, outage.length)
+  column = essential_column(essentials, outage.start, empty, for_charger)
   Draft { schedule, misses, .. } = draft_column(empty, column, tactic, column.none_busy())
-  plan = Plan { outage, schedule, misses }
-  if is_loud { with_quiet_hours(plan, supply, essentials) } else { plan }
+  Plan { outage, schedule, misses }
+}
+
+// Gives the quiet hours back to a plan that was made without them, for the columns to come.
+fn with_quiet_hours(loud: Plan, supply: Supply, essentials: [Load]) -> Plan {
+  proved require is_plan_of(loud, supply.without_quiet_hours(), loud.outage, essentials)
+  claim is_plan_of(result, supply, loud.outage, essentials) and result.merit() == loud.merit()
+
+  plan = Plan { ..loud, schedule: loud.schedule.with_quiet_hours_of(supply) }
+  proof other_equipment_excuses(loud.story(), plan.story(), essentials, loud.outage.length)
+  plan
 }

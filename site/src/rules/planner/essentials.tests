@@ -43,7 +43,8 @@ test "the generator never runs just to charge in quiet hours, unless the essenti
   estate = sample.estate_with_charger()
   plan = plan_for(estate)
   is_alone = noisy_slots(plan).any(at => plan.schedule.slots[at].column(:essential).is_empty())
-  quiet = draft_essentials(estate.supply, estate.outage, estate.column(:essential), :thrifty(0))
+  quiet =
+    draft_essentials(estate.supply, estate.outage, estate.column(:essential), :thrifty(0), :kept)
   expect not is_alone
     or plan.merit() > max(quiet.merit(), plan_for(estate.without_charger()).merit())
 }

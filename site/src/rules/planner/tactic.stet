@@ -18,6 +18,18 @@ pub type Tactic =
   // as for `charging`. This is for Important.
   | prearranged(until: Size)
 
+// A draft of the essentials also treats quiet hours in one of three ways. A lower column always
+// keeps them.
+pub type QuietHours =
+  // The loads avoid them where they can, and so does the charger.
+  | kept
+  // The loads are planned as if there were none, but the charger still avoids them. This looks for
+  // a quieter way to do as well as another draft.
+  | kept_by_charger
+  // Neither avoids them. This is just the draft that an estate with no quiet hours would have,
+  // which is why they never cost the essentials anything.
+  | given_up
+
 pub spec fn Tactic.suits(self, supply: Supply) -> Bool {
   self is not :rearranging or not supply.has_charger()
 }

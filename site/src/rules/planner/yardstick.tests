@@ -119,7 +119,7 @@ test "essentials that are shared out again keep quiet hours, if the yardstick co
   }
 
   // A plan that lacks nothing as it is stays as it is, even if it's noisy.
-  loud = draft_essentials(estate.supply.without_quiet_hours(), estate.outage, estate.loads, :plain)
+  loud = draft_essentials(estate.supply, estate.outage, estate.loads, :plain, :given_up)
   expect loud.misses.is_empty() or plan_for(estate).is_untroubled()
 }
 

@@ -45,9 +45,9 @@ pub fn endurance(estate: Estate, through: Priority) -> Endurance {
   claim result.slots <= longest_outage
   claim is_borne_out(estate, through, result) or is_borne_out(bare, through, result)
 
-  plain = quiet_or_loud(estate.without_charger(), through)
+  plain = best_trial(estate.without_charger(), through)
   if not estate.supply.has_charger() or plain.has_energy_to_spare { return plain.best }
-  thrifty = quiet_or_loud(estate, through)
+  thrifty = best_trial(estate, through)
   if thrifty.best.merit() > plain.best.merit() { thrifty.best } else { plain.best }
 }
 
@@ -82,17 +82,19 @@ fn Endurance.merit(self) -> (Size, Bool) { (@slots, not @is_crowded) }
 // If there's energy to spare for a week, there's no need to play that out with the charger.
 data Trial { best: Endurance, has_energy_to_spare: Bool }
 
-// As in the plan, quiet hours give way if that does better, but only for the essentials.
-fn quiet_or_loud(estate: Estate, through: Priority) -> Trial {
+// Quiet hours are given up if that does better, as in the essentials' `plan_by`. Unlike there, a
+// trial is only judged as far as its first lack, and they're always kept if a lower column is in
+// it.
+fn best_trial(estate: Estate, through: Priority) -> Trial {
   claim result.best.slots <= longest_outage and is_borne_out(estate, through, result.best)
 
-  quiet = first_lack(estate, through)
+  quiet = play_out(estate, through)
   is_ample = quiet.slots == longest_outage and not quiet.is_crowded
   if is_ample or not is_only_essentials(estate, through) {
     return Trial { best: quiet, has_energy_to_spare: quiet.slots == longest_outage }
   }
 
-  loud = first_lack(estate.without_quiet_hours(), through)
+  loud = play_out(estate.without_quiet_hours(), through)
   Trial {
     best: if loud.merit() > quiet.merit() { loud } else { quiet },
     has_energy_to_spare: loud.slots == longest_outage,
@@ -103,7 +105,7 @@ fn is_only_essentials(estate: Estate, through: Priority) -> Bool {
   estate.loads.all(load => load.priority is :essential or Int(load.priority) > Int(through))
 }
 
-fn first_lack(estate: Estate, through: Priority) -> Endurance {
+fn play_out(estate: Estate, through: Priority) -> Endurance {
   claim result.slots <= longest_outage and is_shown(estate, through, result)
 
   proof ids_are_distinct(estate)

@@ -85,7 +85,7 @@ fn stop_if_essential(estate: Estate, columns: [Priority]) -> Size {
   plan = if loads == carried {
     plan_for(Estate { ..estate, loads, outage })
   } else {
-    draft_essentials(estate.supply, outage, loads, :rearranging)
+    draft_essentials(estate.supply, outage, loads, :rearranging, :kept)
   }
 
   plan.first_essential_miss(:no_energy)?.at else 336
