@@ -8,7 +8,7 @@ import ../schedule/schedule { Schedule }
 import ../specs/story { Story, other_equipment_excuses }
 import ./column { Draft, draft_column, essential_column }
 import ./energy/allocation { hush }
-import ./plan { Plan }
+import ./plan { Hardship, Plan, no_hardship }
 import ./slot/rota { is_real }
 import ./tactic { QuietHours, Tactic, charging_tactics }
 
@@ -24,7 +24,7 @@ pub spec fn is_plan_of(plan: Plan, supply: Supply, outage: Outage, essentials: [
       every load in slot.running { essentials.has(load) }
     })
     and (every miss in plan.misses { is_real(miss, essentials, plan.schedule) })
-    and plan.merit() <= (outage.length, 0)
+    and plan.hardship() >= no_hardship
     and plan.story().is_true(essentials, outage.length)
 }
 
@@ -35,12 +35,12 @@ pub fn plan_essentials(supply: Supply, outage: Outage, essentials: [Load]) -> Pl
   proved require are_essentials(essentials)
   claim is_plan_of(result, supply, outage, essentials)
 
-  // It has the merit of the best of three plans, or else the essentials lack nothing.
+  // It has the hardship of the best of three plans, or else the essentials lack nothing.
   spec no_charger = supply.without_charger()
-  claim has_merit_of(result, no_charger, essentials, :plain)
-    or has_merit_of(result, no_charger, essentials, :rearranging)
-    or (supply.charger > 0 and has_merit_of(result, supply, essentials, :thrifty(0)))
-  claim result.merit() == (outage.length, 0)
+  claim has_hardship_of(result, no_charger, essentials, :plain)
+    or has_hardship_of(result, no_charger, essentials, :rearranging)
+    or (supply.charger > 0 and has_hardship_of(result, supply, essentials, :thrifty(0)))
+  claim result.hardship() == no_hardship
     or (does_as_well(result, no_charger, essentials, :plain)
       and does_as_well(result, no_charger, essentials, :rearranging)
       and (supply.charger == 0 or does_as_well(result, supply, essentials, :thrifty(0))))
@@ -49,21 +49,21 @@ pub fn plan_essentials(supply: Supply, outage: Outage, essentials: [Load]) -> Pl
   steady = steady_plan(bare, supply, essentials)
   if bare.misses.is_empty() or steady.is_untroubled() { return steady }
   rearranged = rearranged_plan(supply, outage, essentials)
-  if standing(rearranged) > standing(steady) { rearranged } else { steady }
+  if drawbacks(rearranged) < drawbacks(steady) { rearranged } else { steady }
 }
 
-spec fn has_merit_of(plan: Plan, supply: Supply, essentials: [Load], tactic: Tactic) -> Bool {
+spec fn has_hardship_of(plan: Plan, supply: Supply, essentials: [Load], tactic: Tactic) -> Bool {
   are_essentials(essentials)
     and tactic.suits(supply)
     and plan_by(supply, plan.outage, essentials, tactic) returns _
-    and plan.merit() == plan_by(supply, plan.outage, essentials, tactic).merit()
+    and plan.hardship() == plan_by(supply, plan.outage, essentials, tactic).hardship()
 }
 
 spec fn does_as_well(plan: Plan, supply: Supply, essentials: [Load], tactic: Tactic) -> Bool {
   are_essentials(essentials)
     and tactic.suits(supply)
     and plan_by(supply, plan.outage, essentials, tactic) returns _
-    and plan.merit() >= plan_by(supply, plan.outage, essentials, tactic).merit()
+    and plan.hardship() <= plan_by(supply, plan.outage, essentials, tactic).hardship()
 }
 
 // This plan never charges. Sharing out spends the battery with no thought for the nights to come,
@@ -71,7 +71,7 @@ spec fn does_as_well(plan: Plan, supply: Supply, essentials: [Load], tactic: Tac
 fn rearranged_plan(supply: Supply, outage: Outage, essentials: [Load]) -> Plan {
   proved require are_essentials(essentials)
   claim is_plan_of(result, supply, outage, essentials)
-  claim has_merit_of(result, supply.without_charger(), essentials, :rearranging)
+  claim has_hardship_of(result, supply.without_charger(), essentials, :rearranging)
 
   var bare = plan_by(supply.without_charger(), outage, essentials, :rearranging)
   hush(edit bare.schedule, outage.start, noisy_slots(bare))
@@ -87,10 +87,10 @@ fn steady_plan(bare: Plan, supply: Supply, essentials: [Load]) -> Plan {
   proved require is_plan_of(bare, supply.without_charger(), bare.outage, essentials)
   claim is_plan_of(result, supply, bare.outage, essentials)
 
-  // It has the merit of the better of the bare plan and the one that's thrifty throughout.
-  claim result.merit() >= bare.merit()
-  claim result.merit() == bare.merit()
-    or (supply.charger > 0 and has_merit_of(result, supply, essentials, :thrifty(0)))
+  // It has the hardship of the better of the bare plan and the one that's thrifty throughout.
+  claim result.hardship() <= bare.hardship()
+  claim result.hardship() == bare.hardship()
+    or (supply.charger > 0 and has_hardship_of(result, supply, essentials, :thrifty(0)))
   claim result.misses.is_empty()
     or supply.charger == 0
     or does_as_well(result, supply, essentials, :thrifty(0))
@@ -101,18 +101,19 @@ fn steady_plan(bare: Plan, supply: Supply, essentials: [Load]) -> Plan {
   if not supply.has_charger() or best.is_untroubled() { return best }
 
   thrifty = plan_by(supply, outage, essentials, :thrifty(0))
-  merit = max(bare.merit(), thrifty.merit())
+  least = min(bare.hardship(), thrifty.hardship())
   for quiet_hours in [QuietHours.kept, :kept_by_charger] {
-    invariant is_plan_of(best, supply, outage, essentials) and bare.merit() <= best.merit() <= merit
+    invariant is_plan_of(best, supply, outage, essentials)
+      and least <= best.hardship() <= bare.hardship()
 
     for tactic in charging_tactics(outage) {
       if best.is_untroubled() { return best }
       draft = draft_essentials(supply, outage, essentials, tactic, quiet_hours)
-      if draft.merit() == merit and standing(draft) > standing(best) { best = draft }
+      if draft.hardship() == least and drawbacks(draft) < drawbacks(best) { best = draft }
     }
   }
 
-  if standing(thrifty) > standing(best) { thrifty } else { best }
+  if drawbacks(thrifty) < drawbacks(best) { thrifty } else { best }
 }
 
 // Keeping quiet can take the hours or the charge that an essential needs later. So if one goes
@@ -120,15 +121,17 @@ fn steady_plan(bare: Plan, supply: Supply, essentials: [Load]) -> Plan {
 fn plan_by(supply: Supply, outage: Outage, essentials: [Load], tactic: Tactic) -> Plan {
   proved require are_essentials(essentials) and tactic.suits(supply)
   claim is_plan_of(result, supply, outage, essentials)
-  claim result.merit() == draft_essentials(supply, outage, essentials, tactic, :kept).merit()
-    or result.merit() == draft_essentials(supply, outage, essentials, tactic, :given_up).merit()
+  claim result.hardship() == draft_essentials(supply, outage, essentials, tactic, :kept).hardship()
+    or result.hardship()
+      == draft_essentials(supply, outage, essentials, tactic, :given_up).hardship()
   claim result.misses.is_empty()
-    or result.merit() >= draft_essentials(supply, outage, essentials, tactic, :given_up).merit()
+    or result.hardship()
+      <= draft_essentials(supply, outage, essentials, tactic, :given_up).hardship()
 
   quiet = draft_essentials(supply, outage, essentials, tactic, :kept)
   if quiet.misses.is_empty() { return quiet }
   loud = draft_essentials(supply, outage, essentials, tactic, :given_up)
-  if loud.merit() <= quiet.merit() { quiet } else { loud }
+  if loud.hardship() >= quiet.hardship() { quiet } else { loud }
 }
 
 pub proof fn quiet_hours_never_cost(supply: Supply, outage: Outage, essentials: [Load]) {
@@ -138,16 +141,16 @@ pub proof fn quiet_hours_never_cost(supply: Supply, outage: Outage, essentials: 
   require plan_essentials(supply, outage, essentials) returns _
   require plan_essentials(loud, outage, essentials) returns _
 
-  claim plan_essentials(supply, outage, essentials).merit()
-    >= plan_essentials(loud, outage, essentials).merit()
+  claim plan_essentials(supply, outage, essentials).hardship()
+    <= plan_essentials(loud, outage, essentials).hardship()
 
   (plan, other) =
     (plan_essentials(supply, outage, essentials), plan_essentials(loud, outage, essentials))
-  if plan.merit() == (outage.length, 0) { return }
+  if plan.hardship() == no_hardship { return }
   prove loud.without_charger() == supply.without_charger().without_quiet_hours()
-  if has_merit_of(other, loud.without_charger(), essentials, :plain) {
+  if has_hardship_of(other, loud.without_charger(), essentials, :plain) {
     loud_is_tried(supply.without_charger(), outage, essentials, :plain)
-  } else if has_merit_of(other, loud.without_charger(), essentials, :rearranging) {
+  } else if has_hardship_of(other, loud.without_charger(), essentials, :rearranging) {
     loud_is_tried(supply.without_charger(), outage, essentials, :rearranging)
   } else {
     loud_is_tried(supply, outage, essentials, :thrifty(0))
@@ -161,14 +164,22 @@ proof fn loud_is_tried(supply: Supply, outage: Outage, essentials: [Load], tacti
   require plan_by(supply, outage, essentials, tactic) returns _
   require plan_by(loud, outage, essentials, tactic) returns _
 
-  claim plan_by(supply, outage, essentials, tactic).merit()
-    >= plan_by(loud, outage, essentials, tactic).merit()
+  claim plan_by(supply, outage, essentials, tactic).hardship()
+    <= plan_by(loud, outage, essentials, tactic).hardship()
 }
 
-// After merit comes keeping the quiet hours, and above all not breaking them for the charger alone.
-fn standing(plan: Plan) -> ((Int, Int), Int, Int) {
+// The lesser is better. After hardship come the quiet slots in which the generator runs, and above
+// all those in which that's for the charger alone.
+data Drawbacks { hardship: Hardship, noisy_just_to_charge: Size, noisy: Size }
+Drawbacks is Ordered
+
+fn drawbacks(plan: Plan) -> Drawbacks {
   noisy = noisy_slots(plan)
-  (plan.merit(), -noisy.count(at => plan.schedule.slots[at].running.is_empty()), -noisy.size)
+  Drawbacks {
+    hardship: plan.hardship(),
+    noisy_just_to_charge: noisy.count(at => plan.schedule.slots[at].running.is_empty()),
+    noisy: noisy.size,
+  }
 }
 
 pub fn draft_essentials(
@@ -210,7 +221,7 @@ fn draft_alone(
 // Gives the quiet hours back to a plan that was made without them, for the columns to come.
 fn with_quiet_hours(loud: Plan, supply: Supply, essentials: [Load]) -> Plan {
   proved require is_plan_of(loud, supply.without_quiet_hours(), loud.outage, essentials)
-  claim is_plan_of(result, supply, loud.outage, essentials) and result.merit() == loud.merit()
+  claim is_plan_of(result, supply, loud.outage, essentials) and result.hardship() == loud.hardship()
 
   plan = Plan { ..loud, schedule: loud.schedule.with_quiet_hours_of(supply) }
   proof other_equipment_excuses(loud.story(), plan.story(), essentials, loud.outage.length)

@@ -46,5 +46,5 @@ test "the generator never runs just to charge in quiet hours, unless the essenti
   quiet =
     draft_essentials(estate.supply, estate.outage, estate.column(:essential), :thrifty(0), :kept)
   expect not is_alone
-    or plan.merit() > max(quiet.merit(), plan_for(estate.without_charger()).merit())
+    or plan.hardship() < min(quiet.hardship(), plan_for(estate.without_charger()).hardship())
 }

@@ -11,7 +11,7 @@ test "rearranging for Important leaves the essentials their half hours, and adds
   (estate.supply.generator.quiet_from, estate.supply.generator.quiet_until) = (46, 10)
   plan = plan_for(estate)
   alone = plan_for(Estate { ..estate, loads: estate.column(:essential) })
-  expect plan.merit() == alone.merit() and noisy_slots(plan).size <= noisy_slots(alone).size
+  expect plan.hardship() == alone.hardship() and noisy_slots(plan).size <= noisy_slots(alone).size
   for load in estate.column(:essential).filter(load => load.timing is not :can_wait) {
     expect runs(plan, load.id) == runs(alone, load.id)
   }

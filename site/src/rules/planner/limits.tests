@@ -94,9 +94,10 @@ fn harm_of(litres: Int, kilowatts: Int, estates: Int) -> Harm {
     estate.supply.generator.fuel += 1000 * litres
     estate.supply.battery.rating += 1000 * kilowatts
     after = plan_for(estate)
-    if after.merit().0 < before.merit().0 {
-      if before.merit().1 == 0 { harm.stops_sooner += 1 } else { harm.stops_with_more_room += 1 }
-    } else if after.merit() == before.merit() {
+    if after.hardship().slots_cut_short > before.hardship().slots_cut_short {
+      had_room = before.hardship().times_crowded_out == 0
+      if had_room { harm.stops_sooner += 1 } else { harm.stops_with_more_room += 1 }
+    } else if after.hardship() == before.hardship() {
       harm.short_sooner += Int(lasts(after, :important) < lasts(before, :important))
       harm.short_longer += Int(shortfall(after) > shortfall(before))
     }

@@ -126,9 +126,13 @@ pub fn shortfalls(draft: Draft, estate: Estate, priority: Priority) -> List<Size
 }
 
 // The lesser is better. Every changeover blacks out the estate, so beyond four a day more than the
-// plain draft has, each counts as much as an hour that a load goes short.
-fn faults(draft: Draft, plain: Draft) -> (Int, Size) {
+// plain draft has, each adds an hour to `slots_short`.
+data Faults { slots_short: Int, changeovers: Size }
+Faults is Ordered
+
+fn faults(draft: Draft, plain: Draft) -> Faults {
   days = draft.schedule.slots.size.ceil_div(clock.slots_per_day)
-  excess = max(0, draft.schedule.changeovers() - plain.schedule.changeovers() - 4 * days)
-  (draft.misses.size + excess * clock.slots_per_hour, draft.schedule.changeovers())
+  changeovers = draft.schedule.changeovers()
+  excess = max(0, changeovers - plain.schedule.changeovers() - 4 * days)
+  Faults { slots_short: draft.misses.size + excess * clock.slots_per_hour, changeovers }
 }

@@ -29,7 +29,7 @@ pub fn plan_for(estate: Estate) -> Plan {
   // would if they were alone on the estate, and only Important may move their charging. Or else the
   // charger is left off altogether, where that serves them as well.
   claim result.spares(alone, estate) or (result.spares(bare, estate) and result.has_no_charging())
-  claim result.merit() == alone.merit()
+  claim result.hardship() == alone.hardship()
 
   // The third rule. An essential never goes short without the plan saying so, and truly why.
   claim result.story().is_true(essentials, estate.outage.length)
@@ -44,7 +44,7 @@ pub fn plan_for(estate: Estate) -> Plan {
   // A lower column can put a noisy slot on the battery, so only whole plans can be compared.
   plain = plan_columns(estate.without_charger())
   is_quieter = noisy_slots(plain).size < noisy_slots(charged).size
-  if plain.is_untroubled() or (is_quieter and plain.merit() == charged.merit()) {
+  if plain.is_untroubled() or (is_quieter and plain.hardship() == charged.hardship()) {
     plan = plain.with_charger_of(estate.supply)
     proof other_equipment_excuses(plain.story(), plan.story(), essentials, estate.outage.length)
     return plan
@@ -104,7 +104,7 @@ spec fn Plan.has_no_charging(self) -> Bool {
 fn plan_columns(estate: Estate) -> Plan {
   spec alone = plan_essentials(estate.supply, estate.outage, estate.column(:essential))
   claim result.is_of(estate)
-  claim result.spares(alone, estate) and result.merit() == alone.merit()
+  claim result.spares(alone, estate) and result.hardship() == alone.hardship()
   claim result.puts_important_first()
   claim result.story().is_true(estate.column(:essential), estate.outage.length)
 
@@ -167,7 +167,7 @@ pub proof fn quiet_hours_give_way(estate: Estate) {
   prove loud.column(:essential) == essentials
   if plan_for(estate) returns plan and plan_for(loud) returns other {
     quiet_hours_never_cost(estate.supply, estate.outage, essentials)
-    merit_decides(plan, other, essentials)
+    hardship_decides(plan, other, essentials)
   }
 }
 
@@ -177,7 +177,7 @@ pub proof fn charger_does_no_harm(estate: Estate) {
   spec bare = estate.without_charger()
   claim if plan_for(estate) returns plan and plan_for(bare) returns plain {
     plan.is_no_worse_than(plain)
-      and (plan.merit() > plain.merit() or noisy_slots(plan).size <= noisy_slots(plain).size)
+      and (plan.hardship() < plain.hardship() or noisy_slots(plan).size <= noisy_slots(plain).size)
       and if plain.misses.is_empty() and noisy_slots(plain).is_empty() {
         plan.schedule.slots == plain.schedule.slots
           and plan.misses.is_empty()
@@ -190,14 +190,14 @@ pub proof fn charger_does_no_harm(estate: Estate) {
   prove bare.column(:essential) == essentials
   if plan_for(estate) returns plan and plan_for(bare) returns plain {
     prove bare.supply.without_charger() == bare.supply
-    prove plain.merit() == plan_essentials(bare.supply, estate.outage, essentials).merit()
-    prove plan.merit() >= plain.merit()
-    merit_decides(plan, plain, essentials)
+    prove plain.hardship() == plan_essentials(bare.supply, estate.outage, essentials).hardship()
+    prove plan.hardship() <= plain.hardship()
+    hardship_decides(plan, plain, essentials)
   }
 }
 
-proof fn merit_decides(plan: Plan, other: Plan, essentials: [Load]) {
-  require plan.outage == other.outage and plan.merit() >= other.merit()
+proof fn hardship_decides(plan: Plan, other: Plan, essentials: [Load]) {
+  require plan.outage == other.outage and plan.hardship() <= other.hardship()
   require plan.story().is_true(essentials, plan.outage.length)
   require other.story().is_true(essentials, plan.outage.length)
   claim plan.is_no_worse_than(other)
@@ -213,12 +213,21 @@ spec fn Plan.is_no_worse_than(self, other: Plan) -> Bool {
       or crowded <= other.essential_misses().count(miss => miss.reason is :no_room))
 }
 
-// Lasting longer comes first, and then being crowded out less often.
-pub fn Plan.merit(self) -> (Int, Int) {
-  claim if @misses.is_empty() { result == (@outage.length, 0) }
+// How badly a plan serves the essentials: by how many slots they stop before the outage ends, and
+// then how often one is left off for lack of room. The lesser is better.
+pub data Hardship { slots_cut_short: Int, times_crowded_out: Int }
+Hardship is Ordered
+
+pub const no_hardship = Hardship { slots_cut_short: 0, times_crowded_out: 0 }
+
+pub fn Plan.hardship(self) -> Hardship {
+  claim if @misses.is_empty() { result == no_hardship }
 
   lasts = @first_essential_miss(:no_energy)?.at else @outage.length
-  (lasts, -@essential_misses().count(miss => miss.reason is :no_room))
+  Hardship {
+    slots_cut_short: @outage.length - lasts,
+    times_crowded_out: @essential_misses().count(miss => miss.reason is :no_room),
+  }
 }
 
 // Whether nothing is short, and the quiet hours are kept.
@@ -227,7 +236,7 @@ pub fn Plan.is_untroubled(self) -> Bool { @misses.is_empty() and noisy_slots(sel
 // Gives the charger back to a plan that was made without it.
 pub fn Plan.with_charger_of(self, supply: Supply) -> Plan {
   proved require @schedule.supply == supply.without_charger()
-  claim result.outage == @outage and result.misses == @misses and result.merit() == @merit()
+  claim result.outage == @outage and result.misses == @misses and result.hardship() == @hardship()
   claim result.schedule.supply == supply and result.schedule.slots == @schedule.slots
   claim result.story() == Story { ..@story(), supply }
 

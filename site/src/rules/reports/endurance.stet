@@ -48,14 +48,14 @@ pub fn endurance(estate: Estate, through: Priority) -> Endurance {
   plain = best_trial(estate.without_charger(), through)
   if not estate.supply.has_charger() or plain.has_energy_to_spare { return plain.best }
   thrifty = best_trial(estate, through)
-  if thrifty.best.merit() > plain.best.merit() { thrifty.best } else { plain.best }
+  if thrifty.best.beats(plain.best) { thrifty.best } else { plain.best }
 }
 
 // A charger never shortens a figure.
 pub proof fn charger_never_shortens(estate: Estate, through: Priority) {
   claim if endurance(estate, through) returns lasts
       and endurance(estate.without_charger(), through) returns without {
-    lasts.merit() >= without.merit()
+    not without.beats(lasts)
   }
 }
 
@@ -66,7 +66,7 @@ pub proof fn quiet_hours_never_shorten(estate: Estate, through: Priority) {
   require is_only_essentials(estate, through)
 
   claim if endurance(estate, through) returns lasts and endurance(loud, through) returns without {
-    lasts.merit() >= without.merit()
+    not without.beats(lasts)
   }
 }
 
@@ -77,7 +77,9 @@ spec fn is_borne_out(estate: Estate, through: Priority, lasts: Endurance) -> Boo
 }
 
 // Lasting longer comes first, and then leaving nothing out.
-fn Endurance.merit(self) -> (Size, Bool) { (@slots, not @is_crowded) }
+fn Endurance.beats(self, other: Endurance) -> Bool {
+  @slots > other.slots or (@slots == other.slots and other.is_crowded and not @is_crowded)
+}
 
 // If there's energy to spare for a week, there's no need to play that out with the charger.
 data Trial { best: Endurance, has_energy_to_spare: Bool }
@@ -96,7 +98,7 @@ fn best_trial(estate: Estate, through: Priority) -> Trial {
 
   loud = play_out(estate.without_quiet_hours(), through)
   Trial {
-    best: if loud.merit() > quiet.merit() { loud } else { quiet },
+    best: if loud.beats(quiet) { loud } else { quiet },
     has_energy_to_spare: loud.slots == longest_outage,
   }
 }

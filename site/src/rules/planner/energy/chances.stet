@@ -17,13 +17,12 @@ pub data BatteryRequest { at: Size, watts: Int, purpose: Purpose }
 pub data Bounds { priority: Priority, is_quiet: [Bool], is_busy: [Bool] }
 
 // `most` is all that the slot could draw, if every chance were taken.
-pub type Survey {
-  pub readonly best: Size?,
-  best_rank: Rank = (false, false, false, 0),
-  pub readonly most: Int,
-}
+pub type Survey { pub readonly best: Size?, best_rank: Rank? = none, pub readonly most: Int }
 
-type Rank = (Bool, Bool, Bool, Int)
+// The least is best, and a tie goes to the first that's found. A scrap that still leaves a lack is
+// the last resort, and then comes more noise, wasted fuel and more changeovers.
+data Rank { is_a_scrap: Bool, is_noisy: Bool, is_wasteful: Bool, upset_order: Int }
+Rank is Ordered
 
 // What charging in a slot does to the generator's running. Closing a short gap between two runs
 // saves changeovers, and a new run adds them.
@@ -68,7 +67,7 @@ fn Survey.look(edit self, schedule: Schedule, bounds: Bounds, request: BatteryRe
     @most += min(untaken, chance.gain)
     untaken -= min(untaken, chance.gain)
     rank = chance.rank(schedule, bounds, lack)
-    if @best is none or rank < @best_rank { (@best, @best_rank) = (at, rank) }
+    if @best_rank is not some(best) or rank < best { (@best, @best_rank) = (at, rank) }
   }
 }
 
@@ -168,10 +167,8 @@ fn would_be_running(schedule: Schedule, bounds: Bounds, at: Size) -> Bool {
   schedule.bank.levels[first] < -schedule.bank.flows[at]
 }
 
-// The lowest is best, and a tie goes to the first that's found. A scrap that still leaves a lack is
-// the last resort, and then comes more noise, wasted fuel and more changeovers.
 fn Chance.rank(self, schedule: Schedule, bounds: Bounds, lack: Int) -> Rank {
   is_wasteful = @is_wasteful(schedule)
   is_noisy = bounds.is_quiet[@at] and @upset is not :already_running
-  (is_wasteful and @gain < lack, is_noisy, is_wasteful, Int(@upset))
+  Rank { is_a_scrap: is_wasteful and @gain < lack, is_noisy, is_wasteful, upset_order: Int(@upset) }
 }
