@@ -1,5 +1,7 @@
 // Plans the essentials as if they were alone on the estate. They're drafted in several ways, with
 // and without quiet hours and the charger, and take the draft that serves them best.
+part proofs/essentials
+
 import ../estate/estate { Outage }
 import ../estate/load { Load, has_distinct_ids }
 import ../estate/supply { Generator, Supply }
@@ -132,40 +134,6 @@ fn plan_by(supply: Supply, outage: Outage, essentials: [Load], tactic: Tactic) -
   if quiet.misses.is_empty() { return quiet }
   loud = draft_essentials(supply, outage, essentials, tactic, :given_up)
   if loud.hardship() >= quiet.hardship() { quiet } else { loud }
-}
-
-pub proof fn quiet_hours_never_cost(supply: Supply, outage: Outage, essentials: [Load]) {
-  spec loud = supply.without_quiet_hours()
-
-  require are_essentials(essentials)
-  require plan_essentials(supply, outage, essentials) returns _
-  require plan_essentials(loud, outage, essentials) returns _
-
-  claim plan_essentials(supply, outage, essentials).hardship()
-    <= plan_essentials(loud, outage, essentials).hardship()
-
-  (plan, other) =
-    (plan_essentials(supply, outage, essentials), plan_essentials(loud, outage, essentials))
-  if plan.hardship() == no_hardship { return }
-  prove loud.without_charger() == supply.without_charger().without_quiet_hours()
-  if has_hardship_of(other, loud.without_charger(), essentials, :plain) {
-    loud_is_tried(supply.without_charger(), outage, essentials, :plain)
-  } else if has_hardship_of(other, loud.without_charger(), essentials, :rearranging) {
-    loud_is_tried(supply.without_charger(), outage, essentials, :rearranging)
-  } else {
-    loud_is_tried(supply, outage, essentials, :thrifty(0))
-  }
-}
-
-proof fn loud_is_tried(supply: Supply, outage: Outage, essentials: [Load], tactic: Tactic) {
-  spec loud = supply.without_quiet_hours()
-
-  require are_essentials(essentials) and tactic.suits(supply)
-  require plan_by(supply, outage, essentials, tactic) returns _
-  require plan_by(loud, outage, essentials, tactic) returns _
-
-  claim plan_by(supply, outage, essentials, tactic).hardship()
-    <= plan_by(loud, outage, essentials, tactic).hardship()
 }
 
 // The lesser is better. After hardship come the quiet slots in which the generator runs, and above
