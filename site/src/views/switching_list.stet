@@ -85,12 +85,8 @@ view Line(step: Step) {
   match step {
     :all_off => <li class="stop">"Switch every load off."</li>
     :switch_off(loads, restarted) => {
-      // The charger is the first to go.
-      for first in [true, false] key first {
-        group = loads.filter(load => is_charger(load) == first)
-        <Stop loads={group.filter(load => not restarted.has(load))}/>
-        <Stop loads={group.filter(load => restarted.has(load))} note=" (for a moment)"/>
-      }
+      <Stop loads={loads.filter(load => not restarted.has(load))}/>
+      <Stop loads={loads.filter(load => restarted.has(load))} note=" (for a moment)"/>
     }
     :change_over(from, to) => <li class="changeover" data-tone={to}>
       {changeover(from, to) else panic("a changeover always changes the source")}

@@ -226,6 +226,15 @@ test "the charger is paused for a motor, and the flats stay on" {
   expect tab.texts(css("#load-1 .fate")) == ["9½ h of 12 h: quiet hours"]
 }
 
+test "the charger has a line of its own when it's paused with a load" {
+  pump = a_load(2, 1000, surge: 7500, daily_slots: 1, timing: :from(45))
+  expect steps(open_evening([flats, pump], 12), 1)[..3] == [
+    "Switch off the charger (for a moment).",
+    "Switch off Flats (for a moment).",
+    "Switch on Load 2",
+  ]
+}
+
 test "the charger starts after a lower column, which has only the room that it leaves" {
   (watts, peak, fate) =
     each((3500, "8 kW", "Gets all 1 h"), (3501, "4.5 kW", "0 h of 1 h: over the rating"))

@@ -10,7 +10,7 @@ import ./switching {
 
 // A start's loads are switched on at the same moment, and `running` is the power that's drawn just
 // before. `restarted` has the loads that will be switched on next, which may include some that have
-// just been switched off.
+// just been switched off. The charger is never switched off in the same step as a load.
 pub type Step =
   | all_off
   | switch_off(loads: List<Load>, restarted: List<Load>)
@@ -135,16 +135,25 @@ fn steps_of(switching: Switching, supply: Supply) -> List<Step> {
 
   Switching { at, from, to, rating, stops, starts, .. } = switching
   var steps = List<Step>()
-  if at == 0 and supply.has_charger() {
-    // A charger is on whenever the grid is, even if the plan never uses it.
-    steps.push(:switch_off([charger(supply.charger)], []))
+
+  // Nobody should have to guess that the charger is a load too, so it has a step of its own. It's
+  // on whenever the grid is, even if the plan never uses it.
+  is_first = at == 0
+  chargers: List<Load> = if is_first and supply.has_charger() {
+    [charger(supply.charger)]
+  } else {
+    stops.filter(is_charger)
+  }
+
+  if not chargers.is_empty() {
+    steps.push(:switch_off(chargers, if is_first { [] } else { starts }))
+  }
+
+  stopped_loads = stops.filter(load => not is_charger(load))
+  if is_first or (from != to and not stops.is_empty()) {
     steps.push(:all_off)
-  } else if at == 0 or (from != to and not stops.is_empty()) {
-    // Nobody should have to guess that the charger is a load too.
-    if stops.any(is_charger) { steps.push(:switch_off(stops.filter(is_charger), [])) }
-    steps.push(:all_off)
-  } else if not stops.is_empty() {
-    steps.push(:switch_off(stops, starts))
+  } else if not stopped_loads.is_empty() {
+    steps.push(:switch_off(stopped_loads, starts))
   }
 
   if from != to { steps.push(:change_over(from, to)) }

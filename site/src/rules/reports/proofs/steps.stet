@@ -8,20 +8,25 @@ import ../switching { leads_safely }
 
 // The steps that switch a switching's stops off.
 spec fn stopping(switching: Switching, supply: Supply) -> [Step] {
-  Switching { at, from, to, stops, starts, .. } = switching
-  if at == 0 and supply.charger > 0 {
-    [Step.switch_off([charger(supply.charger)], []), Step.all_off]
-  } else if at == 0 or (from != to and not stops.is_empty()) {
-    if stops.any(is_charger) {
-      [Step.switch_off(stops.filter(is_charger), []), Step.all_off]
-    } else {
-      [Step.all_off]
-    }
-  } else if stops.is_empty() {
+  stopping_charger(switching, supply) + stopping_loads(switching)
+}
+
+spec fn stopping_charger(switching: Switching, supply: Supply) -> [Step] {
+  Switching { at, stops, starts, .. } = switching
+  if at == 0 and supply.charger > 0 { return [Step.switch_off([charger(supply.charger)], [])] }
+  chargers = stops.filter(is_charger)
+  if chargers.is_empty() {
     []
   } else {
-    [Step.switch_off(stops, starts)]
+    [Step.switch_off(chargers, if at == 0 { [] } else { starts })]
   }
+}
+
+spec fn stopping_loads(switching: Switching) -> [Step] {
+  Switching { at, from, to, stops, starts, .. } = switching
+  if at == 0 or (from != to and not stops.is_empty()) { return [Step.all_off] }
+  loads = stops.filter(load => not is_charger(load))
+  if loads.is_empty() { [] } else { [Step.switch_off(loads, starts)] }
 }
 
 // The steps that come before its starts.
