@@ -26,6 +26,17 @@ fn Measure.require_entry<T: Copy>(self, entry: T?) -> T {
   entry else fail calls.invalid("{@label}: {@takes}")
 }
 
+fn Measure.field_id(self) -> HtmlName { "measure-{@name}" }
+
+// Takes whatever is being typed in one of these fields, as Enter would. Just moving the focus would
+// do that too, but a refusal wouldn't say what the field takes.
+pub fn hand_in_entry() {
+  for measure in Measure.all {
+    has_focus = Window.find("#{measure.field_id()}", "id").any(((_, is_focused)) => is_focused)
+    if has_focus { Window.report_change(measure.field_id()) }
+  }
+}
+
 pub view Conditions() {
   var editing: Estate? = none
   live supply = state.estate.supply
@@ -43,7 +54,7 @@ pub view Conditions() {
     <Labeled measure={:length}>
       <input
         inputmode="decimal"
-        id="measure-length"
+        id={Measure.length.field_id()}
         aria-label={Measure.length.label}
         value={@hours}
         on.change={state.set_length(slots_in(Measure.length.require_entry(value)))}
@@ -52,7 +63,7 @@ pub view Conditions() {
     <Labeled measure={:fuel}>
       <input
         inputmode="decimal"
-        id="measure-fuel"
+        id={Measure.fuel.field_id()}
         aria-label={Measure.fuel.label}
         value={@litres}
         on.change={state.set_fuel(to_thousandths(Measure.fuel.require_entry(value)))}
@@ -61,7 +72,7 @@ pub view Conditions() {
     <Labeled measure={:charge}>
       <input
         inputmode="numeric"
-        id="measure-charge"
+        id={Measure.charge.field_id()}
         aria-label={Measure.charge.label}
         value={@charge}
         on.change={state.set_charge(Measure.charge.require_entry(value))}

@@ -8,6 +8,7 @@ import ../rules/reports/steps { Step }
 import ../rules/reports/switching { is_charger }
 import ../state
 import ../words
+import ./conditions { hand_in_entry }
 import ./strip { percent }
 
 pub view SwitchingList() {
@@ -53,9 +54,7 @@ view PrintButton() {
     class="print screen-only"
     on.mousedown={event.prevent_default()}
     on.click={
-      // Just moving the focus would hand it in too, but a refusal wouldn't say what the field
-      // takes.
-      for (id, _) in Window.find(".conditions input:focus", "id") { Window.report_change(id) }
+      hand_in_entry()
       await next_draw()
       Window.focus("print")
       await next_draw()
