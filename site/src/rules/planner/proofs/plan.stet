@@ -47,8 +47,16 @@ proof fn lower_columns_keep_promises(
 ) {
   require is_plan_of(alone, estate.supply, estate.outage, estate.column(:essential))
   require plan.outage == alone.outage and plan.misses == alone.misses + lower_misses
-  require adds_lower_columns(alone.schedule, plan.schedule, lower_misses, estate)
-  require alone.first_essential_miss(:no_energy) is none or plan.schedule == alone.schedule
+  require if alone.first_essential_miss(:no_energy) is none {
+    adds_lower_columns(alone.schedule, plan.schedule, lower_misses, estate)
+  } else {
+    plan.schedule == alone.schedule and every miss in lower_misses {
+      estate.loads.has(miss.load)
+        and miss.at < estate.outage.length
+        and miss.load.priority is :important | :comfort
+    }
+  }
+
   claim builds_on(plan, alone, estate)
 
   prove every miss in alone.misses { miss.load.priority is :essential }
