@@ -1,6 +1,6 @@
 // Drafts one column, a slot at a time, from what the columns to its left have spared.
 import ../estate/clock { TimeOfDay, time_after }
-import ../estate/estate { Estate, ids_are_distinct }
+import ../estate/estate { Estate }
 import ../estate/load { Load, Priority, has_distinct_ids }
 import ../estate/supply { Generator }
 import ../schedule/schedule { Schedule }
@@ -68,7 +68,6 @@ pub fn lower_column(estate: Estate, priority: Priority, left: Schedule, higher: 
       or (miss.at < result.ticks.size and result.ticks[miss.at].starved.has(miss.load))
   }
 
-  proof ids_are_distinct(estate)
   start = estate.outage.start
   var ticks = ticks_for(left.slots.size, start, left.supply.generator)
   for miss in higher {

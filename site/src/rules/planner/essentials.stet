@@ -7,7 +7,7 @@ import ../estate/load { Load, has_distinct_ids }
 import ../estate/supply { Generator, Supply }
 import ../reports/noise { noisy_slots }
 import ../schedule/schedule { Schedule }
-import ../specs/story { Story, other_equipment_excuses }
+import ../specs/story { other_equipment_excuses }
 import ./column { Draft, draft_column, essential_column }
 import ./energy/allocation { hush }
 import ./plan { Hardship, Plan, no_hardship }

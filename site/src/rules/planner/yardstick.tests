@@ -1,6 +1,6 @@
 // The yardstick, worked out slowly from README.md's words. The model calls nothing of the planner.
 import ../estate/estate { Estate }
-import ../estate/load { Load, Priority }
+import ../estate/load { Priority }
 import ../estate/supply { Supply }
 import ../reports/endurance { endurance }
 import ../testing/drawn { typical_estate }

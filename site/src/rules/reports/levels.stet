@@ -1,5 +1,5 @@
 // How the tank and the battery run down, and how much of each is being held for the essentials.
-import ../estate/supply { Source, Supply, energy_for }
+import ../estate/supply { Source, Supply }
 import ../planner/plan { Plan }
 import ../schedule/schedule { Schedule, Slot, drawn_by, energy_used, stored_by }
 

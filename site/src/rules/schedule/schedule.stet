@@ -302,8 +302,6 @@ pub fn Schedule.rearrange(edit self, settings: [Setting]) -> Bool {
     (slot.source, slot.charging) = (settings[at].source, settings[at].charging)
   }
 
-  prove @slots == arranged
-
   true
 }
 

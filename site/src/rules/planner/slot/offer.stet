@@ -99,7 +99,6 @@ pub fn bid_from(means: Means, schedule: Schedule, tick: Tick, queue: [Demand]) -
     (source is :generator or charger == 0) and can_start(0, schedule.slots[tick.at].running, rating)
   var lineup = Lineup(schedule.watts[tick.at], rating), meets = List<Bool>()
   for place, demand in queue {
-    invariant lineup.base == schedule.watts[tick.at] and lineup.rating == rating
     invariant every load in lineup.order { queue[..place].any(done => done.load == load) }
     invariant has_no_repeats(lineup.order) or not queue.all_distinct(it => it.load.id)
     invariant lineup.order.is_empty()

@@ -1,4 +1,4 @@
-import ../../testing/samples { a_load, a_supply, ids }
+import ../../testing/samples { a_load, a_supply }
 
 // Plays a day from midnight with room for one load at a time, and returns who had each slot.
 fn one_at_a_time(loads: [Load], quiet_until: TimeOfDay = 0) -> Text {

@@ -5,7 +5,7 @@ import ../../planner/energy/charging { only_charges }
 import ../../planner/slot/outcome { is_fair }
 import ../../planner/slot/rota { has_stepped, is_accounted_for }
 import ../../planner/slot/turns { Demand, Tick }
-import ../../schedule/schedule { drawn_by, energy_used }
+import ../../schedule/schedule { energy_used }
 import ../prospect { Prospect, prospect_of, unpromised }
 
 pub proof fn stays_on_track(
