@@ -8,7 +8,7 @@ import ../specs/story { charging_keeps_track, is_on_track, stays_on_track, story
 import ./energy/chances { Bounds }
 import ./energy/charging { charge_ahead, needs_the_room }
 import ./slot/rota { Miss, Rota, is_ready_for, is_real, only_adds }
-import ./slot/turns { Tick, is_barred, queue, ticks_for }
+import ./slot/turns { Tick, is_barred, ticks_for }
 import ./tactic { Tactic }
 
 // What all the drafts of a column have in common. Any of `loads` that are in another column are
@@ -161,11 +161,11 @@ pub fn draft_column(
     invariant extent is :whole_outage or first_lack is none
 
     leeway = tactic.leeway_at(at, first_lack is not none)
+    queue = turns.queue(rota.demands, tick)
     spec uncharged = schedule
     if leeway.allows_charging() and schedule.supply.can_charge() {
-      due = queue(rota.demands, tick)
-      if priority is not :essential and needs_the_room(schedule, tick, due) { is_busy[at] = true }
-      charge_ahead(edit schedule, column.bounds(is_busy), leeway, tick, due)
+      if priority is not :essential and needs_the_room(schedule, tick, queue) { is_busy[at] = true }
+      charge_ahead(edit schedule, column.bounds(is_busy), leeway, tick, queue)
     }
 
     prove if priority is :essential { is_on_track(rota, schedule, start, at) } by {
@@ -175,7 +175,7 @@ pub fn draft_column(
     spec earlier_rota = rota
     spec earlier_schedule = schedule
     known = rota.misses.size
-    rota.step(edit schedule, tick, leeway: leeway)
+    rota.step(edit schedule, tick, queue, leeway: leeway)
     prove if priority is :essential { is_on_track(rota, schedule, start, at + 1) } by {
       stays_on_track(earlier_rota, earlier_schedule, rota, schedule, tick, start)
     }

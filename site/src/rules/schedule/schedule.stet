@@ -170,6 +170,8 @@ fn Schedule.fuel_burnt(self, at: Size) -> Int {
   require at < @slots.size
   claim result == drawn_by(@slots[at], @supply, :generator)
 
+  // Each search for charging asks this of every slot, and most of those are on the battery.
+  if @slots[at].source is :battery { return 0 }
   @slots[at].setting().usage(@supply, @watts[at]).fuel
 }
 

@@ -112,11 +112,18 @@ pub spec fn has_stepped(
   keeps_the_rest and reports_truly and reports_fully
 }
 
-// Plans one slot. Call it for each slot in order.
-pub fn Rota.step(edit self, edit schedule: Schedule, tick: Tick, leeway: Leeway = :relieve) {
+// Plans one slot, for the loads that are queueing for it. Call it for each slot in order.
+pub fn Rota.step(
+  edit self,
+  edit schedule: Schedule,
+  tick: Tick,
+  queue: [Demand],
+  leeway: Leeway = :relieve,
+) {
   require tick.at < schedule.slots.size
   proved require is_ready_for(schedule.slots[tick.at], @priority) and tick.loud_slots_left >= 0
   proved require every miss in @misses { miss.at < tick.at }
+  proved require is_permutation(queue, @demands.filter(demand => demand.may_run(tick)))
   proved require leeway is not :rearrange or not schedule.supply.has_charger()
   claim has_stepped(old self, old schedule, self, schedule, tick)
   claim every load in schedule.slots[tick.at].running {
@@ -126,7 +133,6 @@ pub fn Rota.step(edit self, edit schedule: Schedule, tick: Tick, leeway: Leeway 
   claim @misses.size >= old @misses.size and @misses[..old @misses.size] == old @misses
 
   may_change_over = schedule.slots[tick.at].may_use_generator(@priority, tick.is_quiet)
-  queue = turns.queue(@demands, tick)
   offer = offer_within(leeway, edit schedule, tick, queue, may_change_over)
   prove every demand in @demands { offer.has(demand.load.id) == offer.added.has(demand.load) }
   prove every demand in @demands { demand.may_run(tick) == queue.has(demand) }

@@ -1,6 +1,10 @@
 import ../../estate/supply { Supply }
 import ../../testing/samples { a_load, a_supply }
 
+fn take_step(edit rota: Rota, edit schedule: Schedule, tick: Tick) {
+  rota.step(edit schedule, tick, turns.queue(rota.demands, tick))
+}
+
 // Plans a column from midnight. Each slot is shown as its source's initial and the loads that run,
 // and each miss as its load, its slot and its reason.
 fn play(
@@ -11,7 +15,10 @@ fn play(
 ) -> (Text, List<(Int, Size, Reason)>) {
   if priority is :off { panic("what's Off is never planned") }
   var schedule = Schedule(supply, length), rota = Rota(loads, priority)
-  for at in 0..length { rota.step(edit schedule, Tick(at, 0, supply.generator)) }
+  for at in 0..length {
+    take_step(edit rota, edit schedule, Tick(at, 0, supply.generator))
+  }
+
   slots = schedule.slots.map(slot => {
     running = slot.running.map(load => "{load.id}").join("")
     if running.is_empty() { "-" } else { slot.source.label.first_bytes(1) + running }
@@ -130,8 +137,8 @@ fn beside_a_starved_load(load: Load) -> (List<Bool>, List<(Size, Reason)>) {
   supply = a_supply()
   var schedule = Schedule(supply, 2), rota = Rota([Load { ..load, priority: :comfort }], :comfort)
   starved = [a_load(9, 1000, surge: 3000, priority: :important)]
-  rota.step(edit schedule, Tick { ..Tick(0, 0, supply.generator), starved })
-  rota.step(edit schedule, Tick(1, 0, supply.generator))
+  take_step(edit rota, edit schedule, Tick { ..Tick(0, 0, supply.generator), starved })
+  take_step(edit rota, edit schedule, Tick(1, 0, supply.generator))
   (schedule.slots.map(slot => slot.has(load.id)), rota.misses.map(miss => (miss.at, miss.reason)))
 }
 
