@@ -2,13 +2,43 @@ import test_tabs { css, open_tab, wait }
 import ./example { example_estate }
 import ./rules/estate/load { Load }
 import ./rules/testing/samples { a_supply, an_estate }
-import ./views/visits { enter, open_estate }
+import ./views/visits { enter, fate, open_estate, verdict }
 
 with test_tabs
 
 test "a first visit shows the example estate" {
   tab = open_tab("/")
   expect tab.count(css(".load")) == 14
+}
+
+test "README.md's example runs as it's shown" {
+  tab = open_tab("/")
+  expect verdict(tab)[0] == "The essentials last the whole 24 h"
+  enter(tab, "Fuel in the tank", "5")
+  expect verdict(tab)[0] == "The essentials would stop at 07:30 on day 2"
+  expect tab.texts(css("#column-essential .lasts")) == ["enough for 12½ h"]
+
+  tab.click("Demote Borehole pump to Important: +15½ h")
+  expect verdict(tab)[0] == "The essentials last the whole 24 h"
+  expect tab.texts(css("#column-essential .lasts")) == ["enough for 28 h"]
+  tab.click("Play the outage")
+  expect [6, 7].all(id => fate(tab, id) == "3 h of 13 h: low energy")
+
+  tab.click("Print")
+  expect tab.texts(css(".basis, #switching-0 :is(h3, .stop, .changeover, .what, .peak)")) == [
+    "For 24 h from 19:00, with 5 L of fuel and 21.6 kWh in the battery.",
+    "19:00",
+    "Switch every load off.",
+    "Start the generator, and change over to it.",
+    "Switch on together: Main gate, Clinic fridge, CCTV, Street lights",
+    "peak 2.45 kW of 12.8 kW",
+    "Switch on Borehole pump",
+    "peak 9.9 kW of 12.8 kW",
+    "Switch on Sewage pump",
+    "peak 9.3 kW of 12.8 kW",
+    "Switch on together: Shop freezers, Block A flats, Block B flats",
+    "peak 11.2 kW of 12.8 kW",
+  ]
 }
 
 test "the page fits a phone, even with a name that has no spaces" {

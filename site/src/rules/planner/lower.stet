@@ -55,6 +55,8 @@ pub fn plan_lower_column(
 
   // If the estate is already going back and forth, charging may be what keeps that down.
   is_cycling = schedule.slots.any(slot => slot.charging is not none)
+
+  // Each draft keeps the charger out of the slots that the earlier ones found busy.
   var best = plain, is_busy = plain.is_busy
   for tactic in charging_tactics(estate.outage) {
     if best.misses.is_empty() and not is_cycling { break }
