@@ -185,10 +185,10 @@ are under site/src/rules.
 ### "Enough for", and what a demotion buys
 
 - **"Enough for 27 h" is when energy first runs short** in a trial plan that treats a column and
-  those to its left as essential, counted from when the grid fails. It adds "but not all fit" just
+  those to its left as essential, counted from when the grid fails. It counts as "not all fit" just
   when that trial crowds a load out. A charger never shortens the time, for any column. Quiet hours
-  never shorten Essential's, and if it's a tie, they aren't why it says "not all fit". *Proved in
-  endurance.stet.*
+  never shorten Essential's, and if it's a tie, they aren't why not all fit. *Proved in
+  endurance.stet.* If not all fit, the heading adds "but not all fit".
 - The trial looks a week ahead. It takes the better of sharing the energy out with no charging, and
   charging to save fuel throughout.
 - Essential's time is when the plan itself would stop, and it only says "but not all fit" if a
